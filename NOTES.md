@@ -1,0 +1,44 @@
+# Notes
+
+## Open questions
+- **May a round close while a visit is missing?** The brief says that every team makes one visit,
+  but one absent team shouldn't hold back everyone's results for good. For now a round can't close
+  with a visit missing until its due date has passed. The results then name the missed visit.
+- **What happens with fewer than three teams?** Two teams visit each other, and their scores aren't
+  adjusted, since no area gets a second visitor. One team can't have a round.
+- **Should old results be adjusted again as more is learned?** For now they aren't. What was
+  announced at the close stands.
+
+## Rules that always hold
+
+### Who may see and do what
+| Who | May see | May do |
+|-|-|-|
+| Someone who has joined and is on no team | Nothing of the factory's | Wait to be put on a team |
+| A team's member | The teams, the checklist, who visits whom, which sheets are in, their own team's sheet, and all of a closed round's results | Fill in their team's sheet, and say that their team is borrowing an idea |
+| A coordinator | The same, and people's email addresses. Being a coordinator shows them no sheet early | Manage teams, people and the checklist, and open, close or cancel a round |
+| An admin | What a coordinator may | What a coordinator may, and give out roles |
+
+### Visits
+1. Nobody inspects their own area.
+2. With three or more teams, no two inspect each other in the same round.
+3. Every team in a round is given one visit to make and one to receive.
+4. Who visits whom, and the checklist, don't change once a round has opened.
+5. Only one round is open at a time, and each is for a later month than the one before.
+6. Nobody changes teams while a round is open, so nobody is on both sides of a visit.
+
+### Scores
+7. Until a round closes, a sheet is seen only by the team that wrote it. The inspected team and the
+   coordinator learn only whether it has been handed in.
+8. Only the visiting team writes its sheet, and only while the round is open.
+9. A sheet that's handed in has a mark for every item, and one idea worth borrowing.
+10. No team loses its chance to hand in before the due date has passed, unless the round is canceled.
+11. A closed round never reopens, and its scores, original and adjusted, never change.
+12. An adjusted score is shown beside the original, and stays between 0 and 100.
+
+### Running it
+13. Only a coordinator changes teams, who is on them, the checklist or a round.
+14. Only a team's own members say what it's borrowing.
+
+## Other rules
+- Dates are Japan's, wherever the server or the reader is.
