@@ -1,0 +1,46 @@
+// The factory's teams, and the areas that they look after.
+import calls { Edit }
+import unicode
+import server/backend { Staff, Tx, User }
+import ./access
+import ./state { AreaName, State, Team, TeamName }
+
+pub data TeamDetails { name: TeamName, area: AreaName, is_resting: Bool = false }
+pub data ListedTeam { key id: Text, details: TeamDetails }
+
+fn TeamDetails.new(team: Team) -> TeamDetails {
+  TeamDetails { name: team.name, area: team.area, is_resting: team.is_resting }
+}
+
+export query list(user: User, db: State) -> List<ListedTeam> {
+  access.teams(db, access.viewer(user))
+    .map((id, team) => ListedTeam { id, details: TeamDetails(team) })
+}
+
+export mutation add(_: Staff, edit db: State, edit tx: Tx, details: TeamDetails) -> Text {
+  id = tx.new_id()
+  save(edit db, id, details)
+  id
+}
+
+export mutation update(
+  _: Staff,
+  edit db: State,
+  id: Text,
+  change: Edit<TeamDetails>,
+) -> TeamDetails {
+  saved = db.teams.get(id) else fail calls.not_found("There's no such team.")
+  details = change.over(TeamDetails(saved))
+  save(edit db, id, details)
+  details
+}
+
+fn save(edit db: State, id: Str, details: TeamDetails) {
+  TeamDetails { name, area, is_resting } = details
+  namesake = db.teams.find(it => it.name, unicode.name_key(name))
+  if namesake is some((other_id, other)) and other_id != id {
+    fail calls.invalid("There's already a team called {other.name}.", field: "name")
+  }
+
+  db.teams.put(id, Team { name, area, is_resting })
+}

@@ -1,0 +1,48 @@
+import test_tabs { css }
+import server/scenarios
+import ./account { joined, signed_in }
+import ./main { play }
+
+with scenarios
+
+test "a coordinator adds a team, renames it and rests it" with test_tabs {
+  play(() => {
+    tab = signed_in("admin").open_tab("/")
+    expect tab.is_visible("There are no teams yet.")
+    tab.type("New team", "Press")
+    tab.type("Its area", "Hall 1")
+    tab.click("Add team")
+    expect tab.texts(css(".team h2")) == ["Press"] and tab.value("New team") == ""
+
+    tab.click("Edit Press")
+    tab.type("Name", "Stamping")
+    tab.click("Leave it out of new rounds")
+    tab.click("Save")
+    expect tab.texts(css(".team h2")) == ["Stamping"] and tab.is_visible("Resting")
+  })
+}
+
+test "a team's name can't be blank, or another team's" with test_tabs {
+  play(() => {
+    admin = signed_in("admin")
+    _ = admin.send(Server.teams.add(TeamDetails { name: "Press", area: "Hall 1" }))
+    tab = admin.open_tab("/")
+    tab.type("Its area", "Hall 2")
+    tab.type("New team", " PRESS")
+    tab.click("Add team")
+    expect tab.is_visible("There's already a team called Press.")
+    tab.type("New team", "\u{3000}")  // A Japanese keyboard types this wide space.
+    tab.click("Add team")
+    expect tab.is_visible("Enter a name of up to 40 characters.")
+  })
+}
+
+test "a member can't add or edit a team" {
+  play(() => {
+    (press, paint) =
+      (TeamDetails { name: "Press", area: "Hall 1" }, TeamDetails { name: "Paint", area: "Hall 2" })
+    (id, aki) = (signed_in("admin").send(Server.teams.add(press)), joined("aki"))
+    expect aki.send(Server.teams.add(paint)) fails e and e.kind is :forbidden
+    expect aki.send(Server.teams.update(id, Edit.of(press, paint))) fails e and e.kind is :forbidden
+  })
+}
