@@ -31,12 +31,21 @@ pub TeamIndexes is store.Indexes<Text, Team> {
   fn add_keys(edit self, _id: Text, team: Team) { @name.add_unique(unicode.name_key(team.name)) }
 }
 
+pub data PlacementIndexes { team: store.Index<Text> }
+
+pub PlacementIndexes is store.Indexes<Text, Text> {
+  fn add_keys(edit self, _user_id: Text, team_id: Text) { @team.add(team_id) }
+}
+
 // ## The tables
 
 pub type State {
   // By user id. Show these to others, and not email addresses.
   pub names: store.Table<Text, UserName> = store.Table(),
   pub teams: store.Table<Text, Team, store.InMemory, TeamIndexes> = store.Table(),  // by id
+
+  // Each person's team, by user id.
+  pub placements: store.Table<Text, Text, store.InMemory, PlacementIndexes> = store.Table(),
 }
 
 pub State is store.Tables

@@ -6,6 +6,7 @@ fn team_called(name: TeamName) -> Team { Team { name, area: "Hall 1" } }
 fn factory() -> State {
   var sample = State {}
   sample.teams.insert("press", team_called("Press"))
+  sample.placements.insert("aki", "press")
   sample
 }
 
@@ -28,4 +29,10 @@ test "only a coordinator changes a team, and none is removed" {
   expect allows(factory(), "boss", db => db.teams.put(id, team_called("Stamping")))
   expect not allows(factory(), "aki", db => db.teams.put(id, team_called("Stamping")))
   expect not allows(factory(), "boss", db => db.teams.remove("press"))
+}
+
+test "only a coordinator says who is on a team" {
+  expect allows(factory(), "boss", db => db.placements.put("new", "press"))
+  expect not allows(factory(), "new", db => db.placements.put("new", "press"))
+  expect not allows(factory(), "aki", db => db.placements.remove("aki"))
 }

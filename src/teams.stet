@@ -6,15 +6,20 @@ import ./access
 import ./state { AreaName, State, Team, TeamName }
 
 pub data TeamDetails { name: TeamName, area: AreaName, is_resting: Bool = false }
-pub data ListedTeam { key id: Text, details: TeamDetails }
+pub data ListedTeam { key id: Text, details: TeamDetails, members: List<Text>, is_mine: Bool }
 
 fn TeamDetails.new(team: Team) -> TeamDetails {
   TeamDetails { name: team.name, area: team.area, is_resting: team.is_resting }
 }
 
 export query list(user: User, db: State) -> List<ListedTeam> {
-  access.teams(db, access.viewer(user))
-    .map((id, team) => ListedTeam { id, details: TeamDetails(team) })
+  viewer = access.viewer(db, user)
+  access.teams(db, viewer).map((id, team) => ListedTeam {
+    id,
+    details: TeamDetails(team),
+    members: access.member_names(db, viewer, id),
+    is_mine: viewer.team_id == id,
+  })
 }
 
 export mutation add(_: Staff, edit db: State, edit tx: Tx, details: TeamDetails) -> Text {

@@ -19,7 +19,12 @@ view ErrorPage(error: CallError) at else in Porch {
   } else {
     <div class="card stack">
       <h1>{error.message}</h1>
-      <a href="/">"Go to the first page"</a>
+      <div class="row">
+        <a href="/">"Go to the first page"</a>
+        if error.kind is :forbidden {
+          <button class="end" on.click={Server.sign_out("/")}>"Sign out"</button>
+        }
+      </div>
     </div>
   }
 }

@@ -1,76 +1,92 @@
-// The staff's list of accounts. For anyone else the query is refused, and they get the error page.
+// The coordinator's list of accounts. Anyone else gets the error page, since the query is refused.
+import fields
+import extra/data_table
 import ../../src/account
 import ../../src/people { Person }
-import ../../src/roles { Role }
-import ./layout { Field, Shell }
+import ../../src/teams { ListedTeam }
+import ./layout { Shell }
+import ./people_dialogs { InviteDialog, PersonDialog }
+
+data PersonRow { id: Text, name: Text, email: Text, team: Text, role: Text, status: Text }
+
+PersonRow is fields.Fields
+
+const no_team = "No team"
+
+fn PersonRow.new(person: Person, all_teams: [ListedTeam]) -> PersonRow {
+  PersonRow {
+    id: person.id,
+    name: person.name,
+    email: person.email,
+    team: all_teams.first_where(team => team.id == person.team_id)?.details.name else no_team,
+    role: person.role.name,
+    status: if person.is_disabled {
+      "disabled"
+    } else if person.is_invited {
+      "invited"
+    } else {
+      "active"
+    },
+  }
+}
 
 view PeopleScreen() at "/people" in Shell {
   live everyone = await Server.people.list()
+  live all_teams = await Server.teams.list()
   live me = await Server.account.me()
+  live waiting =
+    @everyone.filter(it => it.team_id is none and it.role is :member and not it.is_disabled)
+  var is_inviting = false
+  var managed_id: Text? = none
 
   <title>"People"</title>
-  <h1>"People"</h1>
-  <ul class="list">
-    for person in @everyone { <PersonRow person={person} is_admin={@me.is_admin}/> }
-  </ul>
-  <h2>"Invite someone"</h2>
-  <form
-    class="card"
-    on.submit={
-      await Server.people.invite(form)
-      form.reset()
-    }
-  >
-    <Field label="Their name" name="name" required autocomplete="off"/>
-    <Field label="Their email" name="email" type="email" required autocomplete="off"/>
-    <label>
-      "Their role"
-      <select name="role">
-        for role in Role.all.filter(it => @me.is_admin or it is :member) key role {
-          <option value={role}>{role.name}</option>
-        }
-      </select>
-    </label>
-    if @me.is_admin {
-      <p class="muted">"An admin can demote or disable any other admin, including you."</p>
-    }
-    <button class="primary">"Invite"</button>
-  </form>
+  <header>
+    <hgroup>
+      <h1>"People"</h1>
+      <p>"Anyone can create an account, but sees nothing until you put them on a team."</p>
+    </hgroup>
+    <button class="primary" on.click={@is_inviting = true}>"Invite someone"</button>
+  </header>
+  if not @waiting.is_empty() {
+    <p class="alert warning">"Waiting for a team: {@waiting.map(it => it.name).join(", ")}"</p>
+  }
+  <PeopleTable
+    rows={@everyone.map(it => PersonRow(it, @all_teams))}
+    on.manage={@managed_id = value}
+  />
+  if @is_inviting {
+    <InviteDialog all_teams={@all_teams} is_admin={@me.is_admin} on.close={@is_inviting = false}/>
+  }
+  if @everyone.first_where(it => it.id == @managed_id) is some(person) {
+    <PersonDialog
+      person={person}
+      all_teams={@all_teams}
+      is_admin={@me.is_admin}
+      on.close={@managed_id = none}
+    />
+  }
 }
 
-view PersonRow(person: Person, is_admin: Bool) {
-  <li tabindex="-1">
-    <div>
-      "{person.name} ({person.email})"
-      <small>
-        {person.role.name}
-        if person.is_invited { ", invited" }
-      </small>
-    </div>
-    if person.may_change {
-      for role in Role.all.filter(it => is_admin and it != person.role) key role {
-        <button
-          aria-label="Make {person.email} {role.name}"
-          on.click={await Server.people.set_role(person.id, role)}
-        >
-          "Make {role.name}"
+view PeopleTable(rows: List<PersonRow>, on.manage: Text) {
+  live columns = [
+    data_table.column("name", "Name"),
+    data_table.column("email", "Email"),
+    data_table.column("team", "Team", filter: true),
+    data_table.column("role", "Role", filter: true),
+    data_table.column("status", "Account"),
+    data_table.actions_column("Manage", width: 110),
+  ]
+  live table = data_table.table(rows, row => row.id, @columns, default_sort: "name")
+
+  <data_table.DataTable table={@table} label="People">
+    view cell(row, field) {
+      if field == "actions" {
+        <button class="small" aria-label="Manage {row.email}" on.click={on.manage(row.id)}>
+          "Manage"
         </button>
-      }
-      verb = if person.is_disabled { "Enable" } else { "Disable" }
-      <button
-        aria-label="{verb} {person.email}"
-        on.click={await Server.people.set_disabled(person.id, not person.is_disabled)}
-      >
-        {verb}
-      </button>
-      if person.is_invited {
-        <button
-          aria-label="Delete {person.email}"
-          on.click={await Server.people.withdraw(person.id)}
-        >
-          "Delete"
-        </button>
+      } else {
+        {@table.cell_text(row, field)}
       }
     }
-  </li>
+  </data_table.DataTable>
 }

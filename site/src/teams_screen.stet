@@ -1,6 +1,7 @@
 // The list of teams, where a coordinator adds and edits them.
 import editing { Draft }
 import icons { Icon }
+import locale
 import widgets/dialog
 import ../../src/account
 import ../../src/teams { ListedTeam }
@@ -31,6 +32,7 @@ view TeamCard(team: ListedTeam, may_edit: Bool) {
   <li class="card stack team">
     <header class="row">
       <h2>{@details.name}</h2>
+      if team.is_mine { <span class="badge primary">"Your team"</span> }
       if @details.is_resting { <span class="badge">"Resting"</span> }
       if may_edit {
         <button
@@ -43,6 +45,11 @@ view TeamCard(team: ListedTeam, may_edit: Bool) {
       }
     </header>
     <p class="place"><Icon name={icons.map_pin}/>{@details.area}</p>
+    if team.members.is_empty() {
+      <p class="warning">"Nobody is on this team yet."</p>
+    } else {
+      <p class="members">{locale.list(team.members)}</p>
+    }
     if @is_editing { <TeamEditor team={team} on.close={@is_editing = false}/> }
   </li>
 }

@@ -1,0 +1,55 @@
+import calls { Edit }
+import test_tabs { css }
+import server/scenarios { TestClient, becomes_true }
+import ./account { joined, signed_in }
+import ./main { play }
+import ./people { id_of, invited }
+import ./teams { TeamDetails }
+
+with scenarios
+
+fn add_press(admin: TestClient) -> Text {
+  admin.send(Server.teams.add(TeamDetails { name: "Press", area: "Hall 1" }))
+}
+
+test "a newcomer sees nothing until a coordinator puts them on a team" with test_tabs {
+  play(() => {
+    admin = signed_in("admin")
+    _ = add_press(admin)
+    newcomer = joined("aki").open_tab("/")
+    expect newcomer.is_visible("You aren't on a team yet. Ask the coordinator to put you on one.")
+
+    office = admin.open_tab("/people")
+    expect office.is_visible("Waiting for a team: aki")
+    office.click("Manage aki@example.com")
+    office.type("Their team", "Press")
+    office.click("Save team")
+    expect office.is_visible(css("td", text: "Press")) and office.count(css(".alert")) == 0
+    expect becomes_true(20s, () => newcomer.is_visible("Your team"))
+    expect newcomer.texts(css(".members")) == ["aki"]
+  })
+}
+
+test "nobody puts themselves on a team, and nobody is put on one that doesn't exist" {
+  play(() => {
+    (admin, aki) = (signed_in("admin"), joined("aki"))
+    (press, aki_id) = (add_press(admin), id_of(admin, "aki"))
+    expect aki.send(Server.people.set_team(aki_id, Edit.of(none, some(press)))) fails e
+      and e.kind is :forbidden
+    expect admin.send(Server.people.set_team(aki_id, Edit.of(none, some("x")))) fails e
+      and e.message == "There's no such team."
+  })
+}
+
+test "someone who is disabled, or whose invitation is withdrawn, comes off their team" {
+  play(() => {
+    admin = signed_in("admin")
+    press = add_press(admin)
+    (_, aki_id) = invited("aki", team_id: press)
+    admin.send(Server.people.invite("ben", "ben@example.com", :member, press))
+    expect admin.send(Server.teams.list())[0].members == ["aki", "ben"]
+    admin.send(Server.people.set_disabled(aki_id, true))
+    admin.send(Server.people.withdraw(id_of(admin, "ben")))
+    expect admin.send(Server.teams.list())[0].members.is_empty()
+  })
+}
