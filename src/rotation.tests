@@ -1,0 +1,48 @@
+fn teams_of(count: Int) -> List<Text> { List.filled_by(count, number => "team {number}") }
+
+fn rings_for(teams: [Text], months: Int) -> List<Ring> {
+  var rings = List<Ring>()
+  for _ in 0..months {
+    rings.push(plan(teams, rings) else panic("there are enough teams"))
+  }
+
+  rings
+}
+
+expect plan([], []) is none and plan(["press"], []) is none
+
+test "two teams visit each other" {
+  expect rings_for(["a", "b"], 2).all(ring => ring.host_of("a") == "b" and ring.host_of("b") == "a")
+}
+
+// The most teams that have the same host as they did the month before, in two years of rounds.
+fn most_repeats(teams: [Text]) -> Int {
+  rings = rings_for(teams, 24)
+  var most = 0
+  for month in 1..rings.size {
+    most = max(most, rings[month].visits().count(visit => rings[month - 1].visits().has(visit)))
+  }
+
+  most
+}
+
+test "no team has the same host two months running, apart from one team in four" {
+  count = each(3..=12)
+  expect most_repeats(teams_of(count)) == if count == 4 { 1 } else { 0 }
+}
+
+test "every team has seen every other's area within two months more than there are teams" {
+  teams = teams_of(each(3..=12))
+  pairs = rings_for(teams, teams.size + 2).flat_map(ring => ring.visits())
+  expect Set.of(pairs).size == teams.size * (teams.size - 1)
+}
+
+test "teams may join and leave between rounds" (months: List<[Bool; 7]>) {
+  var rings = List<Ring>()
+  for takes_part in months {
+    teams = List.filled_by(7, i => i).filter(i => takes_part[i]).map(i => "team {i}")
+    planned = plan(teams, rings)
+    expect planned?.teams.sorted() == if teams.size >= 2 { some(teams) } else { none }
+    if planned is some(ring) { rings.push(ring) }
+  }
+}
