@@ -33,7 +33,15 @@ fieldset[name=code] { display: contents }
 .fields-in-a-row > div { flex: 1 1 11rem }
 .fields-in-a-row > button { margin-top: 1.6rem }
 
+/* The checklist */
+.checklist-editor { max-width: none }
+.item-fields { display: grid; flex: 1; grid-template-columns: minmax(10rem, 1fr) 3fr auto; align-items: start; gap: .75rem; padding-block: .5rem }
+.item-fields textarea { min-height: 0 }
+.item-fields > button { margin-top: 1.6rem }
+
 @media (max-width: 48rem) {
+  .item-fields { grid-template-columns: 1fr auto }
+  .item-fields > :nth-child(2) { grid-area: 2 / 1 / 3 / 3 }
   .porch { grid-template: auto 1fr / 1fr }
   .porch > header { padding-block: 1.5rem; font-size: 1rem }
   .fields-in-a-row > button { flex-basis: 100%; margin-top: 0 }

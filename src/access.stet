@@ -3,6 +3,7 @@
 import calls
 import server/backend { User }
 import ./account
+import ./criteria { Criterion }
 import ./roles { Role }
 import ./state { State, Team }
 
@@ -38,3 +39,5 @@ pub fn member_names(db: State, _viewer: Viewer, team_id: Str) -> List<Text> {
   ids = db.placements.all_with_key(it => it.team, team_id).keys()
   ids.map(id => account.name_of(db, id)).sorted()
 }
+
+pub fn next_checklist(db: State, _viewer: Viewer) -> List<Criterion> { db.checklist }

@@ -9,7 +9,7 @@ pub State is saved_state.Stored {
 
   fn rules(before: State, after: State, edit tx: saved_state.Tx) {
     // A new table won't compile until it's listed here, as a reminder to give it a rule.
-    State { names, teams, placements } = after
+    State { names, teams, placements, checklist: _ } = after
     is_coordinator = tx.role >= Role.coordinator.rank()
 
     only_own_name = names.all_changes(before.names, (member_id, _, _) => member_id == tx.user_id)
@@ -21,5 +21,8 @@ pub State is saved_state.Stored {
 
     placements_allowed = placements.all_changes(before.placements, (_, _, _) => is_coordinator)
     tx.guard_rule("only a coordinator says who is on a team", placements_allowed)
+
+    checklist_allowed = is_coordinator or after.checklist == before.checklist
+    tx.guard_rule("only a coordinator changes the checklist", checklist_allowed)
   }
 }

@@ -6,6 +6,7 @@ import unicode
 import server/members
 import server/saved_state
 import server/store
+import ./criteria { Criterion }
 import ./roles { Role }
 
 // A form shows the message that follows each `where`.
@@ -46,6 +47,7 @@ pub type State {
 
   // Each person's team, by user id.
   pub placements: store.Table<Text, Text, store.InMemory, PlacementIndexes> = store.Table(),
+  pub checklist: List<Criterion> = criteria.five_s,  // for the next round
 }
 
 pub State is store.Tables

@@ -36,3 +36,9 @@ test "only a coordinator says who is on a team" {
   expect not allows(factory(), "new", db => db.placements.put("new", "press"))
   expect not allows(factory(), "aki", db => db.placements.remove("aki"))
 }
+
+test "only a coordinator changes the checklist" {
+  shorter = criteria.five_s.filter(criterion => criterion.id != 1)
+  expect allows(factory(), "boss", db => { db.checklist = shorter })
+  expect not allows(factory(), "aki", db => { db.checklist = shorter })
+}

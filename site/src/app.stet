@@ -1,8 +1,9 @@
 // The page. Each screen is a view with an address, in one of the files that's imported here.
 import calls { CallError }
 import site
-import ./layout { Porch }
 import ./account_screen
+import ./checklist_screen
+import ./layout { Porch }
 import ./people_screen
 import ./reset_screens
 import ./sign_in { SignInForm }

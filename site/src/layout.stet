@@ -49,6 +49,9 @@ pub view Shell(children: view()) in Layout {
       <a class="brand" href="/"><Icon name={icons.factory}/>"Next Workshop"</a>
       <nav>
         <NavLink section="" href="/"><Icon name={icons.users}/>"Teams"</NavLink>
+        <NavLink section="checklist" href="/checklist">
+          <Icon name={icons.list_checks}/>"Checklist"
+        </NavLink>
         if @me.is_coordinator {
           <NavLink section="people" href="/people"><Icon name={icons.contact}/>"People"</NavLink>
         }
