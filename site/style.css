@@ -39,6 +39,23 @@ fieldset[name=code] { display: contents }
 .item-fields textarea { min-height: 0 }
 .item-fields > button { margin-top: 1.6rem }
 
+/* This month */
+.eyebrow { color: var(--muted-foreground); font-size: .9rem }
+.our-visit, .our-visitors { --gap: .5rem; align-content: start; overflow-wrap: anywhere }
+.our-visit h2, .our-visitors h2 { font-size: 1.75rem }
+.our-visit { border-inline-start: 4px solid var(--primary) }
+.rotation { display: flex; flex-wrap: wrap; align-items: center; gap: 1rem 2rem }
+.rotation > * { flex: 1 1 20rem; min-width: 0 }
+.ring { width: 100%; max-height: 24rem; overflow: visible; color: var(--muted-foreground) }
+.ring .arc { fill: none; stroke: currentColor; stroke-width: 2; stroke-linecap: round }
+.ring .head { fill: currentColor }
+.ring circle { fill: var(--card); stroke: var(--primary-text); stroke-width: 2.5 }
+.ring text { fill: var(--foreground); font-size: 14px; text-anchor: middle; dominant-baseline: middle }
+.ring .left { text-anchor: end }
+.ring .right { text-anchor: start }
+.ring .mine circle { fill: var(--primary-text) }
+.ring .mine text { font-weight: 700 }
+
 @media (max-width: 48rem) {
   .item-fields { grid-template-columns: 1fr auto }
   .item-fields > :nth-child(2) { grid-area: 2 / 1 / 3 / 3 }

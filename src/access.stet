@@ -5,7 +5,7 @@ import server/backend { User }
 import ./account
 import ./criteria { Criterion }
 import ./roles { Role }
-import ./state { State, Team }
+import ./state { Round, State, Team }
 
 // Someone who may see the factory's records. Only this module can make one.
 pub check Viewer {
@@ -41,3 +41,7 @@ pub fn member_names(db: State, _viewer: Viewer, team_id: Str) -> List<Text> {
 }
 
 pub fn next_checklist(db: State, _viewer: Viewer) -> List<Criterion> { db.checklist }
+
+pub fn round(db: State, _viewer: Viewer, id: Str) -> Round {
+  db.rounds.get(id) else fail calls.not_found("There's no such round. It may have been canceled.")
+}

@@ -13,6 +13,7 @@ test "each route keeps users apart" with scenarios {
     :shared("/_calls/account/join"),
     :shared("/_calls/reset/*"),
     :shared("/_calls/teams/list"),
+    :shared("/_calls/rounds/this_month"),
     :shared("/_calls/checklist/current"),
   ])
 }
@@ -50,7 +51,8 @@ fn set_up_users(name: Str) -> Customer {
     people: [user],
     staff: [copy admin, copy clerk],  // They may see every user's data.
     staff_only: [
-      "/_calls/people/*", "/_calls/teams/add", "/_calls/teams/update", "/_calls/checklist/update",
+      "/_calls/people/*", "/_calls/rounds/open", "/_calls/teams/add", "/_calls/teams/update",
+      "/_calls/checklist/update",
     ],
     refused: [(signed_out, "/_calls/account/me"), (clerk, only_for_admins)],
     leavers: [(leaver, admin.new_call(Server.people.set_disabled(leaver_id, true)))],

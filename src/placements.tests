@@ -16,7 +16,7 @@ test "a newcomer sees nothing until a coordinator puts them on a team" with test
   play(() => {
     admin = signed_in("admin")
     _ = add_press(admin)
-    newcomer = joined("aki").open_tab("/")
+    newcomer = joined("aki").open_tab("/teams")
     expect newcomer.is_visible("You aren't on a team yet. Ask the coordinator to put you on one.")
 
     office = admin.open_tab("/people")

@@ -9,20 +9,54 @@ pub State is saved_state.Stored {
 
   fn rules(before: State, after: State, edit tx: saved_state.Tx) {
     // A new table won't compile until it's listed here, as a reminder to give it a rule.
-    State { names, teams, placements, checklist: _ } = after
-    is_coordinator = tx.role >= Role.coordinator.rank()
-
-    only_own_name = names.all_changes(before.names, (member_id, _, _) => member_id == tx.user_id)
-    tx.guard_rule("only a coordinator can set someone else's name", only_own_name or is_coordinator)
-
-    teams_allowed =
-      teams.all_changes(before.teams, (_, _, team) => { is_coordinator and team is not none })
-    tx.guard_rule("only a coordinator changes a team, and none is removed", teams_allowed)
-
-    placements_allowed = placements.all_changes(before.placements, (_, _, _) => is_coordinator)
-    tx.guard_rule("only a coordinator says who is on a team", placements_allowed)
-
-    checklist_allowed = is_coordinator or after.checklist == before.checklist
-    tx.guard_rule("only a coordinator changes the checklist", checklist_allowed)
+    State { names: _, teams: _, placements: _, checklist: _, rounds: _, open_round_id: _ } = after
+    coordinator_rules(before, after, edit tx)
+    round_rules(before, after, edit tx)
   }
+}
+
+fn coordinator_rules(before: State, after: State, edit tx: saved_state.Tx) {
+  is_coordinator = tx.role >= Role.coordinator.rank()
+
+  only_own_name = after.names.all_changes(before.names, (id, _, _) => id == tx.user_id)
+  tx.guard_rule("only a coordinator can set someone else's name", only_own_name or is_coordinator)
+
+  teams_allowed =
+    after.teams.all_changes(before.teams, (_, _, team) => { is_coordinator and team is not none })
+  tx.guard_rule("only a coordinator changes a team, and none is removed", teams_allowed)
+
+  placements_allowed = after.placements.all_changes(before.placements, (_, _, _) => is_coordinator)
+  tx.guard_rule("only a coordinator says who is on a team", placements_allowed)
+
+  checklist_allowed = is_coordinator or after.checklist == before.checklist
+  tx.guard_rule("only a coordinator changes the checklist", checklist_allowed)
+
+  rounds_allowed = after.rounds.all_changes(before.rounds, (_, _, _) => is_coordinator)
+    and (is_coordinator or after.open_round_id == before.open_round_id)
+  tx.guard_rule("only a coordinator opens, changes or closes a round", rounds_allowed)
+}
+
+fn round_rules(before: State, after: State, edit tx: saved_state.Tx) {
+  opens_in_turn = after.rounds.all_changes(before.rounds, (id, old_round, new_round) => {
+    (none, some(round)) = (old_round, new_round) else return true
+    before.open_round_id is none
+      and after.open_round_id == id
+      and before.is_after_every_round(round.month)
+  })
+
+  tx.guard_rule("rounds open one at a time, each for a later month", opens_in_turn)
+
+  has_every_team = after.rounds.all_changes(before.rounds, (_, old_round, new_round) => {
+    (none, some(round)) = (old_round, new_round) else return true
+    round.ring.teams.sorted() == before.active_team_ids().sorted()
+  })
+
+  tx.guard_rule("a round has every team that isn't resting", has_every_team)
+
+  keeps_its_plan = after.rounds.all_changes(before.rounds, (_, old_round, new_round) => {
+    (some(earlier), some(later)) = (old_round, new_round) else return true
+    later == Round { ..earlier, due: later.due }
+  })
+
+  tx.guard_rule("a round keeps its month, its visits and its checklist", keeps_its_plan)
 }

@@ -2,11 +2,13 @@
 // the reply is sent. rules.stet has the rules that every change has to follow.
 part rules
 
+import time { Date, YearMonth }
 import unicode
 import server/members
 import server/saved_state
 import server/store
 import ./criteria { Criterion }
+import ./ring { Ring }
 import ./roles { Role }
 
 // A form shows the message that follows each `where`.
@@ -38,6 +40,10 @@ pub PlacementIndexes is store.Indexes<Text, Text> {
   fn add_keys(edit self, _user_id: Text, team_id: Text) { @team.add(team_id) }
 }
 
+// ## Rounds
+
+pub data Round { month: YearMonth, due: Date, ring: Ring, checklist: List<Criterion> }
+
 // ## The tables
 
 pub type State {
@@ -47,10 +53,20 @@ pub type State {
 
   // Each person's team, by user id.
   pub placements: store.Table<Text, Text, store.InMemory, PlacementIndexes> = store.Table(),
-  pub checklist: List<Criterion> = criteria.five_s,  // for the next round
+  pub checklist: List<Criterion> = criteria.five_s,      // for the next round
+  pub rounds: store.Table<Text, Round> = store.Table(),  // by id, which puts the oldest first
+  pub open_round_id: Text? = none,                       // Every other round is closed.
 }
 
 pub State is store.Tables
+
+pub fn State.active_team_ids(self) -> List<Text> {
+  @teams.all().keys().filter(id => @teams.get(id)?.is_resting == false)
+}
+
+pub fn State.is_after_every_round(self, month: YearMonth) -> Bool {
+  @rounds.all().values().all(round => round.month < month)
+}
 
 pub const database = saved_state.Database<State>.new()
 

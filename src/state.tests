@@ -3,11 +3,37 @@
 
 fn team_called(name: TeamName) -> Team { Team { name, area: "Hall 1" } }
 
+const all_three: List<Text> = ["press", "weld", "paint"]
+
+fn round_for(month: time.Month, teams: List<Text> = all_three) -> Round {
+  Round {
+    month: YearMonth { year: 2027, month },
+    due: Date { year: 2027, month, day: 20 },
+    ring: Ring { teams },
+    checklist: criteria.five_s,
+  }
+}
+
+fn open(edit db: State, id: Str, round: Round) {
+  db.rounds.insert(id, round)
+  db.open_round_id = id
+}
+
+// Aki is on Press and Ben is on Weld. February's round has closed.
 fn factory() -> State {
-  var sample = State {}
-  sample.teams.insert("press", team_called("Press"))
-  sample.placements.insert("aki", "press")
-  sample
+  var db = State {}
+  for id in all_three { db.teams.insert(id, team_called(id)) }
+  db.placements.insert("aki", "press")
+  db.placements.insert("ben", "weld")
+  db.rounds.insert("feb", round_for(2))
+  db
+}
+
+// In March's round, Press visits Weld.
+fn in_march() -> State {
+  var db = factory()
+  open(edit db, "mar", round_for(3))
+  db
 }
 
 // Returns whether the rules let `user_id` make this edit. Only "boss" is a coordinator.
@@ -41,4 +67,34 @@ test "only a coordinator changes the checklist" {
   shorter = criteria.five_s.filter(criterion => criterion.id != 1)
   expect allows(factory(), "boss", db => { db.checklist = shorter })
   expect not allows(factory(), "aki", db => { db.checklist = shorter })
+}
+
+test "only a coordinator opens, changes or closes a round" {
+  expect allows(factory(), "boss", db => open(edit db, "mar", round_for(3)))
+  expect not allows(factory(), "aki", db => open(edit db, "mar", round_for(3)))
+  expect not allows(in_march(), "aki", db => { db.open_round_id = none })
+}
+
+test "rounds open one at a time, each for a later month" {
+  expect not allows(in_march(), "boss", db => open(edit db, "apr", round_for(4)))
+  expect not allows(factory(), "boss", db => open(edit db, "again", round_for(each(1, 2))))
+  expect not allows(factory(), "boss", db => db.rounds.insert("mar", round_for(3)))
+}
+
+test "a round has every team that isn't resting" {
+  expect not allows(factory(), "boss", db => open(edit db, "mar", round_for(3, ["press", "weld"])))
+  expect not allows(factory(), "boss", db => open(edit db, "mar", round_for(3, [
+    "press", "weld", "x",
+  ])))
+}
+
+test "a round keeps its month, its visits and its checklist" {
+  march = round_for(3)
+  expect allows(in_march(), "boss", db => db.rounds.put("mar", Round {
+    ..march,
+    due: round_for(4).due,
+  }))
+
+  altered = each(round_for(4), round_for(3, all_three.reversed()), Round { ..march, checklist: [] })
+  expect not allows(in_march(), "boss", db => db.rounds.put("mar", altered))
 }

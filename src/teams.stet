@@ -2,7 +2,7 @@
 import calls { Edit }
 import unicode
 import server/backend { Staff, Tx, User }
-import ./access
+import ./access { Viewer }
 import ./state { AreaName, State, Team, TeamName }
 
 pub data TeamDetails { name: TeamName, area: AreaName, is_resting: Bool = false }
@@ -10,6 +10,14 @@ pub data ListedTeam { key id: Text, details: TeamDetails, members: List<Text>, i
 
 fn TeamDetails.new(team: Team) -> TeamDetails {
   TeamDetails { name: team.name, area: team.area, is_resting: team.is_resting }
+}
+
+// How other screens name a team.
+pub data TeamLabel { id: Text, name: Text, area: Text, is_mine: Bool }
+
+pub fn label(db: State, viewer: Viewer, id: Str) -> TeamLabel {
+  team = access.team(db, viewer, id)
+  TeamLabel { id, name: team.name, area: team.area, is_mine: viewer.team_id == id }
 }
 
 export query list(user: User, db: State) -> List<ListedTeam> {

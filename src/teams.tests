@@ -7,7 +7,7 @@ with scenarios
 
 test "a coordinator adds a team, renames it and rests it" with test_tabs {
   play(() => {
-    tab = signed_in("admin").open_tab("/")
+    tab = signed_in("admin").open_tab("/teams")
     expect tab.is_visible("There are no teams yet.")
     tab.type("New team", "Press")
     tab.type("Its area", "Hall 1")
@@ -26,7 +26,7 @@ test "a team's name can't be blank, or another team's" with test_tabs {
   play(() => {
     admin = signed_in("admin")
     _ = admin.send(Server.teams.add(TeamDetails { name: "Press", area: "Hall 1" }))
-    tab = admin.open_tab("/")
+    tab = admin.open_tab("/teams")
     tab.type("Its area", "Hall 2")
     tab.type("New team", " PRESS")
     tab.click("Add team")

@@ -48,7 +48,8 @@ pub view Shell(children: view()) in Layout {
     <header>
       <a class="brand" href="/"><Icon name={icons.factory}/>"Next Workshop"</a>
       <nav>
-        <NavLink section="" href="/"><Icon name={icons.users}/>"Teams"</NavLink>
+        <NavLink section="" href="/"><Icon name={icons.clipboard_check}/>"This month"</NavLink>
+        <NavLink section="teams" href="/teams"><Icon name={icons.users}/>"Teams"</NavLink>
         <NavLink section="checklist" href="/checklist">
           <Icon name={icons.list_checks}/>"Checklist"
         </NavLink>

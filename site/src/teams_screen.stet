@@ -7,7 +7,7 @@ import ../../src/account
 import ../../src/teams { ListedTeam }
 import ./layout { Field, Shell }
 
-view TeamsScreen() at "/" in Shell {
+view TeamsScreen() at "/teams" in Shell {
   live me = await Server.account.me()
   live all_teams = await Server.teams.list()
 

@@ -1,0 +1,77 @@
+// The first screen: the open round if there is one, with the viewer's own visit at the top.
+import icons { Icon }
+import time { Date }
+import ../../src/account
+import ../../src/rounds { OpenRound, PlannedVisit }
+import ./layout { Shell }
+import ./ring_drawing { RingDrawing }
+import ./round_controls { OpenRoundForm }
+import ./words
+
+view HomeScreen() at "/" in Shell {
+  live me = await Server.account.me()
+  live current = await Server.rounds.this_month()
+
+  <title>"This month"</title>
+  if @current.round is some(round) {
+    <RoundUnderWay round={round} today={@current.today}/>
+  } else {
+    <header>
+      <hgroup>
+        <h1>"No round is open"</h1>
+        <p>"When the coordinator opens the next one, each team's visit will be shown here."</p>
+      </hgroup>
+    </header>
+    if @me.is_coordinator { <OpenRoundForm current={@current}/> }
+  }
+}
+
+view RoundUnderWay(round: OpenRound, today: Date) {
+  <header>
+    <hgroup>
+      <h1>"{words.month(round.month)} round"</h1>
+      <p class.danger={round.due < today}>{words.deadline(round.due, today)}</p>
+    </hgroup>
+  </header>
+  if round.visits.first_where(visit => visit.visitor.is_mine) is some(outgoing)
+      and round.visits.first_where(visit => visit.host.is_mine) is some(incoming) {
+    <div class="columns">
+      <OurVisit visit={outgoing}/>
+      <OurVisitors visit={incoming}/>
+    </div>
+  }
+  <section>
+    <h2>"Who visits whom"</h2>
+    <div class="rotation">
+      <RingDrawing visits={round.visits}/>
+      <ul class="list visits">
+        for visit in round.visits key visit.visitor.id { <VisitRow visit={visit}/> }
+      </ul>
+    </div>
+  </section>
+}
+
+view OurVisit(visit: PlannedVisit) {
+  <article class="card stack wide our-visit">
+    <p class="eyebrow">"Your team, {visit.visitor.name}, visits"</p>
+    <h2>{visit.host.name}</h2>
+    <p class="place"><Icon name={icons.map_pin}/>{visit.host.area}</p>
+  </article>
+}
+
+view OurVisitors(visit: PlannedVisit) {
+  <article class="card stack our-visitors">
+    <p class="eyebrow">"Your area is visited by"</p>
+    <h2>{visit.visitor.name}</h2>
+    <p class="muted">"Their scores stay sealed until the round closes."</p>
+  </article>
+}
+
+view VisitRow(visit: PlannedVisit) {
+  <li>
+    <div>
+      <span>"{visit.visitor.name} visits {visit.host.name}"</span>
+      <small>{visit.host.area}</small>
+    </div>
+  </li>
+}

@@ -1,0 +1,15 @@
+// How dates and numbers are put into words.
+import locale
+import time { Date, YearMonth }
+
+pub fn month(of: YearMonth) -> Text { locale.date(of.first_day(), :month_and_year) }
+
+pub fn deadline(due: Date, today: Date) -> Text {
+  day = locale.date(due, :month_and_day)
+  match time.days_between(today, due) {
+    0 => "Due today"
+    1 => "Due tomorrow"
+    days if days > 0 => "Due {day}, in {days} days"
+    else => "Overdue since {day}"
+  }
+}

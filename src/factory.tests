@@ -1,0 +1,44 @@
+// A small factory for the scenes to start from.
+import time { Date, YearMonth }
+import server/scenarios { TestClient }
+import ./account { signed_in }
+import ./people { invited }
+import ./rounds { OpenRound }
+import ./teams { TeamDetails }
+
+// A team, and the one person who is on it.
+pub data Crew { name: Text, team_id: Text, user_id: Text, member: TestClient }
+
+// The admin coordinates, and is on no team.
+pub data Factory { admin: TestClient, crews: List<Crew> }
+
+// In the first round each of these visits the next, and the last visits the first.
+pub fn with_teams(names: [Str] = ["Press", "Weld", "Paint"]) -> Factory {
+  admin = signed_in("admin")
+  var crews = List<Crew>()
+  for name in names {
+    team_id = admin.send(Server.teams.add(TeamDetails { name, area: "{name} shop" }))
+    (member, user_id) = invited(name.lower_ascii(), team_id: team_id)
+    crews.push(Crew { name, team_id, user_id, member })
+  }
+
+  Factory { admin, crews }
+}
+
+pub fn Factory.crew(self, name: Str) -> Crew {
+  @crews.first_where(crew => crew.name == name) else panic("there's no such team")
+}
+
+pub fn Factory.member(self, team_name: Str) -> TestClient { @crew(team_name).member }
+
+pub fn month(text: Str) -> YearMonth { YearMonth.parse(text) else panic("that isn't a month") }
+pub fn day(text: Str) -> Date { Date.parse(text) else panic("that isn't a date") }
+
+// A scene starts on 1 March 2027. Returns the round's id.
+pub fn Factory.open(self, for_month: Str = "2027-03") -> Text {
+  @admin.send(Server.rounds.open(month(for_month), day("2027-03-05")))
+}
+
+pub fn Factory.open_round(self) -> OpenRound {
+  @admin.send(Server.rounds.this_month()).round else panic("no round is open")
+}

@@ -1,0 +1,76 @@
+// Opening a round, and following it while it's open.
+import calls
+import time { Date, YearMonth }
+import server/backend { Now, Staff, Tx, User }
+import ./access { Viewer }
+import ./calendar
+import ./rotation
+import ./state { Round, State }
+import ./teams { TeamLabel }
+
+pub data PlannedVisit { visitor: TeamLabel, host: TeamLabel }
+
+pub data OpenRound {
+  id: Text,
+  month: YearMonth,
+  due: Date,
+  visits: List<PlannedVisit>,  // in the ring's order
+}
+
+pub data ThisMonth { today: Date, round: OpenRound?, months_to_open: List<YearMonth> }
+
+export query this_month(user: User, now: Now, db: State) -> ThisMonth {
+  viewer = access.viewer(db, user)
+  ThisMonth {
+    today: calendar.today(now),
+    round: db.open_round_id.map(id => describe(db, viewer, id)),
+    months_to_open: calendar.months_to_open(now, latest_month(db)),
+  }
+}
+
+fn describe(db: State, viewer: Viewer, id: Str) -> OpenRound {
+  round = access.round(db, viewer, id)
+  visits = round.ring.visits().map(visit => PlannedVisit {
+    visitor: teams.label(db, viewer, visit.visitor),
+    host: teams.label(db, viewer, visit.host),
+  })
+
+  OpenRound { id, month: round.month, due: round.due, visits }
+}
+
+fn latest_month(db: State) -> YearMonth? {
+  db.rounds.all().values().map(round => round.month).max()
+}
+
+export mutation open(_: Staff, edit db: State, edit tx: Tx, month: YearMonth, due: Date) -> Text {
+  if db.open_round_id is not none { fail calls.invalid("A round is already open.") }
+  check_month(db, tx.now, month)
+  check_due(tx.now, due)
+  earlier = db.rounds.all().values().map(round => round.ring)
+  ring = rotation.plan(db.active_team_ids(), earlier)
+    else fail calls.invalid("A round needs at least two teams that aren't resting.")
+
+  id = tx.new_id()
+  db.rounds.insert(id, Round { month, due, ring, checklist: db.checklist })
+  db.open_round_id = id
+  id
+}
+
+fn check_month(db: State, now: Moment, month: YearMonth) {
+  if not db.is_after_every_round(month) {
+    fail calls.invalid(
+      "There has already been a round for that month, or a later one.",
+      field: "month",
+    )
+  }
+
+  if not calendar.months_to_open(now, none).has(month) {
+    fail calls.invalid("Choose a month in the past year, or next month.", field: "month")
+  }
+}
+
+fn check_due(now: Moment, due: Date) {
+  if due < calendar.today(now) {
+    fail calls.invalid("That date has already passed.", field: "due")
+  }
+}

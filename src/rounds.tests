@@ -1,0 +1,77 @@
+import tasks
+import test_tabs { css }
+import server/scenarios { kill, start, wait }
+import ./factory { day, month, with_teams }
+import ./main { play }
+import ./teams { TeamDetails }
+
+with scenarios
+
+test "a coordinator opens a round, and each team is told where to go" with test_tabs {
+  play(() => {
+    plant = with_teams()
+    (office, floor) = (plant.admin.open_tab("/"), plant.member("Weld").open_tab("/"))
+    expect floor.is_visible("No round is open") and not floor.is_visible("Open the round")
+    expect office.is_visible("3 teams will take part: Press, Weld, and Paint.")
+    office.click("Open the round")
+    wait(2s)
+
+    expect floor.texts(css("hgroup > *")) == ["March 2027 round", "Due Mar 31, in 30 days"]
+    expect floor.texts(css(".our-visit h2")) == ["Paint"]
+      and floor.has_text(css(".our-visit"), "Paint shop")
+    expect floor.texts(css(".our-visitors h2")) == ["Press"]
+    expect floor.texts(css(".visits div > span"))
+      == ["Press visits Weld", "Weld visits Paint", "Paint visits Press"]
+    expect floor.texts(css(".ring text")) == ["Press", "Weld", "Paint"]
+    expect floor.texts(css(".ring .mine text")) == ["Weld"]
+    expect office.count(css(".our-visit")) == 0
+  })
+}
+
+test "a resting team is left out, and one team alone can't have a round" with test_tabs {
+  play(() => {
+    plant = with_teams(["Press"])
+    stores = TeamDetails { name: "Stores", area: "Dock", is_resting: true }
+    _ = plant.admin.send(Server.teams.add(stores))
+    expect plant.open() fails e and e.message.contains("at least two teams")
+    tab = plant.admin.open_tab("/")
+    expect tab.is_visible("Add the teams")
+
+    _ = plant.admin.send(Server.teams.add(TeamDetails { name: "Weld", area: "Hall 2" }))
+    tab.reload()
+    expect tab.has_text(css(".alert"), "Nobody is on Weld yet.")
+    tab.click("Open the round")
+    expect tab.texts(css(".visits div > span")) == ["Press visits Weld", "Weld visits Press"]
+  })
+}
+
+test "a round isn't opened by a member, for a far-off month, or with a date that has passed in Japan" {
+  play(() => {
+    plant = with_teams()
+    march = Server.rounds.open(month("2027-03"), day("2027-03-01"))
+    expect plant.member("Press").send(march) fails e and e.kind is :forbidden
+    expect plant.open(each("2027-05", "2026-02", "9999-12")) fails e
+      and e.message == "Choose a month in the past year, or next month."
+    wait(6h)  // It's now just after midnight in Japan, and still the 1st in UTC.
+    expect plant.admin.send(march) fails e and e.message == "That date has already passed."
+  })
+}
+
+test "of three people who open a round at once, one succeeds, and it outlasts a restart" {
+  play(() => {
+    simulate(only: [], () => {
+      plant = with_teams()
+      months = ["2027-02", "2027-03", "2027-04"]
+      replies = tasks.map_index(
+        3,
+        i => plant.admin.post_call(Server.rounds.open(month(months[i]), day("2027-03-05"))),
+      )
+      expect replies.count(reply => reply.status() == 200) == 1
+      expect replies.count(reply => reply.contains("A round is already open.")) == 2
+      opened = plant.open_round()
+      kill()
+      start([])
+      expect plant.open_round() == opened
+    })
+  })
+}
