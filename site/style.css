@@ -47,7 +47,9 @@ fieldset[name=code] { display: contents }
 .rotation { display: flex; flex-wrap: wrap; align-items: center; gap: 1rem 2rem }
 .rotation > * { flex: 1 1 20rem; min-width: 0 }
 .ring { width: 100%; max-height: 24rem; overflow: visible; color: var(--muted-foreground) }
-.ring .arc { fill: none; stroke: currentColor; stroke-width: 2; stroke-linecap: round }
+.ring .arc { fill: none; stroke: currentColor; stroke-width: 2; stroke-linecap: round; stroke-dasharray: 2 6 }
+.ring .done { color: var(--success) }
+.ring .done .arc { stroke-width: 3; stroke-dasharray: none }
 .ring .head { fill: currentColor }
 .ring circle { fill: var(--card); stroke: var(--primary-text); stroke-width: 2.5 }
 .ring text { fill: var(--foreground); font-size: 14px; text-anchor: middle; dominant-baseline: middle }
@@ -55,6 +57,24 @@ fieldset[name=code] { display: contents }
 .ring .right { text-anchor: start }
 .ring .mine circle { fill: var(--primary-text) }
 .ring .mine text { font-weight: 700 }
+
+/* The sheet */
+.sheet { max-width: 42rem; margin-inline: 0 auto }
+.sheet form { max-width: none }
+.sheet fieldset { display: grid; gap: .5rem; min-width: 0; margin: 0; padding: 0; border: 0 }
+.item-title { display: flex; align-items: center; gap: .4rem; padding: 0; font-size: 1.1rem; font-weight: 600 }
+.line { --gap: .75rem }
+.line textarea { min-height: 0 }
+.marks { display: grid; grid-template-columns: repeat(5, 1fr); gap: .4rem }
+.marks label { position: relative; display: grid; grid-template-columns: 1fr; justify-items: center; gap: 0; padding: .5rem 0; border: 1px solid var(--input); border-radius: var(--radius); font-size: .8rem; cursor: pointer }
+.marks label:hover { background: var(--muted) }
+.marks label:has(:checked) { border-color: var(--primary); background: var(--primary); color: var(--primary-foreground) }
+.marks label:has(:focus-visible) { outline: 2px solid var(--ring); outline-offset: 2px }
+.marks input { position: absolute; inset: 0; width: 100%; height: 100%; margin: 0; opacity: 0; cursor: inherit }
+.marks b { font-size: 1.35rem }
+.marks .field-error { grid-area: 2 / 1 / 3 / -1 }
+.sheet footer { align-items: center }
+.sheet output { margin-inline-end: auto; font-weight: 600 }
 
 @media (max-width: 48rem) {
   .item-fields { grid-template-columns: 1fr auto }

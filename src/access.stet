@@ -2,10 +2,11 @@
 // test the user themselves. What only a coordinator may do is in the exports that take `Staff`.
 import calls
 import server/backend { User }
+import server/private_rows
 import ./account
 import ./criteria { Criterion }
 import ./roles { Role }
-import ./state { Round, State, Team }
+import ./state { Report, ReportDraft, Round, State, Team }
 
 // Someone who may see the factory's records. Only this module can make one.
 pub check Viewer {
@@ -44,4 +45,50 @@ pub fn next_checklist(db: State, _viewer: Viewer) -> List<Criterion> { db.checkl
 
 pub fn round(db: State, _viewer: Viewer, id: Str) -> Round {
   db.rounds.get(id) else fail calls.not_found("There's no such round. It may have been canceled.")
+}
+
+// ## Sheets
+// These are the only ways to look inside one. Being a coordinator counts for nothing here, since a
+// coordinator may belong to the inspected team.
+
+pub fn report(db: State, viewer: Viewer, round_id: Str, visitor_id: Str) -> Report? {
+  claim if result is not none { viewer.team_id == visitor_id or db.open_round_id != round_id }
+
+  if db.open_round_id == round_id and viewer.team_id != visitor_id { return none }
+  stored = try db.reports.get((round_id, visitor_id))
+  stored.read(private_rows.read_as(visitor_id))
+}
+
+pub fn own_draft(db: State, viewer: Viewer, round_id: Str) -> ReportDraft? {
+  claim if result is not none {
+    viewer.team_id is some(id) and db.drafts.row((round_id, id))?.owner == id
+  }
+
+  team_id = try viewer.team_id
+  stored = try db.drafts.get((round_id, team_id))
+  stored.read(private_rows.read_as(team_id))
+}
+
+// Everyone may know which sheets are in.
+pub fn is_handed_in(db: State, _viewer: Viewer, round_id: Str, visitor_id: Str) -> Bool {
+  db.reports.has((round_id, visitor_id))
+}
+
+// The visit that the viewer's team is to make in a round that's open.
+pub check Assignment {
+  pub readonly round_id: Text,
+  pub readonly round: Round,
+  pub readonly team_id: Text,
+  pub readonly host_id: Text,
+}
+
+pub fn assignment(db: State, viewer: Viewer, round_id: Str) -> Assignment {
+  found = round(db, viewer, round_id)
+  if db.open_round_id != round_id {
+    fail calls.forbidden("That round has closed, so its sheets can't be changed.")
+  }
+
+  team_id = viewer.team_id else fail calls.forbidden("You aren't on a team, so you have no sheet.")
+  host_id = found.ring.host_of(team_id) else fail calls.forbidden("Your team isn't in this round.")
+  Assignment { round_id, round: found, team_id, host_id }
 }

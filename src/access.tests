@@ -1,27 +1,98 @@
+import calls { Edit }
 import server/access_test { Customer }
 import server/scenarios { anonymous }
 import server/two_worlds
 import ./account { joined, signed_in }
+import ./factory { filled_in, with_teams }
 import ./main { play }
 import ./people { invited }
+import ./sheets
+import ./rounds
 
-// This fails if a user can see or change what's another's, or use what's only for staff. It finds
-// each export by itself. What the whole factory is meant to see is listed as `:shared`.
-test "each route keeps users apart" with scenarios {
+// ## Roles
+
+// Each list names what a kind of person may use, so a route that's added later is refused too.
+const refused_to_strangers = """
+  /_calls/* except /_calls/account/* /_calls/reset/* /_calls/session /_calls/sign_out
+  """
+
+const refused_to_members = """
+  /_calls/* except /_calls/account/* /_calls/reset/* /_calls/session /_calls/sign_out
+  /_calls/teams/list /_calls/checklist/current /_calls/rounds/this_month /_calls/sheets/*
+  """
+
+const refused_to_coordinators = """
+  /_calls/people/* except /_calls/people/list /_calls/people/invite /_calls/people/withdraw
+  /_calls/people/set_disabled /_calls/people/set_team
+  """
+
+// This finds each export by itself. Everyone on a team works on the same records, so it tests the
+// roles, and the tests of secrets below cover what teams can't see of each other.
+test "each route refuses those who may not use it" with scenarios {
   set_time_limit(5m)
-  access_test.run(play, set_up_users, [
-    :shared("/_calls/account/join"),
-    :shared("/_calls/reset/*"),
-    :shared("/_calls/teams/list"),
-    :shared("/_calls/rounds/this_month"),
-    :shared("/_calls/checklist/current"),
-  ])
+  access_test.run(play_during_a_round, set_up_users, [:shared("/*")])
 }
 
-// The test above lets a `:shared` route send anything. This one plays a scene twice, changing only
-// a secret, and fails if any route then sends an outsider something different. Copy it for each
-// thing that your app hides, such as a private title or a bid.
-test "only staff can tell what a member's email address is" with scenarios {
+fn play_during_a_round(scene: fn()) {
+  play(() => {
+    _ = with_teams().open()
+    scene()
+  })
+}
+
+// This is called for each of two users, on one server.
+fn set_up_users(name: Str) -> Customer {
+  (admin, stranger, signed_out) = (signed_in("admin"), joined("new-{name}"), joined("old-{name}"))
+  expect signed_out.post("/_calls/sign_out", "").status() == 204
+  round = admin.send(Server.rounds.this_month()).round else panic("one is open")
+  team_id = round.visits[0].visitor.id
+  (member, _) = invited(name, team_id: team_id)
+  (clerk, _) = invited("clerk-{name}", :coordinator)
+  (leaver, leaver_id) = invited("left-{name}", :coordinator, team_id)
+  admin.send(Server.people.set_disabled(leaver_id, true))
+
+  change = Edit.of(member.send(Server.sheets.ours(round.id)).sheet, filled_in([3; 5], "By {name}"))
+  _ = member.send(Server.sheets.save(round.id, change, :keep_draft))
+  Customer {
+    people: [copy member],
+    staff: [admin, copy clerk],
+    staff_only: [
+      "/_calls/people/*", "/_calls/teams/add", "/_calls/teams/update", "/_calls/checklist/update",
+      "/_calls/rounds/open",
+    ],
+    refused: [
+      (signed_out, "/_calls/account/me"),
+      (leaver, refused_to_strangers),
+      (stranger, refused_to_strangers),
+      (member, refused_to_members),
+      (clerk, refused_to_coordinators),
+    ],
+  }
+}
+
+// ## Secrets
+// Each of these plays a scene twice, changing only a secret, and fails if any route then sends an
+// outsider something different.
+
+test "no other team, and no coordinator, can tell what a sheet says while its round is open"
+    with scenarios {
+  set_time_limit(5m)
+  intent = each(sheets.Intent.keep_draft, :hand_in)
+  two_worlds.run(play, worlds => {
+    plant = with_teams()
+    (round_id, press) = (plant.open(), plant.member("Press"))
+    blank = press.send(Server.sheets.ours(round_id)).sheet
+    (harsh, kind) = (filled_in([1; 5], "Nothing much"), filled_in([5; 5], "Their shadow boards"))
+    _ = worlds.secretly_either(
+      owner: press,
+      outsiders: [plant.member("Weld"), plant.member("Paint"), plant.admin, anonymous()],
+      () => press.post_call(Server.sheets.save(round_id, Edit.of(blank, harsh), intent)),
+      () => press.post_call(Server.sheets.save(round_id, Edit.of(blank, kind), intent)),
+    )
+  })
+}
+
+test "only a coordinator can tell what a member's email address is" with scenarios {
   set_time_limit(5m)
   two_worlds.run(play, worlds => {
     (admin, (bo, _)) = (signed_in("admin"), invited("bo"))
@@ -32,29 +103,4 @@ test "only staff can tell what a member's email address is" with scenarios {
       () => admin.post_call(Server.people.invite("Ann", "amy@example.com", :member)),
     )
   })
-}
-
-// List what a lower role may use after `except`, so that a route that's added later is refused too.
-const only_for_admins = """
-  /_calls/people/* except /_calls/people/list /_calls/people/invite /_calls/people/withdraw
-  /_calls/people/set_disabled /_calls/people/set_team
-  """
-
-// This is called for each of two users, on one server. If the test can't make an export work, it
-// prints a line to add here, and a release waits for that.
-fn set_up_users(name: Str) -> Customer {
-  (user, signed_out, admin) = (joined(name), joined("old-{name}"), signed_in("admin"))
-  expect signed_out.post("/_calls/sign_out", "").status() == 204
-  ((clerk, _), (leaver, leaver_id)) =
-    (invited("clerk-{name}", :coordinator), invited("left-{name}", :coordinator))
-  Customer {
-    people: [user],
-    staff: [copy admin, copy clerk],  // They may see every user's data.
-    staff_only: [
-      "/_calls/people/*", "/_calls/rounds/open", "/_calls/teams/add", "/_calls/teams/update",
-      "/_calls/checklist/update",
-    ],
-    refused: [(signed_out, "/_calls/account/me"), (clerk, only_for_admins)],
-    leavers: [(leaver, admin.new_call(Server.people.set_disabled(leaver_id, true)))],
-  }
 }

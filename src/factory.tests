@@ -1,9 +1,13 @@
 // A small factory for the scenes to start from.
+import calls { Edit }
 import time { Date, YearMonth }
 import server/scenarios { TestClient }
+import ../share/scoring { Mark }
 import ./account { signed_in }
 import ./people { invited }
 import ./rounds { OpenRound }
+import ./sheets { Line, Sheet }
+import ./state { IdeaDraft }
 import ./teams { TeamDetails }
 
 // A team, and the one person who is on it.
@@ -41,4 +45,24 @@ pub fn Factory.open(self, for_month: Str = "2027-03") -> Text {
 
 pub fn Factory.open_round(self) -> OpenRound {
   @admin.send(Server.rounds.this_month()).round else panic("no round is open")
+}
+
+// A finished sheet for the checklist that a factory starts with.
+pub fn filled_in(marks: [Mark], idea: IdeaDraft = "Shadow boards") -> Sheet {
+  Sheet {
+    lines: List.filled_by(marks.size, i => Line { id: i + 1, mark: marks[i], remark: "" }),
+    idea,
+  }
+}
+
+pub fn Factory.hand_in(
+  self,
+  round_id: Str,
+  team_name: Str,
+  marks: [Mark],
+  idea: IdeaDraft = "Shadow boards",
+) {
+  member = @member(team_name)
+  change = Edit.of(member.send(Server.sheets.ours(round_id)).sheet, filled_in(marks, idea))
+  _ = member.send(Server.sheets.save(round_id, change, :hand_in))
 }

@@ -8,7 +8,7 @@ import ./rotation
 import ./state { Round, State }
 import ./teams { TeamLabel }
 
-pub data PlannedVisit { visitor: TeamLabel, host: TeamLabel }
+pub data PlannedVisit { visitor: TeamLabel, host: TeamLabel, is_handed_in: Bool }
 
 pub data OpenRound {
   id: Text,
@@ -33,6 +33,7 @@ fn describe(db: State, viewer: Viewer, id: Str) -> OpenRound {
   visits = round.ring.visits().map(visit => PlannedVisit {
     visitor: teams.label(db, viewer, visit.visitor),
     host: teams.label(db, viewer, visit.host),
+    is_handed_in: access.is_handed_in(db, viewer, id, visit.visitor),
   })
 
   OpenRound { id, month: round.month, due: round.due, visits }

@@ -9,9 +9,20 @@ pub State is saved_state.Stored {
 
   fn rules(before: State, after: State, edit tx: saved_state.Tx) {
     // A new table won't compile until it's listed here, as a reminder to give it a rule.
-    State { names: _, teams: _, placements: _, checklist: _, rounds: _, open_round_id: _ } = after
+    State {
+      names: _,
+      teams: _,
+      placements: _,
+      checklist: _,
+      rounds: _,
+      open_round_id: _,
+      drafts: _,
+      reports: _,
+    } = after
+
     coordinator_rules(before, after, edit tx)
     round_rules(before, after, edit tx)
+    sheet_rules(before, after, edit tx)
   }
 }
 
@@ -59,4 +70,28 @@ fn round_rules(before: State, after: State, edit tx: saved_state.Tx) {
   })
 
   tx.guard_rule("a round keeps its month, its visits and its checklist", keeps_its_plan)
+}
+
+fn sheet_rules(before: State, after: State, edit tx: saved_state.Tx) {
+  by_the_visitors = after.drafts.all_changes(
+    before.drafts,
+    (key, _, _) => before.may_write(tx.user_id, key),
+  ) and after.reports.all_changes(before.reports, (key, _, _) => before.may_write(tx.user_id, key))
+  tx.guard_rule("only the visiting team writes its sheet, while the round is open", by_the_visitors)
+
+  is_complete = after.reports.all_changes(before.reports, (key, _, new_report) => {
+    stored = new_report else return false
+    report = stored.read(private_rows.read_as(key.1)) else return false
+    after.rounds.get(key.0)?.checklist.size == report.findings.size
+  })
+
+  tx.guard_rule("a sheet that's handed in stays in, with a mark for every item", is_complete)
+}
+
+fn State.may_write(self, user_id: Str, key: VisitKey) -> Bool {
+  (round_id, team_id) = key
+  @open_round_id == round_id
+    and @placements.get(user_id) == team_id
+    and @rounds.get(round_id) is some(round)
+    and round.ring.host_of(team_id) is not none
 }

@@ -5,8 +5,10 @@ part rules
 import time { Date, YearMonth }
 import unicode
 import server/members
+import server/private_rows { Private }
 import server/saved_state
 import server/store
+import ../share/scoring { Mark }
 import ./criteria { Criterion }
 import ./ring { Ring }
 import ./roles { Role }
@@ -44,6 +46,24 @@ pub PlacementIndexes is store.Indexes<Text, Text> {
 
 pub data Round { month: YearMonth, due: Date, ring: Ring, checklist: List<Criterion> }
 
+// ## Sheets
+
+pub type Remark = Text where it.char_count() <= 300, "Keep the remark to 300 characters."
+pub type IdeaDraft = Text where it.char_count() <= 500, "Keep the idea to 500 characters."
+pub type Idea = IdeaDraft where not unicode.trim(it).is_empty()
+
+pub data Finding { mark: Mark, remark: Remark }
+
+// A sheet that has been handed in. Its findings are in the order of the round's checklist, and its
+// author is whoever saved it last.
+pub data Report { findings: List<Finding>, idea: Idea, author_id: Text }
+
+pub data DraftFinding { mark: Mark? = none, remark: Remark = "" }
+pub data ReportDraft { findings: List<DraftFinding> = [], idea: IdeaDraft = "" }
+
+// A round's id, and then the visiting team's.
+pub type VisitKey = (Text, Text)
+
 // ## The tables
 
 pub type State {
@@ -56,6 +76,10 @@ pub type State {
   pub checklist: List<Criterion> = criteria.five_s,      // for the next round
   pub rounds: store.Table<Text, Round> = store.Table(),  // by id, which puts the oldest first
   pub open_round_id: Text? = none,                       // Every other round is closed.
+
+  // The visiting team owns these rows, and only access.stet can look inside them.
+  pub drafts: store.Table<VisitKey, Private<ReportDraft>> = store.Table(),
+  pub reports: store.Table<VisitKey, Private<Report>> = store.Table(),
 }
 
 pub State is store.Tables

@@ -98,3 +98,27 @@ test "a round keeps its month, its visits and its checklist" {
   altered = each(round_for(4), round_for(3, all_three.reversed()), Round { ..march, checklist: [] })
   expect not allows(in_march(), "boss", db => db.rounds.put("mar", altered))
 }
+
+fn hand_in(edit db: State, round_id: Str, team_id: Str, mark_count: Int = 5) {
+  findings = List.filled(mark_count, Finding { mark: 3, remark: "" })
+  report = Report { findings, idea: "Shadow boards", author_id: "aki" }
+  db.reports.put((round_id, team_id), Private(team_id, report))
+}
+
+fn save_draft(edit db: State, round_id: Str, team_id: Str) {
+  db.drafts.put((round_id, team_id), Private(team_id, ReportDraft {}))
+}
+
+test "only the visiting team writes its sheet, while the round is open" {
+  (user_id, round_id) = (each("aki", "ben", "boss"), each("feb", "mar"))
+  is_theirs = user_id == "aki" and round_id == "mar"
+  expect allows(in_march(), user_id, db => hand_in(edit db, round_id, "press")) == is_theirs
+  expect allows(in_march(), user_id, db => save_draft(edit db, round_id, "press")) == is_theirs
+}
+
+test "a sheet that's handed in stays in, with a mark for every item" {
+  expect not allows(in_march(), "aki", db => hand_in(edit db, "mar", "press", each(0, 4, 6)))
+  var handed_in = in_march()
+  hand_in(edit handed_in, "mar", "press")
+  expect not allows(handed_in, each("aki", "boss"), db => db.reports.remove(("mar", "press")))
+}

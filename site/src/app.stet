@@ -7,6 +7,7 @@ import ./home_screen
 import ./layout { Porch }
 import ./people_screen
 import ./reset_screens
+import ./sheet_screen
 import ./sign_in { SignInForm }
 import ./teams_screen
 

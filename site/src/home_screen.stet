@@ -36,12 +36,17 @@ view RoundUnderWay(round: OpenRound, today: Date) {
   if round.visits.first_where(visit => visit.visitor.is_mine) is some(outgoing)
       and round.visits.first_where(visit => visit.host.is_mine) is some(incoming) {
     <div class="columns">
-      <OurVisit visit={outgoing}/>
+      <OurVisit round_id={round.id} visit={outgoing}/>
       <OurVisitors visit={incoming}/>
     </div>
   }
   <section>
-    <h2>"Who visits whom"</h2>
+    <header>
+      <h2>"Who visits whom"</h2>
+      <p class="muted">
+        "{round.visits.count(visit => visit.is_handed_in)} of {round.visits.size} sheets are in"
+      </p>
+    </header>
     <div class="rotation">
       <RingDrawing visits={round.visits}/>
       <ul class="list visits">
@@ -51,11 +56,19 @@ view RoundUnderWay(round: OpenRound, today: Date) {
   </section>
 }
 
-view OurVisit(visit: PlannedVisit) {
+view OurVisit(round_id: Str, visit: PlannedVisit) {
   <article class="card stack wide our-visit">
     <p class="eyebrow">"Your team, {visit.visitor.name}, visits"</p>
     <h2>{visit.host.name}</h2>
     <p class="place"><Icon name={icons.map_pin}/>{visit.host.area}</p>
+    <div class="row">
+      if visit.is_handed_in {
+        <a class="button" href="/sheet/{round_id}">"Review the sheet"</a>
+        <span class="status success">"Handed in"</span>
+      } else {
+        <a class="button primary" href="/sheet/{round_id}">"Fill in the sheet"</a>
+      }
+    </div>
   </article>
 }
 
@@ -63,7 +76,14 @@ view OurVisitors(visit: PlannedVisit) {
   <article class="card stack our-visitors">
     <p class="eyebrow">"Your area is visited by"</p>
     <h2>{visit.visitor.name}</h2>
-    <p class="muted">"Their scores stay sealed until the round closes."</p>
+    <p class="muted">
+      if visit.is_handed_in {
+        "They've handed in their sheet. "
+      } else {
+        "They haven't handed in their sheet yet. "
+      }
+      "Their scores stay sealed until the round closes."
+    </p>
   </article>
 }
 
@@ -73,5 +93,10 @@ view VisitRow(visit: PlannedVisit) {
       <span>"{visit.visitor.name} visits {visit.host.name}"</span>
       <small>{visit.host.area}</small>
     </div>
+    if visit.is_handed_in {
+      <span class="badge success">"Handed in"</span>
+    } else {
+      <span class="badge">"Not yet"</span>
+    }
   </li>
 }

@@ -1,4 +1,5 @@
-// The round's teams on a circle, with an arrow from each to the one that it visits.
+// The round's teams on a circle, with an arrow from each to the one that it visits. An arrow
+// is dashed until that visit's sheet is in.
 import ../../src/rounds { PlannedVisit }
 
 const radius = 110.0
@@ -26,7 +27,7 @@ pub view RingDrawing(visits: List<PlannedVisit>) {
     aria-label="The teams in a ring, each visiting the next"
   >
     for i, visit in visits key visit.visitor.id {
-      <g class.mine={visit.visitor.is_mine}>
+      <g class.done={visit.is_handed_in} class.mine={visit.visitor.is_mine}>
         <Arrow from={step * F64(i) + 7.0} to={step * F64(i + 1) - 10.0}/>
         <Stop degrees={step * F64(i)} name={visit.visitor.name}/>
       </g>

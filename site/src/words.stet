@@ -13,3 +13,6 @@ pub fn deadline(due: Date, today: Date) -> Text {
     else => "Overdue since {day}"
   }
 }
+
+// Scores are counted in tenths of a point.
+pub fn points(tenths: Int) -> Text { locale.number(F64(tenths) / 10.0, decimals: 1) }

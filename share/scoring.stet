@@ -1,0 +1,26 @@
+// How marks become a score.
+
+pub type Mark = Int where 1 <= it <= 5, "Choose a mark from 1 to 5."
+
+pub const every_mark: List<Mark> = [1, 2, 3, 4, 5]
+
+pub table meaning(mark: Mark) -> Str {
+  1 => "Poor"
+  2 => "Weak"
+  3 => "Fair"
+  4 => "Good"
+  5 => "Model"
+}
+
+// A score out of 100. It's counted in tenths of a point, so that the figures shown add up exactly.
+pub type Score = Int where 0 <= it <= 1000
+
+// The marks as a share of full marks, to the nearest tenth, whatever the checklist's length.
+pub fn score_of(marks: [Mark]) -> Score {
+  require not marks.is_empty()
+
+  (marks.sum(mark => Int(mark)) * 400 + marks.size) / (marks.size * 2)
+}
+
+expect score_of([5, 5, 5]) == 1000 and score_of([1]) == 200 and score_of([4, 3, 5, 4, 3]) == 760
+expect score_of([4, 3, 3]) == 667 and score_of([4, 4, 3]) == 733

@@ -1,0 +1,100 @@
+// The sheet that a visiting team fills in. It's a draft until they hand it in as their report,
+// which they can still correct until the round closes.
+import calls { Edit }
+import time { YearMonth }
+import server/backend { Tx, User }
+import server/private_rows { Private }
+import ../share/scoring { Mark }
+import ./access { Assignment, Viewer }
+import ./account
+import ./checklist { Item }
+import ./state { DraftFinding, Finding, Idea, IdeaDraft, Remark, Report, ReportDraft, State }
+import ./teams { TeamLabel }
+
+// `id` is that of the checklist's item.
+pub data Line { key id: Int, mark: Mark?, remark: Remark }
+pub data Sheet { lines: List<Line>, idea: IdeaDraft }
+
+pub data OurSheet {
+  month: YearMonth,
+  host: TeamLabel,
+  items: List<Item>,
+  sheet: Sheet,
+  handed_in_by: Text?,
+}
+
+export query ours(user: User, db: State, round_id: Text) -> OurSheet {
+  viewer = access.viewer(db, user)
+  visit = access.assignment(db, viewer, round_id)
+  report = access.report(db, viewer, round_id, visit.team_id)
+  OurSheet {
+    month: visit.round.month,
+    host: teams.label(db, viewer, visit.host_id),
+    items: checklist.items_of(visit.round.checklist),
+    sheet: saved_sheet(db, viewer, visit),
+    handed_in_by: report.map(it => account.name_of(db, it.author_id)),
+  }
+}
+
+fn saved_sheet(db: State, viewer: Viewer, visit: Assignment) -> Sheet {
+  draft = match access.report(db, viewer, visit.round_id, visit.team_id) {
+    some(report) => as_draft(report)
+    none => access.own_draft(db, viewer, visit.round_id) else ReportDraft {}
+  }
+
+  var lines = List<Line>()
+  for i, criterion in visit.round.checklist {
+    finding = draft.findings.get(i) else DraftFinding {}
+    lines.push(Line { id: criterion.id, mark: finding.mark, remark: finding.remark })
+  }
+
+  Sheet { lines, idea: draft.idea }
+}
+
+fn as_draft(report: Report) -> ReportDraft {
+  findings = report.findings.map(it => DraftFinding { mark: it.mark, remark: it.remark })
+  ReportDraft { findings, idea: report.idea }
+}
+
+pub type Intent = keep_draft | hand_in
+
+export mutation save(
+  user: User,
+  edit db: State,
+  edit tx: Tx,
+  round_id: Text,
+  change: Edit<Sheet>,
+  intent: Intent,
+) -> Sheet {
+  viewer = access.viewer(db, user)
+  visit = access.assignment(db, viewer, round_id)
+  sheet = change.over(saved_sheet(db, viewer, visit))
+  if sheet.lines.map(line => line.id) != visit.round.checklist.map(criterion => criterion.id) {
+    fail calls.invalid("That sheet doesn't match this round's checklist.")
+  }
+
+  // A teammate may have handed it in meanwhile, and that isn't taken back.
+  key = (round_id, visit.team_id)
+  if intent is :hand_in or db.reports.has(key) {
+    db.reports.put(key, Private(visit.team_id, finished(sheet, tx.user_id)))
+    db.drafts.remove(key)
+  } else {
+    findings = sheet.lines.map(line => DraftFinding { mark: line.mark, remark: line.remark })
+    db.drafts.put(key, Private(visit.team_id, ReportDraft { findings, idea: sheet.idea }))
+  }
+
+  sheet
+}
+
+fn finished(sheet: Sheet, author_id: Str) -> Report {
+  claim if succeeds { result.findings.size == sheet.lines.size }
+
+  var findings = List<Finding>()
+  for i, line in sheet.lines {
+    mark = line.mark else fail calls.invalid("Give this item a mark.", field: "lines[{i}].mark")
+    findings.push(Finding { mark, remark: line.remark })
+  }
+
+  idea = Idea.of(sheet.idea) else fail calls.invalid("Add one idea worth borrowing.", field: "idea")
+  Report { findings, idea, author_id }
+}

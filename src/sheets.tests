@@ -1,0 +1,140 @@
+import tasks
+import test_tabs { BrowserTab, css }
+import server/scenarios { becomes_true, kill, start, wait }
+import ./account { joined }
+import ./factory { filled_in, with_teams }
+import ./main { play }
+import ./people
+
+with scenarios
+
+fn mark_everything(tab: BrowserTab) {
+  tab.click("Sort (seiri): 4, Good")
+  tab.click("Set in order (seiton): 3, Fair")
+  tab.click("Shine (seiso): 5, Model")
+  tab.click("Standardize (seiketsu): 4, Good")
+  tab.click("Sustain (shitsuke): 2, Weak")
+}
+
+test "a team saves a draft, finishes it, hands it in and corrects it" with test_tabs {
+  play(() => {
+    plant = with_teams()
+    round_id = plant.open()
+    (tab, office) = (plant.member("Press").open_tab("/"), plant.admin.open_tab("/"))
+    tab.click("Fill in the sheet")
+    tab.click("Sort (seiri): 4, Good")
+    tab.type("Remark on Sort (seiri)", "Old jigs by the door")
+    tab.click("Save draft")
+    tab.reload()
+    expect tab.texts(css("output")) == ["1 of 5 marked"] and tab.is_checked("Sort (seiri): 4, Good")
+    expect office.is_visible("0 of 3 sheets are in")
+
+    mark_everything(tab)
+    expect tab.texts(css("output")) == ["Score: 72.0"]
+    tab.type("One idea worth borrowing", "Shadow boards")
+    tab.click("Hand in")
+    expect tab.address() == "/"
+      and becomes_true(5s, () => office.is_visible("1 of 3 sheets are in"))
+    expect office.texts(css(".visits .badge")) == ["Handed in", "Not yet", "Not yet"]
+
+    tab.click("Review the sheet")
+    expect tab.has_text(css(".alert"), "Handed in by press.")
+    tab.click("Shine (seiso): 1, Poor")
+    tab.click("Save corrections")
+    saved = plant.member("Press").send(Server.sheets.ours(round_id)).sheet
+    expect saved.lines.filter_map(line => line.mark) == [4, 3, 1, 4, 2]
+    expect saved.lines[0].remark == "Old jigs by the door" and saved.idea == "Shadow boards"
+  })
+}
+
+test "a sheet isn't handed in without every mark and an idea" with test_tabs {
+  play(() => {
+    plant = with_teams()
+    tab = plant.member("Press").open_tab("/sheet/{plant.open()}")
+    tab.click("Hand in")
+    expect tab.has_text(css(".line", showing: "Sort (seiri)"), "Give this item a mark.")
+    mark_everything(tab)
+    tab.type("One idea worth borrowing", " ")
+    tab.click("Hand in")
+    expect tab.is_visible("Add one idea worth borrowing.")
+    expect not plant.open_round().visits[0].is_handed_in
+  })
+}
+
+test "two teammates mark different items on their own phones, and both are kept" with test_tabs {
+  play(() => {
+    plant = with_teams()
+    (mate, _) = people.invited("mate", team_id: plant.crew("Press").team_id)
+    round_id = plant.open()
+    (one, other) =
+      (plant.member("Press").open_tab("/sheet/{round_id}"), mate.open_tab("/sheet/{round_id}"))
+    one.click("Sort (seiri): 4, Good")
+    other.click("Shine (seiso): 2, Weak")
+    one.click("Save draft")
+    wait(2s)
+    other.click("Save draft")  // This press only points out what has changed.
+    other.click("Save draft")
+    expect mate.send(Server.sheets.ours(round_id)).sheet.lines.map(line => line.mark else 0)
+      == [4, 0, 2, 0, 0]
+  })
+}
+
+test "of two different sheets handed in at once from the same blank, one is refused" {
+  play(() => {
+    simulate(only: [], () => {
+      plant = with_teams()
+      (round_id, press) = (plant.open(), plant.member("Press"))
+      blank = press.send(Server.sheets.ours(round_id)).sheet
+      edits = [Edit.of(blank, filled_in([2; 5])), Edit.of(blank, filled_in([4; 5]))]
+      replies =
+        tasks.map_index(2, i => press.post_call(Server.sheets.save(round_id, edits[i], :hand_in)))
+      winner = replies.find_where(reply => reply.status() == 200) else panic("neither was saved")
+      expect replies[1 - winner].contains("changed_elsewhere")
+      expect press.send(Server.sheets.ours(round_id)).sheet.lines[0].mark == 2 + 2 * winner
+    })
+  })
+}
+
+test "a sheet is handed in whatever the network does, and outlasts a restart" with test_tabs {
+  play(() => {
+    plant = with_teams()
+    (round_id, press) = (plant.open(), plant.member("Press"))
+    tab = press.open_tab("/sheet/{round_id}")
+    mark_everything(tab)
+    tab.type("One idea worth borrowing", "Shadow boards")
+    tab.set_network(each(:lost_request(1), :lost_reply(1)))
+    tab.click("Hand in")
+    wait(45s)
+    expect tab.address() == "/"
+    kill()
+    start([])
+    expect press.send(Server.sheets.ours(round_id)).sheet == filled_in([4, 3, 5, 4, 2])
+  })
+}
+
+test "a sheet that's in can't be made unfinished, and no sheet has other items than the round's" {
+  play(() => {
+    plant = with_teams()
+    (round_id, press) = (plant.open(), plant.member("Press"))
+    plant.hand_in(round_id, "Press", [3; 5])
+    saved = filled_in([3; 5])
+    without_idea = Edit.of(saved, Sheet { ..saved, idea: "" })
+    expect press.send(Server.sheets.save(round_id, without_idea, :keep_draft)) fails e
+      and e.message == "Add one idea worth borrowing."
+    expect press.send(
+      Server.sheets.save(round_id, Edit.of(saved, filled_in([3; 4])), :hand_in)
+    ) fails e and e.message == "That sheet doesn't match this round's checklist."
+  })
+}
+
+test "a stranger, or a coordinator who is on no team, has no sheet" {
+  play(() => {
+    plant = with_teams()
+    (round_id, sheet) = (plant.open(), filled_in([5; 5]))
+    for outsider in [joined("stranger"), copy plant.admin] {
+      expect outsider.send(Server.sheets.ours(round_id)) fails e and e.kind is :forbidden
+      expect outsider.send(Server.sheets.save(round_id, Edit.of(sheet, sheet), :hand_in)) fails e
+        and e.kind is :forbidden
+    }
+  })
+}
