@@ -58,7 +58,7 @@ fn set_up_users(name: Str) -> Customer {
     staff: [admin, copy clerk],
     staff_only: [
       "/_calls/people/*", "/_calls/teams/add", "/_calls/teams/update", "/_calls/checklist/update",
-      "/_calls/rounds/open",
+      "/_calls/rounds/open", "/_calls/rounds/set_due", "/_calls/closing/*",
     ],
     refused: [
       (signed_out, "/_calls/account/me"),

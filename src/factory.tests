@@ -4,6 +4,7 @@ import time { Date, YearMonth }
 import server/scenarios { TestClient }
 import ../share/scoring { Mark }
 import ./account { signed_in }
+import ./closing
 import ./people { invited }
 import ./rounds { OpenRound }
 import ./sheets { Line, Sheet }
@@ -66,3 +67,5 @@ pub fn Factory.hand_in(
   change = Edit.of(member.send(Server.sheets.ours(round_id)).sheet, filled_in(marks, idea))
   _ = member.send(Server.sheets.save(round_id, change, :hand_in))
 }
+
+pub fn Factory.close(self, round_id: Str) { @admin.send(Server.closing.close(round_id)) }

@@ -1,5 +1,5 @@
 // Opening a round, and following it while it's open.
-import calls
+import calls { Edit }
 import time { Date, YearMonth }
 import server/backend { Now, Staff, Tx, User }
 import ./access { Viewer }
@@ -14,6 +14,7 @@ pub data OpenRound {
   id: Text,
   month: YearMonth,
   due: Date,
+  may_close: Bool,
   visits: List<PlannedVisit>,  // in the ring's order
 }
 
@@ -23,12 +24,12 @@ export query this_month(user: User, now: Now, db: State) -> ThisMonth {
   viewer = access.viewer(db, user)
   ThisMonth {
     today: calendar.today(now),
-    round: db.open_round_id.map(id => describe(db, viewer, id)),
+    round: db.open_round_id.map(id => describe(db, viewer, id, calendar.today(now))),
     months_to_open: calendar.months_to_open(now, latest_month(db)),
   }
 }
 
-fn describe(db: State, viewer: Viewer, id: Str) -> OpenRound {
+fn describe(db: State, viewer: Viewer, id: Str, today: Date) -> OpenRound {
   round = access.round(db, viewer, id)
   visits = round.ring.visits().map(visit => PlannedVisit {
     visitor: teams.label(db, viewer, visit.visitor),
@@ -36,7 +37,13 @@ fn describe(db: State, viewer: Viewer, id: Str) -> OpenRound {
     is_handed_in: access.is_handed_in(db, viewer, id, visit.visitor),
   })
 
-  OpenRound { id, month: round.month, due: round.due, visits }
+  OpenRound {
+    id,
+    month: round.month,
+    due: round.due,
+    may_close: db.may_close(id, round, today),
+    visits,
+  }
 }
 
 fn latest_month(db: State) -> YearMonth? {
@@ -68,6 +75,25 @@ fn check_month(db: State, now: Moment, month: YearMonth) {
   if not calendar.months_to_open(now, none).has(month) {
     fail calls.invalid("Choose a month in the past year, or next month.", field: "month")
   }
+}
+
+export mutation set_due(
+  _: Staff,
+  edit db: State,
+  edit tx: Tx,
+  round_id: Text,
+  due: Edit<Date>,
+) -> Date {
+  var round = still_open(db, round_id)
+  round.due = due.over(round.due)
+  check_due(tx.now, round.due)
+  db.rounds.put(round_id, round)
+  round.due
+}
+
+pub fn still_open(db: State, round_id: Str) -> Round {
+  if db.open_round_id == round_id and db.rounds.get(round_id) is some(round) { return round }
+  fail calls.invalid("That round is no longer open.")
 }
 
 fn check_due(now: Moment, due: Date) {

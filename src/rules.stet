@@ -22,6 +22,7 @@ pub State is saved_state.Stored {
 
     coordinator_rules(before, after, edit tx)
     round_rules(before, after, edit tx)
+    closing_rules(before, after, edit tx)
     sheet_rules(before, after, edit tx)
   }
 }
@@ -72,15 +73,41 @@ fn round_rules(before: State, after: State, edit tx: saved_state.Tx) {
   tx.guard_rule("a round keeps its month, its visits and its checklist", keeps_its_plan)
 }
 
+fn closing_rules(before: State, after: State, edit tx: saved_state.Tx) {
+  stays_closed = after.rounds.all_changes(
+    before.rounds,
+    (id, old_round, _) => old_round is none or before.open_round_id == id,
+  )
+    and (after.open_round_id is not some(open_id)
+      or before.open_round_id == open_id
+      or not before.rounds.has(open_id))
+  tx.guard_rule("a closed round never changes or reopens", stays_closed)
+
+  today = calendar.today(tx.now)
+  has_time = after.rounds.all_new_values(before.rounds, round => round.due, due => due >= today)
+  tx.guard_rule("a due date isn't set in the past", has_time)
+
+  waits_for_sheets = before.open_round_id is not some(id)
+    or after.open_round_id == id
+    or after.rounds.get(id) is not some(round)
+    or before.may_close(id, round, today)
+  tx.guard_rule("a round closes only when every sheet is in, or it's overdue", waits_for_sheets)
+}
+
 fn sheet_rules(before: State, after: State, edit tx: saved_state.Tx) {
-  by_the_visitors = after.drafts.all_changes(
-    before.drafts,
-    (key, _, _) => before.may_write(tx.user_id, key),
-  ) and after.reports.all_changes(before.reports, (key, _, _) => before.may_write(tx.user_id, key))
+  drafts_allowed = after.drafts.all_changes(before.drafts, (key, _, new_draft) => {
+    before.may_write(tx.user_id, key) or (new_draft is none and after.open_round_id != key.0)
+  })
+
+  by_the_visitors = drafts_allowed
+    and after.reports.all_changes(before.reports, (key, _, new_report) => {
+      before.may_write(tx.user_id, key) or (new_report is none and not after.rounds.has(key.0))
+    })
+
   tx.guard_rule("only the visiting team writes its sheet, while the round is open", by_the_visitors)
 
   is_complete = after.reports.all_changes(before.reports, (key, _, new_report) => {
-    stored = new_report else return false
+    stored = new_report else return not after.rounds.has(key.0)
     report = stored.read(private_rows.read_as(key.1)) else return false
     after.rounds.get(key.0)?.checklist.size == report.findings.size
   })

@@ -9,6 +9,7 @@ import server/private_rows { Private }
 import server/saved_state
 import server/store
 import ../share/scoring { Mark }
+import ./calendar
 import ./criteria { Criterion }
 import ./ring { Ring }
 import ./roles { Role }
@@ -90,6 +91,13 @@ pub fn State.active_team_ids(self) -> List<Text> {
 
 pub fn State.is_after_every_round(self, month: YearMonth) -> Bool {
   @rounds.all().values().all(round => round.month < month)
+}
+
+pub fn State.may_close(self, round_id: Str, round: Round, today: Date) -> Bool {
+  claim result
+    == (today > round.due or every team in round.ring.teams { @reports.has((round_id, team)) })
+
+  today > round.due or round.ring.teams.all(team => @reports.has((round_id, team)))
 }
 
 pub const database = saved_state.Database<State>.new()

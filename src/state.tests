@@ -36,10 +36,20 @@ fn in_march() -> State {
   db
 }
 
+fn close(edit db: State) { db.open_round_id = none }
+
+// The first moment after March's due date, in Japan.
+fn overdue() -> Moment { round_for(3).due.start_of_day() + 15h }
+
 // Returns whether the rules let `user_id` make this edit. Only "boss" is a coordinator.
-fn allows(before: State, user_id: Str, make_edit: fn(edit State)) -> Bool {
+fn allows(
+  before: State,
+  user_id: Str,
+  make_edit: fn(edit State),
+  now: Moment = Moment.epoch(),
+) -> Bool {
   role = if user_id == "boss" { Role.coordinator } else { Role.member }
-  var after = copy before, tx = saved_state.fake_tx(user_id, Moment.epoch(), role.rank())
+  var after = copy before, tx = saved_state.fake_tx(user_id, now, role.rank())
   make_edit(edit after)
   saved_state.run_rules(before, after, edit tx)
   tx.broken_rule is none
@@ -72,7 +82,7 @@ test "only a coordinator changes the checklist" {
 test "only a coordinator opens, changes or closes a round" {
   expect allows(factory(), "boss", db => open(edit db, "mar", round_for(3)))
   expect not allows(factory(), "aki", db => open(edit db, "mar", round_for(3)))
-  expect not allows(in_march(), "aki", db => { db.open_round_id = none })
+  expect not allows(in_march(), "aki", close, now: overdue())
 }
 
 test "rounds open one at a time, each for a later month" {
@@ -121,4 +131,27 @@ test "a sheet that's handed in stays in, with a mark for every item" {
   var handed_in = in_march()
   hand_in(edit handed_in, "mar", "press")
   expect not allows(handed_in, each("aki", "boss"), db => db.reports.remove(("mar", "press")))
+}
+
+test "a closed round never changes or reopens" {
+  expect not allows(factory(), "boss", db => { db.open_round_id = "feb" })
+  expect not allows(factory(), "boss", db => db.rounds.remove("feb"))
+  expect not allows(factory(), "boss", db => db.rounds.put("feb", Round {
+    ..round_for(2),
+    due: round_for(3).due,
+  }))
+}
+
+test "a due date isn't set in the past" {
+  expect allows(factory(), "boss", db => open(edit db, "mar", round_for(3)), now: overdue() - 1s)
+  expect not allows(factory(), "boss", db => open(edit db, "mar", round_for(3)), now: overdue())
+}
+
+test "a round closes only when every sheet is in, or it's overdue" {
+  var db = in_march()
+  for team_id in ["press", "weld"] { hand_in(edit db, "mar", team_id) }
+  expect not allows(db, "boss", close, now: overdue() - 1s)
+  expect allows(db, "boss", close, now: overdue())
+  hand_in(edit db, "mar", "paint")
+  expect allows(db, "boss", close)
 }

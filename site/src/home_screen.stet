@@ -5,7 +5,7 @@ import ../../src/account
 import ../../src/rounds { OpenRound, PlannedVisit }
 import ./layout { Shell }
 import ./ring_drawing { RingDrawing }
-import ./round_controls { OpenRoundForm }
+import ./round_controls { OpenRoundForm, RoundControls }
 import ./words
 
 view HomeScreen() at "/" in Shell {
@@ -15,6 +15,7 @@ view HomeScreen() at "/" in Shell {
   <title>"This month"</title>
   if @current.round is some(round) {
     <RoundUnderWay round={round} today={@current.today}/>
+    if @me.is_coordinator { <RoundControls round={round} key={round.id}/> }
   } else {
     <header>
       <hgroup>

@@ -1,6 +1,10 @@
 // What a coordinator does to a round.
+import calls
+import editing { Draft }
 import locale
-import ../../src/rounds { ThisMonth }
+import widgets/dialog
+import ../../src/closing { Cancellation }
+import ../../src/rounds { OpenRound, ThisMonth }
 import ../../src/teams { ListedTeam }
 import ./layout { Field }
 import ./words
@@ -58,3 +62,85 @@ view WhoTakesPart(active: List<ListedTeam>) {
 }
 
 fn names_of(listed: [ListedTeam]) -> Text { locale.list(listed.map(team => team.details.name)) }
+
+pub view RoundControls(round: OpenRound) {
+  live missing =
+    round.visits.filter(visit => not visit.is_handed_in).map(visit => visit.visitor.name)
+  live sheets_in = round.visits.size - @missing.size
+  live cancellation = calls.deciding_on(Cancellation { round_id: round.id, sheets_in: @sheets_in })
+  var is_changing_due = false
+
+  fn close() {
+    var detail = "Everyone will see the scores, and they can't be changed afterward."
+    if not @missing.is_empty() {
+      detail.add(
+        " There's no sheet from {locale.list(@missing)}, which will be recorded as missed."
+      )
+    }
+
+    if await dialog.confirm("Close this round?", detail: detail, accept: "Close and publish") {
+      await Server.closing.close(round.id)
+    }
+  }
+
+  fn cancel() {
+    detail = "This throws away its drafts and {@sheets_in.with_noun("sheet", "sheets")} handed in."
+    if await dialog.confirm(
+      "Cancel this round?",
+      detail: detail,
+      accept: "Throw it away",
+      decline: "Keep it",
+      is_destructive: true,
+    ) {
+      await Server.closing.cancel(@cancellation.seen)
+    }
+  }
+
+  <section>
+    <h2>"Running this round"</h2>
+    <p class="muted">
+      if @missing.is_empty() {
+        "Every sheet is in. Closing the round shows everyone the results."
+      } else if round.may_close {
+        "The due date has passed, so you can close the round without {locale.list(@missing)}."
+      } else {
+        "You can close the round when every sheet is in, or after the due date."
+      }
+    </p>
+    <div class="row">
+      <button
+        class.primary={round.may_close}
+        disabled={not round.may_close}
+        on.click={await close()}
+      >
+        "Close the round"
+      </button>
+      <button on.click={@is_changing_due = true}>"Change the due date"</button>
+      <button class="ghost end" on.click={await cancel()}>"Cancel the round"</button>
+    </div>
+    if @is_changing_due {
+      <DueDateDialog round={round} on.close={@is_changing_due = false}/>
+    }
+  </section>
+}
+
+view DueDateDialog(round: OpenRound, on.close) {
+  var due = Draft.of(round.due)
+
+  <dialog.Dialog aria-label="Due date" on.close={on.close()}>
+    <form
+      edits={edit @due}
+      key={round.id}
+      on.submit={
+        await Server.rounds.set_due(round.id, form)
+        on.close()
+      }
+    >
+      <Field label="Sheets due" type="date" value={edit @due} required autofocus/>
+      <footer>
+        <button type="button" on.click={on.close()}>"Cancel"</button>
+        <button class="primary">"Save"</button>
+      </footer>
+    </form>
+  </dialog.Dialog>
+}

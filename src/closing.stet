@@ -1,0 +1,39 @@
+// How a round ends. Closing it unseals its scores for good, and canceling it throws them away.
+import calls { Seen }
+import server/backend { Staff, Tx }
+import ./calendar
+import ./rounds
+import ./state { State }
+
+// This needs no `Seen`. A sheet that's in stays in, so a screen that's behind can only show more
+// missing than there are.
+export mutation close(_: Staff, edit db: State, edit tx: Tx, round_id: Text) {
+  round = rounds.still_open(db, round_id)
+  if not db.may_close(round_id, round, calendar.today(tx.now)) {
+    fail calls.invalid("Some sheets aren't in, and their teams have until the end of the due date.")
+  }
+
+  end_round(edit db, round_id)
+}
+
+// What a coordinator knew that they'd be throwing away.
+pub data Cancellation { round_id: Text, sheets_in: Int }
+
+export mutation cancel(_: Staff, edit db: State, seen: Seen<Cancellation>) {
+  round_id = seen.value.round_id
+  _ = rounds.still_open(db, round_id)
+  seen.check_unchanged(
+    Cancellation { round_id, sheets_in: db.reports.count_under(round_id) },
+    message: "Another sheet has come in since you looked. Canceling would throw it away too.",
+  )
+
+  for key in db.reports.all().under(round_id).keys() { db.reports.remove(key) }
+  db.rounds.remove(round_id)
+  end_round(edit db, round_id)
+}
+
+// Drafts go, since a sheet that wasn't handed in is never shown.
+fn end_round(edit db: State, round_id: Str) {
+  for key in db.drafts.all().under(round_id).keys() { db.drafts.remove(key) }
+  db.open_round_id = none
+}
