@@ -2,6 +2,7 @@
 import calls { Seen }
 import server/backend { Staff, Tx }
 import ./calendar
+import ./placements
 import ./rounds
 import ./state { State }
 
@@ -36,4 +37,5 @@ export mutation cancel(_: Staff, edit db: State, seen: Seen<Cancellation>) {
 fn end_round(edit db: State, round_id: Str) {
   for key in db.drafts.all().under(round_id).keys() { db.drafts.remove(key) }
   db.open_round_id = none
+  placements.make_waiting_moves(edit db)
 }

@@ -34,6 +34,7 @@ pub data Person {
   email: Text,
   role: Role,
   team_id: Text?,
+  intended_team_id: Text?,  // This differs while a move is waiting for the round to end.
   is_invited: Bool,
   is_disabled: Bool,
   may_change: Bool,
@@ -47,6 +48,7 @@ export query list(staff: Staff) -> List<Person> {
     email: member.name,
     role: roles.with_rank(member.role),
     team_id: db.placements.get(member.id),
+    intended_team_id: placements.intended_team(db, member.id),
     is_invited: member.invited,
     is_disabled: member.disabled,
     may_change: member.role < staff.role
@@ -86,7 +88,7 @@ export mutation set_team(_: Staff, edit db: State, id: Text, change: Edit<Text?>
     fail calls.not_found("That person's invitation has been withdrawn.")
   }
 
-  team_id = change.over(db.placements.get(id))
+  team_id = change.over(placements.intended_team(db, id))
   placements.place(edit db, id, team_id)
   team_id
 }
@@ -95,7 +97,7 @@ export mutation set_team(_: Staff, edit db: State, id: Text, change: Edit<Text?>
 export mutation withdraw(staff: Staff, edit db: State, edit tx: Tx, id: Text) {
   members.withdraw_invitation(edit tx, id, members.as_staff(staff), database)
   db.names.remove(id)
-  db.placements.remove(id)
+  placements.move_now(edit db, id, none)
 }
 
 export mutation set_role(staff: Staff, edit _db: State, edit tx: Tx, id: Text, role: Role) {

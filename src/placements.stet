@@ -1,10 +1,29 @@
-// Who is on which team.
+// Who is on which team. While a round is open, a move waits for it to end. Otherwise someone could
+// score their own area, or step across to read the sheet about it.
 import calls
-import ./state { State }
+import ./state { Move, State }
 
-// Puts someone on a team, or with none takes them off theirs.
+// Puts someone on a team, or with none takes them off theirs. A newcomer needn't wait.
 pub fn place(edit db: State, user_id: Str, team_id: Text?) {
-  id = team_id else return db.placements.remove(user_id)
-  if not db.teams.has(id) { fail calls.not_found("There's no such team.") }
-  db.placements.put(user_id, id)
+  if team_id is some(id) and not db.teams.has(id) { fail calls.not_found("There's no such team.") }
+  current = db.placements.get(user_id)
+  if db.open_round_id is not none and current is not none and current != team_id {
+    db.moves.put(user_id, Move { team_id })
+  } else {
+    move_now(edit db, user_id, team_id)
+  }
+}
+
+// The team that someone will be on when no round is open.
+pub fn intended_team(db: State, user_id: Str) -> Text? {
+  if db.moves.get(user_id) is some(move) { move.team_id } else { db.placements.get(user_id) }
+}
+
+pub fn make_waiting_moves(edit db: State) {
+  for user_id, move in db.moves.all().to_map() { move_now(edit db, user_id, move.team_id) }
+}
+
+pub fn move_now(edit db: State, user_id: Str, team_id: Text?) {
+  db.moves.remove(user_id)
+  if team_id is some(id) { db.placements.put(user_id, id) } else { db.placements.remove(user_id) }
 }

@@ -2,9 +2,11 @@ import calls { Edit }
 import test_tabs { css }
 import server/scenarios { TestClient, becomes_true }
 import ./account { joined, signed_in }
+import ./factory { with_teams }
 import ./main { play }
 import ./people { id_of, invited }
 import ./teams { TeamDetails }
+import ./sheets
 
 with scenarios
 
@@ -51,5 +53,40 @@ test "someone who is disabled, or whose invitation is withdrawn, comes off their
     admin.send(Server.people.set_disabled(aki_id, true))
     admin.send(Server.people.withdraw(id_of(admin, "ben")))
     expect admin.send(Server.teams.list())[0].members.is_empty()
+  })
+}
+
+test "a coordinator on the inspected team can't step across to read its sheet" with test_tabs {
+  play(() => {
+    plant = with_teams()
+    (press, weld) = (plant.crew("Press").team_id, plant.crew("Weld").team_id)
+    (boss, boss_id) = invited("boss", :coordinator, weld)
+    round_id = plant.open()
+    plant.hand_in(round_id, "Press", [1; 5])
+    _ = boss.send(Server.people.set_team(boss_id, Edit.of(some(weld), none)))
+    _ = boss.send(Server.people.set_team(boss_id, Edit.of(none, some(press))))
+    ours = boss.send(Server.sheets.ours(round_id))
+    expect ours.host.name == "Paint" and ours.sheet.lines.all(line => line.mark is none)
+    expect boss.open_tab("/people").is_visible("Weld (Press after this round)")
+
+    for name in ["Weld", "Paint"] { plant.hand_in(round_id, name, [3; 5]) }
+    plant.close(round_id)
+    expect boss.send(Server.teams.list())[0].members == ["boss", "press"]
+  })
+}
+
+test "during a round, a waiting move can be called off, and an invitation withdrawn" {
+  play(() => {
+    plant = with_teams()
+    (press, weld) = (plant.crew("Press"), plant.crew("Weld"))
+    round_id = plant.open()
+    (stay, go) = (some(press.team_id), some(weld.team_id))
+    _ = plant.admin.send(Server.people.set_team(press.user_id, Edit.of(stay, go)))
+    _ = plant.admin.send(Server.people.set_team(press.user_id, Edit.of(go, stay)))
+    plant.admin.send(Server.people.invite("ben", "ben@example.com", :member, press.team_id))
+    plant.admin.send(Server.people.withdraw(id_of(plant.admin, "ben")))
+    for crew in plant.crews { plant.hand_in(round_id, crew.name, [3; 5]) }
+    plant.close(round_id)
+    expect plant.admin.send(Server.teams.list())[0].members == ["press"]
   })
 }

@@ -13,6 +13,7 @@ pub State is saved_state.Stored {
       names: _,
       teams: _,
       placements: _,
+      moves: _,
       checklist: _,
       rounds: _,
       open_round_id: _,
@@ -38,6 +39,7 @@ fn coordinator_rules(before: State, after: State, edit tx: saved_state.Tx) {
   tx.guard_rule("only a coordinator changes a team, and none is removed", teams_allowed)
 
   placements_allowed = after.placements.all_changes(before.placements, (_, _, _) => is_coordinator)
+    and after.moves.all_changes(before.moves, (_, _, _) => is_coordinator)
   tx.guard_rule("only a coordinator says who is on a team", placements_allowed)
 
   checklist_allowed = is_coordinator or after.checklist == before.checklist
@@ -71,6 +73,15 @@ fn round_rules(before: State, after: State, edit tx: saved_state.Tx) {
   })
 
   tx.guard_rule("a round keeps its month, its visits and its checklist", keeps_its_plan)
+
+  // Someone whose invitation is withdrawn has never signed in, and their account goes too.
+  stays_on_team = after.placements.all_changes(before.placements, (id, old_team, new_team) => {
+    old_team is none
+      or after.open_round_id is none
+      or (new_team is none and not after.names.has(id))
+  })
+
+  tx.guard_rule("nobody changes teams while a round is open", stays_on_team)
 }
 
 fn closing_rules(before: State, after: State, edit tx: saved_state.Tx) {

@@ -43,6 +43,9 @@ pub PlacementIndexes is store.Indexes<Text, Text> {
   fn add_keys(edit self, _user_id: Text, team_id: Text) { @team.add(team_id) }
 }
 
+// A change of team that's waiting for the open round to end. None takes the person off their team.
+pub data Move { team_id: Text? }
+
 // ## Rounds
 
 pub data Round { month: YearMonth, due: Date, ring: Ring, checklist: List<Criterion> }
@@ -74,6 +77,7 @@ pub type State {
 
   // Each person's team, by user id.
   pub placements: store.Table<Text, Text, store.InMemory, PlacementIndexes> = store.Table(),
+  pub moves: store.Table<Text, Move> = store.Table(),    // by user id
   pub checklist: List<Criterion> = criteria.five_s,      // for the next round
   pub rounds: store.Table<Text, Round> = store.Table(),  // by id, which puts the oldest first
   pub open_round_id: Text? = none,                       // Every other round is closed.

@@ -23,6 +23,7 @@ fn open(edit db: State, id: Str, round: Round) {
 fn factory() -> State {
   var db = State {}
   for id in all_three { db.teams.insert(id, team_called(id)) }
+  db.names.insert("aki", "Aki")
   db.placements.insert("aki", "press")
   db.placements.insert("ben", "weld")
   db.rounds.insert("feb", round_for(2))
@@ -56,8 +57,8 @@ fn allows(
 }
 
 test "only a coordinator can set someone else's name" {
-  expect allows(factory(), each("aki", "boss"), db => db.names.put("aki", "Aki"))
-  expect not allows(factory(), "ben", db => db.names.put("aki", "Aki"))
+  expect allows(factory(), each("aki", "boss"), db => db.names.put("aki", "Akiko"))
+  expect not allows(factory(), "ben", db => db.names.put("aki", "Akiko"))
 }
 
 test "only a coordinator changes a team, and none is removed" {
@@ -71,6 +72,7 @@ test "only a coordinator says who is on a team" {
   expect allows(factory(), "boss", db => db.placements.put("new", "press"))
   expect not allows(factory(), "new", db => db.placements.put("new", "press"))
   expect not allows(factory(), "aki", db => db.placements.remove("aki"))
+  expect not allows(factory(), "aki", db => db.moves.put("aki", Move { team_id: "weld" }))
 }
 
 test "only a coordinator changes the checklist" {
@@ -154,4 +156,11 @@ test "a round closes only when every sheet is in, or it's overdue" {
   expect allows(db, "boss", close, now: overdue())
   hand_in(edit db, "mar", "paint")
   expect allows(db, "boss", close)
+}
+
+test "nobody changes teams while a round is open" {
+  expect allows(factory(), "boss", db => db.placements.put("aki", "weld"))
+  expect allows(in_march(), "boss", db => db.placements.put("new", "weld"))
+  expect not allows(in_march(), "boss", db => db.placements.put("aki", "weld"))
+  expect not allows(in_march(), "boss", db => db.placements.remove("aki"))
 }

@@ -42,7 +42,7 @@ pub view InviteDialog(all_teams: List<ListedTeam>, is_admin: Bool, on.close) {
 }
 
 pub view PersonDialog(person: Person, all_teams: List<ListedTeam>, is_admin: Bool, on.close) {
-  var team_id = Draft.of(person.team_id)
+  var team_id = Draft.of(person.intended_team_id)
 
   <dialog.Dialog aria-label="Manage {person.name}" on.close={on.close()}>
     <form
@@ -57,7 +57,12 @@ pub view PersonDialog(person: Person, all_teams: List<ListedTeam>, is_admin: Boo
       if person.may_change { <AccountButtons person={person} is_admin={is_admin}/> }
       <label>
         "Their team"
-        <select value={edit @team_id} autofocus><TeamOptions all_teams={all_teams}/></select>
+        <select aria-label="Their team" value={edit @team_id} autofocus>
+          <TeamOptions all_teams={all_teams}/>
+        </select>
+        <small>
+          "While a round is open, someone who has a team stays on it until the round ends."
+        </small>
       </label>
       <footer>
         <button type="button" on.click={on.close()}>"Close"</button>

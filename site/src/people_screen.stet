@@ -11,14 +11,21 @@ data PersonRow { id: Text, name: Text, email: Text, team: Text, role: Text, stat
 
 PersonRow is fields.Fields
 
-const no_team = "No team"
+fn team_name(id: Text?, all_teams: [ListedTeam]) -> Text {
+  all_teams.first_where(team => team.id == id)?.details.name else "No team"
+}
 
 fn PersonRow.new(person: Person, all_teams: [ListedTeam]) -> PersonRow {
+  var team = team_name(person.team_id, all_teams)
+  if person.intended_team_id != person.team_id {
+    team.add(" ({team_name(person.intended_team_id, all_teams)} after this round)")
+  }
+
   PersonRow {
     id: person.id,
     name: person.name,
     email: person.email,
-    team: all_teams.first_where(team => team.id == person.team_id)?.details.name else no_team,
+    team,
     role: person.role.name,
     status: if person.is_disabled {
       "disabled"
