@@ -3,6 +3,8 @@
 /* The indigo of work jackets. The build works out the page's other colors from it. */
 @palette { color: #27498c; gray: warm }
 
+:root { --font-size: 15px }
+
 /* Signing in */
 .sign-in { width: 100%; max-width: 24rem; margin-inline: auto }
 .signed-out { visibility: hidden }
@@ -26,7 +28,9 @@ fieldset[name=code] { display: contents }
 
 /* Parts that several screens use */
 .cards { display: grid; grid-template-columns: repeat(auto-fill, minmax(min(19rem, 100%), 1fr)); gap: 1rem; padding: 0; list-style: none }
-.cards > li { align-content: start; margin: 0; overflow-wrap: anywhere }
+.card.stack > * { margin-block: 0 }
+.refusal h1 { font-size: 1.25rem }
+.cards > li { --gap: .6rem; align-content: start; margin: 0; overflow-wrap: anywhere }
 .place { display: flex; align-items: center; gap: .4rem; color: var(--muted-foreground) }
 .place svg { flex: none }
 .fields-in-a-row { display: flex; flex-flow: row wrap; align-items: start; gap: 1rem; max-width: none }
@@ -43,7 +47,7 @@ fieldset[name=code] { display: contents }
 .eyebrow { color: var(--muted-foreground); font-size: .9rem }
 .our-visit, .our-visitors { --gap: .5rem; align-content: start; overflow-wrap: anywhere }
 .our-visit h2, .our-visitors h2 { font-size: 1.75rem }
-.our-visit { border-inline-start: 4px solid var(--primary) }
+.our-visit { border-color: var(--primary) }
 .rotation { display: flex; flex-wrap: wrap; align-items: center; gap: 1rem 2rem }
 .rotation > * { flex: 1 1 20rem; min-width: 0 }
 .ring { width: 100%; max-height: 24rem; overflow: visible; color: var(--muted-foreground) }
@@ -64,7 +68,7 @@ fieldset[name=code] { display: contents }
 .sheet fieldset { display: grid; gap: .5rem; min-width: 0; margin: 0; padding: 0; border: 0 }
 .item-title { display: flex; align-items: center; gap: .4rem; padding: 0; font-size: 1.1rem; font-weight: 600 }
 .line { --gap: .75rem }
-.line textarea { min-height: 0 }
+.line textarea { width: 100%; min-height: 0 }
 .marks { display: grid; grid-template-columns: repeat(5, 1fr); gap: .4rem }
 .marks label { position: relative; display: grid; grid-template-columns: 1fr; justify-items: center; gap: 0; padding: .5rem 0; border: 1px solid var(--input); border-radius: var(--radius); font-size: .8rem; cursor: pointer }
 .marks label:hover { background: var(--muted) }

@@ -58,7 +58,7 @@ view RoundUnderWay(round: OpenRound, today: Date) {
 }
 
 view OurVisit(round_id: Str, visit: PlannedVisit) {
-  <article class="card stack wide our-visit">
+  <article class="card stack our-visit">
     <p class="eyebrow">"Your team, {visit.visitor.name}, visits"</p>
     <h2>{visit.host.name}</h2>
     <p class="place"><Icon name={icons.map_pin}/>{visit.host.area}</p>

@@ -26,7 +26,9 @@ pub view Layout(children: view()) {
 }
 
 // Goes around the screens that work without an account.
-pub view Porch(children: view()) in Layout {
+pub view Porch(children: view()) in Layout { <Welcome>children()</Welcome> }
+
+pub view Welcome(children: view()) {
   <div class="porch">
     <header>
       <Icon name={icons.factory}/>

@@ -62,11 +62,11 @@ view NewTeamForm() {
       form.reset()
     }
   >
-    <Field label="New team" name="name" placeholder="Press" required autocomplete="off"/>
+    <Field label="New team" name="name" placeholder="e.g. Press" required autocomplete="off"/>
     <Field
       label="Its area"
       name="area"
-      placeholder="Hall 1, north bay"
+      placeholder="e.g. Hall 1, north bay"
       required
       autocomplete="off"
     />
