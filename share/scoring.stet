@@ -24,3 +24,15 @@ pub fn score_of(marks: [Mark]) -> Score {
 
 expect score_of([5, 5, 5]) == 1000 and score_of([1]) == 200 and score_of([4, 3, 5, 4, 3]) == 760
 expect score_of([4, 3, 3]) == 667 and score_of([4, 4, 3]) == 733
+
+// Gives back what a strict visitor held back, or takes off what a generous one added. `strictness`
+// is in tenths of a point too.
+pub fn adjusted(original: Score, strictness: Int) -> Score {
+  claim if 0 <= original + strictness <= 1000 { result == original + strictness }
+
+  // A strict visitor never costs a team points, and a generous one never wins it any.
+  claim if strictness >= 0 { result >= original }
+  claim if strictness <= 0 { result <= original }
+
+  (original + strictness).clamp(0, 1000)
+}
