@@ -80,6 +80,23 @@ fieldset[name=code] { display: contents }
 .sheet footer { align-items: center }
 .sheet output { margin-inline-end: auto; font-weight: 600 }
 
+/* Results */
+main > header > select { width: auto }
+tr:has(.ours) { --row-background: color-mix(in srgb, var(--primary) 8%, var(--background)) }
+.shift { position: relative; display: block; height: 1.5rem; margin-inline: .5rem; border-inline: 1px solid var(--border); background: linear-gradient(var(--border) 0 0) center / 100% 1px no-repeat }
+.shift > * { position: absolute; top: 50%; translate: -50% -50% }
+.shift > .span { height: 3px; translate: 0 -50%; background: color-mix(in srgb, var(--primary-text) 45%, transparent) }
+.dot { display: inline-block; width: .8rem; height: .8rem; border-radius: 50% }
+.dot.original { border: 2px solid var(--muted-foreground); background: var(--background) }
+.dot.adjusted { background: var(--primary-text) }
+.legend { display: flex; flex-wrap: wrap; justify-content: end; gap: .25rem 1.25rem; color: var(--muted-foreground); font-size: .85rem }
+.legend .dot { margin-inline-end: .4rem; vertical-align: -.1rem }
+.averages { display: grid; grid-template-columns: fit-content(45%) 1fr auto; gap: .6rem 1rem }
+.averages > div { display: grid; grid-column: 1 / -1; grid-template-columns: subgrid; align-items: center }
+.averages dt, .averages dd { margin: 0; overflow-wrap: anywhere }
+.track { position: relative; display: block; height: .6rem; border-radius: 1rem; background: var(--muted) }
+.track > span { display: block; height: 100%; border-radius: inherit; background: var(--primary-text) }
+
 @media (max-width: 48rem) {
   .item-fields { grid-template-columns: 1fr auto }
   .item-fields > :nth-child(2) { grid-area: 2 / 1 / 3 / 3 }

@@ -6,7 +6,7 @@ import server/private_rows
 import ./account
 import ./criteria { Criterion }
 import ./roles { Role }
-import ./state { Report, ReportDraft, Round, State, Team }
+import ./state { Allowance, Report, ReportDraft, Round, State, Team }
 
 // Someone who may see the factory's records. Only this module can make one.
 pub check Viewer {
@@ -45,6 +45,24 @@ pub fn next_checklist(db: State, _viewer: Viewer) -> List<Criterion> { db.checkl
 
 pub fn round(db: State, _viewer: Viewer, id: Str) -> Round {
   db.rounds.get(id) else fail calls.not_found("There's no such round. It may have been canceled.")
+}
+
+// Oldest first.
+pub fn closed_round_ids(db: State, _viewer: Viewer) -> List<Text> {
+  db.rounds.all().keys().filter(id => db.open_round_id != id)
+}
+
+pub fn closed_round(db: State, viewer: Viewer, id: Str) -> Round {
+  if db.open_round_id == id {
+    fail calls.forbidden("The scores stay sealed until this round closes.")
+  }
+
+  round(db, viewer, id)
+}
+
+// For a visit in a closed round.
+pub fn allowance(db: State, _viewer: Viewer, round_id: Str, visitor_id: Str) -> Allowance {
+  db.allowances.get((round_id, visitor_id)) else panic("closing saves one for every team")
 }
 
 // ## Sheets

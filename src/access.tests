@@ -3,7 +3,7 @@ import server/access_test { Customer }
 import server/scenarios { anonymous }
 import server/two_worlds
 import ./account { joined, signed_in }
-import ./factory { filled_in, with_teams }
+import ./factory { after_two_rounds, filled_in }
 import ./main { play }
 import ./people { invited }
 import ./sheets
@@ -19,6 +19,7 @@ const refused_to_strangers = """
 const refused_to_members = """
   /_calls/* except /_calls/account/* /_calls/reset/* /_calls/session /_calls/sign_out
   /_calls/teams/list /_calls/checklist/current /_calls/rounds/this_month /_calls/sheets/*
+  /_calls/results/*
   """
 
 const refused_to_coordinators = """
@@ -35,7 +36,7 @@ test "each route refuses those who may not use it" with scenarios {
 
 fn play_during_a_round(scene: fn()) {
   play(() => {
-    _ = with_teams().open()
+    _ = after_two_rounds().open("2027-04")
     scene()
   })
 }
@@ -79,8 +80,8 @@ test "no other team, and no coordinator, can tell what a sheet says while its ro
   set_time_limit(5m)
   intent = each(sheets.Intent.keep_draft, :hand_in)
   two_worlds.run(play, worlds => {
-    plant = with_teams()
-    (round_id, press) = (plant.open(), plant.member("Press"))
+    plant = after_two_rounds()
+    (round_id, press) = (plant.open("2027-04"), plant.member("Press"))
     blank = press.send(Server.sheets.ours(round_id)).sheet
     (harsh, kind) = (filled_in([1; 5], "Nothing much"), filled_in([5; 5], "Their shadow boards"))
     _ = worlds.secretly_either(

@@ -1,20 +1,32 @@
 // How a round ends. Closing it unseals its scores for good, and canceling it throws them away.
 import calls { Seen }
-import server/backend { Staff, Tx }
+import server/backend { Staff, Tx, User }
+import ./access
 import ./calendar
+import ./estimate
+import ./history
 import ./placements
 import ./rounds
-import ./state { State }
+import ./state { Allowance, State }
 
 // This needs no `Seen`. A sheet that's in stays in, so a screen that's behind can only show more
 // missing than there are.
-export mutation close(_: Staff, edit db: State, edit tx: Tx, round_id: Text) {
+export mutation close(staff: Staff, edit db: State, edit tx: Tx, round_id: Text) {
   round = rounds.still_open(db, round_id)
   if not db.may_close(round_id, round, calendar.today(tx.now)) {
     fail calls.invalid("Some sheets aren't in, and their teams have until the end of the due date.")
   }
 
   end_round(edit db, round_id)
+
+  // The round's own scores are part of the evidence, now that it has closed.
+  comparisons = history.comparisons(db, access.viewer(db, User.of_staff(staff)))
+  for team_id in round.ring.teams {
+    db.allowances.put((round_id, team_id), Allowance {
+      strictness: estimate.strictness(comparisons, team_id),
+      comparisons: comparisons.count(it => it.seen.visitor == team_id),
+    })
+  }
 }
 
 // What a coordinator knew that they'd be throwing away.

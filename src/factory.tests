@@ -69,3 +69,22 @@ pub fn Factory.hand_in(
 }
 
 pub fn Factory.close(self, round_id: Str) { @admin.send(Server.closing.close(round_id)) }
+
+// Weld scores the areas fairly, at 72 for Press, 76 for Weld and 80 for Paint. Press gives 12
+// points less, and Paint 12 more. estimate.tests works out by hand that this makes their strictness
+// 7.2.
+pub fn after_two_rounds() -> Factory {
+  plant = with_teams()
+  february = plant.open("2027-02")
+  plant.hand_in(february, "Press", [4, 3, 3, 3, 3], "Color-coded gas hoses")
+  plant.hand_in(february, "Weld", [4, 4, 4, 4, 4], "Masks hang by the booth door")
+  plant.hand_in(february, "Paint", [5, 4, 4, 4, 4], "Dies are stored in running order")
+  plant.close(february)
+
+  march = plant.open("2027-03")  // The ring now runs the other way.
+  plant.hand_in(march, "Press", [4, 4, 3, 3, 3], "Dated lids on the paint tins")
+  plant.hand_in(march, "Weld", [4, 4, 4, 3, 3], "A photo of the tidy bench")
+  plant.hand_in(march, "Paint", [5, 5, 4, 4, 4], "Shadow boards for clamps")
+  plant.close(march)
+  plant
+}

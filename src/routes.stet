@@ -7,6 +7,7 @@ import ./checklist
 import ./closing
 import ./people
 import ./reset
+import ./results
 import ./rounds
 import ./sheets
 import ./state { database }
@@ -26,6 +27,7 @@ pub fn add(edit router: backend.Router) {
   closing.add_routes(edit router)
   people.add_routes(edit router)
   reset.add_routes(edit router)
+  results.add_routes(edit router)
   rounds.add_routes(edit router)
   sheets.add_routes(edit router)
   teams.add_routes(edit router)

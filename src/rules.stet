@@ -19,6 +19,7 @@ pub State is saved_state.Stored {
       open_round_id: _,
       drafts: _,
       reports: _,
+      allowances: _,
     } = after
 
     coordinator_rules(before, after, edit tx)
@@ -93,6 +94,12 @@ fn closing_rules(before: State, after: State, edit tx: saved_state.Tx) {
       or before.open_round_id == open_id
       or not before.rounds.has(open_id))
   tx.guard_rule("a closed round never changes or reopens", stays_closed)
+
+  set_at_close = after.allowances.all_changes(before.allowances, (key, _, _) => {
+    before.open_round_id == key.0 and after.open_round_id != key.0
+  })
+
+  tx.guard_rule("a round's adjustments are set only as it closes", set_at_close)
 
   today = calendar.today(tx.now)
   has_time = after.rounds.all_new_values(before.rounds, round => round.due, due => due >= today)

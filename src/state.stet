@@ -65,6 +65,10 @@ pub data Report { findings: List<Finding>, idea: Idea, author_id: Text }
 pub data DraftFinding { mark: Mark? = none, remark: Remark = "" }
 pub data ReportDraft { findings: List<DraftFinding> = [], idea: IdeaDraft = "" }
 
+// A visitor's strictness as it was estimated when their round closed, in tenths of a point, and how
+// many comparisons that rested on. It's saved so that later rounds don't change what was announced.
+pub data Allowance { strictness: Int, comparisons: Int }
+
 // A round's id, and then the visiting team's.
 pub type VisitKey = (Text, Text)
 
@@ -85,6 +89,8 @@ pub type State {
   // The visiting team owns these rows, and only access.stet can look inside them.
   pub drafts: store.Table<VisitKey, Private<ReportDraft>> = store.Table(),
   pub reports: store.Table<VisitKey, Private<Report>> = store.Table(),
+
+  pub allowances: store.Table<VisitKey, Allowance> = store.Table(),
 }
 
 pub State is store.Tables

@@ -164,3 +164,13 @@ test "nobody changes teams while a round is open" {
   expect not allows(in_march(), "boss", db => db.placements.put("aki", "weld"))
   expect not allows(in_march(), "boss", db => db.placements.remove("aki"))
 }
+
+test "a round's adjustments are set only as it closes" {
+  (round_id, is_closing) = (each("feb", "mar"), each(false, true))
+  is_allowed = allows(in_march(), "boss", db => {
+    db.allowances.put((round_id, "press"), Allowance { strictness: 50, comparisons: 1 })
+    if is_closing { close(edit db) }
+  }, now: overdue())
+
+  expect is_allowed == (round_id == "mar" and is_closing)
+}

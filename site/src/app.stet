@@ -8,6 +8,7 @@ import ./home_screen
 import ./layout { Shell, Welcome }
 import ./people_screen
 import ./reset_screens
+import ./results_screen
 import ./sheet_screen
 import ./sign_in { SignInForm }
 import ./teams_screen

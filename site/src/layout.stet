@@ -53,6 +53,7 @@ pub view Shell(children: view()) in Layout {
       <a class="brand" href="/"><Icon name={icons.factory}/>"Next Workshop"</a>
       <nav>
         <NavLink section="" href="/"><Icon name={icons.clipboard_check}/>"This month"</NavLink>
+        <NavLink section="results" href="/results"><Icon name={icons.trophy}/>"Results"</NavLink>
         <NavLink section="teams" href="/teams"><Icon name={icons.users}/>"Teams"</NavLink>
         <NavLink section="checklist" href="/checklist">
           <Icon name={icons.list_checks}/>"Checklist"

@@ -2,6 +2,7 @@
 import calls
 import editing { Draft }
 import locale
+import router
 import widgets/dialog
 import ../../src/closing { Cancellation }
 import ../../src/rounds { OpenRound, ThisMonth }
@@ -80,6 +81,7 @@ pub view RoundControls(round: OpenRound) {
 
     if await dialog.confirm("Close this round?", detail: detail, accept: "Close and publish") {
       await Server.closing.close(round.id)
+      router.push("/results")
     }
   }
 

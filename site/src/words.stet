@@ -16,3 +16,8 @@ pub fn deadline(due: Date, today: Date) -> Text {
 
 // Scores are counted in tenths of a point.
 pub fn points(tenths: Int) -> Text { locale.number(F64(tenths) / 10.0, decimals: 1) }
+
+pub fn signed_points(tenths: Int) -> Text {
+  sign = if tenths > 0 { "+" } else if tenths < 0 { "−" } else { "" }
+  "{sign}{points(tenths.abs())}"
+}

@@ -1,0 +1,87 @@
+import test_tabs { BrowserTab, css }
+import server/scenarios { kill, start, wait }
+import ./factory { after_two_rounds, with_teams }
+import ./main { play }
+
+with scenarios
+
+fn rows(tab: BrowserTab) -> List<Text> {
+  tab.texts(css(".standings tbody tr")).map(row => row.words().list().join(" "))
+}
+
+test "adjusted scores are shown beside the originals, and decide the ranks" with test_tabs {
+  play(() => {
+    tab = after_two_rounds().member("Weld").open_tab("/results")
+    expect tab.texts(css("h1")) == ["March 2027 results"]
+    expect rows(tab) == [
+      "Weld 1 Paint 88.0 −7.2 80.8",
+      "Paint 2 Press 68.0 +7.2 75.2",
+      "Press 3 Weld 72.0 0.0 72.0",
+    ]
+    expect tab.texts(css(".stats dd")) == [
+      "Weld",
+      "80.8 adjusted",
+      "80.8",
+      "Rank 1 of 3, originally 88.0",
+      "76.0",
+      "3 of 3 areas scored",
+    ]
+    expect tab.texts(css(".averages .number")) == ["4.3", "4.3", "3.7", "3.3", "3.3"]
+    expect tab.is_visible("60 to 100 points")
+    winner = ".standings tr:has(.ours)"
+    expect tab.attribute(css("{winner} .original"), "style") == "left: 70%;"
+    expect tab.attribute(css("{winner} .adjusted"), "style") == "left: 52%;"
+  })
+}
+
+test "a first round isn't adjusted, and stays as it was announced" with test_tabs {
+  play(() => {
+    plant = after_two_rounds()
+    kill()
+    start([])
+    tab = plant.member("Weld").open_tab("/results")
+    tab.type("Round", "February 2027")
+    expect tab.has_text(css(".alert"), "Nothing is adjusted in this round.")
+    expect rows(tab)
+      == ["Press 1 Paint 84.0 0.0 84.0", "Paint 2 Weld 80.0 0.0 80.0", "Weld 3 Press 64.0 0.0 64.0"]
+  })
+}
+
+test "equal scores share a rank, and a missed visit is named but not counted" with test_tabs {
+  play(() => {
+    plant = with_teams(["Press", "Weld", "Paint", "Stores"])
+    round_id = plant.open()
+    for name in ["Press", "Weld"] { plant.hand_in(round_id, name, [4; 5]) }
+    plant.hand_in(round_id, "Paint", [1; 5])
+    wait(120h)
+    tab = plant.admin.open_tab("/")
+    tab.click("Close the round")
+    tab.click("Close and publish")
+    expect rows(tab) == [
+      "Paint 1 Weld 80.0 0.0 80.0",
+      "Weld 1 Press 80.0 0.0 80.0",
+      "Stores 3 Paint 20.0 0.0 20.0",
+      "Press Stores Missed",
+    ]
+    expect tab.texts(css(".stats dd"))
+      == ["Paint and Weld", "80.0 adjusted", "60.0", "3 of 4 areas scored"]
+  })
+}
+
+test "an open round has no results, and a round with no sheets has no scores" with test_tabs {
+  play(() => {
+    plant = with_teams()
+    round_id = plant.open()
+    tab = plant.admin.open_tab("/results")
+    expect tab.is_visible("There are no results yet. They appear here when a round closes.")
+    expect plant.admin.send(Server.results.of_round(round_id)) fails e
+      and e.message.contains("sealed")
+    tab.close()  // The simulator can't keep a tab following changes for days.
+
+    wait(120h)
+    plant.close(round_id)
+    later = plant.admin.open_tab("/results")
+    expect rows(later) == ["Paint Weld Missed", "Press Paint Missed", "Weld Press Missed"]
+    expect later.count(css(".stats")) == 0
+  })
+}
