@@ -97,6 +97,22 @@ tr:has(.ours) { --row-background: color-mix(in srgb, var(--primary) 8%, var(--ba
 .track { position: relative; display: block; height: .6rem; border-radius: 1rem; background: var(--muted) }
 .track > span { display: block; height: 100%; border-radius: inherit; background: var(--primary-text) }
 
+/* A report, and a team's months */
+blockquote { margin: .4rem 0 0; color: var(--foreground); white-space: pre-line; overflow-wrap: anywhere }
+.idea blockquote { padding: 0; border: 0; font-size: 1.1rem }
+.mark-given { display: grid; flex: none; gap: .3rem; font-weight: 600 }
+.pips { display: flex; gap: 3px; margin-top: .3rem }
+.pips > span { width: .8rem; height: .8rem; border-radius: 3px; background: var(--border) }
+.pips > .filled { background: var(--primary-text) }
+.card.stack > .trend { width: calc(100% - 2rem); height: 15rem; margin-block: .5rem 2rem; margin-inline-start: 2rem; overflow: visible }
+.trend text { fill: var(--muted-foreground); font-size: .75rem }
+.trend .grid { stroke: var(--border) }
+.trend .level { text-anchor: end; dominant-baseline: middle }
+.trend .month { text-anchor: middle }
+.trend .path { stroke: var(--primary-text); stroke-width: 2.5 }
+.trend .original { fill: var(--card); stroke: var(--muted-foreground); stroke-width: 2 }
+.trend .adjusted { fill: var(--primary-text) }
+
 @media (max-width: 48rem) {
   .item-fields { grid-template-columns: 1fr auto }
   .item-fields > :nth-child(2) { grid-area: 2 / 1 / 3 / 3 }

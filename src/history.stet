@@ -16,14 +16,20 @@ pub data Inspection {
 
 pub fn Inspection.score(self) -> Score { scoring.score_of(@report.findings.map(it => it.mark)) }
 
+pub fn inspection_of(
+  db: State,
+  viewer: Viewer,
+  round_id: Str,
+  round: Round,
+  host_id: Str,
+) -> Inspection? {
+  visitor_id = try round.ring.visitor_of(host_id)
+  report = try access.report(db, viewer, round_id, visitor_id)
+  Inspection { round_id, month: round.month, visitor_id, host_id, report }
+}
+
 pub fn inspections(db: State, viewer: Viewer, round_id: Str, round: Round) -> List<Inspection> {
-  round.ring.visits().filter_map(visit => Inspection {
-    round_id,
-    month: round.month,
-    visitor_id: visit.visitor,
-    host_id: visit.host,
-    report: try access.report(db, viewer, round_id, visit.visitor),
-  })
+  round.ring.teams.filter_map(host_id => inspection_of(db, viewer, round_id, round, host_id))
 }
 
 // Teams change their people and their habits, so strictness goes by about a year's rounds.

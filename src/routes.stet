@@ -6,6 +6,7 @@ import ./account_mail
 import ./checklist
 import ./closing
 import ./people
+import ./reports
 import ./reset
 import ./results
 import ./rounds
@@ -26,6 +27,7 @@ pub fn add(edit router: backend.Router) {
   checklist.add_routes(edit router)
   closing.add_routes(edit router)
   people.add_routes(edit router)
+  reports.add_routes(edit router)
   reset.add_routes(edit router)
   results.add_routes(edit router)
   rounds.add_routes(edit router)

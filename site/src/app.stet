@@ -7,10 +7,12 @@ import ./checklist_screen
 import ./home_screen
 import ./layout { Shell, Welcome }
 import ./people_screen
+import ./report_screen
 import ./reset_screens
 import ./results_screen
 import ./sheet_screen
 import ./sign_in { SignInForm }
+import ./team_screen
 import ./teams_screen
 
 const config = site.Config {}

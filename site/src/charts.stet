@@ -15,7 +15,7 @@ expect Axis.around([720, 610]).low == 600 and Axis.around([1000]).low == 800
 expect Axis.around([]).low == 0 and Axis { low: 600 }.percent(700) == 25.0
 
 pub view Legend() {
-  <p class="legend wide-only">
+  <p class="legend">
     <span><span class="dot original"></span>"Original"</span>
     <span><span class="dot adjusted"></span>"Adjusted for the visitor's strictness"</span>
   </p>

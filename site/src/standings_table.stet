@@ -57,7 +57,10 @@ pub view StandingsTable(shown: RoundResults) {
   <data_table.Table table={@table} label="Standings" class="standings">
     view cell(row, field) {
       match field {
-        "team" => <span class.ours={row.is_mine}>{row.team}</span>
+        "team" if row.original is none => <span class.ours={row.is_mine}>{row.team}</span>
+        "team" => <a class="row-link" class.ours={row.is_mine} href="/results/{shown.id}/{row.id}">
+          {row.team}
+        </a>
         "original" if row.original is none => <span class="badge warning">"Missed"</span>
         "original" => if row.original is some(score) { "{words.points(score)}" }
         "adjustment" => if row.adjustment is some(change) { "{words.signed_points(change)}" }
@@ -67,7 +70,7 @@ pub view StandingsTable(shown: RoundResults) {
       }
     }
   </data_table.Table>
-  <Legend/>
+  <div class="wide-only"><Legend/></div>
 }
 
 view Shift(row: StandingRow, axis: Axis) {

@@ -31,7 +31,7 @@ view TeamCard(team: ListedTeam, may_edit: Bool) {
 
   <li class="card stack team">
     <header class="row">
-      <h2>{@details.name}</h2>
+      <h2><a href="/teams/{team.id}">{@details.name}</a></h2>
       if team.is_mine { <span class="badge primary">"Your team"</span> }
       if @details.is_resting { <span class="badge">"Resting"</span> }
       if may_edit {

@@ -4,6 +4,8 @@ import time { Date, YearMonth }
 
 pub fn month(of: YearMonth) -> Text { locale.date(of.first_day(), :month_and_year) }
 
+pub fn short_month(of: YearMonth) -> Text { locale.month_name(of.month, short: true) }
+
 pub fn deadline(due: Date, today: Date) -> Text {
   day = locale.date(due, :month_and_day)
   match time.days_between(today, due) {

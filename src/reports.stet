@@ -1,0 +1,68 @@
+// What visitors wrote about one team's area: a single report, and the scores month by month.
+import calls
+import time { YearMonth }
+import server/backend { User }
+import ../share/scoring { Mark }
+import ./access
+import ./account
+import ./history
+import ./results { Scores }
+import ./state { State }
+import ./teams { TeamLabel }
+
+pub data ReportLine { title: Text, hint: Text, mark: Mark, remark: Text }
+
+pub data FullReport {
+  month: YearMonth,
+  host: TeamLabel,
+  visitor: TeamLabel,
+  author: Text,
+  scores: Scores,
+  lines: List<ReportLine>,
+  idea: Text,
+}
+
+export query about(user: User, db: State, round_id: Text, host_id: Text) -> FullReport {
+  viewer = access.viewer(db, user)
+  round = access.closed_round(db, viewer, round_id)
+  inspection = history.inspection_of(db, viewer, round_id, round, host_id)
+    else fail calls.not_found("No sheet was handed in about that area in that round.")
+
+  findings = inspection.report.findings
+  FullReport {
+    month: round.month,
+    host: teams.label(db, viewer, host_id),
+    visitor: teams.label(db, viewer, inspection.visitor_id),
+    author: account.name_of(db, inspection.report.author_id),
+    scores: results.scores_of(db, viewer, inspection),
+    lines: List.filled_by(findings.size, i => ReportLine {
+      title: round.checklist[i].title,
+      hint: round.checklist[i].hint,
+      mark: findings[i].mark,
+      remark: findings[i].remark,
+    }),
+    idea: inspection.report.idea,
+  }
+}
+
+pub data PastVisit { key round_id: Text, month: YearMonth, visitor: Text, scores: Scores }
+
+// `visits` has those that the team received, oldest first.
+pub data TeamRecord { team: TeamLabel, visits: List<PastVisit> }
+
+export query of_team(user: User, db: State, team_id: Text) -> TeamRecord {
+  viewer = access.viewer(db, user)
+  var record = TeamRecord { team: teams.label(db, viewer, team_id), visits: [] }
+  for round_id in access.closed_round_ids(db, viewer) {
+    round = access.round(db, viewer, round_id)
+    inspection = history.inspection_of(db, viewer, round_id, round, team_id) else continue
+    record.visits.push(PastVisit {
+      round_id,
+      month: round.month,
+      visitor: access.team(db, viewer, inspection.visitor_id).name,
+      scores: results.scores_of(db, viewer, inspection),
+    })
+  }
+
+  record
+}
