@@ -113,6 +113,20 @@ blockquote { margin: .4rem 0 0; color: var(--foreground); white-space: pre-line;
 .trend .original { fill: var(--card); stroke: var(--muted-foreground); stroke-width: 2 }
 .trend .adjusted { fill: var(--primary-text) }
 
+/* Strictness */
+.leanings { display: grid; gap: 2px }
+.leaning { display: grid; grid-template-columns: minmax(6rem, 22%) 1fr 3rem; align-items: center; gap: .75rem; width: 100%; margin: 0; padding: .4rem .75rem; border-radius: var(--radius); text-align: start }
+button.leaning:hover { background: var(--muted) }
+button.leaning[aria-pressed=true] { background: color-mix(in srgb, var(--primary) 10%, var(--background)) }
+.leaning .name { display: grid; overflow-wrap: anywhere }
+.leaning .name small { color: var(--muted-foreground) }
+.leaning .number { text-align: end }
+.leaning .ends { display: flex; grid-column: 2; justify-content: space-between; font-size: .85rem }
+.balance { position: relative; height: 2.25rem; background: linear-gradient(var(--input) 0 0) center / 1px 100% no-repeat }
+.balance > span { position: absolute; inset-block: .55rem; border-radius: 0 4px 4px 0; background: var(--primary-text) }
+.balance > .generous { border-radius: 4px 0 0 4px; background: #d9772b }
+.method ol { display: grid; gap: .5rem; max-width: 46rem }
+
 @media (max-width: 48rem) {
   .item-fields { grid-template-columns: 1fr auto }
   .item-fields > :nth-child(2) { grid-area: 2 / 1 / 3 / 3 }

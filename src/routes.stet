@@ -12,6 +12,7 @@ import ./results
 import ./rounds
 import ./sheets
 import ./state { database }
+import ./strictness
 import ./teams
 
 // To keep one user from filling the server, add `calls_per_tenant` (`stet doc OVERLOAD`).
@@ -32,6 +33,7 @@ pub fn add(edit router: backend.Router) {
   results.add_routes(edit router)
   rounds.add_routes(edit router)
   sheets.add_routes(edit router)
+  strictness.add_routes(edit router)
   teams.add_routes(edit router)
   backend.add_sign_out(edit router, database)
   router.background(() => account_mail.send_codes(database))

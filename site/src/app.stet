@@ -12,6 +12,7 @@ import ./reset_screens
 import ./results_screen
 import ./sheet_screen
 import ./sign_in { SignInForm }
+import ./strictness_screen
 import ./team_screen
 import ./teams_screen
 

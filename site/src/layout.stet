@@ -54,6 +54,9 @@ pub view Shell(children: view()) in Layout {
       <nav>
         <NavLink section="" href="/"><Icon name={icons.clipboard_check}/>"This month"</NavLink>
         <NavLink section="results" href="/results"><Icon name={icons.trophy}/>"Results"</NavLink>
+        <NavLink section="strictness" href="/strictness">
+          <Icon name={icons.scale}/>"Strictness"
+        </NavLink>
         <NavLink section="teams" href="/teams"><Icon name={icons.users}/>"Teams"</NavLink>
         <NavLink section="checklist" href="/checklist">
           <Icon name={icons.list_checks}/>"Checklist"
