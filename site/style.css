@@ -127,6 +127,13 @@ button.leaning[aria-pressed=true] { background: color-mix(in srgb, var(--primary
 .balance > .generous { border-radius: 4px 0 0 4px; background: #d9772b }
 .method ol { display: grid; gap: .5rem; max-width: 46rem }
 
+/* Ideas */
+.cards > .idea { display: flex; flex-direction: column }
+.card.stack.idea > footer { margin-top: auto; padding-top: .4rem }
+.idea button[aria-pressed=true] { background: var(--primary); color: var(--primary-foreground) }
+.source { font-size: .85rem }
+.borrowers { --gap: .3rem }
+
 @media (max-width: 48rem) {
   .item-fields { grid-template-columns: 1fr auto }
   .item-fields > :nth-child(2) { grid-area: 2 / 1 / 3 / 3 }

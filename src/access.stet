@@ -6,7 +6,7 @@ import server/private_rows
 import ./account
 import ./criteria { Criterion }
 import ./roles { Role }
-import ./state { Allowance, Report, ReportDraft, Round, State, Team }
+import ./state { Allowance, Report, ReportDraft, Round, Stage, State, Team }
 
 // Someone who may see the factory's records. Only this module can make one.
 pub check Viewer {
@@ -109,4 +109,16 @@ pub fn assignment(db: State, viewer: Viewer, round_id: Str) -> Assignment {
   team_id = viewer.team_id else fail calls.forbidden("You aren't on a team, so you have no sheet.")
   host_id = found.ring.host_of(team_id) else fail calls.forbidden("Your team isn't in this round.")
   Assignment { round_id, round: found, team_id, host_id }
+}
+
+// ## Ideas
+
+// The id of each team that's borrowing the idea seen at `host_id`, and how far it has got.
+pub fn borrowers(db: State, _viewer: Viewer, round_id: Str, host_id: Str) -> List<(Text, Stage)> {
+  db.borrowings.all().under((round_id, host_id)).map(row => (row.key().2, row.value()))
+}
+
+// The team for which the viewer may borrow an idea that was seen at `host_id`.
+pub fn borrowing_team(viewer: Viewer, host_id: Str) -> Text? {
+  if viewer.team_id == host_id { none } else { viewer.team_id }
 }

@@ -5,6 +5,7 @@ import ./account
 import ./account_mail
 import ./checklist
 import ./closing
+import ./ideas
 import ./people
 import ./reports
 import ./reset
@@ -27,6 +28,7 @@ pub fn add(edit router: backend.Router) {
   account.add_routes(edit router)
   checklist.add_routes(edit router)
   closing.add_routes(edit router)
+  ideas.add_routes(edit router)
   people.add_routes(edit router)
   reports.add_routes(edit router)
   reset.add_routes(edit router)

@@ -20,12 +20,14 @@ pub State is saved_state.Stored {
       drafts: _,
       reports: _,
       allowances: _,
+      borrowings: _,
     } = after
 
     coordinator_rules(before, after, edit tx)
     round_rules(before, after, edit tx)
     closing_rules(before, after, edit tx)
     sheet_rules(before, after, edit tx)
+    borrowing_rules(before, after, edit tx)
   }
 }
 
@@ -139,4 +141,13 @@ fn State.may_write(self, user_id: Str, key: VisitKey) -> Bool {
     and @placements.get(user_id) == team_id
     and @rounds.get(round_id) is some(round)
     and round.ring.host_of(team_id) is not none
+}
+
+fn borrowing_rules(before: State, after: State, edit tx: saved_state.Tx) {
+  by_the_borrowers = after.borrowings.all_changes(before.borrowings, (key, _, _) => {
+    (_, host_id, team_id) = key
+    before.placements.get(tx.user_id) == team_id and team_id != host_id
+  })
+
+  tx.guard_rule("only a team's members say that it's borrowing another's idea", by_the_borrowers)
 }

@@ -72,6 +72,13 @@ pub data Allowance { strictness: Int, comparisons: Int }
 // A round's id, and then the visiting team's.
 pub type VisitKey = (Text, Text)
 
+// ## Ideas
+
+pub type Stage = trying | adopted
+
+// The round's id, the id of the team at which the idea was seen, and the borrowing team's.
+pub type BorrowingKey = (Text, Text, Text)
+
 // ## The tables
 
 pub type State {
@@ -91,6 +98,7 @@ pub type State {
   pub reports: store.Table<VisitKey, Private<Report>> = store.Table(),
 
   pub allowances: store.Table<VisitKey, Allowance> = store.Table(),
+  pub borrowings: store.Table<BorrowingKey, Stage> = store.Table(),
 }
 
 pub State is store.Tables

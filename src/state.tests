@@ -174,3 +174,10 @@ test "a round's adjustments are set only as it closes" {
 
   expect is_allowed == (round_id == "mar" and is_closing)
 }
+
+test "only a team's members say that it's borrowing another's idea" {
+  (user_id, host_id) = (each("aki", "ben", "boss"), each("press", "weld"))
+  is_allowed =
+    allows(factory(), user_id, db => db.borrowings.put(("feb", host_id, "press"), :trying))
+  expect is_allowed == (user_id == "aki" and host_id == "weld")
+}

@@ -5,6 +5,7 @@ import site
 import ./account_screen
 import ./checklist_screen
 import ./home_screen
+import ./ideas_screen
 import ./layout { Shell, Welcome }
 import ./people_screen
 import ./report_screen

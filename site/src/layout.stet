@@ -57,12 +57,15 @@ pub view Shell(children: view()) in Layout {
         <NavLink section="strictness" href="/strictness">
           <Icon name={icons.scale}/>"Strictness"
         </NavLink>
+        <NavLink section="ideas" href="/ideas"><Icon name={icons.lightbulb}/>"Ideas"</NavLink>
         <NavLink section="teams" href="/teams"><Icon name={icons.users}/>"Teams"</NavLink>
-        <NavLink section="checklist" href="/checklist">
+        <NavLink section="checklist" href="/checklist" class="wide-only">
           <Icon name={icons.list_checks}/>"Checklist"
         </NavLink>
         if @me.is_coordinator {
-          <NavLink section="people" href="/people"><Icon name={icons.contact}/>"People"</NavLink>
+          <NavLink section="people" href="/people" class="wide-only">
+            <Icon name={icons.contact}/>"People"
+          </NavLink>
         }
       </nav>
       <div class="row who">

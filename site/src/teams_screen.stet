@@ -17,6 +17,10 @@ view TeamsScreen() at "/teams" in Shell {
       <h1>"Teams"</h1>
       <p>"Each team looks after one area."</p>
     </hgroup>
+
+    // A phone's bar has no room for these.
+    <a class="button narrow-only" href="/checklist">"Checklist"</a>
+    if @me.is_coordinator { <a class="button narrow-only" href="/people">"People"</a> }
   </header>
   if @me.is_coordinator { <NewTeamForm/> }
   if @all_teams.is_empty() { <p class="empty">"There are no teams yet."</p> }

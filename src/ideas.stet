@@ -1,0 +1,94 @@
+// The ideas that visitors brought home, and which teams are borrowing each. An idea is part of its
+// sheet, so it's sealed until the round closes.
+import calls
+import text_search
+import time { YearMonth }
+import unicode
+import server/backend { User }
+import ./access { Viewer }
+import ./history { Inspection }
+import ./state { State }
+import ./teams { TeamLabel }
+
+pub type Stage = state.Stage
+
+pub data Borrower { team: TeamLabel, stage: Stage }
+
+pub data ListedIdea {
+  round_id: Text,
+  month: YearMonth,
+  text: Text,
+  host: TeamLabel,
+  visitor: Text,
+  borrowers: List<Borrower>,
+  may_borrow: Bool,
+}
+
+pub type Selection = everything | borrowed_by_us | from_our_area
+
+pub data Board { ideas: List<ListedIdea>, has_more: Bool }
+
+// Gives the newest `limit` ideas that match.
+export query board(
+  user: User,
+  db: State,
+  search: Text,
+  selection: Selection,
+  limit: Size,
+) -> Board {
+  viewer = access.viewer(db, user)
+  var ideas = List<ListedIdea>()
+  for round_id in access.closed_round_ids(db, viewer).reversed() {
+    for inspection in history.inspections(
+      db,
+      viewer,
+      round_id,
+      access.round(db, viewer, round_id),
+    ) {
+      idea = listed(db, viewer, inspection)
+      if not matches(idea, search, selection) { continue }
+      if ideas.size == limit { return Board { ideas, has_more: true } }
+      ideas.push(idea)
+    }
+  }
+
+  Board { ideas, has_more: false }
+}
+
+fn listed(db: State, viewer: Viewer, inspection: Inspection) -> ListedIdea {
+  stages = access.borrowers(db, viewer, inspection.round_id, inspection.host_id)
+  ListedIdea {
+    round_id: inspection.round_id,
+    month: inspection.month,
+    text: inspection.report.idea,
+    host: teams.label(db, viewer, inspection.host_id),
+    visitor: access.team(db, viewer, inspection.visitor_id).name,
+    borrowers: stages.map(((id, stage)) => Borrower { team: teams.label(db, viewer, id), stage }),
+    may_borrow: access.borrowing_team(viewer, inspection.host_id) is not none,
+  }
+}
+
+fn matches(idea: ListedIdea, search: Str, selection: Selection) -> Bool {
+  is_selected = match selection {
+    :everything => true
+    :borrowed_by_us => idea.borrowers.any(borrower => borrower.team.is_mine)
+    :from_our_area => idea.host.is_mine
+  }
+
+  is_selected and text_search.contains("{idea.text}\n{idea.host.name}", unicode.trim(search))
+}
+
+// Says how far the caller's team has got with an idea, or with none that it isn't borrowing it.
+export mutation borrow(user: User, edit db: State, round_id: Text, host_id: Text, stage: Stage?) {
+  viewer = access.viewer(db, user)
+  round = access.closed_round(db, viewer, round_id)
+  if history.inspection_of(db, viewer, round_id, round, host_id) is none {
+    fail calls.not_found("There's no such idea.")
+  }
+
+  team_id = access.borrowing_team(viewer, host_id)
+    else fail calls.forbidden("Only another team can borrow an area's idea.")
+
+  key = (round_id, host_id, team_id)
+  if stage is some(reached) { db.borrowings.put(key, reached) } else { db.borrowings.remove(key) }
+}

@@ -1,0 +1,72 @@
+import test_tabs { css }
+import server/scenarios { becomes_true }
+import ./factory { after_two_rounds }
+import ./main { play }
+
+with scenarios
+
+const lids = css(".idea", showing: "Dated lids")
+
+test "the board lists closed rounds' ideas, newest first, and can be searched" with test_tabs {
+  play(() => {
+    plant = after_two_rounds()
+    plant.hand_in(plant.open("2027-04"), "Press", [3; 5], "Still sealed")
+    tab = plant.member("Weld").open_tab("/ideas?limit=3")
+    march: List<Text> = [
+      "A photo of the tidy bench",
+      "Dated lids on the paint tins",
+      "Shadow boards for clamps",
+    ]
+    expect tab.texts(css("blockquote")) == march
+    expect tab.has_text(lids, "Seen at Paint by Press, March 2027")
+    tab.click("Show older ideas")
+    expect tab.count(css(".idea")) == 6 and not tab.is_visible("Show older ideas")
+
+    tab.click("From our area")
+    expect tab.texts(css("blockquote")) == ["Shadow boards for clamps", "Color-coded gas hoses"]
+    expect tab.count(css(".idea button")) == 0
+    tab.type("Search the ideas", "GAS ")
+    expect becomes_true(2s, () => tab.texts(css("blockquote")) == ["Color-coded gas hoses"])
+    tab.type("Search the ideas", "sealed")
+    expect becomes_true(2s, () => tab.is_visible("No ideas match."))
+  })
+}
+
+test "a team tries an idea, adopts it and takes that back, and its source sees each step"
+    with test_tabs {
+  play(() => {
+    plant = after_two_rounds()
+    (weld, paint) = (
+      plant.member("Weld").open_tab("/ideas?search=lids"),
+      plant.member("Paint").open_tab("/ideas"),
+    )
+    weld.click("We're trying it")
+    expect becomes_true(5s, () => paint.has_text(lids, "Weld is trying it"))
+    weld.click("We've adopted it")
+    expect becomes_true(5s, () => paint.texts(css(".badge")) == ["Weld adopted it"])
+
+    ours = Server.ideas.board("", :borrowed_by_us, 30)
+    expect plant.member("Weld").send(ours).ideas.map(idea => idea.text)
+      == ["Dated lids on the paint tins"]
+    expect plant.member("Press").send(ours).ideas.is_empty()
+    weld.click("We've adopted it")
+    expect becomes_true(5s, () => paint.count(css(".badge")) == 0)
+  })
+}
+
+test "nobody borrows their own area's idea, a sealed one, or one for a team that they aren't on" {
+  play(() => {
+    plant = after_two_rounds()
+    idea = copy plant.admin.send(Server.ideas.board("lids", :everything, 1)).ideas[0]
+    for outsider in [plant.member("Paint"), copy plant.admin] {
+      expect outsider.send(Server.ideas.borrow(idea.round_id, idea.host.id, :trying)) fails e
+        and e.message == "Only another team can borrow an area's idea."
+    }
+
+    (april, weld) = (plant.open("2027-04"), plant.member("Weld"))
+    expect weld.send(Server.ideas.borrow(april, idea.host.id, :trying)) fails e
+      and e.message.contains("sealed")
+    expect weld.send(Server.ideas.borrow(idea.round_id, "x", :trying)) fails e
+      and e.kind is :not_found
+  })
+}
