@@ -67,6 +67,8 @@ fieldset[name=code] { display: contents }
 .sheet form { max-width: none }
 .sheet fieldset { display: grid; gap: .5rem; min-width: 0; margin: 0; padding: 0; border: 0 }
 .item-title { display: flex; align-items: center; gap: .4rem; padding: 0; font-size: 1.1rem; font-weight: 600 }
+.sheet fieldset p { margin: 0 }
+.follow-up { padding: .4rem .6rem; border-radius: var(--radius); background: var(--muted); overflow-wrap: anywhere }
 .line { --gap: .75rem }
 .line textarea { width: 100%; min-height: 0 }
 .marks { display: grid; grid-template-columns: repeat(5, 1fr); gap: .4rem }

@@ -85,3 +85,11 @@ test "an open round has no results, and a round with no sheets has no scores" wi
     expect later.count(css(".stats")) == 0
   })
 }
+
+test "the first screen sums up the latest closed round" with test_tabs {
+  play(() => {
+    tab = after_two_rounds().member("Paint").open_tab("/")
+    expect tab.is_visible("How March 2027 went")
+    expect tab.is_visible("75.2") and tab.is_visible("Rank 2 of 3, originally 68.0")
+  })
+}

@@ -8,6 +8,7 @@ import ../share/scoring { Mark }
 import ./access { Assignment, Viewer }
 import ./account
 import ./checklist { Item }
+import ./history
 import ./state { DraftFinding, Finding, Idea, IdeaDraft, Remark, Report, ReportDraft, State }
 import ./teams { TeamLabel }
 
@@ -15,12 +16,17 @@ import ./teams { TeamLabel }
 pub data Line { key id: Int, mark: Mark?, remark: Remark }
 pub data Sheet { lines: List<Line>, idea: IdeaDraft }
 
+// What the area's last visitors wrote about an item, so that these can see if it has been put
+// right. Their mark is left out, since it would sway the new one.
+pub data FollowUp { item_id: Int, remark: Text }
+
 pub data OurSheet {
   month: YearMonth,
   host: TeamLabel,
   items: List<Item>,
   sheet: Sheet,
   handed_in_by: Text?,
+  follow_ups: List<FollowUp>,
 }
 
 export query ours(user: User, db: State, round_id: Text) -> OurSheet {
@@ -33,7 +39,23 @@ export query ours(user: User, db: State, round_id: Text) -> OurSheet {
     items: checklist.items_of(visit.round.checklist),
     sheet: saved_sheet(db, viewer, visit),
     handed_in_by: report.map(it => account.name_of(db, it.author_id)),
+    follow_ups: follow_ups(db, viewer, visit.host_id),
   }
+}
+
+fn follow_ups(db: State, viewer: Viewer, host_id: Str) -> List<FollowUp> {
+  for round_id in access.closed_round_ids(db, viewer).reversed() {
+    round = access.round(db, viewer, round_id)
+    last_visit = history.inspection_of(db, viewer, round_id, round, host_id) else continue
+    remarks = List.filled_by(round.checklist.size, i => FollowUp {
+      item_id: round.checklist[i].id,
+      remark: last_visit.report.findings[i].remark,
+    })
+
+    return remarks.filter(it => not it.remark.is_blank())
+  }
+
+  []
 }
 
 fn saved_sheet(db: State, viewer: Viewer, visit: Assignment) -> Sheet {

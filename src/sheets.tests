@@ -2,6 +2,7 @@ import tasks
 import test_tabs { BrowserTab, css }
 import server/scenarios { becomes_true, kill, start, wait }
 import ./account { joined }
+import ./checklist { Checklist }
 import ./factory { filled_in, with_teams }
 import ./main { play }
 import ./people
@@ -136,5 +137,27 @@ test "a stranger, or a coordinator who is on no team, has no sheet" {
       expect outsider.send(Server.sheets.save(round_id, Edit.of(sheet, sheet), :hand_in)) fails e
         and e.kind is :forbidden
     }
+  })
+}
+
+test "visitors are shown what was last noted about the area, under the same item" with test_tabs {
+  play(() => {
+    plant = with_teams()
+    (february, press) = (plant.open("2027-02"), plant.member("Press"))
+    for crew in plant.crews { plant.hand_in(february, crew.name, [3; 5]) }
+    var noted = filled_in([3; 5])
+    noted.lines[0].remark = "Old jigs by the door"
+    _ = press.send(Server.sheets.save(february, Edit.of(filled_in([3; 5]), noted), :hand_in))
+    plant.close(february)
+    seen = plant.admin.send(Server.checklist.current())
+    _ = plant.admin.send(Server.checklist.update(Edit.of(seen, Checklist {
+      items: seen.items.reversed(),
+    })))
+
+    march = plant.open()
+    tab = plant.member("Paint").open_tab("/sheet/{march}")  // It's now Paint that visits Weld.
+    expect tab.texts(css(".follow-up")) == ["Noted last time: “Old jigs by the door”"]
+    expect tab.has_text(css(".line", showing: "Sort (seiri)"), "Old jigs")
+    expect press.send(Server.sheets.ours(march)).follow_ups.is_empty()
   })
 }

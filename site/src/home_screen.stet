@@ -2,8 +2,10 @@
 import icons { Icon }
 import time { Date }
 import ../../src/account
+import ../../src/results { RoundResults }
 import ../../src/rounds { OpenRound, PlannedVisit }
 import ./layout { Shell }
+import ./results_screen { Highlights }
 import ./ring_drawing { RingDrawing }
 import ./round_controls { OpenRoundForm, RoundControls }
 import ./words
@@ -11,6 +13,7 @@ import ./words
 view HomeScreen() at "/" in Shell {
   live me = await Server.account.me()
   live current = await Server.rounds.this_month()
+  live latest = await Server.results.of_round(none)
 
   <title>"This month"</title>
   if @current.round is some(round) {
@@ -25,6 +28,17 @@ view HomeScreen() at "/" in Shell {
     </header>
     if @me.is_coordinator { <OpenRoundForm current={@current}/> }
   }
+  if @latest is some(shown) { <LatestResults shown={shown}/> }
+}
+
+view LatestResults(shown: RoundResults) {
+  <section>
+    <header>
+      <h2>"How {words.month(shown.month)} went"</h2>
+      <a href="/results">"See the results"</a>
+    </header>
+    <Highlights standings={shown.standings}/>
+  </section>
 }
 
 view RoundUnderWay(round: OpenRound, today: Date) {

@@ -47,7 +47,10 @@ view SheetForm(round_id: Text, ours: OurSheet) {
 
   <form edits={edit @draft} key={round_id} on.submit={await save(form)}>
     <drafts.Autosave name="sheet"/>
-    for i, item in ours.items { <LineFields item={item} line={edit @draft.lines[i]}/> }
+    for i, item in ours.items {
+      follow_up = ours.follow_ups.first_where(it => it.item_id == item.id)?.remark
+      <LineFields item={item} follow_up={follow_up} line={edit @draft.lines[i]}/>
+    }
     <div class="card stack">
       <label>
         <span class="item-title"><Icon name={icons.lightbulb}/>"One idea worth borrowing"</span>
@@ -77,11 +80,12 @@ view SheetForm(round_id: Text, ours: OurSheet) {
   </form>
 }
 
-view LineFields(item: Item, edit line: Draft<Line>) {
+view LineFields(item: Item, follow_up: Text?, edit line: Draft<Line>) {
   <div class="card stack line">
     <fieldset>
       <legend class="item-title">{item.title}</legend>
       <p class="muted">{item.hint}</p>
+      if follow_up is some(remark) { <p class="follow-up">"Noted last time: “{remark}”"</p> }
       <div class="marks">
         for mark in scoring.every_mark {
           <label>
