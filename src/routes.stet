@@ -5,6 +5,7 @@ import ./account
 import ./account_mail
 import ./checklist
 import ./closing
+import ./download
 import ./ideas
 import ./people
 import ./reports
@@ -28,6 +29,7 @@ pub fn add(edit router: backend.Router) {
   account.add_routes(edit router)
   checklist.add_routes(edit router)
   closing.add_routes(edit router)
+  download.add_routes(edit router)
   ideas.add_routes(edit router)
   people.add_routes(edit router)
   reports.add_routes(edit router)

@@ -1,6 +1,9 @@
 // A closed round's results.
+import browser
+import icons { Icon }
 import locale
 import router
+import ../../src/download
 import ../../src/results { ClosedRound, ItemAverage, RoundResults, Standing }
 import ./layout { Shell }
 import ./standings_table { StandingsTable }
@@ -15,6 +18,7 @@ view ResultsScreen(round: Text? = none) at "/results" in Shell {
     <header>
       <h1>"{words.month(shown.month)} results"</h1>
       <RoundPicker closed={@closed} shown_id={shown.id}/>
+      <DownloadButton/>
     </header>
     <Results shown={shown}/>
   } else {
@@ -29,6 +33,18 @@ view RoundPicker(closed: List<ClosedRound>, shown_id: Text) {
       <option value={round.id}>{words.month(round.month)}</option>
     }
   </select>
+}
+
+view DownloadButton() {
+  <button
+    class="wide-only"
+    on.click={
+      scores = await Server.download.all_scores()
+      Files.download(File([scores], "scores.csv"))
+    }
+  >
+    <Icon name={icons.download}/>"Download all"
+  </button>
 }
 
 view Results(shown: RoundResults) {

@@ -1,0 +1,35 @@
+// Every closed round's scores, as a file for a spreadsheet.
+import csv
+import server/backend { User }
+import ./access { Viewer }
+import ./history { Inspection }
+import ./results
+import ./state { State }
+
+export query all_scores(user: User, db: State) -> Text {
+  viewer = access.viewer(db, user)
+  var file =
+    csv.Writer.for_people(',', [:general, :general, :words, :words, :general, :general, :words])
+  file.write_row(["Year", "Month", "Area", "Visited by", "Original", "Adjusted", "Idea"])
+  for id in access.closed_round_ids(db, viewer) {
+    for inspection in history.inspections(db, viewer, id, access.round(db, viewer, id)) {
+      file.write_row(cells(db, viewer, inspection))
+    }
+  }
+
+  // Without the byte-order mark, Excel would garble Japanese.
+  "\u{feff}{file.take_text()}"
+}
+
+fn cells(db: State, viewer: Viewer, inspection: Inspection) -> List<Text> {
+  scores = results.scores_of(db, viewer, inspection)
+  [
+    "{inspection.month.year}",
+    "{inspection.month.month}",
+    access.team(db, viewer, inspection.host_id).name,
+    access.team(db, viewer, inspection.visitor_id).name,
+    "{scores.original / 10}.{scores.original % 10}",
+    "{scores.adjusted / 10}.{scores.adjusted % 10}",
+    inspection.report.idea,
+  ]
+}
