@@ -29,24 +29,27 @@ fieldset[name=code] { display: contents }
 /* Parts that several screens use */
 .cards { display: grid; grid-template-columns: repeat(auto-fill, minmax(min(19rem, 100%), 1fr)); gap: 1rem; padding: 0; list-style: none }
 .card.stack > * { margin-block: 0 }
+.list small { white-space: normal }
+.stats dd { overflow-wrap: anywhere }
 .refusal h1 { font-size: 1.25rem }
 .cards > li { --gap: .6rem; align-content: start; margin: 0; overflow-wrap: anywhere }
 .place { display: flex; align-items: center; gap: .4rem; color: var(--muted-foreground) }
 .place svg { flex: none }
 .fields-in-a-row { display: flex; flex-flow: row wrap; align-items: start; gap: 1rem; max-width: none }
 .fields-in-a-row > div { flex: 1 1 11rem }
-.fields-in-a-row > button { margin-top: 1.6rem }
+.fields-in-a-row > button { margin-top: 1.75rem }
 
 /* The checklist */
 .checklist-editor { max-width: none }
 .item-fields { display: grid; flex: 1; grid-template-columns: minmax(10rem, 1fr) 3fr auto; align-items: start; gap: .75rem; padding-block: .5rem }
 .item-fields textarea { min-height: 0 }
-.item-fields > button { margin-top: 1.6rem }
+.item-fields > button { margin-top: 1.75rem }
 
 /* This month */
 .eyebrow { color: var(--muted-foreground); font-size: .9rem }
 .our-visit, .our-visitors { --gap: .5rem; align-content: start; overflow-wrap: anywhere }
 .our-visit h2, .our-visitors h2 { font-size: 1.75rem }
+.card.stack.our-visit > .row { margin-top: .5rem }
 .our-visit { border-color: var(--primary) }
 .rotation { display: flex; flex-wrap: wrap; align-items: center; gap: 1rem 2rem }
 .rotation > * { flex: 1 1 20rem; min-width: 0 }
@@ -85,13 +88,17 @@ fieldset[name=code] { display: contents }
 /* Results */
 main > header > select { width: auto }
 tr:has(.ours) { --row-background: color-mix(in srgb, var(--primary) 8%, var(--background)) }
+.area { display: grid; padding-block: .35rem; white-space: normal }
+.area a { color: var(--primary-text); font-weight: 600 }
+.area small { color: var(--muted-foreground); font-weight: 400 }
+.standings { margin-top: 2rem }
 .shift { position: relative; display: block; height: 1.5rem; margin-inline: .5rem; border-inline: 1px solid var(--border); background: linear-gradient(var(--border) 0 0) center / 100% 1px no-repeat }
 .shift > * { position: absolute; top: 50%; translate: -50% -50% }
 .shift > .span { height: 3px; translate: 0 -50%; background: color-mix(in srgb, var(--primary-text) 45%, transparent) }
 .dot { display: inline-block; width: .8rem; height: .8rem; border-radius: 50% }
 .dot.original { border: 2px solid var(--muted-foreground); background: var(--background) }
 .dot.adjusted { background: var(--primary-text) }
-.legend { display: flex; flex-wrap: wrap; justify-content: end; gap: .25rem 1.25rem; color: var(--muted-foreground); font-size: .85rem }
+.legend { max-width: none; display: flex; flex-wrap: wrap; justify-content: end; gap: .25rem 1.25rem; color: var(--muted-foreground); font-size: .85rem }
 .legend .dot { margin-inline-end: .4rem; vertical-align: -.1rem }
 .averages { display: grid; grid-template-columns: fit-content(45%) 1fr auto; gap: .6rem 1rem }
 .averages > div { display: grid; grid-column: 1 / -1; grid-template-columns: subgrid; align-items: center }
@@ -100,7 +107,7 @@ tr:has(.ours) { --row-background: color-mix(in srgb, var(--primary) 8%, var(--ba
 .track > span { display: block; height: 100%; border-radius: inherit; background: var(--primary-text) }
 
 /* A report, and a team's months */
-blockquote { margin: .4rem 0 0; color: var(--foreground); white-space: pre-line; overflow-wrap: anywhere }
+blockquote { margin: .4rem 0 0; padding-inline-start: .75rem; border-inline-start: 3px solid var(--primary-text); color: var(--foreground); white-space: pre-line; overflow-wrap: anywhere }
 .idea blockquote { padding: 0; border: 0; font-size: 1.1rem }
 .mark-given { display: grid; flex: none; gap: .3rem; font-weight: 600 }
 .pips { display: flex; gap: 3px; margin-top: .3rem }
@@ -117,7 +124,7 @@ blockquote { margin: .4rem 0 0; color: var(--foreground); white-space: pre-line;
 
 /* Strictness */
 .leanings { display: grid; gap: 2px }
-.leaning { display: grid; grid-template-columns: minmax(6rem, 22%) 1fr 3rem; align-items: center; gap: .75rem; width: 100%; margin: 0; padding: .4rem .75rem; border-radius: var(--radius); text-align: start }
+.leaning { display: grid; grid-template-columns: minmax(6rem, 22%) 1fr 3rem; align-items: center; gap: .75rem; width: 100%; max-width: none; margin: 0; padding: .4rem .75rem; border-radius: var(--radius); text-align: start }
 button.leaning:hover { background: var(--muted) }
 button.leaning[aria-pressed=true] { background: color-mix(in srgb, var(--primary) 10%, var(--background)) }
 .leaning .name { display: grid; overflow-wrap: anywhere }
@@ -131,14 +138,20 @@ button.leaning[aria-pressed=true] { background: color-mix(in srgb, var(--primary
 
 /* Ideas */
 .cards > .idea { display: flex; flex-direction: column }
-.card.stack.idea > footer { margin-top: auto; padding-top: .4rem }
+.card.stack.idea > footer { justify-content: start; margin-top: auto; padding-top: .4rem }
 .idea button[aria-pressed=true] { background: var(--primary); color: var(--primary-foreground) }
 .source { font-size: .85rem }
 .borrowers { --gap: .3rem }
 
-@media (max-width: 48rem) {
+@media (width < 48rem) {
   .item-fields { grid-template-columns: 1fr auto }
   .item-fields > :nth-child(2) { grid-area: 2 / 1 / 3 / 3 }
+  :is(.standings, .working) tbody tr { display: grid; grid-template-columns: repeat(4, 1fr); gap: .25rem .5rem; padding-inline: .5rem }
+  :is(.standings, .working) tbody td:not(.wide-only) { display: flex; flex-direction: column; align-items: start; gap: 0; min-width: 0; padding-inline: 0; text-indent: 0 }
+  :is(.standings, .working) tbody td::before { position: static; width: auto; margin: 0 }
+  :is(.standings, .working) tbody td:first-child { grid-column: 1 / -1 }
+  :is(.standings, .working) tbody tr::before, :is(.standings, .working) tbody tr::after { display: none }
+  .working tbody tr { grid-template-columns: 2fr 1fr 1fr 1fr }
   .porch { grid-template: auto 1fr / 1fr }
   .porch > header { padding-block: 1.5rem; font-size: 1rem }
   .fields-in-a-row > button { flex-basis: 100%; margin-top: 0 }

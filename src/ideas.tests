@@ -40,16 +40,16 @@ test "a team tries an idea, adopts it and takes that back, and its source sees e
       plant.member("Weld").open_tab("/ideas?search=lids"),
       plant.member("Paint").open_tab("/ideas"),
     )
-    weld.click("We're trying it")
+    weld.click("Trying it")
     expect becomes_true(5s, () => paint.has_text(lids, "Weld is trying it"))
-    weld.click("We've adopted it")
+    weld.click("Adopted")
     expect becomes_true(5s, () => paint.texts(css(".badge")) == ["Weld adopted it"])
 
     ours = Server.ideas.board("", :borrowed_by_us, 30)
     expect plant.member("Weld").send(ours).ideas.map(idea => idea.text)
       == ["Dated lids on the paint tins"]
     expect plant.member("Press").send(ours).ideas.is_empty()
-    weld.click("We've adopted it")
+    weld.click("Adopted")
     expect becomes_true(5s, () => paint.count(css(".badge")) == 0)
   })
 }

@@ -14,15 +14,16 @@ test "adjusted scores are shown beside the originals, and decide the ranks" with
     tab = after_two_rounds().member("Weld").open_tab("/results")
     expect tab.texts(css("h1")) == ["March 2027 results"]
     expect rows(tab) == [
-      "Weld 1 Paint 88.0 −7.2 80.8",
-      "Paint 2 Press 68.0 +7.2 75.2",
-      "Press 3 Weld 72.0 0.0 72.0",
+      "Weld Visited by Paint 1 88.0 −7.2 80.8",
+      "Paint Visited by Press 2 68.0 +7.2 75.2",
+      "Press Visited by Weld 3 72.0 0.0 72.0",
     ]
     expect tab.texts(css(".stats dd")) == [
       "Weld",
       "80.8 adjusted",
       "80.8",
       "Rank 1 of 3, originally 88.0",
+      "Read your report",
       "76.0",
       "3 of 3 areas scored",
     ]
@@ -42,8 +43,11 @@ test "a first round isn't adjusted, and stays as it was announced" with test_tab
     tab = plant.member("Weld").open_tab("/results")
     tab.type("Round", "February 2027")
     expect tab.has_text(css(".alert"), "Nothing is adjusted in this round.")
-    expect rows(tab)
-      == ["Press 1 Paint 84.0 0.0 84.0", "Paint 2 Weld 80.0 0.0 80.0", "Weld 3 Press 64.0 0.0 64.0"]
+    expect rows(tab) == [
+      "Press Visited by Paint 1 84.0 0.0 84.0",
+      "Paint Visited by Weld 2 80.0 0.0 80.0",
+      "Weld Visited by Press 3 64.0 0.0 64.0",
+    ]
   })
 }
 
@@ -58,10 +62,10 @@ test "equal scores share a rank, and a missed visit is named but not counted" wi
     tab.click("Close the round")
     tab.click("Close and publish")
     expect rows(tab) == [
-      "Paint 1 Weld 80.0 0.0 80.0",
-      "Weld 1 Press 80.0 0.0 80.0",
-      "Stores 3 Paint 20.0 0.0 20.0",
-      "Press Stores Missed",
+      "Paint Visited by Weld 1 80.0 0.0 80.0",
+      "Weld Visited by Press 1 80.0 0.0 80.0",
+      "Stores Visited by Paint 3 20.0 0.0 20.0",
+      "Press Visited by Stores Missed",
     ]
     expect tab.texts(css(".stats dd"))
       == ["Paint and Weld", "80.0 adjusted", "60.0", "3 of 4 areas scored"]
@@ -81,7 +85,11 @@ test "an open round has no results, and a round with no sheets has no scores" wi
     wait(120h)
     plant.close(round_id)
     later = plant.admin.open_tab("/results")
-    expect rows(later) == ["Paint Weld Missed", "Press Paint Missed", "Weld Press Missed"]
+    expect rows(later) == [
+      "Paint Visited by Weld Missed",
+      "Press Visited by Paint Missed",
+      "Weld Visited by Press Missed",
+    ]
     expect later.count(css(".stats")) == 0
   })
 }

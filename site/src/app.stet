@@ -1,5 +1,6 @@
 // The page. Each screen is a view with an address, in one of the files that's imported here.
 import calls { CallError }
+import icons { Icon }
 import router
 import site
 import ./account_screen
@@ -27,6 +28,7 @@ view ErrorPage(error: CallError) at else in Shell {
     <Welcome><SignInForm/></Welcome>
   } else {
     <div class="empty refusal">
+      <Icon name={icons.traffic_cone}/>
       <h1>{error.message}</h1>
       if not router.segments().is_empty() { <a href="/">"Go to this month's round"</a> }
     </div>

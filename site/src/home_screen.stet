@@ -37,7 +37,7 @@ view LatestResults(shown: RoundResults) {
       <h2>"How {words.month(shown.month)} went"</h2>
       <a href="/results">"See the results"</a>
     </header>
-    <Highlights standings={shown.standings}/>
+    <Highlights shown={shown}/>
   </section>
 }
 

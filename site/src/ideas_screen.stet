@@ -88,14 +88,14 @@ view IdeaCard(idea: ListedIdea) {
           aria-pressed={@our_stage == some(:trying)}
           on.click={await choose(:trying)}
         >
-          <Icon name={icons.flask_conical}/>"We're trying it"
+          <Icon name={icons.flask_conical}/>"Trying it"
         </button>
         <button
           class="small"
           aria-pressed={@our_stage == some(:adopted)}
           on.click={await choose(:adopted)}
         >
-          <Icon name={icons.check}/>"We've adopted it"
+          <Icon name={icons.check}/>"Adopted"
         </button>
       </footer>
     }

@@ -4,7 +4,7 @@ import icons { Icon }
 import locale
 import router
 import ../../src/download
-import ../../src/results { ClosedRound, ItemAverage, RoundResults, Standing }
+import ../../src/results { ClosedRound, ItemAverage, RoundResults }
 import ./layout { Shell }
 import ./standings_table { StandingsTable }
 import ./words
@@ -50,7 +50,7 @@ view DownloadButton() {
 view Results(shown: RoundResults) {
   live scores = shown.standings.filter_map(standing => standing.scores)
 
-  <Highlights standings={shown.standings}/>
+  <Highlights shown={shown}/>
   if not @scores.is_empty() and @scores.all(it => it.comparisons == 0) {
     <p class="alert">
       "Nothing is adjusted in this round. That begins once two different teams have scored the same area."
@@ -60,10 +60,10 @@ view Results(shown: RoundResults) {
   if not shown.item_averages.is_empty() { <ItemAverages averages={shown.item_averages}/> }
 }
 
-pub view Highlights(standings: List<Standing>) {
-  live adjusted = standings.filter_map(standing => standing.scores?.adjusted)
+pub view Highlights(shown: RoundResults) {
+  live adjusted = shown.standings.filter_map(standing => standing.scores?.adjusted)
   live winners =
-    standings.filter(standing => standing.rank == 1).map(standing => standing.host.name)
+    shown.standings.filter(standing => standing.rank == 1).map(standing => standing.host.name)
 
   best = @adjusted.max() else return
 
@@ -75,13 +75,14 @@ pub view Highlights(standings: List<Standing>) {
       </dd>
       <dd>"{words.points(best)} adjusted"</dd>
     </div>
-    if standings.first_where(standing => standing.host.is_mine) is some(ours)
+    if shown.standings.first_where(standing => standing.host.is_mine) is some(ours)
         and ours.scores is some(scores)
         and ours.rank is some(rank) {
       <div>
         <dt>"Your area"</dt>
         <dd>{words.points(scores.adjusted)}</dd>
         <dd>"Rank {rank} of {@adjusted.size}, originally {words.points(scores.original)}"</dd>
+        <dd><a href="/results/{shown.id}/{ours.host.id}">"Read your report"</a></dd>
       </div>
     }
     <div>
@@ -89,7 +90,7 @@ pub view Highlights(standings: List<Standing>) {
       <dd>
         {words.points((2 * @adjusted.sum(it => Int(it)) + @adjusted.size) / (2 * @adjusted.size))}
       </dd>
-      <dd>"{@adjusted.size} of {standings.size} areas scored"</dd>
+      <dd>"{@adjusted.size} of {shown.standings.size} areas scored"</dd>
     </div>
   </dl>
 }

@@ -38,11 +38,10 @@ pub view StandingsTable(shown: RoundResults) {
     .flat_map(it => [it.original, it.adjusted]))
   live columns = [
     data_table.column("team", "Area"),
-    data_table.column("rank", "Rank", numeric: true),
-    data_table.column("visitor", "Visited by"),
-    data_table.column("original", "Original", numeric: true),
-    data_table.column("adjustment", "Adjustment", numeric: true),
-    data_table.column("adjusted", "Adjusted", numeric: true),
+    data_table.column("rank", "Rank", width: 80, numeric: true),
+    data_table.column("original", "Original", width: 116, numeric: true),
+    data_table.column("adjustment", "Adjustment", width: 116, numeric: true),
+    data_table.column("adjusted", "Adjusted", width: 116, numeric: true),
     data_table.column(
       "shift",
       "{@axis.low / 10} to 100 points",
@@ -57,10 +56,7 @@ pub view StandingsTable(shown: RoundResults) {
   <data_table.Table table={@table} label="Standings" class="standings">
     view cell(row, field) {
       match field {
-        "team" if row.original is none => <span class.ours={row.is_mine}>{row.team}</span>
-        "team" => <a class="row-link" class.ours={row.is_mine} href="/results/{shown.id}/{row.id}">
-          {row.team}
-        </a>
+        "team" => <AreaCell row={row} round_id={shown.id}/>
         "original" if row.original is none => <span class="badge warning">"Missed"</span>
         "original" => if row.original is some(score) { "{words.points(score)}" }
         "adjustment" => if row.adjustment is some(change) { "{words.signed_points(change)}" }
@@ -71,6 +67,17 @@ pub view StandingsTable(shown: RoundResults) {
     }
   </data_table.Table>
   <div class="wide-only"><Legend/></div>
+}
+
+view AreaCell(row: StandingRow, round_id: Str) {
+  <span class="area" class.ours={row.is_mine}>
+    if row.original is none {
+      <span>{row.team}</span>
+    } else {
+      <a class="row-link" href="/results/{round_id}/{row.id}">{row.team}</a>
+    }
+    <small>"Visited by {row.visitor}"</small>
+  </span>
 }
 
 view Shift(row: StandingRow, axis: Axis) {
