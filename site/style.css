@@ -143,7 +143,7 @@ button.leaning[aria-pressed=true] { background: color-mix(in srgb, var(--primary
 .source { font-size: .85rem }
 .borrowers { --gap: .3rem }
 
-@media (width < 48rem) {
+@media (max-width: 48rem) {
   .item-fields { grid-template-columns: 1fr auto }
   .item-fields > :nth-child(2) { grid-area: 2 / 1 / 3 / 3 }
   :is(.standings, .working) tbody tr { display: grid; grid-template-columns: repeat(4, 1fr); gap: .25rem .5rem; padding-inline: .5rem }

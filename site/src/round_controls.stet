@@ -22,6 +22,7 @@ pub view OpenRoundForm(current: ThisMonth) {
       <FirstSteps/>
     } else if @months.first_where(month => month >= current.today.year_month()) is some(suggested) {
       <WhoTakesPart active={active}/>
+      // allow(unchecked-edit): the fields only suggest a month and a date for a new round.
       <form class="fields-in-a-row" on.submit={_ = await Server.rounds.open(form)}>
         <div>
           <label>
