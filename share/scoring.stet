@@ -18,6 +18,7 @@ pub type Score = Int where 0 <= it <= 1000
 // The marks as a share of full marks, to the nearest tenth, whatever the checklist's length.
 pub fn score_of(marks: [Mark]) -> Score {
   require not marks.is_empty()
+  claim 2 * (result * marks.size - 200 * marks.sum(mark => Int(mark))).abs() <= marks.size
 
   (marks.sum(mark => Int(mark)) * 400 + marks.size) / (marks.size * 2)
 }

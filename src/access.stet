@@ -101,6 +101,11 @@ pub check Assignment {
 }
 
 pub fn assignment(db: State, viewer: Viewer, round_id: Str) -> Assignment {
+  // Nobody is given a sheet about their own area, or another team's sheet.
+  claim if succeeds {
+    viewer.team_id == result.team_id and viewer.team_id != result.host_id
+  }
+
   found = round(db, viewer, round_id)
   if db.open_round_id != round_id {
     fail calls.forbidden("That round has closed, so its sheets can't be changed.")

@@ -34,20 +34,20 @@ pub data Cancellation { round_id: Text, sheets_in: Int }
 
 export mutation cancel(_: Staff, edit db: State, seen: Seen<Cancellation>) {
   round_id = seen.value.round_id
-  _ = rounds.still_open(db, round_id)
+  round = rounds.still_open(db, round_id)
   seen.check_unchanged(
     Cancellation { round_id, sheets_in: db.reports.count_under(round_id) },
     message: "Another sheet has come in since you looked. Canceling would throw it away too.",
   )
 
-  for key in db.reports.all().under(round_id).keys() { db.reports.remove(key) }
   db.rounds.remove(round_id)
   end_round(edit db, round_id)
+  for team_id in round.ring.teams { db.reports.remove((round_id, team_id)) }
 }
 
 // Drafts go, since a sheet that wasn't handed in is never shown.
 fn end_round(edit db: State, round_id: Str) {
-  for key in db.drafts.all().under(round_id).keys() { db.drafts.remove(key) }
   db.open_round_id = none
+  for key in db.drafts.all().under(round_id).keys() { db.drafts.remove(key) }
   placements.make_waiting_moves(edit db)
 }

@@ -7,11 +7,20 @@ import ./ring { Ring }
 
 // `earlier` has the rings of past rounds, oldest first. Returns none for fewer than two teams.
 pub fn plan(teams: [Text], earlier: [Ring]) -> Ring? {
+  claim if result is some(ring) { is_permutation(ring.teams, teams) } else { teams.size < 2 }
+
   if teams.size < 2 { return none }
+
+  // The search only says how to sort the teams, so no mistake in it could lose or repeat one.
+  order = freshest_order(teams, earlier)
+  Ring { teams: teams.sorted_by(team => order.find(team) else order.size) }
+}
+
+fn freshest_order(teams: [Text], earlier: [Ring]) -> List<Text> {
   staleness = Staleness(teams, earlier)
   orders = List.filled_by(teams.size, first => staleness.improve(staleness.start_from(first)))
-  best = try orders.min_by(order => staleness.total(order))
-  Ring { teams: best.map(position => teams[position]) }
+  best = orders.min_by(order => staleness.total(order)) else return []
+  best.map(position => teams[position])
 }
 
 // How much better it would be to avoid each visit, by the visitor's position and then the host's.

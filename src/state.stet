@@ -104,10 +104,19 @@ pub type State {
 pub State is store.Tables
 
 pub fn State.active_team_ids(self) -> List<Text> {
+  claim every id: Text {
+    result.has(id) == (@teams.row(id) is some(team) and not team.is_resting)
+  }
+
   @teams.all().keys().filter(id => @teams.get(id)?.is_resting == false)
 }
 
 pub fn State.is_after_every_round(self, month: YearMonth) -> Bool {
+  // The rules and the code both call this, so only this claim would notice a mistake in it.
+  claim result == every id: Text {
+    if @rounds.row(id) is some(round) { round.month < month }
+  }
+
   @rounds.all().values().all(round => round.month < month)
 }
 
