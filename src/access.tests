@@ -3,10 +3,13 @@ import server/access_test { Customer }
 import server/scenarios { anonymous }
 import server/two_worlds
 import ./account { joined, signed_in }
+import ./closing
 import ./factory { after_two_rounds, filled_in }
+import ./ideas
 import ./main { play }
 import ./people { invited }
 import ./sheets
+import ./reports
 import ./rounds
 
 // ## Roles
@@ -82,6 +85,7 @@ test "no other team, and no coordinator, can tell what a sheet says while its ro
   two_worlds.run(play, worlds => {
     plant = after_two_rounds()
     (round_id, press) = (plant.open("2027-04"), plant.member("Press"))
+    expect press.send(Server.sheets.ours(round_id)).host.name == "Weld"
     blank = press.send(Server.sheets.ours(round_id)).sheet
     (harsh, kind) = (filled_in([1; 5], "Nothing much"), filled_in([5; 5], "Their shadow boards"))
     _ = worlds.secretly_either(
@@ -90,6 +94,14 @@ test "no other team, and no coordinator, can tell what a sheet says while its ro
       () => press.post_call(Server.sheets.save(round_id, Edit.of(blank, harsh), intent)),
       () => press.post_call(Server.sheets.save(round_id, Edit.of(blank, kind), intent)),
     )
+
+    // The test can't find these calls by itself, and their replies are compared too.
+    for outsider in [plant.member("Weld"), copy plant.admin] {
+      _ = outsider.post_call(Server.reports.about(round_id, plant.crew("Weld").team_id))
+      _ = outsider.post_call(Server.ideas.board("Nothing much", :everything, 30))
+      _ = outsider.post_call(Server.sheets.save(round_id, Edit.of(harsh, kind), :hand_in))
+      _ = outsider.post_call(Server.closing.close(round_id))
+    }
   })
 }
 

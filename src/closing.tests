@@ -4,6 +4,8 @@ import test_tabs { css }
 import server/scenarios { becomes_true, wait }
 import ./factory { day, filled_in, with_teams }
 import ./main { play }
+import ./reports
+import ./results
 import ./sheets
 
 with scenarios
@@ -87,7 +89,7 @@ test "canceling throws the sheets away and frees the month, but not from a scree
   })
 }
 
-test "a correction that races the close is either saved or refused, in plain words" {
+test "a correction that races the close is either in the results or refused" {
   play(() => {
     simulate(only: [], () => {
       plant = with_teams()
@@ -100,8 +102,40 @@ test "a correction that races the close is either saved or refused, in plain wor
         plant.member("Press").post_call(Server.sheets.save(round_id, change, :hand_in))
       })
 
+      is_saved = replies[1].status() == 200
       expect replies[0].status() == 200
-      expect replies[1].status() == 200 or replies[1].contains("That round has closed")
+      expect is_saved or replies[1].contains("That round has closed")
+      report = plant.admin.send(Server.reports.about(round_id, plant.crew("Weld").team_id))
+      expect report.scores.original == if is_saved { 1000 } else { 600 }
     })
+  })
+}
+
+test "a round closes with all of its results, even if the server crashes or its disk fails" {
+  set_time_limit(120s)
+  play(() => {
+    plant = with_teams()
+    round_id = plant.open()
+    for crew in plant.crews { plant.hand_in(round_id, crew.name, [4; 5]) }
+    same_call = plant.admin.with_header("idempotency-key", "closing")
+    _ = simulate(() => same_call.post_call(Server.closing.close(round_id)))
+    same_call.send(Server.closing.close(round_id))
+    published = plant.admin.send(Server.results.of_round(round_id)) else panic("it has closed")
+    expect published.standings.filter_map(it => it.scores?.adjusted) == [800, 800, 800]
+  })
+}
+
+test "someone who is correcting their sheet when the round closes is told so" with test_tabs {
+  play(() => {
+    plant = with_teams()
+    round_id = plant.open()
+    for crew in plant.crews { plant.hand_in(round_id, crew.name, [4; 5]) }
+    tab = plant.member("Press").open_tab("/sheet/{round_id}")
+    tab.type("Remark on Sort (seiri)", "One more thing")
+    plant.close(round_id)
+    expect becomes_true(
+      5s,
+      () => tab.is_visible("That round has closed, so its sheets can't be changed."),
+    )
   })
 }
