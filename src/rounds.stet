@@ -15,6 +15,7 @@ pub data OpenRound {
   month: YearMonth,
   due: Date,
   may_close: Bool,
+  leaves_us_out: Bool,         // The viewer's team was resting when it opened, or is newer.
   visits: List<PlannedVisit>,  // in the ring's order
 }
 
@@ -42,6 +43,7 @@ fn describe(db: State, viewer: Viewer, id: Str, today: Date) -> OpenRound {
     month: round.month,
     due: round.due,
     may_close: db.may_close(id, round, today),
+    leaves_us_out: viewer.team_id is some(ours) and not round.ring.teams.has(ours),
     visits,
   }
 }

@@ -3,6 +3,8 @@ import test_tabs { css }
 import server/scenarios { kill, start, wait }
 import ./factory { day, month, with_teams }
 import ./main { play }
+import ./people { invited }
+import ./sheets
 import ./teams { TeamDetails }
 
 with scenarios
@@ -73,5 +75,19 @@ test "of three people who open a round at once, one succeeds, and it outlasts a 
       start([])
       expect plant.open_round() == opened
     })
+  })
+}
+
+test "a team that's added during a round is told that it has no visit" with test_tabs {
+  play(() => {
+    plant = with_teams()
+    round_id = plant.open()
+    stores = plant.admin.send(Server.teams.add(TeamDetails { name: "Stores", area: "Dock" }))
+    (newcomer, _) = invited("stores", team_id: stores)
+    notice = "Your team isn't in this round, so it has no visit to make."
+    expect newcomer.open_tab("/").is_visible(notice)
+    expect not plant.member("Press").open_tab("/").is_visible(notice)
+    expect newcomer.send(Server.sheets.ours(round_id)) fails e
+      and e.message == "Your team isn't in this round."
   })
 }

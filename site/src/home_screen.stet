@@ -48,6 +48,9 @@ view RoundUnderWay(round: OpenRound, today: Date) {
       <p class.danger={round.due < today}>{words.deadline(round.due, today)}</p>
     </hgroup>
   </header>
+  if round.leaves_us_out {
+    <p class="alert">"Your team isn't in this round, so it has no visit to make."</p>
+  }
   if round.visits.first_where(visit => visit.visitor.is_mine) is some(outgoing)
       and round.visits.first_where(visit => visit.host.is_mine) is some(incoming) {
     <div class="columns">
