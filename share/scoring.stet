@@ -26,6 +26,9 @@ pub fn score_of(marks: [Mark]) -> Score {
 expect score_of([5, 5, 5]) == 1000 and score_of([1]) == 200 and score_of([4, 3, 5, 4, 3]) == 760
 expect score_of([4, 3, 3]) == 667 and score_of([4, 4, 3]) == 733
 
+// Teams change their people and their habits, so strictness goes by about a year's rounds.
+pub const rounds_remembered = 12
+
 // Gives back what a strict visitor held back, or takes off what a generous one added. `strictness`
 // is in tenths of a point too.
 pub fn adjusted(original: Score, strictness: Int) -> Score {

@@ -29,6 +29,8 @@ fieldset[name=code] { display: contents }
 /* Parts that several screens use */
 .cards { display: grid; grid-template-columns: repeat(auto-fill, minmax(min(19rem, 100%), 1fr)); gap: 1rem; padding: 0; list-style: none }
 .card.stack > * { margin-block: 0 }
+.alert { max-width: none }
+form.card { align-content: start }
 .list small { white-space: normal }
 .stats dd { overflow-wrap: anywhere }
 .refusal h1 { font-size: 1.25rem }

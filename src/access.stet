@@ -9,11 +9,7 @@ import ./roles { Role }
 import ./state { Allowance, Report, ReportDraft, Round, Stage, State, Team }
 
 // Someone who may see the factory's records. Only this module can make one.
-pub check Viewer {
-  pub readonly id: Text,
-  pub readonly team_id: Text?,
-  pub readonly is_coordinator: Bool,
-}
+pub check Viewer { pub readonly team_id: Text? }
 
 // Anyone can join, so an account alone shows nothing.
 pub fn viewer(db: State, user: User) -> Viewer {
@@ -26,7 +22,7 @@ pub fn viewer(db: State, user: User) -> Viewer {
     fail calls.forbidden("You aren't on a team yet. Ask the coordinator to put you on one.")
   }
 
-  Viewer { id: user.id, team_id, is_coordinator }
+  Viewer { team_id }
 }
 
 // Every team by its id, oldest first.

@@ -32,13 +32,10 @@ pub fn inspections(db: State, viewer: Viewer, round_id: Str, round: Round) -> Li
   round.ring.teams.filter_map(host_id => inspection_of(db, viewer, round_id, round, host_id))
 }
 
-// Teams change their people and their habits, so strictness goes by about a year's rounds.
-pub const rounds_remembered = 12
-
 // The evidence of each team's strictness, oldest first.
 pub fn comparisons(db: State, viewer: Viewer) -> List<Comparison> {
   closed = access.closed_round_ids(db, viewer)
-  recent = closed[max(0, closed.size - rounds_remembered)..]
+  recent = closed[max(0, closed.size - scoring.rounds_remembered)..]
   found = recent.flat_map(id => inspections(db, viewer, id, access.round(db, viewer, id)))
   estimate.compare(found.map(it => Observation {
     month: it.month,

@@ -1,4 +1,4 @@
-// Scenes run the real main on a simulated network, disk and clock. teams.tests has examples.
+// Scenes run the real main on a simulated network, disk and clock. factory.tests has helpers.
 import server/scenarios
 import ./account { joined }  // so that stet eval has it
 import ./factory             // and this

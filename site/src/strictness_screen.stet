@@ -2,6 +2,7 @@
 import fields
 import time { Date }
 import extra/data_table
+import ../../share/scoring
 import ../../src/strictness { TeamStrictness }
 import ./layout { Shell }
 import ./words
@@ -121,7 +122,7 @@ view Method() {
         "A team that keeps giving less than expected is strict, and one that gives more is generous. Being sent to untidy areas doesn't make a team strict."
       </li>
       <li>
-        "Its gaps are shared over one more visit than it made, so a single odd day counts for little. Only the last 12 rounds count."
+        "Its gaps are shared over one more visit than it made, so a single odd day counts for little. Only the last {scoring.rounds_remembered} rounds count."
       </li>
       <li>
         "This is an estimate. An area that really did slip for a month makes that month's visitor look a little stricter, which is why the original score is always shown too."
