@@ -42,3 +42,19 @@
 
 ## Other rules
 - Dates are Japan's, wherever the server or the reader is.
+- A round may be for next month, or for any of the past twelve. Its due date can be moved, but not
+  into the past. A late sheet still counts until the coordinator closes the round.
+- Canceling a round throws away its sheets, and frees its month.
+- A team is never deleted. One that's resting, or is added during a round, waits for a later one.
+- No two teams have the same name, ignoring case.
+- A change of team that's made during a round takes effect when the round ends. Someone who has no
+  team can be put on one at once. Disabling someone also takes them off their team.
+- The checklist has 1 to 10 items, each marked from 1 to 5, and starts as the five S's.
+- Teammates share one sheet, and can correct it after handing it in. A draft that's never handed in
+  is thrown away unseen.
+- Visitors see the remarks from the area's last report on their sheet, but not its marks.
+- Areas are ranked by adjusted score, and equal scores share a rank. A missed visit has no score,
+  and is left out of averages and of the estimate.
+- With four teams, one of them may have the same host two months running. Otherwise two pairs of
+  teams could never be compared.
+- A team can't borrow an idea that was seen in its own area.
