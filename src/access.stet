@@ -67,6 +67,10 @@ pub fn allowance(db: State, _viewer: Viewer, round_id: Str, visitor_id: Str) -> 
 
 pub fn report(db: State, viewer: Viewer, round_id: Str, visitor_id: Str) -> Report? {
   claim if result is not none { viewer.team_id == visitor_id or db.open_round_id != round_id }
+  claim if result is some(found) {
+    db.reports.row((round_id, visitor_id)) is some(row)
+      and row.read(private_rows.read_as(visitor_id)) == found
+  }
 
   if db.open_round_id == round_id and viewer.team_id != visitor_id { return none }
   stored = try db.reports.get((round_id, visitor_id))
@@ -74,8 +78,10 @@ pub fn report(db: State, viewer: Viewer, round_id: Str, visitor_id: Str) -> Repo
 }
 
 pub fn own_draft(db: State, viewer: Viewer, round_id: Str) -> ReportDraft? {
-  claim if result is not none {
-    viewer.team_id is some(id) and db.drafts.row((round_id, id))?.owner == id
+  claim if result is some(found) {
+    viewer.team_id is some(id)
+      and db.drafts.row((round_id, id)) is some(row)
+      and row.read(private_rows.read_as(id)) == found
   }
 
   team_id = try viewer.team_id
