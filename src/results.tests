@@ -69,6 +69,8 @@ test "equal scores share a rank, and a missed visit is named but not counted" wi
     ]
     expect tab.texts(css(".stats dd"))
       == ["Paint and Weld", "80.0 adjusted", "60.0", "3 of 4 areas scored"]
+    expect tab.texts(css(".averages .number"))[0] == "3.0"
+    expect tab.attribute(css(".averages > :first-child .track > span"), "style") == "width: 60%;"
   })
 }
 

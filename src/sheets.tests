@@ -37,6 +37,11 @@ test "a team saves a draft, finishes it, hands it in and corrects it" with test_
     expect tab.address() == "/"
       and becomes_true(5s, () => office.is_visible("1 of 3 sheets are in"))
     expect office.texts(css(".visits .badge")) == ["Handed in", "Not yet", "Not yet"]
+    expect office.texts(css(".ring .done text")) == ["Press"]
+    hosts = plant.member("Weld").open_tab("/")
+    expect hosts.texts(css(".our-visitors h2")) == ["Press"]
+    expect hosts.has_text(css(".our-visitors"), "They've handed in their sheet.")
+    expect tab.has_text(css(".our-visitors"), "They haven't handed in their sheet yet.")
 
     tab.click("Review the sheet")
     expect tab.has_text(css(".alert"), "Handed in by press.")
@@ -159,5 +164,16 @@ test "visitors are shown what was last noted about the area, under the same item
     expect tab.texts(css(".follow-up")) == ["Noted last time: “Old jigs by the door”"]
     expect tab.has_text(css(".line", showing: "Sort (seiri)"), "Old jigs")
     expect press.send(Server.sheets.ours(march)).follow_ups.is_empty()
+
+    // March's visitors note nothing, so April's have nothing to follow up.
+    for crew in plant.crews {
+      sheet = crew.member.send(Server.sheets.ours(march)).sheet
+      marked = Sheet { lines: sheet.lines.map(line => Line { ..line, mark: 3 }), idea: "Tape" }
+      _ = crew.member.send(Server.sheets.save(march, Edit.of(sheet, marked), :hand_in))
+    }
+
+    plant.close(march)
+    april = press.send(Server.sheets.ours(plant.open("2027-04")))
+    expect april.host.name == "Weld" and april.follow_ups.is_empty()
   })
 }
