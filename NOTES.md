@@ -1,6 +1,10 @@
 # Notes
 
 ## Open questions
+- **Should a newcomer wait for the round to end too?** For now they join their team at once, so that
+  a new hire can take part and a team with nobody on it can still make its visit. They then see its
+  sheet. So a coordinator can't let themselves in, but can let in any other account that has no
+  team, even a second one of their own or a fellow coordinator's.
 - **May a round close while a visit is missing?** The brief says that every team makes one visit,
   but one absent team shouldn't hold back everyone's results for good. For now a round can't close
   with a visit missing until its due date has passed. The results then name the missed visit.
@@ -25,7 +29,8 @@
 3. Every team in a round is given one visit to make and one to receive.
 4. Who visits whom, and the checklist, don't change once a round has opened.
 5. Only one round is open at a time, and each is for a later month than the one before.
-6. Nobody changes teams while a round is open, so nobody is on both sides of a visit.
+6. Nobody changes teams while a round is open, so nobody is on both sides of a visit. Nor does a
+   coordinator put themselves on one then.
 
 ### Scores
 7. Until a round closes, a sheet is seen only by the team that wrote it. The inspected team and the
@@ -48,7 +53,8 @@
 - A team is never deleted. One that's resting, or is added during a round, waits for a later one.
 - No two teams have the same name, ignoring case.
 - A change of team that's made during a round takes effect when the round ends. Someone who has no
-  team can be put on one at once. Disabling someone also takes them off their team.
+  team can be put on one at once, but not by themselves. Disabling someone also takes them off
+  their team.
 - The checklist has 1 to 10 items, each marked from 1 to 5, and starts as the five S's.
 - Teammates share one sheet, and can correct it after handing it in. A draft that's never handed in
   is thrown away unseen.

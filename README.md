@@ -22,7 +22,7 @@ These rest on Stet's store working as its authors say.
 - No mutation breaks a rule in src/rules.stet:
   - A round has just the teams that weren't resting, and keeps its visits and its checklist. Rounds open one at a time, each for a later month.
   - Only the visiting team writes its sheet, and only while the round is open. A sheet that's handed in has a mark for every item, and stays in unless the round is canceled.
-  - Nobody who has a team changes it while a round is open, unless their invitation is withdrawn.
+  - Nobody who has a team changes it while a round is open, unless their invitation is withdrawn. Nobody puts themselves on one then.
   - A round closes only when every sheet is in or its due date has passed. After that its sheets and adjustments never change. Working out Japan's date is only tested.
   - Only a coordinator changes teams, who is on them, the checklist or a round. Only a team's members say what it's borrowing.
 - Apart from those rules, only two functions can look inside a saved sheet. While the round is open, they give it only to the team that wrote it. That each query asks as its real caller is only tested.
@@ -35,7 +35,7 @@ These rest on Stet's store working as its authors say.
 - That allowed calls succeed, and all that the page shows. Scenes cover stale screens, races, lost replies, crashes and restarts.
 
 ## What you have to trust
-- A coordinator says who is on which team. One who is on none, or who makes a second account, can join a visiting team and read its sheet. The Teams screen then lists that account.
+- A coordinator says who is on which team. During a round they can't join one themselves, but they can put any other account that has no team on a visiting team, even a second one of their own, and it can then read that team's sheet. The Teams screen lists that account.
 - Any admin can demote or disable another.
 - A sheet that's being typed is kept on that device, for the same account's next sign-in.
 

@@ -78,18 +78,24 @@ Invitation is backend.Change {
     member = password_reset.invite(edit tx, @email, members.as_staff(staff), database)
     members.set_role(edit tx, member.id, @role.rank(), members.as_staff(staff), database)
     db.names.put(member.id, @name)
-    if @team_id is not none { placements.place(edit db, member.id, @team_id) }
+    if @team_id is not none { placements.place(edit db, member.id, @team_id, tx.user_id) }
   }
 }
 
-// A coordinator can place anyone, including themselves.
-export mutation set_team(_: Staff, edit db: State, id: Text, change: Edit<Text?>) -> Text? {
+// A coordinator can place anyone, including themselves. placements.stet says when it takes effect.
+export mutation set_team(
+  _: Staff,
+  edit db: State,
+  edit tx: Tx,
+  id: Text,
+  change: Edit<Text?>,
+) -> Text? {
   if not db.names.has(id) {
     fail calls.not_found("That person's invitation has been withdrawn.")
   }
 
   team_id = change.over(placements.intended_team(db, id))
-  placements.place(edit db, id, team_id)
+  placements.place(edit db, id, team_id, tx.user_id)
   team_id
 }
 
@@ -115,7 +121,7 @@ export mutation set_disabled(
 ) {
   if is_disabled {
     members.disable(edit tx, id, members.as_staff(staff), database)
-    placements.place(edit db, id, none)
+    placements.place(edit db, id, none, tx.user_id)
   } else {
     members.enable(edit tx, id, members.as_staff(staff), database)
   }

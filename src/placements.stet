@@ -3,11 +3,13 @@
 import calls
 import ./state { Move, State }
 
-// Puts someone on a team, or with none takes them off theirs. A newcomer needn't wait.
-pub fn place(edit db: State, user_id: Str, team_id: Text?) {
+// Puts someone on a team, or with none takes them off theirs. A newcomer needn't wait, unless
+// they're the coordinator who is asking, who could otherwise pick a sheet to read.
+pub fn place(edit db: State, user_id: Str, team_id: Text?, asked_by: Str) {
   if team_id is some(id) and not db.teams.has(id) { fail calls.not_found("There's no such team.") }
   current = db.placements.get(user_id)
-  if db.open_round_id is not none and current is not none and current != team_id {
+  is_newcomer = current is none and user_id != asked_by
+  if db.open_round_id is not none and current != team_id and not is_newcomer {
     db.moves.put(user_id, Move { team_id })
   } else {
     move_now(edit db, user_id, team_id)

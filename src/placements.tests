@@ -75,6 +75,36 @@ test "a coordinator on the inspected team can't step across to read its sheet" w
   })
 }
 
+test "a coordinator on no team can't join the visitors to read their sheet" with test_tabs {
+  play(() => {
+    plant = with_teams()
+    (press, admin_id) = (plant.crew("Press").team_id, id_of(plant.admin, "admin"))
+    round_id = plant.open()
+    plant.hand_in(round_id, "Press", [1; 5])
+    _ = plant.admin.send(Server.people.set_team(admin_id, Edit.of(none, some(press))))
+    expect plant.admin.send(
+      Server.people.invite("Admin", "admin@example.com", :member, press)
+    ) fails _
+    expect plant.admin.send(Server.sheets.ours(round_id)) fails e
+      and e.message == "You aren't on a team, so you have no sheet."
+    expect plant.admin.open_tab("/people").is_visible("No team (Press after this round)")
+
+    for name in ["Weld", "Paint"] { plant.hand_in(round_id, name, [3; 5]) }
+    plant.close(round_id)
+    expect plant.admin.send(Server.teams.list())[0].members == ["Admin", "press"]
+  })
+}
+
+test "between rounds, a coordinator joins a team at once" {
+  play(() => {
+    admin = signed_in("admin")
+    _ = admin.send(
+      Server.people.set_team(id_of(admin, "admin"), Edit.of(none, some(add_press(admin))))
+    )
+    expect admin.send(Server.teams.list())[0].is_mine
+  })
+}
+
 test "during a round, a waiting move can be called off, and an invitation withdrawn" {
   play(() => {
     plant = with_teams()

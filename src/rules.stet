@@ -66,6 +66,12 @@ pub State is saved_state.Stored {
     )
     proved require kept_sides
 
+    kept_out = tx.keeps_rule(
+      "nobody puts themselves on a team while a round is open",
+      stays_out_of_teams(before, after, tx.user_id),
+    )
+    proved require kept_out
+
     kept_writers = tx.keeps_rule(
       "only the visiting team writes its sheet, while the round is open",
       is_by_the_visitors(before, after, tx.user_id),
@@ -155,6 +161,11 @@ fn nobody_changes_sides(before: State, after: State) -> Bool {
     is_withdrawn = new_team is none and not after.names.has(id)
     old_team is none or after.open_round_id is none or is_withdrawn
   })
+}
+
+fn stays_out_of_teams(before: State, after: State, user_id: Str) -> Bool {
+  team_id = after.placements.get(user_id) else return true
+  after.open_round_id is none or before.placements.get(user_id) == team_id
 }
 
 // ## Scores

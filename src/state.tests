@@ -165,6 +165,11 @@ test "nobody changes teams while a round is open" {
   expect not allows(in_march(), "boss", db => db.placements.remove("aki"))
 }
 
+test "nobody puts themselves on a team while a round is open" {
+  expect allows(factory(), "boss", db => db.placements.put("boss", "press"))
+  expect not allows(in_march(), "boss", db => db.placements.put("boss", "press"))
+}
+
 test "a round's adjustments are set only as it closes" {
   (round_id, is_closing) = (each("feb", "mar"), each(false, true))
   is_allowed = allows(in_march(), "boss", db => {
