@@ -22,6 +22,10 @@ pub fn intended_team(db: State, user_id: Str) -> Text? {
 }
 
 pub fn make_waiting_moves(edit db: State) {
+  claim every id: Text {
+    db.moves.row(id) is none and db.placements.row(id) == intended_team(old db, id)
+  }
+
   for user_id, move in db.moves.all().to_map() { move_now(edit db, user_id, move.team_id) }
 }
 

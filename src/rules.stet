@@ -60,6 +60,12 @@ pub State is saved_state.Stored {
     )
     proved require kept_plan
 
+    kept_checklist = tx.keeps_rule(
+      "a round opens with the factory's checklist",
+      opens_with_the_checklist(before, after),
+    )
+    proved require kept_checklist
+
     kept_sides = tx.keeps_rule(
       "nobody changes teams while a round is open",
       nobody_changes_sides(before, after),
@@ -71,6 +77,12 @@ pub State is saved_state.Stored {
       stays_out_of_teams(before, after, tx.user_id),
     )
     proved require kept_out
+
+    kept_moves = tx.keeps_rule(
+      "when a round ends, each waiting move is made",
+      makes_waiting_moves(before, after),
+    )
+    proved require kept_moves
 
     kept_writers = tx.keeps_rule(
       "only the visiting team writes its sheet, while the round is open",
@@ -148,6 +160,13 @@ fn has_every_team(before: State, after: State) -> Bool {
   })
 }
 
+fn opens_with_the_checklist(before: State, after: State) -> Bool {
+  after.rounds.all_changes(before.rounds, (_, old_round, new_round) => {
+    (none, some(round)) = (old_round, new_round) else return true
+    round.checklist == before.checklist
+  })
+}
+
 fn keeps_its_plan(before: State, after: State) -> Bool {
   after.rounds.all_changes(before.rounds, (_, old_round, new_round) => {
     (some(earlier), some(later)) = (old_round, new_round) else return true
@@ -166,6 +185,11 @@ fn nobody_changes_sides(before: State, after: State) -> Bool {
 fn stays_out_of_teams(before: State, after: State, user_id: Str) -> Bool {
   team_id = after.placements.get(user_id) else return true
   after.open_round_id is none or before.placements.get(user_id) == team_id
+}
+
+fn makes_waiting_moves(before: State, after: State) -> Bool {
+  if before.open_round_id is none or after.open_round_id is not none { return true }
+  before.moves.all().to_list().all(((id, move)) => after.placements.get(id) == move.team_id)
 }
 
 // ## Scores

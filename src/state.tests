@@ -39,6 +39,11 @@ fn in_march() -> State {
 
 fn close(edit db: State) { db.open_round_id = none }
 
+fn cancel(edit db: State) {
+  db.rounds.remove("mar")
+  db.open_round_id = none
+}
+
 // The first moment after March's due date, in Japan.
 fn overdue() -> Moment { round_for(3).due.start_of_day() + 15h }
 
@@ -98,6 +103,11 @@ test "a round has every team that isn't resting" {
   expect not allows(factory(), "boss", db => open(edit db, "mar", round_for(3, [
     "press", "weld", "x",
   ])))
+}
+
+test "a round opens with the factory's checklist" {
+  reordered = Round { ..round_for(3), checklist: criteria.five_s.reversed() }
+  expect not allows(factory(), "boss", db => open(edit db, "mar", reordered))
 }
 
 test "a round keeps its month, its visits and its checklist" {
@@ -168,6 +178,20 @@ test "nobody changes teams while a round is open" {
 test "nobody puts themselves on a team while a round is open" {
   expect allows(factory(), "boss", db => db.placements.put("boss", "press"))
   expect not allows(in_march(), "boss", db => db.placements.put("boss", "press"))
+}
+
+test "when a round ends, each waiting move is made" {
+  (wanted, given) = (each(some("weld"), none), each(some("press"), some("weld"), none))
+  is_canceled = each(false, true)
+  var waiting = in_march()
+  waiting.moves.put("aki", Move { team_id: wanted })
+  is_allowed = allows(waiting, "boss", db => {
+    if is_canceled { cancel(edit db) } else { close(edit db) }
+    db.moves.remove("aki")
+    if given is some(id) { db.placements.put("aki", id) } else { db.placements.remove("aki") }
+  }, now: overdue())
+
+  expect is_allowed == (given == wanted)
 }
 
 test "a round's adjustments are set only as it closes" {
