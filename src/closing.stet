@@ -21,7 +21,9 @@ export mutation close(staff: Staff, edit db: State, edit tx: Tx, round_id: Text)
 
   // The round's own scores are part of the evidence, now that it has closed.
   comparisons = history.comparisons(db, access.viewer(db, User.of_staff(staff)))
-  for team_id in round.ring.teams {
+  for done, team_id in round.ring.teams {
+    invariant every team in round.ring.teams[..done] { db.allowances.has((round_id, team)) }
+
     db.allowances.put((round_id, team_id), Allowance {
       strictness: estimate.strictness(comparisons, team_id),
       comparisons: comparisons.count(it => it.seen.visitor == team_id),
@@ -34,7 +36,7 @@ pub data Cancellation { round_id: Text, sheets_in: Int }
 
 export mutation cancel(_: Staff, edit db: State, seen: Seen<Cancellation>) {
   round_id = seen.value.round_id
-  round = rounds.still_open(db, round_id)
+  _ = rounds.still_open(db, round_id)
   seen.check_unchanged(
     Cancellation { round_id, sheets_in: db.reports.count_under(round_id) },
     message: "Another sheet has come in since you looked. Canceling would throw it away too.",
@@ -42,12 +44,12 @@ export mutation cancel(_: Staff, edit db: State, seen: Seen<Cancellation>) {
 
   db.rounds.remove(round_id)
   end_round(edit db, round_id)
-  for team_id in round.ring.teams { db.reports.remove((round_id, team_id)) }
+  _ = db.reports.remove_range(:under(round_id))
 }
 
 // Drafts go, since a sheet that wasn't handed in is never shown.
 fn end_round(edit db: State, round_id: Str) {
   db.open_round_id = none
-  for key in db.drafts.all().under(round_id).keys() { db.drafts.remove(key) }
+  _ = db.drafts.remove_range(:under(round_id))
   placements.make_waiting_moves(edit db)
 }

@@ -18,8 +18,13 @@ import ./routes
 import ./state { database }
 
 // Only these can look inside a saved sheet. The first two each have a claim about whom they do it
-// for, and the rules send nothing to anyone.
-claim never uses private_rows.read_as except [access.report, access.own_draft, state.State.rules]
+// for, and the others send nothing to anyone.
+claim never uses private_rows.read_as except [
+  access.report,
+  access.own_draft,
+  state.State.rules,
+  state.State.invariants,
+]
 
 fn main() {
   system.private_file_modes()  // so that this machine's other users can't read what it saves

@@ -22,6 +22,7 @@ pub fn intended_team(db: State, user_id: Str) -> Text? {
 }
 
 pub fn make_waiting_moves(edit db: State) {
+  claim identical(db, State { ..old db, placements: db.placements, moves: db.moves })
   claim every id: Text {
     db.moves.row(id) is none and db.placements.row(id) == intended_team(old db, id)
   }

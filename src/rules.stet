@@ -123,6 +123,55 @@ pub State is saved_state.Stored {
       is_by_the_borrowers(before, after, tx.user_id),
     )
     proved require kept_borrowers
+
+    // The rest say how rows agree with one another, and their tests are in invariants.stet.
+    kept_closed_adjusted = tx.keeps_rule(
+      "a closed round has an adjustment for every team",
+      closed_rounds_are_adjusted(before, after),
+    )
+    proved require kept_closed_adjusted
+
+    kept_real_teams = tx.keeps_rule("a round's teams exist", rounds_name_real_teams(before, after))
+    proved require kept_real_teams
+
+    kept_drafts = tx.keeps_rule(
+      "a draft doesn't outlast its round",
+      drafts_are_in_the_open_round(before, after),
+    )
+    proved require kept_drafts
+
+    kept_visits = tx.keeps_rule(
+      "a sheet that's handed in belongs to one of a round's visits",
+      reports_fit_their_rounds(before, after),
+    )
+    proved require kept_visits
+
+    kept_ideas = tx.keeps_rule(
+      "only a closed round's idea is borrowed",
+      borrowed_ideas_are_published(before, after),
+    )
+    proved require kept_ideas
+
+    (are_short, is_tidy) = (checklists_are_short(before, after), after.has_no_loose_ends())
+    tx.guard_rule("a checklist has 1 to 10 items", are_short)
+    tx.guard_rule("the open round exists, and no move waits without one", is_tidy)
+    if not tx.skips_proof {
+      proved require if before.is_valid() { are_short and is_tidy }
+    }
+  }
+
+  fn invariants(before: State, after: State, edit checks: saved_state.Checks) {
+    // This is only checked, since a proof isn't told that a new id sorts after earlier ones.
+    is_in_order = after.rounds.size() <= before.rounds.size() or after.ids_follow_months()
+    checks.guard_rule("the rounds' ids are in the order of their months", is_in_order)
+
+    // When a release starts, `before` is empty, and so every saved row is tested.
+    starts_valid = before.rounds.size() > 0 or after.has_valid_rows()
+    checks.guard_rule("the saved rows agree with one another", starts_valid)
+
+    proved require if before.is_valid() and is_in_order and starts_valid and checks.have_passed() {
+      after.is_valid()
+    }
   }
 }
 

@@ -19,7 +19,7 @@ fn open(edit db: State, id: Str, round: Round) {
   db.open_round_id = id
 }
 
-// Aki is on Press and Ben is on Weld. February's round has closed.
+// Aki is on Press and Ben is on Weld. February's round has closed, and Weld missed its visit.
 fn factory() -> State {
   var db = State {}
   for id in all_three { db.teams.insert(id, team_called(id)) }
@@ -27,6 +27,8 @@ fn factory() -> State {
   db.placements.insert("aki", "press")
   db.placements.insert("ben", "weld")
   db.rounds.insert("feb", round_for(2))
+  for id in ["press", "paint"] { hand_in(edit db, "feb", id, idea: "Floor tape") }
+  adjust(edit db, "feb")
   db
 }
 
@@ -37,7 +39,16 @@ fn in_march() -> State {
   db
 }
 
-fn close(edit db: State) { db.open_round_id = none }
+fn adjust(edit db: State, round_id: Str) {
+  for id in all_three {
+    db.allowances.put((round_id, id), Allowance { strictness: 0, comparisons: 0 })
+  }
+}
+
+fn close(edit db: State) {
+  adjust(edit db, "mar")
+  db.open_round_id = none
+}
 
 fn cancel(edit db: State) {
   db.rounds.remove("mar")
@@ -47,18 +58,27 @@ fn cancel(edit db: State) {
 // The first moment after March's due date, in Japan.
 fn overdue() -> Moment { round_for(3).due.start_of_day() + 15h }
 
-// Returns whether the rules let `user_id` make this edit. Only "boss" is a coordinator.
+// Returns the first rule that `user_id` breaks by this edit, or "". Only "boss" is a coordinator.
+fn broken_rule(
+  before: State,
+  user_id: Str,
+  make_edit: fn(edit State),
+  now: Moment = Moment.epoch(),
+) -> Text {
+  role = if user_id == "boss" { Role.coordinator } else { Role.member }
+  var after = copy before, tx = saved_state.fake_tx(user_id, now, role.rank())
+  make_edit(edit after)
+  saved_state.run_rules(before, after, edit tx)
+  tx.broken_rule.map(rule => "{rule.text()}") else ""
+}
+
 fn allows(
   before: State,
   user_id: Str,
   make_edit: fn(edit State),
   now: Moment = Moment.epoch(),
 ) -> Bool {
-  role = if user_id == "boss" { Role.coordinator } else { Role.member }
-  var after = copy before, tx = saved_state.fake_tx(user_id, now, role.rank())
-  make_edit(edit after)
-  saved_state.run_rules(before, after, edit tx)
-  tx.broken_rule is none
+  broken_rule(before, user_id, make_edit, now: now) == ""
 }
 
 test "only a coordinator can set someone else's name" {
@@ -93,13 +113,17 @@ test "only a coordinator opens, changes or closes a round" {
 }
 
 test "rounds open one at a time, each for a later month" {
-  expect not allows(in_march(), "boss", db => open(edit db, "apr", round_for(4)))
-  expect not allows(factory(), "boss", db => open(edit db, "again", round_for(each(1, 2))))
-  expect not allows(factory(), "boss", db => db.rounds.insert("mar", round_for(3)))
+  rule = "rounds open one at a time, each for a later month"
+  expect broken_rule(in_march(), "boss", db => open(edit db, "apr", round_for(4))) == rule
+  expect broken_rule(factory(), "boss", db => open(edit db, "again", round_for(each(1, 2)))) == rule
+  expect broken_rule(factory(), "boss", db => db.rounds.insert("mar", round_for(3))) == rule
 }
 
 test "a round has every team that isn't resting" {
   expect not allows(factory(), "boss", db => open(edit db, "mar", round_for(3, ["press", "weld"])))
+  one_too_many = round_for(3, ["press", "weld", "paint", "x"])
+  expect broken_rule(factory(), "boss", db => open(edit db, "mar", one_too_many))
+    == "a round has every team that isn't resting"
   expect not allows(factory(), "boss", db => open(edit db, "mar", round_for(3, [
     "press", "weld", "x",
   ])))
@@ -121,9 +145,15 @@ test "a round keeps its month, its visits and its checklist" {
   expect not allows(in_march(), "boss", db => db.rounds.put("mar", altered))
 }
 
-fn hand_in(edit db: State, round_id: Str, team_id: Str, mark_count: Int = 5) {
+fn hand_in(
+  edit db: State,
+  round_id: Str,
+  team_id: Str,
+  mark_count: Int = 5,
+  idea: Idea = "Shadow boards",
+) {
   findings = List.filled(mark_count, Finding { mark: 3, remark: "" })
-  report = Report { findings, idea: "Shadow boards", author_id: "aki" }
+  report = Report { findings, idea, author_id: "aki" }
   db.reports.put((round_id, team_id), Private(team_id, report))
 }
 
@@ -139,7 +169,8 @@ test "only the visiting team writes its sheet, while the round is open" {
 }
 
 test "a sheet that's handed in stays in, with a mark for every item" {
-  expect not allows(in_march(), "aki", db => hand_in(edit db, "mar", "press", each(0, 4, 6)))
+  expect broken_rule(in_march(), "aki", db => hand_in(edit db, "mar", "press", each(0, 4, 6)))
+    == "a sheet that's handed in stays in, with a mark for every item"
   var handed_in = in_march()
   hand_in(edit handed_in, "mar", "press")
   expect not allows(handed_in, each("aki", "boss"), db => db.reports.remove(("mar", "press")))
@@ -147,7 +178,8 @@ test "a sheet that's handed in stays in, with a mark for every item" {
 
 test "a closed round never changes or reopens" {
   expect not allows(factory(), "boss", db => { db.open_round_id = "feb" })
-  expect not allows(factory(), "boss", db => db.rounds.remove("feb"))
+  expect broken_rule(factory(), "boss", db => db.rounds.remove("feb"))
+    == "a closed round never changes or reopens"
   expect not allows(factory(), "boss", db => db.rounds.put("feb", Round {
     ..round_for(2),
     due: round_for(3).due,
@@ -209,4 +241,90 @@ test "only a team's members say that it's borrowing another's idea" {
   is_allowed =
     allows(factory(), user_id, db => db.borrowings.put(("feb", host_id, "press"), :trying))
   expect is_allowed == (user_id == "aki" and host_id == "weld")
+}
+
+// ## How rows agree with one another
+
+test "a checklist has 1 to 10 items" {
+  size = each(0, 1, 10, 11)
+  items = List.filled_by(size, id => Criterion { id, title: "Safety", hint: "" })
+  expect allows(factory(), "boss", db => { db.checklist = items }) == (size is 1 | 10)
+}
+
+test "the open round exists, and no move waits without one" {
+  expect not allows(factory(), "boss", db => { db.open_round_id = "mar" })
+  expect not allows(in_march(), "boss", db => db.rounds.remove("mar"))
+  expect allows(in_march(), "boss", db => db.moves.put("aki", Move { team_id: "weld" }))
+  expect not allows(factory(), "boss", db => db.moves.put("aki", Move { team_id: "weld" }))
+}
+
+test "the rounds' ids are in the order of their months" {
+  expect broken_rule(factory(), "boss", db => open(edit db, "apr", round_for(4)))
+    == "the rounds' ids are in the order of their months"
+}
+
+test "a closed round has an adjustment for every team" {
+  expect broken_rule(in_march(), "boss", db => {
+    close(edit db)
+    db.allowances.remove(("mar", each("press", "weld", "paint")))
+  }, now: overdue()) == "a closed round has an adjustment for every team"
+}
+
+test "a draft doesn't outlast its round" {
+  (is_canceled, is_cleared) = (each(false, true), each(false, true))
+  var drafting = in_march()
+  save_draft(edit drafting, "mar", "press")
+  is_allowed = allows(drafting, "boss", db => {
+    if is_canceled { cancel(edit db) } else { close(edit db) }
+    if is_cleared { db.drafts.remove(("mar", "press")) }
+  }, now: overdue())
+
+  expect is_allowed == is_cleared
+}
+
+test "a canceled round leaves no sheet behind" {
+  var handed_in = in_march()
+  hand_in(edit handed_in, "mar", "press")
+  expect not allows(handed_in, "boss", cancel)
+  expect allows(handed_in, "boss", db => {
+    cancel(edit db)
+    db.reports.remove(("mar", "press"))
+  })
+}
+
+test "only a closed round's idea is borrowed" {
+  (round_id, host_id) = (each("jan", "feb", "mar"), each("weld", "paint", "x"))
+  var handed_in = in_march()
+  hand_in(edit handed_in, "mar", "press")
+  is_allowed =
+    allows(handed_in, "aki", db => db.borrowings.put((round_id, host_id, "press"), :trying))
+  expect is_allowed == (round_id == "feb" and host_id == "weld")
+}
+
+type Damage =
+  | empty_checklist
+  | lost_open_round
+  | lost_team
+  | lost_adjustment
+  | round_out_of_order
+  | old_draft
+  | short_report
+  | borrowed_early
+
+test "a release doesn't start on rows that disagree" {
+  var db = in_march()
+  hand_in(edit db, "mar", "press")
+  expect db.has_valid_rows()
+  match Damage.all[each(0..Damage.all.size)] {
+    :empty_checklist => db.checklist = []
+    :lost_open_round => db.rounds.remove("mar")
+    :lost_team => db.teams.remove("paint")
+    :lost_adjustment => db.allowances.remove(("feb", "weld"))
+    :round_out_of_order => db.rounds.put("feb", round_for(4))
+    :old_draft => save_draft(edit db, "feb", "weld")
+    :short_report => hand_in(edit db, "feb", "weld", 4)
+    :borrowed_early => db.borrowings.put(("mar", "weld", "paint"), :trying)
+  }
+
+  expect not db.has_valid_rows()
 }

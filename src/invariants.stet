@@ -1,0 +1,146 @@
+// How the saved rows agree with one another. `is_valid` says it for proofs to rest on. The other
+// functions test it, for the rules in rules.stet.
+part of state
+
+pub spec fn State.is_valid(self) -> Bool {
+  is_short(@checklist)
+    and @has_no_loose_ends()
+    and @has_valid_rounds()
+    and @has_rounds_in_order()
+    and @has_valid_sheets()
+    and @has_valid_borrowings()
+}
+
+spec fn State.has_valid_rounds(self) -> Bool {
+  every id: Text {
+    if @rounds.row(id) is some(round) { @is_valid_round(id, round) }
+  }
+}
+
+spec fn State.has_rounds_in_order(self) -> Bool {
+  every id: Text {
+    every later_id: Text {
+      if id < later_id and @rounds.row(id) is some(round) and @rounds.row(later_id) is some(later) {
+        round.month < later.month
+      }
+    }
+  }
+}
+
+spec fn State.has_valid_sheets(self) -> Bool {
+  every key: VisitKey {
+    (if @drafts.has(key) { @open_round_id == key.0 })
+      and (if @reports.row(key) is some(stored) { @fits_its_round(key, stored) })
+  }
+}
+
+spec fn State.has_valid_borrowings(self) -> Bool {
+  every key: BorrowingKey {
+    if @borrowings.has(key) { @has_published_idea(key.0, key.1) }
+  }
+}
+
+pub proof fn new_state_is_valid() { claim State {}.is_valid() }
+
+// The other tests here only look at what a change has touched. This one walks every row.
+fn State.has_valid_rows(self) -> Bool {
+  claim if result { @is_valid() }
+
+  is_short(@checklist)
+    and @has_no_loose_ends()
+    and @rounds.all().to_map().all((id, round) => @is_valid_round(id, round))
+    and @ids_follow_months()
+    and @drafts.all().keys().all(key => @open_round_id == key.0)
+    and @reports.all().to_map().all((key, stored) => @fits_its_round(key, stored))
+    and @borrowings.all().keys().all(key => @has_published_idea(key.0, key.1))
+}
+
+// ## Rounds
+
+fn State.is_valid_round(self, id: Str, round: Round) -> Bool {
+  is_short(round.checklist) and round.ring.teams.all(team => {
+    @teams.has(team) and (@open_round_id == id or @allowances.has((id, team)))
+  })
+}
+
+fn is_short(checklist: [Criterion]) -> Bool { 1 <= checklist.size <= 10 }
+
+fn checklists_are_short(before: State, after: State) -> Bool {
+  is_short(after.checklist)
+    and after.rounds.all_new_values(before.rounds, round => round.checklist, it => is_short(it))
+}
+
+fn State.has_no_loose_ends(self) -> Bool {
+  if @open_round_id is some(id) { @rounds.has(id) } else { @moves.size() == 0 }
+}
+
+fn rounds_name_real_teams(before: State, after: State) -> Bool {
+  after.rounds.all_new_values(
+    before.rounds,
+    round => round.ring,
+    ring => ring.teams.all(team => after.teams.has(team)),
+  )
+}
+
+fn State.ids_follow_months(self) -> Bool {
+  claim if result { @has_rounds_in_order() }
+
+  rounds = @rounds.all().to_map()
+  rounds.all(
+    (id, round) => rounds.all((later_id, later) => later_id <= id or round.month < later.month)
+  )
+}
+
+fn closed_rounds_are_adjusted(before: State, after: State) -> Bool {
+  (before.open_round_id is not some(last_id) or after.is_adjusted_if_closed(last_id))
+    and after.rounds.all_changes(before.rounds, (id, _, _) => after.is_adjusted_if_closed(id))
+}
+
+fn State.is_adjusted_if_closed(self, round_id: Str) -> Bool {
+  round = @rounds.get(round_id) else return true
+  @open_round_id == round_id or round.ring.teams.all(team => @allowances.has((round_id, team)))
+}
+
+// ## Sheets
+
+fn drafts_are_in_the_open_round(before: State, after: State) -> Bool {
+  are_left_behind = before.open_round_id is some(id)
+    and after.open_round_id != id
+    and after.drafts.count_under(id) > 0
+
+  not are_left_behind and after.drafts.all_changes(before.drafts, (key, _, draft) => {
+    draft is none or after.open_round_id == key.0
+  })
+}
+
+fn reports_fit_their_rounds(before: State, after: State) -> Bool {
+  none_left_behind = after.rounds.all_changes(before.rounds, (id, _, round) => {
+    round is not none or after.reports.count_under(id) == 0
+  })
+
+  none_left_behind and after.reports.all_changes(before.reports, (key, _, report) => {
+    report is not some(stored) or after.fits_its_round(key, stored)
+  })
+}
+
+fn State.fits_its_round(self, key: VisitKey, stored: Private<Report>) -> Bool {
+  (round_id, visitor_id) = key
+  @rounds.get(round_id) is some(round)
+    and round.ring.teams.has(visitor_id)
+    and stored.read(private_rows.read_as(visitor_id)) is some(report)
+    and report.findings.size == round.checklist.size
+}
+
+// ## Ideas
+
+fn borrowed_ideas_are_published(before: State, after: State) -> Bool {
+  after.borrowings.all_changes(before.borrowings, (key, _, stage) => {
+    stage is none or after.has_published_idea(key.0, key.1)
+  })
+}
+
+fn State.has_published_idea(self, round_id: Str, host_id: Str) -> Bool {
+  @open_round_id != round_id
+    and @rounds.get(round_id)?.ring.visitor_of(host_id) is some(visitor_id)
+    and @reports.has((round_id, visitor_id))
+}
