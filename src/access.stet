@@ -45,6 +45,9 @@ pub fn round(db: State, _viewer: Viewer, id: Str) -> Round {
 
 // Oldest first.
 pub fn closed_round_ids(db: State, _viewer: Viewer) -> List<Text> {
+  claim every id: Text { result.has(id) == db.is_closed(id) }
+  claim if db.is_valid() { db.is_oldest_first(result) }
+
   db.rounds.all().keys().filter(id => db.open_round_id != id)
 }
 

@@ -40,6 +40,13 @@ export query closed_rounds(user: User, db: State) -> List<ClosedRound> {
 
 // With no id this gives the latest results, or none if no round has closed.
 export query of_round(user: User, db: State, round_id: Text?) -> RoundResults? {
+  // Asking for the latest results gives those of the latest month that has closed.
+  claim every id: Text {
+    if succeeds and round_id is none and db.is_valid() and db.is_closed(id) {
+      result is some(shown) and (shown.id == id or db.is_earlier(id, shown.id))
+    }
+  }
+
   viewer = access.viewer(db, user)
   id = round_id else try access.closed_round_ids(db, viewer).last()
   round = access.closed_round(db, viewer, id)

@@ -56,7 +56,7 @@ export mutation open(_: Staff, edit db: State, edit tx: Tx, month: YearMonth, du
   if db.open_round_id is not none { fail calls.invalid("A round is already open.") }
   check_month(db, tx.now, month)
   check_due(tx.now, due)
-  earlier = db.rounds.all().values().map(round => round.ring)
+  earlier = past_rounds(db).map(round => round.ring)
   ring = rotation.plan(db.active_team_ids(), earlier)
     else fail calls.invalid("A round needs at least two teams that aren't resting.")
 
@@ -64,6 +64,25 @@ export mutation open(_: Staff, edit db: State, edit tx: Tx, month: YearMonth, du
   db.rounds.insert(id, Round { month, due, ring, checklist: db.checklist })
   db.open_round_id = id
   id
+}
+
+// The rotation takes the last of these to be last month's.
+fn past_rounds(db: State) -> List<Round> {
+  claim every id: Text {
+    if db.rounds.row(id) is some(round) { result.has(round) }
+  }
+
+  claim if db.is_valid() {
+    every i in 1..result.size { result[i - 1].month < result[i].month }
+  }
+
+  rows = db.rounds.all().to_list()
+  prove every i in 1..rows.size { rows[i - 1].0 < rows[i].0 }
+  prove if db.is_valid() {
+    every i in 1..rows.size { db.is_earlier(rows[i - 1].0, rows[i].0) }
+  }
+
+  rows.map(((_, round)) => round)
 }
 
 fn check_month(db: State, now: Moment, month: YearMonth) {

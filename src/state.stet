@@ -112,6 +112,23 @@ pub fn State.active_team_ids(self) -> List<Text> {
   @teams.all().keys().filter(id => @teams.get(id)?.is_resting == false)
 }
 
+pub spec fn State.is_closed(self, round_id: Str) -> Bool {
+  @rounds.has(round_id) and @open_round_id != round_id
+}
+
+// Whether both rounds exist, and the first is for an earlier month.
+pub spec fn State.is_earlier(self, round_id: Str, other_id: Str) -> Bool {
+  @rounds.row(round_id) is some(round)
+    and @rounds.row(other_id) is some(other)
+    and round.month < other.month
+}
+
+pub spec fn State.is_oldest_first(self, round_ids: [Text]) -> Bool {
+  every j in 0..round_ids.size {
+    every i in 0..j { @is_earlier(round_ids[i], round_ids[j]) }
+  }
+}
+
 pub fn State.is_after_every_round(self, month: YearMonth) -> Bool {
   // The rules and the code both call this, so only this claim would notice a mistake in it.
   claim result == every id: Text {
