@@ -12,8 +12,12 @@ import ./state { Allowance, Report, ReportDraft, Round, Stage, State, Team }
 pub check Viewer { pub readonly team_id: Text? }
 
 // Anyone can join, so an account alone shows nothing.
+pub spec fn may_view(db: State, user: User) -> Bool {
+  db.placements.has(user.id) or user.role >= Role.coordinator.rank()
+}
+
 pub fn viewer(db: State, user: User) -> Viewer {
-  claim succeeds == (db.placements.has(user.id) or user.role >= Role.coordinator.rank())
+  claim succeeds == may_view(db, user)
   claim if succeeds { result.team_id == db.placements.get(user.id) }
 
   team_id = db.placements.get(user.id)
@@ -61,6 +65,9 @@ pub fn closed_round(db: State, viewer: Viewer, id: Str) -> Round {
 
 // For a visit in a closed round.
 pub fn allowance(db: State, _viewer: Viewer, round_id: Str, visitor_id: Str) -> Allowance {
+  // Every caller has to prove this, so none can reach the panic.
+  proved require if db.is_valid() { db.allowances.has((round_id, visitor_id)) }
+
   db.allowances.get((round_id, visitor_id)) else panic("closing saves one for every team")
 }
 
@@ -70,9 +77,8 @@ pub fn allowance(db: State, _viewer: Viewer, round_id: Str, visitor_id: Str) -> 
 
 pub fn report(db: State, viewer: Viewer, round_id: Str, visitor_id: Str) -> Report? {
   claim if result is not none { viewer.team_id == visitor_id or db.open_round_id != round_id }
-  claim if result is some(found) {
-    db.reports.row((round_id, visitor_id)) is some(row)
-      and row.read(private_rows.read_as(visitor_id)) == found
+  claim if viewer.team_id == visitor_id or db.open_round_id != round_id {
+    result == db.saved_report(round_id, visitor_id)
   }
 
   if db.open_round_id == round_id and viewer.team_id != visitor_id { return none }

@@ -22,6 +22,8 @@ export query all_scores(user: User, db: State) -> Text {
 }
 
 fn cells(db: State, viewer: Viewer, inspection: Inspection) -> List<Text> {
+  proved require db.has_closed_visit(inspection.round_id, inspection.visitor_id)
+
   scores = results.scores_of(db, viewer, inspection)
   [
     "{inspection.month.year}",

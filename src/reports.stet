@@ -6,8 +6,8 @@ import ../share/scoring { Mark }
 import ./access
 import ./account
 import ./history
-import ./results { Scores }
-import ./state { State }
+import ./results { Scores, Standing }
+import ./state { Finding, State }
 import ./teams { TeamLabel }
 
 pub data ReportLine { title: Text, hint: Text, mark: Mark, remark: Text }
@@ -23,6 +23,19 @@ pub data FullReport {
 }
 
 export query about(user: User, db: State, round_id: Text, host_id: Text) -> FullReport {
+  // It's the sheet of that area's own visitor, with the same scores as in the round's results.
+  claim if succeeds {
+    results.is_true_to_its_sheet(db, round_id, Standing {
+      host: result.host,
+      visitor: result.visitor,
+      scores: result.scores,
+    })
+      and result.host.id == host_id
+      and db.saved_report(round_id, result.visitor.id) is some(report)
+      and result.idea == report.idea
+      and result.lines.map(it => Finding { mark: it.mark, remark: it.remark }) == report.findings
+  }
+
   viewer = access.viewer(db, user)
   round = access.closed_round(db, viewer, round_id)
   inspection = history.inspection_of(db, viewer, round_id, round, host_id)

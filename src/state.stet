@@ -116,6 +116,16 @@ pub spec fn State.is_closed(self, round_id: Str) -> Bool {
   @rounds.has(round_id) and @open_round_id != round_id
 }
 
+pub spec fn State.has_closed_visit(self, round_id: Str, visitor_id: Str) -> Bool {
+  @is_closed(round_id) and @rounds.row(round_id) is some(round) and round.ring.teams.has(visitor_id)
+}
+
+// What a visitor handed in. Only a claim can call this, so it shows nothing to anyone.
+pub spec fn State.saved_report(self, round_id: Str, visitor_id: Str) -> Report? {
+  stored = try @reports.row((round_id, visitor_id))
+  stored.read(private_rows.read_as(visitor_id))
+}
+
 // Whether both rounds exist, and the first is for an earlier month.
 pub spec fn State.is_earlier(self, round_id: Str, other_id: Str) -> Bool {
   @rounds.row(round_id) is some(round)
