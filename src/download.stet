@@ -8,14 +8,16 @@ import ./state { State }
 
 export query all_scores(user: User, db: State) -> Text {
   viewer = access.viewer(db, user)
+  as_file(db, viewer, history.inspections(db, viewer, access.closed_round_ids(db, viewer)))
+}
+
+fn as_file(db: State, viewer: Viewer, found: [Inspection]) -> Text {
+  proved require every it in found { db.has_closed_visit(it.round_id, it.visitor_id) }
+
   var file =
     csv.Writer.for_people(',', [:general, :general, :words, :words, :general, :general, :words])
   file.write_row(["Year", "Month", "Area", "Visited by", "Original", "Adjusted", "Idea"])
-  for id in access.closed_round_ids(db, viewer) {
-    for inspection in history.inspections(db, viewer, id, access.round(db, viewer, id)) {
-      file.write_row(cells(db, viewer, inspection))
-    }
-  }
+  for inspection in found { file.write_row(cells(db, viewer, inspection)) }
 
   // Without the byte-order mark, Excel would garble Japanese.
   "\u{feff}{file.take_text()}"

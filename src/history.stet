@@ -23,14 +23,89 @@ pub fn inspection_of(
   round: Round,
   host_id: Str,
 ) -> Inspection? {
-  visitor_id = try round.ring.visitor_of(host_id)
-  report = try access.report(db, viewer, round_id, visitor_id)
-  Inspection { round_id, month: round.month, visitor_id, host_id, report }
+  with_sheet(db, viewer, try planned(round_id, round, host_id))
 }
 
-pub fn inspections(db: State, viewer: Viewer, round_id: Str, round: Round) -> List<Inspection> {
-  round.ring.teams.filter_map(host_id => inspection_of(db, viewer, round_id, round, host_id))
+// A visit that a round asked for, whether or not it was made.
+pub data Plan { round_id: Text, month: YearMonth, visitor_id: Text, host_id: Text }
+
+fn planned(round_id: Str, round: Round, host_id: Str) -> Plan? {
+  Plan { round_id, month: round.month, visitor_id: try round.ring.visitor_of(host_id), host_id }
 }
+
+fn with_sheet(db: State, viewer: Viewer, plan: Plan) -> Inspection? {
+  Plan { round_id, month, visitor_id, host_id } = plan
+  report = try access.report(db, viewer, round_id, visitor_id)
+  Inspection { round_id, month, visitor_id, host_id, report }
+}
+
+// ## Lists of sheets
+// These read them by `map`, since the proofs in privacy.stet can't follow a loop or a filter that
+// does.
+
+// One that was missed has no inspection.
+pub data Visit { host_id: Text, inspection: Inspection? }
+
+pub fn visits(db: State, viewer: Viewer, round_id: Str, round: Round) -> List<Visit> {
+  claim result.map(it => it.host_id) == round.ring.teams
+
+  round.ring.teams.map(host_id => Visit {
+    host_id,
+    inspection: inspection_of(db, viewer, round_id, round, host_id),
+  })
+}
+
+// Leaves out the visits that were missed.
+pub fn inspected(db: State, viewer: Viewer, plans: [Plan]) -> List<Inspection> {
+  claim every found in result {
+    any plan in plans {
+      found.round_id == plan.round_id and found.visitor_id == plan.visitor_id
+    }
+  }
+
+  plans.map(plan => with_sheet(db, viewer, plan)).filter_map(it => it)
+}
+
+// Round by round, in the order given.
+pub fn inspections(db: State, viewer: Viewer, round_ids: [Text]) -> List<Inspection> {
+  inspected(db, viewer, plans_in(db, viewer, round_ids))
+}
+
+fn plans_in(db: State, viewer: Viewer, round_ids: [Text]) -> List<Plan> {
+  claim if succeeds {
+    every plan in result {
+      round_ids.has(plan.round_id)
+        and db.rounds.row(plan.round_id) is some(round)
+        and round.ring.teams.has(plan.visitor_id)
+    }
+  }
+
+  round_ids.flat_map(id => plans_of(id, access.round(db, viewer, id)))
+}
+
+fn plans_of(round_id: Str, round: Round) -> List<Plan> {
+  claim every plan in result {
+    plan.round_id == round_id and round.ring.teams.has(plan.visitor_id)
+  }
+
+  round.ring.teams.filter_map(host_id => planned(round_id, round, host_id))
+}
+
+// Those of one team's area, oldest first.
+pub fn inspections_at(db: State, viewer: Viewer, host_id: Str) -> List<Inspection> {
+  inspected(db, viewer, plans_at(db, viewer, host_id))
+}
+
+fn plans_at(db: State, viewer: Viewer, host_id: Str) -> List<Plan> {
+  claim if succeeds {
+    every plan in result { db.has_closed_visit(plan.round_id, plan.visitor_id) }
+  }
+
+  closed = access.closed_round_ids(db, viewer)
+  closed.filter_map(id => planned(id, access.round(db, viewer, id), host_id))
+}
+
+// ## The evidence of strictness
 
 // The latest closed rounds, oldest first.
 fn remembered_round_ids(db: State, viewer: Viewer) -> List<Text> {
@@ -51,8 +126,10 @@ fn remembered_round_ids(db: State, viewer: Viewer) -> List<Text> {
 
 // The evidence of each team's strictness, oldest first.
 pub fn comparisons(db: State, viewer: Viewer) -> List<Comparison> {
-  recent = remembered_round_ids(db, viewer)
-  found = recent.flat_map(id => inspections(db, viewer, id, access.round(db, viewer, id)))
+  compared(inspections(db, viewer, remembered_round_ids(db, viewer)))
+}
+
+fn compared(found: [Inspection]) -> List<Comparison> {
   estimate.compare(found.map(it => Observation {
     month: it.month,
     visitor: it.visitor_id,

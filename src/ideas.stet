@@ -37,19 +37,29 @@ export query board(
   limit: Size,
 ) -> Board {
   viewer = access.viewer(db, user)
+  newest_first = access.closed_round_ids(db, viewer).reversed()
+
+  // The last year usually fills the page, and then older sheets needn't be read.
+  recent = history.inspections(db, viewer, newest_first[..min(12, newest_first.size)])
+  page = first_matches(db, viewer, recent, search, selection, limit)
+  if page.has_more or newest_first.size <= 12 { return page }
+  first_matches(db, viewer, history.inspections(db, viewer, newest_first), search, selection, limit)
+}
+
+fn first_matches(
+  db: State,
+  viewer: Viewer,
+  found: [Inspection],
+  search: Str,
+  selection: Selection,
+  limit: Size,
+) -> Board {
   var ideas = List<ListedIdea>()
-  for round_id in access.closed_round_ids(db, viewer).reversed() {
-    for inspection in history.inspections(
-      db,
-      viewer,
-      round_id,
-      access.round(db, viewer, round_id),
-    ) {
-      idea = listed(db, viewer, inspection)
-      if not matches(idea, search, selection) { continue }
-      if ideas.size == limit { return Board { ideas, has_more: true } }
-      ideas.push(idea)
-    }
+  for inspection in found {
+    idea = listed(db, viewer, inspection)
+    if not matches(idea, search, selection) { continue }
+    if ideas.size == limit { return Board { ideas, has_more: true } }
+    ideas.push(idea)
   }
 
   Board { ideas, has_more: false }

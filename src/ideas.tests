@@ -1,6 +1,6 @@
 import test_tabs { css }
 import server/scenarios { becomes_true }
-import ./factory { after_two_rounds }
+import ./factory { after_two_rounds, month, with_teams }
 import ./main { play }
 
 with scenarios
@@ -29,6 +29,26 @@ test "the board lists closed rounds' ideas, newest first, and can be searched" w
     expect becomes_true(2s, () => tab.texts(css("blockquote")) == ["Color-coded gas hoses"])
     tab.type("Search the ideas", "sealed")
     expect becomes_true(2s, () => tab.is_visible("No ideas match."))
+  })
+}
+
+test "the board reaches ideas that are over a year old" {
+  play(() => {
+    plant = with_teams(["Press", "Weld"])
+    for i, each_month in month("2026-03").through(month("2027-04")) {
+      round_id = plant.open("{each_month}")
+      for team in ["Press", "Weld"] { plant.hand_in(round_id, team, [3; 5], "Idea {i}.") }
+      plant.close(round_id)
+    }
+
+    for limit in [23, 24, 25, 28, 29] {
+      shown = plant.admin.send(Server.ideas.board("", :everything, limit))
+      expect shown.ideas.map(it => it.text)
+        == List.filled_by(min(limit, 28), i => "Idea {13 - i / 2}.")
+      expect shown.has_more == (limit < 28)
+    }
+
+    expect plant.admin.send(Server.ideas.board("Idea 0.", :everything, 30)).ideas.size == 2
   })
 }
 

@@ -13,9 +13,17 @@ import server/http
 import server/private_rows
 import server/saved_state
 import ./access
+import ./closing
+import ./download
+import ./ideas
 import ./people
+import ./privacy
+import ./reports
+import ./results
 import ./routes
+import ./sheets
 import ./state { database }
+import ./strictness
 
 // Only these can look inside a saved sheet. The first two each have a claim about whom they do it
 // for, and the others send nothing to anyone.
@@ -25,6 +33,22 @@ claim never uses private_rows.read_as except [
   state.State.rules,
   state.State.invariants,
 ]
+
+// privacy.stet has a proof for each export that's listed here. Write one before you add another.
+claim never uses access.report except [
+  sheets.ours,
+  sheets.save,
+  results.of_round,
+  reports.about,
+  reports.of_team,
+  ideas.board,
+  ideas.borrow,
+  strictness.of_teams,
+  download.all_scores,
+  closing.close,
+]
+
+claim never uses access.own_draft except [sheets.ours, sheets.save]
 
 fn main() {
   system.private_file_modes()  // so that this machine's other users can't read what it saves

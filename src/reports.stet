@@ -3,9 +3,9 @@ import calls
 import time { YearMonth }
 import server/backend { User }
 import ../share/scoring { Mark }
-import ./access
+import ./access { Viewer }
 import ./account
-import ./history
+import ./history { Inspection }
 import ./results { Scores, Standing }
 import ./state { Finding, State }
 import ./teams { TeamLabel }
@@ -65,17 +65,17 @@ pub data TeamRecord { team: TeamLabel, visits: List<PastVisit> }
 
 export query of_team(user: User, db: State, team_id: Text) -> TeamRecord {
   viewer = access.viewer(db, user)
-  var record = TeamRecord { team: teams.label(db, viewer, team_id), visits: [] }
-  for round_id in access.closed_round_ids(db, viewer) {
-    round = access.round(db, viewer, round_id)
-    inspection = history.inspection_of(db, viewer, round_id, round, team_id) else continue
-    record.visits.push(PastVisit {
-      round_id,
-      month: round.month,
-      visitor: access.team(db, viewer, inspection.visitor_id).name,
-      scores: results.scores_of(db, viewer, inspection),
-    })
-  }
+  team = teams.label(db, viewer, team_id)
+  TeamRecord { team, visits: past_visits(db, viewer, history.inspections_at(db, viewer, team_id)) }
+}
 
-  record
+fn past_visits(db: State, viewer: Viewer, found: [Inspection]) -> List<PastVisit> {
+  proved require every it in found { db.has_closed_visit(it.round_id, it.visitor_id) }
+
+  found.map(inspection => PastVisit {
+    round_id: inspection.round_id,
+    month: inspection.month,
+    visitor: access.team(db, viewer, inspection.visitor_id).name,
+    scores: results.scores_of(db, viewer, inspection),
+  })
 }

@@ -3,7 +3,7 @@ import time { YearMonth }
 import server/backend { User }
 import ../share/scoring { Score }
 import ./access { Viewer }
-import ./history { Inspection }
+import ./history { Inspection, Visit }
 import ./state { Report, Round, State }
 import ./teams { TeamLabel }
 
@@ -67,30 +67,43 @@ export query of_round(user: User, db: State, round_id: Text?) -> RoundResults? {
   viewer = access.viewer(db, user)
   id = round_id else try access.closed_round_ids(db, viewer).last()
   round = access.closed_round(db, viewer, id)
-  standings = round.ring.teams.map(host_id => standing_of(db, viewer, id, round, host_id))
+  results_from(db, viewer, id, round, history.visits(db, viewer, id, round))
+}
+
+fn results_from(db: State, viewer: Viewer, id: Str, round: Round, visits: [Visit]) -> RoundResults {
+  proved require every visit in visits { is_as_saved(db, viewer, id, round, visit) }
+  claim if succeeds {
+    is_permutation(result.standings.map(it => it.host.id), visits.map(it => it.host_id))
+  }
+
   RoundResults {
     id,
     month: round.month,
-    standings: ranked(standings),
-    item_averages: item_averages(round, history.inspections(db, viewer, id, round)),
+    standings: ranked(visits.map(visit => standing_of(db, viewer, id, round, visit))),
+    item_averages: item_averages(round, visits.filter_map(it => it.inspection)),
   }
 }
 
-fn standing_of(db: State, viewer: Viewer, round_id: Str, round: Round, host_id: Str) -> Standing {
-  proved require db.is_closed(round_id) and db.rounds.row(round_id) == round
+fn standing_of(db: State, viewer: Viewer, round_id: Str, round: Round, visit: Visit) -> Standing {
+  proved require is_as_saved(db, viewer, round_id, round, visit)
   claim if succeeds {
-    result.host.id == host_id and is_true_to_its_sheet(db, round_id, result)
+    result.host.id == visit.host_id and is_true_to_its_sheet(db, round_id, result)
   }
 
   claim if db.is_valid() { succeeds }
 
-  visitor_id = round.ring.visitor_of(host_id) else panic("it's in the ring")
-  inspection = history.inspection_of(db, viewer, round_id, round, host_id)
+  visitor_id = round.ring.visitor_of(visit.host_id) else panic("it's in the ring")
   Standing {
-    host: teams.label(db, viewer, host_id),
+    host: teams.label(db, viewer, visit.host_id),
     visitor: teams.label(db, viewer, visitor_id),
-    scores: inspection.map(it => scores_of(db, viewer, it)),
+    scores: visit.inspection.map(it => scores_of(db, viewer, it)),
   }
+}
+
+spec fn is_as_saved(db: State, viewer: Viewer, round_id: Str, round: Round, visit: Visit) -> Bool {
+  db.is_closed(round_id)
+    and db.rounds.row(round_id) == round
+    and visit.inspection == history.inspection_of(db, viewer, round_id, round, visit.host_id)
 }
 
 fn ranked(unranked: [Standing]) -> List<Standing> {

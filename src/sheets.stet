@@ -8,6 +8,7 @@ import ../share/scoring { Mark }
 import ./access { Assignment, Viewer }
 import ./account
 import ./checklist { Item }
+import ./criteria { Criterion }
 import ./history
 import ./state { DraftFinding, Finding, Idea, IdeaDraft, Remark, Report, ReportDraft, State }
 import ./teams { TeamLabel }
@@ -44,18 +45,17 @@ export query ours(user: User, db: State, round_id: Text) -> OurSheet {
 }
 
 fn follow_ups(db: State, viewer: Viewer, host_id: Str) -> List<FollowUp> {
-  for round_id in access.closed_round_ids(db, viewer).reversed() {
-    round = access.round(db, viewer, round_id)
-    last_visit = history.inspection_of(db, viewer, round_id, round, host_id) else continue
-    remarks = List.filled_by(round.checklist.size, i => FollowUp {
-      item_id: round.checklist[i].id,
-      remark: last_visit.report.findings[i].remark,
-    })
+  last_visit = history.inspections_at(db, viewer, host_id).last() else return []
+  remarks_of(last_visit.report, access.round(db, viewer, last_visit.round_id).checklist)
+}
 
-    return remarks.filter(it => not it.remark.is_blank())
-  }
+fn remarks_of(report: Report, items: [Criterion]) -> List<FollowUp> {
+  remarks = List.filled_by(items.size, i => FollowUp {
+    item_id: items[i].id,
+    remark: report.findings[i].remark,
+  })
 
-  []
+  remarks.filter(it => not it.remark.is_blank())
 }
 
 fn saved_sheet(db: State, viewer: Viewer, visit: Assignment) -> Sheet {
@@ -64,8 +64,12 @@ fn saved_sheet(db: State, viewer: Viewer, visit: Assignment) -> Sheet {
     none => access.own_draft(db, viewer, visit.round_id) else ReportDraft {}
   }
 
+  as_sheet(draft, visit.round.checklist)
+}
+
+fn as_sheet(draft: ReportDraft, items: [Criterion]) -> Sheet {
   var lines = List<Line>()
-  for i, criterion in visit.round.checklist {
+  for i, criterion in items {
     finding = draft.findings.get(i) else DraftFinding {}
     lines.push(Line { id: criterion.id, mark: finding.mark, remark: finding.remark })
   }
@@ -88,6 +92,9 @@ export mutation save(
   change: Edit<Sheet>,
   intent: Intent,
 ) -> Sheet {
+  // What it's sent goes into no table that others can read.
+  claim identical(db, State { ..old db, drafts: db.drafts, reports: db.reports })
+
   viewer = access.viewer(db, user)
   visit = access.assignment(db, viewer, round_id)
   sheet = change.over(saved_sheet(db, viewer, visit))

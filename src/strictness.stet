@@ -14,7 +14,10 @@ pub data TeamStrictness { team: TeamLabel, strictness: Int, evidence: List<Evide
 // Gives the strictest first, and leaves out a team that can't be compared with any other yet.
 export query of_teams(user: User, db: State) -> List<TeamStrictness> {
   viewer = access.viewer(db, user)
-  comparisons = history.comparisons(db, viewer)
+  strictest_first(db, viewer, history.comparisons(db, viewer))
+}
+
+fn strictest_first(db: State, viewer: Viewer, comparisons: [Comparison]) -> List<TeamStrictness> {
   everyone = access.teams(db, viewer).keys().map(id => TeamStrictness {
     team: teams.label(db, viewer, id),
     strictness: estimate.strictness(comparisons, id),

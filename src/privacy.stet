@@ -1,0 +1,238 @@
+// Proves that nobody outside a team can tell what its sheet says while the round is open, or
+// whether it has a draft. Each proof asks a query, swaps all the sheets that are hidden from the
+// caller for any others, and asks again. Nothing calls this code.
+import calls { Edit }
+import server/backend { Now, Staff, Tx, User }
+import ./access { Viewer }
+import ./account
+import ./checklist
+import ./closing
+import ./download
+import ./history { Plan }
+import ./ideas { Selection }
+import ./reports
+import ./results
+import ./rounds
+import ./sheets { Intent, Sheet }
+import ./state { Round, Stage, State }
+import ./strictness
+import ./teams
+
+// ## What's secret
+
+// All that a user may know of the sheets is the same in both: which are in, what their own team
+// wrote, and what was handed in for a round that isn't open. This doesn't call access.stet, or a
+// mistake there would change the rule along with the code.
+spec fn differ_only_in_secrets(db: State, other: State, user: User) -> Bool {
+  every round_id: Text, team_id: Text {
+    key = (round_id, team_id)
+    is_ours = db.placements.get(user.id) == team_id
+    db.reports.has(key) == other.reports.has(key)
+      and (if is_ours { identical(db.drafts.row(key), other.drafts.row(key)) })
+      and (if is_ours or db.open_round_id != round_id {
+        identical(db.reports.row(key), other.reports.row(key))
+      })
+  }
+}
+
+// Whether the query gives the same reply, or the same refusal, once `db` has the sheets of `other`.
+fn keeps_secrets<T, E>(
+  db: State,
+  other: State,
+  user: User,
+  ask: fn(State) -> T fails E,
+) -> ProofOnly<Bool> fails nothing {
+  var swapped = copy db
+
+  // allow(lost-edit): a dry run
+  take_sheets(edit swapped, other, user)
+  before = outcome(() => ask(db))
+  after = outcome(() => ask(swapped))
+  proof_only(not differ_only_in_secrets(db, other, user) or identical(before, after))
+}
+
+type Outcome<T, E> = replied(T) | refused(E)
+
+fn outcome<T, E>(f: fn() -> T fails E) -> Outcome<T, E> {
+  :replied(f() catch failure { return :refused(failure) })
+}
+
+fn take_sheets(edit db: State, other: State, user: User) {
+  // This is only a step toward the proofs below.
+  claim every viewer: Viewer {
+    if differ_only_in_secrets(old db, other, user)
+        and viewer.team_id == db.placements.get(user.id) {
+      (every round_id: Text, team_id: Text {
+        identical(
+          access.report(db, viewer, round_id, team_id),
+          access.report(old db, viewer, round_id, team_id),
+        )
+      })
+        and (every round_id: Text {
+          identical(
+            access.own_draft(db, viewer, round_id),
+            access.own_draft(old db, viewer, round_id),
+          )
+        })
+        and (every id: Text, round: Round {
+          identical(
+            history.visits(db, viewer, id, round),
+            history.visits(old db, viewer, id, round),
+          )
+        })
+        and every plans: List<Plan> {
+          identical(history.inspected(db, viewer, plans), history.inspected(old db, viewer, plans))
+        }
+    }
+  }
+
+  db.drafts = copy other.drafts
+  db.reports = copy other.reports
+}
+
+// ## The queries
+
+pub fn own_account(db: State, other: State, user: User) -> ProofOnly<Bool> fails nothing {
+  claim result
+
+  keeps_secrets(db, other, user, it => account.me(user, it))
+}
+
+pub fn next_checklist(db: State, other: State, user: User) -> ProofOnly<Bool> fails nothing {
+  claim result
+
+  keeps_secrets(db, other, user, it => checklist.current(user, it))
+}
+
+pub fn team_list(db: State, other: State, user: User) -> ProofOnly<Bool> fails nothing {
+  claim result
+
+  keeps_secrets(db, other, user, it => teams.list(user, it))
+}
+
+pub fn this_month(db: State, other: State, user: User, now: Now) -> ProofOnly<Bool> fails nothing {
+  claim result
+
+  keeps_secrets(db, other, user, it => rounds.this_month(user, now, it))
+}
+
+pub fn our_sheet(db: State, other: State, user: User, round_id: Text) -> ProofOnly<Bool>
+    fails nothing {
+  claim result
+
+  keeps_secrets(db, other, user, it => sheets.ours(user, it, round_id))
+}
+
+pub fn closed_rounds(db: State, other: State, user: User) -> ProofOnly<Bool> fails nothing {
+  claim result
+
+  keeps_secrets(db, other, user, it => results.closed_rounds(user, it))
+}
+
+pub fn round_results(db: State, other: State, user: User, round_id: Text?) -> ProofOnly<Bool>
+    fails nothing {
+  claim result
+
+  keeps_secrets(db, other, user, it => results.of_round(user, it, round_id))
+}
+
+pub fn full_report(
+  db: State,
+  other: State,
+  user: User,
+  round_id: Text,
+  host_id: Text,
+) -> ProofOnly<Bool> fails nothing {
+  claim result
+
+  keeps_secrets(db, other, user, it => reports.about(user, it, round_id, host_id))
+}
+
+pub fn team_record(db: State, other: State, user: User, team_id: Text) -> ProofOnly<Bool>
+    fails nothing {
+  claim result
+
+  keeps_secrets(db, other, user, it => reports.of_team(user, it, team_id))
+}
+
+pub fn idea_board(
+  db: State,
+  other: State,
+  user: User,
+  search: Text,
+  selection: Selection,
+  limit: Size,
+) -> ProofOnly<Bool> fails nothing {
+  claim result
+
+  keeps_secrets(db, other, user, it => ideas.board(user, it, search, selection, limit))
+}
+
+pub fn team_strictness(db: State, other: State, user: User) -> ProofOnly<Bool> fails nothing {
+  claim result
+
+  keeps_secrets(db, other, user, it => strictness.of_teams(user, it))
+}
+
+pub fn all_scores(db: State, other: State, user: User) -> ProofOnly<Bool> fails nothing {
+  claim result
+
+  keeps_secrets(db, other, user, it => download.all_scores(user, it))
+}
+
+// ## The mutations that look inside a sheet
+// Each is tried on a copy.
+
+pub fn saving(
+  db: State,
+  other: State,
+  user: User,
+  tx: Tx,
+  round_id: Text,
+  change: Edit<Sheet>,
+  intent: Intent,
+) -> ProofOnly<Bool> fails nothing {
+  claim result
+
+  keeps_secrets(db, other, user, it => {
+    var (trial, trial_tx) = (copy it, copy tx)
+
+    // allow(lost-edit): a dry run
+    sheets.save(user, edit trial, edit trial_tx, round_id, change, intent)
+  })
+}
+
+pub fn borrowing(
+  db: State,
+  other: State,
+  user: User,
+  round_id: Text,
+  host_id: Text,
+  stage: Stage?,
+) -> ProofOnly<Bool> fails nothing {
+  claim result
+
+  keeps_secrets(db, other, user, it => {
+    var trial = copy it
+
+    // allow(lost-edit): a dry run
+    ideas.borrow(user, edit trial, round_id, host_id, stage)
+  })
+}
+
+pub fn closing_a_round(
+  db: State,
+  other: State,
+  staff: Staff,
+  tx: Tx,
+  round_id: Text,
+) -> ProofOnly<Bool> fails nothing {
+  claim result
+
+  keeps_secrets(db, other, User.of_staff(staff), it => {
+    var (trial, trial_tx) = (copy it, copy tx)
+
+    // allow(lost-edit): a dry run
+    closing.close(staff, edit trial, edit trial_tx, round_id)
+  })
+}
