@@ -1,16 +1,17 @@
 import calls { Edit }
 import server/access_test { Customer }
-import server/scenarios { anonymous }
+import server/scenarios { Reply, anonymous }
 import server/two_worlds
 import ./account { joined, signed_in }
 import ./closing
-import ./factory { after_two_rounds, filled_in }
+import ./factory { Factory, after_two_rounds, day, filled_in }
 import ./ideas
 import ./main { play }
-import ./people { invited }
-import ./sheets
+import ./people { id_of, invited }
+import ./sheets { Sheet }
 import ./reports
 import ./rounds
+import ./teams { TeamDetails }
 
 // ## Roles
 
@@ -103,6 +104,53 @@ test "no other team, and no coordinator, can tell what a sheet says while its ro
       _ = outsider.post_call(Server.closing.close(round_id))
     }
   })
+}
+
+test "a coordinator on the inspected team can't tell what any sealed sheet says, or get onto its team"
+    with scenarios {
+  set_time_limit(5m)
+  two_worlds.run(play, worlds => {
+    plant = after_two_rounds()
+    (press, paint_id) = (plant.crew("Press"), plant.crew("Paint").team_id)
+    (chief, chief_id) = invited("chief", :coordinator, press.team_id)
+
+    // Nobody is on this team, so its sheet stays out and the round can't close.
+    _ = plant.admin.send(Server.teams.add(TeamDetails { name: "Pack", area: "Pack shop" }))
+    round_id = plant.open("2027-04")
+    expect plant.member("Paint").send(Server.sheets.ours(round_id)).host.name == "Press"
+    _ = worlds.secretly_either(
+      owner: plant.member("Paint"),
+      outsiders: [copy chief, copy plant.admin],
+      () => hand_in_two(plant, round_id, filled_in([1; 5], "Nothing much")),
+      () => hand_in_two(plant, round_id, filled_in([5; 5], "Their shadow boards")),
+    )
+
+    // Each tries to join the visitors. The admin is on no team.
+    _ = chief.send(Server.people.set_team(chief_id, Edit.of(press.team_id, paint_id)))
+    _ = plant.admin.send(
+      Server.people.set_team(id_of(plant.admin, "admin"), Edit.of(none, paint_id))
+    )
+    for outsider in [copy chief, copy plant.admin] {
+      _ = outsider.post_call(Server.sheets.ours(round_id))
+      _ = outsider.post_call(Server.ideas.board("Nothing much", :everything, 30))
+      _ = outsider.post_call(Server.closing.close(round_id))
+      _ = outsider.post_call(
+        Server.rounds.set_due(round_id, Edit.of(day("2027-03-05"), day("2027-03-09")))
+      )
+      for crew in plant.crews {
+        _ = outsider.post_call(Server.reports.about(round_id, crew.team_id))
+        _ = outsider.post_call(Server.ideas.borrow(round_id, crew.team_id, :trying))
+      }
+    }
+  })
+}
+
+// Weld and Paint hand in the same sheet.
+fn hand_in_two(plant: Factory, round_id: Str, sheet: Sheet) -> Reply {
+  blank = plant.member("Paint").send(Server.sheets.ours(round_id)).sheet
+  call = Server.sheets.save(round_id, Edit.of(blank, sheet), :hand_in)
+  _ = plant.member("Weld").send(call)
+  plant.member("Paint").post_call(call)
 }
 
 test "only a coordinator can tell what a member's email address is" with scenarios {
