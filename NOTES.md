@@ -30,20 +30,23 @@
 4. Who visits whom, and the checklist, don't change once a round has opened.
 5. Only one round is open at a time, and each is for a later month than the one before.
 6. Nobody changes teams while a round is open, so nobody is on both sides of a visit. Nor does a
-   coordinator put themselves on one then.
+   coordinator put themselves on one then. A change that has to wait is made when the round ends.
 
 ### Scores
 7. Until a round closes, a sheet is seen only by the team that wrote it. The inspected team and the
    coordinator learn only whether it has been handed in.
 8. Only the visiting team writes its sheet, and only while the round is open.
-9. A sheet that's handed in has a mark for every item, and one idea worth borrowing.
+9. A sheet that's handed in has a mark for every item, and one idea worth borrowing. A draft that's
+   never handed in is thrown away unseen when the round ends.
 10. No team loses its chance to hand in before the due date has passed, unless the round is canceled.
 11. A closed round never reopens, and its scores, original and adjusted, never change.
-12. An adjusted score is shown beside the original, and stays between 0 and 100.
+12. A round's results list each area once, with the score that its own visitor gave. Beside it is
+    that score adjusted by that visitor's figure, which stays between 0 and 100.
 
 ### Running it
 13. Only a coordinator changes teams, who is on them, the checklist or a round.
-14. Only a team's own members say what it's borrowing.
+14. Only a team's own members say what it's borrowing, and only of a closed round's ideas.
+15. The checklist has 1 to 10 items.
 
 ## Other rules
 - Dates are Japan's, wherever the server or the reader is.
@@ -52,12 +55,10 @@
 - Canceling a round throws away its sheets, and frees its month.
 - A team is never deleted. One that's resting, or is added during a round, waits for a later one.
 - No two teams have the same name, ignoring case.
-- A change of team that's made during a round takes effect when the round ends. Someone who has no
-  team can be put on one at once, but not by themselves. Disabling someone also takes them off
-  their team.
-- The checklist has 1 to 10 items, each marked from 1 to 5, and starts as the five S's.
-- Teammates share one sheet, and can correct it after handing it in. A draft that's never handed in
-  is thrown away unseen.
+- During a round, someone who has no team can be put on one at once, but not by themselves.
+  Disabling someone also takes them off their team.
+- The checklist starts as the five S's, and each item is marked from 1 to 5.
+- Teammates share one sheet, and can correct it after handing it in.
 - Visitors see the remarks from the area's last report on their sheet, but not its marks.
 - Areas are ranked by adjusted score, and equal scores share a rank. A missed visit has no score,
   and is left out of averages and of the estimate.

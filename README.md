@@ -14,25 +14,43 @@ Open http://127.0.0.1:8081, sign in, and follow the first screen: add teams, inv
 ## How it works
 - **The rotation** puts the teams in a ring, and searches for one that repeats earlier visits least (src/ring.stet and src/rotation.stet).
 - **Strictness** is a least-squares fit of the last 12 rounds' scores to area, month and visitor, pulled toward zero while there's little evidence (src/estimate.stet). The Strictness screen shows the working.
-- **The data** is in src/state.stet, its rules are in src/rules.stet, and src/access.stet says who sees what. The other files in src/ export what the screens in site/src/ call.
+- **The data** is in src/state.stet, its rules are in src/rules.stet and src/invariants.stet, and src/access.stet says who sees what. The other files in src/ export what the screens in site/src/ call.
 
 ## What's proved
 These rest on Stet's store working as its authors say.
-- In any ring, nobody inspects their own area, each team has one visit to make and one to receive, and with three or more teams no two inspect each other. That a ring names no team twice is checked whenever one is made.
-- No mutation breaks a rule in src/rules.stet:
-  - A round has just the teams that weren't resting, and keeps its visits and its checklist. Rounds open one at a time, each for a later month.
-  - Only the visiting team writes its sheet, and only while the round is open. A sheet that's handed in has a mark for every item, and stays in unless the round is canceled.
-  - Nobody who has a team changes it while a round is open, unless their invitation is withdrawn. Nobody puts themselves on one then.
-  - A round closes only when every sheet is in or its due date has passed. After that its sheets and adjustments never change. Working out Japan's date is only tested.
-  - Only a coordinator changes teams, who is on them, the checklist or a round. Only a team's members say what it's borrowing.
-- Apart from those rules, only two functions can look inside a saved sheet. While the round is open, they give it only to the team that wrote it. That each query asks as its real caller is only tested.
+
+**Visits.** In any ring, nobody inspects their own area, each team has one visit to make and one to receive, and with three or more teams no two inspect each other.
+
+**Saved data.** No mutation breaks these rules, which are in src/rules.stet:
+- A round has just the teams that weren't resting, opens with the factory's checklist, and keeps its visits and that checklist. Rounds open one at a time, each for a later month. A checklist has 1 to 10 items.
+- Only the visiting team writes its sheet, and only while the round is open. A sheet that's handed in has a mark for every item, and stays in unless the round is canceled. No draft outlasts its round.
+- Nobody who has a team changes it while a round is open, unless their invitation is withdrawn. Nobody puts themselves on one then. Every move that's waiting is made when the round closes or is canceled. That a move asked for during a round is put in the queue is only tested.
+- A round closes only when every sheet is in or its due date has passed, and with an adjustment for every team. After that its sheets and adjustments never change.
+- Only a coordinator changes teams, who is on them, the checklist or a round. Only a team's members say what it's borrowing, and only of an idea from a closed round, seen in another team's area.
+
+**Sealed sheets** (src/privacy.stet). Nobody outside a team, coordinator or not, can tell from a reply or a refusal what its sheet says while the round is open, or whether it has a draft. They can tell whether it's handed in.
+- This is proved of the exports themselves: every query but the list of people, and saving a sheet, borrowing an idea and closing a round. The compiler lets no other export look inside a sheet, and saving one writes to no other table.
+- That another export doesn't tell whether a draft exists is only tested. The proof says nothing of timing or panics, and takes the caller to be whoever Stet's sign-in says.
+
+**Results.**
+- A closed round's results list each of its areas once, with the score that its own visitor gave, adjusted by the figure that was saved for that visitor. An area has no score just when its sheet wasn't handed in.
+- An area's rank is one more than the number with a higher adjusted score. The best come first, and missed visits last. No team's member or coordinator is refused these results.
+- An area's report has that same sheet's marks, remarks, idea and scores.
 - A score is its marks' share of full marks, to the nearest tenth. Adding a strict visitor's figure never lowers it, adding a generous one's never raises it, and it stays between 0 and 100.
+- The latest results are those of the latest month that has closed. The rounds that are picked for the estimate are the latest 12 that have closed, and the rotation is given the earlier rounds in order of month. These rest on the order of ids, below.
+
+## What's checked at run time
+- That the rounds' ids are in the order of their months, whenever a round is added. A round that broke this would be refused.
+- That the saved rows agree with one another (src/invariants.stet), when a new release starts. The proofs take it from there.
+- That a ring names no team twice, and that a sheet that's handed in has an idea, whenever one is made.
 
 ## What's only tested
-- The estimate of strictness, against a case worked by hand, and simulated factories whose teams' strictness is known.
+- The estimate of strictness, against a case worked by hand, and simulated factories whose teams' strictness is known. That a close saves each visitor's own figure.
 - That the rotation varies. With 3 to 12 teams, each has seen every other area within two rounds more than there are teams.
-- That no reply tells another team or a coordinator what a sealed sheet says, and that each route refuses the roles that it should.
-- That allowed calls succeed, and all that the page shows. Scenes cover stale screens, races, lost replies, crashes and restarts.
+- What the ideas' board, a team's record, the download and the items' averages show, the order of areas that tie, and working out Japan's date.
+- That each route refuses the roles that it should, and that only a coordinator learns a member's email address. Sealed sheets are also tested through the running server, with a coordinator on the inspected team among the outsiders.
+- That allowed changes are accepted. src/routes.tests runs generated steps against a plain model.
+- All that the page shows. Scenes cover stale screens, races, lost replies, crashes and restarts.
 
 ## What you have to trust
 - A coordinator says who is on which team. During a round they can't join one themselves, but they can put any other account that has no team on a visiting team, even a second one of their own, and it can then read that team's sheet. The Teams screen lists that account.

@@ -1,6 +1,6 @@
 // The rules about saved data. They run after every change, whichever mutation, job or sign-up made
-// it, and if one is broken then nothing is saved. Each is also proved for every mutation, including
-// any that's added later. state.tests breaks each of them on purpose.
+// it, and if one is broken then nothing is saved. Each one in `rules` is also proved for every
+// mutation, including any that's added later. state.tests breaks them on purpose.
 part of state
 
 pub State is saved_state.Stored {
