@@ -2,11 +2,12 @@ import calls { Edit }
 import test_tabs { css }
 import server/scenarios { TestClient, becomes_true }
 import ./account { joined, signed_in }
-import ./factory { with_teams }
+import ./factory { filled_in, with_teams }
 import ./main { play }
 import ./people { id_of, invited }
 import ./teams { TeamDetails }
 import ./sheets
+import ./reports
 
 with scenarios
 
@@ -118,5 +119,33 @@ test "during a round, a waiting move can be called off, and an invitation withdr
     for crew in plant.crews { plant.hand_in(round_id, crew.name, [3; 5]) }
     plant.close(round_id)
     expect plant.admin.send(Server.teams.list())[0].members == ["press"]
+  })
+}
+
+test "an account that's put on a team after it has handed in can't read or rewrite its scores" {
+  play(() => {
+    plant = with_teams()
+    (press, weld) = (plant.crew("Press").team_id, plant.crew("Weld").team_id)
+    (boss, _) = invited("boss", :coordinator, weld)
+    boss.send(Server.people.invite("ben", "ben@example.com", :member, weld))
+    round_id = plant.open()
+    plant.hand_in(round_id, "Press", [1; 5])
+
+    // Weld's coordinator makes a second account, and Weld's Ben is invited afresh.
+    second = joined("second")
+    _ = boss.send(Server.people.set_team(id_of(boss, "second"), Edit.of(none, some(press))))
+    boss.send(Server.people.withdraw(id_of(boss, "ben")))
+    (ben, _) = invited("ben", team_id: press)
+    kinder = Edit.of(filled_in([1; 5]), filled_in([5; 5]))
+    for latecomer in [second, ben] {
+      expect latecomer.send(Server.sheets.ours(round_id)) fails e and e.kind is :forbidden
+      expect latecomer.send(Server.sheets.save(round_id, kinder, :hand_in)) fails e
+        and e.kind is :forbidden
+    }
+
+    for name in ["Weld", "Paint"] { plant.hand_in(round_id, name, [3; 5]) }
+    plant.close(round_id)
+    expect boss.send(Server.reports.about(round_id, weld)).scores.original == 200
+    expect boss.send(Server.teams.list())[0].members == ["ben", "press", "second"]
   })
 }
