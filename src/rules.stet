@@ -78,6 +78,12 @@ pub State is saved_state.Stored {
     )
     proved require kept_out
 
+    kept_sealed = tx.keeps_rule(
+      "nobody joins a team whose sheet is in, until the round ends",
+      lets_in_no_latecomer(before, after),
+    )
+    proved require kept_sealed
+
     kept_moves = tx.keeps_rule(
       "when a round ends, each waiting move is made",
       makes_waiting_moves(before, after),
@@ -234,6 +240,15 @@ fn nobody_changes_sides(before: State, after: State) -> Bool {
 fn stays_out_of_teams(before: State, after: State, user_id: Str) -> Bool {
   team_id = after.placements.get(user_id) else return true
   after.open_round_id is none or before.placements.get(user_id) == team_id
+}
+
+fn lets_in_no_latecomer(before: State, after: State) -> Bool {
+  round_id = after.open_round_id else return true
+  after.placements.all_new_values(
+    before.placements,
+    team_id => team_id,
+    team_id => not after.reports.has((round_id, team_id)),
+  )
 }
 
 fn makes_waiting_moves(before: State, after: State) -> Bool {

@@ -212,6 +212,18 @@ test "nobody puts themselves on a team while a round is open" {
   expect not allows(in_march(), "boss", db => db.placements.put("boss", "press"))
 }
 
+test "nobody joins a team whose sheet is in, until the round ends" {
+  (team_id, is_closing) = (each("press", "weld"), each(false, true))
+  var handed_in = in_march()
+  hand_in(edit handed_in, "mar", "press")
+  is_allowed = allows(handed_in, "boss", db => {
+    db.placements.put("new", team_id)
+    if is_closing { close(edit db) }
+  }, now: overdue())
+
+  expect is_allowed == (team_id == "weld" or is_closing)
+}
+
 test "when a round ends, each waiting move is made" {
   (wanted, given) = (each(some("weld"), none), each(some("press"), some("weld"), none))
   is_canceled = each(false, true)
