@@ -1,10 +1,12 @@
 # Notes
 
 ## Open questions
-- **Should a newcomer wait for the round to end too?** For now they join their team at once, so that
-  a new hire can take part and a team with nobody on it can still make its visit. They then see its
-  sheet. So a coordinator can't let themselves in, but can let in any other account that has no
-  team, even a second one of their own or a fellow coordinator's.
+- **Should every newcomer wait for the round to end?** For now they wait only if their team's sheet
+  is in, so that a new hire can take part and a team with nobody on it can still make its visit.
+  Until a sheet is in, a coordinator can therefore put any other account that has no team on the
+  visiting team, even a second one of their own. It can read and change that sheet for the rest of
+  the round. Making everyone wait wouldn't stop them doing so before the round opens. Only having a
+  coordinator who belongs to no team takes away the motive.
 - **May a round close while a visit is missing?** The brief says that every team makes one visit,
   but one absent team shouldn't hold back everyone's results for good. For now a round can't close
   with a visit missing until its due date has passed. The results then name the missed visit.
@@ -30,7 +32,8 @@
 4. Who visits whom, and the checklist, don't change once a round has opened.
 5. Only one round is open at a time, and each is for a later month than the one before.
 6. Nobody changes teams while a round is open, so nobody is on both sides of a visit. Nor does a
-   coordinator put themselves on one then. A change that has to wait is made when the round ends.
+   coordinator put themselves on one then, and nobody joins a team whose sheet is in. A change that
+   has to wait is made when the round ends.
 
 ### Scores
 7. Until a round closes, a sheet is seen only by the team that wrote it. The inspected team and the
@@ -55,8 +58,8 @@
 - Canceling a round throws away its sheets, and frees its month.
 - A team is never deleted. One that's resting, or is added during a round, waits for a later one.
 - No two teams have the same name, ignoring case.
-- During a round, someone who has no team can be put on one at once, but not by themselves.
-  Disabling someone also takes them off their team.
+- A newcomer who is waiting for the round to end sees nothing of the factory's until then.
+- Disabling someone also takes them off their team.
 - The checklist starts as the five S's, and each item is marked from 1 to 5.
 - Teammates share one sheet, and can correct it after handing it in.
 - Visitors see the remarks from the area's last report on their sheet, but not its marks.

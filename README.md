@@ -24,7 +24,7 @@ These rest on Stet's store working as its authors say.
 **Saved data.** No mutation breaks these rules, which are in src/rules.stet:
 - A round has just the teams that weren't resting, opens with the factory's checklist, and keeps its visits and that checklist. Rounds open one at a time, each for a later month. A checklist has 1 to 10 items.
 - Only the visiting team writes its sheet, and only while the round is open. A sheet that's handed in has a mark for every item, and stays in unless the round is canceled. No draft outlasts its round.
-- Nobody who has a team changes it while a round is open, unless their invitation is withdrawn. Nobody puts themselves on one then. Every move that's waiting is made when the round closes or is canceled. That a move asked for during a round is put in the queue is only tested.
+- Nobody who has a team changes it while a round is open, unless their invitation is withdrawn. Nobody puts themselves on one then, and nobody joins a team whose sheet is in. Every move that's waiting is made when the round closes or is canceled. That a move asked for during a round is put in the queue is only tested.
 - A round closes only when every sheet is in or its due date has passed, and with an adjustment for every team. After that its sheets and adjustments never change.
 - Only a coordinator changes teams, who is on them, the checklist or a round. Only a team's members say what it's borrowing, and only of an idea from a closed round, seen in another team's area.
 
@@ -53,7 +53,7 @@ These rest on Stet's store working as its authors say.
 - All that the page shows. Scenes cover stale screens, races, lost replies, crashes and restarts.
 
 ## What you have to trust
-- A coordinator says who is on which team. During a round they can't join one themselves, but they can put any other account that has no team on a visiting team, even a second one of their own, and it can then read that team's sheet. The Teams screen lists that account.
+- A coordinator says who is on which team. During a round they can't join one themselves. But until a team's sheet is in, they can put any other account that has no team on it, even a second one of their own, and that account can then read and change the sheet until the round closes. The Teams screen lists that account.
 - Any admin can demote or disable another.
 - A sheet that's being typed is kept on that device, for the same account's next sign-in.
 

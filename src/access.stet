@@ -23,6 +23,10 @@ pub fn viewer(db: State, user: User) -> Viewer {
   team_id = db.placements.get(user.id)
   is_coordinator = user.role >= Role.coordinator.rank()
   if team_id is none and not is_coordinator {
+    if db.moves.has(user.id) {
+      fail calls.forbidden("You'll join your team when this round ends.")
+    }
+
     fail calls.forbidden("You aren't on a team yet. Ask the coordinator to put you on one.")
   }
 

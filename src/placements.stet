@@ -3,17 +3,22 @@
 import calls
 import ./state { Move, State }
 
-// Puts someone on a team, or with none takes them off theirs. A newcomer needn't wait, unless
-// they're the coordinator who is asking, who could otherwise pick a sheet to read.
+// Puts someone on a team, or with none takes them off theirs. A newcomer needn't wait while
+// their team's sheet is still to come, so that it can always make its visit. But the coordinator
+// who is asking does, since they could otherwise pick a sheet to read.
 pub fn place(edit db: State, user_id: Str, team_id: Text?, asked_by: Str) {
   if team_id is some(id) and not db.teams.has(id) { fail calls.not_found("There's no such team.") }
   current = db.placements.get(user_id)
-  is_newcomer = current is none and user_id != asked_by
-  if db.open_round_id is not none and current != team_id and not is_newcomer {
+  is_in_time = current is none and user_id != asked_by and not has_handed_in(db, team_id)
+  if db.open_round_id is not none and current != team_id and not is_in_time {
     db.moves.put(user_id, Move { team_id })
   } else {
     move_now(edit db, user_id, team_id)
   }
+}
+
+fn has_handed_in(db: State, team_id: Text?) -> Bool {
+  db.open_round_id is some(round_id) and team_id is some(id) and db.reports.has((round_id, id))
 }
 
 // The team that someone will be on when no round is open.

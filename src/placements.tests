@@ -149,3 +149,19 @@ test "an account that's put on a team after it has handed in can't read or rewri
     expect boss.send(Server.teams.list())[0].members == ["ben", "press", "second"]
   })
 }
+
+test "a newcomer joins at once while the sheet is still to come, and otherwise is told to wait"
+    with test_tabs {
+  play(() => {
+    plant = with_teams()
+    round_id = plant.open()
+    plant.hand_in(round_id, "Press", [3; 5])
+    (early, _) = invited("early", team_id: plant.crew("Weld").team_id)
+    (late, _) = invited("late", team_id: plant.crew("Press").team_id)
+    expect early.send(Server.sheets.ours(round_id)).host.name == "Paint"
+    expect late.open_tab("/").is_visible("You'll join your team when this round ends.")
+    office = plant.admin.open_tab("/people")
+    expect office.is_visible("No team (Press after this round)")
+    expect office.count(css(".alert")) == 0
+  })
+}

@@ -133,7 +133,8 @@ fn Model.place(edit self, person: Person, team_id: Text?) {
   _ = @plant.admin.send(Server.people.set_team(id, Edit.of(@intended[person], team_id)))
   @intended[person] = team_id
   is_newcomer = @team_ids[person] is none and person != coordinator
-  if @round is none or is_newcomer { @team_ids[person] = team_id }
+  is_late = @round is some(round) and team_id is some(team) and round.handed_in.has(team)
+  if @round is none or (is_newcomer and not is_late) { @team_ids[person] = team_id }
 }
 
 fn Model.cancel(edit self) {

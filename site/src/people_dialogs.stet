@@ -61,8 +61,8 @@ pub view PersonDialog(person: Person, all_teams: List<ListedTeam>, is_admin: Boo
           <TeamOptions all_teams={all_teams}/>
         </select>
         <small>
-          "While a round is open, someone who has a team stays on it until the round ends. "
-          "A change to your own team waits until then too."
+          "While a round is open, moving someone who has a team waits until it ends. "
+          "So does a change to your own team, or joining one whose sheet is in."
         </small>
       </label>
       <footer>

@@ -41,8 +41,9 @@ view PeopleScreen() at "/people" in Shell {
   live everyone = await Server.people.list()
   live all_teams = await Server.teams.list()
   live me = await Server.account.me()
-  live waiting =
-    @everyone.filter(it => it.team_id is none and it.role is :member and not it.is_disabled)
+  live waiting = @everyone.filter(
+    it => it.intended_team_id is none and it.role is :member and not it.is_disabled
+  )
   var is_inviting = false
   var managed_id: Text? = none
 
