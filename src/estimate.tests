@@ -89,6 +89,23 @@ test "with four teams, two that are both strict are told from the other two" {
   }
 }
 
+test "six months after a factory doubles, its strict old teams are told from its generous new ones" {
+  var rings = List<Ring>(), last_year = List<Observation>()
+  for month in 0..30 {
+    teams = if month < 24 { three } else { six }
+    ring = rotation.plan(teams, rings) else panic("there are enough teams")
+    for visit in ring.visits() {
+      score = if three.has(visit.visitor) { 600 } else { 800 }
+      if month >= 18 { last_year.push(saw(month, visit.visitor, visit.host, score)) }
+    }
+
+    rings.push(ring)
+  }
+
+  found = estimates(last_year, six)
+  expect found[..3].all(it => it >= 70) and found[3..].all(it => it <= -70)
+}
+
 // In a least-squares fit, what's left unexplained comes to nothing in each area and each month.
 test "any scores give a settled fit that takes as much as it gives, in any order" (
   drawn: List<(u8, u8, u8, u8)>,
