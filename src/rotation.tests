@@ -40,9 +40,38 @@ test "every team has seen every other's area within two months more than there a
 test "teams may join and leave between rounds" (months: List<[Bool; 7]>) {
   var rings = List<Ring>()
   for takes_part in months {
-    teams = List.filled_by(7, i => i).filter(i => takes_part[i]).map(i => "team {i}")
+    teams = teams_among(takes_part)
     planned = plan(teams, rings)
     expect planned?.teams.sorted() == if teams.size >= 2 { some(teams) } else { none }
     if planned is some(ring) { rings.push(ring) }
   }
+}
+
+// Some months in which the same teams take part.
+type Months = Int where 1 <= it <= 36
+data Spell { takes_part: [Bool; 7], months: Months }
+type Past = List<Spell> where it.size <= 4
+
+fn teams_among(takes_part: [Bool]) -> List<Text> {
+  List.filled_by(takes_part.size, i => i).filter(i => takes_part[i]).map(i => "team {i}")
+}
+
+test "whichever teams took part before, each soon sees every other's area" (
+  past: Past,
+  takes_part: [Bool; 7],
+) {
+  var rings = List<Ring>()
+  for spell in past {
+    for _ in 0..spell.months {
+      if plan(teams_among(spell.takes_part), rings) is some(ring) { rings.push(ring) }
+    }
+  }
+
+  (teams, since) = (teams_among(takes_part), rings.size)
+  for _ in 0..3 * teams.size {
+    if plan(teams, rings) is some(ring) { rings.push(ring) }
+  }
+
+  pairs = rings[since..].flat_map(ring => ring.visits())
+  expect Set.of(pairs).size == teams.size * (teams.size - 1)
 }
