@@ -66,5 +66,5 @@
 - Areas are ranked by adjusted score, and equal scores share a rank. A missed visit has no score,
   and is left out of averages and of the estimate.
 - With four teams, one of them may have the same host two months running. Otherwise two pairs of
-  teams could never be compared.
+  teams could never be compared. With any other number it's rare, and follows a change of teams.
 - A team can't borrow an idea that was seen in its own area.

@@ -41,6 +41,14 @@ fn Staleness.new(teams: [Text], earlier: [Ring]) -> Staleness {
       host = teams.find(visit.host) else continue
       costs[visitor][host] += cost
     }
+
+    // A visit only counts beyond its fair share of the rounds that both teams were in. Otherwise a
+    // new team would have years to catch up on, and the others wouldn't meet until it had.
+    fair_share = (repeat_cost + age) / (ring.teams.size - 1)
+    present = ring.teams.filter_map(team => teams.find(team))
+    for visitor in present {
+      for host in present { costs[visitor][host] -= fair_share }
+    }
   }
 
   Staleness { costs }
