@@ -90,3 +90,20 @@ test "nobody borrows their own area's idea, a sealed one, or one for a team that
       and e.kind is :not_found
   })
 }
+
+test "a search can be as long as an idea, and no longer" with test_tabs {
+  play(() => {
+    weld = after_two_rounds().member("Weld")
+    for (length, status) in [(500, 200), (501, 400), (30_000, 400)] {
+      body = `{"selection": "everything", "limit": 30, "search": "` + "整".repeat(length) + `"}`
+      expect weld.post("/_calls/ideas/board", body).status() == status
+    }
+
+    tab = weld.open_tab("/ideas")
+    tab.type("Search the ideas", "整".repeat(501))
+    tab.press("tab")
+    expect tab.is_visible("Search for up to 500 characters.")
+    tab.type("Search the ideas", "lids")
+    expect becomes_true(2s, () => tab.count(css(".idea")) == 1)
+  })
+}
