@@ -68,3 +68,4 @@
 - With four teams, one of them may have the same host two months running. Otherwise two pairs of
   teams could never be compared. With any other number it's rare, and follows a change of teams.
 - A team can't borrow an idea that was seen in its own area.
+- A search of the ideas can be up to 500 characters, as an idea can.

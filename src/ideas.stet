@@ -24,6 +24,9 @@ pub data ListedIdea {
   may_borrow: Bool,
 }
 
+// No idea is longer, and the work grows with the search's length for every idea on the board.
+pub type Search = Text where it.char_count() <= 500, "Search for up to 500 characters."
+
 pub type Selection = everything | borrowed_by_us | from_our_area
 
 pub data Board { ideas: List<ListedIdea>, has_more: Bool }
@@ -32,7 +35,7 @@ pub data Board { ideas: List<ListedIdea>, has_more: Bool }
 export query board(
   user: User,
   db: State,
-  search: Text,
+  search: Search,
   selection: Selection,
   limit: Size,
 ) -> Board {

@@ -100,9 +100,9 @@ test "a search can be as long as an idea, and no longer" with test_tabs {
     }
 
     tab = weld.open_tab("/ideas")
-    tab.type("Search the ideas", "整".repeat(501))
-    tab.press("tab")
-    expect tab.is_visible("Search for up to 500 characters.")
+    expect tab.attribute("Search the ideas", "maxlength") == "500"
+    tab.type("Search the ideas", "整".repeat(500))
+    expect becomes_true(2s, () => tab.is_visible("No ideas match."))
     tab.type("Search the ideas", "lids")
     expect becomes_true(2s, () => tab.count(css(".idea")) == 1)
   })

@@ -9,7 +9,7 @@ import ./checklist
 import ./closing
 import ./download
 import ./history { Plan }
-import ./ideas { Selection }
+import ./ideas { Search, Selection }
 import ./reports
 import ./results
 import ./rounds
@@ -159,7 +159,7 @@ pub fn idea_board(
   db: State,
   other: State,
   user: User,
-  search: Text,
+  search: Search,
   selection: Selection,
   limit: Size,
 ) -> ProofOnly<Bool> fails nothing {

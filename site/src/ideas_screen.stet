@@ -1,6 +1,6 @@
 // The board of ideas worth borrowing.
 import icons { Icon }
-import ../../src/ideas { ListedIdea, Selection, Stage }
+import ../../src/ideas { ListedIdea, Search, Selection, Stage }
 import ./layout { Shell }
 import ./words
 
@@ -13,7 +13,7 @@ table selection_label(selection: Selection) -> Str {
 }
 
 view IdeasScreen(
-  edit search: Text = "",
+  edit search: Search = "",
   edit show: Selection = :everything,
   edit limit: Size = page_size,
 ) at "/ideas" in Shell {
@@ -27,7 +27,7 @@ view IdeasScreen(
     </hgroup>
   </header>
   <div class="row">
-    <input type="search" aria-label="Search the ideas" placeholder="Search" value={edit @search}/>
+    <input type="search" aria-label="Search the ideas" placeholder="Search" maxlength="500" value={edit @search}/>
     <div class="segmented" role="group" aria-label="Show">
       for selection in Selection.all key selection {
         <button aria-pressed={@show == selection} on.click={@show = selection}>
