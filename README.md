@@ -46,7 +46,7 @@ These rest on Stet's store working as its authors say.
 
 ## What's only tested
 - The estimate of strictness, against a case worked by hand, and simulated factories whose teams' strictness is known. That a close saves each visitor's own figure.
-- That the rotation varies. With 3 to 12 teams, each has seen every other area within two rounds more than there are teams. After teams join or rest, it takes at most three rounds for each team, which is tested with up to 7.
+- That the rotation varies. With 3 to 12 teams, each has seen every other area within two rounds more than there are teams. After teams join or rest, it takes at most three rounds for each team, which is tested with up to 7. A script opens a round for 500 teams.
 - What the ideas' board, a team's record, the download and the items' averages show, the order of areas that tie, and working out Japan's date.
 - That each route refuses the roles that it should, and that only a coordinator learns a member's email address. Sealed sheets are also tested through the running server, with a coordinator on the inspected team among the outsiders.
 - That allowed changes are accepted. src/routes.tests runs generated steps against a plain model.

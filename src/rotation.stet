@@ -17,8 +17,14 @@ pub fn plan(teams: [Text], earlier: [Ring]) -> Ring? {
 }
 
 fn freshest_order(teams: [Text], earlier: [Ring]) -> List<Text> {
+  require teams.size >= 2
+
   staleness = Staleness(teams, earlier)
-  orders = List.filled_by(teams.size, first => staleness.improve(staleness.start_from(first)))
+
+  // Up to 20 teams, the search starts from each. A start takes much longer as the ring grows, so
+  // larger factories get fewer.
+  starts = (20 * 20 / teams.size).clamp(1, teams.size)
+  orders = List.filled_by(starts, first => staleness.improve(staleness.start_from(first)))
   best = orders.min_by(order => staleness.total(order)) else return []
   best.map(position => teams[position])
 }

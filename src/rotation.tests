@@ -37,6 +37,11 @@ test "every team has seen every other's area within two months more than there a
   expect Set.of(pairs).size == teams.size * (teams.size - 1)
 }
 
+test "in a large factory, no visit is repeated within a year" {
+  teams = teams_of(each(21, 30, 60))
+  expect Set.of(rings_for(teams, 12).flat_map(ring => ring.visits())).size == 12 * teams.size
+}
+
 test "teams may join and leave between rounds" (months: List<[Bool; 7]>) {
   var rings = List<Ring>()
   for takes_part in months {
