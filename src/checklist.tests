@@ -39,3 +39,17 @@ test "the checklist can't be emptied" with test_tabs {
     expect tab.has_text(css("form"), "Keep the checklist short, with 1 to 10 items.")
   })
 }
+
+test "unsaved changes to the checklist outlast a reload" with test_tabs {
+  play(() => {
+    admin = signed_in("admin")
+    tab = admin.open_tab("/checklist")
+    tab.click("Add an item")
+    tab.type("Item 6", "Safety")
+    tab.click("Remove item 1")
+    tab.reload()
+    tab.click("Save checklist")
+    titles = admin.send(Server.checklist.current()).items.map(item => item.title)
+    expect titles.first() == "Set in order (seiton)" and titles.last() == "Safety"
+  })
+}
