@@ -55,7 +55,7 @@ These rest on Stet's store working as its authors say.
 ## What you have to trust
 - A coordinator says who is on which team. During a round they can't join one themselves. But until a team's sheet is in, they can put any other account that has no team on it, even a second one of their own, and that account can then read and change the sheet until the round closes. The Teams screen lists that account.
 - Any admin can demote or disable another.
-- A sheet that's being typed is kept on that device, for the same account's next sign-in.
+- A sheet or a checklist that's being typed is kept on that device, for the same account's next sign-in.
 
 ## Ready-made parts
 The page uses Stet's look, data_table, sortable, dialog, toasts, avatar and icons. It leaves out tabs, since the ideas' filter is three buttons over one list, and combobox, since a factory's teams fit in a plain select. Stet has no part for charts, so those are drawn here.

@@ -1,4 +1,5 @@
 // The checklist, which a coordinator can edit and everyone else can read.
+import drafts
 import editing { Draft }
 import icons { Icon }
 import extra/sortable { Sortable }
@@ -42,6 +43,7 @@ view ChecklistEditor(saved: Checklist) {
       toasts.show("The checklist has been saved.", kind: :success)
     }
   >
+    <drafts.Autosave name="checklist"/>
     <Sortable
       items={@ids}
       id={id => id}
