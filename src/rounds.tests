@@ -91,3 +91,20 @@ test "a team that's added during a round is told that it has no visit" with test
       and e.message == "Your team isn't in this round."
   })
 }
+
+test "the due date that's offered suits the month, unless one has been typed" with test_tabs {
+  (chosen, typed, due) = each(
+    ("February 2027", "", "2027-03-31"),
+    ("April 2027", "", "2027-04-30"),
+    ("April 2027", "2027-04-10", "2027-04-10"),
+  )
+
+  play(() => {
+    plant = with_teams()
+    tab = plant.admin.open_tab("/")
+    if typed != "" { tab.type("Sheets due", typed) }
+    tab.type("Month", chosen)
+    tab.click("Open the round")
+    expect tab.is_visible("{chosen} round") and plant.open_round().due == day(due)
+  })
+}
