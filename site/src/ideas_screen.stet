@@ -27,7 +27,13 @@ view IdeasScreen(
     </hgroup>
   </header>
   <div class="row">
-    <input type="search" aria-label="Search the ideas" placeholder="Search" maxlength="500" value={edit @search}/>
+    <input
+      type="search"
+      aria-label="Search the ideas"
+      placeholder="Search"
+      maxlength="500"
+      value={edit @search}
+    />
     <div class="segmented" role="group" aria-label="Show">
       for selection in Selection.all key selection {
         <button aria-pressed={@show == selection} on.click={@show = selection}>

@@ -3,6 +3,7 @@ import calls
 import editing { Draft }
 import locale
 import router
+import time { YearMonth }
 import widgets/dialog
 import ../../src/closing { Cancellation }
 import ../../src/rounds { OpenRound, ThisMonth }
@@ -13,6 +14,7 @@ import ./words
 pub view OpenRoundForm(current: ThisMonth) {
   live all_teams = Server.teams.list()
   live months = current.months_to_open
+  var chosen: YearMonth? = none
 
   active = (@all_teams else return).filter(team => not team.details.is_resting)
 
@@ -21,20 +23,25 @@ pub view OpenRoundForm(current: ThisMonth) {
     if active.size < 2 {
       <FirstSteps/>
     } else if @months.first_where(month => month >= current.today.year_month()) is some(suggested) {
+      due = max(suggested, @chosen else suggested).last_day()
       <WhoTakesPart active={active}/>
       // allow(unchecked-edit): the fields only suggest a month and a date for a new round.
       <form class="fields-in-a-row" on.submit={_ = await Server.rounds.open(form)}>
         <div>
           <label>
             "Month"
-            <select name="month" value="{suggested}">
+            <select
+              name="month"
+              value="{@chosen else suggested}"
+              on.change={@chosen = YearMonth.parse(value)}
+            >
               for month in @months.reversed() key "{month}" {
                 <option value="{month}">{words.month(month)}</option>
               }
             </select>
           </label>
         </div>
-        <Field label="Sheets due" name="due" type="date" value="{suggested.last_day()}" required/>
+        <Field label="Sheets due" name="due" type="date" value="{due}" required/>
         <button class="primary">"Open the round"</button>
       </form>
     } else {
