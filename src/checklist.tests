@@ -53,3 +53,13 @@ test "unsaved changes to the checklist outlast a reload" with test_tabs {
     expect titles.first() == "Set in order (seiton)" and titles.last() == "Safety"
   })
 }
+
+test "a zero-width space is no title for an item" {
+  play(() => {
+    admin = signed_in("admin")
+    seen = admin.send(Server.checklist.current())
+    untitled = Checklist { items: [Item { id: 1, title: "\u{200b}", hint: "" }] }
+    expect admin.send(Server.checklist.update(Edit.of(seen, untitled))) fails e
+      and e.message == "Enter a title."
+  })
+}

@@ -177,3 +177,11 @@ test "visitors are shown what was last noted about the area, under the same item
     expect april.host.name == "Weld" and april.follow_ups.is_empty()
   })
 }
+
+test "zero-width spaces aren't an idea" {
+  play(() => {
+    plant = with_teams()
+    expect plant.hand_in(plant.open(), "Press", [3; 5], "\u{200b} \u{2060}") fails e
+      and e.message == "Add one idea worth borrowing."
+  })
+}

@@ -46,3 +46,14 @@ test "a member can't add or edit a team" {
     expect aki.send(Server.teams.update(id, Edit.of(press, paint))) fails e and e.kind is :forbidden
   })
 }
+
+test "a zero-width space is no name for a team or its area" {
+  details = each(
+    TeamDetails { name: "\u{200b}", area: "Hall 1" },
+    TeamDetails { name: "Press", area: "\u{200b}" },
+  )
+
+  play(() => {
+    expect signed_in("admin").send(Server.teams.add(details)) fails e and e.kind is :invalid
+  })
+}
