@@ -24,6 +24,10 @@ export query current(user: User, db: State) -> Checklist {
 
 export mutation update(_: Staff, edit db: State, change: Edit<Checklist>) -> Checklist {
   edited = change.over(Checklist { items: items_of(db.checklist) })
+  if edited.items.find_where(item => item.title.is_blank()) is some(i) {
+    fail calls.invalid("Enter a title.", field: "items[{i}].title")
+  }
+
   db.checklist =
     edited.items.map(item => Criterion { id: item.id, title: item.title, hint: item.hint })
   edited

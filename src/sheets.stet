@@ -124,6 +124,9 @@ fn finished(sheet: Sheet, author_id: Str) -> Report {
     findings.push(Finding { mark, remark: line.remark })
   }
 
-  idea = Idea.of(sheet.idea) else fail calls.invalid("Add one idea worth borrowing.", field: "idea")
-  Report { findings, idea, author_id }
+  if Idea.of(sheet.idea) is some(idea) and not idea.is_blank() {
+    return Report { findings, idea, author_id }
+  }
+
+  fail calls.invalid("Add one idea worth borrowing.", field: "idea")
 }

@@ -15,7 +15,8 @@ import ./criteria { Criterion }
 import ./ring { Ring }
 import ./roles { Role }
 
-// A form shows the message that follows each `where`.
+// A form shows the message that follows each `where`. Those that use `unicode.trim` allow text of
+// only zero-width spaces, which old rows may have, so the mutations also test `is_blank`.
 pub type UserName = Text
   where not it.is_blank() and it.char_count() <= 100, "Enter a name of up to 100 characters."
 

@@ -50,6 +50,11 @@ export mutation update(
 
 fn save(edit db: State, id: Str, details: TeamDetails) {
   TeamDetails { name, area, is_resting } = details
+  if name.is_blank() { fail calls.invalid("Enter a name.", field: "name") }
+  if area.is_blank() {
+    fail calls.invalid("Say where visitors should go.", field: "area")
+  }
+
   namesake = db.teams.find(it => it.name, unicode.name_key(name))
   if namesake is some((other_id, other)) and other_id != id {
     fail calls.invalid("There's already a team called {other.name}.", field: "name")
