@@ -95,6 +95,13 @@ export mutation save(
   // What it's sent goes into no table that others can read.
   claim identical(db, State { ..old db, drafts: db.drafts, reports: db.reports })
 
+  // What's handed in for the caller's team is the sheet that's sent back to them.
+  claim if succeeds and intent is :hand_in {
+    db.placements.get(user.id) is some(team_id)
+      and db.saved_report(round_id, team_id) is some(report)
+      and says_the_same(report, result)
+  }
+
   viewer = access.viewer(db, user)
   visit = access.assignment(db, viewer, round_id)
   sheet = change.over(saved_sheet(db, viewer, visit))
@@ -116,7 +123,7 @@ export mutation save(
 }
 
 fn finished(sheet: Sheet, author_id: Str) -> Report {
-  claim if succeeds { result.findings.size == sheet.lines.size }
+  claim if succeeds { says_the_same(result, sheet) }
 
   var findings = List<Finding>()
   for i, line in sheet.lines {
@@ -129,4 +136,13 @@ fn finished(sheet: Sheet, author_id: Str) -> Report {
   }
 
   fail calls.invalid("Add one idea worth borrowing.", field: "idea")
+}
+
+spec fn says_the_same(report: Report, sheet: Sheet) -> Bool {
+  report.idea == sheet.idea
+    and report.findings.size == sheet.lines.size
+    and every i in 0..sheet.lines.size {
+      sheet.lines[i].mark == report.findings[i].mark
+        and sheet.lines[i].remark == report.findings[i].remark
+    }
 }
