@@ -7,11 +7,19 @@
   visiting team, even a second one of their own. It can read and change that sheet for the rest of
   the round. Making everyone wait wouldn't stop them doing so before the round opens. Only having a
   coordinator who belongs to no team takes away the motive.
+- **Should taking someone off a team work at once?** For now it waits for the round to end, like any
+  move. So someone who was put on the visiting team by mistake, even from the inspected one, can
+  read and change its sheet until then. Only disabling their account, or canceling the round, stops
+  them. The alternative is to take them off at once, and have only the new team wait.
+- **Is a team that moves to another area still the same area?** For now it is. The estimate compares
+  its scores from before and after, so a real difference is partly put down to the visitors. The
+  alternative is to start afresh, which today means resting the team and adding a new one.
 - **May a round close while a visit is missing?** The brief says that every team makes one visit,
   but one absent team shouldn't hold back everyone's results for good. For now a round can't close
   with a visit missing until its due date has passed. The results then name the missed visit.
-- **What happens with fewer than three teams?** Two teams visit each other, and their scores aren't
-  adjusted, since no area gets a second visitor. One team can't have a round.
+- **What happens with fewer than three teams?** Two teams visit each other. Their scores aren't
+  adjusted unless a third team has scored one of their areas in the last 12 rounds. One team can't
+  have a round.
 - **Should old results be adjusted again as more is learned?** For now they aren't. What was
   announced at the close stands.
 
@@ -55,11 +63,13 @@
 - Dates are Japan's, wherever the server or the reader is.
 - A round may be for next month, or for any of the past twelve. Its due date can be moved, but not
   into the past. A late sheet still counts until the coordinator closes the round.
+- The due date that's offered is the end of the round's month, or of this month if that's later.
 - Canceling a round throws away its sheets, and frees its month.
 - A team is never deleted. One that's resting, or is added during a round, waits for a later one.
 - No two teams have the same name, ignoring case.
 - A newcomer who is waiting for the round to end sees nothing of the factory's until then.
-- Disabling someone also takes them off their team.
+- Disabling someone also takes them off their team, and enabling them doesn't undo that.
+- Inviting someone again, with no team chosen, leaves them on the team that they had.
 - The checklist starts as the five S's, and each item is marked from 1 to 5.
 - Teammates share one sheet, and can correct it after handing it in.
 - Visitors see the remarks from the area's last report on their sheet, but not its marks.

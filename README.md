@@ -29,7 +29,8 @@ These rest on Stet's store working as its authors say.
 - Only a coordinator changes teams, who is on them, the checklist or a round. Only a team's members say what it's borrowing, and only of an idea from a closed round, seen in another team's area.
 
 **Sealed sheets** (src/privacy.stet). Nobody outside a team, coordinator or not, can tell from a reply or a refusal what its sheet says while the round is open, or whether it has a draft. They can tell whether it's handed in.
-- This is proved of the exports themselves: every query but the list of people, and saving a sheet, borrowing an idea and closing a round. The compiler lets no other export look inside a sheet, and saving one writes to no other table.
+- This is proved of the exports themselves: every query but the list of people, and saving a sheet, borrowing an idea and closing a round. The compiler lets no other export look inside a sheet, except by calling one of those. None does, but a new one that did would need its own proof, and nothing would ask for it. Saving a sheet writes to no other table.
+- "Outside a team" means an account that isn't on it. Who is on it is up to the coordinator, as "What you have to trust" says.
 - That another export doesn't tell whether a draft exists is only tested. The proof says nothing of timing or panics, and takes the caller to be whoever Stet's sign-in says.
 
 **Results.**

@@ -35,6 +35,7 @@ claim never uses private_rows.read_as except [
 ]
 
 // privacy.stet has a proof for each export that's listed here. Write one before you add another.
+// An export that calls one of these is let off too, and needs a proof just the same.
 claim never uses access.report except [
   sheets.ours,
   sheets.save,
