@@ -111,13 +111,13 @@ test "a coordinator on the inspected team can't tell what any sealed sheet says,
   set_time_limit(5m)
   two_worlds.run(play, worlds => {
     plant = after_two_rounds()
-    (press, paint_id) = (plant.crew("Press"), plant.crew("Paint").team_id)
-    (chief, chief_id) = invited("chief", :coordinator, press.team_id)
+    paint_id = plant.crew("Paint").team_id
 
-    // Nobody is on this team, so its sheet stays out and the round can't close.
-    _ = plant.admin.send(Server.teams.add(TeamDetails { name: "Pack", area: "Pack shop" }))
+    // This team's sheet stays out, so the round can't close.
+    pack_id = plant.admin.send(Server.teams.add(TeamDetails { name: "Pack", area: "Pack shop" }))
+    (chief, chief_id) = invited("chief", :coordinator, pack_id)
     round_id = plant.open("2027-04")
-    expect plant.member("Paint").send(Server.sheets.ours(round_id)).host.name == "Press"
+    expect plant.member("Paint").send(Server.sheets.ours(round_id)).host.name == "Pack"
     _ = worlds.secretly_either(
       owner: plant.member("Paint"),
       outsiders: [copy chief, copy plant.admin],
@@ -126,7 +126,7 @@ test "a coordinator on the inspected team can't tell what any sealed sheet says,
     )
 
     // Each tries to join the visitors. The admin is on no team.
-    _ = chief.send(Server.people.set_team(chief_id, Edit.of(press.team_id, paint_id)))
+    _ = chief.send(Server.people.set_team(chief_id, Edit.of(pack_id, paint_id)))
     _ = plant.admin.send(
       Server.people.set_team(id_of(plant.admin, "admin"), Edit.of(none, paint_id))
     )
