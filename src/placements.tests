@@ -1,8 +1,9 @@
-import calls { Edit }
+import calls { Edit, Seen }
 import test_tabs { css }
 import server/scenarios { TestClient, becomes_true }
 import ./account { joined, signed_in }
-import ./factory { filled_in, with_teams }
+import ./closing { Cancellation }
+import ./factory { Factory, filled_in, with_teams }
 import ./main { play }
 import ./people { id_of, invited }
 import ./teams { TeamDetails }
@@ -163,5 +164,76 @@ test "a newcomer joins at once while the sheet is still to come, and otherwise i
     office = plant.admin.open_tab("/people")
     expect office.is_visible("No team (Press after this round)")
     expect office.count(css(".alert")) == 0
+  })
+}
+
+// ## Leaving a team during a round
+
+// Press visits Weld in the open round, Weld visits Paint, and Paint visits Press.
+data Slip { plant: Factory, round_id: Text, ben: TestClient, ben_id: Text }
+
+fn with_ben_on_press() -> Slip {
+  plant = with_teams()
+  (ben, ben_id) = invited("ben", team_id: plant.crew("Press").team_id)
+  round_id = plant.open()
+  Slip { plant, round_id, ben, ben_id }
+}
+
+// What the admin does on the People screen.
+fn move(plant: Factory, user_id: Str, team_name: Str?) {
+  everyone = plant.admin.send(Server.people.list())
+  person = everyone.first_where(it => it.id == user_id) else panic("not listed")
+  change = Edit.of(person.intended_team_id, team_name.map(name => plant.crew(name).team_id))
+  _ = plant.admin.send(Server.people.set_team(user_id, change))
+}
+
+fn members_of(plant: Factory, team_name: Str) -> List<Text> {
+  all_teams = plant.admin.send(Server.teams.list())
+  copy (all_teams.first_where(it => it.details.name == team_name) else panic("not listed")).members
+}
+
+fn has_no_sheet(person: TestClient, round_id: Str) -> Bool {
+  change = Edit.of(filled_in([1; 5]), filled_in([5; 5]))
+  person.post_call(Server.sheets.ours(round_id)).status() == 403
+    and person.post_call(Server.sheets.save(round_id, change, :hand_in)).status() == 403
+}
+
+test "someone who is moved to the inspected team loses the sheet about it at once" with test_tabs {
+  play(() => {
+    Slip { plant, round_id, ben, ben_id } = with_ben_on_press()
+    plant.hand_in(round_id, "Press", [1; 5])
+    tab = ben.open_tab("/sheet/{round_id}")
+    expect tab.is_visible("Visit to Weld")
+
+    move(plant, ben_id, "Weld")
+    expect has_no_sheet(ben, round_id)
+    expect becomes_true(5s, () => not tab.is_visible("Visit to Weld"))
+    expect plant.admin.open_tab("/people").is_visible("No team (Weld after this round)")
+    expect members_of(plant, "Press") == ["press"] and members_of(plant, "Weld") == ["weld"]
+
+    for name in ["Weld", "Paint"] { plant.hand_in(round_id, name, [3; 5]) }
+    plant.close(round_id)
+    report = plant.admin.send(Server.reports.about(round_id, plant.crew("Weld").team_id))
+    expect report.scores.original == 200
+    expect members_of(plant, "Weld") == ["ben", "weld"]
+  })
+}
+
+test "someone who is disabled and enabled again is on no team, and has to wait for another" {
+  play(() => {
+    Slip { plant, round_id, ben: _, ben_id } = with_ben_on_press()
+    for is_disabled in [true, false] {
+      plant.admin.send(Server.people.set_disabled(ben_id, is_disabled))
+    }
+
+    ben = signed_in("ben")
+    expect has_no_sheet(ben, round_id) and members_of(plant, "Press") == ["press"]
+    expect ben.send(Server.teams.list()) fails e
+      and e.message == "You aren't on a team yet. Ask the coordinator to put you on one."
+
+    move(plant, ben_id, "Paint")
+    expect has_no_sheet(ben, round_id) and members_of(plant, "Paint") == ["paint"]
+    plant.admin.send(Server.closing.cancel(Seen.of(Cancellation { round_id, sheets_in: 0 })))
+    expect members_of(plant, "Paint") == ["ben", "paint"]
   })
 }
