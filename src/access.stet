@@ -18,7 +18,7 @@ pub spec fn may_view(db: State, user: User) -> Bool {
 
 pub fn viewer(db: State, user: User) -> Viewer {
   claim succeeds == may_view(db, user)
-  claim if succeeds { result.team_id == db.placements.get(user.id) }
+  claim if succeeds { result.team_id == db.team_of(user.id) }
 
   team_id = db.placements.get(user.id)
   is_coordinator = user.role >= Role.coordinator.rank()

@@ -90,6 +90,10 @@ export mutation set_team(
   id: Text,
   change: Edit<Text?>,
 ) -> Text? {
+  // They're left on no team but the one that was chosen, and that's where they'll end up.
+  claim if succeeds { db.team_of(id) is none or db.team_of(id) == result }
+  claim if succeeds { placements.intended_team(db, id) == result }
+
   if not db.names.has(id) {
     fail calls.not_found("That person's invitation has been withdrawn.")
   }
@@ -119,6 +123,13 @@ export mutation set_disabled(
   id: Text,
   is_disabled: Bool,
 ) {
+  claim if succeeds and is_disabled {
+    db.team_of(id) is none and placements.intended_team(db, id) is none
+  }
+
+  // Enabling them doesn't undo that.
+  claim if not is_disabled { identical(db, old db) }
+
   if is_disabled {
     members.disable(edit tx, id, members.as_staff(staff), database)
     placements.place(edit db, id, none, tx.user_id)

@@ -7,6 +7,11 @@ import ./state { Move, State }
 // their team's sheet is still to come, so that it can always make its visit. But the coordinator
 // who is asking does, since they could otherwise pick a sheet to read.
 pub fn place(edit db: State, user_id: Str, team_id: Text?, asked_by: Str) {
+  // Nobody else is taken off a team, or put back on one.
+  claim every id: Text {
+    if id != user_id { db.team_of(id) == (old db).team_of(id) }
+  }
+
   if team_id is some(id) and not db.teams.has(id) { fail calls.not_found("There's no such team.") }
   current = db.placements.get(user_id)
   is_in_time = current is none and user_id != asked_by and not has_handed_in(db, team_id)

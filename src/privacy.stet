@@ -21,12 +21,13 @@ import ./teams
 // ## What's secret
 
 // All that a user may know of the sheets is the same in both: which are in, what their own team
-// wrote, and what was handed in for a round that isn't open. This doesn't call access.stet, or a
-// mistake there would change the rule along with the code.
+// wrote, and what was handed in for a round that isn't open. A team that they've left, or are
+// waiting for, isn't their own. This doesn't call access.stet or `team_of`, or a mistake there
+// would change the rule along with the code.
 spec fn differ_only_in_secrets(db: State, other: State, user: User) -> Bool {
   every round_id: Text, team_id: Text {
     key = (round_id, team_id)
-    is_ours = db.placements.get(user.id) == team_id
+    is_ours = db.placements.get(user.id) == team_id and not db.moves.has(user.id)
     db.reports.has(key) == other.reports.has(key)
       and (if is_ours { identical(db.drafts.row(key), other.drafts.row(key)) })
       and (if is_ours or db.open_round_id != round_id {
@@ -60,8 +61,7 @@ fn outcome<T, E>(f: fn() -> T fails E) -> Outcome<T, E> {
 fn take_sheets(edit db: State, other: State, user: User) {
   // This is only a step toward the proofs below.
   claim every viewer: Viewer {
-    if differ_only_in_secrets(old db, other, user)
-        and viewer.team_id == db.placements.get(user.id) {
+    if differ_only_in_secrets(old db, other, user) and viewer.team_id == db.team_of(user.id) {
       (every round_id: Text, team_id: Text {
         identical(
           access.report(db, viewer, round_id, team_id),

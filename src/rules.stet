@@ -66,10 +66,8 @@ pub State is saved_state.Stored {
     )
     proved require kept_checklist
 
-    kept_sides = tx.keeps_rule(
-      "nobody changes teams while a round is open",
-      nobody_changes_sides(before, after),
-    )
+    kept_sides =
+      tx.keeps_rule("nobody is on two teams in one round", nobody_changes_sides(before, after))
     proved require kept_sides
 
     kept_out = tx.keeps_rule(
@@ -229,6 +227,7 @@ fn keeps_its_plan(before: State, after: State) -> Bool {
   })
 }
 
+// A placement outlasts leaving the team, so this covers any detour by way of no team.
 fn nobody_changes_sides(before: State, after: State) -> Bool {
   after.placements.all_changes(before.placements, (id, old_team, new_team) => {
     // Someone whose invitation is withdrawn has never signed in, and their account goes too.
@@ -238,17 +237,23 @@ fn nobody_changes_sides(before: State, after: State) -> Bool {
 }
 
 fn stays_out_of_teams(before: State, after: State, user_id: Str) -> Bool {
-  team_id = after.placements.get(user_id) else return true
-  after.open_round_id is none or before.placements.get(user_id) == team_id
+  after.open_round_id is none or team_joined(before, after, user_id) is none
 }
 
 fn lets_in_no_latecomer(before: State, after: State) -> Bool {
+  after.placements.all_changes(before.placements, (id, _, _) => is_in_time(before, after, id))
+    and after.moves.all_changes(before.moves, (id, _, _) => is_in_time(before, after, id))
+}
+
+fn is_in_time(before: State, after: State, user_id: Str) -> Bool {
   round_id = after.open_round_id else return true
-  after.placements.all_new_values(
-    before.placements,
-    team_id => team_id,
-    team_id => not after.reports.has((round_id, team_id)),
-  )
+  team_id = team_joined(before, after, user_id) else return true
+  not after.reports.has((round_id, team_id))
+}
+
+// Going back to the team that one left counts too.
+fn team_joined(before: State, after: State, user_id: Str) -> Text? {
+  if before.team_of(user_id) == after.team_of(user_id) { none } else { after.team_of(user_id) }
 }
 
 fn makes_waiting_moves(before: State, after: State) -> Bool {
@@ -272,7 +277,7 @@ fn is_by_the_visitors(before: State, after: State, user_id: Str) -> Bool {
 fn State.may_write(self, user_id: Str, key: VisitKey) -> Bool {
   (round_id, team_id) = key
   @open_round_id == round_id
-    and @placements.get(user_id) == team_id
+    and @team_of(user_id) == team_id
     and @rounds.get(round_id) is some(round)
     and round.ring.host_of(team_id) is not none
 }
@@ -311,6 +316,6 @@ fn adjusts_at_close(before: State, after: State) -> Bool {
 fn is_by_the_borrowers(before: State, after: State, user_id: Str) -> Bool {
   after.borrowings.all_changes(before.borrowings, (key, _, _) => {
     (_, host_id, team_id) = key
-    before.placements.get(user_id) == team_id and team_id != host_id
+    before.team_of(user_id) == team_id and team_id != host_id
   })
 }

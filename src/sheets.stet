@@ -97,7 +97,7 @@ export mutation save(
 
   // What's handed in for the caller's team is the sheet that's sent back to them.
   claim if succeeds and intent is :hand_in {
-    db.placements.get(user.id) is some(team_id)
+    db.team_of(user.id) is some(team_id)
       and db.saved_report(round_id, team_id) is some(report)
       and says_the_same(report, result)
   }

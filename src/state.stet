@@ -45,7 +45,7 @@ pub PlacementIndexes is store.Indexes<Text, Text> {
   fn add_keys(edit self, _user_id: Text, team_id: Text) { @team.add(team_id) }
 }
 
-// A change of team that's waiting for the open round to end. None takes the person off their team.
+// Where someone goes when the open round ends, which may be no team. Until then they're on none.
 pub data Move { team_id: Text? }
 
 // ## Rounds
@@ -88,7 +88,8 @@ pub type State {
   pub names: store.Table<Text, UserName> = store.Table(),
   pub teams: store.Table<Text, Team, store.InMemory, TeamIndexes> = store.Table(),  // by id
 
-  // Each person's team, by user id.
+  // The team that each person last joined, by user id. If they leave it during a round, this row
+  // stays until the round ends, so that they can't join another. `team_of` says who is on a team.
   pub placements: store.Table<Text, Text, store.InMemory, PlacementIndexes> = store.Table(),
   pub moves: store.Table<Text, Move> = store.Table(),    // by user id
   pub checklist: List<Criterion> = criteria.five_s,      // for the next round
@@ -104,6 +105,10 @@ pub type State {
 }
 
 pub State is store.Tables
+
+pub fn State.team_of(self, user_id: Str) -> Text? {
+  if @moves.has(user_id) { none } else { @placements.get(user_id) }
+}
 
 pub fn State.active_team_ids(self) -> List<Text> {
   claim every id: Text {

@@ -39,6 +39,13 @@ fn in_march() -> State {
   db
 }
 
+// Aki has been taken off Press, and will be on this team afterwards.
+fn after_aki_left(next_team_id: Text?) -> State {
+  var db = in_march()
+  db.moves.put("aki", Move { team_id: next_team_id })
+  db
+}
+
 fn adjust(edit db: State, round_id: Str) {
   for id in all_three {
     db.allowances.put((round_id, id), Allowance { strictness: 0, comparisons: 0 })
@@ -168,6 +175,14 @@ test "only the visiting team writes its sheet, while the round is open" {
   expect allows(in_march(), user_id, db => save_draft(edit db, round_id, "press")) == is_theirs
 }
 
+test "someone who has left a team, or is waiting for one, doesn't act for it" {
+  waiting = after_aki_left(each(none, some("press"), some("paint")))
+  team_id = each("press", "paint")
+  expect not allows(waiting, "aki", db => hand_in(edit db, "mar", team_id))
+  expect not allows(waiting, "aki", db => save_draft(edit db, "mar", team_id))
+  expect not allows(waiting, "aki", db => db.borrowings.put(("feb", "weld", team_id), :trying))
+}
+
 test "a sheet that's handed in stays in, with a mark for every item" {
   expect broken_rule(in_march(), "aki", db => hand_in(edit db, "mar", "press", each(0, 4, 6)))
     == "a sheet that's handed in stays in, with a mark for every item"
@@ -200,16 +215,38 @@ test "a round closes only when every sheet is in, or it's overdue" {
   expect allows(db, "boss", close)
 }
 
-test "nobody changes teams while a round is open" {
+test "nobody is on two teams in one round" {
   expect allows(factory(), "boss", db => db.placements.put("aki", "weld"))
   expect allows(in_march(), "boss", db => db.placements.put("new", "weld"))
   expect not allows(in_march(), "boss", db => db.placements.put("aki", "weld"))
   expect not allows(in_march(), "boss", db => db.placements.remove("aki"))
+  expect broken_rule(after_aki_left(each(none, some("weld"))), "boss", db => {
+    db.moves.remove("aki")
+    db.placements.put("aki", "weld")
+  }) == "nobody is on two teams in one round"
 }
 
 test "nobody puts themselves on a team while a round is open" {
   expect allows(factory(), "boss", db => db.placements.put("boss", "press"))
   expect not allows(in_march(), "boss", db => db.placements.put("boss", "press"))
+}
+
+test "a coordinator can leave their team while a round is open, but not go back" {
+  var db = in_march()
+  db.placements.put("boss", "press")
+  expect allows(db, "boss", it => it.moves.put("boss", Move { team_id: none }))
+  db.moves.put("boss", Move { team_id: none })
+  expect broken_rule(db, "boss", it => it.moves.remove("boss"))
+    == "nobody puts themselves on a team while a round is open"
+}
+
+test "someone is only put back on their team while its sheet is still to come" {
+  var db = after_aki_left(none)
+  expect allows(db, "boss", it => it.moves.remove("aki"))
+  expect not allows(db, "aki", it => it.moves.remove("aki"))
+  hand_in(edit db, "mar", "press")
+  expect broken_rule(db, "boss", it => it.moves.remove("aki"))
+    == "nobody joins a team whose sheet is in, until the round ends"
 }
 
 test "nobody joins a team whose sheet is in, until the round ends" {
