@@ -7,10 +7,6 @@
   visiting team, even a second one of their own. It can read and change that sheet for the rest of
   the round. Making everyone wait wouldn't stop them doing so before the round opens. Only having a
   coordinator who belongs to no team takes away the motive.
-- **Should taking someone off a team work at once?** For now it waits for the round to end, like any
-  move. So someone who was put on the visiting team by mistake, even from the inspected one, can
-  read and change its sheet until then. Only disabling their account, or canceling the round, stops
-  them. The alternative is to take them off at once, and have only the new team wait.
 - **Is a team that moves to another area still the same area?** For now it is. The estimate compares
   its scores from before and after, so a real difference is partly put down to the visitors. The
   alternative is to start afresh, which today means resting the team and adding a new one.
@@ -39,13 +35,15 @@
 3. Every team in a round is given one visit to make and one to receive.
 4. Who visits whom, and the checklist, don't change once a round has opened.
 5. Only one round is open at a time, and each is for a later month than the one before.
-6. Nobody changes teams while a round is open, so nobody is on both sides of a visit. Nor does a
-   coordinator put themselves on one then, and nobody joins a team whose sheet is in. A change that
-   has to wait is made when the round ends.
+6. Nobody is on two different teams in the course of one round, so nobody is on both sides of a
+   visit. While it's open, a coordinator doesn't put themselves on a team, and nobody joins one whose
+   sheet is in, even if it's the one that they left. Whoever has to wait joins when the round ends.
 
 ### Scores
 7. Until a round closes, a sheet is seen only by the team that wrote it. The inspected team and the
-   coordinator learn only whether it has been handed in.
+   coordinator learn only whether it has been handed in. Once someone is taken off a team, they can't
+   read or change its sealed sheet unless they're put back on it. Waiting for a team shows nobody
+   anything of a sealed sheet.
 8. Only the visiting team writes its sheet, and only while the round is open.
 9. A sheet that's handed in has a mark for every item, and one idea worth borrowing. A draft that's
    never handed in is thrown away unseen when the round ends.
@@ -68,7 +66,11 @@
 - A team is never deleted. One that's resting, or is added during a round, waits for a later one.
 - No two teams have the same name, ignoring case.
 - A newcomer who is waiting for the round to end sees nothing of the factory's until then.
-- Disabling someone also takes them off their team, and enabling them doesn't undo that.
+- Moving someone to another team or to "No team", or disabling them, takes them off their team at
+  once. What they saved stays, under their name. The team still owes its visit, even with nobody on it.
+- Disabling someone also calls off a move that they were waiting for. Enabling them undoes neither.
+- Someone who is put back on the team that they left joins it as a newcomer would.
+- Withdrawing an invitation removes its account, so someone who is then invited afresh is a newcomer.
 - Inviting someone again, with no team chosen, leaves them on the team that they had.
 - The checklist starts as the five S's, and each item is marked from 1 to 5.
 - Teammates share one sheet, and can correct it after handing it in.

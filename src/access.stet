@@ -5,6 +5,7 @@ import server/backend { User }
 import server/private_rows
 import ./account
 import ./criteria { Criterion }
+import ./placements
 import ./roles { Role }
 import ./state { Allowance, Report, ReportDraft, Round, Stage, State, Team }
 
@@ -13,17 +14,17 @@ pub check Viewer { pub readonly team_id: Text? }
 
 // Anyone can join, so an account alone shows nothing.
 pub spec fn may_view(db: State, user: User) -> Bool {
-  db.placements.has(user.id) or user.role >= Role.coordinator.rank()
+  db.team_of(user.id) is not none or user.role >= Role.coordinator.rank()
 }
 
 pub fn viewer(db: State, user: User) -> Viewer {
   claim succeeds == may_view(db, user)
   claim if succeeds { result.team_id == db.team_of(user.id) }
 
-  team_id = db.placements.get(user.id)
+  team_id = db.team_of(user.id)
   is_coordinator = user.role >= Role.coordinator.rank()
   if team_id is none and not is_coordinator {
-    if db.moves.has(user.id) {
+    if placements.intended_team(db, user.id) is not none {
       fail calls.forbidden("You'll join your team when this round ends.")
     }
 
@@ -42,7 +43,7 @@ pub fn team(db: State, _viewer: Viewer, id: Str) -> Team {
 
 pub fn member_names(db: State, _viewer: Viewer, team_id: Str) -> List<Text> {
   ids = db.placements.all_with_key(it => it.team, team_id).keys()
-  ids.map(id => account.name_of(db, id)).sorted()
+  ids.filter(id => db.team_of(id) == team_id).map(id => account.name_of(db, id)).sorted()
 }
 
 pub fn next_checklist(db: State, _viewer: Viewer) -> List<Criterion> { db.checklist }

@@ -34,7 +34,7 @@ pub data Person {
   email: Text,
   role: Role,
   team_id: Text?,
-  intended_team_id: Text?,  // This differs while a move is waiting for the round to end.
+  intended_team_id: Text?,  // This differs while they wait for the round to end.
   is_invited: Bool,
   is_disabled: Bool,
   may_change: Bool,
@@ -47,7 +47,7 @@ export query list(staff: Staff) -> List<Person> {
     name: account.name_of(db, member.id),
     email: member.name,
     role: roles.with_rank(member.role),
-    team_id: db.placements.get(member.id),
+    team_id: db.team_of(member.id),
     intended_team_id: placements.intended_team(db, member.id),
     is_invited: member.invited,
     is_disabled: member.disabled,
@@ -115,7 +115,7 @@ export mutation set_role(staff: Staff, edit _db: State, edit tx: Tx, id: Text, r
   members.set_role(edit tx, id, role.rank(), members.as_staff(staff), database)
 }
 
-// For someone who has left. They're signed out, can't sign in, and come off their team.
+// For someone who has left. They're signed out, can't sign in, and come off their team at once.
 export mutation set_disabled(
   staff: Staff,
   edit db: State,

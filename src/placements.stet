@@ -1,11 +1,10 @@
-// Who is on which team. While a round is open, a move waits for it to end. Otherwise someone could
-// score their own area, or step across to read the sheet about it.
+// Who is on which team. While a round is open, leaving a team works at once, but joining one may
+// wait for the round to end. Otherwise someone could score their own area, or step across to read
+// the sheet about it.
 import calls
 import ./state { Move, State }
 
-// Puts someone on a team, or with none takes them off theirs. A newcomer needn't wait while
-// their team's sheet is still to come, so that it can always make its visit. But the coordinator
-// who is asking does, since they could otherwise pick a sheet to read.
+// Takes someone off any other team, and puts them on this one as soon as they may join it.
 pub fn place(edit db: State, user_id: Str, team_id: Text?, asked_by: Str) {
   // Nobody else is taken off a team, or put back on one.
   claim every id: Text {
@@ -13,17 +12,26 @@ pub fn place(edit db: State, user_id: Str, team_id: Text?, asked_by: Str) {
   }
 
   if team_id is some(id) and not db.teams.has(id) { fail calls.not_found("There's no such team.") }
-  current = db.placements.get(user_id)
-  is_in_time = current is none and user_id != asked_by and not has_handed_in(db, team_id)
-  if db.open_round_id is not none and current != team_id and not is_in_time {
+  needs_a_move = match team_id {
+    some(id) => must_wait(db, user_id, id, asked_by)
+    none => db.open_round_id is not none and db.placements.has(user_id)
+  }
+
+  if needs_a_move {
     db.moves.put(user_id, Move { team_id })
   } else {
     move_now(edit db, user_id, team_id)
   }
 }
 
-fn has_handed_in(db: State, team_id: Text?) -> Bool {
-  db.open_round_id is some(round_id) and team_id is some(id) and db.reports.has((round_id, id))
+// A newcomer needn't wait while the team's sheet is still to come, so that it can always make its
+// visit, and nor need someone who is put back on the team that they left. But the coordinator who
+// is asking does, since they could otherwise pick a sheet to read.
+fn must_wait(db: State, user_id: Str, team_id: Str, asked_by: Str) -> Bool {
+  round_id = db.open_round_id else return false
+  if db.team_of(user_id) == team_id { return false }
+  was_on_another = db.placements.get(user_id) is some(earlier) and earlier != team_id
+  was_on_another or user_id == asked_by or db.reports.has((round_id, team_id))
 }
 
 // The team that someone will be on when no round is open.

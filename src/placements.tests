@@ -1,6 +1,7 @@
 import calls { Edit, Seen }
+import tasks
 import test_tabs { css }
-import server/scenarios { TestClient, becomes_true }
+import server/scenarios { TestClient, becomes_true, kill, start, stored_rows }
 import ./account { joined, signed_in }
 import ./closing { Cancellation }
 import ./factory { Factory, filled_in, with_teams }
@@ -67,9 +68,8 @@ test "a coordinator on the inspected team can't step across to read its sheet" w
     plant.hand_in(round_id, "Press", [1; 5])
     _ = boss.send(Server.people.set_team(boss_id, Edit.of(some(weld), none)))
     _ = boss.send(Server.people.set_team(boss_id, Edit.of(none, some(press))))
-    ours = boss.send(Server.sheets.ours(round_id))
-    expect ours.host.name == "Paint" and ours.sheet.lines.all(line => line.mark is none)
-    expect boss.open_tab("/people").is_visible("Weld (Press after this round)")
+    expect has_no_sheet(boss, round_id)
+    expect boss.open_tab("/people").is_visible("No team (Press after this round)")
 
     for name in ["Weld", "Paint"] { plant.hand_in(round_id, name, [3; 5]) }
     plant.close(round_id)
@@ -235,5 +235,120 @@ test "someone who is disabled and enabled again is on no team, and has to wait f
     expect has_no_sheet(ben, round_id) and members_of(plant, "Paint") == ["paint"]
     plant.admin.send(Server.closing.cancel(Seen.of(Cancellation { round_id, sheets_in: 0 })))
     expect members_of(plant, "Paint") == ["ben", "paint"]
+  })
+}
+
+test "a restart doesn't make a newcomer of someone who has left a team" {
+  play(() => {
+    Slip { plant, round_id, ben, ben_id } = with_ben_on_press()
+    move(plant, ben_id, none)
+    kill()
+    start([])
+    move(plant, ben_id, "Weld")
+    (hire, _) = invited("hire", team_id: plant.crew("Weld").team_id)
+    expect has_no_sheet(ben, round_id) and members_of(plant, "Weld") == ["hire", "weld"]
+    expect hire.send(Server.sheets.ours(round_id)).host.name == "Paint"
+  })
+}
+
+test "a second invitation only leads to another team if the first was withdrawn" {
+  play(() => {
+    plant = with_teams()
+    (press, weld) = (plant.crew("Press").team_id, plant.crew("Weld").team_id)
+    for name in ["aki", "ben"] {
+      plant.admin.send(Server.people.invite(name, "{name}@example.com", :member, press))
+    }
+
+    round_id = plant.open()
+    plant.admin.send(Server.people.withdraw(id_of(plant.admin, "aki")))
+    ((aki, _), (ben, _)) = (invited("aki", team_id: weld), invited("ben", team_id: weld))
+    expect aki.send(Server.sheets.ours(round_id)).host.name == "Paint"
+    expect has_no_sheet(ben, round_id) and members_of(plant, "Press") == ["press"]
+  })
+}
+
+test "a draft stays with the team, and someone who is put back in time has it again" {
+  play(() => {
+    Slip { plant, round_id, ben, ben_id } = with_ben_on_press()
+    blank = ben.send(Server.sheets.ours(round_id)).sheet
+    var begun = copy blank
+    begun.lines[0].mark = 2
+    _ = ben.send(Server.sheets.save(round_id, Edit.of(blank, begun), :keep_draft))
+    move(plant, ben_id, "Paint")
+    expect has_no_sheet(ben, round_id) and stored_rows("moves").size == 1
+    expect plant.member("Press").send(Server.sheets.ours(round_id)).sheet == begun
+
+    move(plant, ben_id, "Press")
+    expect ben.send(Server.sheets.ours(round_id)).sheet == begun
+    expect stored_rows("moves").is_empty()
+  })
+}
+
+test "someone who is put back after the sheet is in has to wait, and stays its author"
+    with test_tabs {
+  play(() => {
+    Slip { plant, round_id, ben, ben_id } = with_ben_on_press()
+    change = Edit.of(ben.send(Server.sheets.ours(round_id)).sheet, filled_in([3; 5]))
+    _ = ben.send(Server.sheets.save(round_id, change, :hand_in))
+    for name in ["Paint", "Press"] { move(plant, ben_id, name) }
+    expect has_no_sheet(ben, round_id)
+    expect plant.admin.open_tab("/people").is_visible("No team (Press after this round)")
+
+    for name in ["Weld", "Paint"] { plant.hand_in(round_id, name, [4; 5]) }
+    plant.close(round_id)
+    expect members_of(plant, "Press") == ["ben", "press"]
+    report = ben.send(Server.reports.about(round_id, plant.crew("Weld").team_id))
+    expect report.scores.original == 600 and report.author == "ben"
+  })
+}
+
+test "a coordinator who leaves her own team loses its sheet, and can't put herself back" {
+  play(() => {
+    plant = with_teams()
+    (press, weld) = (some(plant.crew("Press").team_id), some(plant.crew("Weld").team_id))
+    (boss, boss_id) = invited("boss", :coordinator, press)
+    round_id = plant.open()
+    _ = boss.send(Server.people.set_team(boss_id, Edit.of(press, press)))  // This changes nothing.
+    expect boss.send(Server.sheets.ours(round_id)).host.name == "Weld"
+    for change in [Edit.of(press, weld), Edit.of(weld, press)] {
+      _ = boss.send(Server.people.set_team(boss_id, change))
+      expect has_no_sheet(boss, round_id)
+    }
+
+    for crew in plant.crews { plant.hand_in(round_id, crew.name, [3; 5]) }
+    plant.close(round_id)
+    expect members_of(plant, "Press") == ["boss", "press"]
+  })
+}
+
+test "a team with nobody left on it still owes its visit" {
+  play(() => {
+    plant = with_teams()
+    round_id = plant.open()
+    move(plant, plant.crew("Press").user_id, none)
+    for name in ["Weld", "Paint"] { plant.hand_in(round_id, name, [3; 5]) }
+    expect members_of(plant, "Press").is_empty() and plant.open_round().visits.size == 3
+    expect plant.close(round_id) fails e and e.message.starts_with("Some sheets aren't in")
+  })
+}
+
+test "a correction that races a move is either in the results or refused" {
+  play(() => {
+    Slip { plant, round_id, ben, ben_id } = with_ben_on_press()
+    (press, weld) = (plant.crew("Press").team_id, plant.crew("Weld").team_id)
+    for crew in plant.crews { plant.hand_in(round_id, crew.name, [1; 5]) }
+    kinder = Edit.of(filled_in([1; 5]), filled_in([5; 5]))
+    replies = simulate(only: [], () => tasks.map_index(2, i => if i == 0 {
+      plant.admin.post_call(Server.people.set_team(ben_id, Edit.of(some(press), some(weld))))
+    } else {
+      ben.post_call(Server.sheets.save(round_id, kinder, :hand_in))
+    }))
+
+    is_saved = replies[1].status() == 200
+    expect replies[0].status() == 200 and (is_saved or replies[1].status() == 403)
+    expect has_no_sheet(ben, round_id)
+    plant.close(round_id)
+    report = plant.admin.send(Server.reports.about(round_id, weld))
+    expect report.scores.original == if is_saved { 1000 } else { 200 }
   })
 }

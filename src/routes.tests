@@ -3,6 +3,7 @@
 import calls { Edit, Seen }
 import server/scenarios { TestClient, kill, start, wait }
 import ../share/scoring { Mark }
+import ./account { signed_in }
 import ./closing { Cancellation }
 import ./factory { Factory, filled_in, with_teams }
 import ./main { play }
@@ -17,6 +18,7 @@ with scenarios
 // Three people start on the teams with their numbers. The fourth is the coordinator, who is on
 // none.
 type Person = Int where 0 <= it <= 3
+type Member = Int where 0 <= it <= 2
 type TeamNumber = Int where 0 <= it <= 2
 const coordinator: Person = 3
 
@@ -24,6 +26,7 @@ type Step =
   | open
   | save(Person, Mark, Intent)
   | place(Person, TeamNumber?)
+  | disable_and_enable(Member)
   | pass_due_date
   | close
   | cancel
@@ -37,6 +40,7 @@ data ModelRound {
   id: Text,
   marks: Map<Text, Mark> = Map(),  // by the visiting team's id
   handed_in: Set<Text> = Set(),
+  teams_left: Set<(Person, Text)> = Set(),
   is_overdue: Bool = false,
 }
 
@@ -59,6 +63,14 @@ test "the server agrees with the model through moves, a missed visit and a cance
     :finish_round(3, 3, 5), :save(0, 5, :hand_in), :save(1, 2, :keep_draft), :restart, :open,
     :save(coordinator, 4, :keep_draft), :place(2, none), :pass_due_date, :close, :open,
     :save(2, 1, :hand_in), :place(2, 2), :save(2, 1, :hand_in), :place(1, 0), :cancel, :open,
+  ])
+}
+
+test "the server agrees with the model when people leave teams and are put back" {
+  follow([
+    :place(0, 1), :place(0, none), :restart, :place(0, 2), :place(0, 0), :save(0, 2, :hand_in),
+    :disable_and_enable(0), :place(0, 0), :save(0, 5, :hand_in), :disable_and_enable(1),
+    :place(1, 2), :place(1, 1), :place(2, none), :cancel, :open, :place(2, 0), :place(2, 1),
   ])
 }
 
@@ -85,6 +97,7 @@ fn Model.run(edit self, step: Step) {
     :open => @open()
     :save(person, mark, intent) => @save(person, mark, intent)
     :place(person, team) => @place(person, team.map(it => @plant.crews[it].team_id))
+    :disable_and_enable(member) => @disable_and_enable(member)
     :pass_due_date => {
       wait(24h)
       if edit @round is some(round) { round.is_overdue = true }
@@ -132,9 +145,30 @@ fn Model.place(edit self, person: Person, team_id: Text?) {
 
   _ = @plant.admin.send(Server.people.set_team(id, Edit.of(@intended[person], team_id)))
   @intended[person] = team_id
-  is_newcomer = @team_ids[person] is none and person != coordinator
-  is_late = @round is some(round) and team_id is some(team) and round.handed_in.has(team)
-  if @round is none or (is_newcomer and not is_late) { @team_ids[person] = team_id }
+  if @team_ids[person] == team_id { return }
+  @leave(person)
+  has_to_wait = @round is some(round)
+    and team_id is some(team)
+    and (person == coordinator
+      or round.handed_in.has(team)
+      or round.teams_left.any(((who, left)) => who == person and left != team))
+  if not has_to_wait { @team_ids[person] = team_id }
+}
+
+fn Model.leave(edit self, person: Person) {
+  team_id = @team_ids[person].take() else return
+  if edit @round is some(round) { round.teams_left.add((person, team_id)) }
+}
+
+fn Model.disable_and_enable(edit self, member: Member) {
+  edit crew = @plant.crews[member]
+  for is_disabled in [true, false] {
+    @plant.admin.send(Server.people.set_disabled(crew.user_id, is_disabled))
+  }
+
+  crew.member = signed_in(crew.name.lower_ascii())
+  @leave(member)
+  @intended[member] = none
 }
 
 fn Model.cancel(edit self) {
@@ -167,6 +201,13 @@ fn Model.close(edit self) {
 }
 
 fn Model.check_screens(self) {
+  names = ["press", "weld", "paint", "Admin"]
+  for team in @plant.admin.send(Server.teams.list()) {
+    for person, name in names {
+      expect team.members.has(name) == (@team_ids[person] == team.id)
+    }
+  }
+
   for person in 0..4 {
     if @round is not some(round) { break }
     if @team_ids[person] is some(team_id) {

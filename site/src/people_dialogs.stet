@@ -61,8 +61,7 @@ pub view PersonDialog(person: Person, all_teams: List<ListedTeam>, is_admin: Boo
           <TeamOptions all_teams={all_teams}/>
         </select>
         <small>
-          "While a round is open, moving someone who has a team waits until it ends. "
-          "So does a change to your own team, or joining one whose sheet is in."
+          "Leaving a team works at once, but joining one may wait until the round ends."
         </small>
       </label>
       <footer>
