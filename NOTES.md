@@ -24,7 +24,8 @@
 ### Who may see and do what
 | Who | May see | May do |
 |-|-|-|
-| Someone who has joined and is on no team | Nothing of the factory's | Wait to be put on a team |
+| Someone who has no team, and is waiting for none | Nothing of the factory's | Ask to be put on a team |
+| Someone who is waiting to join a team when the round ends | What a team's member may, but no sheet | Nothing yet |
 | A team's member | The teams, the checklist, who visits whom, which sheets are in, their own team's sheet, and all of a closed round's results | Fill in their team's sheet, and say that their team is borrowing an idea |
 | A coordinator | The same, and people's email addresses. Being a coordinator shows them no sheet early | Manage teams, people and the checklist, and open, close or cancel a round |
 | An admin | What a coordinator may | What a coordinator may, and give out roles |
@@ -65,7 +66,7 @@
 - Canceling a round throws away its sheets, and frees its month.
 - A team is never deleted. One that's resting, or is added during a round, waits for a later one.
 - No two teams have the same name, ignoring case.
-- A newcomer who is waiting for the round to end sees nothing of the factory's until then.
+- The first screen tells someone who is waiting which team they'll join when the round ends.
 - Moving someone to another team or to "No team", or disabling them, takes them off their team at
   once. What they saved stays, under their name. The team still owes its visit, even with nobody on it.
 - Disabling someone also calls off a move that they were waiting for. Enabling them undoes neither.

@@ -9,29 +9,26 @@ import ./placements
 import ./roles { Role }
 import ./state { Allowance, Report, ReportDraft, Round, Stage, State, Team }
 
-// Someone who may see the factory's records. Only this module can make one.
+// Someone who may see the factory's records. Only this module can make one. Those who are waiting
+// to join a team have none yet.
 pub check Viewer { pub readonly team_id: Text? }
 
 // Anyone can join, so an account alone shows nothing.
 pub spec fn may_view(db: State, user: User) -> Bool {
-  db.team_of(user.id) is not none or user.role >= Role.coordinator.rank()
+  is_waiting_for_a_team = db.moves.row(user.id)?.team_id is not none
+  db.team_of(user.id) is not none or is_waiting_for_a_team or user.role >= Role.coordinator.rank()
 }
 
 pub fn viewer(db: State, user: User) -> Viewer {
   claim succeeds == may_view(db, user)
   claim if succeeds { result.team_id == db.team_of(user.id) }
 
-  team_id = db.team_of(user.id)
   is_coordinator = user.role >= Role.coordinator.rank()
-  if team_id is none and not is_coordinator {
-    if placements.intended_team(db, user.id) is not none {
-      fail calls.forbidden("You'll join your team when this round ends.")
-    }
-
+  if placements.intended_team(db, user.id) is none and not is_coordinator {
     fail calls.forbidden("You aren't on a team yet. Ask the coordinator to put you on one.")
   }
 
-  Viewer { team_id }
+  Viewer { team_id: db.team_of(user.id) }
 }
 
 // Every team by its id, oldest first.

@@ -20,6 +20,12 @@ const refused_to_strangers = """
   /_calls/* except /_calls/account/* /_calls/reset/* /_calls/session /_calls/sign_out
   """
 
+const refused_while_waiting = """
+  /_calls/* except /_calls/account/* /_calls/reset/* /_calls/session /_calls/sign_out
+  /_calls/teams/list /_calls/checklist/current /_calls/rounds/this_month
+  /_calls/download/* /_calls/ideas/board /_calls/strictness/* /_calls/results/* /_calls/reports/*
+  """
+
 const refused_to_members = """
   /_calls/* except /_calls/account/* /_calls/reset/* /_calls/session /_calls/sign_out
   /_calls/teams/list /_calls/checklist/current /_calls/rounds/this_month /_calls/sheets/*
@@ -55,6 +61,10 @@ fn set_up_users(name: Str) -> Customer {
   (clerk, _) = invited("clerk-{name}", :coordinator)
   (leaver, leaver_id) = invited("left-{name}", :coordinator, team_id)
   admin.send(Server.people.set_disabled(leaver_id, true))
+  (dropped, dropped_id) = invited("dropped-{name}", team_id: team_id)
+  _ = admin.send(Server.people.set_team(dropped_id, Edit.of(team_id, none)))
+  (mover, mover_id) = invited("moved-{name}", team_id: team_id)
+  _ = admin.send(Server.people.set_team(mover_id, Edit.of(team_id, round.visits[0].host.id)))
 
   change = Edit.of(member.send(Server.sheets.ours(round.id)).sheet, filled_in([3; 5], "By {name}"))
   _ = member.send(Server.sheets.save(round.id, change, :keep_draft))
@@ -69,6 +79,8 @@ fn set_up_users(name: Str) -> Customer {
       (signed_out, "/_calls/account/me"),
       (leaver, refused_to_strangers),
       (stranger, refused_to_strangers),
+      (dropped, refused_to_strangers),
+      (mover, refused_while_waiting),
       (member, refused_to_members),
       (clerk, refused_to_coordinators),
     ],

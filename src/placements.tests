@@ -5,11 +5,13 @@ import server/scenarios { TestClient, becomes_true, kill, start, stored_rows }
 import ./account { joined, signed_in }
 import ./closing { Cancellation }
 import ./factory { Factory, filled_in, with_teams }
+import ./ideas
 import ./main { play }
 import ./people { id_of, invited }
 import ./teams { TeamDetails }
 import ./sheets
 import ./reports
+import ./results
 
 with scenarios
 
@@ -160,7 +162,8 @@ test "a newcomer joins at once while the sheet is still to come, and otherwise i
     (early, _) = invited("early", team_id: plant.crew("Weld").team_id)
     (late, _) = invited("late", team_id: plant.crew("Press").team_id)
     expect early.send(Server.sheets.ours(round_id)).host.name == "Paint"
-    expect late.open_tab("/").is_visible("You'll join your team when this round ends.")
+    expect late.open_tab("/")
+      .is_visible("You'll join Press when this round ends. Until then you have no sheet.")
     office = plant.admin.open_tab("/people")
     expect office.is_visible("No team (Press after this round)")
     expect office.count(css(".alert")) == 0
@@ -350,5 +353,39 @@ test "a correction that races a move is either in the results or refused" {
     plant.close(round_id)
     report = plant.admin.send(Server.reports.about(round_id, weld))
     expect report.scores.original == if is_saved { 1000 } else { 200 }
+  })
+}
+
+// ## Waiting for a team
+
+test "someone who is waiting for a team reads what every member may, and nothing more"
+    with test_tabs {
+  play(() => {
+    Slip { plant, round_id: march, ben, ben_id } = with_ben_on_press()
+    for crew in plant.crews { plant.hand_in(march, crew.name, [3; 5], "From {crew.name}") }
+    plant.close(march)
+    april = plant.open("2027-04")
+    move(plant, ben_id, "Weld")
+
+    tab = ben.open_tab("/")
+    expect tab.texts(css(".alert"))
+      == ["You'll join Weld when this round ends. Until then you have no sheet."]
+    expect tab.texts(css(".visits li div span"))
+      == ["Press visits Paint", "Paint visits Weld", "Weld visits Press"]
+    expect tab.count(css(".our-visit")) == 0 and has_no_sheet(ben, april)
+
+    published = ben.send(Server.results.of_round(march)) else panic("it has closed")
+    expect published.standings.filter_map(it => it.scores?.original) == [600, 600, 600]
+    expect ben.send(Server.results.of_round(april)) fails e
+      and e.message == "The scores stay sealed until this round closes."
+
+    tab.visit("/ideas")
+    expect tab.texts(css("blockquote")).sorted() == ["From Paint", "From Press", "From Weld"]
+    expect not tab.is_visible("Trying it")
+    expect ben.send(Server.ideas.borrow(march, plant.crew("Paint").team_id, :trying)) fails e
+      and e.kind is :forbidden
+
+    move(plant, ben_id, none)
+    expect ben.send(Server.results.of_round(march)) fails e and e.kind is :forbidden
   })
 }

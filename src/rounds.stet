@@ -19,7 +19,12 @@ pub data OpenRound {
   visits: List<PlannedVisit>,  // in the ring's order
 }
 
-pub data ThisMonth { today: Date, round: OpenRound?, months_to_open: List<YearMonth> }
+pub data ThisMonth {
+  today: Date,
+  round: OpenRound?,
+  months_to_open: List<YearMonth>,
+  waiting_for: TeamLabel?,  // the team that the viewer will join when the round ends
+}
 
 export query this_month(user: User, now: Now, db: State) -> ThisMonth {
   viewer = access.viewer(db, user)
@@ -27,6 +32,7 @@ export query this_month(user: User, now: Now, db: State) -> ThisMonth {
     today: calendar.today(now),
     round: db.open_round_id.map(id => describe(db, viewer, id, calendar.today(now))),
     months_to_open: calendar.months_to_open(now, latest_month(db)),
+    waiting_for: (db.moves.get(user.id)?.team_id).map(id => teams.label(db, viewer, id)),
   }
 }
 

@@ -209,6 +209,15 @@ fn Model.check_screens(self) {
   }
 
   for person in 0..4 {
+    if person != coordinator and @intended[person] is none {
+      expect @client(person).post_call(Server.rounds.this_month()).status() == 403
+    } else {
+      waiting_for = @client(person).send(Server.rounds.this_month()).waiting_for?.id
+      expect waiting_for == if @team_ids[person] is none { @intended[person] } else { none }
+    }
+  }
+
+  for person in 0..4 {
     if @round is not some(round) { break }
     if @team_ids[person] is some(team_id) {
       ours = @client(person).send(Server.sheets.ours(round.id))

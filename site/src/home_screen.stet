@@ -4,6 +4,7 @@ import time { Date }
 import ../../src/account
 import ../../src/results { RoundResults }
 import ../../src/rounds { OpenRound, PlannedVisit }
+import ../../src/teams { TeamLabel }
 import ./layout { Shell }
 import ./results_screen { Highlights }
 import ./ring_drawing { RingDrawing }
@@ -17,7 +18,7 @@ view HomeScreen() at "/" in Shell {
 
   <title>"This month"</title>
   if @current.round is some(round) {
-    <RoundUnderWay round={round} today={@current.today}/>
+    <RoundUnderWay round={round} today={@current.today} waiting_for={@current.waiting_for}/>
     if @me.is_coordinator { <RoundControls round={round} key={round.id}/> }
   } else {
     <header>
@@ -41,13 +42,16 @@ view LatestResults(shown: RoundResults) {
   </section>
 }
 
-view RoundUnderWay(round: OpenRound, today: Date) {
+view RoundUnderWay(round: OpenRound, today: Date, waiting_for: TeamLabel?) {
   <header>
     <hgroup>
       <h1>"{words.month(round.month)} round"</h1>
       <p class.danger={round.due < today}>{words.deadline(round.due, today)}</p>
     </hgroup>
   </header>
+  if waiting_for is some(team) {
+    <p class="alert">"You'll join {team.name} when this round ends. Until then you have no sheet."</p>
+  }
   if round.leaves_us_out {
     <p class="alert">"Your team isn't in this round, so it has no visit to make."</p>
   }
