@@ -71,6 +71,7 @@
   once. What they saved stays, under their name. The team still owes its visit, even with nobody on it.
 - Disabling someone also calls off a move that they were waiting for. Enabling them undoes neither.
 - Someone who is put back on the team that they left joins it as a newcomer would.
+- A coordinator who is waiting because they placed themselves can be let in by another, as anyone can.
 - Withdrawing an invitation removes its account, so someone who is then invited afresh is a newcomer.
 - Inviting someone again, with no team chosen, leaves them on the team that they had.
 - The checklist starts as the five S's, and each item is marked from 1 to 5.

@@ -34,7 +34,7 @@ const refused_to_members = """
 
 const refused_to_coordinators = """
   /_calls/people/* except /_calls/people/list /_calls/people/invite /_calls/people/withdraw
-  /_calls/people/set_disabled /_calls/people/set_team
+  /_calls/people/set_disabled /_calls/people/set_team /_calls/people/would_wait
   """
 
 // This finds each export by itself. Everyone on a team works on the same records, so it tests the

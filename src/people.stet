@@ -103,6 +103,11 @@ export mutation set_team(
   team_id
 }
 
+// Whether `set_team` would keep someone waiting until the round ends, if the caller sent it now.
+export query would_wait(staff: Staff, db: State, id: Text, team_id: Text?) -> Bool {
+  team_id is some(chosen) and placements.must_wait(db, id, chosen, staff.id)
+}
+
 // Removes someone who hasn't accepted, which ends their link and frees their address.
 export mutation withdraw(staff: Staff, edit db: State, edit tx: Tx, id: Text) {
   members.withdraw_invitation(edit tx, id, members.as_staff(staff), database)

@@ -27,7 +27,7 @@ pub fn place(edit db: State, user_id: Str, team_id: Text?, asked_by: Str) {
 // A newcomer needn't wait while the team's sheet is still to come, so that it can always make its
 // visit, and nor need someone who is put back on the team that they left. But the coordinator who
 // is asking does, since they could otherwise pick a sheet to read.
-fn must_wait(db: State, user_id: Str, team_id: Str, asked_by: Str) -> Bool {
+pub fn must_wait(db: State, user_id: Str, team_id: Str, asked_by: Str) -> Bool {
   round_id = db.open_round_id else return false
   if db.team_of(user_id) == team_id { return false }
   was_on_another = db.placements.get(user_id) is some(earlier) and earlier != team_id

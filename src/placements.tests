@@ -389,3 +389,56 @@ test "someone who is waiting for a team reads what every member may, and nothing
     expect ben.send(Server.results.of_round(march)) fails e and e.kind is :forbidden
   })
 }
+
+// ## The dialog
+
+test "the dialog says what a change of team will do, and keeps up with the round" with test_tabs {
+  play(() => {
+    Slip { plant, round_id, ben: _, ben_id: _ } = with_ben_on_press()
+    (office, note) = (plant.admin.open_tab("/people"), css(".consequences"))
+    leaves = "They'll leave Press at once, and can no longer open its sheet."
+    office.click("Manage ben@example.com")
+    expect office.texts(note) == ["They'll stay on Press."]
+    expect office.has_text(css("dialog"), "Disabling them leaves them with no team at once.")
+    office.type("Their team", "No team")
+    expect office.texts(note) == ["{leaves} They'll be on no team."]
+    office.type("Their team", "Weld")
+    expect office.texts(note)
+      == ["{leaves} They'll join Weld when this round ends, and be on no team until then."]
+    office.click("Save team")
+    expect office.is_visible("No team (Weld after this round)")
+
+    office.click("Manage ben@example.com")
+    office.type("Their team", "Press")
+    expect office.texts(note) == ["They'll join Press at once."]
+    plant.hand_in(round_id, "Press", [3; 5])
+    too_late = "They'll join Press when this round ends, and be on no team until then."
+    expect becomes_true(5s, () => office.texts(note) == [too_late])
+  })
+}
+
+test "with no round open, the dialog says that a move is made at once" with test_tabs {
+  play(() => {
+    plant = with_teams()
+    office = plant.admin.open_tab("/people")
+    office.click("Manage press@example.com")
+    office.type("Their team", "Weld")
+    expect office.has_text(css(".consequences"), "They'll join Weld at once.")
+    office.click("Save team")
+    expect members_of(plant, "Weld") == ["press", "weld"]
+  })
+}
+
+test "another coordinator can let in one who is waiting because she placed herself" with test_tabs {
+  play(() => {
+    plant = with_teams()
+    (boss, boss_id) = invited("boss", :coordinator)
+    _ = plant.open()
+    _ = boss.send(Server.people.set_team(boss_id, Edit.of(none, plant.crew("Press").team_id)))
+    office = plant.admin.open_tab("/people")
+    office.click("Manage boss@example.com")
+    expect office.texts(css(".consequences")) == ["They'll join Press at once."]
+    office.click("Save team")
+    expect members_of(plant, "Press") == ["boss", "press"]
+  })
+}

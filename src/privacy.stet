@@ -10,6 +10,7 @@ import ./closing
 import ./download
 import ./history { Plan }
 import ./ideas { Search, Selection }
+import ./people
 import ./reports
 import ./results
 import ./rounds
@@ -108,6 +109,18 @@ pub fn team_list(db: State, other: State, user: User) -> ProofOnly<Bool> fails n
   claim result
 
   keeps_secrets(db, other, user, it => teams.list(user, it))
+}
+
+pub fn would_wait(
+  db: State,
+  other: State,
+  staff: Staff,
+  id: Text,
+  team_id: Text?,
+) -> ProofOnly<Bool> fails nothing {
+  claim result
+
+  keeps_secrets(db, other, User.of_staff(staff), it => people.would_wait(staff, it, id, team_id))
 }
 
 pub fn this_month(db: State, other: State, user: User, now: Now) -> ProofOnly<Bool> fails nothing {

@@ -40,7 +40,7 @@ data ModelRound {
   id: Text,
   marks: Map<Text, Mark> = Map(),  // by the visiting team's id
   handed_in: Set<Text> = Set(),
-  teams_left: Set<(Person, Text)> = Set(),
+  sides: Set<(Person, Text)> = Set(),  // every team that each person has been on in it
   is_overdue: Bool = false,
 }
 
@@ -82,6 +82,7 @@ fn follow(steps: [Step]) {
     var model = Model { plant, team_ids, intended: team_ids }
     model.run(:open)
     for step in steps {
+      model.note_sides()
       model.run(step)
       model.check_screens()
     }
@@ -90,6 +91,14 @@ fn follow(steps: [Step]) {
 
 fn Model.client(self, person: Person) -> TestClient {
   if person == coordinator { @plant.admin } else { @plant.crews[person].member }
+}
+
+fn Model.note_sides(edit self) {
+  for person in 0..4 {
+    if edit @round is some(round) and @team_ids[person] is some(team_id) {
+      round.sides.add((person, team_id))
+    }
+  }
 }
 
 fn Model.run(edit self, step: Step) {
@@ -143,21 +152,16 @@ fn Model.place(edit self, person: Person, team_id: Text?) {
     @plant.crews[person].user_id
   }
 
-  _ = @plant.admin.send(Server.people.set_team(id, Edit.of(@intended[person], team_id)))
-  @intended[person] = team_id
-  if @team_ids[person] == team_id { return }
-  @leave(person)
   has_to_wait = @round is some(round)
     and team_id is some(team)
+    and @team_ids[person] != team
     and (person == coordinator
       or round.handed_in.has(team)
-      or round.teams_left.any(((who, left)) => who == person and left != team))
-  if not has_to_wait { @team_ids[person] = team_id }
-}
-
-fn Model.leave(edit self, person: Person) {
-  team_id = @team_ids[person].take() else return
-  if edit @round is some(round) { round.teams_left.add((person, team_id)) }
+      or round.sides.any(((who, side)) => who == person and side != team))
+  expect @plant.admin.send(Server.people.would_wait(id, team_id)) == has_to_wait
+  _ = @plant.admin.send(Server.people.set_team(id, Edit.of(@intended[person], team_id)))
+  @intended[person] = team_id
+  @team_ids[person] = if has_to_wait { none } else { team_id }
 }
 
 fn Model.disable_and_enable(edit self, member: Member) {
@@ -167,7 +171,7 @@ fn Model.disable_and_enable(edit self, member: Member) {
   }
 
   crew.member = signed_in(crew.name.lower_ascii())
-  @leave(member)
+  @team_ids[member] = none
   @intended[member] = none
 }
 

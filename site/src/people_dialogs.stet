@@ -7,6 +7,10 @@ import ../../src/roles { Role }
 import ../../src/teams { ListedTeam }
 import ./layout { Field }
 
+pub fn team_name(id: Text?, all_teams: [ListedTeam]) -> Text {
+  all_teams.first_where(team => team.id == id)?.details.name else "No team"
+}
+
 pub view InviteDialog(all_teams: List<ListedTeam>, is_admin: Bool, on.close) {
   <dialog.Dialog aria-label="Invitation" on.close={on.close()}>
     <form
@@ -60,9 +64,7 @@ pub view PersonDialog(person: Person, all_teams: List<ListedTeam>, is_admin: Boo
         <select aria-label="Their team" value={edit @team_id} autofocus>
           <TeamOptions all_teams={all_teams}/>
         </select>
-        <small>
-          "Leaving a team works at once, but joining one may wait until the round ends."
-        </small>
+        <Consequences person={person} chosen_id={@team_id.value() else none} all_teams={all_teams}/>
       </label>
       <footer>
         <button type="button" on.click={on.close()}>"Close"</button>
@@ -70,6 +72,27 @@ pub view PersonDialog(person: Person, all_teams: List<ListedTeam>, is_admin: Boo
       </footer>
     </form>
   </dialog.Dialog>
+}
+
+// What "Save team" would do now.
+view Consequences(person: Person, chosen_id: Text?, all_teams: List<ListedTeam>) {
+  live would_wait = Server.people.would_wait(person.id, chosen_id)
+  live chosen = team_name(chosen_id, all_teams)
+
+  <small class="consequences" role="status">
+    if person.team_id is not none and person.team_id != chosen_id {
+      "They'll leave {team_name(person.team_id, all_teams)} at once, and can no longer open its sheet. "
+    }
+    if chosen_id is none {
+      "They'll be on no team."
+    } else if chosen_id == person.team_id {
+      "They'll stay on {@chosen}."
+    } else if @would_wait is some(true) {
+      "They'll join {@chosen} when this round ends, and be on no team until then."
+    } else if @would_wait is some(false) {
+      "They'll join {@chosen} at once."
+    }
+  </small>
 }
 
 view TeamOptions(all_teams: List<ListedTeam>) {
@@ -97,4 +120,9 @@ view AccountButtons(person: Person, is_admin: Bool) {
       </button>
     }
   </div>
+  if person.intended_team_id is not none and not person.is_disabled {
+    <p class="muted">
+      "Disabling them leaves them with no team at once. Enabling them doesn't undo that."
+    </p>
+  }
 }

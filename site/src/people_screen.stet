@@ -5,15 +5,11 @@ import ../../src/account
 import ../../src/people { Person }
 import ../../src/teams { ListedTeam }
 import ./layout { Shell }
-import ./people_dialogs { InviteDialog, PersonDialog }
+import ./people_dialogs { InviteDialog, PersonDialog, team_name }
 
 data PersonRow { id: Text, name: Text, email: Text, team: Text, role: Text, status: Text }
 
 PersonRow is fields.Fields
-
-fn team_name(id: Text?, all_teams: [ListedTeam]) -> Text {
-  all_teams.first_where(team => team.id == id)?.details.name else "No team"
-}
 
 fn PersonRow.new(person: Person, all_teams: [ListedTeam]) -> PersonRow {
   var team = team_name(person.team_id, all_teams)
