@@ -1,7 +1,7 @@
 import calls { Edit, Seen }
 import tasks
 import test_tabs { css }
-import server/scenarios { TestClient, becomes_true, kill, start, stored_rows }
+import server/scenarios { TestClient, becomes_true, kill, start, stored_rows, wait }
 import ./account { joined, signed_in }
 import ./closing { Cancellation }
 import ./factory { Factory, filled_in, with_teams }
@@ -210,7 +210,8 @@ test "someone who is moved to the inspected team loses the sheet about it at onc
 
     move(plant, ben_id, "Weld")
     expect has_no_sheet(ben, round_id)
-    expect becomes_true(5s, () => not tab.is_visible("Visit to Weld"))
+    expect becomes_true(5s, () => tab.is_visible("You aren't on a team, so you have no sheet."))
+    expect not tab.is_visible("Visit to Weld")
     expect plant.admin.open_tab("/people").is_visible("No team (Weld after this round)")
     expect members_of(plant, "Press") == ["press"] and members_of(plant, "Weld") == ["weld"]
 
@@ -238,6 +239,27 @@ test "someone who is disabled and enabled again is on no team, and has to wait f
     expect has_no_sheet(ben, round_id) and members_of(plant, "Paint") == ["paint"]
     plant.admin.send(Server.closing.cancel(Seen.of(Cancellation { round_id, sheets_in: 0 })))
     expect members_of(plant, "Paint") == ["ben", "paint"]
+  })
+}
+
+test "a screen that has fallen behind doesn't save the sheet, and Back doesn't show it"
+    with test_tabs {
+  play(() => {
+    Slip { plant, round_id, ben, ben_id } = with_ben_on_press()
+    plant.hand_in(round_id, "Press", [1; 5])
+    (typing, elsewhere) = (ben.open_tab("/sheet/{round_id}"), ben.open_tab("/sheet/{round_id}"))
+    elsewhere.click("Teams")
+    typing.type("One idea worth borrowing", "Everything")
+    typing.set_network(:late_request(5s))
+    typing.click("Save corrections")
+    move(plant, ben_id, "Weld")
+    wait(30s)
+    expect plant.member("Press").send(Server.sheets.ours(round_id)).sheet == filled_in([1; 5])
+    elsewhere.back()
+    for tab in [typing, elsewhere] {
+      expect tab.is_visible("You aren't on a team, so you have no sheet.")
+      expect not tab.is_visible("Visit to Weld")
+    }
   })
 }
 

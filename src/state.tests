@@ -175,6 +175,12 @@ test "only the visiting team writes its sheet, while the round is open" {
   expect allows(in_march(), user_id, db => save_draft(edit db, round_id, "press")) == is_theirs
 }
 
+// Earlier releases saved just these rows for someone who was still on their old team.
+test "someone with a move waiting is on no team" {
+  expect in_march().team_of("aki") == "press"
+  expect after_aki_left(each(none, some("press"), some("weld"))).team_of("aki") is none
+}
+
 test "someone who has left a team, or is waiting for one, doesn't act for it" {
   waiting = after_aki_left(each(none, some("press"), some("paint")))
   team_id = each("press", "paint")
