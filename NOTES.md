@@ -1,23 +1,7 @@
 # Notes
 
 ## Open questions
-- **Should every newcomer wait for the round to end?** For now they wait only if their team's sheet
-  is in, so that a new hire can take part and a team with nobody on it can still make its visit.
-  Until a sheet is in, a coordinator can therefore put any other account that has no team on the
-  visiting team, even a second one of their own. It can read and change that sheet for the rest of
-  the round. Making everyone wait wouldn't stop them doing so before the round opens. Only having a
-  coordinator who belongs to no team takes away the motive.
-- **Is a team that moves to another area still the same area?** For now it is. The estimate compares
-  its scores from before and after, so a real difference is partly put down to the visitors. The
-  alternative is to start afresh, which today means resting the team and adding a new one.
-- **May a round close while a visit is missing?** The brief says that every team makes one visit,
-  but one absent team shouldn't hold back everyone's results for good. For now a round can't close
-  with a visit missing until its due date has passed. The results then name the missed visit.
-- **What happens with fewer than three teams?** Two teams visit each other. Their scores aren't
-  adjusted unless a third team has scored one of their areas in the last 12 rounds. One team can't
-  have a round.
-- **Should old results be adjusted again as more is learned?** For now they aren't. What was
-  announced at the close stands.
+There are none.
 
 ## Rules that always hold
 
@@ -63,15 +47,22 @@
 - A round may be for next month, or for any of the past twelve. Its due date can be moved, but not
   into the past. A late sheet still counts until the coordinator closes the round.
 - The due date that's offered is the end of the round's month, or of this month if that's later.
+- A round may close with a visit missing once its due date has passed. The results then name it.
+- Two teams visit each other, and one team has no round. Two teams' scores aren't adjusted unless a
+  third has scored one of their areas in the last 12 rounds.
+- Adjustments are fixed at the close, whatever is learned later.
+- A team that moves to another area counts as the same area.
 - Canceling a round throws away its sheets, and frees its month.
 - A team is never deleted. One that's resting, or is added during a round, waits for a later one.
 - No two teams have the same name, ignoring case.
+- With no round open, every change of team is made at once. During one, a newcomer joins at once
+  until the team's sheet is in. The coordinator is trusted that far.
 - The first screen tells someone who is waiting which team they'll join when the round ends.
 - Moving someone to another team or to "No team", or disabling them, takes them off their team at
   once. What they saved stays, under their name. The team still owes its visit, even with nobody on it.
 - Disabling someone also calls off a move that they were waiting for. Enabling them undoes neither.
 - Someone who is put back on the team that they left joins it as a newcomer would.
-- A coordinator who is waiting because they placed themselves can be let in by another, as anyone can.
+- A coordinator who is waiting only because they placed themselves joins at once if another places them.
 - Withdrawing an invitation removes its account, so someone who is then invited afresh is a newcomer.
 - Inviting someone again, with no team chosen, leaves them on the team that they had.
 - The checklist starts as the five S's, and each item is marked from 1 to 5.

@@ -8,12 +8,16 @@ A factory's monthly tidiness inspection. The coordinator opens a round, and each
 
 Open http://127.0.0.1:8081, sign in, and follow the first screen: add teams, invite people, and open a round. `stet run` prints the mail that it would send, and needs Node 22.15 or later. The server also starts with no settings, but then has no coordinator. Adjustments begin with the second round, and you can open rounds for past months to try that at once.
 
+Choose a coordinator who is on no team, since they say who may read each sheet ("What you have to trust", below).
+
     stet prove --thorough && stet test --thorough --scripts    # the checks
     stet accept                                                # after a saved type changes
 
 ## How it works
 - **The rotation** puts the teams in a ring, and searches for one that repeats earlier visits least (src/ring.stet and src/rotation.stet).
 - **Strictness** is a least-squares fit of the last 12 rounds' scores to area, month and visitor, pulled toward zero while there's little evidence (src/estimate.stet). The Strictness screen shows the working.
+- **A team that moves to another area** counts as the same area, so a real difference between the two is partly put down to its visitors. To start afresh, do this between rounds: edit the team to leave it out of new rounds, add a new team with another name, and move its people there. The new team's strictness starts afresh too.
+- **During a round, leaving a team works at once,** and joining one may wait for the round to end (src/placements.stet).
 - **The data** is in src/state.stet, its rules are in src/rules.stet and src/invariants.stet, and src/access.stet says who sees what. The other files in src/ export what the screens in site/src/ call.
 
 ## What's proved
@@ -23,14 +27,16 @@ These rest on Stet's store working as its authors say.
 
 **Saved data.** No mutation breaks these rules, which are in src/rules.stet:
 - A round has just the teams that weren't resting, opens with the factory's checklist, and keeps its visits and that checklist. Rounds open one at a time, each for a later month. A checklist has 1 to 10 items.
-- Only the visiting team writes its sheet, and only while the round is open. A sheet that's handed in has a mark for every item, and stays in unless the round is canceled. No draft outlasts its round.
-- Nobody who has a team changes it while a round is open, unless their invitation is withdrawn. Nobody puts themselves on one then, and nobody joins a team whose sheet is in. Every move that's waiting is made when the round closes or is canceled. That a move asked for during a round is put in the queue is only tested.
+- Only someone who is on the visiting team at the time writes its sheet, and only while the round is open. A sheet that's handed in has a mark for every item, and stays in unless the round is canceled. No draft outlasts its round.
+- No account is on two different teams in the course of a round. While one is open, nobody puts themselves on a team, and nobody joins one whose sheet is in, even if it's the one that they left. Every move that's waiting is made when the round closes or is canceled.
 - A round closes only when every sheet is in or its due date has passed, and with an adjustment for every team. After that its sheets and adjustments never change.
 - Only a coordinator changes teams, who is on them, the checklist or a round. Only a team's members say what it's borrowing, and only of an idea from a closed round, seen in another team's area.
 
+**Leaving a team.** Once a coordinator has set someone's team, that person is on no other, and is either on the chosen one or waiting for it. Someone who has just been disabled is on no team and waiting for none, and enabling them doesn't change that. That a second invitation does the same as setting their team, and that nobody waits who needn't, are only tested.
+
 **Sealed sheets** (src/privacy.stet). Nobody outside a team, coordinator or not, can tell from a reply or a refusal what its sheet says while the round is open, or whether it has a draft. They can tell whether it's handed in.
 - This is proved of the exports themselves: every query but the list of people, and saving a sheet, borrowing an idea and closing a round. The compiler lets no other export look inside a sheet, except by calling one of those. None does, but a new one that did would need its own proof, and nothing would ask for it. Saving a sheet writes to no other table.
-- "Outside a team" means an account that isn't on it. Who is on it is up to the coordinator, as "What you have to trust" says.
+- "Outside a team" means an account that isn't on it now, which includes one that has been taken off it or is waiting to join it. Who is on it is up to the coordinator, as "What you have to trust" says.
 - That another export doesn't tell whether a draft exists is only tested. The proof says nothing of timing or panics, and takes the caller to be whoever Stet's sign-in says.
 
 **Results.**
@@ -55,7 +61,8 @@ These rest on Stet's store working as its authors say.
 - All that the page shows. Scenes cover stale screens, races, lost replies, crashes and restarts.
 
 ## What you have to trust
-- A coordinator says who is on which team. During a round they can't join one themselves. But until a team's sheet is in, they can put any other account that has no team on it, even a second one of their own, and that account can then read and change the sheet until the round closes. The Teams screen lists that account.
+- A coordinator says who is on which team. During a round they can't join one themselves. But until a team's sheet is in, they can put on it any other account that hasn't been on another team in this round, even a second one of their own, and that account can then read and change the sheet until it's taken off or the round closes. The Teams screen lists it only while it's on the team. A coordinator who is on no team has no score to gain by this.
+- Taking someone off a team doesn't undo what they saved, or what they've already seen. The rest of the team can correct the sheet until the round closes.
 - Any admin can demote or disable another.
 - A sheet or a checklist that's being typed is kept on that device, for the same account's next sign-in.
 
