@@ -50,7 +50,9 @@ view RoundUnderWay(round: OpenRound, today: Date, waiting_for: TeamLabel?) {
     </hgroup>
   </header>
   if waiting_for is some(team) {
-    <p class="alert">"You'll join {team.name} when this round ends. Until then you have no sheet."</p>
+    <p class="alert">
+      "You'll join {team.name} when this round ends. Until then you have no sheet."
+    </p>
   }
   if round.leaves_us_out {
     <p class="alert">"Your team isn't in this round, so it has no visit to make."</p>
