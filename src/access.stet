@@ -31,6 +31,9 @@ pub fn viewer(db: State, user: User) -> Viewer {
   Viewer { team_id: db.team_of(user.id) }
 }
 
+// The team that someone will join when the open round ends.
+pub fn awaited_team_id(db: State, user: User) -> Text? { db.moves.get(user.id)?.team_id }
+
 // Every team by its id, oldest first.
 pub fn teams(db: State, _viewer: Viewer) -> Map<Text, Team> { db.teams.all().to_map() }
 

@@ -32,7 +32,7 @@ export query this_month(user: User, now: Now, db: State) -> ThisMonth {
     today: calendar.today(now),
     round: db.open_round_id.map(id => describe(db, viewer, id, calendar.today(now))),
     months_to_open: calendar.months_to_open(now, latest_month(db)),
-    waiting_for: (db.moves.get(user.id)?.team_id).map(id => teams.label(db, viewer, id)),
+    waiting_for: access.awaited_team_id(db, user).map(id => teams.label(db, viewer, id)),
   }
 }
 
