@@ -1,7 +1,8 @@
 # Notes
 
 ## Open questions
-There are none.
+- Should a team that's resting for good be able to drop its fixes? Only a visitor confirms one, so
+  for now they stay on the Fixes screen, and at its top once they're overdue.
 
 ## Rules that always hold
 
@@ -10,7 +11,7 @@ There are none.
 |-|-|-|
 | Someone who has no team, and is waiting for none | Nothing of the factory's | Ask to be put on a team |
 | Someone who is waiting to join a team when the round ends | What a team's member may, but no sheet | Nothing yet |
-| A team's member | The teams, the checklist, who visits whom, which sheets are in, their own team's sheet, and all of a closed round's results | Fill in their team's sheet, and say that their team is borrowing an idea |
+| A team's member | The teams, the checklist, who visits whom, which sheets are in, their own team's sheet, all of a closed round's results, and every area's fixes | Fill in their team's sheet, plan its fixes and mark them done, and say that their team is borrowing an idea |
 | A coordinator | The same, and people's email addresses. Being a coordinator shows them no sheet early | Manage teams, people and the checklist, and open, close or cancel a round |
 | An admin | What a coordinator may | What a coordinator may, and give out roles |
 
@@ -30,8 +31,10 @@ There are none.
    read or change its sealed sheet unless they're put back on it. Waiting for a team shows nobody
    anything of a sealed sheet.
 8. Only the visiting team writes its sheet, and only while the round is open.
-9. A sheet that's handed in has a mark for every item, and one idea worth borrowing. A draft that's
-   never handed in is thrown away unseen when the round ends.
+9. A sheet that's handed in has a mark for every item, a remark with each 1 or 2, a verdict on each
+   of the area's unconfirmed fixes, and one idea worth borrowing. One that was in before remarks were
+   needed stands, unless it's corrected. A draft that's never handed in is thrown away unseen when
+   the round ends.
 10. No team loses its chance to hand in before the due date has passed, unless the round is canceled.
 11. A closed round never reopens, and its scores, original and adjusted, never change.
 12. A round's results list each area once, with the score that its own visitor gave. Beside it is
@@ -41,6 +44,16 @@ There are none.
 13. Only a coordinator changes teams, who is on them, the checklist or a round.
 14. Only a team's own members say what it's borrowing, and only of a closed round's ideas.
 15. The checklist has 1 to 10 items.
+
+### Fixes
+16. Every 1 or 2 that was handed in belongs to exactly one fix once its round closes, and no area has
+    two unconfirmed fixes for one item. Rounds that closed before there were fixes have none.
+17. A fix is confirmed only by another team's handed-in "Fixed", when that round closes. After that
+    it never changes or disappears.
+18. Until a round closes, nothing about fixes tells anyone outside a team what its sheet says.
+19. Only an area's own members plan its fixes, mark a planned one done, or undo that.
+20. The owner of an unconfirmed fix is on the area's team. If they're taken off it, the fix has no
+    owner until one is chosen again, even if they're put back.
 
 ## Other rules
 - Dates are Japan's, wherever the server or the reader is.
@@ -74,3 +87,26 @@ There are none.
   teams could never be compared. With any other number it's rare, and follows a change of teams.
 - A team can't borrow an idea that was seen in its own area.
 - A search of the ideas can be up to 500 characters, as an idea can.
+
+### About fixes
+- A low mark joins the area's unconfirmed fix for that item, or else raises an open one. Each finding
+  has its month, visitor, mark and remark.
+- A renamed item is the same item, and a fix outlasts its item's removal. An item that's removed and
+  then typed in again is a new one.
+- A plan says what will be done, in up to 300 characters, and has an owner and a due date. A date
+  that's newly chosen runs from today to 365 days ahead. Planning needs no open round.
+- A fix that has lost its owner still counts as planned, and can be marked done. Changing its plan
+  takes a new owner. Changing the plan of a done fix leaves it done.
+- An open fix is overdue once its due date has passed. A done one isn't.
+- The visitors' sheet lists the area's unconfirmed fixes with their remarks, their plans and whether
+  they're done, but no marks. Verdicts are shared, drafted, corrected and sealed with the sheet.
+- At the close, "Fixed" confirms a fix, planned or not, and records the visitor and month. "Not fixed"
+  makes it open, keeps its plan, and counts a failed check. Verdicts come before the round's low marks.
+- A canceled round, a missed visit or a resting team leaves the fixes as they were.
+- The Fixes screen filters by area and state, starts with the unconfirmed ones, and shows 30 at a
+  time. Overdue fixes come first, and then the rest, each by oldest month raised, team name and the
+  order of today's checklist. Removed items come after the others.
+- An unconfirmed fix goes by its item's latest name. A confirmed one keeps the names that its item
+  and its owner had then.
+- A member's first screen counts their team's unconfirmed, unplanned and overdue fixes.
+- A closed round's report shows its visitor's verdicts.
