@@ -12,6 +12,9 @@ pub table meaning(mark: Mark) -> Str {
   5 => "Model"
 }
 
+// A low mark needs a remark, and raises a fix.
+pub fn is_low(mark: Mark) -> Bool { mark <= 2 }
+
 // A score out of 100. It's counted in tenths of a point, so that the figures shown add up exactly.
 pub type Score = Int where 0 <= it <= 1000
 

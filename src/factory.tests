@@ -48,10 +48,14 @@ pub fn Factory.open_round(self) -> OpenRound {
   @admin.send(Server.rounds.this_month()).round else panic("no round is open")
 }
 
-// A finished sheet for the checklist that a factory starts with.
+// A finished sheet for the checklist that a factory starts with. Only low marks have remarks.
 pub fn filled_in(marks: [Mark], idea: IdeaDraft = "Shadow boards") -> Sheet {
   Sheet {
-    lines: List.filled_by(marks.size, i => Line { id: i + 1, mark: marks[i], remark: "" }),
+    lines: List.filled_by(marks.size, i => Line {
+      id: i + 1,
+      mark: marks[i],
+      remark: if marks[i] <= 2 { "Untidy" } else { "" },
+    }),
     idea,
   }
 }

@@ -100,6 +100,12 @@ pub State is saved_state.Stored {
     )
     proved require kept_reports
 
+    kept_remarks = tx.keeps_rule(
+      "a sheet is handed in with a remark on each 1 or 2",
+      low_marks_have_remarks(before, after),
+    )
+    proved require kept_remarks
+
     kept_due = tx.keeps_rule(
       "a due date isn't set in the past",
       rounds.all_new_values(before.rounds, round => round.due, due => due >= today),
@@ -287,6 +293,15 @@ fn reports_are_whole(before: State, after: State) -> Bool {
     stored = new_report else return not after.rounds.has(key.0)
     report = stored.read(private_rows.read_as(key.1)) else return false
     after.rounds.get(key.0)?.checklist.size == report.findings.size
+  })
+}
+
+// This isn't true of every saved sheet, since older ones needed no remarks.
+fn low_marks_have_remarks(before: State, after: State) -> Bool {
+  after.reports.all_changes(before.reports, (key, _, new_report) => {
+    stored = new_report else return true
+    report = stored.read(private_rows.read_as(key.1)) else return false
+    report.findings.all(it => it.mark > 2 or not it.remark.is_blank())
   })
 }
 

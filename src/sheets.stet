@@ -128,6 +128,10 @@ fn finished(sheet: Sheet, author_id: Str) -> Report {
   var findings = List<Finding>()
   for i, line in sheet.lines {
     mark = line.mark else fail calls.invalid("Give this item a mark.", field: "lines[{i}].mark")
+    if scoring.is_low(mark) and line.remark.is_blank() {
+      fail calls.invalid("Say what you saw, since you gave a {mark}.", field: "lines[{i}].remark")
+    }
+
     findings.push(Finding { mark, remark: line.remark })
   }
 

@@ -15,6 +15,7 @@ fn mark_everything(tab: BrowserTab) {
   tab.click("Shine (seiso): 5, Model")
   tab.click("Standardize (seiketsu): 4, Good")
   tab.click("Sustain (shitsuke): 2, Weak")
+  tab.type("Remark on Sustain (shitsuke)", "Untidy")
 }
 
 test "a team saves a draft, finishes it, hands it in and corrects it" with test_tabs {
@@ -46,6 +47,7 @@ test "a team saves a draft, finishes it, hands it in and corrects it" with test_
     tab.click("Review the sheet")
     expect tab.has_text(css(".alert"), "Handed in by press.")
     tab.click("Shine (seiso): 1, Poor")
+    tab.type("Remark on Shine (seiso)", "Oil on the floor")
     tab.click("Save corrections")
     saved = plant.member("Press").send(Server.sheets.ours(round_id)).sheet
     expect saved.lines.filter_map(line => line.mark) == [4, 3, 1, 4, 2]
@@ -64,6 +66,42 @@ test "a sheet isn't handed in without every mark and an idea" with test_tabs {
     tab.click("Hand in")
     expect tab.is_visible("Add one idea worth borrowing.")
     expect not plant.open_round().visits[0].is_handed_in
+  })
+}
+
+test "a 1 or 2 needs a remark to be handed in, but not in a draft" with test_tabs {
+  play(() => {
+    plant = with_teams()
+    tab = plant.member("Press").open_tab("/sheet/{plant.open()}")
+    mark_everything(tab)
+    tab.type("One idea worth borrowing", "Shadow boards")
+    remark = "Remark on Shine (seiso)"
+    expect tab.attribute(remark, "placeholder") == "What did you see? (optional)"
+    tab.click("Shine (seiso): 1, Poor")
+    expect tab.attribute(remark, "placeholder") == "What did you see? (needed for a 1 or 2)"
+    tab.click("Save draft")
+    expect tab.is_visible("Saved. Your teammates can carry on from here.")
+
+    tab.click("Hand in")
+    expect tab.has_text(css(".line", showing: "Shine"), "Say what you saw, since you gave a 1.")
+    expect not plant.open_round().visits[0].is_handed_in
+    tab.type(remark, "Oil under the robot")
+    tab.click("Hand in")
+    expect plant.open_round().visits[0].is_handed_in
+  })
+}
+
+test "a correction can't leave a 1 or 2 with a blank remark" {
+  play(() => {
+    plant = with_teams()
+    (round_id, saved) = (plant.open(), filled_in([3, 2, 3, 3, 3]))
+    plant.hand_in(round_id, "Press", [3, 2, 3, 3, 3])
+    var corrected = copy saved
+    corrected.lines[1].remark = each("", " \u{200b}")
+    call =
+      Server.sheets.save(round_id, Edit.of(saved, corrected), each(Intent.hand_in, :keep_draft))
+    expect plant.member("Press").send(call) fails e
+      and e.message == "Say what you saw, since you gave a 2."
   })
 }
 

@@ -197,6 +197,18 @@ test "a sheet that's handed in stays in, with a mark for every item" {
   expect not allows(handed_in, each("aki", "boss"), db => db.reports.remove(("mar", "press")))
 }
 
+test "a sheet is handed in with a remark on each 1 or 2" {
+  (mark, remark) = (each(1, 2, 3), each("", " ", "Oil"))
+  report = Report {
+    findings: List.filled(5, Finding { mark, remark }),
+    idea: "Tape",
+    author_id: "aki",
+  }
+
+  expect allows(in_march(), "aki", db => db.reports.put(("mar", "press"), Private("press", report)))
+    == (mark == 3 or remark == "Oil")
+}
+
 test "a closed round never changes or reopens" {
   expect not allows(factory(), "boss", db => { db.open_round_id = "feb" })
   expect broken_rule(factory(), "boss", db => db.rounds.remove("feb"))

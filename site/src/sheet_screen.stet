@@ -81,6 +81,8 @@ view SheetForm(round_id: Text, ours: OurSheet) {
 }
 
 view LineFields(item: Item, follow_up: Text?, edit line: Draft<Line>) {
+  live needs_remark = @line.mark.value() is some(mark) and scoring.is_low(mark)
+
   <div class="card stack line">
     <fieldset>
       <legend class="item-title">{item.title}</legend>
@@ -105,7 +107,7 @@ view LineFields(item: Item, follow_up: Text?, edit line: Draft<Line>) {
       <textarea
         rows="1"
         aria-label="Remark on {item.title}"
-        placeholder="What did you see? (optional)"
+        placeholder="What did you see? ({if @needs_remark { "needed for a 1 or 2" } else { "optional" }})"
         value={edit @line.remark}
       ></textarea>
     </div>
