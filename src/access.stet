@@ -7,7 +7,7 @@ import ./account
 import ./criteria { Criterion }
 import ./placements
 import ./roles { Role }
-import ./state { Allowance, Report, ReportDraft, Round, Stage, State, Team }
+import ./state { Allowance, Fixes, Report, ReportDraft, Round, Stage, State, Team }
 
 // Someone who may see the factory's records. Only this module can make one. Those who are waiting
 // to join a team have none yet.
@@ -130,6 +130,22 @@ pub fn assignment(db: State, viewer: Viewer, round_id: Str) -> Assignment {
   team_id = viewer.team_id else fail calls.forbidden("You aren't on a team, so you have no sheet.")
   host_id = found.ring.host_of(team_id) else fail calls.forbidden("Your team isn't in this round.")
   Assignment { round_id, round: found, team_id, host_id }
+}
+
+// ## Fixes
+
+// The unconfirmed ones. They only ever have what closed rounds found.
+pub fn fixes(db: State, _viewer: Viewer) -> read Fixes { db.fixes }
+
+// What an item was called in the latest round that had it, going no later than `round_id`.
+pub fn item_title(db: State, _viewer: Viewer, item_id: Int, round_id: Text?) -> Text {
+  rounds = if round_id is some(id) { db.rounds.all().through(id) } else { db.rounds.all() }
+  for row in rounds.reversed() {
+    found = row.read(round => round.checklist.first_where(item => item.id == item_id)?.title)
+    if found is some(title) { return title }
+  }
+
+  panic("a fix's item is on the checklist of the round that raised it")
 }
 
 // ## Ideas

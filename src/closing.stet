@@ -7,6 +7,7 @@ import ./estimate
 import ./history
 import ./placements
 import ./rounds
+import ./settling
 import ./state { Allowance, State }
 
 // This needs no `Seen`. A sheet that's in stays in, so a screen that's behind can only show more
@@ -20,7 +21,8 @@ export mutation close(staff: Staff, edit db: State, edit tx: Tx, round_id: Text)
   end_round(edit db, round_id)
 
   // The round's own scores are part of the evidence, now that it has closed.
-  comparisons = history.comparisons(db, access.viewer(db, User.of_staff(staff)))
+  viewer = access.viewer(db, User.of_staff(staff))
+  comparisons = history.comparisons(db, viewer)
   for done, team_id in round.ring.teams {
     invariant every team in round.ring.teams[..done] { db.allowances.has((round_id, team)) }
 
@@ -28,6 +30,10 @@ export mutation close(staff: Staff, edit db: State, edit tx: Tx, round_id: Text)
       strictness: estimate.strictness(comparisons, team_id),
       comparisons: comparisons.count(it => it.seen.visitor == team_id),
     })
+  }
+
+  for visit in history.visits(db, viewer, round_id, round) {
+    if visit.inspection is some(made) { settling.settle_area(edit db, made, round.checklist) }
   }
 }
 

@@ -4,10 +4,11 @@ import time { Date, YearMonth }
 import server/scenarios { TestClient }
 import ../share/scoring { Mark }
 import ./account { signed_in }
+import ./checklist { Checklist, Item }
 import ./closing
 import ./people { invited }
 import ./rounds { OpenRound }
-import ./sheets { Line, Sheet }
+import ./sheets { Intent, Line, Sheet }
 import ./state { IdeaDraft }
 import ./teams { TeamDetails }
 
@@ -91,4 +92,54 @@ pub fn after_two_rounds() -> Factory {
   plant.hand_in(march, "Paint", [5, 5, 4, 4, 4], "Shadow boards for clamps")
   plant.close(march)
   plant
+}
+
+// ## Low marks
+
+// The sheet that a team has now, finished with a 4 for every item.
+pub fn Factory.good_sheet(self, round_id: Str, team_name: Str) -> Sheet {
+  sheet = @member(team_name).send(Server.sheets.ours(round_id)).sheet
+  Sheet {
+    ..sheet,
+    lines: sheet.lines.map(line => Line { id: line.id, mark: 4, remark: "" }),
+    idea: "Tape",
+  }
+}
+
+pub fn Factory.save(self, round_id: Str, team_name: Str, sheet: Sheet, intent: Intent = :hand_in) {
+  member = @member(team_name)
+  change = Edit.of(member.send(Server.sheets.ours(round_id)).sheet, sheet)
+  _ = member.send(Server.sheets.save(round_id, change, intent))
+}
+
+// The teams that haven't handed in give 4s, and then the round closes.
+pub fn Factory.finish(self, round_id: Str) {
+  for visit in @open_round().visits.filter(it => not it.is_handed_in) {
+    @save(round_id, visit.visitor.name, @good_sheet(round_id, visit.visitor.name))
+  }
+
+  @close(round_id)
+}
+
+pub fn januarys_sheet() -> Sheet {
+  var sheet = filled_in([2, 4, 1, 3, 5])
+  sheet.lines[0].remark = "Broken pallets"
+  sheet.lines[2].remark = "Oil under the robot"
+  sheet
+}
+
+// Press has given Weld low marks for Sort and Shine. In the next round it's Paint that visits Weld.
+pub fn after_january() -> Factory {
+  plant = with_teams()
+  january = plant.open("2027-01")
+  plant.save(january, "Press", januarys_sheet())
+  plant.finish(january)
+  plant
+}
+
+pub fn Factory.edit_checklist(self, change: fn(edit List<Item>)) {
+  seen = @admin.send(Server.checklist.current())
+  var items: List<Item> = copy seen.items
+  change(edit items)
+  _ = @admin.send(Server.checklist.update(Edit.of(seen, Checklist { items })))
 }

@@ -6,6 +6,7 @@ import ./account_mail
 import ./checklist
 import ./closing
 import ./download
+import ./fixes
 import ./ideas
 import ./people
 import ./reports
@@ -30,6 +31,7 @@ pub fn add(edit router: backend.Router) {
   checklist.add_routes(edit router)
   closing.add_routes(edit router)
   download.add_routes(edit router)
+  fixes.add_routes(edit router)
   ideas.add_routes(edit router)
   people.add_routes(edit router)
   reports.add_routes(edit router)

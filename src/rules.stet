@@ -22,6 +22,7 @@ pub State is saved_state.Stored {
       reports: _,
       allowances: _,
       borrowings: _,
+      fixes: _,
     } = after
 
     (is_coordinator, today) = (tx.role >= Role.coordinator.rank(), calendar.today(tx.now))
@@ -133,6 +134,19 @@ pub State is saved_state.Stored {
       is_by_the_borrowers(before, after, tx.user_id),
     )
     proved require kept_borrowers
+
+    // The tests for these are in fix_rules.stet.
+    kept_findings = tx.keeps_rule(
+      "a fix only gains findings, and only its own 1 or 2 as a round closes",
+      keeps_its_findings(before, after),
+    )
+    proved require kept_findings
+
+    kept_low_marks = tx.keeps_rule(
+      "as a round closes, each 1 or 2 goes to a fix",
+      misses_no_low_mark(before, after),
+    )
+    proved require kept_low_marks
 
     // The rest say how rows agree with one another, and their tests are in invariants.stet.
     kept_closed_adjusted = tx.keeps_rule(

@@ -1,6 +1,7 @@
 // What the server saves. Rows are held in memory, and each change is synced to a log on disk before
 // the reply is sent. rules.stet has the rules that every change has to follow.
 part rules
+part fix_rules
 part invariants
 
 import time { Date, YearMonth }
@@ -74,6 +75,19 @@ pub data Allowance { strictness: Int, comparisons: Int }
 // A round's id, and then the visiting team's.
 pub type VisitKey = (Text, Text)
 
+// ## Fixes
+
+// The id of the team whose area it is, and then of the checklist's item.
+pub type FixKey = (Text, Int)
+
+// A 1 or a 2 from a round that has closed.
+pub data LowMark { round_id: Text, month: YearMonth, visitor_id: Text, mark: Mark, remark: Remark }
+
+// The first of its findings is the one that raised it.
+pub data Fix { findings: List<LowMark> } where not @findings.is_empty()
+
+pub type Fixes = store.Table<FixKey, Fix>
+
 // ## Ideas
 
 pub type Stage = trying | adopted
@@ -102,6 +116,9 @@ pub type State {
 
   pub allowances: store.Table<VisitKey, Allowance> = store.Table(),
   pub borrowings: store.Table<BorrowingKey, Stage> = store.Table(),
+
+  // Those that are unconfirmed. The key leaves room for just one for each area and item.
+  pub fixes: Fixes = store.Table(),
 }
 
 pub State is store.Tables

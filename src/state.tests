@@ -310,6 +310,73 @@ test "only a team's members say that it's borrowing another's idea" {
   expect is_allowed == (user_id == "aki" and host_id == "weld")
 }
 
+// ## Fixes
+
+const oil = LowMark {
+  round_id: "mar",
+  month: YearMonth { year: 2027, month: 3 },
+  visitor_id: "press",
+  mark: 2,
+  remark: "Oil",
+}
+
+const last_months_oil = LowMark {
+  ..oil,
+  round_id: "feb",
+  month: YearMonth { year: 2027, month: 2 },
+}
+
+const welds_shine: FixKey = ("weld", 3)
+
+// Press has handed in this mark for Weld's Shine.
+fn with_shine_marked(take db: State, mark: Mark) -> State {
+  var findings = List.filled(5, Finding { mark: 3, remark: "" })
+  findings[2] = Finding { mark, remark: "Oil" }
+  report = Report { findings, idea: "Tape", author_id: "aki" }
+  db.reports.put(("mar", "press"), Private("press", report))
+  db
+}
+
+// Weld has a fix for Shine, and March's round is open.
+fn with_a_fix() -> State {
+  var db = in_march()
+  db.fixes.put(welds_shine, Fix { findings: [last_months_oil] })
+  db
+}
+
+fn broken_by_close(before: State, settle: fn(edit State)) -> Text {
+  broken_rule(before, "boss", db => {
+    close(edit db)
+    settle(edit db)
+  }, now: overdue())
+}
+
+test "as a round closes, each 1 or 2 goes to a fix" {
+  db = with_shine_marked(each(in_march(), with_a_fix()), 2)
+  expect broken_by_close(db, _ => {}) == "as a round closes, each 1 or 2 goes to a fix"
+  findings = findings_of(db.fixes.get(welds_shine)) + [oil]
+  expect broken_by_close(db, it => it.fixes.put(welds_shine, Fix { findings })) == ""
+}
+
+test "a fix only gains findings, and only its own 1 or 2 as a round closes" {
+  rule = "a fix only gains findings, and only its own 1 or 2 as a round closes"
+  (db, grown) = (with_shine_marked(with_a_fix(), 2), Fix { findings: [last_months_oil, oil] })
+  expect broken_rule(db, "boss", it => it.fixes.put(welds_shine, grown)) == rule
+  expect broken_rule(db, each("ben", "boss"), it => it.fixes.remove(welds_shine)) == rule
+  for wrong in [Fix { findings: [oil] }, Fix { findings: [last_months_oil, oil, oil] }] {
+    expect broken_by_close(db, it => it.fixes.put(welds_shine, wrong)) == rule
+  }
+
+  expect broken_by_close(db, it => {
+    it.fixes.put(welds_shine, grown)
+    it.fixes.put(each(("weld", 1), ("paint", 3)), Fix { findings: [oil] })
+  }) == rule
+
+  fair = Fix { findings: [last_months_oil, LowMark { ..oil, mark: 3 }] }
+  expect broken_by_close(with_shine_marked(with_a_fix(), 3), it => it.fixes.put(welds_shine, fair))
+    == rule
+}
+
 // ## How rows agree with one another
 
 test "a checklist has 1 to 10 items" {

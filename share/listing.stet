@@ -1,0 +1,2 @@
+// How many fixes the Fixes screen shows at a time.
+pub const page_size = 30

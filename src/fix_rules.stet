@@ -1,0 +1,46 @@
+// The tests for the rules about fixes in rules.stet. They share no code with settling.stet, or a
+// mistake there would change the rule too.
+part of state
+
+// The round that this change closes, and its id.
+fn round_closed(before: State, after: State) -> (Text, Round)? {
+  id = try before.open_round_id
+  if after.open_round_id == id { return none }
+  (id, try after.rounds.get(id))
+}
+
+// The team that visited an area, and the sheet that it handed in.
+fn State.sheet_about(self, round_id: Str, round: Round, area_id: Str) -> (Text, Report)? {
+  visitor_id = try round.ring.visitor_of(area_id)
+  stored = try @reports.get((round_id, visitor_id))
+  (visitor_id, try stored.read(private_rows.read_as(visitor_id)))
+}
+
+fn State.low_mark_given(self, closed: (Text, Round)?, key: FixKey) -> LowMark? {
+  (round_id, round) = try closed
+  (visitor_id, report) = try @sheet_about(round_id, round, key.0)
+  position = try round.checklist.find_where(item => item.id == key.1)
+  Finding { mark, remark } = try report.findings.get(position)
+  if mark > 2 { return none }
+  LowMark { round_id, month: round.month, visitor_id, mark, remark }
+}
+
+fn findings_of(fix: Fix?) -> List<LowMark> { fix?.findings else [] }
+
+fn keeps_its_findings(before: State, after: State) -> Bool {
+  closed = round_closed(before, after)
+  after.fixes.all_changes(before.fixes, (key, old_fix, new_fix) => {
+    var expected = findings_of(old_fix)
+    if before.low_mark_given(closed, key) is some(low_mark) { expected.push(low_mark) }
+    findings_of(new_fix) == expected
+  })
+}
+
+fn misses_no_low_mark(before: State, after: State) -> Bool {
+  closed = round_closed(before, after)
+  (_, round) = closed else return true
+  round.ring.teams.all(area_id => round.checklist.all(item => {
+    low_mark = before.low_mark_given(closed, (area_id, item.id)) else return true
+    after.fixes.get((area_id, item.id))?.findings.last() == low_mark
+  }))
+}
