@@ -138,6 +138,11 @@ button.leaning[aria-pressed=true] { background: color-mix(in srgb, var(--primary
 .balance > .generous { border-radius: 4px 0 0 4px; background: #d9772b }
 .method ol { display: grid; gap: .5rem; max-width: 46rem }
 
+/* Fixes */
+.filters { display: flex; gap: .75rem }
+.filters > label { flex: 0 1 14rem; min-width: 0 }
+.finding > p { margin: 0 }
+
 /* Ideas */
 .cards > .idea { display: flex; flex-direction: column }
 .card.stack.idea > footer { justify-content: start; margin-top: auto; padding-top: .4rem }

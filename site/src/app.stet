@@ -5,6 +5,7 @@ import router
 import site
 import ./account_screen
 import ./checklist_screen
+import ./fixes_screen
 import ./home_screen
 import ./ideas_screen
 import ./layout { Shell, Welcome }

@@ -53,6 +53,7 @@ pub view Shell(children: view()) in Layout {
       <nav>
         <NavLink section="" href="/"><Icon name={icons.clipboard_check}/>"This month"</NavLink>
         <NavLink section="results" href="/results"><Icon name={icons.trophy}/>"Results"</NavLink>
+        <NavLink section="fixes" href="/fixes"><Icon name={icons.wrench}/>"Fixes"</NavLink>
         <NavLink section="strictness" href="/strictness">
           <Icon name={icons.scale}/>"Strictness"
         </NavLink>

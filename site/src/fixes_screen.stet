@@ -1,0 +1,67 @@
+// The list of fixes.
+import ../../share/listing { page_size }
+import ../../share/scoring
+import ../../src/fixes { ListedFinding, ListedFix }
+import ../../src/teams
+import ./layout { Shell }
+import ./words
+
+view FixesScreen(edit area: Text? = none, edit skip: Size = 0) at "/fixes" in Shell {
+  live all_teams = await Server.teams.list()
+  live found = await Server.fixes.list(@area, @skip)
+
+  <title>"Fixes"</title>
+  <header id="fixes-top">
+    <hgroup>
+      <h1>"Fixes"</h1>
+      <p>"Each 1 or 2 stays here until a visitor confirms that it has been put right."</p>
+    </hgroup>
+  </header>
+  <div class="filters">
+    <label>
+      "Area"
+      <select aria-label="Area" value={edit @area} on.change={@skip = 0}>
+        <option value="">"All areas"</option>
+        for team in @all_teams { <option value={team.id}>{team.details.name}</option> }
+      </select>
+    </label>
+  </div>
+  if @found.fixes.is_empty() {
+    <p class="empty">
+      if @skip > 0 { "There are no more fixes." } else { "No fixes match." }
+    </p>
+  }
+  <ul class="cards">
+    for fix in @found.fixes key fix.id { <FixCard fix={fix}/> }
+  </ul>
+  if @skip > 0 or @found.has_more { <Pager skip={edit @skip} has_more={@found.has_more}/> }
+}
+
+view Pager(edit skip: Size, has_more: Bool) {
+  fn turn_to(first: Size) {
+    @skip = first
+    Window.scroll_to("fixes-top")
+  }
+
+  <div class="row">
+    <button disabled={@skip == 0} on.click={turn_to(max(0, @skip - page_size))}>"Previous"</button>
+    <button disabled={not has_more} on.click={turn_to(@skip + page_size)}>"Next"</button>
+  </div>
+}
+
+view FixCard(fix: ListedFix) {
+  <li class="card stack fix">
+    <h2 class="item-title">"{fix.area.name}: {fix.item}"</h2>
+    for finding in fix.findings { <FindingNote finding={finding} area_id={fix.area.id}/> }
+  </li>
+}
+
+view FindingNote(finding: ListedFinding, area_id: Str) {
+  <div class="finding">
+    <p class="muted source">
+      <a href="/results/{finding.round_id}/{area_id}">{words.month(finding.month)}</a>
+      ": {finding.visitor} gave {finding.mark} ({scoring.meaning(finding.mark)})"
+    </p>
+    if not finding.remark.is_blank() { <blockquote>{finding.remark}</blockquote> }
+  </div>
+}
