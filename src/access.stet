@@ -7,7 +7,7 @@ import ./account
 import ./criteria { Criterion }
 import ./placements
 import ./roles { Role }
-import ./state { Allowance, Fixes, Report, ReportDraft, Round, Stage, State, Team }
+import ./state { Allowance, Fix, FixKey, Fixes, Report, ReportDraft, Round, Stage, State, Team }
 
 // Someone who may see the factory's records. Only this module can make one. Those who are waiting
 // to join a team have none yet.
@@ -42,8 +42,16 @@ pub fn team(db: State, _viewer: Viewer, id: Str) -> Team {
 }
 
 pub fn member_names(db: State, _viewer: Viewer, team_id: Str) -> List<Text> {
-  ids = db.placements.all_with_key(it => it.team, team_id).keys()
-  ids.filter(id => db.team_of(id) == team_id).map(id => account.name_of(db, id)).sorted()
+  member_ids(db, team_id).map(id => account.name_of(db, id)).sorted()
+}
+
+// Everyone on the viewer's own team.
+pub fn teammate_ids(db: State, viewer: Viewer) -> List<Text> {
+  member_ids(db, viewer.team_id else return [])
+}
+
+fn member_ids(db: State, team_id: Str) -> List<Text> {
+  db.placements.all_with_key(it => it.team, team_id).keys().filter(id => db.team_of(id) == team_id)
 }
 
 pub fn next_checklist(db: State, _viewer: Viewer) -> List<Criterion> { db.checklist }
@@ -136,6 +144,18 @@ pub fn assignment(db: State, viewer: Viewer, round_id: Str) -> Assignment {
 
 // The unconfirmed ones. They only ever have what closed rounds found.
 pub fn fixes(db: State, _viewer: Viewer) -> read Fixes { db.fixes }
+
+pub fn may_work_on(viewer: Viewer, area_id: Str) -> Bool { viewer.team_id == area_id }
+
+// A fix that the viewer may plan or mark done. `raised_in` is the id of the round that raised it.
+pub fn own_fix(db: State, viewer: Viewer, key: FixKey, raised_in: Str) -> Fix {
+  if not may_work_on(viewer, key.0) {
+    fail calls.forbidden("Only the area's own team can work on its fixes.")
+  }
+
+  if db.fixes.get(key) is some(fix) and fix.findings[0].round_id == raised_in { return fix }
+  fail calls.forbidden("That fix has been confirmed, so it can't be changed.")
+}
 
 // What an item was called in the latest round that had it, going no later than `round_id`.
 pub fn item_title(db: State, _viewer: Viewer, item_id: Int, round_id: Text?) -> Text {

@@ -24,14 +24,14 @@ const refused_while_waiting = """
   /_calls/* except /_calls/account/* /_calls/reset/* /_calls/session /_calls/sign_out
   /_calls/teams/list /_calls/checklist/current /_calls/rounds/this_month
   /_calls/download/* /_calls/ideas/board /_calls/strictness/* /_calls/results/* /_calls/reports/*
-  /_calls/fixes/*
+  /_calls/fixes/* /_calls/plans/owners
   """
 
 const refused_to_members = """
   /_calls/* except /_calls/account/* /_calls/reset/* /_calls/session /_calls/sign_out
   /_calls/teams/list /_calls/checklist/current /_calls/rounds/this_month /_calls/sheets/*
   /_calls/download/* /_calls/ideas/* /_calls/strictness/* /_calls/results/* /_calls/reports/*
-  /_calls/fixes/*
+  /_calls/fixes/* /_calls/plans/*
   """
 
 const refused_to_coordinators = """

@@ -44,3 +44,18 @@ fn misses_no_low_mark(before: State, after: State) -> Bool {
     after.fixes.get((area_id, item.id))?.findings.last() == low_mark
   }))
 }
+
+// ## Plans
+
+fn is_by_the_area(before: State, after: State, user_id: Str) -> Bool {
+  after.fixes.all_changes(before.fixes, (key, old_fix, new_fix) => {
+    new_fix?.plan == old_fix?.plan or before.team_of(user_id) == key.0
+  })
+}
+
+fn chooses_near_dates(before: State, after: State, today: Date) -> Bool {
+  after.fixes.all_changes(before.fixes, (_, old_fix, new_fix) => {
+    due = new_fix?.plan?.due else return true
+    old_fix?.plan?.due == due or 0 <= time.days_between(today, due) <= 365
+  })
+}

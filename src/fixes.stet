@@ -1,15 +1,28 @@
 // The list of fixes, which follow up low marks until a visitor confirms that all is well.
-import time { YearMonth }
+import time { Date, YearMonth }
 import unicode
-import server/backend { User }
+import server/backend { Now, User }
 import ../share/listing { page_size }
 import ../share/scoring { Mark }
 import ./access { Viewer }
+import ./account
+import ./calendar
+import ./plans { FixId, Work }
 import ./state { Fix, FixKey, State }
 import ./teams { TeamLabel }
 
-// An area's item may have one fix after another, and the round that raised each tells them apart.
-pub data FixId { area_id: Text, item_id: Int, raised_in: Text }
+pub type FixState = open | done
+
+pub data ShownPlan { action: Text, owner: Text?, due: Date }
+
+pub fn shown_plan(db: State, fix: Fix) -> ShownPlan? {
+  plan = try fix.plan
+  ShownPlan {
+    action: plan.action,
+    owner: plan.owner_id.map(id => account.name_of(db, id)),
+    due: plan.due,
+  }
+}
 
 pub data ListedFinding {
   key round_id: Text,
@@ -19,14 +32,39 @@ pub data ListedFinding {
   remark: Text,
 }
 
-pub data ListedFix { id: FixId, area: TeamLabel, item: Text, findings: List<ListedFinding> }
+pub data ListedFix {
+  id: FixId,
+  area: TeamLabel,
+  item: Text,
+  state: FixState,
+  is_overdue: Bool,
+  findings: List<ListedFinding>,
+  plan: ShownPlan?,
+  work: Work?,  // if the viewer may change it
+}
+
+pub type Selection = unconfirmed | open | done
+
+table includes(selection: Selection, state: FixState) -> Bool {
+  :unconfirmed or :open | :open => true
+  :unconfirmed or :done | :done => true
+  _                     | _     => false
+}
 
 pub data FixList { fixes: List<ListedFix>, has_more: Bool }
 
 // Gives a page of the fixes that match, after the first `skip`.
-export query list(user: User, db: State, area_id: Text?, skip: Size) -> FixList {
+export query list(
+  user: User,
+  now: Now,
+  db: State,
+  area_id: Text?,
+  selection: Selection,
+  skip: Size,
+) -> FixList {
   viewer = access.viewer(db, user)
-  entries = in_order(db, viewer, unconfirmed(db, viewer, area_id))
+  found = unconfirmed(db, viewer, area_id, calendar.today(now))
+  entries = in_order(db, viewer, found.filter(entry => includes(selection, entry.state)))
   page = entries[min(skip, entries.size)..min(skip + page_size, entries.size)]
   FixList {
     fixes: page.map(entry => listed(db, viewer, entry)),
@@ -35,12 +73,17 @@ export query list(user: User, db: State, area_id: Text?, skip: Size) -> FixList 
 }
 
 // Just enough of a fix to find its place in the list.
-data Entry { key: FixKey, raised: YearMonth }
+data Entry { key: FixKey, raised: YearMonth, state: FixState, is_overdue: Bool }
 
-fn unconfirmed(db: State, viewer: Viewer, area_id: Text?) -> List<Entry> {
+fn unconfirmed(db: State, viewer: Viewer, area_id: Text?, today: Date) -> List<Entry> {
   all = access.fixes(db, viewer).all()
   rows = if area_id is some(id) { all.under(id) } else { all }
-  rows.map(row => row.read(fix => Entry { key: row.key(), raised: fix.findings[0].month }))
+  rows.map(row => row.read(fix => Entry {
+    key: row.key(),
+    raised: fix.findings[0].month,
+    state: if fix.is_done() { :done } else { :open },
+    is_overdue: fix.is_overdue(today),
+  }))
 }
 
 fn in_order(db: State, viewer: Viewer, entries: [Entry]) -> List<Entry> {
@@ -49,6 +92,7 @@ fn in_order(db: State, viewer: Viewer, entries: [Entry]) -> List<Entry> {
   checklist = access.next_checklist(db, viewer)
   entries.sorted_by(
     entry => (
+      not entry.is_overdue,
       entry.raised,
       team_places.get(entry.key.0) else panic("no team is removed"),
       checklist.find_where(item => item.id == entry.key.1) else checklist.size,
@@ -61,9 +105,11 @@ fn listed(db: State, viewer: Viewer, entry: Entry) -> ListedFix {
   (area_id, item_id) = entry.key
   fix = access.fixes(db, viewer).get(entry.key) else panic("it has just been listed")
   ListedFix {
-    id: FixId { area_id, item_id, raised_in: fix.findings[0].round_id },
+    id: plans.id_of(entry.key, fix),
     area: teams.label(db, viewer, area_id),
     item: latest_title(db, viewer, item_id),
+    state: entry.state,
+    is_overdue: entry.is_overdue,
     findings: fix.findings.map(it => ListedFinding {
       round_id: it.round_id,
       month: it.month,
@@ -71,6 +117,8 @@ fn listed(db: State, viewer: Viewer, entry: Entry) -> ListedFix {
       mark: it.mark,
       remark: it.remark,
     }),
+    plan: shown_plan(db, fix),
+    work: if access.may_work_on(viewer, area_id) { plans.work_on(entry.key, fix) } else { none },
   }
 }
 

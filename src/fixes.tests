@@ -79,6 +79,6 @@ test "a long list comes 30 at a time, and a new filter starts it again" with tes
     tab.click("Next")
     tab.type("Area", "B")
     expect titles(tab).size == 5 and not tab.is_visible("Previous")
-    expect not plant.admin.send(Server.fixes.list(none, 5)).has_more
+    expect not plant.admin.send(Server.fixes.list(none, :unconfirmed, 5)).has_more
   })
 }

@@ -9,6 +9,7 @@ import ./download
 import ./fixes
 import ./ideas
 import ./people
+import ./plans
 import ./reports
 import ./reset
 import ./results
@@ -34,6 +35,7 @@ pub fn add(edit router: backend.Router) {
   fixes.add_routes(edit router)
   ideas.add_routes(edit router)
   people.add_routes(edit router)
+  plans.add_routes(edit router)
   reports.add_routes(edit router)
   reset.add_routes(edit router)
   results.add_routes(edit router)

@@ -148,6 +148,18 @@ pub State is saved_state.Stored {
     )
     proved require kept_low_marks
 
+    kept_planners = tx.keeps_rule(
+      "only an area's own members plan its fixes, or say that they're done",
+      is_by_the_area(before, after, tx.user_id),
+    )
+    proved require kept_planners
+
+    kept_dates = tx.keeps_rule(
+      "a fix's new due date is from today to 365 days ahead",
+      chooses_near_dates(before, after, today),
+    )
+    proved require kept_dates
+
     // The rest say how rows agree with one another, and their tests are in invariants.stet.
     kept_closed_adjusted = tx.keeps_rule(
       "a closed round has an adjustment for every team",

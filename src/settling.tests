@@ -7,7 +7,7 @@ import ./reports
 with scenarios
 
 fn all_fixes(plant: Factory) -> List<ListedFix> {
-  plant.admin.send(Server.fixes.list(none, 0)).fixes
+  plant.admin.send(Server.fixes.list(none, :unconfirmed, 0)).fixes
 }
 
 fn findings(fix: ListedFix) -> List<Text> {
@@ -28,7 +28,7 @@ test "each 1 or 2 raises a fix when its round closes, and no sooner" {
     expect plant.save(january, "Press", unexplained) fails e and e.field == "lines[2].remark"
     plant.save(january, "Press", januarys_sheet())
     for reader in [plant.member("Press"), plant.member("Weld"), copy plant.admin] {
-      expect reader.send(Server.fixes.list(none, 0)).fixes.is_empty()
+      expect reader.send(Server.fixes.list(none, :unconfirmed, 0)).fixes.is_empty()
     }
 
     plant.finish(january)

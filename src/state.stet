@@ -83,8 +83,20 @@ pub type FixKey = (Text, Int)
 // A 1 or a 2 from a round that has closed.
 pub data LowMark { round_id: Text, month: YearMonth, visitor_id: Text, mark: Mark, remark: Remark }
 
+pub type ActionDraft = Text where it.char_count() <= 300, "Keep this to 300 characters."
+pub type Action = ActionDraft where not it.is_blank()
+
+// It has no owner if they've been taken off the team.
+pub data FixPlan { action: Action, owner_id: Text?, due: Date, is_done: Bool }
+
 // The first of its findings is the one that raised it.
-pub data Fix { findings: List<LowMark> } where not @findings.is_empty()
+pub data Fix { findings: List<LowMark>, plan: FixPlan? = none } where not @findings.is_empty()
+
+pub fn Fix.is_done(self) -> Bool { @plan is some(plan) and plan.is_done }
+
+pub fn Fix.is_overdue(self, today: Date) -> Bool {
+  @plan is some(plan) and not plan.is_done and plan.due < today
+}
 
 pub type Fixes = store.Table<FixKey, Fix>
 

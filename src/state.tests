@@ -377,6 +377,30 @@ test "a fix only gains findings, and only its own 1 or 2 as a round closes" {
     == rule
 }
 
+fn bens_plan() -> FixPlan {
+  FixPlan { action: "New seal", owner_id: "ben", due: time.date(Moment.epoch()), is_done: false }
+}
+
+fn set_plan(edit db: State, plan: FixPlan?) {
+  _ = db.fixes.update(welds_shine, fix => { fix.plan = plan })
+}
+
+test "only an area's own members plan its fixes, or say that they're done" {
+  (user_id, plan) = (each("aki", "ben", "boss"), bens_plan())
+  var db = with_a_fix()
+  expect allows(db, user_id, it => set_plan(edit it, plan)) == (user_id == "ben")
+  set_plan(edit db, plan)
+  changed = each(FixPlan { ..plan, is_done: true }, FixPlan { ..plan, action: "Mop it" })
+  expect allows(db, user_id, it => set_plan(edit it, changed)) == (user_id == "ben")
+}
+
+test "a fix's new due date is from today to 365 days ahead" {
+  days = each(-1, 0, 365, 366)
+  plan = FixPlan { ..bens_plan(), due: time.date(overdue() + 9h + 24h * days) }
+  expect allows(with_a_fix(), "ben", db => set_plan(edit db, plan), now: overdue())
+    == (days is 0 | 365)
+}
+
 // ## How rows agree with one another
 
 test "a checklist has 1 to 10 items" {

@@ -8,7 +8,7 @@ import ./words
 
 view FixesScreen(edit area: Text? = none, edit skip: Size = 0) at "/fixes" in Shell {
   live all_teams = await Server.teams.list()
-  live found = await Server.fixes.list(@area, @skip)
+  live found = await Server.fixes.list(@area, :unconfirmed, @skip)
 
   <title>"Fixes"</title>
   <header id="fixes-top">

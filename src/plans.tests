@@ -1,0 +1,132 @@
+import calls { Edit, Seen }
+import tasks
+import server/scenarios { TestClient, wait }
+import ./factory { Factory, after_january, day }
+import ./fixes { ListedFix }
+import ./main { play }
+import ./people { invited }
+
+with scenarios
+
+// Weld's unconfirmed fix for the item whose title begins so, as its member sees it.
+pub fn welds_fix(plant: Factory, item: Str) -> ListedFix {
+  found = plant.member("Weld").send(Server.fixes.list(plant.crew("Weld").team_id, :unconfirmed, 0))
+  found.fixes.first_where(fix => fix.item.starts_with(item)) else panic("there's no such fix")
+}
+
+pub fn welds_work(plant: Factory, item: Str) -> Work {
+  welds_fix(plant, item).work else panic("it's their own")
+}
+
+pub fn new_seal(owner_id: Str) -> PlanDetails {
+  PlanDetails { action: "Replace the seal", owner_id, due: day("2027-03-10") }
+}
+
+pub fn send_plan(sender: TestClient, work: Work, details: PlanDetails) {
+  _ = sender.send(Server.plans.save(work.id, Edit.of(work.plan, details)))
+}
+
+pub fn send_done(sender: TestClient, work: Work, is_done: Bool = true) {
+  sender.send(Server.plans.set_done(Seen.of(work), is_done))
+}
+
+// Weld's first member owns the plan.
+pub fn plan_and_do(plant: Factory, item: Str) {
+  send_plan(plant.member("Weld"), welds_work(plant, item), new_seal(plant.crew("Weld").user_id))
+  send_done(plant.member("Weld"), welds_work(plant, item))
+}
+
+test "only the area's own members plan a fix or mark it done, whether or not a round is open" {
+  play(() => {
+    plant = after_january()
+    (aki, aki_id) = invited("aki", team_id: plant.crew("Weld").team_id)
+    if each(false, true) { _ = plant.open("2027-02") }
+    send_plan(plant.member("Weld"), welds_work(plant, "Shine"), new_seal(aki_id))
+    work = welds_work(plant, "Shine")
+    for outsider in [plant.member("Press"), copy plant.admin] {
+      expect send_plan(outsider, work, new_seal(aki_id)) fails e and e.kind is :forbidden
+      expect send_done(outsider, work) fails e and e.kind is :forbidden
+      listed = outsider.send(Server.fixes.list(none, :unconfirmed, 0)).fixes
+      expect listed[1].plan?.owner == "aki" and listed.all(fix => fix.work is none)
+    }
+
+    send_done(aki, work)
+    send_plan(aki, welds_work(plant, "Shine"), PlanDetails { ..work.plan, action: "Two seals" })
+    expect welds_fix(plant, "Shine").state is :done
+    send_done(aki, welds_work(plant, "Shine"), is_done: false)
+    expect welds_fix(plant, "Shine").state is :open
+    expect send_done(aki, welds_work(plant, "Sort")) fails e
+      and e.message == "Plan this fix before you mark it done."
+  })
+}
+
+test "a plan needs words, an owner on the team, and a date within 365 days" {
+  play(() => {
+    plant = after_january()
+    (weld, good) = (plant.member("Weld"), new_seal(plant.crew("Weld").user_id))
+    refusals: List<(PlanDetails, Text)> = [
+      (PlanDetails { ..good, action: "" }, "action"),
+      (PlanDetails { ..good, action: "\u{3000}\u{200b} " }, "action"),
+      (PlanDetails { ..good, owner_id: none }, "owner_id"),
+      (PlanDetails { ..good, owner_id: plant.crew("Press").user_id }, "owner_id"),
+      (PlanDetails { ..good, due: none }, "due"),
+      (PlanDetails { ..good, due: day("2027-02-28") }, "due"),
+      (PlanDetails { ..good, due: day("2028-03-01") }, "due"),
+    ]
+
+    for (details, field) in refusals {
+      expect send_plan(weld, welds_work(plant, "Shine"), details) fails e and e.field == field
+    }
+
+    for date in ["2027-03-01", "2028-02-29"] {
+      send_plan(weld, welds_work(plant, "Shine"), PlanDetails { ..good, due: day(date) })
+      expect welds_fix(plant, "Shine").plan?.due == day(date)
+    }
+  })
+}
+
+expect ActionDraft.of("油".repeat(300)) is not none and ActionDraft.of("a".repeat(301)) is none
+
+test "an open fix is overdue once its due date has ended in Japan, and is then listed first" {
+  play(() => {
+    plant = after_january()
+    (weld, details) = (plant.member("Weld"), new_seal(plant.crew("Weld").user_id))
+    send_plan(weld, welds_work(plant, "Shine"), details)
+    wait(9 * 24h + 5h + 59m)  // It's now 23:59 on 10 March.
+    expect lateness(weld) == [("Sort (seiri)", false), ("Shine (seiso)", false)]
+    wait(1m)
+    expect lateness(weld) == [("Shine (seiso)", true), ("Sort (seiri)", false)]
+
+    // A date that has passed can be kept, but not chosen.
+    send_plan(weld, welds_work(plant, "Shine"), PlanDetails { ..details, action: "Fit a new seal" })
+    expect welds_fix(plant, "Shine").plan?.action == "Fit a new seal"
+    expect send_plan(weld, welds_work(plant, "Sort"), details) fails e and e.field == "due"
+    send_done(weld, welds_work(plant, "Shine"))
+    expect lateness(weld) == [("Sort (seiri)", false), ("Shine (seiso)", false)]
+  })
+}
+
+fn lateness(reader: TestClient) -> List<(Text, Bool)> {
+  reader.send(Server.fixes.list(none, :unconfirmed, 0)).fixes.map(it => (it.item, it.is_overdue))
+}
+
+test "of a change of plan and a done that are sent at once, neither is lost or misplaced" {
+  play(() => {
+    plant = after_january()
+    (weld, details) = (plant.member("Weld"), new_seal(plant.crew("Weld").user_id))
+    send_plan(weld, welds_work(plant, "Shine"), details)
+    work = welds_work(plant, "Shine")
+    replies = simulate(only: [], () => tasks.map_index(3, i => if i == 2 {
+      weld.post_call(Server.plans.set_done(Seen.of(work), true))
+    } else {
+      reworded = PlanDetails { ..details, action: "Plan {i}" }
+      weld.post_call(Server.plans.save(work.id, Edit.of(details, reworded)))
+    }))
+
+    winner = replies[..2].find_where(reply => reply.status() == 200) else panic("neither was saved")
+    expect replies[1 - winner].contains("changed_elsewhere")
+    saved = welds_work(plant, "Shine")
+    expect saved.plan.action == "Plan {winner}" and saved.is_done == (replies[2].status() == 200)
+    expect send_done(weld, work) fails e and e.code == "changed_elsewhere"
+  })
+}
