@@ -141,7 +141,11 @@ button.leaning[aria-pressed=true] { background: color-mix(in srgb, var(--primary
 /* Fixes */
 .filters { display: flex; gap: .75rem }
 .filters > label { flex: 0 1 14rem; min-width: 0 }
-.finding > p { margin: 0 }
+.cards > .fix { display: flex; flex-direction: column }
+.card.stack.fix > footer { justify-content: start; margin-top: auto; padding-top: .4rem }
+.badges { --gap: .3rem }
+.finding > p, .plan > p { margin: 0 }
+.plan { padding: .5rem .75rem; border-radius: var(--radius); background: var(--muted); white-space: pre-line; overflow-wrap: anywhere }
 
 /* Ideas */
 .cards > .idea { display: flex; flex-direction: column }

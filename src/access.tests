@@ -1,13 +1,15 @@
 import calls { Edit }
 import server/access_test { Customer }
-import server/scenarios { Reply, anonymous }
+import server/scenarios { Reply, TestClient, anonymous }
 import server/two_worlds
 import ./account { joined, signed_in }
 import ./closing
-import ./factory { Factory, after_two_rounds, day, filled_in }
+import ./factory { Factory, after_two_rounds, day, filled_in, with_teams }
+import ./fixes
 import ./ideas
 import ./main { play }
 import ./people { id_of, invited }
+import ./plans { Work }
 import ./sheets { Sheet }
 import ./reports
 import ./rounds
@@ -48,7 +50,14 @@ test "each route refuses those who may not use it" with scenarios {
 
 fn play_during_a_round(scene: fn()) {
   play(() => {
-    _ = after_two_rounds().open("2027-04")
+    plant = with_teams()
+    for month in ["2027-02", "2027-03"] {
+      round_id = plant.open(month)
+      for crew in plant.crews { plant.hand_in(round_id, crew.name, [2, 2, 3, 4, 5]) }
+      plant.close(round_id)
+    }
+
+    _ = plant.open("2027-04")
     scene()
   })
 }
@@ -59,7 +68,7 @@ fn set_up_users(name: Str) -> Customer {
   expect signed_out.post("/_calls/sign_out", "").status() == 204
   round = admin.send(Server.rounds.this_month()).round else panic("one is open")
   team_id = round.visits[0].visitor.id
-  (member, _) = invited(name, team_id: team_id)
+  (member, member_id) = invited(name, team_id: team_id)
   (clerk, _) = invited("clerk-{name}", :coordinator)
   (leaver, leaver_id) = invited("left-{name}", :coordinator, team_id)
   admin.send(Server.people.set_disabled(leaver_id, true))
@@ -70,6 +79,10 @@ fn set_up_users(name: Str) -> Customer {
 
   change = Edit.of(member.send(Server.sheets.ours(round.id)).sheet, filled_in([3; 5], "By {name}"))
   _ = member.send(Server.sheets.save(round.id, change, :keep_draft))
+
+  // The test can't make up a fix's id by itself.
+  plans.send_plan(member, first_work(member, team_id), plans.new_seal(member_id))
+  plans.send_done(member, first_work(member, team_id))
   Customer {
     people: [copy member],
     staff: [admin, copy clerk],
@@ -87,6 +100,11 @@ fn set_up_users(name: Str) -> Customer {
       (clerk, refused_to_coordinators),
     ],
   }
+}
+
+fn first_work(member: TestClient, team_id: Str) -> Work {
+  member.send(Server.fixes.list(team_id, :unconfirmed, 0)).fixes[0].work
+    else panic("it's their own")
 }
 
 // ## Secrets

@@ -1,7 +1,8 @@
 import test_tabs { BrowserTab, css }
-import server/scenarios
+import server/scenarios { becomes_true, wait }
 import ./factory { Factory, after_january, filled_in, with_teams }
 import ./main { play }
+import ./people { invited }
 
 with scenarios
 
@@ -80,5 +81,49 @@ test "a long list comes 30 at a time, and a new filter starts it again" with tes
     tab.type("Area", "B")
     expect titles(tab).size == 5 and not tab.is_visible("Previous")
     expect not plant.admin.send(Server.fixes.list(none, :unconfirmed, 5)).has_more
+  })
+}
+
+test "a team plans a fix, lets it run late, marks it done and undoes that" with test_tabs {
+  play(() => {
+    plant = after_january()
+    _ = invited("aki", team_id: plant.crew("Weld").team_id)
+    (tab, other) =
+      (plant.member("Weld").open_tab("/fixes"), plant.member("Press").open_tab("/fixes"))
+    expect tab.texts(css(".fix button")) == ["Make a plan", "Make a plan"]
+    expect other.count(css(".fix button")) == 0
+    tab.click("Make a plan: Shine (seiso)")
+    expect tab.texts(css("dialog option")) == ["Choose someone", "aki", "weld"]
+    tab.click("Save plan")
+    expect tab.is_visible("Say what will be done.")
+    tab.type("What will be done", "Replace the seal")
+    tab.type("Owner", "aki")
+    tab.type("Due date", "2027-02-28")
+    tab.click("Save plan")
+    expect tab.is_visible("Choose a date from today to 365 days ahead.")
+    tab.type("Due date", "2027-03-01")
+    tab.click("Save plan")
+    shown: List<Text> = ["No plan yet", "Replace the seal", "aki · Due Mar 1, 2027"]
+    expect becomes_true(5s, () => other.texts(css(".plan p")) == shown)
+    other.close()
+    expect tab.texts(css(".fix .badge")) == ["Open", "Open"]
+
+    wait(6h)
+    tab.reload()
+    expect titles(tab) == ["Weld: Shine (seiso)", "Weld: Sort (seiri)"]
+    expect tab.texts(css(".fix .badge")) == ["Open", "Overdue", "Open"]
+    tab.click("Change the plan: Shine (seiso)")
+    tab.type("What will be done", "Fit a new seal")
+    tab.click("Save plan")
+    expect tab.texts(css(".plan p"))[..2] == ["Fit a new seal", "aki · Due Mar 1, 2027"]
+
+    tab.click("Mark done: Shine (seiso)")
+    expect tab.texts(css(".fix .badge")) == ["Open", "Done"]
+    tab.type("State", "Open")
+    expect titles(tab) == ["Weld: Sort (seiri)"]
+    tab.type("State", "Done")
+    expect titles(tab) == ["Weld: Shine (seiso)"]
+    tab.click("Undo done: Shine (seiso)")
+    expect tab.is_visible("No fixes match.")
   })
 }

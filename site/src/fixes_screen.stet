@@ -1,14 +1,27 @@
 // The list of fixes.
 import ../../share/listing { page_size }
 import ../../share/scoring
-import ../../src/fixes { ListedFinding, ListedFix }
+import ../../src/fixes { ListedFinding, ListedFix, Selection }
+import ../../src/plans { Teammate }
 import ../../src/teams
+import ./fix_controls { FixControls, PlanNote }
 import ./layout { Shell }
 import ./words
 
-view FixesScreen(edit area: Text? = none, edit skip: Size = 0) at "/fixes" in Shell {
+table selection_label(selection: Selection) -> Str {
+  :unconfirmed => "Unconfirmed"
+  :open        => "Open"
+  :done        => "Done"
+}
+
+view FixesScreen(
+  edit area: Text? = none,
+  edit state: Selection = :unconfirmed,
+  edit skip: Size = 0,
+) at "/fixes" in Shell {
   live all_teams = await Server.teams.list()
-  live found = await Server.fixes.list(@area, :unconfirmed, @skip)
+  live owners = await Server.plans.owners()
+  live found = await Server.fixes.list(@area, @state, @skip)
 
   <title>"Fixes"</title>
   <header id="fixes-top">
@@ -25,6 +38,14 @@ view FixesScreen(edit area: Text? = none, edit skip: Size = 0) at "/fixes" in Sh
         for team in @all_teams { <option value={team.id}>{team.details.name}</option> }
       </select>
     </label>
+    <label>
+      "State"
+      <select aria-label="State" value={edit @state} on.change={@skip = 0}>
+        for selection in Selection.all key selection {
+          <option value={selection}>{selection_label(selection)}</option>
+        }
+      </select>
+    </label>
   </div>
   if @found.fixes.is_empty() {
     <p class="empty">
@@ -32,7 +53,7 @@ view FixesScreen(edit area: Text? = none, edit skip: Size = 0) at "/fixes" in Sh
     </p>
   }
   <ul class="cards">
-    for fix in @found.fixes key fix.id { <FixCard fix={fix}/> }
+    for fix in @found.fixes key fix.id { <FixCard fix={fix} owners={@owners}/> }
   </ul>
   if @skip > 0 or @found.has_more { <Pager skip={edit @skip} has_more={@found.has_more}/> }
 }
@@ -49,10 +70,21 @@ view Pager(edit skip: Size, has_more: Bool) {
   </div>
 }
 
-view FixCard(fix: ListedFix) {
+view FixCard(fix: ListedFix, owners: List<Teammate>) {
   <li class="card stack fix">
     <h2 class="item-title">"{fix.area.name}: {fix.item}"</h2>
+    <p class="row badges">
+      match fix.state {
+        :open => <span class="badge">"Open"</span>
+        :done => <span class="badge primary">"Done"</span>
+      }
+      if fix.is_overdue { <span class="badge danger">"Overdue"</span> }
+    </p>
     for finding in fix.findings { <FindingNote finding={finding} area_id={fix.area.id}/> }
+    <PlanNote plan={fix.plan}/>
+    if fix.work is some(work) {
+      <FixControls work={work} name={fix.item} owners={owners}/>
+    }
   </li>
 }
 
