@@ -49,7 +49,11 @@ fn misses_no_low_mark(before: State, after: State) -> Bool {
 
 fn is_by_the_area(before: State, after: State, user_id: Str) -> Bool {
   after.fixes.all_changes(before.fixes, (key, old_fix, new_fix) => {
-    new_fix?.plan == old_fix?.plan or before.team_of(user_id) == key.0
+    new_fix?.plan == old_fix?.plan
+      or before.team_of(user_id) == key.0
+      or (old_fix?.plan is some(plan)
+        and not after.has_owner_on_team(key, old_fix)
+        and new_fix?.plan == FixPlan { ..plan, owner_id: none })
   })
 }
 

@@ -9,6 +9,7 @@ pub spec fn State.is_valid(self) -> Bool {
     and @has_rounds_in_order()
     and @has_valid_sheets()
     and @has_valid_borrowings()
+    and @has_valid_fixes()
 }
 
 spec fn State.has_valid_rounds(self) -> Bool {
@@ -40,6 +41,10 @@ spec fn State.has_valid_borrowings(self) -> Bool {
   }
 }
 
+spec fn State.has_valid_fixes(self) -> Bool {
+  every key: FixKey { @has_owner_on_team(key, @fixes.row(key)) }
+}
+
 pub proof fn new_state_is_valid() { claim State {}.is_valid() }
 
 // The other tests here only look at what a change has touched. This one walks every row.
@@ -53,6 +58,7 @@ fn State.has_valid_rows(self) -> Bool {
     and @drafts.all().keys().all(key => @open_round_id == key.0)
     and @reports.all().to_map().all((key, stored) => @fits_its_round(key, stored))
     and @borrowings.all().keys().all(key => @has_published_idea(key.0, key.1))
+    and @fixes.all().to_map().all((key, fix) => @has_owner_on_team(key, fix))
 }
 
 // ## Rounds
@@ -129,6 +135,28 @@ fn State.fits_its_round(self, key: VisitKey, stored: Private<Report>) -> Bool {
     and round.ring.teams.has(visitor_id)
     and stored.read(private_rows.read_as(visitor_id)) is some(report)
     and report.findings.size == round.checklist.size
+}
+
+// ## Fixes
+
+fn owners_are_on_their_teams(before: State, after: State) -> Bool {
+  after.fixes.all_changes(before.fixes, (key, _, fix) => after.has_owner_on_team(key, fix))
+    and after.placements.all_changes(
+      before.placements,
+      (id, _, _) => left_no_fix(before, after, id),
+    )
+    and after.moves.all_changes(before.moves, (id, _, _) => left_no_fix(before, after, id))
+}
+
+fn left_no_fix(before: State, after: State, user_id: Str) -> Bool {
+  team_id = before.team_of(user_id) else return true
+  after.fixes.keys_in(:under(team_id))
+    .all(key => after.has_owner_on_team(key, after.fixes.get(key)))
+}
+
+// It's also true if there's no owner.
+fn State.has_owner_on_team(self, key: FixKey, fix: Fix?) -> Bool {
+  fix?.plan?.owner_id is not some(owner_id) or @team_of(owner_id) == key.0
 }
 
 // ## Ideas

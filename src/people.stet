@@ -112,6 +112,7 @@ export query would_wait(staff: Staff, db: State, id: Text, team_id: Text?) -> Bo
 export mutation withdraw(staff: Staff, edit db: State, edit tx: Tx, id: Text) {
   members.withdraw_invitation(edit tx, id, members.as_staff(staff), database)
   db.names.remove(id)
+  placements.give_up_fixes(edit db, id)
   placements.move_now(edit db, id, none)
 }
 

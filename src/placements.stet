@@ -2,7 +2,7 @@
 // wait for the round to end. Otherwise someone could score their own area, or step across to read
 // the sheet about it.
 import calls
-import ./state { Move, State }
+import ./state { Fix, FixPlan, Move, State }
 
 // Takes someone off any other team, and puts them on this one as soon as they may join it.
 pub fn place(edit db: State, user_id: Str, team_id: Text?, asked_by: Str) {
@@ -12,6 +12,7 @@ pub fn place(edit db: State, user_id: Str, team_id: Text?, asked_by: Str) {
   }
 
   if team_id is some(id) and not db.teams.has(id) { fail calls.not_found("There's no such team.") }
+  if db.team_of(user_id) != team_id { give_up_fixes(edit db, user_id) }
   needs_a_move = match team_id {
     some(id) => must_wait(db, user_id, id, asked_by)
     none => db.open_round_id is not none and db.placements.has(user_id)
@@ -32,6 +33,16 @@ pub fn must_wait(db: State, user_id: Str, team_id: Str, asked_by: Str) -> Bool {
   if db.team_of(user_id) == team_id { return false }
   was_on_another = db.placements.get(user_id) is some(earlier) and earlier != team_id
   was_on_another or user_id == asked_by or db.reports.has((round_id, team_id))
+}
+
+// For someone who is about to leave their team. Being put back doesn't make them the owner again.
+pub fn give_up_fixes(edit db: State, user_id: Str) {
+  team_id = db.team_of(user_id) else return
+  for key in db.fixes.keys_in(:under(team_id)) {
+    if db.fixes.get(key) is some(fix) and fix.plan is some(plan) and plan.owner_id == user_id {
+      db.fixes.put(key, Fix { ..fix, plan: FixPlan { ..plan, owner_id: none } })
+    }
+  }
 }
 
 // The team that someone will be on when no round is open.

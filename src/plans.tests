@@ -1,6 +1,8 @@
 import calls { Edit, Seen }
 import tasks
-import server/scenarios { TestClient, wait }
+import test_tabs { css }
+import server/scenarios { TestClient, becomes_true, wait }
+import ./account { joined }
 import ./factory { Factory, after_january, day }
 import ./fixes { ListedFix }
 import ./main { play }
@@ -128,5 +130,91 @@ test "of a change of plan and a done that are sent at once, neither is lost or m
     saved = welds_work(plant, "Shine")
     expect saved.plan.action == "Plan {winner}" and saved.is_done == (replies[2].status() == 200)
     expect send_done(weld, work) fails e and e.code == "changed_elsewhere"
+  })
+}
+
+// ## When the owner leaves
+
+test "a fix has no owner once they're moved, even if they're put back" with test_tabs {
+  play(() => {
+    plant = after_january()
+    (weld, paint) = (plant.crew("Weld").team_id, plant.crew("Paint").team_id)
+    (aki, aki_id) = invited("aki", team_id: weld)
+    send_plan(aki, welds_work(plant, "Shine"), new_seal(aki_id))
+    _ = plant.open("2027-02")
+    tab = aki.open_tab("/fixes")
+    _ = plant.admin.send(Server.people.set_team(aki_id, Edit.of(weld, paint)))
+    ownerless: List<Text> = ["No plan yet", "Replace the seal", "No owner · Due Mar 10, 2027"]
+    expect becomes_true(5s, () => tab.texts(css(".plan p")) == ownerless)
+    expect tab.count(css(".fix button")) == 0
+    expect send_done(aki, welds_work(plant, "Shine")) fails e and e.kind is :forbidden
+    expect send_plan(plant.member("Weld"), welds_work(plant, "Shine"), new_seal(aki_id)) fails e
+      and e.field == "owner_id"
+
+    _ = plant.admin.send(Server.people.set_team(aki_id, Edit.of(paint, weld)))
+    tab.reload()
+    expect tab.texts(css(".plan p")) == ownerless
+    tab.click("Change the plan: Shine (seiso)")
+    tab.click("Save plan")
+    expect tab.is_visible("Choose someone who is on your team.")
+    tab.type("Owner", "aki")
+    tab.click("Save plan")
+    expect tab.texts(css(".plan p")).last() == "aki · Due Mar 10, 2027"
+
+    expect joined("stranger")
+      .open_tab("/fixes")
+      .is_visible("You aren't on a team yet. Ask the coordinator to put you on one.")
+  })
+}
+
+type Change = stays | moved | dropped | invited_elsewhere | disabled | withdrawn
+
+test "every way off a team takes away just that person's fixes" {
+  play(() => {
+    plant = after_january()
+    (admin, weld, paint) =
+      (copy plant.admin, plant.crew("Weld").team_id, plant.crew("Paint").team_id)
+    admin.send(Server.people.invite("ben", "ben@example.com", :member, weld))
+    ben_id = people.id_of(admin, "ben")
+    plan_and_do(plant, "Sort")
+    send_plan(plant.member("Weld"), welds_work(plant, "Shine"), new_seal(ben_id))
+    if each(false, true) { _ = plant.open("2027-02") }
+    change = Change.all[each(0..Change.all.size)]
+    match change {
+      :stays => _ = admin.send(Server.people.set_team(ben_id, Edit.of(weld, weld)))
+      :moved => _ = admin.send(Server.people.set_team(ben_id, Edit.of(weld, paint)))
+      :dropped => _ = admin.send(Server.people.set_team(ben_id, Edit.of(weld, none)))
+      :invited_elsewhere =>
+        admin.send(Server.people.invite("ben", "ben@example.com", :member, paint))
+      :disabled => admin.send(Server.people.set_disabled(ben_id, true))
+      :withdrawn => admin.send(Server.people.withdraw(ben_id))
+    }
+
+    expect welds_fix(plant, "Sort").plan?.owner == "weld"
+    expect welds_fix(plant, "Shine").plan?.owner
+      == if change is :stays { some("ben") } else { none }
+    send_done(plant.member("Weld"), welds_work(plant, "Shine"))
+  })
+}
+
+test "a plan that races its owner's move leaves the fix with no owner" {
+  play(() => {
+    plant = after_january()
+    weld = plant.crew("Weld").team_id
+    ((_, aki_id), work) = (invited("aki", team_id: weld), welds_work(plant, "Shine"))
+    replies = simulate(only: [], () => tasks.map_index(2, i => if i == 0 {
+      plant.admin.post_call(Server.people.set_team(aki_id, Edit.of(weld, none)))
+    } else {
+      plant.member("Weld")
+        .post_call(Server.plans.save(work.id, Edit.of(work.plan, new_seal(aki_id))))
+    }))
+
+    plan = welds_fix(plant, "Shine").plan
+    expect replies[0].status() == 200 and plan?.owner is none
+    expect if plan is none {
+      replies[1].contains("on your team")
+    } else {
+      replies[1].status() == 200
+    }
   })
 }

@@ -189,10 +189,12 @@ pub State is saved_state.Stored {
     proved require kept_ideas
 
     (are_short, is_tidy) = (checklists_are_short(before, after), after.has_no_loose_ends())
+    has_owners = owners_are_on_their_teams(before, after)
     tx.guard_rule("a checklist has 1 to 10 items", are_short)
     tx.guard_rule("the open round exists, and no move waits without one", is_tidy)
+    tx.guard_rule("an unconfirmed fix's owner is on its team", has_owners)
     if not tx.skips_proof {
-      proved require if before.is_valid() { are_short and is_tidy }
+      proved require if before.is_valid() { are_short and is_tidy and has_owners }
     }
   }
 

@@ -401,6 +401,26 @@ test "a fix's new due date is from today to 365 days ahead" {
     == (days is 0 | 365)
 }
 
+test "an unconfirmed fix's owner is on its team" {
+  rule = "an unconfirmed fix's owner is on its team"
+  (akis, ownerless) =
+    (FixPlan { ..bens_plan(), owner_id: "aki" }, FixPlan { ..bens_plan(), owner_id: none })
+  var db = with_a_fix()
+  expect broken_rule(db, "ben", it => set_plan(edit it, akis)) == rule
+  set_plan(edit db, bens_plan())
+  expect broken_rule(db, "boss", it => it.moves.put("ben", Move { team_id: none })) == rule
+  expect not allows(db, "boss", it => set_plan(edit it, ownerless))
+  for plan in [ownerless, FixPlan { ..ownerless, is_done: true }] {
+    expect allows(db, "boss", it => {
+      it.moves.put("ben", Move { team_id: none })
+      set_plan(edit it, plan)
+    }) == not plan.is_done
+  }
+
+  close(edit db)
+  expect broken_rule(db, "boss", it => it.placements.put("ben", "paint")) == rule
+}
+
 // ## How rows agree with one another
 
 test "a checklist has 1 to 10 items" {
@@ -468,6 +488,7 @@ type Damage =
   | old_draft
   | short_report
   | borrowed_early
+  | outside_owner
 
 test "a release doesn't start on rows that disagree" {
   var db = in_march()
@@ -482,6 +503,8 @@ test "a release doesn't start on rows that disagree" {
     :old_draft => save_draft(edit db, "feb", "weld")
     :short_report => hand_in(edit db, "feb", "weld", 4)
     :borrowed_early => db.borrowings.put(("mar", "weld", "paint"), :trying)
+    :outside_owner =>
+      db.fixes.put(("press", 3), Fix { findings: [last_months_oil], plan: bens_plan() })
   }
 
   expect not db.has_valid_rows()
