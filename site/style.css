@@ -84,6 +84,8 @@ form.card { align-content: start }
 .marks input { position: absolute; inset: 0; width: 100%; height: 100%; margin: 0; opacity: 0; cursor: inherit }
 .marks b { font-size: 1.35rem }
 .marks .field-error { grid-area: 2 / 1 / 3 / -1 }
+.marks.verdicts { grid-template-columns: 1fr 1fr }
+.marks.verdicts b { padding-block: .25rem; font-size: 1rem }
 .sheet footer { align-items: center }
 .sheet output { margin-inline-end: auto; font-weight: 600 }
 

@@ -10,7 +10,7 @@ import ./ideas
 import ./main { play }
 import ./people { id_of, invited }
 import ./plans { Work }
-import ./sheets { Sheet }
+import ./sheets { Sheet, VerdictLine }
 import ./reports
 import ./rounds
 import ./teams { TeamDetails }
@@ -77,7 +77,9 @@ fn set_up_users(name: Str) -> Customer {
   (mover, mover_id) = invited("moved-{name}", team_id: team_id)
   _ = admin.send(Server.people.set_team(mover_id, Edit.of(team_id, round.visits[0].host.id)))
 
-  change = Edit.of(member.send(Server.sheets.ours(round.id)).sheet, filled_in([3; 5], "By {name}"))
+  saved = member.send(Server.sheets.ours(round.id)).sheet
+  verdicts = saved.verdicts.map(line => VerdictLine { ..line, verdict: :fixed })
+  change = Edit.of(saved, Sheet { ..filled_in([3; 5], "By {name}"), verdicts })
   _ = member.send(Server.sheets.save(round.id, change, :keep_draft))
 
   // The test can't make up a fix's id by itself.

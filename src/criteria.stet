@@ -9,6 +9,11 @@ pub type ItemHint = Text where it.char_count() <= 200, "Keep this to 200 charact
 
 pub data Criterion { id: Int, title: ItemTitle, hint: ItemHint }
 
+// For sorting in the checklist's order. An item that has been removed comes last.
+pub fn place_of(checklist: [Criterion], item_id: Int) -> Int {
+  checklist.find_where(item => item.id == item_id) else checklist.size
+}
+
 // The five S's, which a factory starts with.
 pub const five_s: List<Criterion> = [
   Criterion {

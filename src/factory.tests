@@ -8,7 +8,7 @@ import ./checklist { Checklist, Item }
 import ./closing
 import ./people { invited }
 import ./rounds { OpenRound }
-import ./sheets { Intent, Line, Sheet }
+import ./sheets { Intent, Line, Sheet, Verdict, VerdictLine }
 import ./state { IdeaDraft }
 import ./teams { TeamDetails }
 
@@ -68,9 +68,8 @@ pub fn Factory.hand_in(
   marks: [Mark],
   idea: IdeaDraft = "Shadow boards",
 ) {
-  member = @member(team_name)
-  change = Edit.of(member.send(Server.sheets.ours(round_id)).sheet, filled_in(marks, idea))
-  _ = member.send(Server.sheets.save(round_id, change, :hand_in))
+  verdicts = @good_sheet(round_id, team_name).verdicts
+  @save(round_id, team_name, Sheet { ..filled_in(marks, idea), verdicts })
 }
 
 pub fn Factory.close(self, round_id: Str) { @admin.send(Server.closing.close(round_id)) }
@@ -96,13 +95,18 @@ pub fn after_two_rounds() -> Factory {
 
 // ## Low marks
 
-// The sheet that a team has now, finished with a 4 for every item.
-pub fn Factory.good_sheet(self, round_id: Str, team_name: Str) -> Sheet {
+// The sheet that a team has now, finished with a 4 for every item and one verdict on every fix.
+pub fn Factory.good_sheet(
+  self,
+  round_id: Str,
+  team_name: Str,
+  verdict: Verdict = :not_fixed,
+) -> Sheet {
   sheet = @member(team_name).send(Server.sheets.ours(round_id)).sheet
   Sheet {
-    ..sheet,
     lines: sheet.lines.map(line => Line { id: line.id, mark: 4, remark: "" }),
     idea: "Tape",
+    verdicts: sheet.verdicts.map(line => VerdictLine { ..line, verdict }),
   }
 }
 

@@ -45,6 +45,18 @@ fn misses_no_low_mark(before: State, after: State) -> Bool {
   }))
 }
 
+// ## Verdicts
+
+fn judges_every_fix(before: State, after: State) -> Bool {
+  after.reports.all_changes(before.reports, (key, _, new_report) => {
+    stored = new_report else return true
+    report = stored.read(private_rows.read_as(key.1)) else return false
+    area_id = after.rounds.get(key.0)?.ring.host_of(key.1) else return false
+    after.fixes.keys_in(:under(area_id)).all(fix_key => report.verdicts.has(fix_key.1))
+      and report.verdicts.all((item_id, _) => after.fixes.has((area_id, item_id)))
+  })
+}
+
 // ## Plans
 
 fn is_by_the_area(before: State, after: State, user_id: Str) -> Bool {

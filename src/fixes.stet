@@ -7,6 +7,7 @@ import ../share/scoring { Mark }
 import ./access { Viewer }
 import ./account
 import ./calendar
+import ./criteria
 import ./plans { FixId, Work }
 import ./state { Fix, FixKey, State }
 import ./teams { TeamLabel }
@@ -95,7 +96,7 @@ fn in_order(db: State, viewer: Viewer, entries: [Entry]) -> List<Entry> {
       not entry.is_overdue,
       entry.raised,
       team_places.get(entry.key.0) else panic("no team is removed"),
-      checklist.find_where(item => item.id == entry.key.1) else checklist.size,
+      criteria.place_of(checklist, entry.key.1),
       entry.key.1,
     )
   )

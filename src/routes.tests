@@ -10,7 +10,7 @@ import ./main { play }
 import ./people { id_of }
 import ./results { RoundResults }
 import ./rounds
-import ./sheets { Intent }
+import ./sheets { Intent, Sheet, VerdictLine }
 import ./strictness
 
 with scenarios
@@ -136,7 +136,8 @@ fn Model.open(edit self) {
 fn Model.save(edit self, person: Person, mark: Mark, intent: Intent) {
   var round = @round else return
   before = @team_ids[person].map(_ => @client(person).send(Server.sheets.ours(round.id)).sheet)
-  change = Edit.of(before else filled_in([]), filled_in([mark; 5]))
+  verdicts = (before?.verdicts else []).map(line => VerdictLine { ..line, verdict: :not_fixed })
+  change = Edit.of(before else filled_in([]), Sheet { ..filled_in([mark; 5]), verdicts })
   reply = @client(person).post_call(Server.sheets.save(round.id, change, intent))
   expect reply.status() == if before is none { 403 } else { 200 }
   team_id = @team_ids[person] else return

@@ -148,6 +148,12 @@ pub State is saved_state.Stored {
     )
     proved require kept_low_marks
 
+    kept_verdicts = tx.keeps_rule(
+      "a sheet is handed in with a verdict on each of the area's unconfirmed fixes",
+      judges_every_fix(before, after),
+    )
+    proved require kept_verdicts
+
     kept_planners = tx.keeps_rule(
       "only an area's own members plan its fixes, or say that they're done",
       is_by_the_area(before, after, tx.user_id),

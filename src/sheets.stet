@@ -9,17 +9,37 @@ import ./access { Assignment, Viewer }
 import ./account
 import ./checklist { Item }
 import ./criteria { Criterion }
+import ./fixes { ShownPlan }
 import ./history
-import ./state { DraftFinding, Finding, Idea, IdeaDraft, Remark, Report, ReportDraft, State }
+import ./state {
+  DraftFinding, Finding, Idea, IdeaDraft, Remark, Report, ReportDraft, State, Verdicts,
+}
 import ./teams { TeamLabel }
 
 // `id` is that of the checklist's item.
 pub data Line { key id: Int, mark: Mark?, remark: Remark }
-pub data Sheet { lines: List<Line>, idea: IdeaDraft }
+
+pub type Verdict = state.Verdict
+
+// There's one for each of the area's unconfirmed fixes.
+pub data VerdictLine { key item_id: Int, verdict: Verdict? }
+
+pub data Sheet { lines: List<Line>, idea: IdeaDraft, verdicts: List<VerdictLine> = [] }
 
 // What the area's last visitors wrote about an item, so that these can see if it has been put
 // right. Their mark is left out, since it would sway the new one.
 pub data FollowUp { item_id: Int, remark: Text }
+
+pub data PastRemark { key month: YearMonth, text: Text }
+
+// An unconfirmed fix, as its visitors see it. This has no marks either.
+pub data FixToCheck {
+  key item_id: Int,
+  item: Text,
+  remarks: List<PastRemark>,
+  plan: ShownPlan?,
+  is_done: Bool,
+}
 
 pub data OurSheet {
   month: YearMonth,
@@ -28,6 +48,7 @@ pub data OurSheet {
   sheet: Sheet,
   handed_in_by: Text?,
   follow_ups: List<FollowUp>,
+  fixes: List<FixToCheck>,  // in the checklist's order
 }
 
 export query ours(user: User, db: State, round_id: Text) -> OurSheet {
@@ -41,7 +62,24 @@ export query ours(user: User, db: State, round_id: Text) -> OurSheet {
     sheet: saved_sheet(db, viewer, visit),
     handed_in_by: report.map(it => account.name_of(db, it.author_id)),
     follow_ups: follow_ups(db, viewer, visit.host_id),
+    fixes: fixes_to_check(db, viewer, visit),
   }
+}
+
+fn fixes_to_check(db: State, viewer: Viewer, visit: Assignment) -> List<FixToCheck> {
+  found = access.fixes(db, viewer)
+    .all()
+    .under(visit.host_id)
+    .to_list()
+    .map(((key, fix)) => FixToCheck {
+      item_id: key.1,
+      item: access.item_title(db, viewer, key.1, visit.round_id),
+      remarks: fix.findings.map(it => PastRemark { month: it.month, text: it.remark }),
+      plan: fixes.shown_plan(db, fix),
+      is_done: fix.is_done(),
+    })
+
+  found.sorted_by(it => criteria.place_of(visit.round.checklist, it.item_id))
 }
 
 fn follow_ups(db: State, viewer: Viewer, host_id: Str) -> List<FollowUp> {
@@ -64,22 +102,27 @@ fn saved_sheet(db: State, viewer: Viewer, visit: Assignment) -> Sheet {
     none => access.own_draft(db, viewer, visit.round_id) else ReportDraft {}
   }
 
-  as_sheet(draft, visit.round.checklist)
+  as_sheet(draft, visit.round.checklist, items_to_judge(db, viewer, visit))
 }
 
-fn as_sheet(draft: ReportDraft, items: [Criterion]) -> Sheet {
+fn items_to_judge(db: State, viewer: Viewer, visit: Assignment) -> List<Int> {
+  access.fixes(db, viewer).keys_in(:under(visit.host_id)).map(key => key.1)
+}
+
+fn as_sheet(draft: ReportDraft, items: [Criterion], to_judge: [Int]) -> Sheet {
   var lines = List<Line>()
   for i, criterion in items {
     finding = draft.findings.get(i) else DraftFinding {}
     lines.push(Line { id: criterion.id, mark: finding.mark, remark: finding.remark })
   }
 
-  Sheet { lines, idea: draft.idea }
+  verdicts = to_judge.map(item_id => VerdictLine { item_id, verdict: draft.verdicts.get(item_id) })
+  Sheet { lines, idea: draft.idea, verdicts }
 }
 
 fn as_draft(report: Report) -> ReportDraft {
   findings = report.findings.map(it => DraftFinding { mark: it.mark, remark: it.remark })
-  ReportDraft { findings, idea: report.idea }
+  ReportDraft { findings, idea: report.idea, verdicts: report.verdicts }
 }
 
 pub type Intent = keep_draft | hand_in
@@ -109,6 +152,10 @@ export mutation save(
     fail calls.invalid("That sheet doesn't match this round's checklist.")
   }
 
+  if sheet.verdicts.map(line => line.item_id) != items_to_judge(db, viewer, visit) {
+    fail calls.invalid("That sheet doesn't match the area's fixes.")
+  }
+
   // A teammate may have handed it in meanwhile, and that isn't taken back.
   key = (round_id, visit.team_id)
   if intent is :hand_in or db.reports.has(key) {
@@ -116,7 +163,8 @@ export mutation save(
     db.drafts.remove(key)
   } else {
     findings = sheet.lines.map(line => DraftFinding { mark: line.mark, remark: line.remark })
-    db.drafts.put(key, Private(visit.team_id, ReportDraft { findings, idea: sheet.idea }))
+    draft = ReportDraft { findings, idea: sheet.idea, verdicts: verdicts_given(sheet) }
+    db.drafts.put(key, Private(visit.team_id, draft))
   }
 
   sheet
@@ -135,11 +183,24 @@ fn finished(sheet: Sheet, author_id: Str) -> Report {
     findings.push(Finding { mark, remark: line.remark })
   }
 
+  if sheet.verdicts.find_where(line => line.verdict is none) is some(i) {
+    fail calls.invalid("Say whether this has been fixed.", field: "verdicts[{i}].verdict")
+  }
+
   if Idea.of(sheet.idea) is some(idea) and not idea.is_blank() {
-    return Report { findings, idea, author_id }
+    return Report { findings, idea, author_id, verdicts: verdicts_given(sheet) }
   }
 
   fail calls.invalid("Add one idea worth borrowing.", field: "idea")
+}
+
+fn verdicts_given(sheet: Sheet) -> Verdicts {
+  var verdicts = Verdicts()
+  for line in sheet.verdicts {
+    if line.verdict is some(verdict) { verdicts[line.item_id] = verdict }
+  }
+
+  verdicts
 }
 
 spec fn says_the_same(report: Report, sheet: Sheet) -> Bool {

@@ -1,11 +1,12 @@
 import tasks
 import test_tabs { BrowserTab, css }
-import server/scenarios { becomes_true, kill, start, wait }
+import server/scenarios { TestClient, becomes_true, kill, start, wait }
 import ./account { joined }
 import ./checklist { Checklist }
-import ./factory { filled_in, with_teams }
+import ./factory { after_january, filled_in, with_teams }
 import ./main { play }
 import ./people
+import ./plans
 
 with scenarios
 
@@ -221,5 +222,84 @@ test "zero-width spaces aren't an idea" {
     plant = with_teams()
     expect plant.hand_in(plant.open(), "Press", [3; 5], "\u{200b} \u{2060}") fails e
       and e.message == "Add one idea worth borrowing."
+  })
+}
+
+// ## Verdicts
+
+test "visitors see the area's fixes without their marks, and give a verdict on each"
+    with test_tabs {
+  play(() => {
+    plant = after_january()
+    (mate, _) = people.invited("mate", team_id: plant.crew("Paint").team_id)
+    february = plant.open("2027-02")
+    tab = plant.member("Paint").open_tab("/sheet/{february}")
+    tab.click("Shine (seiso): Fixed")
+    plans.plan_and_do(plant, "Shine")
+    expect becomes_true(
+      5s,
+      () => tab.texts(css(".check .badge")) == ["Not marked done", "Marked done"],
+    )
+    expect tab.texts(css(".check legend")) == ["Sort (seiri)", "Shine (seiso)"]
+    expect tab.texts(css(".check blockquote")) == ["Broken pallets", "Oil under the robot"]
+    expect tab.texts(css(".check .finding p"))
+      == ["Marked low in January 2027", "Marked low in January 2027"]
+    expect tab.texts(css(".plan p"))
+      == ["No plan yet", "Replace the seal", "weld · Due Mar 10, 2027"]
+    expect not mate.post_call(Server.sheets.ours(february)).contains("\"mark\":")
+    expect plant.member("Press").open_tab("/sheet/{february}").count(css(".check")) == 0
+    tab.click("Save draft")
+
+    other = mate.open_tab("/sheet/{february}")
+    expect other.is_checked("Shine (seiso): Fixed")
+    mark_everything(other)
+    other.type("One idea worth borrowing", "Shadow boards")
+    other.click("Hand in")
+    expect other.has_text(css(".check", showing: "Sort"), "Say whether this has been fixed.")
+    other.click("Sort (seiri): Not fixed")
+    other.click("Hand in")
+    expect verdicts_of(mate, february) == [some(:not_fixed), some(:fixed)]
+
+    tab.reload()
+    tab.click("Sort (seiri): Fixed")
+    tab.click("Save corrections")
+    expect verdicts_of(mate, february) == [some(:fixed), some(:fixed)]
+  })
+}
+
+fn verdicts_of(member: TestClient, round_id: Str) -> List<Verdict?> {
+  member.send(Server.sheets.ours(round_id)).sheet.verdicts.map(line => line.verdict)
+}
+
+test "fixes are on the sheet in its own order and by its own names, with removed items last"
+    with test_tabs {
+  play(() => {
+    plant = after_january()
+    plant.edit_checklist(items => {
+      items[2].title = "Clean"
+      _ = items.remove(0)
+    })
+
+    february = plant.open("2027-02")
+    plant.edit_checklist(items => { items[1].title = "Scrub" })
+    tab = plant.member("Paint").open_tab("/sheet/{february}")
+    expect tab.texts(css(".check legend")) == ["Clean", "Sort (seiri)"]
+    tab.click("Clean: Fixed")
+    tab.click("Save draft")
+    expect plant.member("Paint").send(Server.sheets.ours(february)).sheet.verdicts
+      == [VerdictLine { item_id: 1, verdict: none }, VerdictLine { item_id: 3, verdict: :fixed }]
+  })
+}
+
+test "a sheet can't leave out a fix, repeat one or make one up" {
+  play(() => {
+    plant = after_january()
+    february = plant.open("2027-02")
+    wrong: List<List<Int>> = [[], [1], [1, 1], [1, 3, 4]]
+    for item_ids in wrong {
+      verdicts = item_ids.map(item_id => VerdictLine { item_id, verdict: :fixed })
+      expect plant.save(february, "Paint", Sheet { ..filled_in([4; 5]), verdicts }) fails e
+        and e.message == "That sheet doesn't match the area's fixes."
+    }
   })
 }

@@ -61,12 +61,23 @@ pub type Idea = IdeaDraft where not unicode.trim(it).is_empty()
 
 pub data Finding { mark: Mark, remark: Remark }
 
+pub type Verdict = fixed | not_fixed
+
+// On the area's unconfirmed fixes, by the id of each one's item. Only a close adds or confirms a
+// fix, so they're the same ones for as long as the round is open.
+pub type Verdicts = Map<Int, Verdict>
+
 // A sheet that has been handed in. Its findings are in the order of the round's checklist, and its
 // author is whoever saved it last.
-pub data Report { findings: List<Finding>, idea: Idea, author_id: Text }
+pub data Report { findings: List<Finding>, idea: Idea, author_id: Text, verdicts: Verdicts = Map() }
 
 pub data DraftFinding { mark: Mark? = none, remark: Remark = "" }
-pub data ReportDraft { findings: List<DraftFinding> = [], idea: IdeaDraft = "" }
+
+pub data ReportDraft {
+  findings: List<DraftFinding> = [],
+  idea: IdeaDraft = "",
+  verdicts: Verdicts = Map(),
+}
 
 // A visitor's strictness as it was estimated when their round closed, in tenths of a point, and how
 // many comparisons that rested on. It's saved so that later rounds don't change what was announced.

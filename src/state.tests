@@ -377,6 +377,24 @@ test "a fix only gains findings, and only its own 1 or 2 as a round closes" {
     == rule
 }
 
+test "a sheet is handed in with a verdict on each of the area's unconfirmed fixes" {
+  choices: List<List<Int>> = [[], [3], [1], [1, 3]]
+  for item_ids in choices {
+    report = Report {
+      findings: List.filled(5, Finding { mark: 3, remark: "" }),
+      idea: "Tape",
+      author_id: "aki",
+      verdicts: Map.of(item_ids, id => (id, Verdict.fixed)),
+    }
+
+    expect allows(
+      with_a_fix(),
+      "aki",
+      db => db.reports.put(("mar", "press"), Private("press", report)),
+    ) == (item_ids == [3])
+  }
+}
+
 fn bens_plan() -> FixPlan {
   FixPlan { action: "New seal", owner_id: "ben", due: time.date(Moment.epoch()), is_done: false }
 }

@@ -7,7 +7,8 @@ import router
 import widgets/toasts
 import ../../share/scoring
 import ../../src/checklist { Item }
-import ../../src/sheets { Intent, Line, OurSheet, Sheet }
+import ../../src/sheets { FixToCheck, Intent, Line, OurSheet, Sheet, Verdict, VerdictLine }
+import ./fix_controls { PlanNote }
 import ./layout { Shell }
 import ./words
 
@@ -50,6 +51,11 @@ view SheetForm(round_id: Text, ours: OurSheet) {
     for i, item in ours.items {
       follow_up = ours.follow_ups.first_where(it => it.item_id == item.id)?.remark
       <LineFields item={item} follow_up={follow_up} line={edit @draft.lines[i]}/>
+    }
+    if not ours.fixes.is_empty() { <h2>"Have these been fixed?"</h2> }
+    for fix in ours.fixes {
+      i = ours.sheet.verdicts.find_where(line => line.item_id == fix.item_id) else continue
+      <VerdictFields fix={fix} line={edit @draft.verdicts[i]}/>
     }
     <div class="card stack">
       <label>
@@ -111,5 +117,40 @@ view LineFields(item: Item, follow_up: Text?, edit line: Draft<Line>) {
         value={edit @line.remark}
       ></textarea>
     </div>
+  </div>
+}
+
+view VerdictFields(fix: FixToCheck, edit line: Draft<VerdictLine>) {
+  <div class="card stack check">
+    <fieldset>
+      <legend class="item-title">{fix.item}</legend>
+      for remark in fix.remarks {
+        <div class="finding">
+          <p class="muted source">"Marked low in {words.month(remark.month)}"</p>
+          if not remark.text.is_blank() { <blockquote>{remark.text}</blockquote> }
+        </div>
+      }
+      <PlanNote plan={fix.plan}/>
+      <p>
+        if fix.is_done {
+          <span class="badge primary">"Marked done"</span>
+        } else {
+          <span class="badge">"Not marked done"</span>
+        }
+      </p>
+      <div class="marks verdicts">
+        for verdict in Verdict.all key verdict {
+          <label>
+            <input
+              type="radio"
+              aria-label="{fix.item}: {words.verdict(verdict)}"
+              value={verdict}
+              checked={edit @line.verdict}
+            />
+            <b>{words.verdict(verdict)}</b>
+          </label>
+        }
+      </div>
+    </fieldset>
   </div>
 }

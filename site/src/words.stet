@@ -1,6 +1,7 @@
 // How dates and numbers are put into words.
 import locale
 import time { Date, YearMonth }
+import ../../src/sheets { Verdict }
 
 pub fn month(of: YearMonth) -> Text { locale.date(of.first_day(), :month_and_year) }
 
@@ -14,6 +15,11 @@ pub fn deadline(due: Date, today: Date) -> Text {
     days if days > 0 => "Due {day}, in {days} days"
     else => "Overdue since {day}"
   }
+}
+
+pub table verdict(given: Verdict) -> Str {
+  :fixed     => "Fixed"
+  :not_fixed => "Not fixed"
 }
 
 // Scores are counted in tenths of a point.
