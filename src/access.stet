@@ -7,7 +7,9 @@ import ./account
 import ./criteria { Criterion }
 import ./placements
 import ./roles { Role }
-import ./state { Allowance, Fix, FixKey, Fixes, Report, ReportDraft, Round, Stage, State, Team }
+import ./state {
+  Allowance, ConfirmedFixes, Fix, FixKey, Fixes, Report, ReportDraft, Round, Stage, State, Team,
+}
 
 // Someone who may see the factory's records. Only this module can make one. Those who are waiting
 // to join a team have none yet.
@@ -144,6 +146,8 @@ pub fn assignment(db: State, viewer: Viewer, round_id: Str) -> Assignment {
 
 // The unconfirmed ones. They only ever have what closed rounds found.
 pub fn fixes(db: State, _viewer: Viewer) -> read Fixes { db.fixes }
+
+pub fn confirmed_fixes(db: State, _viewer: Viewer) -> read ConfirmedFixes { db.confirmed_fixes }
 
 pub fn may_work_on(viewer: Viewer, area_id: Str) -> Bool { viewer.team_id == area_id }
 

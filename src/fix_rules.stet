@@ -25,12 +25,30 @@ fn State.low_mark_given(self, closed: (Text, Round)?, key: FixKey) -> LowMark? {
   LowMark { round_id, month: round.month, visitor_id, mark, remark }
 }
 
+fn State.verdict_given(self, closed: (Text, Round)?, key: FixKey) -> Verdict? {
+  (round_id, round) = try closed
+  (_, report) = try @sheet_about(round_id, round, key.0)
+  report.verdicts.get(key.1)
+}
+
+// What's left of a fix for this change to work on, once any verdict has taken effect.
+fn State.judged(self, closed: (Text, Round)?, key: FixKey) -> Fix? {
+  var fix = try @fixes.get(key)
+  verdict = @verdict_given(closed, key) else return fix
+  if verdict is :fixed { return none }
+  fix.failed_checks += 1
+  if edit fix.plan is some(plan) { plan.is_done = false }
+  fix
+}
+
+// ## Findings
+
 fn findings_of(fix: Fix?) -> List<LowMark> { fix?.findings else [] }
 
 fn keeps_its_findings(before: State, after: State) -> Bool {
   closed = round_closed(before, after)
-  after.fixes.all_changes(before.fixes, (key, old_fix, new_fix) => {
-    var expected = findings_of(old_fix)
+  after.fixes.all_changes(before.fixes, (key, _, new_fix) => {
+    var expected = findings_of(before.judged(closed, key))
     if before.low_mark_given(closed, key) is some(low_mark) { expected.push(low_mark) }
     findings_of(new_fix) == expected
   })
@@ -57,10 +75,47 @@ fn judges_every_fix(before: State, after: State) -> Bool {
   })
 }
 
+fn is_confirmed_by_visitors(before: State, after: State) -> Bool {
+  closed = round_closed(before, after)
+  after.confirmed_fixes.all_changes(before.confirmed_fixes, (key, _, new_row) => {
+    (some(confirmed), some((round_id, round))) = (new_row, closed) else return new_row is none
+    (confirmed_in, area_id, item_id) = key
+    confirmed_in == round_id
+      and confirmed.month == round.month
+      and confirmed.visitor_id == round.ring.visitor_of(area_id)
+      and confirmed.visitor_id != area_id
+      and before.verdict_given(closed, (area_id, item_id)) is some(:fixed)
+      and confirmed.fix == before.fixes.get((area_id, item_id))
+  })
+}
+
+fn misses_no_verdict(before: State, after: State) -> Bool {
+  closed = round_closed(before, after)
+  (round_id, _) = closed else return true
+  before.fixes.all().keys().all(key => {
+    verdict = before.verdict_given(closed, key) else return true
+    new_fix = after.fixes.get(key)
+    match verdict {
+      :fixed => after.confirmed_fixes.has((round_id, key.0, key.1))
+        and new_fix?.findings.first() == before.low_mark_given(closed, key)
+      :not_fixed => new_fix?.failed_checks == before.judged(closed, key)?.failed_checks
+    }
+  })
+}
+
+fn counts_failed_checks(before: State, after: State) -> Bool {
+  closed = round_closed(before, after)
+  after.fixes.all_changes(before.fixes, (key, _, new_fix) => {
+    (new_fix?.failed_checks else 0) == (before.judged(closed, key)?.failed_checks else 0)
+  })
+}
+
 // ## Plans
 
 fn is_by_the_area(before: State, after: State, user_id: Str) -> Bool {
-  after.fixes.all_changes(before.fixes, (key, old_fix, new_fix) => {
+  closed = round_closed(before, after)
+  after.fixes.all_changes(before.fixes, (key, _, new_fix) => {
+    old_fix = before.judged(closed, key)
     new_fix?.plan == old_fix?.plan
       or before.team_of(user_id) == key.0
       or (old_fix?.plan is some(plan)

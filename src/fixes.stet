@@ -9,10 +9,10 @@ import ./account
 import ./calendar
 import ./criteria
 import ./plans { FixId, Work }
-import ./state { Fix, FixKey, State }
+import ./state { ConfirmedFix, ConfirmedKey, Fix, FixKey, State }
 import ./teams { TeamLabel }
 
-pub type FixState = open | done
+pub type FixState = open | done | confirmed
 
 pub data ShownPlan { action: Text, owner: Text?, due: Date }
 
@@ -33,6 +33,8 @@ pub data ListedFinding {
   remark: Text,
 }
 
+pub data Confirmation { visitor: Text, month: YearMonth }
+
 pub data ListedFix {
   id: FixId,
   area: TeamLabel,
@@ -40,16 +42,20 @@ pub data ListedFix {
   state: FixState,
   is_overdue: Bool,
   findings: List<ListedFinding>,
-  plan: ShownPlan?,
-  work: Work?,  // if the viewer may change it
+  failed_checks: Int,
+  plan: ShownPlan? = none,
+  confirmation: Confirmation? = none,
+  work: Work? = none,  // if the viewer may change it
 }
 
-pub type Selection = unconfirmed | open | done
+pub type Selection = unconfirmed | open | done | confirmed | everything
 
 table includes(selection: Selection, state: FixState) -> Bool {
-  :unconfirmed or :open | :open => true
-  :unconfirmed or :done | :done => true
-  _                     | _     => false
+  :unconfirmed or :open | :open      => true
+  :unconfirmed or :done | :done      => true
+  :confirmed            | :confirmed => true
+  :everything           | _          => true
+  _                     | _          => false
 }
 
 pub data FixList { fixes: List<ListedFix>, has_more: Bool }
@@ -64,8 +70,13 @@ export query list(
   skip: Size,
 ) -> FixList {
   viewer = access.viewer(db, user)
-  found = unconfirmed(db, viewer, area_id, calendar.today(now))
-  entries = in_order(db, viewer, found.filter(entry => includes(selection, entry.state)))
+  var found = unconfirmed(db, viewer, area_id, calendar.today(now))
+  found.retain(entry => includes(selection, entry.state))
+  if includes(selection, :confirmed) {
+    found.append(oldest_confirmed(db, viewer, area_id, skip + page_size))
+  }
+
+  entries = in_order(db, viewer, found)
   page = entries[min(skip, entries.size)..min(skip + page_size, entries.size)]
   FixList {
     fixes: page.map(entry => listed(db, viewer, entry)),
@@ -73,8 +84,14 @@ export query list(
   }
 }
 
-// Just enough of a fix to find its place in the list.
-data Entry { key: FixKey, raised: YearMonth, state: FixState, is_overdue: Bool }
+// Just enough of a fix to find its place in the list. `confirmed_in` is a round's id.
+data Entry {
+  key: FixKey,
+  raised: YearMonth,
+  state: FixState,
+  is_overdue: Bool = false,
+  confirmed_in: Text? = none,
+}
 
 fn unconfirmed(db: State, viewer: Viewer, area_id: Text?, today: Date) -> List<Entry> {
   all = access.fixes(db, viewer).all()
@@ -85,6 +102,29 @@ fn unconfirmed(db: State, viewer: Viewer, area_id: Text?, today: Date) -> List<E
     state: if fix.is_done() { :done } else { :open },
     is_overdue: fix.is_overdue(today),
   }))
+}
+
+// These pile up over the years. So unless it's just one area's, this stops at the end of the month
+// in which it has found more than `wanted`.
+fn oldest_confirmed(db: State, viewer: Viewer, area_id: Text?, wanted: Int) -> List<Entry> {
+  saved = access.confirmed_fixes(db, viewer)
+  if area_id is some(id) {
+    return saved.all_with_key(it => it.area, id).map(row => row.read(it => entry_of(row.key(), it)))
+  }
+
+  var entries = List<Entry>()
+  for row in saved.all_by(it => it.raised) {
+    entry = row.read(it => entry_of(row.key(), it))
+    if entries.size > wanted and entries.last()?.raised != entry.raised { break }
+    entries.push(entry)
+  }
+
+  entries
+}
+
+fn entry_of(key: ConfirmedKey, confirmed: ConfirmedFix) -> Entry {
+  raised = confirmed.fix.findings[0].month
+  Entry { key: (key.1, key.2), raised, state: :confirmed, confirmed_in: key.0 }
 }
 
 fn in_order(db: State, viewer: Viewer, entries: [Entry]) -> List<Entry> {
@@ -104,11 +144,31 @@ fn in_order(db: State, viewer: Viewer, entries: [Entry]) -> List<Entry> {
 
 fn listed(db: State, viewer: Viewer, entry: Entry) -> ListedFix {
   (area_id, item_id) = entry.key
-  fix = access.fixes(db, viewer).get(entry.key) else panic("it has just been listed")
+  if entry.confirmed_in is some(round_id) {
+    ConfirmedFix { fix, month, visitor_id, owner_name } = access.confirmed_fixes(db, viewer)
+        .get((round_id, area_id, item_id))
+      else panic("it was just found")
+    return ListedFix {
+      ..described(db, viewer, entry, fix, access.item_title(db, viewer, item_id, round_id)),
+      plan: fix.plan.map(it => ShownPlan { action: it.action, owner: owner_name, due: it.due }),
+      confirmation: Confirmation { visitor: access.team(db, viewer, visitor_id).name, month },
+    }
+  }
+
+  fix = access.fixes(db, viewer).get(entry.key) else panic("it was just found")
+  ListedFix {
+    ..described(db, viewer, entry, fix, latest_title(db, viewer, item_id)),
+    plan: shown_plan(db, fix),
+    work: if access.may_work_on(viewer, area_id) { plans.work_on(entry.key, fix) } else { none },
+  }
+}
+
+// The parts that are the same whether or not it's confirmed.
+fn described(db: State, viewer: Viewer, entry: Entry, fix: Fix, item: Str) -> ListedFix {
   ListedFix {
     id: plans.id_of(entry.key, fix),
-    area: teams.label(db, viewer, area_id),
-    item: latest_title(db, viewer, item_id),
+    area: teams.label(db, viewer, entry.key.0),
+    item,
     state: entry.state,
     is_overdue: entry.is_overdue,
     findings: fix.findings.map(it => ListedFinding {
@@ -118,8 +178,7 @@ fn listed(db: State, viewer: Viewer, entry: Entry) -> ListedFix {
       mark: it.mark,
       remark: it.remark,
     }),
-    plan: shown_plan(db, fix),
-    work: if access.may_work_on(viewer, area_id) { plans.work_on(entry.key, fix) } else { none },
+    failed_checks: fix.failed_checks,
   }
 }
 

@@ -3,6 +3,7 @@ import server/scenarios { becomes_true, wait }
 import ./factory { Factory, after_january, filled_in, with_teams }
 import ./main { play }
 import ./people { invited }
+import ./sheets { Sheet, Verdict }
 
 with scenarios
 
@@ -125,5 +126,40 @@ test "a team plans a fix, lets it run late, marks it done and undoes that" with 
     expect titles(tab) == ["Weld: Shine (seiso)"]
     tab.click("Undo done: Shine (seiso)")
     expect tab.is_visible("No fixes match.")
+  })
+}
+
+test "confirmed fixes keep their places among the rest, on every page" {
+  play(() => {
+    plant = with_teams(["G", "F", "E", "D", "C", "B", "A"])
+    for month in ["2027-01", "2027-02", "2027-03"] {
+      round_id = plant.open(month)
+      for visit in plant.open_round().visits {
+        verdict = if visit.host.name == "B" { Verdict.not_fixed } else { :fixed }
+        verdicts = plant.good_sheet(round_id, visit.visitor.name, verdict: verdict).verdicts
+        plant.save(round_id, visit.visitor.name, Sheet { ..filled_in([1; 5]), verdicts })
+      }
+
+      plant.close(round_id)
+    }
+
+    var expected = List<Text>()
+    for month in ["2027-01", "2027-02", "2027-03"] {
+      for name in ["A", "B", "C", "D", "E", "F", "G"] {
+        if name == "B" and month != "2027-01" { continue }
+        for item_id in 1..=5 { expected.push("{month} {name} {item_id}") }
+      }
+    }
+
+    for skip in [0, 5, 30, 60, 65, 90, 200] {
+      page = plant.admin.send(Server.fixes.list(none, :everything, skip))
+      expect page.fixes.map(it => "{it.findings[0].month} {it.area.name} {it.id.item_id}")
+        == expected[min(skip, 95)..min(skip + 30, 95)]
+      expect page.has_more == (skip < 65)
+      expect plant.admin.send(Server.fixes.list(none, :confirmed, skip)).has_more == (skip < 30)
+    }
+
+    of_c = plant.admin.send(Server.fixes.list(plant.crew("C").team_id, :confirmed, 0)).fixes
+    expect of_c.size == 10 and of_c.all(it => it.area.name == "C")
   })
 }

@@ -42,7 +42,9 @@ spec fn State.has_valid_borrowings(self) -> Bool {
 }
 
 spec fn State.has_valid_fixes(self) -> Bool {
-  every key: FixKey { @has_owner_on_team(key, @fixes.row(key)) }
+  (every key: FixKey { @has_owner_on_team(key, @fixes.row(key)) }) and every key: ConfirmedKey {
+    if @confirmed_fixes.has(key) { @is_closed(key.0) }
+  }
 }
 
 pub proof fn new_state_is_valid() { claim State {}.is_valid() }
@@ -59,6 +61,7 @@ fn State.has_valid_rows(self) -> Bool {
     and @reports.all().to_map().all((key, stored) => @fits_its_round(key, stored))
     and @borrowings.all().keys().all(key => @has_published_idea(key.0, key.1))
     and @fixes.all().to_map().all((key, fix) => @has_owner_on_team(key, fix))
+    and @confirmed_fixes.all().keys().all(key => @rounds.has(key.0) and @open_round_id != key.0)
 }
 
 // ## Rounds

@@ -23,6 +23,7 @@ pub State is saved_state.Stored {
       allowances: _,
       borrowings: _,
       fixes: _,
+      confirmed_fixes,
     } = after
 
     (is_coordinator, today) = (tx.role >= Role.coordinator.rank(), calendar.today(tx.now))
@@ -154,6 +155,24 @@ pub State is saved_state.Stored {
     )
     proved require kept_verdicts
 
+    kept_confirmers = tx.keeps_rule(
+      "a fix is confirmed only by another team's Fixed, as that round closes",
+      is_confirmed_by_visitors(before, after),
+    )
+    proved require kept_confirmers
+
+    kept_checks = tx.keeps_rule(
+      "as a round closes, each verdict takes effect",
+      misses_no_verdict(before, after),
+    )
+    proved require kept_checks
+
+    kept_counts = tx.keeps_rule(
+      "a failed check is counted only for a Not fixed, as that round closes",
+      counts_failed_checks(before, after),
+    )
+    proved require kept_counts
+
     kept_planners = tx.keeps_rule(
       "only an area's own members plan its fixes, or say that they're done",
       is_by_the_area(before, after, tx.user_id),
@@ -195,12 +214,16 @@ pub State is saved_state.Stored {
     proved require kept_ideas
 
     (are_short, is_tidy) = (checklists_are_short(before, after), after.has_no_loose_ends())
+    stay_confirmed = confirmed_fixes.all_old_rows(before.confirmed_fixes, _ => false)
     has_owners = owners_are_on_their_teams(before, after)
     tx.guard_rule("a checklist has 1 to 10 items", are_short)
     tx.guard_rule("the open round exists, and no move waits without one", is_tidy)
     tx.guard_rule("an unconfirmed fix's owner is on its team", has_owners)
+    tx.guard_rule("a confirmed fix never changes or disappears", stay_confirmed)
     if not tx.skips_proof {
-      proved require if before.is_valid() { are_short and is_tidy and has_owners }
+      proved require if before.is_valid() {
+        are_short and is_tidy and has_owners and stay_confirmed
+      }
     }
   }
 

@@ -1,17 +1,28 @@
-import server/scenarios
+import calls { Edit, Seen }
+import test_tabs { css }
+import server/scenarios { kill, start, wait }
+import ./closing { Cancellation }
 import ./factory { Factory, after_january, januarys_sheet, with_teams }
 import ./fixes { ListedFix }
 import ./main { play }
+import ./plans { new_seal, plan_and_do, send_done, send_plan, welds_fix, welds_work }
 import ./reports
+import ./sheets
+import ./teams { TeamDetails }
+import ./rounds
 
 with scenarios
 
 fn all_fixes(plant: Factory) -> List<ListedFix> {
-  plant.admin.send(Server.fixes.list(none, :unconfirmed, 0)).fixes
+  plant.admin.send(Server.fixes.list(none, :everything, 0)).fixes
 }
 
 fn findings(fix: ListedFix) -> List<Text> {
   fix.findings.map(it => "{it.month} {it.visitor} {it.mark} {it.remark}")
+}
+
+fn standings(plant: Factory) -> List<Text> {
+  all_fixes(plant).map(fix => "{fix.item}: {fix.state.name}, {fix.failed_checks} failed")
 }
 
 fn welds_score(plant: Factory, round_id: Str) -> Int {
@@ -28,7 +39,7 @@ test "each 1 or 2 raises a fix when its round closes, and no sooner" {
     expect plant.save(january, "Press", unexplained) fails e and e.field == "lines[2].remark"
     plant.save(january, "Press", januarys_sheet())
     for reader in [plant.member("Press"), plant.member("Weld"), copy plant.admin] {
-      expect reader.send(Server.fixes.list(none, :unconfirmed, 0)).fixes.is_empty()
+      expect reader.send(Server.fixes.list(none, :everything, 0)).fixes.is_empty()
     }
 
     plant.finish(january)
@@ -51,14 +62,125 @@ test "a renamed item is the same item, and a fix outlasts its item" {
 
     february = plant.open("2027-02")
     var sheet = plant.good_sheet(february, "Paint")
-    expect sheet.lines.size == 4
+    expect sheet.lines.size == 4 and sheet.verdicts.size == 2
+    sheet.verdicts[1].verdict = :fixed
     (sheet.lines[0].mark, sheet.lines[0].remark) = (1, "More pallets")
     plant.save(february, "Paint", sheet)
     plant.finish(february)
 
     left = all_fixes(plant)
-    expect left.map(fix => fix.item) == ["Clear out", "Shine (seiso)"]
+    expect standings(plant) == ["Clear out: open, 1 failed", "Shine (seiso): confirmed, 0 failed"]
     expect findings(left[0]) == ["2027-01 Press 2 Broken pallets", "2027-02 Paint 1 More pallets"]
     expect welds_score(plant, february) == 650
+  })
+}
+
+test "verdicts take effect at the close, and a confirmed fix can't be changed" with test_tabs {
+  play(() => {
+    plant = after_january()
+    february = plant.open("2027-02")
+    plan_and_do(plant, "Shine")
+    (shine, weld) = (welds_work(plant, "Shine"), plant.member("Weld"))
+    var sheet = plant.good_sheet(february, "Paint")
+    sheet.verdicts[1].verdict = :fixed
+    plant.save(february, "Paint", sheet)
+    expect standings(plant) == ["Sort (seiri): open, 0 failed", "Shine (seiso): done, 0 failed"]
+    expect welds_work(plant, "Shine") == shine and welds_fix(plant, "Sort").failed_checks == 0
+
+    plant.finish(february)
+    kill()
+    start([])
+    expect standings(plant)
+      == ["Sort (seiri): open, 1 failed", "Shine (seiso): confirmed, 0 failed"]
+    expect welds_score(plant, february) == 800
+    refusal = "That fix has been confirmed, so it can't be changed."
+    expect send_plan(weld, shine, shine.plan) fails e and e.message == refusal
+    expect send_done(weld, shine, is_done: false) fails e and e.message == refusal
+
+    // Nor does it change with the names of its item and its owner.
+    plant.edit_checklist(items => { items[2].title = "Clean" })
+    _ = weld.send(Server.account.rename(Edit.of("weld", "Wendy")))
+    tab = weld.open_tab("/fixes")
+    expect tab.texts(css(".fix .badge")) == ["Open", "1 failed check"]
+    tab.type("State", "Confirmed")
+    expect fixes.titles(tab) == ["Weld: Shine (seiso)"] and tab.count(css(".fix button")) == 0
+    expect tab.texts(css(".fix .badge")) == ["Confirmed"]
+    expect tab.texts(css(".plan p")) == ["Replace the seal", "weld · Due Mar 10, 2027"]
+    expect tab.texts(css(".confirmation")) == ["Confirmed by Paint in February 2027"]
+    tab.type("State", "All")
+    expect fixes.titles(tab) == ["Weld: Sort (seiri)", "Weld: Shine (seiso)"]
+  })
+}
+
+test "a new low mark joins a fix that's not fixed, and follows one that is" {
+  play(() => {
+    plant = after_january()
+    for item in ["Sort", "Shine"] { plan_and_do(plant, item) }
+    (february, old_shine) = (plant.open("2027-02"), welds_work(plant, "Shine"))
+    var sheet = plant.good_sheet(february, "Paint")
+    (sheet.lines[0].mark, sheet.lines[0].remark) = (2, "Pallets still there")
+    (sheet.lines[2].mark, sheet.lines[2].remark) = (1, "Dust on the ducts")
+    sheet.verdicts[1].verdict = :fixed
+    plant.save(february, "Paint", sheet)
+    plant.finish(february)
+
+    expect standings(plant) == [
+      "Sort (seiri): open, 1 failed",
+      "Shine (seiso): confirmed, 0 failed",
+      "Shine (seiso): open, 0 failed",
+    ]
+
+    [sort, confirmed, raised] = all_fixes(plant) else panic("there are three")
+    expect findings(sort)
+      == ["2027-01 Press 2 Broken pallets", "2027-02 Paint 2 Pallets still there"]
+    expect welds_work(plant, "Sort").plan == new_seal(plant.crew("Weld").user_id)
+    expect findings(confirmed) == ["2027-01 Press 1 Oil under the robot"]
+    expect findings(raised) == ["2027-02 Paint 1 Dust on the ducts"] and raised.plan is none
+
+    // A screen that still shows January's Shine doesn't plan February's.
+    behind = plans.Work { ..welds_work(plant, "Shine"), id: old_shine.id }
+    expect send_plan(plant.member("Weld"), behind, old_shine.plan) fails e and e.kind is :forbidden
+  })
+}
+
+test "a canceled round, a missed visit and a resting team leave the fixes as they were" {
+  play(() => {
+    plant = after_january()
+    (before, paint) = (all_fixes(plant), plant.member("Paint"))
+    canceled = plant.open("2027-02")
+    plant.save(canceled, "Paint", plant.good_sheet(canceled, "Paint", verdict: :fixed))
+    plant.admin.send(Server.closing.cancel(Seen.of(Cancellation {
+      round_id: canceled,
+      sheets_in: 1,
+    })))
+
+    missed = plant.open("2027-02")
+    expect paint.send(Server.sheets.ours(missed)).sheet.verdicts.map(it => it.verdict is none)
+      == [true, true]
+    plant.save(
+      missed,
+      "Paint",
+      plant.good_sheet(missed, "Paint", verdict: :fixed),
+      intent: :keep_draft,
+    )
+    wait(5 * 24h)
+    plant.close(missed)
+    expect all_fixes(plant) == before
+
+    march =
+      plant.admin.send(Server.rounds.open(factory.month("2027-03"), factory.day("2027-03-31")))
+    visit =
+      plant.open_round().visits.first_where(it => it.host.name == "Weld") else panic("it's in")
+    listed = plant.member(visit.visitor.name).send(Server.sheets.ours(march)).fixes
+    expect listed.map(it => it.item) == ["Sort (seiri)", "Shine (seiso)"]
+    plant.admin.send(Server.closing.cancel(Seen.of(Cancellation { round_id: march, sheets_in: 0 })))
+
+    active = TeamDetails { name: "Weld", area: "Weld shop" }
+    resting = Edit.of(active, TeamDetails { ..active, is_resting: true })
+    _ = plant.admin.send(Server.teams.update(plant.crew("Weld").team_id, resting))
+    plant.finish(
+      plant.admin.send(Server.rounds.open(factory.month("2027-03"), factory.day("2027-03-31")))
+    )
+    expect all_fixes(plant) == before
   })
 }

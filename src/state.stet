@@ -101,7 +101,8 @@ pub type Action = ActionDraft where not it.is_blank()
 pub data FixPlan { action: Action, owner_id: Text?, due: Date, is_done: Bool }
 
 // The first of its findings is the one that raised it.
-pub data Fix { findings: List<LowMark>, plan: FixPlan? = none } where not @findings.is_empty()
+pub data Fix { findings: List<LowMark>, plan: FixPlan? = none, failed_checks: Int = 0 }
+  where not @findings.is_empty()
 
 pub fn Fix.is_done(self) -> Bool { @plan is some(plan) and plan.is_done }
 
@@ -110,6 +111,24 @@ pub fn Fix.is_overdue(self, today: Date) -> Bool {
 }
 
 pub type Fixes = store.Table<FixKey, Fix>
+
+// The id of the round that confirmed it, and then the two parts of its FixKey.
+pub type ConfirmedKey = (Text, Text, Int)
+
+// The owner's name is kept, since an account can be renamed or withdrawn.
+pub data ConfirmedFix { fix: Fix, month: YearMonth, visitor_id: Text, owner_name: Text? }
+
+// `raised` is by the id of the round, which puts the oldest first.
+pub data ConfirmedIndexes { raised: store.Index<Text>, area: store.Index<Text> }
+
+pub ConfirmedIndexes is store.Indexes<ConfirmedKey, ConfirmedFix> {
+  fn add_keys(edit self, key: ConfirmedKey, confirmed: ConfirmedFix) {
+    @raised.add(confirmed.fix.findings[0].round_id)
+    @area.add(key.1)
+  }
+}
+
+pub type ConfirmedFixes = store.Table<ConfirmedKey, ConfirmedFix, store.InMemory, ConfirmedIndexes>
 
 // ## Ideas
 
@@ -142,6 +161,7 @@ pub type State {
 
   // Those that are unconfirmed. The key leaves room for just one for each area and item.
   pub fixes: Fixes = store.Table(),
+  pub confirmed_fixes: ConfirmedFixes = store.Table(),
 }
 
 pub State is store.Tables

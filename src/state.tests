@@ -395,6 +395,80 @@ test "a sheet is handed in with a verdict on each of the area's unconfirmed fixe
   }
 }
 
+// Press has handed in this verdict on Weld's Shine.
+fn with_verdict(verdict: Verdict) -> State {
+  var db = with_a_fix()
+  findings = List.filled(5, Finding { mark: 3, remark: "" })
+  report = Report {
+    findings,
+    idea: "Tape",
+    author_id: "aki",
+    verdicts: Map.of([3], id => (id, verdict)),
+  }
+
+  db.reports.put(("mar", "press"), Private("press", report))
+  db
+}
+
+const confirmed_by_press = ConfirmedFix {
+  fix: Fix { findings: [last_months_oil] },
+  month: oil.month,
+  visitor_id: "press",
+  owner_name: none,
+}
+
+fn confirm(edit db: State, confirmed: ConfirmedFix = confirmed_by_press) {
+  db.fixes.remove(welds_shine)
+  db.confirmed_fixes.put(("mar", "weld", 3), confirmed)
+}
+
+fn count_a_failure(edit db: State) {
+  _ = db.fixes.update(welds_shine, fix => { fix.failed_checks += 1 })
+}
+
+test "a fix is confirmed only by another team's Fixed, as that round closes" {
+  rule = "a fix is confirmed only by another team's Fixed, as that round closes"
+  expect broken_by_close(with_verdict(:fixed), db => confirm(edit db)) == ""
+  expect broken_by_close(each(with_a_fix(), with_verdict(:not_fixed)), db => confirm(edit db)) != ""
+  expect broken_rule(with_verdict(:fixed), each("aki", "boss"), db => {
+    db.confirmed_fixes.put(("mar", "weld", 3), confirmed_by_press)
+  }) == rule
+
+  for altered in [
+    ConfirmedFix { ..confirmed_by_press, visitor_id: "weld" },
+    ConfirmedFix { ..confirmed_by_press, month: last_months_oil.month },
+    ConfirmedFix { ..confirmed_by_press, fix: Fix { findings: [oil] } },
+  ] {
+    expect broken_by_close(with_verdict(:fixed), db => confirm(edit db, confirmed: altered)) == rule
+  }
+}
+
+test "as a round closes, each verdict takes effect" {
+  rule = "as a round closes, each verdict takes effect"
+  expect broken_by_close(with_verdict(each(Verdict.fixed, :not_fixed)), _ => {}) == rule
+  expect broken_by_close(with_verdict(:fixed), db => db.fixes.remove(welds_shine)) == rule
+  expect broken_by_close(with_verdict(:fixed), db => {
+    db.confirmed_fixes.put(("mar", "weld", 3), confirmed_by_press)
+  }) == rule
+}
+
+test "a failed check is counted only for a Not fixed, as that round closes" {
+  rule = "a failed check is counted only for a Not fixed, as that round closes"
+  expect broken_by_close(with_verdict(:not_fixed), count_a_failure) == ""
+  expect broken_by_close(with_a_fix(), count_a_failure) == rule
+  expect broken_rule(with_verdict(:not_fixed), each("aki", "ben"), count_a_failure) == rule
+}
+
+test "a confirmed fix never changes or disappears" {
+  var db = with_verdict(:fixed)
+  close(edit db)
+  confirm(edit db)
+  expect broken_rule(db, each("ben", "boss"), it => it.confirmed_fixes.remove(("mar", "weld", 3)))
+    == "a confirmed fix never changes or disappears"
+  renamed = ConfirmedFix { ..confirmed_by_press, owner_name: "Ben" }
+  expect not allows(db, "boss", it => confirm(edit it, confirmed: renamed))
+}
+
 fn bens_plan() -> FixPlan {
   FixPlan { action: "New seal", owner_id: "ben", due: time.date(Moment.epoch()), is_done: false }
 }
@@ -507,6 +581,7 @@ type Damage =
   | short_report
   | borrowed_early
   | outside_owner
+  | confirmed_early
 
 test "a release doesn't start on rows that disagree" {
   var db = in_march()
@@ -521,6 +596,7 @@ test "a release doesn't start on rows that disagree" {
     :old_draft => save_draft(edit db, "feb", "weld")
     :short_report => hand_in(edit db, "feb", "weld", 4)
     :borrowed_early => db.borrowings.put(("mar", "weld", "paint"), :trying)
+    :confirmed_early => confirm(edit db)
     :outside_owner =>
       db.fixes.put(("press", 3), Fix { findings: [last_months_oil], plan: bens_plan() })
   }

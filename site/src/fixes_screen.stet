@@ -12,6 +12,8 @@ table selection_label(selection: Selection) -> Str {
   :unconfirmed => "Unconfirmed"
   :open        => "Open"
   :done        => "Done"
+  :confirmed   => "Confirmed"
+  :everything  => "All"
 }
 
 view FixesScreen(
@@ -77,11 +79,22 @@ view FixCard(fix: ListedFix, owners: List<Teammate>) {
       match fix.state {
         :open => <span class="badge">"Open"</span>
         :done => <span class="badge primary">"Done"</span>
+        :confirmed => <span class="badge success">"Confirmed"</span>
       }
       if fix.is_overdue { <span class="badge danger">"Overdue"</span> }
+      if fix.failed_checks > 0 {
+        <span class="badge warning">
+          {fix.failed_checks.with_noun("failed check", "failed checks")}
+        </span>
+      }
     </p>
     for finding in fix.findings { <FindingNote finding={finding} area_id={fix.area.id}/> }
-    <PlanNote plan={fix.plan}/>
+    if fix.plan is not none or fix.confirmation is none { <PlanNote plan={fix.plan}/> }
+    if fix.confirmation is some(given) {
+      <p class="success confirmation">
+        "Confirmed by {given.visitor} in {words.month(given.month)}"
+      </p>
+    }
     if fix.work is some(work) {
       <FixControls work={work} name={fix.item} owners={owners}/>
     }
