@@ -5,12 +5,15 @@ import server/backend { User }
 import ../share/scoring { Mark }
 import ./access { Viewer }
 import ./account
+import ./criteria
 import ./history { Inspection }
 import ./results { Scores, Standing }
-import ./state { Finding, State }
+import ./state { Finding, Round, State, Verdict, Verdicts }
 import ./teams { TeamLabel }
 
 pub data ReportLine { title: Text, hint: Text, mark: Mark, remark: Text }
+
+pub data GivenVerdict { key item_id: Int, item: Text, verdict: Verdict }
 
 pub data FullReport {
   month: YearMonth,
@@ -19,6 +22,7 @@ pub data FullReport {
   author: Text,
   scores: Scores,
   lines: List<ReportLine>,
+  verdicts: List<GivenVerdict>,
   idea: Text,
 }
 
@@ -54,8 +58,25 @@ export query about(user: User, db: State, round_id: Text, host_id: Text) -> Full
       mark: findings[i].mark,
       remark: findings[i].remark,
     }),
+    verdicts: titled(db, viewer, round_id, round, inspection.report.verdicts),
     idea: inspection.report.idea,
   }
+}
+
+fn titled(
+  db: State,
+  viewer: Viewer,
+  round_id: Str,
+  round: Round,
+  verdicts: Verdicts,
+) -> List<GivenVerdict> {
+  given = verdicts.map((item_id, verdict) => GivenVerdict {
+    item_id,
+    item: access.item_title(db, viewer, item_id, round_id),
+    verdict,
+  })
+
+  given.sorted_by(it => criteria.place_of(round.checklist, it.item_id))
 }
 
 pub data PastVisit { key round_id: Text, month: YearMonth, visitor: Text, scores: Scores }

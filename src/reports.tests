@@ -2,7 +2,7 @@ import calls { Edit }
 import test_tabs { css }
 import server/scenarios { wait }
 import ./checklist
-import ./factory { after_two_rounds, filled_in, with_teams }
+import ./factory { after_january, after_two_rounds, filled_in, with_teams }
 import ./main { play }
 import ./sheets
 
@@ -78,5 +78,29 @@ test "a team's page lists and draws the scores that its area was given" with tes
     expect ["x1", "y1", "x2", "y2"].map(name => tab.attribute(css(".trend .path"), name) else "")
       == ["25%", "90%", "75%", "48%"]
     expect tab.attribute(css(`.trend .original[cx="75%"]`), "cy") == "30%"
+  })
+}
+
+test "a report shows the verdicts that its visitor gave, by the names of the time" with test_tabs {
+  play(() => {
+    plant = after_january()
+    plant.edit_checklist(items => {
+      items[2].title = "Clean"
+      _ = items.remove(0)
+    })
+
+    (february, weld) = (plant.open("2027-02"), plant.crew("Weld").team_id)
+    var sheet = plant.good_sheet(february, "Paint")
+    sheet.verdicts[1].verdict = :fixed
+    plant.save(february, "Paint", sheet)
+    plant.finish(february)
+    plant.edit_checklist(items => { items[1].title = "Scrub" })
+    _ = plant.open("2027-03")
+
+    tab = plant.member("Weld").open_tab("/results/{february}/{weld}")
+    expect tab.texts(css(".verdicts-given b")) == ["Clean", "Sort (seiri)"]
+    expect tab.texts(css(".verdicts-given .badge")) == ["Fixed", "Not fixed"]
+    tab.visit("/results/{february}/{plant.crew("Paint").team_id}")
+    expect not tab.is_visible("Earlier fixes")
   })
 }

@@ -24,6 +24,21 @@ view ReportScreen(round_id: Text, host_id: Text) at "/results/{round_id}/{host_i
       for i, line in @report.lines key i { <FindingRow line={line}/> }
     </ul>
   </section>
+  if not @report.verdicts.is_empty() {
+    <section>
+      <h2>"Earlier fixes"</h2>
+      <ul class="list verdicts-given">
+        for given in @report.verdicts {
+          <li>
+            <div><b>{given.item}</b></div>
+            <span class="badge" class.success={given.verdict is :fixed}>
+              {words.verdict(given.verdict)}
+            </span>
+          </li>
+        }
+      </ul>
+    </section>
+  }
   <aside class="card stack idea">
     <h2 class="item-title"><Icon name={icons.lightbulb}/>"The idea worth borrowing"</h2>
     <blockquote>{@report.idea}</blockquote>
