@@ -186,3 +186,20 @@ fn latest_title(db: State, viewer: Viewer, item_id: Int) -> Text {
   access.next_checklist(db, viewer).first_where(item => item.id == item_id)?.title
     else access.item_title(db, viewer, item_id, none)
 }
+
+// ## The first screen
+
+pub data Tally { area_id: Text, unconfirmed: Int, unplanned: Int, overdue: Int }
+
+// It's none for someone who is on no team.
+export query our_tally(user: User, now: Now, db: State) -> Tally? {
+  viewer = access.viewer(db, user)
+  area_id = try viewer.team_id
+  ours = access.fixes(db, viewer).all().under(area_id).values()
+  Tally {
+    area_id,
+    unconfirmed: ours.size,
+    unplanned: ours.count(fix => fix.plan is none),
+    overdue: ours.count(fix => fix.is_overdue(calendar.today(now))),
+  }
+}

@@ -3,6 +3,7 @@ import server/scenarios { becomes_true, wait }
 import ./factory { Factory, after_january, filled_in, with_teams }
 import ./main { play }
 import ./people { invited }
+import ./plans { new_seal, plan_and_do, send_plan, welds_work }
 import ./sheets { Sheet, Verdict }
 
 with scenarios
@@ -161,5 +162,34 @@ test "confirmed fixes keep their places among the rest, on every page" {
 
     of_c = plant.admin.send(Server.fixes.list(plant.crew("C").team_id, :confirmed, 0)).fixes
     expect of_c.size == 10 and of_c.all(it => it.area.name == "C")
+  })
+}
+
+test "a member's first screen counts their team's fixes, and links to them" with test_tabs {
+  play(() => {
+    plant = after_january()
+    (tab, counts) = (plant.member("Weld").open_tab("/"), css(".our-fixes dd"))
+    expect tab.texts(css(".our-fixes dt")) == ["Unconfirmed", "Unplanned", "Overdue"]
+    expect tab.texts(counts) == ["2", "2", "0"]
+    tab.close()
+
+    february = plant.open("2027-02")
+    give_low_marks(plant, february, "Paint", [1, 3, 4])
+    give_low_marks(plant, february, "Press", [0])
+    plant.finish(february)
+    plan_and_do(plant, "Sort")
+    for item in ["Shine", "Sustain"] {
+      send_plan(plant.member("Weld"), welds_work(plant, item), new_seal(plant.crew("Weld").user_id))
+    }
+
+    plan_and_do(plant, "Standardize")
+    _ = plant.open("2027-03")
+    wait(10 * 24h)
+    later = plant.member("Weld").open_tab("/")
+    expect later.texts(counts) == ["5", "1", "2"]
+    later.click("See your fixes")
+    expect titles(later).size == 5 and titles(later).all(title => title.starts_with("Weld"))
+    expect plant.member("Press").open_tab("/").texts(counts) == ["0", "0", "0"]
+    expect plant.admin.open_tab("/").count(counts) == 0
   })
 }

@@ -2,6 +2,7 @@
 import icons { Icon }
 import time { Date }
 import ../../src/account
+import ../../src/fixes { Tally }
 import ../../src/results { RoundResults }
 import ../../src/rounds { OpenRound, PlannedVisit }
 import ../../src/teams { TeamLabel }
@@ -14,11 +15,17 @@ import ./words
 view HomeScreen() at "/" in Shell {
   live me = await Server.account.me()
   live current = await Server.rounds.this_month()
+  live tally = await Server.fixes.our_tally()
   live latest = await Server.results.of_round(none)
 
   <title>"This month"</title>
   if @current.round is some(round) {
-    <RoundUnderWay round={round} today={@current.today} waiting_for={@current.waiting_for}/>
+    <RoundUnderWay
+      round={round}
+      today={@current.today}
+      waiting_for={@current.waiting_for}
+      tally={@tally}
+    />
     if @me.is_coordinator { <RoundControls round={round} key={round.id}/> }
   } else {
     <header>
@@ -28,8 +35,23 @@ view HomeScreen() at "/" in Shell {
       </hgroup>
     </header>
     if @me.is_coordinator { <OpenRoundForm current={@current}/> }
+    if @tally is some(ours) { <OurFixes tally={ours}/> }
   }
   if @latest is some(shown) { <LatestResults shown={shown}/> }
+}
+
+view OurFixes(tally: Tally) {
+  <section class="our-fixes">
+    <header>
+      <h2>"Your team's fixes"</h2>
+      <a href="/fixes?area={tally.area_id}">"See your fixes"</a>
+    </header>
+    <dl class="stats">
+      <div><dt>"Unconfirmed"</dt><dd>"{tally.unconfirmed}"</dd></div>
+      <div><dt>"Unplanned"</dt><dd>"{tally.unplanned}"</dd></div>
+      <div><dt>"Overdue"</dt><dd class.danger={tally.overdue > 0}>"{tally.overdue}"</dd></div>
+    </dl>
+  </section>
 }
 
 view LatestResults(shown: RoundResults) {
@@ -42,7 +64,7 @@ view LatestResults(shown: RoundResults) {
   </section>
 }
 
-view RoundUnderWay(round: OpenRound, today: Date, waiting_for: TeamLabel?) {
+view RoundUnderWay(round: OpenRound, today: Date, waiting_for: TeamLabel?, tally: Tally?) {
   <header>
     <hgroup>
       <h1>"{words.month(round.month)} round"</h1>
@@ -64,6 +86,7 @@ view RoundUnderWay(round: OpenRound, today: Date, waiting_for: TeamLabel?) {
       <OurVisitors visit={incoming}/>
     </div>
   }
+  if tally is some(ours) { <OurFixes tally={ours}/> }
   <section>
     <header>
       <h2>"Who visits whom"</h2>
