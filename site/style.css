@@ -145,6 +145,8 @@ button.leaning[aria-pressed=true] { background: color-mix(in srgb, var(--primary
 .filters > label { flex: 0 1 14rem; min-width: 0 }
 .cards > .fix { display: flex; flex-direction: column }
 .card.stack.fix > footer { justify-content: start; margin-top: auto; padding-top: .4rem }
+.card.stack.fix > dialog { margin-block: auto }
+.our-fixes .stats { grid-template-columns: repeat(3, 1fr) }
 .badges { --gap: .3rem }
 .finding > p, .plan > p { margin: 0 }
 .plan { padding: .5rem .75rem; border-radius: var(--radius); background: var(--muted); white-space: pre-line; overflow-wrap: anywhere }

@@ -242,8 +242,7 @@ test "visitors see the area's fixes without their marks, and give a verdict on e
     )
     expect tab.texts(css(".check legend")) == ["Sort (seiri)", "Shine (seiso)"]
     expect tab.texts(css(".check blockquote")) == ["Broken pallets", "Oil under the robot"]
-    expect tab.texts(css(".check .finding p"))
-      == ["Marked low in January 2027", "Marked low in January 2027"]
+    expect tab.texts(css(".check .finding p")) == ["Noted in January 2027", "Noted in January 2027"]
     expect tab.texts(css(".plan p"))
       == ["No plan yet", "Replace the seal", "weld · Due Mar 10, 2027"]
     expect not mate.post_call(Server.sheets.ours(february)).contains("\"mark\":")

@@ -10,6 +10,7 @@ import ./layout { Field }
 pub view PlanNote(plan: ShownPlan?) {
   <div class="plan">
     if plan is some(made) {
+      <small class="muted">"Plan"</small>
       <p>{made.action}</p>
       <p class="muted">
         if made.owner is some(name) { {name} } else { <b class="warning">"No owner"</b> }

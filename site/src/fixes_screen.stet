@@ -29,7 +29,7 @@ view FixesScreen(
   <header id="fixes-top">
     <hgroup>
       <h1>"Fixes"</h1>
-      <p>"Each 1 or 2 stays here until a visitor confirms that it has been put right."</p>
+      <p>"Each 1 or 2 is followed up until a visitor confirms that it has been put right."</p>
     </hgroup>
   </header>
   <div class="filters">

@@ -126,7 +126,7 @@ view VerdictFields(fix: FixToCheck, edit line: Draft<VerdictLine>) {
       <legend class="item-title">{fix.item}</legend>
       for remark in fix.remarks {
         <div class="finding">
-          <p class="muted source">"Marked low in {words.month(remark.month)}"</p>
+          <p class="muted source">"Noted in {words.month(remark.month)}"</p>
           if not remark.text.is_blank() { <blockquote>{remark.text}</blockquote> }
         </div>
       }
