@@ -1,12 +1,15 @@
 import calls { Edit, Seen }
 import test_tabs { css }
 import server/scenarios { kill, start, wait }
+import ./account { signed_in }
 import ./closing { Cancellation }
-import ./factory { Factory, after_january, januarys_sheet, with_teams }
+import ./factory { Crew, Factory, after_january, januarys_sheet, with_teams }
 import ./fixes { ListedFix }
-import ./main { play }
+import ./main { play, play_on }
 import ./plans { new_seal, plan_and_do, send_done, send_plan, welds_fix, welds_work }
+import ./people
 import ./reports
+import ./results
 import ./sheets
 import ./teams { TeamDetails }
 import ./rounds
@@ -183,4 +186,48 @@ test "a canceled round, a missed visit and a resting team leave the fixes as the
     )
     expect all_fixes(plant) == before
   })
+}
+
+// ## Older data
+
+// A scene saved these with the last release that had no fixes. January is as in `after_january`. In
+// February's round Press has a draft, and Paint has handed in a 2 for Sort with no remark.
+const old_log_0: [u8] = embed "../test/before_fixes/state.0"
+const old_log_1: [u8] = embed "../test/before_fixes/state.1"
+const old_log_end: [u8] = embed "../test/before_fixes/state.end"
+
+fn factory_as_saved() -> Factory {
+  admin = signed_in("admin")
+  crews = admin.send(Server.teams.list()).map(team => Crew {
+    name: team.details.name,
+    team_id: team.id,
+    user_id: people.id_of(admin, team.members[0]),
+    member: signed_in(team.members[0]),
+  })
+
+  Factory { admin, crews }
+}
+
+test "rounds that had closed raise no fixes, and a sheet that was in without a remark stands" {
+  play_on(
+    [("data/state.0", old_log_0), ("data/state.1", old_log_1), ("data/state.end", old_log_end)],
+    () => {
+      // Every scene uses the same idempotency keys, and the saved ones last a day.
+      wait(25h)
+      plant = factory_as_saved()
+      (february, press) = (plant.open_round().id, plant.member("Press"))
+      january = press.send(Server.results.of_round(none)) else panic("it has closed")
+      expect january.standings.filter_map(it => it.scores?.adjusted) == [800, 800, 600]
+      expect all_fixes(plant).is_empty()
+      expect press.send(Server.sheets.ours(february)).sheet.idea == "Half done"
+      paints = plant.member("Paint").send(Server.sheets.ours(february)).sheet
+      expect plant.save(february, "Paint", paints) fails e and e.field == "lines[0].remark"
+
+      plant.finish(february)
+      [raised] = all_fixes(plant) else panic("there's one")
+      expect raised.area.name == "Weld" and raised.item == "Sort (seiri)"
+      expect findings(raised) == ["2027-02 Paint 2 "]
+      expect press.send(Server.results.of_round(january.id)) == january
+    },
+  )
 }

@@ -1,0 +1,2 @@
+
+1218804170 23684 36 2 5854
