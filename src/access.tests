@@ -179,6 +179,31 @@ test "a coordinator on the inspected team can't tell what any sealed sheet says,
   })
 }
 
+test "nothing about fixes tells another team or a coordinator what a sealed sheet says"
+    with scenarios {
+  set_time_limit(5m)
+  two_worlds.run(play, worlds => {
+    plant = factory.after_january()
+    (round_id, paint, weld) = (plant.open("2027-02"), plant.member("Paint"), plant.member("Weld"))
+    plans.plan_and_do(plant, "Shine")
+    blank = paint.send(Server.sheets.ours(round_id)).sheet
+    harsh = Sheet { ..filled_in([1; 5]), verdicts: plant.good_sheet(round_id, "Paint").verdicts }
+    kind = plant.good_sheet(round_id, "Paint", verdict: :fixed)
+    _ = worlds.secretly_either(
+      owner: paint,
+      outsiders: [copy weld, copy plant.admin],
+      () => paint.post_call(Server.sheets.save(round_id, Edit.of(blank, harsh), :hand_in)),
+      () => paint.post_call(Server.sheets.save(round_id, Edit.of(blank, kind), :hand_in)),
+    )
+
+    plans.send_done(weld, plans.welds_work(plant, "Shine"), is_done: false)
+    plans.plan_and_do(plant, "Sort")
+    for outsider in [copy weld, copy plant.admin] {
+      _ = outsider.post_call(Server.fixes.list(none, :everything, 0))
+    }
+  })
+}
+
 // Weld and Paint hand in the same sheet.
 fn hand_in_two(plant: Factory, round_id: Str, sheet: Sheet) -> Reply {
   blank = plant.member("Paint").send(Server.sheets.ours(round_id)).sheet

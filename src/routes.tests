@@ -1,16 +1,19 @@
 // Runs generated steps on the server and on a plain model of NOTES.md. The proofs only say what's
 // never allowed, so this also makes sure that all the rest is.
 import calls { Edit, Seen }
+import time { Date }
 import server/scenarios { TestClient, kill, start, wait }
 import ../share/scoring { Mark }
 import ./account { signed_in }
 import ./closing { Cancellation }
 import ./factory { Factory, filled_in, with_teams }
+import ./fixes { ListedFix }
 import ./main { play }
 import ./people { id_of }
+import ./plans { PlanDetails }
 import ./results { RoundResults }
 import ./rounds
-import ./sheets { Intent, Sheet, VerdictLine }
+import ./sheets { Intent, Sheet, Verdict, VerdictLine }
 import ./strictness
 
 with scenarios
@@ -21,6 +24,7 @@ type Person = Int where 0 <= it <= 3
 type Member = Int where 0 <= it <= 2
 type TeamNumber = Int where 0 <= it <= 2
 const coordinator: Person = 3
+const names: List<Text> = ["press", "weld", "paint", "Admin"]
 
 type Step =
   | open
@@ -32,16 +36,33 @@ type Step =
   | cancel
   | finish_round(Mark, Mark, Mark)  // so that a short list of steps gets through several rounds
   | restart
+  | judge(Verdict)  // Later sheets give this to odd-numbered items, and the opposite to the rest.
+  // These two are about the area's first unconfirmed fix.
+  | plan(Person, TeamNumber, owner: Person)
+  | set_done(Person, TeamNumber, Bool)
 
 type Steps = List<Step> where it.size <= 24
 
 // A sheet has the same mark for every item.
 data ModelRound {
   id: Text,
-  marks: Map<Text, Mark> = Map(),  // by the visiting team's id
+  marks: Map<Text, Mark> = Map(),        // by the visiting team's id
+  verdicts: Map<Text, Verdict> = Map(),  // the same
   handed_in: Set<Text> = Set(),
   sides: Set<(Person, Text)> = Set(),  // every team that each person has been on in it
   is_overdue: Bool = false,
+}
+
+// A plan is always due on the day that it's saved.
+data ModelFix {
+  area_id: Text,
+  item_id: Int,
+  findings: List<Text>,
+  owner: Person? = none,
+  due: Date? = none,
+  is_done: Bool = false,
+  failed_checks: Int = 0,
+  confirmed: Text? = none,
 }
 
 type Model {
@@ -50,6 +71,8 @@ type Model {
   intended: List<Text?>,  // for when no round is open
   round: ModelRound? = none,
   published: List<RoundResults> = [],
+  verdict: Verdict = :fixed,
+  fixes: List<ModelFix> = [],
 }
 
 test "the server agrees with a plain model" (steps: Steps) {
@@ -74,6 +97,16 @@ test "the server agrees with the model when people leave teams and are put back"
   ])
 }
 
+test "the server agrees with the model as fixes are raised, planned, reopened and confirmed" {
+  follow([
+    :finish_round(1, 2, 4), :plan(1, 1, 1), :plan(0, 1, 1), :plan(2, 2, 0), :plan(2, 2, 2),
+    :set_done(0, 1, true), :set_done(1, 1, true), :pass_due_date, :judge(:not_fixed),
+    :finish_round(2, 5, 1), :place(1, 0), :place(1, 1), :set_done(1, 1, true), :restart,
+    :judge(:fixed), :save(0, 1, :hand_in), :save(1, 1, :keep_draft), :pass_due_date, :close, :open,
+    :save(2, 2, :hand_in), :cancel, :open, :disable_and_enable(2), :finish_round(3, 3, 3),
+  ])
+}
+
 fn follow(steps: [Step]) {
   play(() => {
     plant = with_teams()
@@ -84,7 +117,9 @@ fn follow(steps: [Step]) {
     for step in steps {
       model.note_sides()
       model.run(step)
+      model.drop_owners_who_left()
       model.check_screens()
+      model.check_fixes()
     }
   })
 }
@@ -122,6 +157,9 @@ fn Model.run(edit self, step: Step) {
       kill()
       start([])
     }
+    :judge(verdict) => @verdict = verdict
+    :plan(person, team, owner) => @plan(person, team, owner)
+    :set_done(person, team, is_done) => @set_done(person, team, is_done)
   }
 }
 
@@ -136,23 +174,27 @@ fn Model.open(edit self) {
 fn Model.save(edit self, person: Person, mark: Mark, intent: Intent) {
   var round = @round else return
   before = @team_ids[person].map(_ => @client(person).send(Server.sheets.ours(round.id)).sheet)
-  verdicts = (before?.verdicts else []).map(line => VerdictLine { ..line, verdict: :not_fixed })
+  verdicts = (before?.verdicts else []).map(line => VerdictLine {
+    ..line,
+    verdict: verdict_on(line.item_id, @verdict),
+  })
+
   change = Edit.of(before else filled_in([]), Sheet { ..filled_in([mark; 5]), verdicts })
   reply = @client(person).post_call(Server.sheets.save(round.id, change, intent))
   expect reply.status() == if before is none { 403 } else { 200 }
   team_id = @team_ids[person] else return
   round.marks.put(team_id, mark)
+  round.verdicts.put(team_id, @verdict)
   if intent is :hand_in { round.handed_in.add(team_id) }
   @round = round
 }
 
-fn Model.place(edit self, person: Person, team_id: Text?) {
-  id = if person == coordinator {
-    id_of(@plant.admin, "admin")
-  } else {
-    @plant.crews[person].user_id
-  }
+fn Model.user_id(self, person: Person) -> Text {
+  if person == coordinator { id_of(@plant.admin, "admin") } else { @plant.crews[person].user_id }
+}
 
+fn Model.place(edit self, person: Person, team_id: Text?) {
+  id = @user_id(person)
   has_to_wait = @round is some(round)
     and team_id is some(team)
     and @team_ids[person] != team
@@ -199,6 +241,9 @@ fn Model.close(edit self) {
     given = if round.handed_in.has(visitor_id) { round.marks.get(visitor_id) } else { none }
     expect standing.scores?.original == given.map(mark => 200 * mark)
     expect standing.scores?.adjusted == given.map(mark => (200 * mark + figure).clamp(0, 1000))
+    if given is some(mark) and round.verdicts.get(visitor_id) is some(verdict) {
+      @settle(standing.host.id, "{standing.visitor.name} in {shown.month}", mark, verdict)
+    }
   }
 
   @published.push(shown)
@@ -206,7 +251,6 @@ fn Model.close(edit self) {
 }
 
 fn Model.check_screens(self) {
-  names = ["press", "weld", "paint", "Admin"]
   for team in @plant.admin.send(Server.teams.list()) {
     for person, name in names {
       expect team.members.has(name) == (@team_ids[person] == team.id)
@@ -228,6 +272,13 @@ fn Model.check_screens(self) {
       ours = @client(person).send(Server.sheets.ours(round.id))
       expect ours.host.id != team_id
       expect ours.sheet.lines.all(line => line.mark == round.marks.get(team_id))
+      to_judge = @fixes.filter(fix => fix.area_id == ours.host.id and fix.confirmed is none)
+      expect ours.sheet.verdicts
+        == to_judge.map(fix => fix.item_id).sorted().map(item_id => VerdictLine {
+          item_id,
+          verdict: round.verdicts.get(team_id).map(it => verdict_on(item_id, it)),
+        })
+
       expect (ours.handed_in_by is not none) == round.handed_in.has(team_id)
     } else {
       expect @client(person).post_call(Server.sheets.ours(round.id)).status() == 403
@@ -239,4 +290,111 @@ fn Model.check_screens(self) {
     expect again.standings.map(it => (it.host.id, it.scores, it.rank))
       == earlier.standings.map(it => (it.host.id, it.scores, it.rank))
   }
+}
+
+// ## Fixes
+
+fn verdict_on(item_id: Int, chosen: Verdict) -> Verdict {
+  if (item_id % 2 == 1) == (chosen is :fixed) { :fixed } else { :not_fixed }
+}
+
+fn Model.settle(edit self, area_id: Str, visit: Str, mark: Mark, chosen: Verdict) {
+  for edit fix in @fixes {
+    if fix.area_id != area_id or fix.confirmed is not none { continue }
+    if verdict_on(fix.item_id, chosen) is :fixed {
+      fix.confirmed = visit
+    } else {
+      fix.is_done = false
+      fix.failed_checks += 1
+    }
+  }
+
+  if mark >= 3 { return }
+  for item_id in 1..=5 {
+    finding = "{mark} from {visit}"
+    match @fixes.find_where(
+      it => it.area_id == area_id and it.item_id == item_id and it.confirmed is none
+    ) {
+      some(i) => @fixes[i].findings.push(finding)
+      none => @fixes.push(ModelFix { area_id, item_id, findings: [finding] })
+    }
+  }
+}
+
+fn Model.drop_owners_who_left(edit self) {
+  for edit fix in @fixes {
+    if fix.confirmed is none and fix.owner is some(owner) and @team_ids[owner] != fix.area_id {
+      fix.owner = none
+    }
+  }
+}
+
+fn Model.today(self) -> Date { @plant.admin.send(Server.rounds.this_month()).today }
+
+// Its position in the model, and what someone on its team would see of it.
+fn Model.first_fix(self, team: TeamNumber) -> (Int, plans.Work)? {
+  area_id = @plant.crews[team].team_id
+  i = try @fixes.find_where(it => it.area_id == area_id and it.confirmed is none)
+  fix = @fixes[i]
+  listed = @plant.admin.send(Server.fixes.list(area_id, :unconfirmed, 0)).fixes
+  id = listed.first_where(it => it.id.item_id == fix.item_id)?.id else panic("it's listed")
+  plan = PlanDetails {
+    action: if fix.due is none { "" } else { "Tidy up" },
+    owner_id: fix.owner.map(owner => @user_id(owner)),
+    due: fix.due,
+  }
+
+  (i, plans.Work { id, plan, is_done: fix.is_done })
+}
+
+fn Model.plan(edit self, person: Person, team: TeamNumber, owner: Person) {
+  (i, work) = @first_fix(team) else return
+  details = PlanDetails { action: "Tidy up", owner_id: @user_id(owner), due: @today() }
+  reply = @client(person).post_call(Server.plans.save(work.id, Edit.of(work.plan, details)))
+  is_allowed = @team_ids[person] == work.id.area_id and @team_ids[owner] == work.id.area_id
+  expect (reply.status() == 200) == is_allowed
+  if is_allowed { (@fixes[i].owner, @fixes[i].due) = (owner, details.due) }
+}
+
+fn Model.set_done(edit self, person: Person, team: TeamNumber, is_done: Bool) {
+  (i, work) = @first_fix(team) else return
+  reply = @client(person).post_call(Server.plans.set_done(Seen.of(work), is_done))
+  is_allowed = @team_ids[person] == work.id.area_id and @fixes[i].due is not none
+  expect (reply.status() == 200) == is_allowed
+  if is_allowed { @fixes[i].is_done = is_done }
+}
+
+fn Model.check_fixes(self) {
+  var listed = List<ListedFix>()
+  loop {
+    page = @plant.admin.send(Server.fixes.list(none, :everything, listed.size))
+    listed.extend(page.fixes)
+    if not page.has_more { break }
+  }
+
+  // A close adds its fixes to the model in order of rank, so they have to be sorted.
+  today = @today()
+  expected = @fixes.sorted_by(
+    fix => (
+      not is_overdue(fix, today),
+      fix.findings[0].cut_last(' ').1 else "",
+      @plant.crews.first_where(crew => crew.team_id == fix.area_id)?.name else "",
+      fix.item_id,
+    )
+  )
+
+  expect listed.size == expected.size
+  for i, fix in expected {
+    shown = listed[i]
+    expect shown.area.id == fix.area_id and shown.id.item_id == fix.item_id
+    expect shown.findings.map(it => "{it.mark} from {it.visitor} in {it.month}") == fix.findings
+    expect shown.plan?.owner == fix.owner.map(owner => names[owner]) and shown.plan?.due == fix.due
+    expect shown.confirmation.map(it => "{it.visitor} in {it.month}") == fix.confirmed
+    expect shown.failed_checks == fix.failed_checks and shown.is_overdue == is_overdue(fix, today)
+    expect (shown.state is :done) == (fix.is_done and fix.confirmed is none)
+  }
+}
+
+fn is_overdue(fix: ModelFix, today: Date) -> Bool {
+  fix.confirmed is none and not fix.is_done and fix.due is some(due) and today > due
 }
