@@ -32,9 +32,7 @@ export mutation close(staff: Staff, edit db: State, edit tx: Tx, round_id: Text)
     })
   }
 
-  for visit in history.visits(db, viewer, round_id, round) {
-    if visit.inspection is some(made) { settling.settle_area(edit db, made, round.checklist) }
-  }
+  settling.settle(edit db, viewer, round_id, round)
 }
 
 // What a coordinator knew that they'd be throwing away.

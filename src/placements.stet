@@ -2,7 +2,7 @@
 // wait for the round to end. Otherwise someone could score their own area, or step across to read
 // the sheet about it.
 import calls
-import ./state { Fix, FixPlan, Move, State }
+import ./state { Fix, FixKey, FixPlan, Move, State }
 
 // Takes someone off any other team, and puts them on this one as soon as they may join it.
 pub fn place(edit db: State, user_id: Str, team_id: Text?, asked_by: Str) {
@@ -37,11 +37,39 @@ pub fn must_wait(db: State, user_id: Str, team_id: Str, asked_by: Str) -> Bool {
 
 // For someone who is about to leave their team. Being put back doesn't make them the owner again.
 pub fn give_up_fixes(edit db: State, user_id: Str) {
+  claim identical(db, State { ..old db, fixes: db.fixes })
+  claim every key: FixKey {
+    saved = (old db).fixes.row(key)
+    identical(
+      db.fixes.row(key),
+      if db.team_of(user_id) == key.0 { disowned(saved, user_id) } else { saved },
+    )
+  }
+
   team_id = db.team_of(user_id) else return
-  for key in db.fixes.keys_in(:under(team_id)) {
+  keys = db.fixes.keys_in(:under(team_id))
+  for done, key in keys {
+    invariant every other: FixKey {
+      saved = (old db).fixes.row(other)
+      identical(
+        db.fixes.row(other),
+        if keys[..done].has(other) { disowned(saved, user_id) } else { saved },
+      )
+    }
+
     if db.fixes.get(key) is some(fix) and fix.plan is some(plan) and plan.owner_id == user_id {
       db.fixes.put(key, Fix { ..fix, plan: FixPlan { ..plan, owner_id: none } })
     }
+  }
+}
+
+spec fn disowned(saved: Fix?, user_id: Str) -> Fix? {
+  fix = try saved
+  plan = fix.plan else return fix
+  if plan.owner_id == user_id {
+    Fix { ..fix, plan: FixPlan { ..plan, owner_id: none } }
+  } else {
+    fix
   }
 }
 

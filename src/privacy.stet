@@ -1,16 +1,18 @@
 // Proves that nobody outside a team can tell what its sheet says while the round is open, or
 // whether it has a draft. Each proof asks a query, swaps all the sheets that are hidden from the
 // caller for any others, and asks again. Nothing calls this code.
-import calls { Edit }
+import calls { Edit, Seen }
 import server/backend { Now, Staff, Tx, User }
 import ./access { Viewer }
 import ./account
 import ./checklist
 import ./closing
 import ./download
+import ./fixes
 import ./history { Plan }
 import ./ideas { Search, Selection }
 import ./people
+import ./plans { FixId, PlanDetails, Work }
 import ./reports
 import ./results
 import ./rounds
@@ -193,7 +195,33 @@ pub fn all_scores(db: State, other: State, user: User) -> ProofOnly<Bool> fails 
   keeps_secrets(db, other, user, it => download.all_scores(user, it))
 }
 
-// ## The mutations that look inside a sheet
+pub fn fix_list(
+  db: State,
+  other: State,
+  user: User,
+  now: Now,
+  area_id: Text?,
+  selection: fixes.Selection,
+  skip: Size,
+) -> ProofOnly<Bool> fails nothing {
+  claim result
+
+  keeps_secrets(db, other, user, it => fixes.list(user, now, it, area_id, selection, skip))
+}
+
+pub fn fix_tally(db: State, other: State, user: User, now: Now) -> ProofOnly<Bool> fails nothing {
+  claim result
+
+  keeps_secrets(db, other, user, it => fixes.our_tally(user, now, it))
+}
+
+pub fn fix_owners(db: State, other: State, user: User) -> ProofOnly<Bool> fails nothing {
+  claim result
+
+  keeps_secrets(db, other, user, it => plans.owners(user, it))
+}
+
+// ## The mutations that look inside a sheet, or work on a fix
 // Each is tried on a copy.
 
 pub fn saving(
@@ -247,5 +275,40 @@ pub fn closing_a_round(
 
     // allow(lost-edit): a dry run
     closing.close(staff, edit trial, edit trial_tx, round_id)
+  })
+}
+
+pub fn planning(
+  db: State,
+  other: State,
+  user: User,
+  tx: Tx,
+  id: FixId,
+  change: Edit<PlanDetails>,
+) -> ProofOnly<Bool> fails nothing {
+  claim result
+
+  keeps_secrets(db, other, user, it => {
+    var (trial, trial_tx) = (copy it, copy tx)
+
+    // allow(lost-edit): a dry run
+    plans.save(user, edit trial, edit trial_tx, id, change)
+  })
+}
+
+pub fn marking_done(
+  db: State,
+  other: State,
+  user: User,
+  seen: Seen<Work>,
+  is_done: Bool,
+) -> ProofOnly<Bool> fails nothing {
+  claim result
+
+  keeps_secrets(db, other, user, it => {
+    var trial = copy it
+
+    // allow(lost-edit): a dry run
+    plans.set_done(user, edit trial, seen, is_done)
   })
 }

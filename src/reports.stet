@@ -38,6 +38,7 @@ export query about(user: User, db: State, round_id: Text, host_id: Text) -> Full
       and db.saved_report(round_id, result.visitor.id) is some(report)
       and result.idea == report.idea
       and result.lines.map(it => Finding { mark: it.mark, remark: it.remark }) == report.findings
+      and lists_just(result.verdicts, report.verdicts)
   }
 
   viewer = access.viewer(db, user)
@@ -70,6 +71,8 @@ fn titled(
   round: Round,
   verdicts: Verdicts,
 ) -> List<GivenVerdict> {
+  claim lists_just(result, verdicts)
+
   given = verdicts.map((item_id, verdict) => GivenVerdict {
     item_id,
     item: access.item_title(db, viewer, item_id, round_id),
@@ -77,6 +80,14 @@ fn titled(
   })
 
   given.sorted_by(it => criteria.place_of(round.checklist, it.item_id))
+}
+
+spec fn lists_just(given: [GivenVerdict], verdicts: Verdicts) -> Bool {
+  given.size == verdicts.size
+    and (every it in given { verdicts.get(it.item_id) == it.verdict })
+    and every item_id, _ in verdicts {
+      any it in given { it.item_id == item_id }
+    }
 }
 
 pub data PastVisit { key round_id: Text, month: YearMonth, visitor: Text, scores: Scores }

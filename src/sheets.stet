@@ -12,7 +12,7 @@ import ./criteria { Criterion }
 import ./fixes { ShownPlan }
 import ./history
 import ./state {
-  DraftFinding, Finding, Idea, IdeaDraft, Remark, Report, ReportDraft, State, Verdicts,
+  DraftFinding, Finding, Idea, IdeaDraft, Remark, Report, ReportDraft, State, Verdicts, VisitKey,
 }
 import ./teams { TeamLabel }
 
@@ -106,6 +106,10 @@ fn saved_sheet(db: State, viewer: Viewer, visit: Assignment) -> Sheet {
 }
 
 fn items_to_judge(db: State, viewer: Viewer, visit: Assignment) -> List<Int> {
+  claim every item_id: Int {
+    result.has(item_id) == db.fixes.has((visit.host_id, item_id))
+  }
+
   access.fixes(db, viewer).keys_in(:under(visit.host_id)).map(key => key.1)
 }
 
@@ -145,16 +149,15 @@ export mutation save(
       and says_the_same(report, result)
   }
 
+  // This is only a step toward the rules' proofs.
+  claim every key: VisitKey {
+    identical(db.reports.row(key), (old db).reports.row(key)) or is_whole(db, key)
+  }
+
   viewer = access.viewer(db, user)
   visit = access.assignment(db, viewer, round_id)
   sheet = change.over(saved_sheet(db, viewer, visit))
-  if sheet.lines.map(line => line.id) != visit.round.checklist.map(criterion => criterion.id) {
-    fail calls.invalid("That sheet doesn't match this round's checklist.")
-  }
-
-  if sheet.verdicts.map(line => line.item_id) != items_to_judge(db, viewer, visit) {
-    fail calls.invalid("That sheet doesn't match the area's fixes.")
-  }
+  check_rows(sheet, visit.round.checklist, items_to_judge(db, viewer, visit))
 
   // A teammate may have handed it in meanwhile, and that isn't taken back.
   key = (round_id, visit.team_id)
@@ -162,16 +165,32 @@ export mutation save(
     db.reports.put(key, Private(visit.team_id, finished(sheet, tx.user_id)))
     db.drafts.remove(key)
   } else {
-    findings = sheet.lines.map(line => DraftFinding { mark: line.mark, remark: line.remark })
-    draft = ReportDraft { findings, idea: sheet.idea, verdicts: verdicts_given(sheet) }
-    db.drafts.put(key, Private(visit.team_id, draft))
+    db.drafts.put(key, Private(visit.team_id, unfinished(sheet)))
   }
 
   sheet
 }
 
+fn check_rows(sheet: Sheet, items: [Criterion], to_judge: [Int]) {
+  if sheet.lines.map(line => line.id) != items.map(criterion => criterion.id) {
+    fail calls.invalid("That sheet doesn't match this round's checklist.")
+  }
+
+  if sheet.verdicts.map(line => line.item_id) != to_judge {
+    fail calls.invalid("That sheet doesn't match the area's fixes.")
+  }
+}
+
+fn unfinished(sheet: Sheet) -> ReportDraft {
+  findings = sheet.lines.map(line => DraftFinding { mark: line.mark, remark: line.remark })
+  ReportDraft { findings, idea: sheet.idea, verdicts: verdicts_given(sheet) }
+}
+
 fn finished(sheet: Sheet, author_id: Str) -> Report {
   claim if succeeds { says_the_same(result, sheet) }
+  claim if succeeds {
+    every finding in result.findings { finding.mark > 2 or not finding.remark.is_blank() }
+  }
 
   var findings = List<Finding>()
   for i, line in sheet.lines {
@@ -195,6 +214,13 @@ fn finished(sheet: Sheet, author_id: Str) -> Report {
 }
 
 fn verdicts_given(sheet: Sheet) -> Verdicts {
+  claim every item_id: Int {
+    result.has(item_id)
+      == any line in sheet.verdicts { line.item_id == item_id and line.verdict is not none }
+  }
+
+  claim every item_id, verdict in result { sheet.verdicts.has(VerdictLine { item_id, verdict }) }
+
   var verdicts = Verdicts()
   for line in sheet.verdicts {
     if line.verdict is some(verdict) { verdicts[line.item_id] = verdict }
@@ -203,8 +229,23 @@ fn verdicts_given(sheet: Sheet) -> Verdicts {
   verdicts
 }
 
+spec fn is_whole(db: State, key: VisitKey) -> Bool {
+  db.rounds.row(key.0) is some(round)
+    and round.ring.teams.has(key.1)
+    and round.ring.host_of(key.1) is some(host_id)
+    and db.saved_report(key.0, key.1) is some(report)
+    and report.findings.size == round.checklist.size
+    and every item_id: Int {
+      report.verdicts.has(item_id) == db.fixes.has((host_id, item_id))
+    }
+}
+
 spec fn says_the_same(report: Report, sheet: Sheet) -> Bool {
   report.idea == sheet.idea
+    and (every line in sheet.verdicts { report.verdicts.has(line.item_id) })
+    and (every item_id, verdict in report.verdicts {
+      sheet.verdicts.has(VerdictLine { item_id, verdict })
+    })
     and report.findings.size == sheet.lines.size
     and every i in 0..sheet.lines.size {
       sheet.lines[i].mark == report.findings[i].mark
