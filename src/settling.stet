@@ -22,15 +22,9 @@ pub fn settle(edit db: State, viewer: Viewer, round_id: Str, round: Round) {
   for done, area_id in round.ring.teams {
     invariant changes_only_fixes(old db, db) and keeps_earlier_confirmations(old db, db, round_id)
     invariant every key: FixKey {
-      is_done = round.ring.teams[..done].has(key.0)
-      is_settled(
-        old db,
-        db,
-        round_id,
-        round,
-        key,
-        if is_done { handed_in(old db, round_id, round, key.0) } else { none },
-      )
+      is_reached = round.ring.teams[..done].has(key.0)
+      applied = if is_reached { handed_in(old db, round_id, round, key.0) } else { none }
+      is_settled(old db, db, round_id, round, key, applied)
     }
 
     inspection = history.inspection_of(db, viewer, round_id, round, area_id) else continue
@@ -42,14 +36,8 @@ fn settle_area(edit db: State, round: Round, inspection: Inspection) {
   spec round_id = inspection.round_id
   claim changes_only_fixes(old db, db) and keeps_earlier_confirmations(old db, db, round_id)
   claim every key: FixKey {
-    is_settled(
-      old db,
-      db,
-      round_id,
-      round,
-      key,
-      if key.0 == inspection.host_id { inspection } else { none },
-    )
+    is_here = key.0 == inspection.host_id
+    is_settled(old db, db, round_id, round, key, if is_here { inspection } else { none })
   }
 
   // A verdict may be on an item that's no longer on the checklist.
@@ -57,8 +45,8 @@ fn settle_area(edit db: State, round: Round, inspection: Inspection) {
   for item_id in item_ids {
     invariant changes_only_fixes(old db, db) and keeps_earlier_confirmations(old db, db, round_id)
     invariant every key: FixKey {
-      is_done = key.0 == inspection.host_id and not _rest.has(key.1)
-      is_settled(old db, db, round_id, round, key, if is_done { inspection } else { none })
+      is_reached = key.0 == inspection.host_id and not _rest.has(key.1)
+      is_settled(old db, db, round_id, round, key, if is_reached { inspection } else { none })
     }
 
     settle_item(edit db, round, inspection, item_id)
@@ -82,10 +70,9 @@ fn settle_item(edit db: State, round: Round, inspection: Inspection, item_id: In
     db.confirmed_fixes.put((round_id, host_id, item_id), confirmed)
   }
 
-  match with_finding(
-    after_verdict(saved, verdict),
-    low_mark_on(inspection, round.checklist, item_id),
-  ) {
+  // The verdict comes first, so "Fixed" with a new low mark raises another fix.
+  low_mark = low_mark_on(inspection, round.checklist, item_id)
+  match with_finding(after_verdict(saved, verdict), low_mark) {
     some(fix) => db.fixes.put(key, fix)
     none => db.fixes.remove(key)
   }
