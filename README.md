@@ -1,6 +1,6 @@
 # Visiting the Next Workshop
 
-A factory's monthly tidiness inspection. The coordinator opens a round, and each team is sent to another's area, where it marks a short checklist and writes down one idea worth borrowing. When the round closes, everyone sees the scores, each beside a score that's adjusted for how strict its visitors tend to be. NOTES.md has the rules.
+A factory's monthly tidiness inspection. The coordinator opens a round, and each team is sent to another's area, where it marks a short checklist and writes down one idea worth borrowing. When the round closes, everyone sees the scores, each beside a score that's adjusted for how strict its visitors tend to be. Each 1 or 2 then becomes a fix, which the area's team plans and a later visitor confirms. NOTES.md has the rules.
 
 ## Starting it
 
@@ -16,9 +16,10 @@ Choose a coordinator who is on no team, since they say who may read each sheet (
 ## How it works
 - **The rotation** puts the teams in a ring, and searches for one that repeats earlier visits least (src/ring.stet and src/rotation.stet).
 - **Strictness** is a least-squares fit of the last 12 rounds' scores to area, month and visitor, pulled toward zero while there's little evidence (src/estimate.stet). The Strictness screen shows the working.
-- **A team that moves to another area** counts as the same area, so a real difference between the two is partly put down to its visitors. To start afresh, do this between rounds: edit the team to leave it out of new rounds, add a new team with another name, and move its people there. The new team's strictness starts afresh too.
+- **A team that moves to another area** counts as the same area, so a real difference between the two is partly put down to its visitors. To start afresh, do this between rounds: edit the team to leave it out of new rounds, add a new team with another name, and move its people there. The new team's strictness starts afresh too, and the old one keeps its fixes.
 - **During a round, leaving a team works at once,** and joining one may wait for the round to end (src/placements.stet).
-- **The data** is in src/state.stet, its rules are in src/rules.stet and src/invariants.stet, and src/access.stet says who sees what. The other files in src/ export what the screens in site/src/ call.
+- **Fixes** are raised, reopened and confirmed only as a round closes (src/settling.stet). Until then a verdict is just part of its sealed sheet. A confirmed fix moves to a table that's only added to, so the years don't slow down the unconfirmed ones.
+- **The data** is in src/state.stet, its rules are in src/rules.stet, src/fix_rules.stet and src/invariants.stet, and src/access.stet says who sees what. The other files in src/ export what the screens in site/src/ call.
 
 ## What's proved
 These rest on Stet's store working as its authors say.
@@ -27,23 +28,29 @@ These rest on Stet's store working as its authors say.
 
 **Saved data.** No mutation breaks these rules, which are in src/rules.stet:
 - A round has just the teams that weren't resting, opens with the factory's checklist, and keeps its visits and that checklist. Rounds open one at a time, each for a later month. A checklist has 1 to 10 items.
-- Only someone who is on the visiting team at the time writes its sheet, and only while the round is open. A sheet that's handed in has a mark for every item, and stays in unless the round is canceled. No draft outlasts its round.
+- Only someone who is on the visiting team at the time writes its sheet, and only while the round is open. A sheet that's handed in has a mark for every item, and stays in unless the round is canceled. Handing in or correcting one takes a remark with each 1 or 2, and a verdict on each of the area's unconfirmed fixes. No draft outlasts its round.
 - No account is on two different teams in the course of a round. While one is open, nobody puts themselves on a team, and nobody joins one whose sheet is in, even if it's the one that they left. Every move that's waiting is made when the round closes or is canceled.
 - A round closes only when every sheet is in or its due date has passed, and with an adjustment for every team. After that its sheets and adjustments never change.
 - Only a coordinator changes teams, who is on them, the checklist or a round. Only a team's members say what it's borrowing, and only of an idea from a closed round, seen in another team's area.
 
+**Fixes.** No mutation breaks these rules either:
+- As a round closes, each 1 or 2 that was handed in is added once to the unconfirmed fix for its area and item, or raises one. Nothing else adds a finding, and none is lost. No area has two unconfirmed fixes for one item. This rests on the items' ids, below.
+- A fix is confirmed just when a round closes in which the area's visitors, who are another team, handed in "Fixed" for it. It records them and the month, and what's saved of it then never changes or disappears. It doesn't take that round's low mark.
+- A "Not fixed" that was handed in makes a fix open at the close, keeps its plan, and counts one failed check. Nothing else counts one.
+- Otherwise only the area's own members change a plan or say whether it's done, except that an owner who leaves the team is taken off it. An unconfirmed fix's owner is always on the team. A new due date is from today to 365 days ahead.
+
 **Leaving a team.** Once a coordinator has set someone's team, that person is on no other, and is either on the chosen one or waiting for it. Someone who has just been disabled is on no team and waiting for none, and enabling them doesn't change that. That a second invitation does the same as setting their team, and that nobody waits who needn't, are only tested.
 
-**Sealed sheets** (src/privacy.stet). Nobody outside a team, coordinator or not, can tell from a reply or a refusal what its sheet says while the round is open, or whether it has a draft. They can tell whether it's handed in.
-- This is proved of the exports themselves: every query but the list of people, and saving a sheet, borrowing an idea and closing a round. The compiler lets no other export look inside a sheet, except by calling one of those. None does, but a new one that did would need its own proof, and nothing would ask for it. Saving a sheet writes to no other table.
+**Sealed sheets** (src/privacy.stet). Nobody outside a team, coordinator or not, can tell from a reply or a refusal what its sheet says while the round is open, verdicts included, or whether it has a draft. They can tell whether it's handed in.
+- This is proved of the exports themselves: every query but the list of people, and saving a sheet, borrowing an idea, planning a fix, marking one done and closing a round. The compiler lets no other export look inside a sheet, except by calling one of those. None does, but a new one that did would need its own proof, and nothing would ask for it. Saving a sheet writes to no other table.
 - "Outside a team" means an account that isn't on it now, which includes one that has been taken off it or is waiting to join it. Who is on it is up to the coordinator, as "What you have to trust" says.
 - That another export doesn't tell whether a draft exists is only tested. The proof says nothing of timing or panics, and takes the caller to be whoever Stet's sign-in says.
 
 **Results.**
-- Handing in a sheet saves, for that person's team, just the marks, remarks and idea that the reply shows. That those are what they typed, and what "Save draft" saves, are only tested.
+- Handing in a sheet saves, for that person's team, just the marks, remarks, verdicts and idea that the reply shows. That those are what they typed, and what "Save draft" saves, are only tested.
 - A closed round's results list each of its areas once, with the score that its own visitor gave, adjusted by the figure that was saved for that visitor. An area has no score just when its sheet wasn't handed in.
 - An area's rank is one more than the number with a higher adjusted score. The best come first, and missed visits last. No team's member or coordinator is refused these results.
-- An area's report has that same sheet's marks, remarks, idea and scores.
+- An area's report has that same sheet's marks, remarks, verdicts, idea and scores.
 - A score is its marks' share of full marks, to the nearest tenth. Adding a strict visitor's figure never lowers it, adding a generous one's never raises it, and it stays between 0 and 100.
 - The latest results are those of the latest month that has closed. The rounds that are picked for the estimate are the latest 12 that have closed, and the rotation is given the earlier rounds in order of month. These rest on the order of ids, below.
 
@@ -51,11 +58,14 @@ These rest on Stet's store working as its authors say.
 - That the rounds' ids are in the order of their months, whenever a round is added. A round that broke this would be refused.
 - That the saved rows agree with one another (src/invariants.stet), when a new release starts. The proofs take it from there.
 - That a ring names no team twice, and that a sheet that's handed in has an idea, whenever one is made.
+- That no two of a checklist's items have the same id, and that a plan's words aren't blank or too long, whenever one is saved.
 
 ## What's only tested
 - The estimate of strictness, against a case worked by hand, and simulated factories whose teams' strictness is known. That a close saves each visitor's own figure.
 - That the rotation varies. With 3 to 12 teams, each has seen every other area within two rounds more than there are teams. After teams join or rest, it takes at most three rounds for each team, which is tested with up to 7. A script opens a round for 500 teams.
 - What the ideas' board, a team's record, the download and the items' averages show, the order of areas that tie, and working out Japan's date.
+- What the Fixes screen, the first screen and the visitors' sheet show of fixes: their order, filters, counts and names, and which are overdue. That a plan is saved as it was typed. A script runs 500 teams through 14 rounds, which raises 37,500 fixes.
+- That data from before there were fixes opens, with a sample in test/before_fixes/.
 - That each route refuses the roles that it should, and that only a coordinator learns a member's email address. Sealed sheets are also tested through the running server, with a coordinator on the inspected team among the outsiders.
 - That allowed changes are accepted. src/routes.tests runs generated steps against a plain model.
 - All that the page shows. Scenes cover stale screens, races, lost replies, crashes and restarts.
@@ -67,7 +77,7 @@ These rest on Stet's store working as its authors say.
 - A sheet or a checklist that's being typed is kept on that device, for the same account's next sign-in.
 
 ## Ready-made parts
-The page uses Stet's look, data_table, sortable, dialog, toasts, avatar and icons. It leaves out tabs, since the ideas' filter is three buttons over one list, and combobox, since a factory's teams fit in a plain select. Stet has no part for charts, so those are drawn here.
+The page uses Stet's look, data_table, sortable, dialog, toasts, avatar and icons. It leaves out tabs, since the ideas' filter is three buttons over one list, and combobox, since a factory's teams, or a team's members, fit in a plain select. The Fixes screen has cards and not a data_table, since each fix has a history of remarks, and their order is set. Stet has no part for charts, so those are drawn here.
 
 ## Putting it online
 Stet's pages are experimental, and `stet doc KNOWN.pages` lists their known bugs.
