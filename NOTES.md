@@ -1,8 +1,10 @@
 # Notes
 
 ## Open questions
-- Should a team that's resting for good be able to drop its fixes? Only a visitor confirms one, so
-  for now they stay on the Fixes screen, and at its top once they're overdue.
+- Should last year's paper rounds be let past the rules for other rounds? For now they aren't. They
+  have to be entered oldest first, before any later round, and for one of the past twelve months.
+  Each has just the teams that aren't resting, and their members fill in the sheets. One in which
+  two teams inspected each other is refused, by rule 2.
 
 ## Rules that always hold
 
@@ -11,15 +13,15 @@
 |-|-|-|
 | Someone who has no team, and is waiting for none | Nothing of the factory's | Ask to be put on a team |
 | Someone who is waiting to join a team when the round ends | What a team's member may, but no sheet | Nothing yet |
-| A team's member | The teams, the checklist, who visits whom, which sheets are in, their own team's sheet, all of a closed round's results, and every area's fixes | Fill in their team's sheet, plan its fixes and mark them done, and say that their team is borrowing an idea |
-| A coordinator | The same, and people's email addresses. Being a coordinator shows them no sheet early | Manage teams, people and the checklist, and open, close or cancel a round |
+| A team's member | The teams, the checklist, who visits whom, which visits were chosen, which sheets are in, their own team's sheet, all of a closed round's results, and every area's fixes | Fill in their team's sheet, plan its fixes and mark them done, and say that their team is borrowing an idea |
+| A coordinator | The same, and people's email addresses. Being a coordinator shows them no sheet early | Manage teams, people and the checklist, open, close or cancel a round, and choose its visits as it opens |
 | An admin | What a coordinator may | What a coordinator may, and give out roles |
 
 ### Visits
 1. Nobody inspects their own area.
 2. With three or more teams, no two inspect each other in the same round.
 3. Every team in a round is given one visit to make and one to receive.
-4. Who visits whom, and the checklist, don't change once a round has opened.
+4. Who visits whom, which visits were chosen, and the checklist don't change once a round has opened.
 5. Only one round is open at a time, and each is for a later month than the one before.
 6. Nobody is on two different teams in the course of one round, so nobody is on both sides of a
    visit. While it's open, a coordinator doesn't put themselves on a team, and nobody joins one whose
@@ -55,6 +57,12 @@
 20. The owner of an unconfirmed fix is on the area's team. If they're taken off it, the fix has no
     owner until one is chosen again, even if they're put back.
 
+### Chosen visits
+21. A round that opens has every visit that was chosen for it, and just those are labeled. Rounds
+    from before visits could be chosen have no labels.
+22. With no choices, a round has the same visits as it would have had before they could be chosen.
+23. Rules 1 to 3 outrank a choice. Choices that no round could keep along with them are refused.
+
 ## Other rules
 - Dates are Japan's, wherever the server or the reader is.
 - A round may be for next month, or for any of the past twelve. Its due date can be moved, but not
@@ -84,9 +92,25 @@
 - Areas are ranked by adjusted score, and equal scores share a rank. A missed visit has no score,
   and is left out of averages and of the estimate.
 - With four teams, one of them may have the same host two months running. Otherwise two pairs of
-  teams could never be compared. With any other number it's rare, and follows a change of teams.
+  teams could never be compared. With any other number it's rare, and follows a change of teams or
+  a chosen visit.
 - A team can't borrow an idea that was seen in its own area.
 - A search of the ideas can be up to 500 characters, as an idea can.
+
+### About chosen visits
+- The form that opens a round has an optional "Choose visits" part, where each team starts as "Let
+  the app choose". Choices are for that round alone, even if it's canceled.
+- A chosen visit may repeat any earlier one. It counts like any other for sheets, scores, strictness,
+  fixes and later rounds' rotation.
+- The app assigns the other visits, and repeats earlier ones as little as it can.
+- With choices, a round may be several separate rings, each of at least three teams. The choices may
+  call for that, or the app may find that it repeats less. With none, it's always one ring.
+- A refusal names the teams at fault, and leaves every choice on the form. Choices are refused if
+  they name a resting team, send a team to its own area, send two to one area, or have two visit each
+  other when there are more. So are those that close a ring and leave out just one or two teams.
+- If a team is rested while a choice names it, the choice stays on the form, marked "resting", until
+  the coordinator changes it.
+- While the round is open, "Who visits whom" labels each chosen visit "Chosen by the coordinator".
 
 ### About fixes
 - A low mark joins the area's unconfirmed fix for that item, or else raises an open one. Each finding
@@ -102,7 +126,8 @@
   they're done, but no marks. Verdicts are shared, drafted, corrected and sealed with the sheet.
 - At the close, "Fixed" confirms a fix, planned or not, and records the visitor and month. "Not fixed"
   makes it open, keeps its plan, and counts a failed check. Verdicts come before the round's low marks.
-- A canceled round, a missed visit or a resting team leaves the fixes as they were.
+- A canceled round, a missed visit or a resting team leaves the fixes as they were. A team that
+  rests for good keeps its fixes, and nobody can drop one.
 - The Fixes screen filters by area and state, starts with the unconfirmed ones, and shows 30 at a
   time. Overdue fixes come first, and then the rest, each by oldest month raised, team name and the
   order of today's checklist. Removed items come after the others.
