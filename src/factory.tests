@@ -31,6 +31,19 @@ pub fn with_teams(names: [Str] = ["Press", "Weld", "Paint"]) -> Factory {
   Factory { admin, crews }
 }
 
+// The one that was on the disk when the scene began.
+pub fn as_saved() -> Factory {
+  admin = signed_in("admin")
+  crews = admin.send(Server.teams.list()).map(team => Crew {
+    name: team.details.name,
+    team_id: team.id,
+    user_id: people.id_of(admin, team.members[0]),
+    member: signed_in(team.members[0]),
+  })
+
+  Factory { admin, crews }
+}
+
 pub fn Factory.crew(self, name: Str) -> Crew {
   @crews.first_where(crew => crew.name == name) else panic("there's no such team")
 }
@@ -47,6 +60,11 @@ pub fn Factory.open(self, for_month: Str = "2027-03") -> Text {
 
 pub fn Factory.open_round(self) -> OpenRound {
   @admin.send(Server.rounds.this_month()).round else panic("no round is open")
+}
+
+// The open round's, as in "Press > Weld".
+pub fn Factory.visits(self) -> List<Text> {
+  @open_round().visits.map(visit => "{visit.visitor.name} > {visit.host.name}")
 }
 
 // A finished sheet for the checklist that a factory starts with. Only low marks have remarks.

@@ -80,3 +80,23 @@ test "whichever teams took part before, each soon sees every other's area" (
   pairs = rings[since..].flat_map(ring => ring.visits())
   expect Set.of(pairs).size == teams.size * (teams.size - 1)
 }
+
+// The last release in which no visit could be chosen planned these in turn. Each letter is a team.
+const rings_before_choices: List<Text> = [
+  "abcd", "adcb", "acdb", "abdc", "adbcef", "acbfed", "aebdfc", "acfde", "ab", "afbecdghi",
+  "adcheifgb", "egfhdabci", "bgcehfd", "bdfaec", "debfca", "acfbed", "eaibhcgdjklmnopqrstuvwxf",
+  "ageficdhbknljmoqprtsuwvx", "dcbihgafjxmpnqorusvtwkel",
+]
+
+fn teams_called(letters: Str) -> List<Text> {
+  List.filled_by(letters.size, i => "{Char(letters[i])}")
+}
+
+test "with no choices, the visits are those that the release before choices would have planned" {
+  var rings = List<Ring>()
+  for letters in rings_before_choices {
+    expected = Ring { teams: teams_called(letters) }
+    expect plan(expected.teams.sorted(), rings) == expected
+    rings.push(expected)
+  }
+}

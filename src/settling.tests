@@ -3,7 +3,7 @@ import test_tabs { css }
 import server/scenarios { kill, start, wait }
 import ./account { signed_in }
 import ./closing { Cancellation }
-import ./factory { Crew, Factory, after_january, januarys_sheet, with_teams }
+import ./factory { Factory, after_january, januarys_sheet, with_teams }
 import ./fixes { ListedFix }
 import ./main { play, play_on }
 import ./plans { new_seal, plan_and_do, send_done, send_plan, welds_fix, welds_work }
@@ -196,25 +196,13 @@ const old_log_0: [u8] = embed "../test/before_fixes/state.0"
 const old_log_1: [u8] = embed "../test/before_fixes/state.1"
 const old_log_end: [u8] = embed "../test/before_fixes/state.end"
 
-fn factory_as_saved() -> Factory {
-  admin = signed_in("admin")
-  crews = admin.send(Server.teams.list()).map(team => Crew {
-    name: team.details.name,
-    team_id: team.id,
-    user_id: people.id_of(admin, team.members[0]),
-    member: signed_in(team.members[0]),
-  })
-
-  Factory { admin, crews }
-}
-
 test "rounds that had closed raise no fixes, and a sheet that was in without a remark stands" {
   play_on(
     [("data/state.0", old_log_0), ("data/state.1", old_log_1), ("data/state.end", old_log_end)],
     () => {
       // Every scene uses the same idempotency keys, and the saved ones last a day.
       wait(25h)
-      plant = factory_as_saved()
+      plant = factory.as_saved()
       (february, press) = (plant.open_round().id, plant.member("Press"))
       january = press.send(Server.results.of_round(none)) else panic("it has closed")
       expect january.standings.filter_map(it => it.scores?.adjusted) == [800, 800, 600]
