@@ -138,7 +138,7 @@ pub fn assignment(db: State, viewer: Viewer, round_id: Str) -> Assignment {
   }
 
   team_id = viewer.team_id else fail calls.forbidden("You aren't on a team, so you have no sheet.")
-  host_id = found.ring.host_of(team_id) else fail calls.forbidden("Your team isn't in this round.")
+  host_id = found.rota.host_of(team_id) else fail calls.forbidden("Your team isn't in this round.")
   Assignment { round_id, round: found, team_id, host_id }
 }
 

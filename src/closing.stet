@@ -23,8 +23,8 @@ export mutation close(staff: Staff, edit db: State, edit tx: Tx, round_id: Text)
   // The round's own scores are part of the evidence, now that it has closed.
   viewer = access.viewer(db, User.of_staff(staff))
   comparisons = history.comparisons(db, viewer)
-  for done, team_id in round.ring.teams {
-    invariant every team in round.ring.teams[..done] { db.allowances.has((round_id, team)) }
+  for done, team_id in round.rota.teams {
+    invariant every team in round.rota.teams[..done] { db.allowances.has((round_id, team)) }
 
     db.allowances.put((round_id, team_id), Allowance {
       strictness: estimate.strictness(comparisons, team_id),

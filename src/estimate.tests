@@ -1,5 +1,5 @@
 import random
-import ./ring { Ring }
+import ./rota { Rota }
 import ./rotation
 
 fn in_month(number: Int) -> YearMonth {
@@ -17,15 +17,15 @@ fn estimates(observations: [Observation], teams: [Text]) -> List<Int> {
 
 // Plays the real rotation, with each score given by the month and the two teams' positions.
 fn played(teams: [Text], months: Int, score: fn(Int, Int, Int) -> Score) -> List<Observation> {
-  var rings = List<Ring>(), observations = List<Observation>()
+  var rotas = List<Rota>(), observations = List<Observation>()
   for month in 0..months {
-    ring = rotation.plan(teams, rings) else panic("there are enough teams")
-    for visit in ring.visits() {
+    rota = rotation.plan(teams, rotas) else panic("there are enough teams")
+    for visit in rota.visits() {
       (some(visitor), some(host)) = (teams.find(visit.visitor), teams.find(visit.host)) else never
       observations.push(saw(month, visit.visitor, visit.host, score(month, visitor, host)))
     }
 
-    rings.push(ring)
+    rotas.push(rota)
   }
 
   observations
@@ -90,16 +90,16 @@ test "with four teams, two that are both strict are told from the other two" {
 }
 
 test "six months after a factory doubles, its strict old teams are told from its generous new ones" {
-  var rings = List<Ring>(), last_year = List<Observation>()
+  var rotas = List<Rota>(), last_year = List<Observation>()
   for month in 0..30 {
     teams = if month < 24 { three } else { six }
-    ring = rotation.plan(teams, rings) else panic("there are enough teams")
-    for visit in ring.visits() {
+    rota = rotation.plan(teams, rotas) else panic("there are enough teams")
+    for visit in rota.visits() {
       score = if three.has(visit.visitor) { 600 } else { 800 }
       if month >= 18 { last_year.push(saw(month, visit.visitor, visit.host, score)) }
     }
 
-    rings.push(ring)
+    rotas.push(rota)
   }
 
   found = estimates(last_year, six)

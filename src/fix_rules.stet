@@ -11,7 +11,7 @@ fn round_closed(before: State, after: State) -> (Text, Round)? {
 
 // The team that visited an area, and the sheet that it handed in.
 fn State.sheet_about(self, round_id: Str, round: Round, area_id: Str) -> (Text, Report)? {
-  visitor_id = try round.ring.visitor_of(area_id)
+  visitor_id = try round.rota.visitor_of(area_id)
   stored = try @reports.get((round_id, visitor_id))
   (visitor_id, try stored.read(private_rows.read_as(visitor_id)))
 }
@@ -57,7 +57,7 @@ fn keeps_its_findings(before: State, after: State) -> Bool {
 fn misses_no_low_mark(before: State, after: State) -> Bool {
   closed = round_closed(before, after)
   (_, round) = closed else return true
-  round.ring.teams.all(area_id => round.checklist.all(item => {
+  round.rota.teams.all(area_id => round.checklist.all(item => {
     low_mark = before.low_mark_given(closed, (area_id, item.id)) else return true
     after.fixes.get((area_id, item.id))?.findings.last() == low_mark
   }))
@@ -69,7 +69,7 @@ fn judges_every_fix(before: State, after: State) -> Bool {
   after.reports.all_changes(before.reports, (key, _, new_report) => {
     stored = new_report else return true
     report = stored.read(private_rows.read_as(key.1)) else return false
-    area_id = after.rounds.get(key.0)?.ring.host_of(key.1) else return false
+    area_id = after.rounds.get(key.0)?.rota.host_of(key.1) else return false
     after.fixes.keys_in(:under(area_id)).all(fix_key => report.verdicts.has(fix_key.1))
       and report.verdicts.all((item_id, _) => after.fixes.has((area_id, item_id)))
   })
@@ -82,7 +82,7 @@ fn is_confirmed_by_visitors(before: State, after: State) -> Bool {
     (confirmed_in, area_id, item_id) = key
     confirmed_in == round_id
       and confirmed.month == round.month
-      and confirmed.visitor_id == round.ring.visitor_of(area_id)
+      and confirmed.visitor_id == round.rota.visitor_of(area_id)
       and confirmed.visitor_id != area_id
       and before.verdict_given(closed, (area_id, item_id)) is some(:fixed)
       and confirmed.fix == before.fixes.get((area_id, item_id))

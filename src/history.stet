@@ -30,7 +30,7 @@ pub fn inspection_of(
 pub data Plan { round_id: Text, month: YearMonth, visitor_id: Text, host_id: Text }
 
 fn planned(round_id: Str, round: Round, host_id: Str) -> Plan? {
-  Plan { round_id, month: round.month, visitor_id: try round.ring.visitor_of(host_id), host_id }
+  Plan { round_id, month: round.month, visitor_id: try round.rota.visitor_of(host_id), host_id }
 }
 
 fn with_sheet(db: State, viewer: Viewer, plan: Plan) -> Inspection? {
@@ -47,9 +47,9 @@ fn with_sheet(db: State, viewer: Viewer, plan: Plan) -> Inspection? {
 pub data Visit { host_id: Text, inspection: Inspection? }
 
 pub fn visits(db: State, viewer: Viewer, round_id: Str, round: Round) -> List<Visit> {
-  claim result.map(it => it.host_id) == round.ring.teams
+  claim result.map(it => it.host_id) == round.rota.teams
 
-  round.ring.teams.map(host_id => Visit {
+  round.rota.teams.map(host_id => Visit {
     host_id,
     inspection: inspection_of(db, viewer, round_id, round, host_id),
   })
@@ -76,7 +76,7 @@ fn plans_in(db: State, viewer: Viewer, round_ids: [Text]) -> List<Plan> {
     every plan in result {
       round_ids.has(plan.round_id)
         and db.rounds.row(plan.round_id) is some(round)
-        and round.ring.teams.has(plan.visitor_id)
+        and round.rota.teams.has(plan.visitor_id)
     }
   }
 
@@ -85,10 +85,10 @@ fn plans_in(db: State, viewer: Viewer, round_ids: [Text]) -> List<Plan> {
 
 fn plans_of(round_id: Str, round: Round) -> List<Plan> {
   claim every plan in result {
-    plan.round_id == round_id and round.ring.teams.has(plan.visitor_id)
+    plan.round_id == round_id and round.rota.teams.has(plan.visitor_id)
   }
 
-  round.ring.teams.filter_map(host_id => planned(round_id, round, host_id))
+  round.rota.teams.filter_map(host_id => planned(round_id, round, host_id))
 }
 
 // Those of one team's area, oldest first.

@@ -67,7 +67,7 @@ fn State.has_valid_rows(self) -> Bool {
 // ## Rounds
 
 fn State.is_valid_round(self, id: Str, round: Round) -> Bool {
-  is_short(round.checklist) and round.ring.teams.all(team => {
+  is_short(round.checklist) and round.rota.teams.all(team => {
     @teams.has(team) and (@open_round_id == id or @allowances.has((id, team)))
   })
 }
@@ -86,8 +86,8 @@ fn State.has_no_loose_ends(self) -> Bool {
 fn rounds_name_real_teams(before: State, after: State) -> Bool {
   after.rounds.all_new_values(
     before.rounds,
-    round => round.ring,
-    ring => ring.teams.all(team => after.teams.has(team)),
+    round => round.rota,
+    rota => rota.teams.all(team => after.teams.has(team)),
   )
 }
 
@@ -107,7 +107,7 @@ fn closed_rounds_are_adjusted(before: State, after: State) -> Bool {
 
 fn State.is_adjusted_if_closed(self, round_id: Str) -> Bool {
   round = @rounds.get(round_id) else return true
-  @open_round_id == round_id or round.ring.teams.all(team => @allowances.has((round_id, team)))
+  @open_round_id == round_id or round.rota.teams.all(team => @allowances.has((round_id, team)))
 }
 
 // ## Sheets
@@ -135,7 +135,7 @@ fn reports_fit_their_rounds(before: State, after: State) -> Bool {
 fn State.fits_its_round(self, key: VisitKey, stored: Private<Report>) -> Bool {
   (round_id, visitor_id) = key
   @rounds.get(round_id) is some(round)
-    and round.ring.teams.has(visitor_id)
+    and round.rota.teams.has(visitor_id)
     and stored.read(private_rows.read_as(visitor_id)) is some(report)
     and report.findings.size == round.checklist.size
 }
@@ -172,6 +172,6 @@ fn borrowed_ideas_are_published(before: State, after: State) -> Bool {
 
 fn State.has_published_idea(self, round_id: Str, host_id: Str) -> Bool {
   @open_round_id != round_id
-    and @rounds.get(round_id)?.ring.visitor_of(host_id) is some(visitor_id)
+    and @rounds.get(round_id)?.rota.visitor_of(host_id) is some(visitor_id)
     and @reports.has((round_id, visitor_id))
 }

@@ -92,7 +92,7 @@ fn standing_of(db: State, viewer: Viewer, round_id: Str, round: Round, visit: Vi
 
   claim if db.is_valid() { succeeds }
 
-  visitor_id = round.ring.visitor_of(visit.host_id) else panic("it's in the ring")
+  visitor_id = round.rota.visitor_of(visit.host_id) else panic("it's in the round")
   Standing {
     host: teams.label(db, viewer, visit.host_id),
     visitor: teams.label(db, viewer, visitor_id),
@@ -137,13 +137,13 @@ fn item_averages(round: Round, found: [Inspection]) -> List<ItemAverage> {
 spec fn lists_each_area_once(db: State, shown: RoundResults) -> Bool {
   db.rounds.row(shown.id) is some(round)
     and shown.month == round.month
-    and is_permutation(shown.standings.map(it => it.host.id), round.ring.teams)
+    and is_permutation(shown.standings.map(it => it.host.id), round.rota.teams)
 }
 
 // The area has the score that its own visitor gave, adjusted by that visitor's figure.
 pub spec fn is_true_to_its_sheet(db: State, round_id: Str, standing: Standing) -> Bool {
   visitor_id = standing.visitor.id
-  db.rounds.row(round_id)?.ring.host_of(visitor_id) == standing.host.id
+  db.rounds.row(round_id)?.rota.host_of(visitor_id) == standing.host.id
     and match (db.saved_report(round_id, visitor_id), standing.scores) {
       (some(report), some(scores)) => are_scores_for(db, round_id, visitor_id, report, scores)
       (none, none) => true

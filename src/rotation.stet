@@ -1,22 +1,22 @@
-// Chooses each round's ring, so that over the months every area is seen by many different teams.
+// Chooses each round's rota, so that over the months every area is seen by many different teams.
 // That's what lets their strictness be compared.
 //
 // Moving everyone along by a fixed step wouldn't do. With four teams, a step of two makes pairs
 // inspect each other, and without it two of the teams never see an area that the other two do.
-import ./ring { Ring }
+import ./rota { Rota }
 
-// `earlier` has the rings of past rounds, oldest first. Returns none for fewer than two teams.
-pub fn plan(teams: [Text], earlier: [Ring]) -> Ring? {
-  claim if result is some(ring) { is_permutation(ring.teams, teams) } else { teams.size < 2 }
+// `earlier` has the rotas of past rounds, oldest first. Returns none for fewer than two teams.
+pub fn plan(teams: [Text], earlier: [Rota]) -> Rota? {
+  claim if result is some(rota) { is_permutation(rota.teams, teams) } else { teams.size < 2 }
 
   if teams.size < 2 { return none }
 
   // The search only says how to sort the teams, so no mistake in it could lose or repeat one.
   order = freshest_order(teams, earlier)
-  Ring { teams: teams.sorted_by(team => order.find(team) else order.size) }
+  Rota { teams: teams.sorted_by(team => order.find(team) else order.size) }
 }
 
-fn freshest_order(teams: [Text], earlier: [Ring]) -> List<Text> {
+fn freshest_order(teams: [Text], earlier: [Rota]) -> List<Text> {
   require teams.size >= 2
 
   staleness = Staleness(teams, earlier)
@@ -38,11 +38,11 @@ type Staleness { costs: List<List<Int>> }
 const repeat_cost = 10_000
 const last_month_cost = 29_000
 
-fn Staleness.new(teams: [Text], earlier: [Ring]) -> Staleness {
+fn Staleness.new(teams: [Text], earlier: [Rota]) -> Staleness {
   var costs = List.filled(teams.size, List.filled(teams.size, 0))
-  for age, ring in earlier {
+  for age, rota in earlier {
     cost = if age == earlier.size - 1 { last_month_cost } else { repeat_cost + age }
-    for visit in ring.visits() {
+    for visit in rota.visits() {
       visitor = teams.find(visit.visitor) else continue
       host = teams.find(visit.host) else continue
       costs[visitor][host] += cost
@@ -50,8 +50,8 @@ fn Staleness.new(teams: [Text], earlier: [Ring]) -> Staleness {
 
     // A visit only counts beyond its fair share of the rounds that both teams were in. Otherwise a
     // new team would have years to catch up on, and the others wouldn't meet until it had.
-    fair_share = (repeat_cost + age) / (ring.teams.size - 1)
-    present = ring.teams.filter_map(team => teams.find(team))
+    fair_share = (repeat_cost + age) / (rota.teams.size - 1)
+    present = rota.teams.filter_map(team => teams.find(team))
     for visitor in present {
       for host in present { costs[visitor][host] -= fair_share }
     }

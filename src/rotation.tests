@@ -1,26 +1,26 @@
 fn teams_of(count: Int) -> List<Text> { List.filled_by(count, number => "team {number}") }
 
-fn rings_for(teams: [Text], months: Int) -> List<Ring> {
-  var rings = List<Ring>()
+fn rotas_for(teams: [Text], months: Int) -> List<Rota> {
+  var rotas = List<Rota>()
   for _ in 0..months {
-    rings.push(plan(teams, rings) else panic("there are enough teams"))
+    rotas.push(plan(teams, rotas) else panic("there are enough teams"))
   }
 
-  rings
+  rotas
 }
 
 expect plan([], []) is none and plan(["press"], []) is none
 
 test "two teams visit each other" {
-  expect rings_for(["a", "b"], 2).all(ring => ring.host_of("a") == "b" and ring.host_of("b") == "a")
+  expect rotas_for(["a", "b"], 2).all(rota => rota.host_of("a") == "b" and rota.host_of("b") == "a")
 }
 
 // The most teams that have the same host as they did the month before, in two years of rounds.
 fn most_repeats(teams: [Text]) -> Int {
-  rings = rings_for(teams, 24)
+  rotas = rotas_for(teams, 24)
   var most = 0
-  for month in 1..rings.size {
-    most = max(most, rings[month].visits().count(visit => rings[month - 1].visits().has(visit)))
+  for month in 1..rotas.size {
+    most = max(most, rotas[month].visits().count(visit => rotas[month - 1].visits().has(visit)))
   }
 
   most
@@ -33,22 +33,22 @@ test "no team has the same host two months running, apart from one team in four"
 
 test "every team has seen every other's area within two months more than there are teams" {
   teams = teams_of(each(3..=12))
-  pairs = rings_for(teams, teams.size + 2).flat_map(ring => ring.visits())
+  pairs = rotas_for(teams, teams.size + 2).flat_map(rota => rota.visits())
   expect Set.of(pairs).size == teams.size * (teams.size - 1)
 }
 
 test "in a large factory, no visit is repeated within a year" {
   teams = teams_of(each(21, 30, 60))
-  expect Set.of(rings_for(teams, 12).flat_map(ring => ring.visits())).size == 12 * teams.size
+  expect Set.of(rotas_for(teams, 12).flat_map(rota => rota.visits())).size == 12 * teams.size
 }
 
 test "teams may join and leave between rounds" (months: List<[Bool; 7]>) {
-  var rings = List<Ring>()
+  var rotas = List<Rota>()
   for takes_part in months {
     teams = teams_among(takes_part)
-    planned = plan(teams, rings)
+    planned = plan(teams, rotas)
     expect planned?.teams.sorted() == if teams.size >= 2 { some(teams) } else { none }
-    if planned is some(ring) { rings.push(ring) }
+    if planned is some(rota) { rotas.push(rota) }
   }
 }
 
@@ -65,19 +65,19 @@ test "whichever teams took part before, each soon sees every other's area" (
   past: Past,
   takes_part: [Bool; 7],
 ) {
-  var rings = List<Ring>()
+  var rotas = List<Rota>()
   for spell in past {
     for _ in 0..spell.months {
-      if plan(teams_among(spell.takes_part), rings) is some(ring) { rings.push(ring) }
+      if plan(teams_among(spell.takes_part), rotas) is some(rota) { rotas.push(rota) }
     }
   }
 
-  (teams, since) = (teams_among(takes_part), rings.size)
+  (teams, since) = (teams_among(takes_part), rotas.size)
   for _ in 0..3 * teams.size {
-    if plan(teams, rings) is some(ring) { rings.push(ring) }
+    if plan(teams, rotas) is some(rota) { rotas.push(rota) }
   }
 
-  pairs = rings[since..].flat_map(ring => ring.visits())
+  pairs = rotas[since..].flat_map(rota => rota.visits())
   expect Set.of(pairs).size == teams.size * (teams.size - 1)
 }
 
@@ -93,10 +93,10 @@ fn teams_called(letters: Str) -> List<Text> {
 }
 
 test "with no choices, the visits are those that the release before choices would have planned" {
-  var rings = List<Ring>()
+  var rotas = List<Rota>()
   for letters in rings_before_choices {
-    expected = Ring { teams: teams_called(letters) }
-    expect plan(expected.teams.sorted(), rings) == expected
-    rings.push(expected)
+    expected = Rota { teams: teams_called(letters) }
+    expect plan(expected.teams.sorted(), rotas) == expected
+    rotas.push(expected)
   }
 }

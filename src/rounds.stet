@@ -38,7 +38,7 @@ export query this_month(user: User, now: Now, db: State) -> ThisMonth {
 
 fn describe(db: State, viewer: Viewer, id: Str, today: Date) -> OpenRound {
   round = access.round(db, viewer, id)
-  visits = round.ring.visits().map(visit => PlannedVisit {
+  visits = round.rota.visits().map(visit => PlannedVisit {
     visitor: teams.label(db, viewer, visit.visitor),
     host: teams.label(db, viewer, visit.host),
     is_handed_in: access.is_handed_in(db, viewer, id, visit.visitor),
@@ -49,7 +49,7 @@ fn describe(db: State, viewer: Viewer, id: Str, today: Date) -> OpenRound {
     month: round.month,
     due: round.due,
     may_close: db.may_close(id, round, today),
-    leaves_us_out: viewer.team_id is some(ours) and not round.ring.teams.has(ours),
+    leaves_us_out: viewer.team_id is some(ours) and not round.rota.teams.has(ours),
     visits,
   }
 }
@@ -62,12 +62,12 @@ export mutation open(_: Staff, edit db: State, edit tx: Tx, month: YearMonth, du
   if db.open_round_id is not none { fail calls.invalid("A round is already open.") }
   check_month(db, tx.now, month)
   check_due(tx.now, due)
-  earlier = past_rounds(db).map(round => round.ring)
-  ring = rotation.plan(db.active_team_ids(), earlier)
+  earlier = past_rounds(db).map(round => round.rota)
+  rota = rotation.plan(db.active_team_ids(), earlier)
     else fail calls.invalid("A round needs at least two teams that aren't resting.")
 
   id = tx.new_id()
-  db.rounds.insert(id, Round { month, due, ring, checklist: db.checklist })
+  db.rounds.insert(id, Round { month, due, rota, checklist: db.checklist })
   db.open_round_id = id
   id
 }

@@ -271,7 +271,7 @@ fn opens_in_turn(before: State, after: State) -> Bool {
 fn has_every_team(before: State, after: State) -> Bool {
   after.rounds.all_changes(before.rounds, (_, old_round, new_round) => {
     (none, some(round)) = (old_round, new_round) else return true
-    (chosen, active) = (round.ring.teams, before.active_team_ids())
+    (chosen, active) = (round.rota.teams, before.active_team_ids())
     active.all(team => chosen.has(team)) and chosen.all(team => active.has(team))
   })
 }
@@ -342,7 +342,7 @@ fn State.may_write(self, user_id: Str, key: VisitKey) -> Bool {
   @open_round_id == round_id
     and @team_of(user_id) == team_id
     and @rounds.get(round_id) is some(round)
-    and round.ring.host_of(team_id) is not none
+    and round.rota.host_of(team_id) is not none
 }
 
 fn reports_are_whole(before: State, after: State) -> Bool {

@@ -19,10 +19,10 @@ pub fn settle(edit db: State, viewer: Viewer, round_id: Str, round: Round) {
 
   claim keeps_earlier_confirmations(old db, db, round_id)
 
-  for done, area_id in round.ring.teams {
+  for done, area_id in round.rota.teams {
     invariant changes_only_fixes(old db, db) and keeps_earlier_confirmations(old db, db, round_id)
     invariant every key: FixKey {
-      is_reached = round.ring.teams[..done].has(key.0)
+      is_reached = round.rota.teams[..done].has(key.0)
       applied = if is_reached { handed_in(old db, round_id, round, key.0) } else { none }
       is_settled(old db, db, round_id, round, key, applied)
     }
@@ -117,7 +117,7 @@ spec fn keeps_earlier_confirmations(before: State, after: State, round_id: Str) 
 }
 
 spec fn handed_in(db: State, round_id: Str, round: Round, host_id: Str) -> Inspection? {
-  visitor_id = try round.ring.visitor_of(host_id)
+  visitor_id = try round.rota.visitor_of(host_id)
   report = try db.saved_report(round_id, visitor_id)
   Inspection { round_id, month: round.month, visitor_id, host_id, report }
 }

@@ -7,7 +7,6 @@ import ./factory { Factory, after_january, januarys_sheet, with_teams }
 import ./fixes { ListedFix }
 import ./main { play, play_on }
 import ./plans { new_seal, plan_and_do, send_done, send_plan, welds_fix, welds_work }
-import ./people
 import ./reports
 import ./results
 import ./sheets

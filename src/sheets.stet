@@ -231,8 +231,8 @@ fn verdicts_given(sheet: Sheet) -> Verdicts {
 
 spec fn is_whole(db: State, key: VisitKey) -> Bool {
   db.rounds.row(key.0) is some(round)
-    and round.ring.teams.has(key.1)
-    and round.ring.host_of(key.1) is some(host_id)
+    and round.rota.teams.has(key.1)
+    and round.rota.host_of(key.1) is some(host_id)
     and db.saved_report(key.0, key.1) is some(report)
     and report.findings.size == round.checklist.size
     and every item_id: Int {

@@ -13,7 +13,7 @@ import server/store
 import ../share/scoring { Mark }
 import ./calendar
 import ./criteria { Criterion }
-import ./ring { Ring }
+import ./rota { Rota }
 import ./roles { Role }
 
 // A form shows the message that follows each `where`. Those that use `unicode.trim` allow text of
@@ -51,7 +51,9 @@ pub data Move { team_id: Text? }
 
 // ## Rounds
 
-pub data Round { month: YearMonth, due: Date, ring: Ring, checklist: List<Criterion> }
+pub data Round { month: YearMonth, due: Date, rota: Rota, checklist: List<Criterion> }
+
+pub Round is store.Row { rota as "ring" }
 
 // ## Sheets
 
@@ -183,7 +185,7 @@ pub spec fn State.is_closed(self, round_id: Str) -> Bool {
 }
 
 pub spec fn State.has_closed_visit(self, round_id: Str, visitor_id: Str) -> Bool {
-  @is_closed(round_id) and @rounds.row(round_id) is some(round) and round.ring.teams.has(visitor_id)
+  @is_closed(round_id) and @rounds.row(round_id) is some(round) and round.rota.teams.has(visitor_id)
 }
 
 // What a visitor handed in. Only a claim can call this, so it shows nothing to anyone.
@@ -216,9 +218,9 @@ pub fn State.is_after_every_round(self, month: YearMonth) -> Bool {
 
 pub fn State.may_close(self, round_id: Str, round: Round, today: Date) -> Bool {
   claim result
-    == (today > round.due or every team in round.ring.teams { @reports.has((round_id, team)) })
+    == (today > round.due or every team in round.rota.teams { @reports.has((round_id, team)) })
 
-  today > round.due or round.ring.teams.all(team => @reports.has((round_id, team)))
+  today > round.due or round.rota.teams.all(team => @reports.has((round_id, team)))
 }
 
 pub const database = saved_state.Database<State>.new()

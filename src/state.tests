@@ -9,7 +9,7 @@ fn round_for(month: time.Month, teams: List<Text> = all_three) -> Round {
   Round {
     month: YearMonth { year: 2027, month },
     due: Date { year: 2027, month, day: 20 },
-    ring: Ring { teams },
+    rota: Rota { teams },
     checklist: criteria.five_s,
   }
 }
