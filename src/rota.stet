@@ -1,7 +1,15 @@
-// Who visits whom in a round. The teams stand in a ring, and each visits the next. The rules about
-// visits all follow from that shape, so no way of choosing a ring can break them.
+// Who visits whom in a round. The teams stand in a ring, and each visits the next. Chosen visits
+// may call for several rings, and then each has at least three teams. The rules about visits all
+// follow from that shape, so no way of choosing the rings can break them.
 
-pub data Rota { teams: List<Text> } where @teams.size >= 2 and has_no_repeats(@teams)
+// `teams` goes ring by ring, and `breaks` has the position at which each begins, after the first.
+pub data Rota { teams: List<Text>, breaks: List<Int> = [] }
+  where @teams.size >= 2 and has_no_repeats(@teams) and leaves_no_small_ring(@breaks, @teams.size)
+
+fn leaves_no_small_ring(breaks: [Int], team_count: Size) -> Bool {
+  breaks.all(at => 3 <= at <= team_count - 3)
+    and breaks.all(at => breaks.all(later => later <= at or later - at >= 3))
+}
 
 fn has_no_repeats(teams: [Text]) -> Bool {
   claim result == every i in 0..teams.size {
@@ -15,16 +23,25 @@ fn has_no_repeats(teams: [Text]) -> Bool {
   true
 }
 
+// Where the ring that has this position starts, and where the next would.
+fn Rota.ring_around(self, position: Int) -> (Int, Int) {
+  start = @breaks.filter(at => at <= position).max() else 0
+  end = @breaks.filter(at => at > position).min() else @teams.size
+  (start, end)
+}
+
 // The team that `visitor` inspects, or none if it isn't in the round.
 pub fn Rota.host_of(self, visitor: Str) -> Text? {
   position = try @teams.find_where(team => team == visitor)
-  @teams[if position == @teams.size - 1 { 0 } else { position + 1 }]
+  (start, end) = @ring_around(position)
+  @teams[if position == end - 1 { start } else { position + 1 }]
 }
 
 // The team that inspects `host`, or none if it isn't in the round.
 pub fn Rota.visitor_of(self, host: Str) -> Text? {
   position = try @teams.find_where(team => team == host)
-  @teams[if position == 0 { @teams.size - 1 } else { position - 1 }]
+  (start, end) = @ring_around(position)
+  @teams[if position == start { end - 1 } else { position - 1 }]
 }
 
 pub data Visit { visitor: Text, host: Text }
@@ -38,7 +55,7 @@ pub fn Rota.visits(self) -> List<Visit> {
   @teams.map(visitor => Visit { visitor, host: @host_of(visitor) else panic("it's in the round") })
 }
 
-// ## The brief's rules, for every ring
+// ## The brief's rules, for every rota
 
 pub proof fn nobody_inspects_their_own_area(rota: Rota, team: Text) {
   claim rota.host_of(team) != team
