@@ -1,3 +1,5 @@
+import ./choices { teams_called }
+
 fn teams_of(count: Int) -> List<Text> { List.filled_by(count, number => "team {number}") }
 
 fn rotas_for(teams: [Text], months: Int) -> List<Rota> {
@@ -87,10 +89,6 @@ const rings_before_choices: List<Text> = [
   "adcheifgb", "egfhdabci", "bgcehfd", "bdfaec", "debfca", "acfbed", "eaibhcgdjklmnopqrstuvwxf",
   "ageficdhbknljmoqprtsuwvx", "dcbihgafjxmpnqorusvtwkel",
 ]
-
-fn teams_called(letters: Str) -> List<Text> {
-  List.filled_by(letters.size, i => "{Char(letters[i])}")
-}
 
 test "with no choices, the visits are those that the release before choices would have planned" {
   var rotas = List<Rota>()
