@@ -1,4 +1,4 @@
-import ./choices { teams_called }
+import ./choices { all_allowed, choosing, has_all, teams_called }
 
 fn teams_of(count: Int) -> List<Text> { List.filled_by(count, number => "team {number}") }
 
@@ -94,7 +94,82 @@ test "with no choices, the visits are those that the release before choices woul
   var rotas = List<Rota>()
   for letters in rings_before_choices {
     expected = Rota { teams: teams_called(letters) }
-    expect plan(expected.teams.sorted(), rotas) == expected
+    expect plan_around(expected.teams.sorted(), rotas, Map()) == expected
     rotas.push(expected)
   }
+}
+
+// ## Chosen visits
+
+fn in_one_ring(letters: Str) -> Rota { Rota { teams: teams_called(letters) } }
+
+fn planned_around(letters: Str, earlier: [Rota], pairs: Str) -> Text {
+  rota = plan_around(teams_called(letters), earlier, choosing(pairs)) else panic("there are enough")
+  rota.visits().map(visit => "{visit.visitor}{visit.host}").join(" ")
+}
+
+test "a chosen visit may repeat last month's, and the others avoid it" {
+  expect planned_around("abcd", [in_one_ring("abcd")], "ab") == "ab bd dc ca"
+}
+
+test "two teams can be chosen to visit each other" {
+  expect planned_around("ab", [], each("ab", "ba", "ba ab")) == "ab ba"
+}
+
+test "choices may close a ring, and the other teams then get one of their own" {
+  expect planned_around("abcdef", [in_one_ring("abcdef")], "ac ce ea") == "ac ce ea bd df fb"
+  expect planned_around("abcdef", [], "fe ed df cb ba ac") == "ac cb ba df fe ed"
+}
+
+test "the app makes separate rings only if that repeats less" {
+  expect planned_around("abcdef", [], "ab bc de ef") == "ab bc cd de ef fa"
+  expect planned_around("abcdef", [in_one_ring("abcdef")], "ab bc de ef") == "ab bc ca de ef fd"
+}
+
+// What the visits repeat, when the same teams have been in every round. One of last month's counts
+// as nearly three older ones.
+fn repeats(way: Choices, past: [Choices]) -> Int {
+  var total = 0
+  for month, earlier in past {
+    weight = if month == past.size - 1 { 29 } else { 10 }
+    total += weight * way.count((visitor, host) => earlier.get(visitor) == host)
+  }
+
+  total
+}
+
+// A month's choices are some of the visits of one allowed round.
+data Picks { way: u16, is_chosen: [Bool; 7] }
+type Year = List<Picks> where it.size <= 12
+
+test "around any choices, no allowed round would have repeated less" (year: Year) {
+  set_time_limit(2m)
+  teams = teams_of(each(3..=7))
+  ways = all_allowed(teams)
+  var rotas = List<Rota>(), past = List<Choices>()
+  for picks in year {
+    var chosen = copy ways[Int(picks.way) % ways.size]
+    chosen.retain((visitor, _) => picks.is_chosen[teams.find(visitor) else never])
+    rota = plan_around(teams, rotas, chosen) else panic("there are enough teams")
+    planned = Map.of(rota.visits(), visit => (visit.visitor, visit.host))
+    candidates = ways.filter(way => has_all(way, chosen))
+    expect candidates.has(planned)
+    if not chosen.is_empty() {
+      expect repeats(planned, past) == candidates.map(way => repeats(way, past)).min()
+    }
+
+    rotas.push(rota)
+    past.push(planned)
+  }
+}
+
+test "in a large factory, only the chosen visit is repeated within a year" {
+  teams = teams_of(each(21, 30, 60))
+  chosen = Map.of([teams[5]], visitor => (visitor, teams[2]))
+  var rotas = List<Rota>()
+  for _ in 0..12 {
+    rotas.push(plan_around(teams, rotas, chosen) else panic("there are enough"))
+  }
+
+  expect Set.of(rotas.flat_map(rota => rota.visits())).size == 12 * (teams.size - 1) + 1
 }
