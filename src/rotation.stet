@@ -153,8 +153,8 @@ fn Staleness.better_cuts(self, order: [Int]) -> (Int, Int, Int)? {
 // Choices can leave one ring no way to avoid a repeat that two rings would. So this starts from
 // the freshest single ring, and tries the other ways of linking the chains for a fresher one.
 
-// Trying every way for nine chains takes less than this. With more, the search may stop early.
-const most_work = 2_000_000
+// Trying every way for ten chains takes less than this. With more, the search may stop early.
+const most_work = 20_000_000
 
 type Linking {
   staleness: Staleness,
