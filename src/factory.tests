@@ -5,6 +5,7 @@ import server/scenarios { TestClient }
 import ../share/scoring { Mark }
 import ./account { signed_in }
 import ./checklist { Checklist, Item }
+import ./choices { Choices }
 import ./closing
 import ./people { invited }
 import ./rounds { OpenRound }
@@ -54,17 +55,27 @@ pub fn month(text: Str) -> YearMonth { YearMonth.parse(text) else panic("that is
 pub fn day(text: Str) -> Date { Date.parse(text) else panic("that isn't a date") }
 
 // A scene starts on 1 March 2027. Returns the round's id.
-pub fn Factory.open(self, for_month: Str = "2027-03") -> Text {
-  @admin.send(Server.rounds.open(month(for_month), day("2027-03-05")))
+pub fn Factory.open(self, for_month: Str = "2027-03", chosen: [Str] = []) -> Text {
+  @admin.send(Server.rounds.open(month(for_month), day("2027-03-05"), @choices(chosen)))
+}
+
+// Each is written as "Press > Weld".
+pub fn Factory.choices(self, visits: [Str]) -> Choices {
+  Map.of(visits, visit => {
+    (visitor, some(host)) = visit.cut_text(" > ") else panic("that isn't a visit")
+    (@crew(visitor).team_id, @crew(host).team_id)
+  })
 }
 
 pub fn Factory.open_round(self) -> OpenRound {
   @admin.send(Server.rounds.this_month()).round else panic("no round is open")
 }
 
-// The open round's, as in "Press > Weld".
+// The open round's, as in "Press > Weld", or "Press > Weld (chosen)".
 pub fn Factory.visits(self) -> List<Text> {
-  @open_round().visits.map(visit => "{visit.visitor.name} > {visit.host.name}")
+  @open_round().visits.map(visit => {
+    "{visit.visitor.name} > {visit.host.name}{if visit.is_chosen { " (chosen)" } else { "" }}"
+  })
 }
 
 // A finished sheet for the checklist that a factory starts with. Only low marks have remarks.
@@ -88,6 +99,12 @@ pub fn Factory.hand_in(
 ) {
   verdicts = @good_sheet(round_id, team_name).verdicts
   @save(round_id, team_name, Sheet { ..filled_in(marks, idea), verdicts })
+}
+
+pub fn Factory.rest(self, team_name: Str) {
+  working = TeamDetails { name: team_name, area: "{team_name} shop" }
+  change = Edit.of(working, TeamDetails { ..working, is_resting: true })
+  _ = @admin.send(Server.teams.update(@crew(team_name).team_id, change))
 }
 
 pub fn Factory.close(self, round_id: Str) { @admin.send(Server.closing.close(round_id)) }

@@ -4,11 +4,12 @@ import time { Date, YearMonth }
 import server/backend { Now, Staff, Tx, User }
 import ./access { Viewer }
 import ./calendar
+import ./choices { Choices, Clash }
 import ./rotation
 import ./state { Round, State }
 import ./teams { TeamLabel }
 
-pub data PlannedVisit { visitor: TeamLabel, host: TeamLabel, is_handed_in: Bool }
+pub data PlannedVisit { visitor: TeamLabel, host: TeamLabel, is_handed_in: Bool, is_chosen: Bool }
 
 pub data OpenRound {
   id: Text,
@@ -16,7 +17,7 @@ pub data OpenRound {
   due: Date,
   may_close: Bool,
   leaves_us_out: Bool,         // The viewer's team was resting when it opened, or is newer.
-  visits: List<PlannedVisit>,  // in the ring's order
+  visits: List<PlannedVisit>,  // ring by ring, each in its order
 }
 
 pub data ThisMonth {
@@ -42,6 +43,7 @@ fn describe(db: State, viewer: Viewer, id: Str, today: Date) -> OpenRound {
     visitor: teams.label(db, viewer, visit.visitor),
     host: teams.label(db, viewer, visit.host),
     is_handed_in: access.is_handed_in(db, viewer, id, visit.visitor),
+    is_chosen: round.chosen_visitors.has(visit.visitor),
   })
 
   OpenRound {
@@ -58,18 +60,50 @@ fn latest_month(db: State) -> YearMonth? {
   db.rounds.all().values().map(round => round.month).max()
 }
 
-export mutation open(_: Staff, edit db: State, edit tx: Tx, month: YearMonth, due: Date) -> Text {
+export mutation open(
+  _: Staff,
+  edit db: State,
+  edit tx: Tx,
+  month: YearMonth,
+  due: Date,
+  chosen: Choices = Map(),
+) -> Text {
   if db.open_round_id is not none { fail calls.invalid("A round is already open.") }
   check_month(db, tx.now, month)
   check_due(tx.now, due)
   earlier = past_rounds(db).map(round => round.rota)
-  rota = rotation.plan(db.active_team_ids(), earlier)
-    else fail calls.invalid("A round needs at least two teams that aren't resting.")
+  planned = rotation.plan_around(db.active_team_ids(), earlier, chosen) catch clash {
+    fail calls.invalid(explain(db, clash))
+  }
 
+  rota = planned else fail calls.invalid("A round needs at least two teams that aren't resting.")
   id = tx.new_id()
-  db.rounds.insert(id, Round { month, due, rota, checklist: db.checklist })
+  round = Round { month, due, rota, checklist: db.checklist, chosen_visitors: chosen.keys() }
+  db.rounds.insert(id, round)
   db.open_round_id = id
   id
+}
+
+fn explain(db: State, clash: Clash) -> Text {
+  match clash {
+    :not_taking_part(ids) if ids.size == 1 =>
+      "{names(db, ids)} is resting, and can't be in a chosen visit."
+    :not_taking_part(ids) => "{names(db, ids)} are resting, and can't be in a chosen visit."
+    :own_area(id) => "{names(db, [id])} can't visit its own area."
+    :same_host(one, other, host) =>
+      "{names(db, [one, other])} can't both visit {names(db, [host])}."
+    :each_other(one, other) => "{names(db, [one, other])} can't visit each other in the same round."
+    :left_over(ids) if ids.size == 1 =>
+      "These choices leave {names(db, ids)} no other area to visit."
+    :left_over(ids) =>
+      "These choices leave {names(db, ids)} only each other to visit, which isn't allowed."
+  }
+}
+
+fn names(db: State, team_ids: [Text]) -> Text {
+  team_ids
+    .map(id => db.teams.get(id)?.name else fail calls.not_found("There's no such team."))
+    .join(" and ")
 }
 
 // The rotation takes the last of these to be last month's.

@@ -1,10 +1,11 @@
 import tasks
 import test_tabs { css }
 import server/scenarios { kill, start, wait }
-import ./factory { day, month, with_teams }
+import ./factory { Factory, day, month, with_teams }
 import ./fixes
 import ./main { play, play_on }
 import ./people { invited }
+import ./results
 import ./sheets
 import ./teams { TeamDetails }
 
@@ -107,6 +108,137 @@ test "the due date that's offered suits the month, unless one has been typed" wi
     tab.type("Month", chosen)
     tab.click("Open the round")
     expect tab.is_visible("{chosen} round") and plant.open_round().due == day(due)
+  })
+}
+
+// ## Chosen visits
+
+const four_teams: [Str] = ["Press", "Weld", "Paint", "Dock"]
+
+fn has_no_round(plant: Factory) -> Bool {
+  plant.admin.send(Server.rounds.this_month()).round is none
+}
+
+test "a team can be sent back to check its own findings, and the rotation counts that visit" {
+  play(() => {
+    plant = factory.after_january()
+    february = plant.open("2027-02", chosen: ["Press > Weld"])
+    expect plant.visits() == ["Press > Weld (chosen)", "Weld > Paint", "Paint > Press"]
+    var sheet = plant.good_sheet(february, "Press", verdict: :not_fixed)
+    sheet.verdicts[1].verdict = :fixed
+    plant.save(february, "Press", sheet)
+    plant.finish(february)
+
+    [sort, shine] = plant.admin.send(Server.fixes.list(none, :everything, 0)).fixes else never
+    expect sort.item == "Sort (seiri)" and shine.item == "Shine (seiso)"
+    expect shine.confirmation.map(it => "{it.visitor} in {it.month}") == "Press in 2027-02"
+    expect sort.confirmation is none and sort.failed_checks == 1
+    _ = plant.open("2027-03")
+    expect plant.visits() == ["Press > Paint", "Paint > Weld", "Weld > Press"]
+  })
+}
+
+test "a round from paper is entered with every visit chosen" {
+  play(() => {
+    plant = with_teams(["Press", "Weld", "Paint", "Dock", "Stores"])
+    chosen: [Str] = [
+      "Press > Paint", "Paint > Stores", "Stores > Weld", "Weld > Dock", "Dock > Press",
+    ]
+    june = plant.open("2026-06", chosen: chosen)
+    expect plant.visits() == chosen.map(visit => "{visit} (chosen)")
+    plant.hand_in(june, "Stores", [5, 4, 4, 3, 3])
+    plant.finish(june)
+    shown = plant.admin.send(Server.results.of_round(june)) else panic("it has closed")
+    weld = shown.standings.first_where(it => it.host.name == "Weld") else panic("it's listed")
+    expect weld.visitor.name == "Stores" and weld.scores?.original == 760
+  })
+}
+
+test "the visits that aren't chosen avoid earlier chosen ones" {
+  play(() => {
+    plant = with_teams(four_teams)
+    all_round: [Str] = ["Press > Weld", "Weld > Paint", "Paint > Dock", "Dock > Press"]
+    plant.finish(plant.open("2027-01", chosen: all_round))
+    _ = plant.open("2027-02", chosen: ["Press > Weld"])
+    expect plant.visits()
+      == ["Press > Weld (chosen)", "Weld > Dock", "Dock > Paint", "Paint > Press"]
+  })
+}
+
+test "a round of two rings outlasts a restart, and each score and fix goes to the right area" {
+  play(() => {
+    plant = with_teams(["Press", "Weld", "Paint", "Dock", "Stores", "Pack"])
+    january = plant.open("2027-01", chosen: ["Press > Weld", "Weld > Paint", "Paint > Press"])
+    kill()
+    start([])
+    expect plant.visits()[3..] == ["Dock > Stores", "Stores > Pack", "Pack > Dock"]
+    plant.hand_in(january, "Paint", [2, 4, 4, 4, 4])
+    plant.hand_in(january, "Pack", [5, 5, 5, 5, 5])
+    plant.finish(january)
+
+    shown = plant.admin.send(Server.results.of_round(january)) else panic("it has closed")
+    marked = shown.standings.filter(it => it.scores?.original != 800)
+    expect marked.map(it => "{it.visitor.name} > {it.host.name}")
+      == ["Pack > Dock", "Paint > Press"]
+    raised = plant.admin.send(Server.fixes.list(none, :everything, 0)).fixes
+    expect raised.map(fix => "{fix.findings[0].visitor} > {fix.area.name}") == ["Paint > Press"]
+  })
+}
+
+test "choices that no round could keep are refused, by the names of their teams" {
+  play(() => {
+    plant = with_teams(["Press", "Weld", "Paint", "Dock", "Stores"])
+    triangle: [Str] = ["Press > Weld", "Weld > Paint", "Paint > Press"]
+    expect plant.open(chosen: ["Press > Press"]) fails e
+      and e.message == "Press can't visit its own area."
+    expect plant.open(chosen: ["Press > Dock", "Weld > Dock"]) fails e
+      and e.message == "Press and Weld can't both visit Dock."
+    expect plant.open(chosen: ["Press > Weld", "Weld > Press"]) fails e
+      and e.message == "Press and Weld can't visit each other in the same round."
+    expect plant.open(chosen: triangle) fails e
+      and e.message
+        == "These choices leave Dock and Stores only each other to visit, which isn't allowed."
+
+    plant.rest("Stores")
+    expect plant.open(chosen: triangle) fails e
+      and e.message == "These choices leave Dock no other area to visit."
+    for name in ["Weld", "Paint", "Dock"] { plant.rest(name) }
+    expect plant.open(chosen: ["Weld > Press", "Press > Dock"]) fails e
+      and e.message == "Weld and Dock are resting, and can't be in a chosen visit."
+
+    made_up = Map.of([plant.crew("Press").team_id], id => (id, "no {id}"))
+    expect plant.admin.send(
+      Server.rounds.open(month("2027-03"), day("2027-03-05"), made_up)
+    ) fails e and e.kind is :not_found
+    expect has_no_round(plant)
+  })
+}
+
+test "a member can't open a round by choosing its visits" {
+  play(() => {
+    plant = with_teams()
+    call = Server.rounds.open(month("2027-01"), day("2027-03-05"), plant.choices(["Press > Paint"]))
+    expect plant.member("Press").send(call) fails e and e.kind is :forbidden
+    expect has_no_round(plant)
+  })
+}
+
+test "of two coordinators who choose at once, the round has just one's choices" {
+  play(() => {
+    simulate(only: [], () => {
+      plant = with_teams()
+      wanted: [Str] = ["Press > Paint", "Weld > Paint"]
+      replies = tasks.map_index(
+        2,
+        i => plant.admin.post_call(
+          Server.rounds.open(month("2027-03"), day("2027-03-05"), plant.choices([wanted[i]]))
+        ),
+      )
+
+      expect replies.count(reply => reply.status() == 200) == 1
+      winner = wanted[if replies[0].status() == 200 { 0 } else { 1 }]
+      expect plant.visits().filter(it => it.ends_with("(chosen)")) == ["{winner} (chosen)"]
+    })
   })
 }
 

@@ -51,7 +51,13 @@ pub data Move { team_id: Text? }
 
 // ## Rounds
 
-pub data Round { month: YearMonth, due: Date, rota: Rota, checklist: List<Criterion> }
+pub data Round {
+  month: YearMonth,
+  due: Date,
+  rota: Rota,
+  checklist: List<Criterion>,
+  chosen_visitors: List<Text> = [],  // the teams whose visits the coordinator chose
+}
 
 pub Round is store.Row { rota as "ring" }
 

@@ -148,7 +148,12 @@ test "a round keeps its month, its visits and its checklist" {
     due: round_for(4).due,
   }))
 
-  altered = each(round_for(4), round_for(3, all_three.reversed()), Round { ..march, checklist: [] })
+  altered = each(
+    round_for(4),
+    round_for(3, all_three.reversed()),
+    Round { ..march, checklist: [] },
+    Round { ..march, chosen_visitors: ["press"] },
+  )
   expect not allows(in_march(), "boss", db => db.rounds.put("mar", altered))
 }
 

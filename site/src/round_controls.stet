@@ -26,7 +26,7 @@ pub view OpenRoundForm(current: ThisMonth) {
       due = max(suggested, @chosen else suggested).last_day()
       <WhoTakesPart active={active}/>
       // allow(unchecked-edit): the fields only suggest a month and a date for a new round.
-      <form class="fields-in-a-row" on.submit={_ = await Server.rounds.open(form)}>
+      <form class="fields-in-a-row" on.submit={_ = await Server.rounds.open(form, chosen: Map())}>
         <div>
           <label>
             "Month"
