@@ -55,6 +55,8 @@ form.card { align-content: start }
 .our-visit { border-color: var(--primary) }
 .rotation { display: flex; flex-wrap: wrap; align-items: center; gap: 1rem 2rem }
 .rotation > * { flex: 1 1 20rem; min-width: 0 }
+.visits .chosen { color: var(--primary-text); font-weight: 600 }
+.rings { display: grid; grid-template-columns: repeat(auto-fit, minmax(min(18rem, 100%), 1fr)) }
 .ring { width: 100%; max-height: 24rem; overflow: visible; color: var(--muted-foreground) }
 .ring .arc { fill: none; stroke: currentColor; stroke-width: 2; stroke-linecap: round; stroke-dasharray: 2 6 }
 .ring .done { color: var(--success) }

@@ -119,6 +119,38 @@ fn has_no_round(plant: Factory) -> Bool {
   plant.admin.send(Server.rounds.this_month()).round is none
 }
 
+test "everyone sees the label on just the chosen visit, also after a restart" with test_tabs {
+  play(() => {
+    plant = with_teams()
+    january = plant.open("2027-01", chosen: ["Press > Paint"])
+    for _ in 0..2 {
+      for viewer in [plant.member("Weld"), copy plant.admin] {
+        expect viewer.open_tab("/").texts(css(".visits li")) == [
+          "Press visits Paint Paint shop Chosen by the coordinator Not yet",
+          "Paint visits Weld Weld shop Not yet",
+          "Weld visits Press Press shop Not yet",
+        ]
+      }
+
+      kill()
+      start([])
+    }
+
+    expect plant.member("Press").send(Server.sheets.ours(january)).host.name == "Paint"
+  })
+}
+
+test "each of a round's rings is drawn by itself" with test_tabs {
+  play(() => {
+    plant = with_teams(["Press", "Weld", "Paint", "Dock", "Stores", "Pack", "Tools"])
+    _ = plant.open(chosen: ["Press > Dock", "Dock > Pack", "Pack > Press"])
+    tab = plant.admin.open_tab("/")
+    expect tab.count(css(".ring")) == 2
+    expect tab.texts(css(".ring:first-child text")) == ["Press", "Dock", "Pack"]
+    expect tab.texts(css(".ring:last-child text")) == ["Weld", "Paint", "Stores", "Tools"]
+  })
+}
+
 test "a team can be sent back to check its own findings, and the rotation counts that visit" {
   play(() => {
     plant = factory.after_january()

@@ -139,6 +139,7 @@ view VisitRow(visit: PlannedVisit) {
     <div>
       <span>"{visit.visitor.name} visits {visit.host.name}"</span>
       <small>{visit.host.area}</small>
+      if visit.is_chosen { <small class="chosen">"Chosen by the coordinator"</small> }
     </div>
     if visit.is_handed_in {
       <span class="badge success">"Handed in"</span>

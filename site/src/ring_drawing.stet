@@ -1,4 +1,4 @@
-// The round's teams on a circle, with an arrow from each to the one that it visits. An arrow
+// Each of the round's rings as a circle of teams, with an arrow from each to the one that it visits. An arrow
 // is dashed until that visit's sheet is in.
 import ../../src/rounds { PlannedVisit }
 
@@ -18,6 +18,24 @@ fn on_circle(degrees: F64, distance: F64 = radius) -> Point {
 pub view RingDrawing(visits: List<PlannedVisit>) {
   if visits.size > most_teams { return }
 
+  <div class="rings">
+    for ring in rings_of(visits) key ring[0].visitor.id { <Ring visits={ring}/> }
+  </div>
+}
+
+// A ring ends with the visit that goes back to its first team.
+fn rings_of(visits: [PlannedVisit]) -> List<List<PlannedVisit>> {
+  var rings = List<List<PlannedVisit>>(), start = 0
+  for i, visit in visits {
+    if visit.host.id != visits[start].visitor.id { continue }
+    rings.push(visits[start..i + 1])
+    start = i + 1
+  }
+
+  rings
+}
+
+view Ring(visits: List<PlannedVisit>) {
   step = 360.0 / F64(visits.size)
 
   <svg
