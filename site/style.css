@@ -55,8 +55,14 @@ form.card { align-content: start }
 .our-visit { border-color: var(--primary) }
 .rotation { display: flex; flex-wrap: wrap; align-items: center; gap: 1rem 2rem }
 .rotation > * { flex: 1 1 20rem; min-width: 0 }
-.visits .chosen { color: var(--primary-text); font-weight: 600 }
-.rings { display: grid; grid-template-columns: repeat(auto-fit, minmax(min(18rem, 100%), 1fr)) }
+.visit-choices { flex-basis: 100%; min-width: 0 }
+/* A refusal goes above the button, where a phone's bar can't hide it. */
+.fields-in-a-row > .visit-choices + button { order: 1; margin-top: 0 }
+.visit-choices ~ .form-error { flex-basis: 100% }
+.hosts { display: grid; grid-template-columns: repeat(auto-fill, minmax(min(13rem, 100%), 1fr)); align-items: end; gap: .75rem 1rem; margin-top: .75rem; overflow-wrap: anywhere }
+.hosts select { width: 100%; min-width: 0 }
+.visits .chosen { color: var(--foreground); font-weight: 600 }
+.rings { display: grid }
 .ring { width: 100%; max-height: 24rem; overflow: visible; color: var(--muted-foreground) }
 .ring .arc { fill: none; stroke: currentColor; stroke-width: 2; stroke-linecap: round; stroke-dasharray: 2 6 }
 .ring .done { color: var(--success) }

@@ -1,6 +1,8 @@
+import calls { Seen }
 import tasks
-import test_tabs { css }
+import test_tabs { BrowserTab, css }
 import server/scenarios { kill, start, wait }
+import ./closing { Cancellation }
 import ./factory { Factory, day, month, with_teams }
 import ./fixes
 import ./main { play, play_on }
@@ -271,6 +273,102 @@ test "of two coordinators who choose at once, the round has just one's choices" 
       winner = wanted[if replies[0].status() == 200 { 0 } else { 1 }]
       expect plant.visits().filter(it => it.ends_with("(chosen)")) == ["{winner} (chosen)"]
     })
+  })
+}
+
+// ## Choosing on the form
+
+// What each team's select shows.
+fn picks(tab: BrowserTab) -> List<Text> { tab.texts(css(".hosts option:checked")) }
+
+const no_picks = List.filled_by(3, _ => Text("Let the app choose"))
+
+test "a coordinator chooses a visit, and the form has none after that round is canceled"
+    with test_tabs {
+  play(() => {
+    plant = with_teams()
+    tab = plant.admin.open_tab("/")
+    tab.type("Month", "January 2027")
+    tab.click("Choose visits")
+    expect picks(tab) == no_picks
+    expect tab.texts(css(".hosts label:first-child option"))
+      == ["Let the app choose", "Weld", "Paint"]
+    tab.type("Press visits", "Paint")
+    tab.type("Weld visits", "Paint")
+    tab.type("Weld visits", "Let the app choose")
+    tab.click("Open the round")
+    expect tab.is_visible("January 2027 round")
+    expect plant.visits() == ["Press > Paint (chosen)", "Paint > Weld", "Weld > Press"]
+
+    tab.click("Cancel the round")
+    tab.click("Throw it away")
+    if each(false, true) { tab.reload() }
+    tab.click("Choose visits")
+    expect picks(tab) == no_picks
+    tab.type("Month", "January 2027")
+    tab.click("Open the round")
+    expect plant.visits() == ["Press > Weld", "Weld > Paint", "Paint > Press"]
+  })
+}
+
+test "choices that are folded away are counted, and still sent" with test_tabs {
+  play(() => {
+    plant = with_teams()
+    tab = plant.admin.open_tab("/")
+    tab.click(css("summary"))
+    tab.type("Press visits", "Paint")
+    tab.click(css("summary"))
+    expect tab.texts(css(".visit-choices")) == ["Choose visits 1 chosen"]
+    tab.click("Open the round")
+    expect plant.visits()[0] == "Press > Paint (chosen)"
+  })
+}
+
+test "choices that weren't sent don't come back for a later round" with test_tabs {
+  play(() => {
+    plant = with_teams()
+    tab = plant.admin.open_tab("/")
+    tab.click("Choose visits")
+    tab.type("Press visits", "Paint")
+    is_away = each(false, true)
+    if is_away { tab.click("Teams") }
+    round_id = plant.open()
+    wait(2s)
+    plant.admin.send(Server.closing.cancel(Seen.of(Cancellation { round_id, sheets_in: 0 })))
+    wait(2s)
+    if is_away { tab.back() }
+    if each(false, true) { tab.reload() }
+    tab.click("Choose visits")
+    expect picks(tab) == no_picks
+  })
+}
+
+test "a choice of a team that has just been rested is refused, and the others stay" with test_tabs {
+  (visitor, host) = each(("Press", "Dock"), ("Dock", "Press"))
+  play(() => {
+    plant = with_teams(four_teams)
+    tab = invited("clerk", :coordinator).0.open_tab("/")
+    tab.click("Choose visits")
+    tab.type("{visitor} visits", host)
+    tab.type("Weld visits", "Paint")
+    plant.rest("Dock")
+    wait(each(0s, 5s))  // The page may have heard of it by now.
+    tab.click("Open the round")
+    expect tab.is_visible("Dock is resting, and can't be in a chosen visit.")
+      and has_no_round(plant)
+
+    wait(5s)
+    if visitor == "Press" {
+      expect picks(tab) == ["Dock (resting)", "Paint", "Let the app choose"]
+      tab.type("Press visits", "Let the app choose")
+    } else {
+      expect picks(tab) == ["Let the app choose", "Paint", "Let the app choose", "Press"]
+      tab.type("Dock (resting) visits", "Let the app choose")
+    }
+
+    expect not tab.has_text(css(".hosts"), "Dock")
+    tab.click("Open the round")
+    expect plant.visits() == ["Press > Weld", "Weld > Paint (chosen)", "Paint > Press"]
   })
 }
 

@@ -1,5 +1,5 @@
-// Each of the round's rings as a circle of teams, with an arrow from each to the one that it visits. An arrow
-// is dashed until that visit's sheet is in.
+// Each of the round's rings as a circle of teams, with an arrow from each to the one that it
+// visits. An arrow is dashed until that visit's sheet is in.
 import ../../src/rounds { PlannedVisit }
 
 const radius = 110.0

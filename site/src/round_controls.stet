@@ -5,35 +5,42 @@ import locale
 import router
 import time { YearMonth }
 import widgets/dialog
+import ../../src/choices { Choices }
 import ../../src/closing { Cancellation }
 import ../../src/rounds { OpenRound, ThisMonth }
 import ../../src/teams { ListedTeam }
 import ./layout { Field }
+import ./visit_choices { VisitChoices }
 import ./words
 
 pub view OpenRoundForm(current: ThisMonth) {
   live all_teams = Server.teams.list()
   live months = current.months_to_open
-  var chosen: YearMonth? = none
+  var chosen_month: YearMonth? = none
+  var chosen_visits = Choices()
 
-  active = (@all_teams else return).filter(team => not team.details.is_resting)
+  teams = @all_teams else return
+  active = teams.filter(team => not team.details.is_resting)
 
   <div class="card stack">
     <h2>"Open a round"</h2>
     if active.size < 2 {
       <FirstSteps/>
     } else if @months.first_where(month => month >= current.today.year_month()) is some(suggested) {
-      due = max(suggested, @chosen else suggested).last_day()
+      due = max(suggested, @chosen_month else suggested).last_day()
       <WhoTakesPart active={active}/>
       // allow(unchecked-edit): the fields only suggest a month and a date for a new round.
-      <form class="fields-in-a-row" on.submit={_ = await Server.rounds.open(form, chosen: Map())}>
+      <form
+        class="fields-in-a-row"
+        on.submit={_ = await Server.rounds.open(form, chosen: @chosen_visits)}
+      >
         <div>
           <label>
             "Month"
             <select
               name="month"
-              value="{@chosen else suggested}"
-              on.change={@chosen = YearMonth.parse(value)}
+              value="{@chosen_month else suggested}"
+              on.change={@chosen_month = YearMonth.parse(value)}
             >
               for month in @months.reversed() key "{month}" {
                 <option value="{month}">{words.month(month)}</option>
@@ -42,6 +49,7 @@ pub view OpenRoundForm(current: ThisMonth) {
           </label>
         </div>
         <Field label="Sheets due" name="due" type="date" value="{due}" required/>
+        <VisitChoices teams={teams} chosen={edit @chosen_visits}/>
         <button class="primary">"Open the round"</button>
       </form>
     } else {
