@@ -28,6 +28,7 @@ const names: List<Text> = ["press", "weld", "paint", "Admin"]
 
 type Step =
   | open
+  | choose(TeamNumber, host: TeamNumber)  // for the next try at opening a round
   | save(Person, Mark, Intent)
   | place(Person, TeamNumber?)
   | disable_and_enable(Member)
@@ -46,6 +47,7 @@ type Steps = List<Step> where it.size <= 24
 // A sheet has the same mark for every item.
 data ModelRound {
   id: Text,
+  chosen: Map<Text, Text>,               // the host's id, by the visiting team's
   marks: Map<Text, Mark> = Map(),        // by the visiting team's id
   verdicts: Map<Text, Verdict> = Map(),  // the same
   handed_in: Set<Text> = Set(),
@@ -70,6 +72,7 @@ type Model {
   team_ids: List<Text?>,  // by person
   intended: List<Text?>,  // for when no round is open
   round: ModelRound? = none,
+  picks: Map<TeamNumber, TeamNumber> = Map(),
   published: List<RoundResults> = [],
   verdict: Verdict = :fixed,
   fixes: List<ModelFix> = [],
@@ -107,6 +110,15 @@ test "the server agrees with the model as fixes are raised, planned, reopened an
   ])
 }
 
+test "the server agrees with the model when visits are chosen, repeated and refused" {
+  follow([
+    :choose(0, 1), :finish_round(2, 4, 1), :choose(0, 1), :choose(2, 0), :restart,
+    :finish_round(1, 3, 5), :cancel, :open, :choose(1, 1), :finish_round(4, 2, 2), :choose(0, 1),
+    :choose(1, 0), :open, :choose(0, 2), :choose(1, 2), :open, :choose(2, 1), :open, :choose(0, 1),
+    :open,
+  ])
+}
+
 fn follow(steps: [Step]) {
   play(() => {
     plant = with_teams()
@@ -139,6 +151,7 @@ fn Model.note_sides(edit self) {
 fn Model.run(edit self, step: Step) {
   match step {
     :open => @open()
+    :choose(visitor, host) => @picks[visitor] = host
     :save(person, mark, intent) => @save(person, mark, intent)
     :place(person, team) => @place(person, team.map(it => @plant.crews[it].team_id))
     :disable_and_enable(member) => @disable_and_enable(member)
@@ -166,9 +179,15 @@ fn Model.run(edit self, step: Step) {
 fn Model.open(edit self) {
   now = @plant.admin.send(Server.rounds.this_month())
   month = now.months_to_open.first() else return
-  reply = @plant.admin.post_call(Server.rounds.open(month, now.today))
-  expect (reply.status() == 200) == (@round is none)
-  if @round is none { @round = ModelRound { id: @plant.open_round().id } }
+  picks = replace(edit @picks, Map())
+  chosen = Map.of(picks.keys(), it => (@plant.crews[it].team_id, @plant.crews[picks[it]].team_id))
+  reply = @plant.admin.post_call(Server.rounds.open(month, now.today, chosen))
+
+  // Three teams can only go round one way or the other.
+  is_possible = [1, 2].any(step => picks.all((visitor, host) => host == (visitor + step) % 3))
+  opens = @round is none and is_possible
+  expect (reply.status() == 200) == opens
+  if opens { @round = ModelRound { id: @plant.open_round().id, chosen } }
 }
 
 fn Model.save(edit self, person: Person, mark: Mark, intent: Intent) {
@@ -251,6 +270,11 @@ fn Model.close(edit self) {
 }
 
 fn Model.check_screens(self) {
+  visits = @plant.admin.send(Server.rounds.this_month()).round?.visits
+  labeled =
+    visits.map(all => Map.of(all.filter(it => it.is_chosen), it => (it.visitor.id, it.host.id)))
+  expect labeled == @round?.chosen
+
   for team in @plant.admin.send(Server.teams.list()) {
     for person, name in names {
       expect team.members.has(name) == (@team_ids[person] == team.id)
