@@ -3,7 +3,8 @@
 of CPU, and prints how long the slowest of each call took.
 
 Every team gives each of ten items a 1 every month, with the longest remark. Half of the fixes are
-confirmed and raised again each time, and the rest keep gaining findings.
+confirmed and raised again each time, and the rest keep gaining findings. The last month is first
+opened with chosen visits, in several ways, and canceled.
 """
 import datetime, http.client, json, os, re, subprocess, sys, tempfile, time
 
@@ -64,6 +65,25 @@ def play_round(admin, members, month):
     return round_id
 
 
+def try_choices(admin, teams, month):
+    threes = [teams[n : n + 3] for n in range(0, len(teams) - 5, 3)]
+    ways = {
+        "one chosen": {teams[0]: teams[1]},
+        "half chosen": dict(zip(teams[::2], teams[1::2])),
+        "all but 20 chosen": {teams[n]: teams[n + 1] for n in range(len(teams) - 1) if n % 25},
+        "all chosen": dict(zip(teams, teams[1:] + teams[:1])),
+        "rings of three": {ring[n - 1]: ring[n] for ring in threes for n in range(3)},
+    }
+    for label, chosen in ways.items():
+        round_id = admin.call("rounds/open", label, month=month, due="9999-12-31", chosen=chosen)
+        visits = admin.call("rounds/this_month", label)["round"]["visits"]
+        hosts = {visit["visitor"]["id"]: visit["host"]["id"] for visit in visits}
+        assert sorted(hosts) == sorted(hosts.values()) == sorted(teams)
+        assert all(hosts[host] != visitor for visitor, host in hosts.items())
+        assert {it["visitor"]["id"]: it["host"]["id"] for it in visits if it["is_chosen"]} == chosen
+        admin.call("closing/cancel", seen={"round_id": round_id, "sheets_in": 0})
+
+
 def run(log):
     admin = signed_in("admin@example.com")
     items = [{"id": n, "title": f"Item {n}", "hint": ""} for n in range(10)]
@@ -72,6 +92,8 @@ def run(log):
     members = [invited(admin, f"member{n}@example.com", team, log) for n, team in enumerate(teams)]
     months = admin.call("rounds/this_month")["months_to_open"]
     for month in months:
+        if month == months[-1]:
+            try_choices(admin, teams, month)
         round_id = play_round(admin, members, month)
 
     member, team, total = members[0], teams[0], TEAM_COUNT * (10 + 5 * (len(months) - 1))
