@@ -28,12 +28,25 @@ pub data ThisMonth {
 }
 
 export query this_month(user: User, now: Now, db: State) -> ThisMonth {
+  // Whoever asks is shown each of the round's visits, labeled just if it was saved as chosen.
+  claim if succeeds and db.open_round_id is some(id) {
+    result.round is some(shown) and db.rounds.row(id) is some(round) and shows(shown.visits, round)
+  }
+
   viewer = access.viewer(db, user)
   ThisMonth {
     today: calendar.today(now),
     round: db.open_round_id.map(id => describe(db, viewer, id, calendar.today(now))),
     months_to_open: calendar.months_to_open(now, latest_month(db)),
     waiting_for: access.awaited_team_id(db, user).map(id => teams.label(db, viewer, id)),
+  }
+}
+
+spec fn shows(visits: [PlannedVisit], round: Round) -> Bool {
+  visits.size == round.rota.teams.size and every i, team in round.rota.teams {
+    visits[i].visitor.id == team
+      and round.rota.host_of(team) == visits[i].host.id
+      and visits[i].is_chosen == round.chosen_visitors.has(team)
   }
 }
 
@@ -68,6 +81,20 @@ export mutation open(
   due: Date,
   chosen: Choices = Map(),
 ) -> Text {
+  // The round has every visit that was chosen, and just those are saved as chosen.
+  claim if succeeds {
+    db.open_round_id == result
+      and db.rounds.row(result) is some(round)
+      and (every visitor, host in chosen { round.rota.host_of(visitor) == host })
+      and every team: Text { round.chosen_visitors.has(team) == chosen.has(team) }
+  }
+
+  // With no choices, the rotation alone decides.
+  claim if succeeds and chosen.is_empty() {
+    db.rounds.row(result)?.rota
+      == rotation.plan((old db).active_team_ids(), past_rounds(old db).map(round => round.rota))
+  }
+
   if db.open_round_id is not none { fail calls.invalid("A round is already open.") }
   check_month(db, tx.now, month)
   check_due(tx.now, due)
