@@ -102,14 +102,15 @@
   the app choose". Choices are for that round alone, even if it's canceled.
 - A chosen visit may repeat any earlier one. It counts like any other for sheets, scores, strictness,
   fixes and later rounds' rotation.
-- The app assigns the other visits, and repeats earlier ones as little as it can.
+- The app assigns the other visits, and repeats earlier ones as little as it can. It weighs them as
+  it does with no choices, so one of last month's counts for nearly three older ones.
 - With choices, a round may be several separate rings, each of at least three teams. The choices may
   call for that, or the app may find that it repeats less. With none, it's always one ring.
 - A refusal names the teams at fault, and leaves every choice on the form. Choices are refused if
   they name a resting team, send a team to its own area, send two to one area, or have two visit each
   other when there are more. So are those that close a ring and leave out just one or two teams.
 - If a team is rested while a choice names it, the choice stays on the form, marked "resting", until
-  the coordinator changes it.
+  the coordinator changes it. Reloading or leaving the screen clears the choices.
 - While the round is open, "Who visits whom" labels each chosen visit "Chosen by the coordinator".
 
 ### About fixes

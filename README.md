@@ -1,6 +1,6 @@
 # Visiting the Next Workshop
 
-A factory's monthly tidiness inspection. The coordinator opens a round, and each team is sent to another's area, where it marks a short checklist and writes down one idea worth borrowing. When the round closes, everyone sees the scores, each beside a score that's adjusted for how strict its visitors tend to be. Each 1 or 2 then becomes a fix, which the area's team plans and a later visitor confirms. NOTES.md has the rules.
+A factory's monthly tidiness inspection. The coordinator opens a round, and each team is sent to another's area, where it marks a short checklist and writes down one idea worth borrowing. The coordinator can choose some or all of the visits. When the round closes, everyone sees the scores, each beside a score that's adjusted for how strict its visitors tend to be. Each 1 or 2 then becomes a fix, which the area's team plans and a later visitor confirms. NOTES.md has the rules.
 
 ## Starting it
 
@@ -14,7 +14,8 @@ Choose a coordinator who is on no team, since they say who may read each sheet (
     stet accept                                                # after a saved type changes
 
 ## How it works
-- **The rotation** puts the teams in a ring, and searches for one that repeats earlier visits least (src/ring.stet and src/rotation.stet).
+- **The rotation** puts the teams in a ring, and searches for one that repeats earlier visits least (src/rota.stet and src/rotation.stet).
+- **Chosen visits** join teams into chains, or close rings of their own (src/choices.stet). The rotation links up the chains, in more than one ring if that repeats less. With up to ten teams left to assign it finds the best way. With more, it takes the best that it finds in a fraction of a second.
 - **Strictness** is a least-squares fit of the last 12 rounds' scores to area, month and visitor, pulled toward zero while there's little evidence (src/estimate.stet). The Strictness screen shows the working.
 - **A team that moves to another area** counts as the same area, so a real difference between the two is partly put down to its visitors. To start afresh, do this between rounds: edit the team to leave it out of new rounds, add a new team with another name, and move its people there. The new team's strictness starts afresh too, and the old one keeps its fixes.
 - **During a round, leaving a team works at once,** and joining one may wait for the round to end (src/placements.stet).
@@ -24,10 +25,12 @@ Choose a coordinator who is on no team, since they say who may read each sheet (
 ## What's proved
 These rest on Stet's store working as its authors say.
 
-**Visits.** In any ring, nobody inspects their own area, each team has one visit to make and one to receive, and with three or more teams no two inspect each other.
+**Visits.** In any round, with or without choices, nobody inspects their own area, each team has one visit to make and one to receive, and with three or more teams no two inspect each other. This rests on the shape of its rings, below.
+
+**Chosen visits.** A round that opens saves just the chosen visits as chosen. While it's open, the first screen is sent each of its visits, with a label on just those. That the round has every chosen visit is checked on every call, and proved only from that check. With no choices, its visits are those of the plain rotation. That those are the same as in earlier releases is only tested.
 
 **Saved data.** No mutation breaks these rules, which are in src/rules.stet:
-- A round has just the teams that weren't resting, opens with the factory's checklist, and keeps its visits and that checklist. Rounds open one at a time, each for a later month. A checklist has 1 to 10 items.
+- A round has just the teams that weren't resting, opens with the factory's checklist, and keeps its visits, their labels and that checklist. Rounds open one at a time, each for a later month. A checklist has 1 to 10 items.
 - Only someone who is on the visiting team at the time writes its sheet, and only while the round is open. A sheet that's handed in has a mark for every item, and stays in unless the round is canceled. Handing in or correcting one takes a remark with each 1 or 2, and a verdict on each of the area's unconfirmed fixes. No draft outlasts its round.
 - No account is on two different teams in the course of a round. While one is open, nobody puts themselves on a team, and nobody joins one whose sheet is in, even if it's the one that they left. Every move that's waiting is made when the round closes or is canceled.
 - A round closes only when every sheet is in or its due date has passed, and with an adjustment for every team. After that its sheets and adjustments never change.
@@ -57,15 +60,17 @@ These rest on Stet's store working as its authors say.
 ## What's checked at run time
 - That the rounds' ids are in the order of their months, whenever a round is added. A round that broke this would be refused.
 - That the saved rows agree with one another (src/invariants.stet), when a new release starts. The proofs take it from there.
-- That a ring names no team twice, and that a sheet that's handed in has an idea, whenever one is made.
+- That a round has every visit that was chosen for it, as it opens.
+- That a round's rings name no team twice, that each has at least three teams if there are several, and that a sheet that's handed in has an idea, whenever one is made.
 - That no two of a checklist's items have the same id, and that a plan's words aren't blank or too long, whenever one is saved.
 
 ## What's only tested
 - The estimate of strictness, against a case worked by hand, and simulated factories whose teams' strictness is known. That a close saves each visitor's own figure.
-- That the rotation varies. With 3 to 12 teams, each has seen every other area within two rounds more than there are teams. After teams join or rest, it takes at most three rounds for each team, which is tested with up to 7. A script opens a round for 500 teams.
+- That the rotation varies. With 3 to 12 teams, each has seen every other area within two rounds more than there are teams. After teams join or rest, it takes at most three rounds for each team, which is tested with up to 7. A script opens a round for 500 teams. With no choices, it plans the same 19 rounds that the release before choices did.
+- That choices are refused just when no round could keep them, for every set of choices with up to 6 teams. That the other visits repeat as little as they can, against every allowed round of up to 7 teams that take part each month. A script opens rounds with choices for 500 teams.
 - What the ideas' board, a team's record, the download and the items' averages show, the order of areas that tie, and working out Japan's date.
 - What the Fixes screen, the first screen and the visitors' sheet show of fixes: their order, filters, counts and names, and which are overdue. That a plan is saved as it was typed. A script runs 500 teams through 14 rounds, which raises 37,500 fixes.
-- That data from before there were fixes opens, with a sample in test/before_fixes/.
+- That data from before there were fixes or chosen visits opens, with samples in test/before_fixes/ and test/before_choices/.
 - That each route refuses the roles that it should, and that only a coordinator learns a member's email address. Sealed sheets are also tested through the running server, with a coordinator on the inspected team among the outsiders.
 - That allowed changes are accepted. src/routes.tests runs generated steps against a plain model.
 - All that the page shows. Scenes cover stale screens, races, lost replies, crashes and restarts.
