@@ -82,7 +82,7 @@ These rest on Stet's store working as its authors say.
 - A sheet or a checklist that's being typed is kept on that device, for the same account's next sign-in.
 
 ## Ready-made parts
-The page uses Stet's look, data_table, sortable, dialog, toasts, avatar and icons. It leaves out tabs, since the ideas' filter is three buttons over one list, and combobox, since a factory's teams, or a team's members, fit in a plain select. The Fixes screen has cards and not a data_table, since each fix has a history of remarks, and their order is set. Stet has no part for charts, so those are drawn here.
+The page uses Stet's look, data_table, sortable, dialog, toasts, avatar and icons. It leaves out tabs, since the ideas' filter is three buttons over one list, and combobox, since a factory's teams, or a team's members, fit in a plain select. "Choose visits" has one for each team, so it's only drawn once it's unfolded. That's quick with 100 teams, and takes several seconds with 500. The Fixes screen has cards and not a data_table, since each fix has a history of remarks, and their order is set. Stet has no part for charts, so those are drawn here.
 
 ## Putting it online
 Stet's pages are experimental, and `stet doc KNOWN.pages` lists their known bugs.
