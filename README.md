@@ -15,7 +15,7 @@ Choose a coordinator who is on no team, since they say who may read each sheet (
 
 ## How it works
 - **The rotation** puts the teams in a ring, and searches for one that repeats earlier visits least (src/rota.stet and src/rotation.stet).
-- **Chosen visits** join teams into chains, or close rings of their own (src/choices.stet). The rotation links up the chains, in more than one ring if that repeats less. With up to ten teams left to assign it finds the best way. With more, it takes the best that it finds in a fraction of a second.
+- **Chosen visits** join teams into chains, or close rings of their own (src/choices.stet). The rotation links up the chains, in more than one ring if that repeats less. With up to ten teams left to assign it finds the way that repeats least, if the same teams have been in every round. With more, it takes the best that it finds in a fraction of a second.
 - **Strictness** is a least-squares fit of the last 12 rounds' scores to area, month and visitor, pulled toward zero while there's little evidence (src/estimate.stet). The Strictness screen shows the working.
 - **A team that moves to another area** counts as the same area, so a real difference between the two is partly put down to its visitors. To start afresh, do this between rounds: edit the team to leave it out of new rounds, add a new team with another name, and move its people there. The new team's strictness starts afresh too, and the old one keeps its fixes.
 - **During a round, leaving a team works at once,** and joining one may wait for the round to end (src/placements.stet).
@@ -23,26 +23,33 @@ Choose a coordinator who is on no team, since they say who may read each sheet (
 - **The data** is in src/state.stet, its rules are in src/rules.stet, src/fix_rules.stet and src/invariants.stet, and src/access.stet says who sees what. The other files in src/ export what the screens in site/src/ call.
 
 ## What's proved
-These rest on Stet's store working as its authors say.
+These rest on Stet's store working as its authors say. They cover what the server saves and sends. What the page shows and sends, the names beside each team and item, and working out today's date in Japan are only tested.
 
-**Visits.** In any round, with or without choices, nobody inspects their own area, each team has one visit to make and one to receive, and with three or more teams no two inspect each other. This rests on the shape of its rings, below.
+**Visits.** In any round, with or without choices, nobody inspects their own area, each team has one visit to make and one to receive, and with three or more teams no two inspect each other. This rests on a check of each round's rings ("What's checked at run time").
 
-**Chosen visits.** A round that opens saves just the chosen visits as chosen. While it's open, the first screen is sent each of its visits, with a label on just those. That the round has every chosen visit is checked on every call, and proved only from that check. With no choices, its visits are those of the plain rotation. That those are the same as in earlier releases is only tested.
+**Chosen visits.**
+- While a round is open, "Who visits whom" has each of its visits, and labels just the chosen ones.
+- A round that opens has every visit that was chosen. This is checked on every call.
+- With no choices, the rotation alone picks the visits. That it picks the same ones as earlier releases did is only tested.
+- How little the other visits repeat earlier ones isn't proved. After teams join or come back from resting, they can repeat more than they need to (REVIEWS.md).
 
-**Saved data.** No mutation breaks these rules, which are in src/rules.stet:
+**Saved data.** No change that anyone makes can break these rules, which are in src/rules.stet:
 - A round has just the teams that weren't resting, opens with the factory's checklist, and keeps its visits, their labels and that checklist. Rounds open one at a time, each for a later month. A checklist has 1 to 10 items.
 - Only someone who is on the visiting team at the time writes its sheet, and only while the round is open. A sheet that's handed in has a mark for every item, and stays in unless the round is canceled. Handing in or correcting one takes a remark with each 1 or 2, and a verdict on each of the area's unconfirmed fixes. No draft outlasts its round.
 - No account is on two different teams in the course of a round. While one is open, nobody puts themselves on a team, and nobody joins one whose sheet is in, even if it's the one that they left. Every move that's waiting is made when the round closes or is canceled.
 - A round closes only when every sheet is in or its due date has passed, and with an adjustment for every team. After that its sheets and adjustments never change.
 - Only a coordinator changes teams, who is on them, the checklist or a round. Only a team's members say what it's borrowing, and only of an idea from a closed round, seen in another team's area.
 
-**Fixes.** No mutation breaks these rules either:
-- As a round closes, each 1 or 2 that was handed in is added once to the unconfirmed fix for its area and item, or raises one. Nothing else adds a finding, and none is lost. No area has two unconfirmed fixes for one item. This rests on the items' ids, below.
-- A fix is confirmed just when a round closes in which the area's visitors, who are another team, handed in "Fixed" for it. It records them and the month, and what's saved of it then never changes or disappears. It doesn't take that round's low mark.
+**Fixes.** No change can break these rules either:
+- As a round closes, each 1 or 2 that was handed in is added once to the unconfirmed fix for its area and item, or raises one. Nothing else adds a finding, and none is lost. No area has two unconfirmed fixes for one item. This rests on a check that the checklist's items have different ids.
+- A fix is confirmed just when a round closes in which the area's visitors, who are another team, handed in "Fixed" for it. It records them and the month, and what's saved of it then never changes or disappears. A 1 or 2 for that item in the same round raises a new fix.
 - A "Not fixed" that was handed in makes a fix open at the close, keeps its plan, and counts one failed check. Nothing else counts one.
 - Otherwise only the area's own members change a plan or say whether it's done, except that an owner who leaves the team is taken off it. An unconfirmed fix's owner is always on the team. A new due date is from today to 365 days ahead.
 
-**Leaving a team.** Once a coordinator has set someone's team, that person is on no other, and is either on the chosen one or waiting for it. Someone who has just been disabled is on no team and waiting for none, and enabling them doesn't change that. That a second invitation does the same as setting their team, and that nobody waits who needn't, are only tested.
+**Leaving a team.**
+- Once a coordinator has saved someone's team, that person is on the team that was saved or waiting for it, and is on no other. That the saved team is the one that the coordinator picked is only tested.
+- Someone who has just been disabled is on no team and waiting for none, and enabling them doesn't change that.
+- That a second invitation does the same as setting their team, and that nobody waits who needn't, are only tested.
 
 **Sealed sheets** (src/privacy.stet). Nobody outside a team, coordinator or not, can tell from a reply or a refusal what its sheet says while the round is open, verdicts included, or whether it has a draft. They can tell whether it's handed in.
 - This is proved of the exports themselves: every query but the list of people, and saving a sheet, borrowing an idea, planning a fix, marking one done and closing a round. The compiler lets no other export look inside a sheet, except by calling one of those. None does, but a new one that did would need its own proof, and nothing would ask for it. Saving a sheet writes to no other table.
@@ -51,11 +58,11 @@ These rest on Stet's store working as its authors say.
 
 **Results.**
 - Handing in a sheet saves, for that person's team, just the marks, remarks, verdicts and idea that the reply shows. That those are what they typed, and what "Save draft" saves, are only tested.
-- A closed round's results list each of its areas once, with the score that its own visitor gave, adjusted by the figure that was saved for that visitor. An area has no score just when its sheet wasn't handed in.
+- A closed round's results list each of its areas once, with the score that its own visitor gave, adjusted by the strictness that was saved for that visitor. That this strictness is worked out correctly is only tested. An area has no score just when its sheet wasn't handed in.
 - An area's rank is one more than the number with a higher adjusted score. The best come first, and missed visits last. No team's member or coordinator is refused these results.
 - An area's report has that same sheet's marks, remarks, verdicts, idea and scores.
-- A score is its marks' share of full marks, to the nearest tenth. Adding a strict visitor's figure never lowers it, adding a generous one's never raises it, and it stays between 0 and 100.
-- The latest results are those of the latest month that has closed. The rounds that are picked for the estimate are the latest 12 that have closed, and the rotation is given the earlier rounds in order of month. These rest on the order of ids, below.
+- A score is its marks' share of full marks, to the nearest tenth. Adjusting it for a strict visitor never lowers it, adjusting it for a generous one never raises it, and it stays between 0 and 100.
+- The latest results are those of the latest month that has closed. The rounds that are picked for the estimate are the latest 12 that have closed, and the rotation is given the earlier rounds in order of month. These rest on a check that the rounds' ids are in the order of their months.
 
 ## What's checked at run time
 - That the rounds' ids are in the order of their months, whenever a round is added. A round that broke this would be refused.
