@@ -7,7 +7,7 @@
 ### Bug: after teams join or come back, the app repeats visits that it needn't
 The ticket and NOTES.md say that the app assigns the visits that weren't chosen, and repeats earlier
 ones as little as it can. NOTES.md also says that it makes separate rings of its own accord when
-that repeats less. Both of these were seen on the built server.
+that repeats less. The two cases below were seen on the built server.
 
 1. Add Press, Weld and Paint. Open and close January, February and March 2026 with no choices. Add
    Dock, Stores and Pack. Open April with Press > Paint chosen.
