@@ -59,3 +59,66 @@ Each of these was tried, and is as README.md or NOTES.md describes it, or isn't 
 - The form in Chromium at phone width, with a team added and one rested while choosing, and after a
   cancel. In scenes: lost and late replies, two tabs on one sheet or the checklist, and a round that
   closes while a plan is being typed.
+
+## 9 January 2027, a second review, at 3c51855
+
+This looked where the review above didn't: fixes as the checklist changes, accounts and mail, the
+sheet on a phone, what the adjustment does to an area that improves, long histories and damaged data.
+It found one small bug. The bug above is still there, since no code has changed.
+
+### Small bug: a fix goes back to its item's old name
+NOTES.md says that an unconfirmed fix goes by its item's latest name, and that a confirmed one keeps
+the name that its item had then. Both cases were seen on the built server. Each starts with Press,
+Weld and Paint, and a closed January in which Press gave Weld 2, 4, 1, 3 and 5.
+
+1. Open February. Rename "Shine (seiso)" to "Oil and chips", and the list of fixes calls Weld's fix
+   that. Paint hands in "Fixed" for it, the others hand in, and February closes.
+   - **Right:** the confirmed fix is "Oil and chips", as it and its item were called just before.
+   - **Got:** "Shine (seiso)", which is what February's sheet called it. If the owner wants the
+     sheet's name, it's NOTES.md that has to change.
+2. With no round open, rename "Sort (seiri)" to "Clutter" and save, and the fix is called "Clutter".
+   Then remove that item and save.
+   - **Right:** the fix is still "Clutter", its item's latest name.
+   - **Got:** "Sort (seiri)", in the list of fixes, on February's sheet and once it's confirmed.
+
+### For the owner to decide
+Each of these was tried, and is as the app or its documents describe it, or isn't covered there.
+- **An area that puts things right can have the best score and still be ranked last.** Three teams
+  all score truthfully. Press and Paint get 80 twice, and Weld gets 60 and then 84. February's
+  adjusted scores are Paint 84.8, Press 80.0 and Weld 79.2, so Paint is named "Tidiest area". With
+  Weld at 60 and then 80 for five months, three equal areas were still ranked 1, 2 and 3 in June. The
+  Strictness screen warns of this for a slip, but fixes now ask every area for just such a change.
+  With five teams and six earlier rounds, the improved area stayed first.
+- **An invitation outlasts the admin who sent it.** An admin invited a second address as an admin,
+  and was then disabled. The link still worked, and gave a new admin. Whoever disables someone who
+  has left has to look through People for their invitations too.
+- **Inviting someone again resets their role.** It's how an expired invitation is renewed, and the
+  form starts at "member". An invited coordinator became a member, with no notice. Their team is kept.
+- **A late "Save draft" changes a sheet that's already in.** Aki changed a 4 to a 3 in the team's
+  finished draft, and pressed it while offline. A teammate then handed in the 4s. When Aki's phone
+  came back, the handed-in sheet got the 3 and Aki as its author. The page said "Saved. Your teammates
+  can carry on from here", with "Handed in by Aki" at the top.
+- **An address with full-width letters, such as ｔａｒｏ@example.com, is accepted for an invitation.**
+  With a relay that takes only ASCII addresses, it's never mailed, and only the server's log says so.
+- **With 500 teams that rest now and then, opening a round takes seconds,** and other people's saves
+  wait for it. It took 3 to 7 s when all came back after a year in which 30 to 60% rested each month.
+  After five years at 5 to 15%, it took 3 to 4.5 s with one visit chosen, where README.md says a
+  fraction of a second. None was refused, and 100 teams never took over 0.2 s.
+- **On a phone,** a long link in an item's hint makes the sheet scroll sideways, and the notice after
+  "Save draft" covers the bottom bar while it's shown.
+
+### What else was tried, with no bug found
+- In Chromium: two teammates' conflicting corrections, two coordinators reordering, adding and
+  removing the checklist's items across a reload, a missing verdict on a reordered checklist, double
+  clicks on "Mark done", "Trying it" and the account buttons, and a search typed by a Japanese IME.
+- In scenes: another team's member signing in on the same device while a sheet is half typed, a
+  session that ends mid-sheet, a page left open over Japan's midnight, and a clock set back 30 days
+  before a restart.
+- Joining with an invited address, a disabled person's link, inviting an active member, ADMIN_EMAIL
+  set to a member's address, and two admins demoting each other at once, 40 times.
+- A data file that was cut short, altered or missing. The server refused to start, and said why.
+- 15 years of rounds for 3 to 14 teams that never changed. No team had the same host two months
+  running, apart from one team in four.
+- Results, strictness, the download and the ideas took about 0.1 s at most with 500 teams and five
+  years. Histories of over 14 months were saved by a scratch build that allowed older months, and
+  then read by the committed one.
