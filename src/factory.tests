@@ -1,12 +1,13 @@
 // A small factory for the scenes to start from.
 import calls { Edit }
 import time { Date, YearMonth }
-import server/scenarios { TestClient }
+import server/scenarios { TestClient, wait }
 import ../share/scoring { Mark }
 import ./account { signed_in }
 import ./checklist { Checklist, Item }
 import ./choices { Choices }
 import ./closing
+import ./main { play_on }
 import ./people { invited }
 import ./rounds { OpenRound }
 import ./sheets { Intent, Line, Sheet, Verdict, VerdictLine }
@@ -181,4 +182,25 @@ pub fn Factory.edit_checklist(self, change: fn(edit List<Item>)) {
   var items: List<Item> = copy seen.items
   change(edit items)
   _ = @admin.send(Server.checklist.update(Edit.of(seen, Checklist { items })))
+}
+
+// ## Older data
+
+const old_log_0: [u8] = embed "../test/before_width/state.0"
+const old_log_1: [u8] = embed "../test/before_width/state.1"
+const old_log_end: [u8] = embed "../test/before_width/state.end"
+
+// A scene saved this with the last release in which the width of letters counted. After January,
+// Sort was renamed "Clutter" and removed. Shine was renamed "Oil and chips" during February, whose
+// close confirmed its fix. "Ｐｒｅｓｓ" was then added, and Ben, an admin, invited Chie as an
+// admin.
+pub fn play_before_width(scene: fn(Factory)) {
+  play_on(
+    [("data/state.0", old_log_0), ("data/state.1", old_log_1), ("data/state.end", old_log_end)],
+    () => {
+      // Every scene uses the same idempotency keys, and the saved ones last a day.
+      wait(25h)
+      scene(as_saved())
+    },
+  )
 }

@@ -193,3 +193,23 @@ test "a member's first screen counts their team's fixes, and links to them" with
     expect plant.admin.open_tab("/").count(counts) == 0
   })
 }
+
+// ## Names
+
+fn names_of(plant: Factory, selection: Selection) -> List<Text> {
+  plant.admin.send(Server.fixes.list(none, selection, 0)).fixes.map(fix => fix.item)
+}
+
+test "fixes in older data keep the names that they showed" {
+  factory.play_before_width(plant => {
+    expect names_of(plant, :unconfirmed) == ["Sort (seiri)"]
+    expect names_of(plant, :confirmed) == ["Shine (seiso)"]
+    plant.edit_checklist(items => { items.retain(item => item.title != "Oil and chips") })
+    march = plant.open(chosen: ["Press > Weld"])
+    expect plant.member("Press").send(Server.sheets.ours(march)).fixes.map(fix => fix.item)
+      == ["Sort (seiri)"]
+    plant.save(march, "Press", plant.good_sheet(march, "Press", verdict: :fixed))
+    plant.finish(march)
+    expect names_of(plant, :confirmed) == ["Sort (seiri)", "Shine (seiso)"]
+  })
+}

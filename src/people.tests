@@ -1,6 +1,7 @@
 import test_tabs { open_tab }
 import server/scenarios { TestClient, anonymous, checkpoint }
 import ./account { mailed_code, signed_in }
+import ./factory
 import ./main { play }
 import ./people
 import ./reset
@@ -57,5 +58,22 @@ test "an admin can disable another, even the first, but not themselves" with sce
     ann.send(Server.people.set_disabled(id_of(ann, "admin"), true))
     expect first.send(Server.people.list()) fails e and e.kind is :signed_out
     expect ann.send(Server.people.set_disabled(ann_id, true)) fails e and e.kind is :forbidden
+  })
+}
+
+// ## Invitations whose sender is disabled or demoted
+
+fn names_listed(staff: TestClient) -> List<Text> {
+  staff.send(Server.people.list()).map(person => person.name)
+}
+
+test "an invitation in older data stands when its sender is disabled, until it's withdrawn"
+    with scenarios {
+  factory.play_before_width(plant => {
+    plant.admin.send(Server.people.set_disabled(id_of(plant.admin, "ben"), true))
+    chie = plant.admin.send(Server.people.list()).last() else panic("someone is listed")
+    expect chie.name == "chie" and chie.is_invited and chie.role is :admin
+    plant.admin.send(Server.people.withdraw(chie.id))
+    expect not names_listed(plant.admin).has("chie")
   })
 }

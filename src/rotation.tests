@@ -99,6 +99,48 @@ test "with no choices, the visits are those that the release before choices woul
   }
 }
 
+// Earlier releases planned each of these lists in turn, for teams that never changed.
+const steady_rings: List<List<Text>> = [
+  ["abc", "acb", "abc", "acb", "abc"],
+  ["abcd", "adcb", "acdb", "abdc", "adbc", "acbd"],
+  [
+    "abcde", "acbed", "adceb", "bdeca", "acdbe", "aedcb",
+    "adebc",
+  ],
+  [
+    "abcdef", "acbdfe", "aecfdb", "dcafbe", "aebfcd", "adbcef",
+    "acbdfe", "abfdec",
+  ],
+  [
+    "abcdefg", "adfegcb", "acebdgf", "aecfbgd", "afdcgbe", "agedbfc",
+    "abcdefg", "adfegcb", "acebdgf",
+  ],
+  [
+    "abcdefgh", "afegcbhd", "acebdfhg", "adhbgecf", "ahedgbfc", "agdchfbe",
+    "aehcgfdb", "abcdefgh", "afegcbhd", "acebdfhg",
+  ],
+  [
+    "abcdefghi", "acbdfegih", "afbhgdiec", "adbehcfig", "ahdgfceib", "agbifdche",
+    "bfaicgedh", "aebgcidfh", "bhfgiecda", "fbdeghiac", "afeihgdbc",
+  ],
+  [
+    "abcdefghij", "adfegihjcb", "afhciebdjg", "acedbfigjh", "ajecgdhfbi", "bheagcjfdi",
+    "ahbejidgfc", "aicfjbgehd", "aegbjdchif", "abcdfeihgj", "adefgijhcb", "bdjcghafie",
+  ],
+  [
+    "abcdefghijk", "afegihjcbkd", "aebdfhgjikc", "adbfigkhcej", "ahedkibjgcf", "acjhdifkgbe",
+    "aicgekfjdhb", "bidgajehfck", "agfdjbhkeci", "akjiefbgdch", "abcdeihjfgk", "bkdafeghijc",
+    "aebdfhgikcj",
+  ],
+]
+
+test "while every round has the same teams and no choices, the visits are as in earlier releases" {
+  expected = steady_rings[each(0..steady_rings.size)].map(letters => in_one_ring(letters))
+  for month, rota in expected {
+    expect plan_around(rota.teams.sorted(), expected[..month], Map()) == rota
+  }
+}
+
 // ## Chosen visits
 
 fn in_one_ring(letters: Str) -> Rota { Rota { teams: teams_called(letters) } }

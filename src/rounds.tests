@@ -113,6 +113,23 @@ test "the due date that's offered suits the month, unless one has been typed" wi
   })
 }
 
+test "five teams that never change go round the same rings as in earlier releases" {
+  play(() => {
+    plant = with_teams(["Press", "Weld", "Paint", "Dock", "Stores"])
+    for (for_month, ring) in [
+      ("2026-11", "Press > Weld > Paint > Dock > Stores"),
+      ("2026-12", "Press > Paint > Weld > Stores > Dock"),
+      ("2027-01", "Press > Dock > Paint > Stores > Weld"),
+    ] {
+      round_id = plant.open(for_month)
+      visits = plant.open_round().visits
+      expect visits.map(visit => visit.visitor.name).join(" > ") == ring
+      expect visits.last()?.host.name == "Press"
+      plant.finish(round_id)
+    }
+  })
+}
+
 // ## Chosen visits
 
 const four_teams: [Str] = ["Press", "Weld", "Paint", "Dock"]

@@ -1,6 +1,7 @@
 import test_tabs { css }
 import server/scenarios
 import ./account { joined, signed_in }
+import ./factory
 import ./main { play }
 
 with scenarios
@@ -55,5 +56,18 @@ test "a zero-width space is no name for a team or its area" {
 
   play(() => {
     expect signed_in("admin").send(Server.teams.add(details)) fails e and e.kind is :invalid
+  })
+}
+
+test "two teams in older data whose names differ only in width both stay, and can be edited" {
+  factory.play_before_width(plant => {
+    expect plant.crews.map(crew => crew.name) == ["Press", "Weld", "Paint", "Ｐｒｅｓｓ"]
+    for name in ["Press", "Ｐｒｅｓｓ"] { plant.rest(name) }
+    rested = plant.admin.send(Server.teams.list())[3]
+    expect rested.details.name == "Ｐｒｅｓｓ" and rested.details.is_resting
+    renamed = TeamDetails { ..rested.details, name: "Press 2" }
+    _ = plant.admin.send(Server.teams.update(rested.id, Edit.of(rested.details, renamed)))
+    expect plant.admin.send(Server.teams.list()).map(team => team.details.name)
+      == ["Press", "Weld", "Paint", "Press 2"]
   })
 }

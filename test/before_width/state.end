@@ -1,0 +1,2 @@
+
+1354260724 38083 57 2 6511
