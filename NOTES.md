@@ -1,10 +1,7 @@
 # Notes
 
 ## Open questions
-- Should last year's paper rounds be let past the rules for other rounds? For now they aren't. They
-  have to be entered oldest first, before any later round, and for one of the past twelve months.
-  Each has just the teams that aren't resting, and their members fill in the sheets. One in which
-  two teams inspected each other is refused, by rule 2.
+None.
 
 ## Rules that always hold
 
@@ -67,6 +64,8 @@
 - Dates are Japan's, wherever the server or the reader is.
 - A round may be for next month, or for any of the past twelve. Its due date can be moved, but not
   into the past. A late sheet still counts until the coordinator closes the round.
+- A round from paper follows the same rules as any other. So those are entered oldest first, and one
+  in which two teams inspected each other is refused.
 - The due date that's offered is the end of the round's month, or of this month if that's later.
 - A round may close with a visit missing once its due date has passed. The results then name it.
 - Two teams visit each other, and one team has no round. Two teams' scores aren't adjusted unless a
