@@ -22,15 +22,15 @@ pub data Factory { admin: TestClient, crews: List<Crew> }
 
 // In the first round each of these visits the next, and the last visits the first.
 pub fn with_teams(names: [Str] = ["Press", "Weld", "Paint"]) -> Factory {
-  admin = signed_in("admin")
-  var crews = List<Crew>()
-  for name in names {
-    team_id = admin.send(Server.teams.add(TeamDetails { name, area: "{name} shop" }))
-    (member, user_id) = invited(name.lower_ascii(), team_id: team_id)
-    crews.push(Crew { name, team_id, user_id, member })
-  }
+  var plant = Factory { admin: signed_in("admin"), crews: [] }
+  for name in names { plant.add_team(name) }
+  plant
+}
 
-  Factory { admin, crews }
+pub fn Factory.add_team(edit self, name: Str) {
+  team_id = @admin.send(Server.teams.add(TeamDetails { name, area: "{name} shop" }))
+  (member, user_id) = invited(name.lower_ascii(), team_id: team_id)
+  @crews.push(Crew { name, team_id, user_id, member })
 }
 
 // The one that was on the disk when the scene began.
@@ -102,9 +102,9 @@ pub fn Factory.hand_in(
   @save(round_id, team_name, Sheet { ..filled_in(marks, idea), verdicts })
 }
 
-pub fn Factory.rest(self, team_name: Str) {
-  working = TeamDetails { name: team_name, area: "{team_name} shop" }
-  change = Edit.of(working, TeamDetails { ..working, is_resting: true })
+pub fn Factory.rest(self, team_name: Str, is_resting: Bool = true) {
+  wanted = TeamDetails { name: team_name, area: "{team_name} shop", is_resting }
+  change = Edit.of(TeamDetails { ..wanted, is_resting: not is_resting }, wanted)
   _ = @admin.send(Server.teams.update(@crew(team_name).team_id, change))
 }
 

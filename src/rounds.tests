@@ -293,6 +293,71 @@ test "of two coordinators who choose at once, the round has just one's choices" 
   })
 }
 
+// ## Teams that join or come back
+
+const old_teams: [Str] = ["Press", "Weld", "Paint"]
+const new_teams: [Str] = ["Dock", "Stores", "Pack"]
+
+// Every visit that the old teams could make to each other has been made in these tests.
+fn repeats_in(plant: Factory) -> List<Text> {
+  plant.open_round().visits
+    .filter(
+      it => not it.is_chosen and old_teams.has(it.visitor.name) and old_teams.has(it.host.name)
+    )
+    .map(it => "{it.visitor.name} > {it.host.name}")
+}
+
+fn cancel(plant: Factory, round_id: Str) {
+  plant.admin.send(Server.closing.cancel(Seen.of(Cancellation { round_id, sheets_in: 0 })))
+}
+
+test "no visit is repeated when teams have joined or come back, with a choice or with none" {
+  were_resting = each(false, true)
+  play(() => {
+    var plant = with_teams()
+    if were_resting {
+      for name in new_teams {
+        plant.add_team(name)
+        plant.rest(name)
+      }
+    }
+
+    for for_month in ["2026-10", "2026-11", "2026-12"] { plant.finish(plant.open(for_month)) }
+    for name in new_teams {
+      if were_resting { plant.rest(name, is_resting: false) } else { plant.add_team(name) }
+    }
+
+    january = plant.open("2027-01", chosen: ["Press > Paint"])
+    expect plant.visits().size == 6 and repeats_in(plant) == []
+    cancel(plant, january)
+
+    _ = plant.open("2027-01")
+    visits = plant.open_round().visits
+    expect visits.size == 6
+    for i, visit in visits {
+      expect old_teams.has(visit.visitor.name) != old_teams.has(visit.host.name)
+      expect visit.host == visits[(i + 1) % 6].visitor
+    }
+  })
+}
+
+test "a visit that's been made less than its share is still repeated only if it has to be" {
+  play(() => {
+    var plant = with_teams()
+    for for_month in month("2026-06").through(month("2026-11")) {
+      plant.finish(plant.open("{for_month}", chosen: ["Press > Weld"]))
+    }
+
+    plant.finish(plant.open("2026-12"))
+    for name in new_teams { plant.add_team(name) }
+    january = plant.open("2027-01", chosen: ["Press > Dock"])
+    expect repeats_in(plant) == []
+    cancel(plant, january)
+    _ = plant.open("2027-01", chosen: ["Dock > Stores"])
+    expect repeats_in(plant).size == 1
+  })
+}
+
 // ## Choosing on the form
 
 // What each team's select shows.
