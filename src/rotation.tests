@@ -1,4 +1,6 @@
+import random
 import ./choices { all_allowed, choosing, has_all, teams_called }
+import ./rota { Visit }
 
 fn teams_of(count: Int) -> List<Text> { List.filled_by(count, number => "team {number}") }
 
@@ -214,4 +216,50 @@ test "in a large factory, only the chosen visit is repeated within a year" {
   }
 
   expect Set.of(rotas.flat_map(rota => rota.visits())).size == 12 * (teams.size - 1) + 1
+}
+
+// ## Needless repeats
+
+// The visits that the app assigned, and that had been made before.
+fn repeated_in(rota: Rota, earlier: [Rota], chosen: Choices) -> List<Visit> {
+  rota.visits().filter(visit => {
+    not chosen.has(visit.visitor) and earlier.any(it => it.host_of(visit.visitor) == visit.host)
+  })
+}
+
+// This draws an allowed round first, and then a past with any teams and visits but the ones that
+// the app would have to assign. A long past leaves that round as the only one with no repeat.
+test "with up to ten teams, nothing is repeated if some allowed round repeats nothing" (seed: u32) {
+  set_time_limit(2m)
+  (teams, has_choices) = (teams_of(each(2..=10)), each(false, true))
+  var rng = random.new(seed), order = copy teams, chosen = Choices()
+  rng.shuffle(edit order)
+  is_split = has_choices and teams.size >= 6 and rng.below(2) == 0
+  allowed = Rota {
+    teams: order,
+    breaks: if is_split { [3 + rng.below(teams.size - 5)] } else { [] },
+  }
+
+  for i, visit in allowed.visits() {
+    if has_choices and (i == 0 or rng.below(4) == 0) { chosen[visit.visitor] = visit.host }
+  }
+
+  var earlier = List<Rota>(), everyone = teams_of(teams.size + 2)
+  for _ in 0..rng.below(15 * teams.size) {
+    rng.shuffle(edit everyone)
+    past = Rota { teams: everyone[..2 + rng.below(everyone.size - 1)] }
+    if repeated_in(allowed, [past], chosen).is_empty() { earlier.push(past) }
+  }
+
+  rota = plan_around(teams, earlier, chosen) else panic("there are enough teams")
+  expect repeated_in(rota, earlier, chosen) == []
+  expect has_choices or rota.breaks.is_empty()
+}
+
+test "a large factory that doubles in size repeats nothing" {
+  count = each(6, 10, 30)
+  (teams, earlier) = (teams_of(2 * count), rotas_for(teams_of(count), count + 3))
+  chosen = Map.of(teams[..each(0, 1)], visitor => (visitor, teams[1]))
+  rota = plan_around(teams, earlier, chosen) else panic("there are enough teams")
+  expect repeated_in(rota, earlier, chosen) == []
 }
