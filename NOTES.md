@@ -57,8 +57,11 @@ None.
 ### Chosen visits
 21. A round that opens has every visit that was chosen for it, and just those are labeled. Rounds
     from before visits could be chosen have no labels.
-22. With no choices, a round has the same visits as it would have had before they could be chosen.
+22. While every round has had the same teams and no choices, each has the visits that it would have
+    had before they could be chosen.
 23. Rules 1 to 3 outrank a choice. Choices that no round could keep along with them are refused.
+24. With up to ten teams, the app repeats no visit when an allowed round would let it repeat none. A
+    chosen visit doesn't count, and a round with no choices is only allowed as one ring.
 
 ## Other rules
 - Dates are Japan's, wherever the server or the reader is.
@@ -101,8 +104,9 @@ None.
   the app choose". Choices are for that round alone, even if it's canceled.
 - A chosen visit may repeat any earlier one. It counts like any other for sheets, scores, strictness,
   fixes and later rounds' rotation.
-- The app assigns the other visits, and repeats earlier ones as little as it can. It weighs them as
-  it does with no choices, so one of last month's counts for nearly three older ones.
+- The app assigns the other visits, and repeats earlier ones as little as it can. With or without
+  choices, a visit that has never been made is better than any repeat. Repeats that can't be avoided
+  are weighed and not just counted, so one of last month's counts for nearly three older ones.
 - With choices, a round may be several separate rings, each of at least three teams. The choices may
   call for that, or the app may find that it repeats less. With none, it's always one ring.
 - A refusal names the teams at fault, and leaves every choice on the form. Choices are refused if

@@ -14,7 +14,7 @@ Choose a coordinator who is on no team, since they say who may read each sheet (
     stet accept                                                # after a saved type changes
 
 ## How it works
-- **The rotation** puts the teams in a ring, and searches for one that repeats earlier visits least (src/rota.stet and src/rotation.stet).
+- **The rotation** puts the teams in a ring, and searches for one that repeats earlier visits least (src/rota.stet and src/rotation.stet). With up to ten teams in a round, with or without choices, it repeats nothing whenever that's possible. With more it doesn't try every way, so it can miss a round that has no repeat.
 - **Chosen visits** join teams into chains, or close rings of their own (src/choices.stet). The rotation links up the chains, in more than one ring if that repeats less. With up to ten teams left to assign it finds the way that repeats least, if the same teams have been in every round. With more, it takes the best that it finds in a fraction of a second.
 - **Strictness** is a least-squares fit of the last 12 rounds' scores to area, month and visitor, pulled toward zero while there's little evidence (src/estimate.stet). The Strictness screen shows the working.
 - **A team that moves to another area** counts as the same area, so a real difference between the two is partly put down to its visitors. To start afresh, do this between rounds: edit the team to leave it out of new rounds, add a new team with another name, and move its people there. The new team's strictness starts afresh too, and the old one keeps its fixes.
@@ -30,8 +30,8 @@ These rest on Stet's store working as its authors say. They cover what the serve
 **Chosen visits.**
 - While a round is open, "Who visits whom" has each of its visits, and labels just the chosen ones.
 - A round that opens has every visit that was chosen. This is checked on every call.
-- With no choices, the rotation alone picks the visits. That it picks the same ones as earlier releases did is only tested.
-- How little the other visits repeat earlier ones isn't proved. After teams join or come back from resting, they can repeat more than they need to (REVIEWS.md).
+- With no choices, the rotation alone picks the visits. That it picks the same ones as earlier releases did, while every round has had the same teams and no choices, is only tested.
+- How little the app repeats earlier visits is only tested.
 
 **Saved data.** No change that anyone makes can break these rules, which are in src/rules.stet:
 - A round has just the teams that weren't resting, opens with the factory's checklist, and keeps its visits, their labels and that checklist. Rounds open one at a time, each for a later month. A checklist has 1 to 10 items.
@@ -73,7 +73,8 @@ These rest on Stet's store working as its authors say. They cover what the serve
 
 ## What's only tested
 - The estimate of strictness, against a case worked by hand, and simulated factories whose teams' strictness is known. That a close saves each visitor's own figure.
-- That the rotation varies. With 3 to 12 teams, each has seen every other area within two rounds more than there are teams. After teams join or rest, it takes at most three rounds for each team, which is tested with up to 7. A script opens a round for 500 teams. With no choices, it plans the same 19 rounds that the release before choices did.
+- That the rotation varies. With 3 to 12 teams, each has seen every other area within two rounds more than there are teams. After teams join or rest, it takes at most three rounds for each team, which is tested with up to 7. A script opens a round for 500 teams. For 3 to 11 teams, and for 24, that never change and have no choices, it plans the same rounds that earlier releases did.
+- That with up to ten teams nothing is repeated if some allowed round repeats nothing, after generated pasts in which teams come and go.
 - That choices are refused just when no round could keep them, for every set of choices with up to 6 teams. That the other visits repeat as little as they can, against every allowed round of up to 7 teams that take part each month. A script opens rounds with choices for 500 teams.
 - What the ideas' board, a team's record, the download and the items' averages show, the order of areas that tie, and working out Japan's date.
 - What the Fixes screen, the first screen and the visitors' sheet show of fixes: their order, filters, counts and names, and which are overdue. That a plan is saved as it was typed. A script runs 500 teams through 14 rounds, which raises 37,500 fixes.

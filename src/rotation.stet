@@ -59,6 +59,7 @@ fn rings_around(teams: [Text], earlier: [Rota], chosen: Choices) -> List<Run> {
 }
 
 // How much better it would be to avoid each visit, by the visitor's position and then the host's.
+// One that has never been made costs nothing, and any repeat costs more.
 type Staleness { costs: List<List<Int>> }
 
 // A visit costs more for each time that it has been made, and a little more if that was lately.
@@ -69,6 +70,7 @@ const last_month_cost = 29_000
 
 fn Staleness.new(teams: [Text], earlier: [Rota]) -> Staleness {
   var costs = List.filled(teams.size, List.filled(teams.size, 0))
+  var shares = copy costs, all_shares = 0
   for age, rota in earlier {
     cost = if age == earlier.size - 1 { last_month_cost } else { repeat_cost + age }
     for visit in rota.visits() {
@@ -77,12 +79,19 @@ fn Staleness.new(teams: [Text], earlier: [Rota]) -> Staleness {
       costs[visitor][host] += cost
     }
 
-    // A visit only counts beyond its fair share of the rounds that both teams were in. Otherwise a
-    // new team would have years to catch up on, and the others wouldn't meet until it had.
     fair_share = (repeat_cost + age) / (rota.teams.size - 1)
+    all_shares += fair_share
     present = rota.teams.filter_map(team => teams.find(team))
     for visitor in present {
-      for host in present { costs[visitor][host] -= fair_share }
+      for host in present { shares[visitor][host] += fair_share }
+    }
+  }
+
+  // A repeat is also charged its fair share of the rounds that either team wasn't in. Otherwise a
+  // new team would have years to catch up on, and the others wouldn't meet until it had.
+  for visitor, edit row in costs {
+    for host, edit cost in row {
+      if cost > 0 { cost += all_shares - shares[visitor][host] }
     }
   }
 
@@ -103,7 +112,27 @@ fn Staleness.freshest_ring(self) -> List<Int> {
   // larger factories get fewer.
   starts = (20 * 20 / @costs.size).clamp(1, @costs.size)
   orders = List.filled_by(starts, first => @improve(@start_from(first)))
-  orders.min_by(order => @total(order)) else []
+  best = orders.min_by(order => @total(order)) else []
+  if @total(best) == 0 or best.size > most_to_try_every_ring { return best }
+  @ring_with_no_repeat(best[..1], best[1..]) else best
+}
+
+// Ten teams have 362,880 rings, and each further team multiplies that by ten or more.
+const most_to_try_every_ring = 10
+
+// Tries every way of going on from `path` through all that are `left`, and back to its start.
+fn Staleness.ring_with_no_repeat(self, path: [Int], left: [Int]) -> List<Int>? {
+  costs = @costs[path[path.size - 1]]
+  if left.is_empty() and costs[path[0]] == 0 { return path }
+  for next in left {
+    if costs[next] > 0 { continue }
+
+    // allow(may-not-terminate): each level has one fewer left, of at most ten.
+    ring = @ring_with_no_repeat(path + [next], left.filter(it => it != next))
+    if ring is not none { return ring }
+  }
+
+  none
 }
 
 fn Staleness.total(self, order: [Int]) -> Int {

@@ -85,23 +85,8 @@ test "whichever teams took part before, each soon sees every other's area" (
   expect Set.of(pairs).size == teams.size * (teams.size - 1)
 }
 
-// The last release in which no visit could be chosen planned these in turn. Each letter is a team.
-const rings_before_choices: List<Text> = [
-  "abcd", "adcb", "acdb", "abdc", "adbcef", "acbfed", "aebdfc", "acfde", "ab", "afbecdghi",
-  "adcheifgb", "egfhdabci", "bgcehfd", "bdfaec", "debfca", "acfbed", "eaibhcgdjklmnopqrstuvwxf",
-  "ageficdhbknljmoqprtsuwvx", "dcbihgafjxmpnqorusvtwkel",
-]
-
-test "with no choices, the visits are those that the release before choices would have planned" {
-  var rotas = List<Rota>()
-  for letters in rings_before_choices {
-    expected = Rota { teams: teams_called(letters) }
-    expect plan_around(expected.teams.sorted(), rotas, Map()) == expected
-    rotas.push(expected)
-  }
-}
-
-// Earlier releases planned each of these lists in turn, for teams that never changed.
+// Earlier releases planned each of these lists in turn, for teams that never changed. Each letter
+// is a team.
 const steady_rings: List<List<Text>> = [
   ["abc", "acb", "abc", "acb", "abc"],
   ["abcd", "adcb", "acdb", "abdc", "adbc", "acbd"],
@@ -133,6 +118,10 @@ const steady_rings: List<List<Text>> = [
     "abcdefghijk", "afegihjcbkd", "aebdfhgjikc", "adbfigkhcej", "ahedkibjgcf", "acjhdifkgbe",
     "aicgekfjdhb", "bidgajehfck", "agfdjbhkeci", "akjiefbgdch", "abcdeihjfgk", "bkdafeghijc",
     "aebdfhgikcj",
+  ],
+  [
+    "abcdefghijklmnopqrstuvwx", "acbdfegihjlkmonprqsutvxw", "afbhgjiknlompsqtruwvdxec",
+    "ahcfibgkjmlnqorptsvuxdwe", "adbehfcglimjnkoqpurtwsxv", "akfdgchmiljosnrvpwquetxb",
   ],
 ]
 
