@@ -157,6 +157,32 @@ test "a sheet is handed in whatever the network does, and outlasts a restart" wi
   })
 }
 
+test "a draft that arrives after the sheet is in is refused, and can still be sent as a correction"
+    with test_tabs {
+  play(() => {
+    plant = with_teams()
+    (aki, _) = people.invited("aki", team_id: plant.crew("Press").team_id)
+    round_id = plant.open()
+    plant.save(round_id, "Press", filled_in([4; 5]), intent: :keep_draft)
+    tab = aki.open_tab("/sheet/{round_id}")
+    tab.click("Sort (seiri): 3, Fair")
+    tab.set_network(each(:offline, :late_request(5s)))
+    tab.click("Save draft")
+    plant.hand_in(round_id, "Press", [4; 5])
+    tab.set_network(:ok)
+    wait(20s)
+
+    saved = aki.send(Server.sheets.ours(round_id))
+    expect saved.sheet == filled_in([4; 5]) and saved.handed_in_by == "press"
+    expect tab.has_text(css("form"), "This sheet has already been handed in.")
+    expect tab.has_text(css(".alert"), "Handed in by press.")
+    expect tab.is_checked("Sort (seiri): 3, Fair")
+    tab.click("Save corrections")
+    corrected = aki.send(Server.sheets.ours(round_id))
+    expect corrected.sheet == filled_in([3, 4, 4, 4, 4]) and corrected.handed_in_by == "aki"
+  })
+}
+
 test "a sheet that's in can't be made unfinished, and no sheet has other items than the round's" {
   play(() => {
     plant = with_teams()
