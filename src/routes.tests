@@ -119,6 +119,10 @@ test "the server agrees with the model when visits are chosen, repeated and refu
   ])
 }
 
+test "the server agrees with the model when a draft comes after the sheet is in" {
+  follow([:save(0, 4, :hand_in), :save(0, 3, :keep_draft), :save(0, 3, :hand_in)])
+}
+
 fn follow(steps: [Step]) {
   play(() => {
     plant = with_teams()
@@ -200,7 +204,11 @@ fn Model.save(edit self, person: Person, mark: Mark, intent: Intent) {
 
   change = Edit.of(before else filled_in([]), Sheet { ..filled_in([mark; 5]), verdicts })
   reply = @client(person).post_call(Server.sheets.save(round.id, change, intent))
-  expect reply.status() == if before is none { 403 } else { 200 }
+  is_too_late = intent is :keep_draft and @team_ids[person] is some(id) and round.handed_in.has(id)
+  expect (reply.status() == 403) == (before is none)
+  expect reply.contains("already been handed in") == is_too_late
+  expect (reply.status() == 200) == (before is not none and not is_too_late)
+  if is_too_late { return }
   team_id = @team_ids[person] else return
   round.marks.put(team_id, mark)
   round.verdicts.put(team_id, @verdict)

@@ -142,6 +142,9 @@ export mutation save(
   // What it's sent goes into no table that others can read.
   claim identical(db, State { ..old db, drafts: db.drafts, reports: db.reports })
 
+  // "Save draft" never hands in a sheet, or changes one that has been handed in.
+  claim if intent is :keep_draft { identical(db.reports, (old db).reports) }
+
   // What's handed in for the caller's team is the sheet that's sent back to them.
   claim if succeeds and intent is :hand_in {
     db.team_of(user.id) is some(team_id)
