@@ -150,7 +150,9 @@ test "a coordinator on the inspected team can't tell what any sealed sheet says,
     // This team's sheet stays out, so the round can't close.
     pack_id = plant.admin.send(Server.teams.add(TeamDetails { name: "Pack", area: "Pack shop" }))
     (chief, chief_id) = invited("chief", :coordinator, pack_id)
-    round_id = plant.open("2027-04")
+    chosen = Map.of([paint_id], id => (id, pack_id))
+    round_id =
+      plant.admin.send(Server.rounds.open(factory.month("2027-04"), day("2027-03-05"), chosen))
     expect plant.member("Paint").send(Server.sheets.ours(round_id)).host.name == "Pack"
     _ = worlds.secretly_either(
       owner: plant.member("Paint"),
