@@ -29,7 +29,8 @@ None.
    coordinator learn only whether it has been handed in. Once someone is taken off a team, they can't
    read or change its sealed sheet unless they're put back on it. Waiting for a team shows nobody
    anything of a sealed sheet.
-8. Only the visiting team writes its sheet, and only while the round is open.
+8. Only the visiting team writes its sheet, and only while the round is open. "Save draft" never
+   changes a sheet that has been handed in.
 9. A sheet that's handed in has a mark for every item, a remark with each 1 or 2, a verdict on each
    of the area's unconfirmed fixes, and one idea worth borrowing. One that was in before remarks were
    needed stands, unless it's corrected. A draft that's never handed in is thrown away unseen when
@@ -89,7 +90,8 @@ None.
 - Withdrawing an invitation removes its account, so someone who is then invited afresh is a newcomer.
 - Inviting someone again, with no team chosen, leaves them on the team that they had.
 - The checklist starts as the five S's, and each item is marked from 1 to 5.
-- Teammates share one sheet, and can correct it after handing it in.
+- Teammates share one sheet, and can correct it after handing it in. A "Save draft" that arrives after
+  that is refused, and what was typed stays on the form, for "Save corrections".
 - Visitors see the remarks from the area's last report on their sheet, but not its marks.
 - Areas are ranked by adjusted score, and equal scores share a rank. A missed visit has no score,
   and is left out of averages and of the estimate.

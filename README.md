@@ -57,6 +57,7 @@ These rest on Stet's store working as its authors say. They cover what the serve
 - That another export doesn't tell whether a draft exists is only tested. The proof says nothing of timing or panics, and takes the caller to be whoever Stet's sign-in says.
 
 **Results.**
+- "Save draft" never hands in a sheet, or changes one that has been handed in. That a late one is told so, and keeps its typing, is only tested.
 - Handing in a sheet saves, for that person's team, just the marks, remarks, verdicts and idea that the reply shows. That those are what they typed, and what "Save draft" saves, are only tested.
 - A closed round's results list each of its areas once, with the score that its own visitor gave, adjusted by the strictness that was saved for that visitor. That this strictness is worked out correctly is only tested. An area has no score just when its sheet wasn't handed in.
 - An area's rank is one more than the number with a higher adjusted score. The best come first, and missed visits last. No team's member or coordinator is refused these results.

@@ -159,12 +159,16 @@ export mutation save(
 
   viewer = access.viewer(db, user)
   visit = access.assignment(db, viewer, round_id)
+  key = (round_id, visit.team_id)
+
+  // This comes before `over`, which would only say that a teammate has changed something.
+  if intent is :keep_draft and db.reports.has(key) {
+    fail calls.invalid("This sheet has already been handed in. To change it, save corrections.")
+  }
+
   sheet = change.over(saved_sheet(db, viewer, visit))
   check_rows(sheet, visit.round.checklist, items_to_judge(db, viewer, visit))
-
-  // A teammate may have handed it in meanwhile, and that isn't taken back.
-  key = (round_id, visit.team_id)
-  if intent is :hand_in or db.reports.has(key) {
+  if intent is :hand_in {
     db.reports.put(key, Private(visit.team_id, finished(sheet, tx.user_id)))
     db.drafts.remove(key)
   } else {

@@ -10,6 +10,8 @@ import ./plans
 
 with scenarios
 
+const too_late = "This sheet has already been handed in. To change it, save corrections."
+
 fn mark_everything(tab: BrowserTab) {
   tab.click("Sort (seiri): 4, Good")
   tab.click("Set in order (seiton): 3, Fair")
@@ -99,10 +101,10 @@ test "a correction can't leave a 1 or 2 with a blank remark" {
     plant.hand_in(round_id, "Press", [3, 2, 3, 3, 3])
     var corrected = copy saved
     corrected.lines[1].remark = each("", " \u{200b}")
-    call =
-      Server.sheets.save(round_id, Edit.of(saved, corrected), each(Intent.hand_in, :keep_draft))
-    expect plant.member("Press").send(call) fails e
-      and e.message == "Say what you saw, since you gave a 2."
+    (intent, refusal) =
+      each((Intent.hand_in, "Say what you saw, since you gave a 2."), (Intent.keep_draft, too_late))
+    call = Server.sheets.save(round_id, Edit.of(saved, corrected), intent)
+    expect plant.member("Press").send(call) fails e and e.message == refusal
   })
 }
 
@@ -174,12 +176,34 @@ test "a draft that arrives after the sheet is in is refused, and can still be se
 
     saved = aki.send(Server.sheets.ours(round_id))
     expect saved.sheet == filled_in([4; 5]) and saved.handed_in_by == "press"
-    expect tab.has_text(css("form"), "This sheet has already been handed in.")
+    expect tab.has_text(css("form"), too_late)
     expect tab.has_text(css(".alert"), "Handed in by press.")
     expect tab.is_checked("Sort (seiri): 3, Fair")
     tab.click("Save corrections")
     corrected = aki.send(Server.sheets.ours(round_id))
     expect corrected.sheet == filled_in([3, 4, 4, 4, 4]) and corrected.handed_in_by == "aki"
+  })
+}
+
+test "a late draft is told the same, and keeps its typing, if the teammate changed the sheet too"
+    with test_tabs {
+  play(() => {
+    plant = with_teams()
+    (aki, _) = people.invited("aki", team_id: plant.crew("Press").team_id)
+    round_id = plant.open()
+    plant.save(round_id, "Press", filled_in([4; 5]), intent: :keep_draft)
+    tab = aki.open_tab("/sheet/{round_id}")
+    tab.click("Sort (seiri): 3, Fair")
+    tab.set_network(:offline)
+    tab.click("Save draft")
+    plant.hand_in(round_id, "Press", [4, 4, 4, 4, 5])
+    tab.set_network(:ok)
+    wait(20s)
+
+    expect tab.has_text(css("form"), too_late) and tab.is_checked("Sort (seiri): 3, Fair")
+    tab.click("Save corrections")  // This press only points out what has changed.
+    tab.click("Save corrections")
+    expect aki.send(Server.sheets.ours(round_id)).sheet == filled_in([3, 4, 4, 4, 5])
   })
 }
 
@@ -191,6 +215,8 @@ test "a sheet that's in can't be made unfinished, and no sheet has other items t
     saved = filled_in([3; 5])
     without_idea = Edit.of(saved, Sheet { ..saved, idea: "" })
     expect press.send(Server.sheets.save(round_id, without_idea, :keep_draft)) fails e
+      and e.message == too_late
+    expect press.send(Server.sheets.save(round_id, without_idea, :hand_in)) fails e
       and e.message == "Add one idea worth borrowing."
     expect press.send(
       Server.sheets.save(round_id, Edit.of(saved, filled_in([3; 4])), :hand_in)
