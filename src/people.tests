@@ -1,11 +1,12 @@
 import test_tabs { open_tab }
-import server/scenarios { TestClient, anonymous, checkpoint }
+import server/scenarios { TestClient, anonymous, checkpoint, kill, start }
 import ./account { mailed_code, signed_in }
 import ./factory
 import ./main { play }
 import ./people
 import ./reset
 import ./roles { Role }
+import ./teams
 
 // Returns someone whom the admin has invited, and their account's id.
 pub fn invited(name: Str, role: Role = :member, team_id: Text? = none) -> (TestClient, Text) {
@@ -65,6 +66,49 @@ test "an admin can disable another, even the first, but not themselves" with sce
 
 fn names_listed(staff: TestClient) -> List<Text> {
   staff.send(Server.people.list()).map(person => person.name)
+}
+
+// Returns the code in the invitation's link.
+fn sent_by(sender: TestClient, name: Str, role: Role, team_id: Text? = none) -> Text {
+  since = checkpoint()
+  sender.send(Server.people.invite(name, "{name}@example.com", role, team_id))
+  mailed_code(name, since)
+}
+
+fn link_works(code: Str) -> Bool {
+  anonymous().post_call(Server.reset.set_password(code, "a-password")).status() == 200
+}
+
+test "disabling or demoting an admin withdraws the invitations above member that they sent last"
+    with scenarios, test_tabs {
+  (button, undoing) =
+    each(("Disable account", "Enable account"), ("Make coordinator", "Make admin"))
+  play(() => {
+    plant = factory.with_teams()
+    (ben, _) = invited("ben", :admin)
+    ended = [sent_by(ben, "chie", :admin), sent_by(ben, "dai", :coordinator)]
+    _ = sent_by(ben, "emi", :admin)
+    fumis = sent_by(ben, "fumi", :member, plant.crew("Weld").team_id)
+    emis = sent_by(plant.admin, "emi", :admin)
+
+    office = plant.admin.open_tab("/people")
+    office.click("Manage ben@example.com")
+    office.click(button)
+    left: List<Text> = ["Admin", "press", "weld", "paint", "ben", "emi", "fumi"]
+    expect names_listed(plant.admin) == left
+    expect not office.is_visible("chie@example.com") and office.is_visible("emi@example.com")
+    expect not ended.any(code => link_works(code))
+
+    office.click(undoing)
+    office.close()
+    kill()
+    start([])
+    expect names_listed(plant.admin) == left and not ended.any(code => link_works(code))
+    expect link_works(emis) and signed_in("emi").send(Server.account.me()).is_admin
+    expect link_works(fumis) and not signed_in("fumi").send(Server.account.me()).is_coordinator
+    expect signed_in("fumi").send(Server.teams.list()).first_where(it => it.is_mine)?.details.name
+      == "Weld"
+  })
 }
 
 test "an invitation in older data stands when its sender is disabled, until it's withdrawn"
