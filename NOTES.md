@@ -64,6 +64,10 @@ None.
 24. With up to ten teams, the app repeats no visit when an allowed round would let it repeat none. A
     chosen visit doesn't count, and a round with no choices is only allowed as one ring.
 
+### Invitations
+25. Disabling or demoting an admin leaves no unaccepted invitation above member that they were the
+    last to send, unless it was sent before the app saved who sends each.
+
 ## Other rules
 - Dates are Japan's, wherever the server or the reader is.
 - A round may be for next month, or for any of the past twelve. Its due date can be moved, but not
@@ -88,6 +92,9 @@ None.
 - Someone who is put back on the team that they left joins it as a newcomer would.
 - A coordinator who is waiting only because they placed themselves joins at once if another places them.
 - Withdrawing an invitation removes its account, so someone who is then invited afresh is a newcomer.
+- When an admin is disabled or demoted, each of their invitations goes by the role that it has then,
+  whoever gave it that. Enabling or promoting the sender brings none back. Disabling or demoting a
+  coordinator withdraws nothing.
 - Inviting someone again, with no team chosen, leaves them on the team that they had.
 - The checklist starts as the five S's, and each item is marked from 1 to 5.
 - Teammates share one sheet, and can correct it after handing it in. A "Save draft" that arrives after

@@ -38,6 +38,7 @@ These rest on Stet's store working as its authors say. They cover what the serve
 - Only someone who is on the visiting team at the time writes its sheet, and only while the round is open. A sheet that's handed in has a mark for every item, and stays in unless the round is canceled. Handing in or correcting one takes a remark with each 1 or 2, and a verdict on each of the area's unconfirmed fixes. No draft outlasts its round.
 - No account is on two different teams in the course of a round. While one is open, nobody puts themselves on a team, and nobody joins one whose sheet is in, even if it's the one that they left. Every move that's waiting is made when the round closes or is canceled.
 - A round closes only when every sheet is in or its due date has passed, and with an adjustment for every team. After that its sheets and adjustments never change.
+- An invitation is never put down to anyone but the coordinator or admin who is sending it, and that's only forgotten along with the account.
 - Only a coordinator changes teams, who is on them, the checklist or a round. Only a team's members say what it's borrowing, and only of an idea from a closed round, seen in another team's area.
 
 **Fixes.** No change can break these rules either:
@@ -81,13 +82,14 @@ These rest on Stet's store working as its authors say. They cover what the serve
 - What the Fixes screen, the first screen and the visitors' sheet show of fixes: their order, filters, counts and names, and which are overdue. That a plan is saved as it was typed. A script runs 500 teams through 14 rounds, which raises 37,500 fixes.
 - That data from before there were fixes or chosen visits opens, with samples in test/before_fixes/ and test/before_choices/.
 - That each route refuses the roles that it should, and that only a coordinator learns a member's email address. Sealed sheets are also tested through the running server, with a coordinator on the inspected team among the outsiders.
+- That disabling or demoting an admin withdraws just the invitations that it should, against a plain model, and when one is being sent at that moment.
 - That allowed changes are accepted. src/routes.tests runs generated steps against a plain model.
 - All that the page shows. Scenes cover stale screens, races, lost replies, crashes and restarts.
 
 ## What you have to trust
 - A coordinator says who is on which team. During a round they can't join one themselves. But until a team's sheet is in, they can put on it any other account that hasn't been on another team in this round, even a second one of their own, and that account can then read and change the sheet until it's taken off or the round closes. The Teams screen lists it only while it's on the team. A coordinator who is on no team has no score to gain by this.
 - Taking someone off a team doesn't undo what they saved, or what they've already seen. The rest of the team can correct the sheet until the round closes.
-- Any admin can demote or disable another.
+- Any admin can demote or disable another. That withdraws each unaccepted invitation for a coordinator or an admin that they were the last to send. Members' invitations stand, and so do accepted ones. So do those sent before the app saved who sends each (January 2027), so look through People for them, and withdraw them or send them again yourself.
 - A sheet or a checklist that's being typed is kept on that device, for the same account's next sign-in.
 
 ## Ready-made parts

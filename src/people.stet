@@ -78,6 +78,7 @@ Invitation is backend.Change {
     member = password_reset.invite(edit tx, @email, members.as_staff(staff), database)
     members.set_role(edit tx, member.id, @role.rank(), members.as_staff(staff), database)
     db.names.put(member.id, @name)
+    db.inviters.put(member.id, tx.user_id)
     if @team_id is not none { placements.place(edit db, member.id, @team_id, tx.user_id) }
   }
 }
@@ -112,13 +113,30 @@ export query would_wait(staff: Staff, db: State, id: Text, team_id: Text?) -> Bo
 export mutation withdraw(staff: Staff, edit db: State, edit tx: Tx, id: Text) {
   members.withdraw_invitation(edit tx, id, members.as_staff(staff), database)
   db.names.remove(id)
+  db.inviters.remove(id)
   placements.give_up_fixes(edit db, id)
   placements.move_now(edit db, id, none)
 }
 
-export mutation set_role(staff: Staff, edit _db: State, edit tx: Tx, id: Text, role: Role) {
+// An admin who is disabled or demoted could otherwise get back in, by a link that they had sent to
+// a second address of their own.
+fn withdraw_staff_invitations(staff: Staff, edit db: State, edit tx: Tx, inviter_id: Str) {
+  for id in db.inviters.all().keys().filter(it => db.inviters.get(it) == inviter_id) {
+    if tx.members.get(id) is some(member) and member.invited and member.role > Role.member.rank() {
+      withdraw(staff, edit db, edit tx, id)
+    }
+  }
+}
+
+fn is_admin(tx: Tx, id: Str) -> Bool {
+  tx.members.get(id) is some(member) and member.role >= Role.admin.rank()
+}
+
+export mutation set_role(staff: Staff, edit db: State, edit tx: Tx, id: Text, role: Role) {
   roles.check_at_least(staff.role, :admin)
+  was_admin = is_admin(tx, id)
   members.set_role(edit tx, id, role.rank(), members.as_staff(staff), database)
+  if was_admin and role is not :admin { withdraw_staff_invitations(staff, edit db, edit tx, id) }
 }
 
 // For someone who has left. They're signed out, can't sign in, and come off their team at once.
@@ -138,6 +156,7 @@ export mutation set_disabled(
 
   if is_disabled {
     members.disable(edit tx, id, members.as_staff(staff), database)
+    if is_admin(tx, id) { withdraw_staff_invitations(staff, edit db, edit tx, id) }
     placements.place(edit db, id, none, tx.user_id)
   } else {
     members.enable(edit tx, id, members.as_staff(staff), database)

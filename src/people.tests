@@ -8,6 +8,7 @@ import ./people
 import ./reset
 import ./roles { Role }
 import ./teams
+import ./plans
 
 // Returns someone whom the admin has invited, and their account's id.
 pub fn invited(name: Str, role: Role = :member, team_id: Text? = none) -> (TestClient, Text) {
@@ -109,6 +110,22 @@ test "disabling or demoting an admin withdraws the invitations above member that
     expect link_works(fumis) and not signed_in("fumi").send(Server.account.me()).is_coordinator
     expect signed_in("fumi").send(Server.teams.list()).first_where(it => it.is_mine)?.details.name
       == "Weld"
+  })
+}
+
+test "someone whose invitation goes that way comes off their team and their fix, even in a round"
+    with scenarios {
+  play(() => {
+    plant = factory.after_january()
+    (ben, ben_id) = invited("ben", :admin)
+    _ = sent_by(ben, "chie", :coordinator, plant.crew("Weld").team_id)
+    plan = plans.new_seal(id_of(plant.admin, "chie"))
+    plans.send_plan(plant.member("Weld"), plans.welds_work(plant, "Shine"), plan)
+    february = plant.open("2027-02")
+    plant.admin.send(Server.people.set_disabled(ben_id, true))
+    expect plant.admin.send(Server.teams.list())[1].members == ["weld"]
+    expect plans.welds_work(plant, "Shine").plan.owner_id is none
+    plant.finish(february)
   })
 }
 

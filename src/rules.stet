@@ -12,6 +12,7 @@ pub State is saved_state.Stored {
     // A new table won't compile until it's listed here, as a reminder to give it a rule.
     State {
       names: _,
+      inviters: _,
       teams,
       placements: _,
       moves: _,
@@ -33,6 +34,12 @@ pub State is saved_state.Stored {
       is_coordinator or only_own_name(before, after, tx.user_id),
     )
     proved require kept_names
+
+    kept_inviters = tx.keeps_rule(
+      "an invitation is put down to the coordinator who sends it, until it's withdrawn",
+      names_the_inviter(before, after, is_coordinator, tx.user_id),
+    )
+    proved require kept_inviters
 
     kept_setup = tx.keeps_rule(
       "only a coordinator changes teams, who is on them, the checklist or a round",
@@ -246,6 +253,13 @@ pub State is saved_state.Stored {
 
 fn only_own_name(before: State, after: State, user_id: Str) -> Bool {
   after.names.all_changes(before.names, (id, _, _) => id == user_id)
+}
+
+fn names_the_inviter(before: State, after: State, is_coordinator: Bool, user_id: Str) -> Bool {
+  after.inviters.all_changes(before.inviters, (id, _, inviter_id) => {
+    is_coordinator
+      and if inviter_id is none { not after.names.has(id) } else { inviter_id == user_id }
+  })
 }
 
 fn leaves_setup_alone(before: State, after: State) -> Bool {

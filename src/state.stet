@@ -150,6 +150,9 @@ pub type BorrowingKey = (Text, Text, Text)
 pub type State {
   // By user id. Show these to others, and not email addresses.
   pub names: store.Table<Text, UserName> = store.Table(),
+
+  // Who last invited each person, by user id. Earlier releases didn't save this.
+  pub inviters: store.Table<Text, Text> = store.Table(),
   pub teams: store.Table<Text, Team, store.InMemory, TeamIndexes> = store.Table(),  // by id
 
   // The team that each person last joined, by user id. If they leave it during a round, this row

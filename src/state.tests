@@ -93,6 +93,19 @@ test "only a coordinator can set someone else's name" {
   expect not allows(factory(), "ben", db => db.names.put("aki", "Akiko"))
 }
 
+test "an invitation is put down to the coordinator who sends it, until it's withdrawn" {
+  (user_id, inviter_id) = (each("ben", "boss"), each("ben", "boss"))
+  expect allows(factory(), user_id, db => db.inviters.put("aki", inviter_id))
+    == (user_id == "boss" and inviter_id == "boss")
+  var invited = factory()
+  invited.inviters.put("aki", "boss")
+  expect not allows(invited, user_id, db => db.inviters.remove("aki"))
+  expect allows(invited, "boss", db => {
+    db.inviters.remove("aki")
+    db.names.remove("aki")
+  })
+}
+
 test "only a coordinator changes a team, and none is removed" {
   id = each("press", "new")
   expect allows(factory(), "boss", db => db.teams.put(id, team_called("Stamping")))
