@@ -1,10 +1,11 @@
 import test_tabs { BrowserTab, css }
-import server/scenarios { becomes_true, wait }
+import server/scenarios { becomes_true, kill, start, wait }
 import ./factory { Factory, after_january, filled_in, with_teams }
 import ./main { play }
 import ./people { invited }
 import ./plans { new_seal, plan_and_do, send_plan, welds_work }
 import ./sheets { Sheet, Verdict }
+import ./reports
 
 with scenarios
 
@@ -198,6 +199,34 @@ test "a member's first screen counts their team's fixes, and links to them" with
 
 fn names_of(plant: Factory, selection: Selection) -> List<Text> {
   plant.admin.send(Server.fixes.list(none, selection, 0)).fixes.map(fix => fix.item)
+}
+
+test "a fix keeps its item's latest name when the item is removed, and when it's confirmed"
+    with test_tabs {
+  play(() => {
+    plant = after_january()
+    plant.edit_checklist(items => { items[0].title = "Clutter" })
+    plant.edit_checklist(items => { _ = items.remove(0) })
+    expect titles(plant.admin.open_tab("/fixes")) == ["Weld: Shine (seiso)", "Weld: Clutter"]
+
+    february = plant.open("2027-02")
+    plant.edit_checklist(items => { items[1].title = "Oil and chips" })
+    sheet = plant.member("Paint").open_tab("/sheet/{february}")
+    expect sheet.texts(css(".check legend")) == ["Shine (seiso)", "Clutter"]
+    sheet.close()
+    plant.save(february, "Paint", plant.good_sheet(february, "Paint", verdict: :fixed))
+    plant.finish(february)
+    expect names_of(plant, :confirmed) == ["Oil and chips", "Clutter"]
+
+    plant.edit_checklist(items => { items[1].title = "Cleaning" })
+    kill()
+    start([])
+    tab = plant.admin.open_tab("/fixes")
+    tab.type("State", "Confirmed")
+    expect titles(tab) == ["Weld: Oil and chips", "Weld: Clutter"]
+    report = plant.admin.send(Server.reports.about(february, plant.crew("Weld").team_id))
+    expect report.verdicts.map(it => it.item) == ["Shine (seiso)", "Clutter"]
+  })
 }
 
 test "fixes in older data keep the names that they showed" {
