@@ -1,11 +1,13 @@
 import test_tabs { BrowserTab, css }
 import server/scenarios { becomes_true, kill, start, wait }
+import ./checklist { Item }
 import ./factory { Factory, after_january, filled_in, with_teams }
 import ./main { play }
 import ./people { invited }
 import ./plans { new_seal, plan_and_do, send_plan, welds_work }
 import ./sheets { Sheet, Verdict }
 import ./reports
+import ./rounds
 
 with scenarios
 
@@ -241,4 +243,123 @@ test "fixes in older data keep the names that they showed" {
     plant.finish(march)
     expect names_of(plant, :confirmed) == ["Sort (seiri)", "Shine (seiso)"]
   })
+}
+
+// ## A plain model of names
+
+// The other two items are left alone, and never get a low mark.
+type ItemId = Int where 1 <= it <= 3
+
+type Step =
+  | rename(ItemId)  // This puts back one that has been removed, as keeping a stale edit of it can.
+  | remove(ItemId)
+  | next_round(Verdict, gives_low_marks: Bool)
+  | restart
+
+type Steps = List<Step> where it.size <= 16
+
+type Names = Map<Int, Text>  // by the item's id
+
+data ModelRound { id: Text, checklist: Names, to_judge: List<Int> }
+
+// Press visits Weld in every round. The last of `rounds` is open.
+type Model {
+  plant: Factory,
+  checklist: Names,
+  removed: Names = Map(),
+  rounds: List<ModelRound> = [],
+  unconfirmed: Set<Int> = Set(),
+  confirmed: List<(Int, Text)> = [],
+}
+
+test "every fix has the name that a plain model gives it" (steps: Steps) {
+  set_time_limit(5m)
+  follow([:next_round(:fixed, true)] + steps)
+}
+
+test "the model agrees when an item is renamed and removed before its fix is raised, or put back" {
+  follow([
+    :rename(1), :remove(1), :rename(2), :next_round(:fixed, true), :rename(2), :remove(2), :restart,
+    :next_round(:not_fixed, false), :rename(1), :rename(3), :next_round(:fixed, true), :rename(3),
+    :remove(1), :rename(2), :remove(2), :next_round(:fixed, false),
+  ])
+}
+
+fn follow(steps: [Step]) {
+  play(() => {
+    plant = with_teams(["Press", "Weld"])
+    items = plant.admin.send(Server.checklist.current()).items
+    var model = Model { plant, checklist: Map.of(items, item => (item.id, Text(item.title))) }
+    model.open()
+    for i, step in steps {
+      match step {
+        :rename(id) => model.checklist[id] = "Name {i}"
+        :remove(id) => if model.checklist.swap_remove(id) is some(name) { model.removed[id] = name }
+        :next_round(verdict, gives_low_marks) => model.next_round(verdict, gives_low_marks)
+        :restart => {
+          kill()
+          start([])
+        }
+      }
+
+      plant.edit_checklist(saved => {
+        saved = model.checklist.map((id, title) => Item { id, title, hint: "" })
+      })
+
+      model.check()
+    }
+  })
+}
+
+fn Model.open(edit self) {
+  month = @plant.admin.send(Server.rounds.this_month()).months_to_open[0]
+  id = @plant.open("{month}")
+  @rounds.push(ModelRound { id, checklist: @checklist, to_judge: @unconfirmed.into_list() })
+}
+
+fn Model.next_round(edit self, verdict: Verdict, gives_low_marks: Bool) {
+  if @rounds.size == 14 { return }  // There's no month left to open.
+  round = copy @rounds[@rounds.size - 1]
+  if verdict is :fixed {
+    @confirmed.append(round.to_judge.map(id => (id, @name_of(id, @checklist))))
+    @unconfirmed = Set()
+  }
+
+  var sheet = @plant.good_sheet(round.id, "Press", verdict: verdict)
+  for edit line in sheet.lines {
+    if not gives_low_marks or line.id > 3 { continue }
+    (line.mark, line.remark) = (1, "Untidy")
+    @unconfirmed.add(line.id)
+  }
+
+  @plant.save(round.id, "Press", sheet)
+  @plant.finish(round.id)
+  @open()
+}
+
+fn Model.name_of(self, id: Int, checklist: Names) -> Text { checklist.get(id) else @removed[id] }
+
+fn Model.check(self) {
+  for (selection, expected) in [
+    (Selection.unconfirmed, @unconfirmed.into_list().map(id => (id, @name_of(id, @checklist)))),
+    (Selection.confirmed, copy @confirmed),
+  ] {
+    var listed = List<ListedFix>()
+    for skip in [0, page_size] {
+      listed.extend(@plant.admin.send(Server.fixes.list(none, selection, skip)).fixes)
+    }
+
+    expect listed.map(fix => (fix.id.item_id, fix.item)).sorted() == expected.sorted()
+  }
+
+  (press, weld_id) = (@plant.member("Press"), @plant.crew("Weld").team_id)
+  for i, round in @rounds {
+    shown = if i == @rounds.size - 1 {
+      press.send(Server.sheets.ours(round.id)).fixes.map(it => (it.item_id, it.item))
+    } else {
+      press.send(Server.reports.about(round.id, weld_id)).verdicts.map(it => (it.item_id, it.item))
+    }
+
+    expect shown.sorted() == round.to_judge.sorted().map(id => (id, @name_of(id, round.checklist)))
+  }
 }
