@@ -144,7 +144,10 @@ None.
 - The Fixes screen filters by area and state, starts with the unconfirmed ones, and shows 30 at a
   time. Overdue fixes come first, and then the rest, each by oldest month raised, team name and the
   order of today's checklist. Removed items come after the others.
-- An unconfirmed fix goes by its item's latest name. A confirmed one keeps the names that its item
-  and its owner had then.
+- An unconfirmed fix goes by its item's latest name, even once the item is removed. A confirmed one
+  keeps the names that its item and its owner had at the close. A round's sheets and reports use that
+  round's names for the items on its checklist, and the last name of one that had been removed.
+- If an earlier release removed the item or confirmed the fix, that name wasn't saved. The fix then
+  keeps the one that it showed, which is from the last round until then that had the item.
 - A member's first screen counts their team's unconfirmed, unplanned and overdue fixes.
 - A closed round's report shows its visitor's verdicts.

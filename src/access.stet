@@ -161,8 +161,19 @@ pub fn own_fix(db: State, viewer: Viewer, key: FixKey, raised_in: Str) -> Fix {
   fail calls.forbidden("That fix has been confirmed, so it can't be changed.")
 }
 
-// What an item was called in the latest round that had it, going no later than `round_id`.
-pub fn item_title(db: State, _viewer: Viewer, item_id: Int, round_id: Text?) -> Text {
+// What a round's sheets and reports call a fix's item, or with no round its latest name.
+pub fn item_title(db: State, viewer: Viewer, item_id: Int, round_id: Text?) -> Text {
+  checklist = match round_id {
+    some(id) => db.rounds.get(id)?.checklist else panic("the caller has found the round")
+    none => db.checklist
+  }
+
+  db.title_of(item_id, checklist) else title_in_rounds(db, viewer, item_id, round_id)
+}
+
+// For the names that earlier releases didn't save. It's what the item was called in the latest round
+// that had it, going no later than `round_id`.
+pub fn title_in_rounds(db: State, _viewer: Viewer, item_id: Int, round_id: Text?) -> Text {
   rounds = if round_id is some(id) { db.rounds.all().through(id) } else { db.rounds.all() }
   for row in rounds.reversed() {
     found = row.read(round => round.checklist.first_where(item => item.id == item_id)?.title)

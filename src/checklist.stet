@@ -28,6 +28,11 @@ export mutation update(_: Staff, edit db: State, change: Edit<Checklist>) -> Che
     fail calls.invalid("Enter a title.", field: "items[{i}].title")
   }
 
+  // Its fixes outlast an item, and still go by its name.
+  for item in db.checklist.filter(saved => not edited.items.any(it => it.id == saved.id)) {
+    db.removed_items.put(item.id, item.title)
+  }
+
   db.checklist =
     edited.items.map(item => Criterion { id: item.id, title: item.title, hint: item.hint })
   edited

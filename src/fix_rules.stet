@@ -110,6 +110,16 @@ fn counts_failed_checks(before: State, after: State) -> Bool {
   })
 }
 
+// ## Names
+
+fn keeps_last_titles(before: State, after: State) -> Bool {
+  removed = before.checklist.filter(item => after.checklist.all(it => it.id != item.id))
+  removed.all(item => after.removed_items.get(item.id) == item.title)
+    and after.removed_items.all_changes(before.removed_items, (id, _, _) => {
+      removed.any(item => item.id == id)
+    })
+}
+
 // ## Plans
 
 fn is_by_the_area(before: State, after: State, user_id: Str) -> Bool {

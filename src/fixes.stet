@@ -145,11 +145,12 @@ fn in_order(db: State, viewer: Viewer, entries: [Entry]) -> List<Entry> {
 fn listed(db: State, viewer: Viewer, entry: Entry) -> ListedFix {
   (area_id, item_id) = entry.key
   if entry.confirmed_in is some(round_id) {
-    ConfirmedFix { fix, month, visitor_id, owner_name } = access.confirmed_fixes(db, viewer)
-        .get((round_id, area_id, item_id))
-      else panic("it was just found")
+    ConfirmedFix { fix, month, visitor_id, owner_name, item_title } = access.confirmed_fixes(
+      db, viewer,
+    ).get((round_id, area_id, item_id)) else panic("it was just found")
+    item = item_title else access.title_in_rounds(db, viewer, item_id, round_id)
     return ListedFix {
-      ..described(db, viewer, entry, fix, access.item_title(db, viewer, item_id, round_id)),
+      ..described(db, viewer, entry, fix, item),
       plan: fix.plan.map(it => ShownPlan { action: it.action, owner: owner_name, due: it.due }),
       confirmation: Confirmation { visitor: access.team(db, viewer, visitor_id).name, month },
     }
@@ -157,7 +158,7 @@ fn listed(db: State, viewer: Viewer, entry: Entry) -> ListedFix {
 
   fix = access.fixes(db, viewer).get(entry.key) else panic("it was just found")
   ListedFix {
-    ..described(db, viewer, entry, fix, latest_title(db, viewer, item_id)),
+    ..described(db, viewer, entry, fix, access.item_title(db, viewer, item_id, none)),
     plan: shown_plan(db, fix),
     work: if access.may_work_on(viewer, area_id) { plans.work_on(entry.key, fix) } else { none },
   }
@@ -180,11 +181,6 @@ fn described(db: State, viewer: Viewer, entry: Entry, fix: Fix, item: Str) -> Li
     }),
     failed_checks: fix.failed_checks,
   }
-}
-
-fn latest_title(db: State, viewer: Viewer, item_id: Int) -> Text {
-  access.next_checklist(db, viewer).first_where(item => item.id == item_id)?.title
-    else access.item_title(db, viewer, item_id, none)
 }
 
 // ## The first screen

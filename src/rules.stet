@@ -19,6 +19,7 @@ pub State is saved_state.Stored {
       checklist: _,
       rounds,
       open_round_id: _,
+      removed_items: _,
       drafts: _,
       reports: _,
       allowances: _,
@@ -179,6 +180,12 @@ pub State is saved_state.Stored {
       counts_failed_checks(before, after),
     )
     proved require kept_counts
+
+    kept_titles = tx.keeps_rule(
+      "an item's last name is saved just when it's removed",
+      keeps_last_titles(before, after),
+    )
+    proved require kept_titles
 
     kept_planners = tx.keeps_rule(
       "only an area's own members plan its fixes, or say that they're done",

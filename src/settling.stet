@@ -66,7 +66,8 @@ fn settle_item(edit db: State, round: Round, inspection: Inspection, item_id: In
   (saved, verdict) = (db.fixes.get(key), report.verdicts.get(item_id))
   if saved is some(fix) and verdict is some(:fixed) {
     owner_name = fix.plan?.owner_id.map(id => account.name_of(db, id))
-    confirmed = ConfirmedFix { fix, month, visitor_id, owner_name }
+    item_title = db.title_of(item_id, db.checklist)
+    confirmed = ConfirmedFix { fix, month, visitor_id, owner_name, item_title }
     db.confirmed_fixes.put((round_id, host_id, item_id), confirmed)
   }
 

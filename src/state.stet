@@ -12,7 +12,7 @@ import server/saved_state
 import server/store
 import ../share/scoring { Mark }
 import ./calendar
-import ./criteria { Criterion }
+import ./criteria { Criterion, ItemTitle }
 import ./rota { Rota }
 import ./roles { Role }
 
@@ -123,8 +123,15 @@ pub type Fixes = store.Table<FixKey, Fix>
 // The id of the round that confirmed it, and then the two parts of its FixKey.
 pub type ConfirmedKey = (Text, Text, Int)
 
-// The owner's name is kept, since an account can be renamed or withdrawn.
-pub data ConfirmedFix { fix: Fix, month: YearMonth, visitor_id: Text, owner_name: Text? }
+// The names are kept, since an account or an item can be renamed or removed. There's no title if an
+// earlier release confirmed the fix or removed its item.
+pub data ConfirmedFix {
+  fix: Fix,
+  month: YearMonth,
+  visitor_id: Text,
+  owner_name: Text?,
+  item_title: ItemTitle? = none,
+}
 
 // `raised` is by the id of the round, which puts the oldest first.
 pub data ConfirmedIndexes { raised: store.Index<Text>, area: store.Index<Text> }
@@ -163,6 +170,9 @@ pub type State {
   pub rounds: store.Table<Text, Round> = store.Table(),  // by id, which puts the oldest first
   pub open_round_id: Text? = none,                       // Every other round is closed.
 
+  // What each item was called when it was taken off the checklist, by its id.
+  pub removed_items: store.Table<Int, ItemTitle> = store.Table(),
+
   // The visiting team owns these rows, and only access.stet can look inside them.
   pub drafts: store.Table<VisitKey, Private<ReportDraft>> = store.Table(),
   pub reports: store.Table<VisitKey, Private<Report>> = store.Table(),
@@ -187,6 +197,13 @@ pub fn State.active_team_ids(self) -> List<Text> {
   }
 
   @teams.all().keys().filter(id => @teams.get(id)?.is_resting == false)
+}
+
+// What `checklist` calls an item, or else its last name. It's none if an earlier release removed
+// it.
+pub fn State.title_of(self, item_id: Int, checklist: [Criterion]) -> ItemTitle? {
+  if checklist.first_where(item => item.id == item_id) is some(item) { return item.title }
+  @removed_items.get(item_id)
 }
 
 pub spec fn State.is_closed(self, round_id: Str) -> Bool {

@@ -120,10 +120,18 @@ test "only a coordinator says who is on a team" {
   expect not allows(factory(), "aki", db => db.moves.put("aki", Move { team_id: "weld" }))
 }
 
+fn set_checklist(edit db: State, items: List<Criterion>) {
+  for item in criteria.five_s.filter(it => items.all(kept => kept.id != it.id)) {
+    db.removed_items.put(item.id, item.title)
+  }
+
+  db.checklist = items
+}
+
 test "only a coordinator changes the checklist" {
   shorter = criteria.five_s.filter(criterion => criterion.id != 1)
-  expect allows(factory(), "boss", db => { db.checklist = shorter })
-  expect not allows(factory(), "aki", db => { db.checklist = shorter })
+  expect allows(factory(), "boss", db => set_checklist(edit db, shorter))
+  expect not allows(factory(), "aki", db => set_checklist(edit db, shorter))
 }
 
 test "only a coordinator opens, changes or closes a round" {
@@ -487,6 +495,20 @@ test "a confirmed fix never changes or disappears" {
   expect not allows(db, "boss", it => confirm(edit it, confirmed: renamed))
 }
 
+test "an item's last name is saved just when it's removed" {
+  (rule, without_sort) =
+    ("an item's last name is saved just when it's removed", criteria.five_s[1..])
+  expect broken_rule(factory(), "boss", db => { db.checklist = without_sort }) == rule
+  expect broken_rule(factory(), "boss", db => db.removed_items.put(1, "Sort (seiri)")) == rule
+  var db = factory()
+  set_checklist(edit db, without_sort)
+  expect broken_rule(db, "boss", it => it.removed_items.remove(1)) == rule
+  expect broken_rule(each(factory(), copy db), "boss", it => {
+    set_checklist(edit it, without_sort)
+    it.removed_items.put(1, "Clutter")
+  }) == rule
+}
+
 fn bens_plan() -> FixPlan {
   FixPlan { action: "New seal", owner_id: "ben", due: time.date(Moment.epoch()), is_done: false }
 }
@@ -536,7 +558,7 @@ test "an unconfirmed fix's owner is on its team" {
 test "a checklist has 1 to 10 items" {
   size = each(0, 1, 10, 11)
   items = List.filled_by(size, id => Criterion { id, title: "Safety", hint: "" })
-  expect allows(factory(), "boss", db => { db.checklist = items }) == (size is 1 | 10)
+  expect allows(factory(), "boss", db => set_checklist(edit db, items)) == (size is 1 | 10)
 }
 
 test "the open round exists, and no move waits without one" {
