@@ -171,8 +171,8 @@ pub fn item_title(db: State, viewer: Viewer, item_id: Int, round_id: Text?) -> T
   db.title_of(item_id, checklist) else title_in_rounds(db, viewer, item_id, round_id)
 }
 
-// For the names that earlier releases didn't save. It's what the item was called in the latest round
-// that had it, going no later than `round_id`.
+// For the names that earlier releases didn't save. It's what the item was called in the latest
+// round that had it, going no later than `round_id`.
 pub fn title_in_rounds(db: State, _viewer: Viewer, item_id: Int, round_id: Text?) -> Text {
   rounds = if round_id is some(id) { db.rounds.all().through(id) } else { db.rounds.all() }
   for row in rounds.reversed() {

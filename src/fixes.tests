@@ -1,3 +1,4 @@
+import calls { Edit }
 import test_tabs { BrowserTab, css }
 import server/scenarios { becomes_true, kill, start, wait }
 import ./checklist { Item }
@@ -64,6 +65,20 @@ test "fixes go by month raised, team name and the checklist's order, and are fil
     expect titles(tab) == ["assembly: Sustain (shitsuke)", "assembly: Sort (seiri)"]
     tab.type("Area", "All areas")
     expect titles(tab).size == 6
+  })
+}
+
+test "the order of team names ignores the width of their letters" {
+  play(() => {
+    plant = with_teams()
+    january = plant.open("2027-01")
+    for crew in plant.crews { give_low_marks(plant, january, crew.name, [0]) }
+    plant.close(january)
+    paint = copy plant.admin.send(Server.teams.list())[2]
+    change = Edit.of(paint.details, teams.TeamDetails { ..paint.details, name: "Ｐａｉｎｔ" })
+    _ = plant.admin.send(Server.teams.update(paint.id, change))
+    expect plant.admin.send(Server.fixes.list(none, :everything, 0)).fixes.map(it => it.area.name)
+      == ["Ｐａｉｎｔ", "Press", "Weld"]
   })
 }
 

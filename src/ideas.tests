@@ -1,5 +1,5 @@
 import test_tabs { css }
-import server/scenarios { becomes_true }
+import server/scenarios { becomes_true, wait }
 import ./factory { after_two_rounds, month, with_teams }
 import ./main { play }
 
@@ -28,6 +28,28 @@ test "the board lists closed rounds' ideas, newest first, and can be searched" w
     tab.type("Search the ideas", "GAS ")
     expect becomes_true(2s, () => tab.texts(css("blockquote")) == ["Color-coded gas hoses"])
     tab.type("Search the ideas", "sealed")
+    expect becomes_true(2s, () => tab.is_visible("No ideas match."))
+  })
+}
+
+test "a search ignores the width of letters, and ideas are shown as they were typed"
+    with test_tabs {
+  play(() => {
+    plant = with_teams()
+    march = plant.open()
+    plant.hand_in(march, "Press", [4; 5], "ｶﾞｲﾄﾞ rail")
+    plant.hand_in(march, "Weld", [4; 5], "ガイド板")
+    plant.hand_in(march, "Paint", [4; 5], "Shadow boards")
+    plant.close(march)
+
+    tab = plant.admin.open_tab("/ideas")
+    for search in ["ガイド", "ｶﾞｲﾄﾞ"] {
+      tab.type("Search the ideas", search)
+      wait(2s)
+      expect tab.texts(css("blockquote")) == ["ｶﾞｲﾄﾞ rail", "ガイド板"]
+    }
+
+    tab.type("Search the ideas", each("カイト", "ｶｲﾄ", "ｶﾞｲﾄ"))
     expect becomes_true(2s, () => tab.is_visible("No ideas match."))
   })
 }

@@ -1,5 +1,5 @@
 import tasks
-import test_tabs { open_tab }
+import test_tabs { css, open_tab }
 import server/scenarios { TestClient, anonymous, checkpoint, kill, start }
 import ./account { mailed_code, signed_in }
 import ./factory
@@ -41,6 +41,26 @@ test "an admin invites someone as staff, demotes them, and disables them"
     expect ann.send(Server.people.list()) fails e and e.kind is :forbidden
     office.click("Disable account")
     expect ann.send(Server.people.list()) fails e and e.kind is :signed_out
+  })
+}
+
+test "a search of People ignores the width of letters" with scenarios, test_tabs {
+  play(() => {
+    admin = signed_in("admin")
+    team_id = admin.send(Server.teams.add(teams.TeamDetails { name: "ﾌﾟﾚｽ", area: "Hall 1" }))
+    admin.send(Server.people.invite("ｺﾞﾄｳ", "one@example.com", :member, team_id))
+    admin.send(Server.people.invite("ゴトウ", "two@example.com", :member))
+    tab = admin.open_tab("/people")
+    for (search, found) in [
+      ("ゴトウ", 2), ("ｺﾞﾄｳ", 2), ("ゴﾄｳ ＴＷＯ", 1), ("プレス ゴトウ", 1), ("コトウ", 0), ("", 3),
+    ] {
+      tab.type(css("input[type=search]"), search)
+      scenarios.wait(2s)
+      expect tab.count(css("tbody button.small")) == found
+      expect tab.value(css("input[type=search]")) == search
+    }
+
+    expect tab.is_visible("ｺﾞﾄｳ") and tab.is_visible("ゴトウ")
   })
 }
 

@@ -38,6 +38,29 @@ test "a team's name can't be blank, or another team's" with test_tabs {
   })
 }
 
+test "a name that differs from another team's only in width is taken" with test_tabs {
+  play(() => {
+    tab = factory.with_teams().admin.open_tab("/teams")
+    for (name, refusal) in [
+      ("ｐｒｅｓｓ", some("Press")), ("プレス", none), ("ﾌﾟﾚｽ", some("プレス")),
+    ] {
+      tab.type("New team", name)
+      tab.type("Its area", "Hall 2")
+      tab.click("Add team")
+      expect tab.texts(css(".field-error"))
+        == if refusal is some(other) { ["There's already a team called {other}."] } else { [] }
+    }
+
+    tab.click("Edit Weld")
+    tab.type("Name", "ﾌﾟﾚｽ")
+    tab.click("Save")
+    expect tab.has_text(css("dialog"), "There's already a team called プレス.")
+    tab.type("Name", "Ｗｅｌｄ")
+    tab.click("Save")
+    expect tab.texts(css(".team h2")) == ["Press", "Ｗｅｌｄ", "Paint", "プレス"]
+  })
+}
+
 test "a member can't add or edit a team" {
   play(() => {
     (press, paint) =
