@@ -54,6 +54,12 @@ pub State is saved_state.Stored {
     )
     proved require kept_teams
 
+    kept_team_names = tx.keeps_rule(
+      "a team isn't given another's name, in any case or width",
+      takes_no_name_twice(before, after),
+    )
+    proved require kept_team_names
+
     kept_turns = tx.keeps_rule(
       "rounds open one at a time, each for a later month",
       opens_in_turn(before, after),
@@ -276,6 +282,18 @@ fn leaves_setup_alone(before: State, after: State) -> Bool {
     and after.rounds.all_changes(before.rounds, (_, _, _) => false)
     and after.checklist == before.checklist
     and after.open_round_id == before.open_round_id
+}
+
+// Older data may have two names that differ only in width. Each can stay, or change its case.
+fn takes_no_name_twice(before: State, after: State) -> Bool {
+  after.teams.all_changes(before.teams, (id, old_team, new_team) => {
+    team = new_team else return true
+    key = letters.name_key(team.name)
+    old_team.map(it => unicode.name_key(it.name)) == unicode.name_key(team.name)
+      or after.teams.all()
+        .to_map()
+        .all((other_id, other) => other_id == id or letters.name_key(other.name) != key)
+  })
 }
 
 // ## Visits

@@ -10,6 +10,7 @@ import server/members
 import server/private_rows { Private }
 import server/saved_state
 import server/store
+import ../share/letters
 import ../share/scoring { Mark }
 import ./calendar
 import ./criteria { Criterion, ItemTitle }

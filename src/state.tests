@@ -113,6 +113,11 @@ test "only a coordinator changes a team, and none is removed" {
   expect not allows(factory(), "boss", db => db.teams.remove("press"))
 }
 
+test "a team isn't given another's name, in any case or width" {
+  (id, name) = (each("press", "weld", "new"), each("ｐｒｅｓｓ", "ＰＲＥＳＳ", "Ｐress"))
+  expect allows(factory(), "boss", db => db.teams.put(id, team_called(name))) == (id == "press")
+}
+
 test "only a coordinator says who is on a team" {
   expect allows(factory(), "boss", db => db.placements.put("new", "press"))
   expect not allows(factory(), "new", db => db.placements.put("new", "press"))

@@ -1,0 +1,22 @@
+// Compares what people type. A Japanese keyboard has two widths of most letters, and that counts no
+// more than their case does.
+import text_search
+import unicode
+
+// It's the same for two names that differ only in case or width.
+pub fn name_key(name: Str) -> Text { unicode.name_key(in_usual_width(name)) }
+
+pub fn contains(text: Str, search: Str) -> Bool {
+  text_search.contains(in_usual_width(text), in_usual_width(search))
+}
+
+// NFKC of the whole text would also take ① for 1, and m² for m2.
+fn in_usual_width(text: Str) -> Text {
+  var usual = ""
+  for c in text.chars {
+    is_other_width = c is '\u{3000}' | '\u{ff00}'..='\u{ffef}'
+    if is_other_width { usual.add(unicode.nfkc("{c}")) } else { usual.push_char(c) }
+  }
+
+  unicode.nfc(usual)  // This joins each voicing mark to its letter, as in ｶﾞ.
+}
