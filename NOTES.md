@@ -82,7 +82,10 @@ None.
 - A team that moves to another area counts as the same area.
 - Canceling a round throws away its sheets, and frees its month.
 - A team is never deleted. One that's resting, or is added during a round, waits for a later one.
-- No two teams have the same name, ignoring case.
+- A team can't be given another's name, ignoring case and the width of its letters. If older data has
+  two names that differ only in width, each team can keep its own, change its case, or take a free one.
+- The searches of the ideas and of People ignore case and width, but not voicing marks, so カイト
+  doesn't find ガイド. Other lookalikes, such as ① and 1, stay different. Text is shown as it was typed.
 - With no round open, every change of team is made at once. During one, a newcomer joins at once
   until the team's sheet is in. The coordinator is trusted that far.
 - The first screen tells someone who is waiting which team they'll join when the round ends.

@@ -6,9 +6,8 @@ import unicode
 // It's the same for two names that differ only in case or width.
 pub fn name_key(name: Str) -> Text { unicode.name_key(in_usual_width(name)) }
 
-pub fn contains(text: Str, search: Str) -> Bool {
-  text_search.contains(in_usual_width(text), in_usual_width(search))
-}
+// A search finds a text if the text's key contains its own. This ignores accents too.
+pub fn search_key(text: Str) -> Text { text_search.fold(in_usual_width(text)) }
 
 // NFKC of the whole text would also take ① for 1, and m² for m2.
 fn in_usual_width(text: Str) -> Text {

@@ -24,6 +24,8 @@ fn typed(strokes: [Stroke]) -> Text {
   strokes.map(it => spellings[it.letter][Int(it.spelling) % spellings[it.letter].size]).join("")
 }
 
+fn contains(text: Str, search: Str) -> Bool { search_key(text).contains(search_key(search)) }
+
 test "two letters match just when they differ only in case or width" {
   for i, row in spellings {
     for j, other_row in spellings {
@@ -51,3 +53,4 @@ test "texts match by their letters, however each was typed" (
 }
 
 expect name_key("Line\u{3000}2") == name_key("line 2")
+expect contains("Café rota", "CAFE") and name_key("Café") != name_key("Cafe")

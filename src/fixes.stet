@@ -1,7 +1,7 @@
 // The list of fixes, which follow up low marks until a visitor confirms that all is well.
 import time { Date, YearMonth }
-import unicode
 import server/backend { Now, User }
+import ../share/letters
 import ../share/listing { page_size }
 import ../share/scoring { Mark }
 import ./access { Viewer }
@@ -128,7 +128,7 @@ fn entry_of(key: ConfirmedKey, confirmed: ConfirmedFix) -> Entry {
 }
 
 fn in_order(db: State, viewer: Viewer, entries: [Entry]) -> List<Entry> {
-  by_name = access.teams(db, viewer).map((id, team) => (unicode.name_key(team.name), id)).sorted()
+  by_name = access.teams(db, viewer).map((id, team) => (letters.name_key(team.name), id)).sorted()
   team_places = Map.of(List.filled_by(by_name.size, i => i), i => (by_name[i].1, i))
   checklist = access.next_checklist(db, viewer)
   entries.sorted_by(

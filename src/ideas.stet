@@ -1,10 +1,10 @@
 // The ideas that visitors brought home, and which teams are borrowing each. An idea is part of its
 // sheet, so it's sealed until the round closes.
 import calls
-import text_search
 import time { YearMonth }
 import unicode
 import server/backend { User }
+import ../share/letters
 import ./access { Viewer }
 import ./history { Inspection }
 import ./state { State }
@@ -57,10 +57,11 @@ fn first_matches(
   selection: Selection,
   limit: Size,
 ) -> Board {
+  wanted = letters.search_key(unicode.trim(search))
   var ideas = List<ListedIdea>()
   for inspection in found {
     idea = listed(db, viewer, inspection)
-    if not matches(idea, search, selection) { continue }
+    if not matches(idea, wanted, selection) { continue }
     if ideas.size == limit { return Board { ideas, has_more: true } }
     ideas.push(idea)
   }
@@ -81,14 +82,14 @@ fn listed(db: State, viewer: Viewer, inspection: Inspection) -> ListedIdea {
   }
 }
 
-fn matches(idea: ListedIdea, search: Str, selection: Selection) -> Bool {
+fn matches(idea: ListedIdea, wanted: Str, selection: Selection) -> Bool {
   is_selected = match selection {
     :everything => true
     :borrowed_by_us => idea.borrowers.any(borrower => borrower.team.is_mine)
     :from_our_area => idea.host.is_mine
   }
 
-  is_selected and text_search.contains("{idea.text}\n{idea.host.name}", unicode.trim(search))
+  is_selected and letters.search_key("{idea.text}\n{idea.host.name}").contains(wanted)
 }
 
 // Says how far the caller's team has got with an idea, or with none that it isn't borrowing it.

@@ -35,6 +35,7 @@ pub type AreaName = Text
 // A team is never removed, since old rounds name it. One that's resting is left out of new rounds.
 pub data Team { name: TeamName, area: AreaName, is_resting: Bool = false }
 
+// This tells widths apart, so that older data opens. A rule keeps new names from differing just so.
 pub data TeamIndexes { name: store.Index<Text> }
 
 pub TeamIndexes is store.Indexes<Text, Team> {

@@ -2,6 +2,7 @@
 import calls { Edit }
 import unicode
 import server/backend { Staff, Tx, User }
+import ../share/letters
 import ./access { Viewer }
 import ./state { AreaName, State, Team, TeamName }
 
@@ -55,10 +56,19 @@ fn save(edit db: State, id: Str, details: TeamDetails) {
     fail calls.invalid("Say where visitors should go.", field: "area")
   }
 
-  namesake = db.teams.find(it => it.name, unicode.name_key(name))
-  if namesake is some((other_id, other)) and other_id != id {
-    fail calls.invalid("There's already a team called {other.name}.", field: "name")
+  // Older data may have two names that differ only in width, and each of those teams keeps its own.
+  if db.teams.get(id).map(it => unicode.name_key(it.name)) != unicode.name_key(name) {
+    check_name_is_free(db, id, name)
   }
 
   db.teams.put(id, Team { name, area, is_resting })
+}
+
+fn check_name_is_free(db: State, id: Str, name: Str) {
+  key = letters.name_key(name)
+  for other_id, other in db.teams.all().to_map() {
+    if other_id != id and letters.name_key(other.name) == key {
+      fail calls.invalid("There's already a team called {other.name}.", field: "name")
+    }
+  }
 }

@@ -88,8 +88,15 @@ test "two teams in older data whose names differ only in width both stay, and ca
     for name in ["Press", "Ｐｒｅｓｓ"] { plant.rest(name) }
     rested = plant.admin.send(Server.teams.list())[3]
     expect rested.details.name == "Ｐｒｅｓｓ" and rested.details.is_resting
-    renamed = TeamDetails { ..rested.details, name: "Press 2" }
-    _ = plant.admin.send(Server.teams.update(rested.id, Edit.of(rested.details, renamed)))
+    [taken, recased, renamed] = ["press", "ＰＲＥＳＳ", "Press 2"].map(name => TeamDetails {
+      ..rested.details,
+      name,
+    }) else never
+
+    expect plant.admin.send(Server.teams.update(rested.id, Edit.of(rested.details, taken))) fails e
+      and e.message == "There's already a team called Press."
+    _ = plant.admin.send(Server.teams.update(rested.id, Edit.of(rested.details, recased)))
+    _ = plant.admin.send(Server.teams.update(rested.id, Edit.of(recased, renamed)))
     expect plant.admin.send(Server.teams.list()).map(team => team.details.name)
       == ["Press", "Weld", "Paint", "Press 2"]
   })

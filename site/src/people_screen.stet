@@ -1,13 +1,22 @@
 // The coordinator's list of accounts. Anyone else gets the error page, since the query is refused.
 import fields
 import extra/data_table
+import ../../share/letters
 import ../../src/account
 import ../../src/people { Person }
 import ../../src/teams { ListedTeam }
 import ./layout { Shell }
 import ./people_dialogs { InviteDialog, PersonDialog, team_name }
 
-data PersonRow { id: Text, name: Text, email: Text, team: Text, role: Text, status: Text }
+data PersonRow {
+  id: Text,
+  name: Text,
+  email: Text,
+  team: Text,
+  role: Text,
+  status: Text,
+  words_found: Text = "",
+}
 
 PersonRow is fields.Fields
 
@@ -31,6 +40,14 @@ fn PersonRow.new(person: Person, all_teams: [ListedTeam]) -> PersonRow {
       "active"
     },
   }
+}
+
+// The table's own search tells ｶﾅ from カナ, so each row also lists the search's words that it has
+// in either width.
+fn PersonRow.searched_for(self, words: [Text]) -> PersonRow {
+  key = letters.search_key("{@name}\n{@email}\n{@team}")
+  found = words.filter(word => key.contains(letters.search_key(word)))
+  PersonRow { ..self, words_found: found.join(" ") }
 }
 
 view PeopleScreen() at "/people" in Shell {
@@ -72,15 +89,24 @@ view PeopleScreen() at "/people" in Shell {
 }
 
 view PeopleTable(rows: List<PersonRow>, on.manage: Text) {
+  var query = data_table.Query {}
+  live searched = rows.map(row => row.searched_for(@query.search_words()))
   live columns = [
-    data_table.column("name", "Name"),
+    data_table.column("name", "Name", also_shows: ["words_found"]),
     data_table.column("email", "Email"),
     data_table.column("team", "Team", filter: true),
     data_table.column("role", "Role", filter: true),
     data_table.column("status", "Account"),
     data_table.actions_column("Manage", width: 110),
   ]
-  live table = data_table.table(rows, row => row.id, @columns, default_sort: "name")
+  live table = data_table.table(
+    @searched,
+    row => row.id,
+    @columns,
+    @query,
+    default_sort: "name",
+    on.query: @query = value,
+  )
 
   <data_table.DataTable table={@table} label="People">
     view cell(row, field) {
