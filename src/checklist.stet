@@ -29,7 +29,13 @@ export mutation update(_: Staff, edit db: State, change: Edit<Checklist>) -> Che
   }
 
   // Its fixes outlast an item, and still go by its name.
-  for item in db.checklist.filter(saved => not edited.items.any(it => it.id == saved.id)) {
+  removed = db.checklist.filter(saved => edited.items.all(it => it.id != saved.id))
+  for done, item in removed {
+    invariant every i in 0..done { db.removed_items.row(removed[i].id) == removed[i].title }
+    invariant every id: Int {
+      db.removed_items.row(id) == (old db).removed_items.row(id) or removed.any(it => it.id == id)
+    }
+
     db.removed_items.put(item.id, item.title)
   }
 

@@ -14,7 +14,7 @@ import ./account_mail
 import ./placements
 import ./roles
 import ./roles { Role }
-import ./state { database, State }
+import ./state { database, FixKey, State }
 
 // If the role went to whoever joined first, a stranger could take over a new server. If no admin
 // can sign in, a new ADMIN_EMAIL adds another, who can then disable the old ones.
@@ -122,10 +122,32 @@ export mutation withdraw(staff: Staff, edit db: State, edit tx: Tx, id: Text) {
 // a second address of their own.
 fn withdraw_staff_invitations(staff: Staff, edit db: State, edit tx: Tx, inviter_id: Str) {
   for id in db.inviters.all().keys().filter(it => db.inviters.get(it) == inviter_id) {
+    invariant only_removes_people(old db, db)
+
     if tx.members.get(id) is some(member) and member.invited and member.role > Role.member.rank() {
       withdraw(staff, edit db, edit tx, id)
     }
   }
+}
+
+// This is only a step toward the rules' proofs.
+spec fn only_removes_people(before: State, after: State) -> Bool {
+  (every id: Text {
+    is_kept = after.placements.row(id) == before.placements.row(id)
+      and after.moves.row(id) == before.moves.row(id)
+    is_kept
+      or (not after.names.has(id) and not after.placements.has(id) and not after.moves.has(id))
+  })
+    and every key: FixKey {
+      saved = before.fixes.row(key)
+      if saved?.plan?.owner_id is some(owner_id)
+          and before.team_of(owner_id) == key.0
+          and after.team_of(owner_id) is none {
+        identical(after.fixes.row(key), placements.disowned(saved, owner_id))
+      } else {
+        identical(after.fixes.row(key), saved)
+      }
+    }
 }
 
 fn is_admin(tx: Tx, id: Str) -> Bool {

@@ -63,7 +63,7 @@ pub fn give_up_fixes(edit db: State, user_id: Str) {
   }
 }
 
-spec fn disowned(saved: Fix?, user_id: Str) -> Fix? {
+pub spec fn disowned(saved: Fix?, user_id: Str) -> Fix? {
   fix = try saved
   plan = fix.plan else return fix
   if plan.owner_id == user_id {

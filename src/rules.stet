@@ -290,9 +290,10 @@ fn takes_no_name_twice(before: State, after: State) -> Bool {
     team = new_team else return true
     key = letters.name_key(team.name)
     old_team.map(it => unicode.name_key(it.name)) == unicode.name_key(team.name)
-      or after.teams.all()
-        .to_map()
-        .all((other_id, other) => other_id == id or letters.name_key(other.name) != key)
+      or after.teams.all().keys().all(other_id => {
+        other = after.teams.get(other_id) else return true
+        other_id == id or letters.name_key(other.name) != key
+      })
   })
 }
 

@@ -65,9 +65,17 @@ fn save(edit db: State, id: Str, details: TeamDetails) {
 }
 
 fn check_name_is_free(db: State, id: Str, name: Str) {
+  claim succeeds == every other_id: Text {
+    if other_id != id and db.teams.row(other_id) is some(other) {
+      letters.name_key(other.name) != letters.name_key(name)
+    }
+  }
+
   key = letters.name_key(name)
-  for other_id, other in db.teams.all().to_map() {
-    if other_id != id and letters.name_key(other.name) == key {
+  for other_id in db.teams.all().keys() {
+    if other_id != id
+        and db.teams.get(other_id) is some(other)
+        and letters.name_key(other.name) == key {
       fail calls.invalid("There's already a team called {other.name}.", field: "name")
     }
   }
