@@ -4,7 +4,9 @@ of CPU, and prints how long the slowest of each call took.
 
 Every team gives each of ten items a 1 every month, with the longest remark. Half of the fixes are
 confirmed and raised again each time, and the rest keep gaining findings. The last month is first
-opened with chosen visits, in several ways, and canceled.
+opened with chosen visits, in several ways, and canceled. Every idea is as long as it can be, in
+half-width letters, and is searched. At the end an admin who has invited someone to each team is
+disabled.
 """
 import datetime, http.client, json, os, re, subprocess, sys, tempfile, time
 
@@ -36,8 +38,8 @@ def signed_in(email):
     return client
 
 
-def invited(admin, email, team_id, log):
-    admin.call("people/invite", name="Member", email=email, role="member", team_id=team_id)
+def invited(admin, email, team_id, log, role="member"):
+    admin.call("people/invite", name="Member", email=email, role=role, team_id=team_id)
     mail = ""
     for _ in range(3000):
         mail += log.read()
@@ -54,7 +56,7 @@ def play_round(admin, members, month):
         blank = member.call("sheets/ours", round_id=round_id)["sheet"]
         sheet = {
             "lines": [{"id": line["id"], "mark": 1, "remark": "油" * 300} for line in blank["lines"]],
-            "idea": "Tape",
+            "idea": "ｶﾞｲﾄﾞ" * 100,
             "verdicts": [
                 line | {"verdict": "fixed" if line["item_id"] % 2 else "not_fixed"}
                 for line in blank.get("verdicts", [])
@@ -84,6 +86,15 @@ def try_choices(admin, teams, month):
         admin.call("closing/cancel", seen={"round_id": round_id, "sheets_in": 0})
 
 
+def disable_an_inviter(admin, teams, log):
+    ben = invited(admin, "ben@example.com", None, log, role="admin")
+    everyone = admin.call("people/list")
+    for n, team in enumerate(teams):
+        ben.call("people/invite", name="Clerk", email=f"clerk{n}@example.com", role="coordinator", team_id=team)
+    admin.call("people/set_disabled", id=everyone[-1]["id"], is_disabled=True)
+    assert [it["id"] for it in admin.call("people/list")] == [it["id"] for it in everyone]
+
+
 def run(log):
     admin = signed_in("admin@example.com")
     items = [{"id": n, "title": f"Item {n}", "hint": ""} for n in range(10)]
@@ -111,6 +122,11 @@ def run(log):
     member.call("plans/save", id=work["id"], change={"was": work["plan"], "now": plan})
     member.call("plans/set_done", seen=work | {"plan": plan}, is_done=True)
     admin.call("people/set_team", id=owner_id, change={"was": team, "now": None})
+    for search, count in [("ガイド", 30), ("ｶｲﾄ" * 166, 0)]:
+        assert len(admin.call("ideas/board", search=search, selection="everything", limit=30)["ideas"]) == count
+    admin.call("checklist/update", change={"was": {"items": items}, "now": {"items": items[-1:]}})
+    assert admin.call("fixes/list", "removed items", selection="unconfirmed", skip=0)["fixes"][1]["item"].startswith("Item")
+    disable_an_inviter(admin, teams, log)
     print(f"{total} fixes")
     for name, seconds in sorted(slowest.items()):
         print(f"{seconds * 1000:6.0f} ms  {name}")
