@@ -95,6 +95,7 @@ form.card { align-content: start }
 .marks.verdicts { grid-template-columns: 1fr 1fr }
 .marks.verdicts b { padding-block: .25rem; font-size: 1rem }
 .sheet footer { align-items: center }
+.sheet .form-error { scroll-margin-bottom: 5rem }  /* to clear a phone's bottom bar */
 .sheet output { margin-inline-end: auto; font-weight: 600 }
 
 /* Results */
