@@ -20,6 +20,7 @@ Choose a coordinator who is on no team, since they say who may read each sheet (
 - **A team that moves to another area** counts as the same area, so a real difference between the two is partly put down to its visitors. To start afresh, do this between rounds: edit the team to leave it out of new rounds, add a new team with another name, and move its people there. The new team's strictness starts afresh too, and the old one keeps its fixes.
 - **During a round, leaving a team works at once,** and joining one may wait for the round to end (src/placements.stet).
 - **Fixes** are raised, reopened and confirmed only as a round closes (src/settling.stet). Until then a verdict is just part of its sealed sheet. A confirmed fix moves to a table that's only added to, so the years don't slow down the unconfirmed ones.
+- **Searches and team names** ignore case, and whether a letter is full-width or half-width (share/letters.stet). Text is saved and shown as it was typed.
 - **The data** is in src/state.stet, its rules are in src/rules.stet, src/fix_rules.stet and src/invariants.stet, and src/access.stet says who sees what. The other files in src/ export what the screens in site/src/ call.
 
 ## What's proved
@@ -38,12 +39,14 @@ These rest on Stet's store working as its authors say. They cover what the serve
 - Only someone who is on the visiting team at the time writes its sheet, and only while the round is open. A sheet that's handed in has a mark for every item, and stays in unless the round is canceled. Handing in or correcting one takes a remark with each 1 or 2, and a verdict on each of the area's unconfirmed fixes. No draft outlasts its round.
 - No account is on two different teams in the course of a round. While one is open, nobody puts themselves on a team, and nobody joins one whose sheet is in, even if it's the one that they left. Every move that's waiting is made when the round closes or is canceled.
 - A round closes only when every sheet is in or its due date has passed, and with an adjustment for every team. After that its sheets and adjustments never change.
+- No team is given another team's name, in any case or width, apart from changing the case of the one that it has. Which letters count as the same is only tested.
 - An invitation is never put down to anyone but the coordinator or admin who is sending it, and that's only forgotten along with the account.
 - Only a coordinator changes teams, who is on them, the checklist or a round. Only a team's members say what it's borrowing, and only of an idea from a closed round, seen in another team's area.
 
 **Fixes.** No change can break these rules either:
 - As a round closes, each 1 or 2 that was handed in is added once to the unconfirmed fix for its area and item, or raises one. Nothing else adds a finding, and none is lost. No area has two unconfirmed fixes for one item. This rests on a check that the checklist's items have different ids.
 - A fix is confirmed just when a round closes in which the area's visitors, who are another team, handed in "Fixed" for it. It records them and the month, and what's saved of it then never changes or disappears. A 1 or 2 for that item in the same round raises a new fix.
+- When an item is removed, the name that it had then is saved, and nothing else changes that. That a fix is shown and confirmed under the right name is only tested.
 - A "Not fixed" that was handed in makes a fix open at the close, keeps its plan, and counts one failed check. Nothing else counts one.
 - Otherwise only the area's own members change a plan or say whether it's done, except that an owner who leaves the team is taken off it. An unconfirmed fix's owner is always on the team. A new due date is from today to 365 days ahead.
 
@@ -79,8 +82,9 @@ These rest on Stet's store working as its authors say. They cover what the serve
 - That with up to ten teams nothing is repeated if some allowed round repeats nothing, after generated pasts in which teams come and go.
 - That choices are refused just when no round could keep them, for every set of choices with up to 6 teams. That the other visits repeat as little as they can, against every allowed round of up to 7 teams that take part each month. A script opens rounds with choices for 500 teams.
 - What the ideas' board, a team's record, the download and the items' averages show, the order of areas that tie, and working out Japan's date.
-- What the Fixes screen, the first screen and the visitors' sheet show of fixes: their order, filters, counts and names, and which are overdue. That a plan is saved as it was typed. A script runs 500 teams through 14 rounds, which raises 37,500 fixes.
-- That data from before there were fixes or chosen visits opens, with samples in test/before_fixes/ and test/before_choices/.
+- What the Fixes screen, the first screen and the visitors' sheet show of fixes: their order, filters, counts and names, and which are overdue. The names are checked against a plain model, as items are renamed and removed. That a plan is saved as it was typed. A script runs 500 teams through 14 rounds, which raises 37,500 fixes.
+- That the searches of the ideas and of People ignore the width of letters.
+- That data from earlier releases opens, with samples in test/before_fixes/, test/before_choices/ and test/before_width/. The last keeps its fixes' names, an admin's invitation, and two teams whose names differ only in width.
 - That each route refuses the roles that it should, and that only a coordinator learns a member's email address. Sealed sheets are also tested through the running server, with a coordinator on the inspected team among the outsiders.
 - That disabling or demoting an admin withdraws just the invitations that it should, against a plain model, and when one is being sent at that moment.
 - That allowed changes are accepted. src/routes.tests runs generated steps against a plain model.

@@ -28,7 +28,7 @@ export mutation update(_: Staff, edit db: State, change: Edit<Checklist>) -> Che
     fail calls.invalid("Enter a title.", field: "items[{i}].title")
   }
 
-  // Its fixes outlast an item, and still go by its name.
+  // An item's fixes outlast it, and still go by its name.
   removed = db.checklist.filter(saved => edited.items.all(it => it.id != saved.id))
   for done, item in removed {
     invariant every i in 0..done { db.removed_items.row(removed[i].id) == removed[i].title }

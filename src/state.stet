@@ -35,7 +35,8 @@ pub type AreaName = Text
 // A team is never removed, since old rounds name it. One that's resting is left out of new rounds.
 pub data Team { name: TeamName, area: AreaName, is_resting: Bool = false }
 
-// This tells widths apart, so that older data opens. A rule keeps new names from differing just so.
+// This tells widths apart, since older data may have both "Press" and "Ｐｒｅｓｓ". It's a rule
+// that refuses any more of those.
 pub data TeamIndexes { name: store.Index<Text> }
 
 pub TeamIndexes is store.Indexes<Text, Team> {
@@ -162,6 +163,7 @@ pub type State {
 
   // Who last invited each person, by user id. Earlier releases didn't save this.
   pub inviters: store.Table<Text, Text> = store.Table(),
+
   pub teams: store.Table<Text, Team, store.InMemory, TeamIndexes> = store.Table(),  // by id
 
   // The team that each person last joined, by user id. If they leave it during a round, this row
@@ -201,8 +203,7 @@ pub fn State.active_team_ids(self) -> List<Text> {
   @teams.all().keys().filter(id => @teams.get(id)?.is_resting == false)
 }
 
-// What `checklist` calls an item, or else its last name. It's none if an earlier release removed
-// it.
+// What `checklist` calls an item, or else the name that it was removed under, if that was saved.
 pub fn State.title_of(self, item_id: Int, checklist: [Criterion]) -> ItemTitle? {
   if checklist.first_where(item => item.id == item_id) is some(item) { return item.title }
   @removed_items.get(item_id)
