@@ -2,7 +2,7 @@ import calls { Edit }
 import test_tabs { css }
 import server/scenarios { wait }
 import ./checklist
-import ./factory { after_january, after_two_rounds, filled_in, with_teams }
+import ./factory { after_january, after_two_rounds, filled_in, month, with_teams }
 import ./main { play }
 import ./sheets
 
@@ -78,6 +78,26 @@ test "a team's page lists and draws the scores that its area was given" with tes
     expect ["x1", "y1", "x2", "y2"].map(name => tab.attribute(css(".trend .path"), name) else "")
       == ["25%", "90%", "75%", "48%"]
     expect tab.attribute(css(`.trend .original[cx="75%"]`), "cy") == "30%"
+  })
+}
+
+test "a team's page lists every visit, and draws the latest twelve" with test_tabs {
+  play(() => {
+    plant = with_teams()
+    for for_month in month("2026-03").through(month("2027-03")) {
+      plant.finish(plant.open("{for_month}"))
+    }
+
+    tab = plant.admin.open_tab("/teams/{plant.crew("Weld").team_id}")
+    expect tab.texts(css(".past-visits a")) == [
+      "March 2027", "February 2027", "January 2027", "December 2026", "November 2026",
+      "October 2026", "September 2026", "August 2026", "July 2026", "June 2026", "May 2026",
+      "April 2026", "March 2026",
+    ]
+
+    expect tab.texts(css(".trend .month")).join(" ")
+      == "Apr May Jun Jul Aug Sep Oct Nov Dec Jan Feb Mar"
+    expect tab.count(css(".trend .adjusted")) == 12
   })
 }
 

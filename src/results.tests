@@ -35,6 +35,52 @@ test "adjusted scores are shown beside the originals, and decide the ranks" with
   })
 }
 
+test "an area that improves is partly put down to its visitors, and can be ranked last"
+    with test_tabs {
+  play(() => {
+    plant = with_teams()
+    january = plant.open("2027-01")
+    plant.hand_in(january, "Press", [3; 5])
+    plant.finish(january)
+    february = plant.open("2027-02")
+    plant.hand_in(february, "Paint", [5, 4, 4, 4, 4])
+    plant.finish(february)
+
+    tab = plant.admin.open_tab("/results")
+    expect rows(tab) == [
+      "Paint Visited by Press 1 80.0 +4.8 84.8",
+      "Press Visited by Weld 2 80.0 0.0 80.0",
+      "Weld Visited by Paint 3 84.0 −4.8 79.2",
+    ]
+
+    tab.type("Round", "January 2027")
+    expect rows(tab).last() == "Weld Visited by Press 3 60.0 0.0 60.0"
+  })
+}
+
+test "an adjusted score stops at 100, and shares its rank with another that's there"
+    with test_tabs {
+  play(() => {
+    plant = with_teams()
+    for for_month in ["2027-01", "2027-02"] {
+      round_id = plant.open(for_month)
+      for crew in plant.crews { plant.hand_in(round_id, crew.name, [5; 5]) }
+      if for_month == "2027-01" { plant.hand_in(round_id, "Press", [3; 5]) }
+      plant.close(round_id)
+    }
+
+    tab = plant.admin.open_tab("/strictness")
+    expect tab.texts(css(".leaning .name b")) == ["Press", "Weld", "Paint"]
+    expect tab.texts(css(".leaning .number")) == ["+8.0", "0.0", "−8.0"]
+    tab.visit("/results")
+    expect rows(tab) == [
+      "Paint Visited by Press 1 100.0 0.0 100.0",
+      "Press Visited by Weld 1 100.0 0.0 100.0",
+      "Weld Visited by Paint 3 100.0 −8.0 92.0",
+    ]
+  })
+}
+
 test "a first round isn't adjusted, and stays as it was announced" with test_tabs {
   play(() => {
     plant = after_two_rounds()
@@ -71,6 +117,16 @@ test "equal scores share a rank, and a missed visit is named but not counted" wi
       == ["Paint and Weld", "80.0 adjusted", "60.0", "3 of 4 areas scored"]
     expect tab.texts(css(".averages .number"))[0] == "3.0"
     expect tab.attribute(css(".averages > :first-child .track > span"), "style") == "width: 60%;"
+  })
+}
+
+test "up to three areas that tie for tidiest are named, and more are counted" with test_tabs {
+  (count, tidiest) = each((3, "Paint, Press, and Weld"), (4, "4 teams tied"))
+  play(() => {
+    plant = with_teams(["Press", "Weld", "Paint", "Dock"][..count])
+    plant.finish(plant.open())
+    expect plant.admin.open_tab("/results").texts(css(".stats > :first-child > *"))
+      == ["Tidiest area", tidiest, "80.0 adjusted"]
   })
 }
 

@@ -116,16 +116,63 @@ test "the due date that's offered suits the month, unless one has been typed" wi
 test "five teams that never change go round the same rings as in earlier releases" {
   play(() => {
     plant = with_teams(["Press", "Weld", "Paint", "Dock", "Stores"])
-    for (for_month, ring) in [
-      ("2026-11", "Press > Weld > Paint > Dock > Stores"),
-      ("2026-12", "Press > Paint > Weld > Stores > Dock"),
-      ("2027-01", "Press > Dock > Paint > Stores > Weld"),
-    ] {
-      round_id = plant.open(for_month)
-      visits = plant.open_round().visits
-      expect visits.map(visit => visit.visitor.name).join(" > ") == ring
-      expect visits.last()?.host.name == "Press"
-      plant.finish(round_id)
+    expect hold_round(plant, "2026-11") == "Press > Weld > Paint > Dock > Stores"
+    expect hold_round(plant, "2026-12") == "Press > Paint > Weld > Stores > Dock"
+    expect hold_round(plant, "2027-01") == "Press > Dock > Paint > Stores > Weld"
+  })
+}
+
+test "teams that join, rest and are chosen go round the same rings as in earlier releases" {
+  play(() => {
+    var plant = with_teams()
+    expect hold_round(plant, "2026-09") == "Press > Weld > Paint"
+    expect hold_round(plant, "2026-10") == "Press > Paint > Weld"
+    for name in ["Dock", "Stores"] { plant.add_team(name) }
+    expect hold_round(plant, "2026-11") == "Press > Dock > Weld > Stores > Paint"
+    expect hold_round(plant, "2026-12") == "Press > Weld > Dock > Paint > Stores"
+    plant.rest("Weld")
+    expect hold_round(plant, "2027-01") == "Press > Stores > Paint > Dock"
+    plant.rest("Weld", is_resting: false)
+    expect hold_round(plant, "2027-02", chosen: ["Press > Weld"])
+      == "Press > Weld > Stores > Dock > Paint"
+    expect hold_round(plant, "2027-03") == "Press > Paint > Dock > Stores > Weld"
+  })
+}
+
+// Opens and finishes a round that has to be one ring, and returns that ring.
+fn hold_round(plant: Factory, for_month: Str, chosen: [Str] = []) -> Text {
+  round_id = plant.open(for_month, chosen: chosen)
+  visits = plant.open_round().visits
+  for i, visit in visits { expect visit.host == visits[(i + 1) % visits.size].visitor }
+  plant.finish(round_id)
+  visits.map(visit => visit.visitor.name).join(" > ")
+}
+
+test "once next month's round has been held, the coordinator has no form to open another"
+    with test_tabs {
+  play(() => {
+    plant = with_teams()
+    plant.finish(plant.open("2027-04"))
+    tab = plant.admin.open_tab("/")
+    expect tab.count(css("main form")) == 0
+    expect tab.is_visible(
+      "Next month's round has already been held. You can open another from the 1st."
+    )
+  })
+}
+
+test "the ring is drawn for up to 16 teams, and every visit is listed with more" with test_tabs {
+  names = List.filled_by(each(16, 17), i => "Line{i}")
+  play(() => {
+    var plant = with_teams([])
+    for name in names { plant.add_team(name) }
+    _ = plant.open()
+    tab = plant.admin.open_tab("/")
+    expect tab.count(css(".visits li")) == names.size
+    if names.size == 16 {
+      expect tab.texts(css(".ring text")) == names
+    } else {
+      expect tab.count(css(".ring")) == 0
     }
   })
 }

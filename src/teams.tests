@@ -1,8 +1,12 @@
 import test_tabs { css }
-import server/scenarios
+import server/scenarios { TestClient }
 import ./account { joined, signed_in }
+import ./download
 import ./factory
+import ./fixes
+import ./ideas
 import ./main { play }
+import ./results
 
 with scenarios
 
@@ -21,6 +25,38 @@ test "a coordinator adds a team, renames it and rests it" with test_tabs {
     tab.click("Save")
     expect tab.texts(css(".team h2")) == ["Stamping"] and tab.is_visible("Resting")
   })
+}
+
+test "a team that's renamed has its new name in closed rounds' results, fixes and ideas" {
+  play(() => {
+    plant = factory.with_teams()
+    (admin, january) = (copy plant.admin, plant.open("2027-01"))
+    plant.hand_in(january, "Press", [2, 4, 4, 4, 4], "Shadow boards")
+    plant.finish(january)
+    for (old_name, name) in [("Weld", "Robots"), ("Press", "Stamping")] {
+      saved = TeamDetails { name: old_name, area: "{old_name} shop" }
+      change = Edit.of(saved, TeamDetails { ..saved, name })
+      _ = admin.send(Server.teams.update(plant.crew(old_name).team_id, change))
+    }
+
+    shown = admin.send(Server.results.of_round(january)) else panic("it has closed")
+    expect shown.standings.first_where(it => it.host.name == "Robots")?.scores?.original == 720
+    [fix] = admin.send(Server.fixes.list(none, :everything, 0)).fixes else panic("there's one")
+    expect fix.item == "Sort (seiri)" and fix.area.name == "Robots"
+    expect fix.findings.map(it => it.visitor) == ["Stamping"]
+    expect admin.send(Server.download.all_scores())
+      .lines()
+      .has("2027,1,Robots,Stamping,72.0,72.0,Shadow boards")
+
+    expect ideas_found(admin, "robots") == ["Shadow boards at Robots"]
+    expect ideas_found(admin, "stamping") == ["Tape at Stamping"]
+    expect ideas_found(admin, "weld").is_empty()
+  })
+}
+
+fn ideas_found(reader: TestClient, search: ideas.Search) -> List<Text> {
+  board = reader.send(Server.ideas.board(search, :everything, 30))
+  board.ideas.map(idea => "{idea.text} at {idea.host.name}")
 }
 
 test "a team's name can't be blank, or another team's" with test_tabs {
