@@ -14,7 +14,7 @@ Choose a coordinator who is on no team, since they say who may read each sheet (
     stet accept                                                # after a saved type changes
 
 ## How it works
-- **The rotation** puts the teams in a ring, and searches for one that repeats earlier visits least (src/rota.stet and src/rotation.stet). With up to ten teams in a round, with or without choices, it repeats nothing whenever that's possible. With more it doesn't try every way, so it can miss a round that has no repeat.
+- **The rotation** puts the teams in a ring, and searches for one that repeats earlier visits least (src/rota.stet, src/rotation.stet and src/rotation/). With up to ten teams in a round, with or without choices, it repeats nothing whenever that's possible. With more it doesn't try every way, so it can miss a round that has no repeat.
 - **Chosen visits** join teams into chains, or close rings of their own (src/choices.stet). The rotation links up the chains, in more than one ring if that repeats less. With up to ten teams left to assign it finds the way that repeats least, if the same teams have been in every round. With more, it takes the best that it finds in a fraction of a second.
 - **Strictness** is a least-squares fit of the last 12 rounds' scores to area, month and visitor, pulled toward zero while there's little evidence (src/estimate.stet). The Strictness screen shows the working.
 - **A team that moves to another area** counts as the same area, so a real difference between the two is partly put down to its visitors. To start afresh, do this between rounds: edit the team to leave it out of new rounds, add a new team with another name, and move its people there. The new team's strictness starts afresh too, and the old one keeps its fixes.
