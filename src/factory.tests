@@ -1,13 +1,12 @@
 // A small factory for the scenes to start from.
 import calls { Edit }
 import time { Date, YearMonth }
-import server/scenarios { TestClient, wait }
+import server/scenarios { TestClient }
 import ../share/scoring { Mark }
 import ./account { signed_in }
 import ./checklist { Checklist, Item }
 import ./choices { Choices }
 import ./closing
-import ./main { play_on }
 import ./people { invited }
 import ./rounds { OpenRound }
 import ./sheets { Intent, Line, Sheet, Verdict, VerdictLine }
@@ -31,19 +30,6 @@ pub fn Factory.add_team(edit self, name: Str) {
   team_id = @admin.send(Server.teams.add(TeamDetails { name, area: "{name} shop" }))
   (member, user_id) = invited(name.lower_ascii(), team_id: team_id)
   @crews.push(Crew { name, team_id, user_id, member })
-}
-
-// The one that was on the disk when the scene began.
-pub fn as_saved() -> Factory {
-  admin = signed_in("admin")
-  crews = admin.send(Server.teams.list()).map(team => Crew {
-    name: team.details.name,
-    team_id: team.id,
-    user_id: people.id_of(admin, team.members[0]),
-    member: signed_in(team.members[0]),
-  })
-
-  Factory { admin, crews }
 }
 
 pub fn Factory.crew(self, name: Str) -> Crew {
@@ -182,25 +168,4 @@ pub fn Factory.edit_checklist(self, change: fn(edit List<Item>)) {
   var items: List<Item> = copy seen.items
   change(edit items)
   _ = @admin.send(Server.checklist.update(Edit.of(seen, Checklist { items })))
-}
-
-// ## Older data
-
-const old_log_0: [u8] = embed "../test/before_width/state.0"
-const old_log_1: [u8] = embed "../test/before_width/state.1"
-const old_log_end: [u8] = embed "../test/before_width/state.end"
-
-// A scene saved this with the last release in which the width of letters counted. After January,
-// Sort was renamed "Clutter" and removed. Shine was renamed "Oil and chips" during February, whose
-// close confirmed its fix. "Ｐｒｅｓｓ" was then added, and Ben, an admin, invited Chie as an
-// admin.
-pub fn play_before_width(scene: fn(Factory)) {
-  play_on(
-    [("data/state.0", old_log_0), ("data/state.1", old_log_1), ("data/state.end", old_log_end)],
-    () => {
-      // Every scene uses the same idempotency keys, and the saved ones last a day.
-      wait(25h)
-      scene(as_saved())
-    },
-  )
 }

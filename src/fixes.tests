@@ -4,6 +4,7 @@ import server/scenarios { becomes_true, kill, start, wait }
 import ./checklist { Item }
 import ./factory { Factory, after_january, filled_in, with_teams }
 import ./main { play }
+import ./older_data { before_width, play_from }
 import ./people { invited }
 import ./plans { new_seal, plan_and_do, send_plan, welds_work }
 import ./sheets { Sheet, Verdict }
@@ -247,7 +248,7 @@ test "a fix keeps its item's latest name when the item is removed, and when it's
 }
 
 test "fixes in older data keep the names that they showed" {
-  factory.play_before_width(plant => {
+  play_from(before_width, plant => {
     expect names_of(plant, :unconfirmed) == ["Sort (seiri)"]
     expect names_of(plant, :confirmed) == ["Shine (seiso)"]
     plant.edit_checklist(items => { items.retain(item => item.title != "Oil and chips") })

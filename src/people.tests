@@ -4,6 +4,7 @@ import server/scenarios { TestClient, anonymous, checkpoint, kill, start }
 import ./account { mailed_code, signed_in }
 import ./factory
 import ./main { play }
+import ./older_data { before_width, play_from }
 import ./people
 import ./reset
 import ./roles { Role }
@@ -151,7 +152,7 @@ test "someone whose invitation goes that way comes off their team and their fix,
 
 test "an invitation in older data stands when its sender is disabled, until it's withdrawn"
     with scenarios {
-  factory.play_before_width(plant => {
+  play_from(before_width, plant => {
     plant.admin.send(Server.people.set_disabled(id_of(plant.admin, "ben"), true))
     chie = plant.admin.send(Server.people.list()).last() else panic("someone is listed")
     expect chie.name == "chie" and chie.is_invited and chie.role is :admin

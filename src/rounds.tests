@@ -5,7 +5,8 @@ import server/scenarios { kill, start, wait }
 import ./closing { Cancellation }
 import ./factory { Factory, day, month, with_teams }
 import ./fixes
-import ./main { play, play_on }
+import ./main { play }
+import ./older_data { before_choices, play_from }
 import ./people { invited }
 import ./results
 import ./sheets
@@ -503,36 +504,23 @@ test "a choice of a team that has just been rested is refused, and the others st
 
 // ## Older data
 
-// A scene saved these with the last release in which no visit could be chosen. January is as in
-// `after_january`. In February's round Paint has handed in 4s, with "Fixed" for both of Weld's
-// fixes.
-const old_log_0: [u8] = embed "../test/before_choices/state.0"
-const old_log_1: [u8] = embed "../test/before_choices/state.1"
-const old_log_end: [u8] = embed "../test/before_choices/state.end"
-
 test "a round that an earlier release opened keeps its visits and its sheet, and closes as usual"
     with test_tabs {
-  play_on(
-    [("data/state.0", old_log_0), ("data/state.1", old_log_1), ("data/state.end", old_log_end)],
-    () => {
-      // Every scene uses the same idempotency keys, and the saved ones last a day.
-      wait(25h)
-      plant = factory.as_saved()
-      (february, tab) = (plant.open_round().id, plant.member("Weld").open_tab("/"))
-      expect tab.texts(css(".visits li")) == [
-        "Press visits Paint Paint shop Not yet",
-        "Paint visits Weld Weld shop Handed in",
-        "Weld visits Press Press shop Not yet",
-      ]
+  play_from(before_choices, plant => {
+    (february, tab) = (plant.open_round().id, plant.member("Weld").open_tab("/"))
+    expect tab.texts(css(".visits li")) == [
+      "Press visits Paint Paint shop Not yet",
+      "Paint visits Weld Weld shop Handed in",
+      "Weld visits Press Press shop Not yet",
+    ]
 
-      expect plant.member("Paint").send(Server.sheets.ours(february)).sheet
-        == plant.good_sheet(february, "Paint", verdict: :fixed)
+    expect plant.member("Paint").send(Server.sheets.ours(february)).sheet
+      == plant.good_sheet(february, "Paint", verdict: :fixed)
 
-      plant.finish(february)
-      confirmed = plant.admin.send(Server.fixes.list(none, :confirmed, 0)).fixes
-      expect confirmed.filter_map(fix => fix.confirmation?.visitor) == ["Paint", "Paint"]
-      _ = plant.open("2027-03")
-      expect plant.visits() == ["Press > Weld", "Weld > Paint", "Paint > Press"]
-    },
-  )
+    plant.finish(february)
+    confirmed = plant.admin.send(Server.fixes.list(none, :confirmed, 0)).fixes
+    expect confirmed.filter_map(fix => fix.confirmation?.visitor) == ["Paint", "Paint"]
+    _ = plant.open("2027-03")
+    expect plant.visits() == ["Press > Weld", "Weld > Paint", "Paint > Press"]
+  })
 }

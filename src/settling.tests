@@ -5,7 +5,8 @@ import ./account { signed_in }
 import ./closing { Cancellation }
 import ./factory { Factory, after_january, januarys_sheet, with_teams }
 import ./fixes { ListedFix }
-import ./main { play, play_on }
+import ./main { play }
+import ./older_data { before_fixes, play_from }
 import ./plans { new_seal, plan_and_do, send_done, send_plan, welds_fix, welds_work }
 import ./reports
 import ./results
@@ -189,32 +190,20 @@ test "a canceled round, a missed visit and a resting team leave the fixes as the
 
 // ## Older data
 
-// A scene saved these with the last release that had no fixes. January is as in `after_january`. In
-// February's round Press has a draft, and Paint has handed in a 2 for Sort with no remark.
-const old_log_0: [u8] = embed "../test/before_fixes/state.0"
-const old_log_1: [u8] = embed "../test/before_fixes/state.1"
-const old_log_end: [u8] = embed "../test/before_fixes/state.end"
-
 test "rounds that had closed raise no fixes, and a sheet that was in without a remark stands" {
-  play_on(
-    [("data/state.0", old_log_0), ("data/state.1", old_log_1), ("data/state.end", old_log_end)],
-    () => {
-      // Every scene uses the same idempotency keys, and the saved ones last a day.
-      wait(25h)
-      plant = factory.as_saved()
-      (february, press) = (plant.open_round().id, plant.member("Press"))
-      january = press.send(Server.results.of_round(none)) else panic("it has closed")
-      expect january.standings.filter_map(it => it.scores?.adjusted) == [800, 800, 600]
-      expect all_fixes(plant).is_empty()
-      expect press.send(Server.sheets.ours(february)).sheet.idea == "Half done"
-      paints = plant.member("Paint").send(Server.sheets.ours(february)).sheet
-      expect plant.save(february, "Paint", paints) fails e and e.field == "lines[0].remark"
+  play_from(before_fixes, plant => {
+    (february, press) = (plant.open_round().id, plant.member("Press"))
+    january = press.send(Server.results.of_round(none)) else panic("it has closed")
+    expect january.standings.filter_map(it => it.scores?.adjusted) == [800, 800, 600]
+    expect all_fixes(plant).is_empty()
+    expect press.send(Server.sheets.ours(february)).sheet.idea == "Half done"
+    paints = plant.member("Paint").send(Server.sheets.ours(february)).sheet
+    expect plant.save(february, "Paint", paints) fails e and e.field == "lines[0].remark"
 
-      plant.finish(february)
-      [raised] = all_fixes(plant) else panic("there's one")
-      expect raised.area.name == "Weld" and raised.item == "Sort (seiri)"
-      expect findings(raised) == ["2027-02 Paint 2 "]
-      expect press.send(Server.results.of_round(january.id)) == january
-    },
-  )
+    plant.finish(february)
+    [raised] = all_fixes(plant) else panic("there's one")
+    expect raised.area.name == "Weld" and raised.item == "Sort (seiri)"
+    expect findings(raised) == ["2027-02 Paint 2 "]
+    expect press.send(Server.results.of_round(january.id)) == january
+  })
 }

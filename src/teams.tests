@@ -6,6 +6,7 @@ import ./factory
 import ./fixes
 import ./ideas
 import ./main { play }
+import ./older_data { before_width, play_from }
 import ./results
 
 with scenarios
@@ -119,7 +120,7 @@ test "a zero-width space is no name for a team or its area" {
 }
 
 test "two teams in older data whose names differ only in width both stay, and can be edited" {
-  factory.play_before_width(plant => {
+  play_from(before_width, plant => {
     expect plant.crews.map(crew => crew.name) == ["Press", "Weld", "Paint", "Ｐｒｅｓｓ"]
     for name in ["Press", "Ｐｒｅｓｓ"] { plant.rest(name) }
     rested = plant.admin.send(Server.teams.list())[3]
