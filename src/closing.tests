@@ -27,10 +27,7 @@ test "a round closes once every sheet is in, and then nothing in it can change" 
 
     ended = "That round is no longer open."
     expect plant.close(round_id) fails e and e.message == ended
-    expect plant.admin.send(Server.closing.cancel(Seen.of(Cancellation {
-      round_id,
-      sheets_in: 3,
-    }))) fails e and e.message == ended
+    expect plant.cancel(round_id, sheets_in: 3) fails e and e.message == ended
 
     later = Edit.of(day("2027-03-05"), day("2027-03-09"))
     expect plant.admin.send(Server.rounds.set_due(round_id, later)) fails e and e.message == ended
@@ -75,10 +72,8 @@ test "canceling throws the sheets away and frees the month, but not from a scree
     plant = with_teams()
     round_id = plant.open()
     plant.hand_in(round_id, "Press", [3; 5])
-    expect plant.admin.send(Server.closing.cancel(Seen.of(Cancellation {
-      round_id,
-      sheets_in: 0,
-    }))) fails e and e.message.contains("Another sheet has come in")
+    expect plant.cancel(round_id, sheets_in: 0) fails e
+      and e.message.contains("Another sheet has come in")
 
     office = plant.admin.open_tab("/")
     office.click("Cancel the round")

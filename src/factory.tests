@@ -1,12 +1,12 @@
 // A small factory for the scenes to start from.
-import calls { Edit }
+import calls { Edit, Seen }
 import time { Date, YearMonth }
 import server/scenarios { TestClient }
 import ../share/scoring { Mark }
 import ./account { signed_in }
 import ./checklist { Checklist, Item }
 import ./choices { Choices }
-import ./closing
+import ./closing { Cancellation }
 import ./people { invited }
 import ./rounds { OpenRound }
 import ./sheets { Intent, Line, Sheet, Verdict, VerdictLine }
@@ -42,8 +42,13 @@ pub fn month(text: Str) -> YearMonth { YearMonth.parse(text) else panic("that is
 pub fn day(text: Str) -> Date { Date.parse(text) else panic("that isn't a date") }
 
 // A scene starts on 1 March 2027. Returns the round's id.
-pub fn Factory.open(self, for_month: Str = "2027-03", chosen: [Str] = []) -> Text {
-  @admin.send(Server.rounds.open(month(for_month), day("2027-03-05"), @choices(chosen)))
+pub fn Factory.open(
+  self,
+  for_month: Str = "2027-03",
+  chosen: [Str] = [],
+  due: Str = "2027-03-05",
+) -> Text {
+  @admin.send(Server.rounds.open(month(for_month), day(due), @choices(chosen)))
 }
 
 // Each is written as "Press > Weld".
@@ -95,6 +100,19 @@ pub fn Factory.rest(self, team_name: Str, is_resting: Bool = true) {
 }
 
 pub fn Factory.close(self, round_id: Str) { @admin.send(Server.closing.close(round_id)) }
+
+// `sheets_in` is how many the admin's screen showed.
+pub fn Factory.cancel(self, round_id: Str, sheets_in: Int = 0) {
+  @admin.send(Server.closing.cancel(Seen.of(Cancellation { round_id, sheets_in })))
+}
+
+// What the admin does on the People screen.
+pub fn Factory.move(self, user_id: Str, team_name: Str?) {
+  everyone = @admin.send(Server.people.list())
+  person = everyone.first_where(it => it.id == user_id) else panic("not listed")
+  change = Edit.of(person.intended_team_id, team_name.map(name => @crew(name).team_id))
+  _ = @admin.send(Server.people.set_team(user_id, change))
+}
 
 // Weld scores the areas fairly, at 72 for Press, 76 for Weld and 80 for Paint. Press gives 12
 // points less, and Paint 12 more. estimate.tests works out by hand that this makes their strictness

@@ -1,9 +1,8 @@
-import calls { Edit, Seen }
+import calls { Edit }
 import tasks
 import test_tabs { css }
 import server/scenarios { TestClient, becomes_true, kill, start, stored_rows, wait }
 import ./account { joined, signed_in }
-import ./closing { Cancellation }
 import ./factory { Factory, filled_in, with_teams }
 import ./ideas
 import ./main { play }
@@ -85,7 +84,7 @@ test "a coordinator on no team can't join the visitors to read their sheet" with
     (press, admin_id) = (plant.crew("Press").team_id, id_of(plant.admin, "admin"))
     round_id = plant.open()
     plant.hand_in(round_id, "Press", [1; 5])
-    _ = plant.admin.send(Server.people.set_team(admin_id, Edit.of(none, some(press))))
+    plant.move(admin_id, "Press")
     expect plant.admin.send(
       Server.people.invite("Admin", "admin@example.com", :member, press)
     ) fails _
@@ -112,11 +111,8 @@ test "between rounds, a coordinator joins a team at once" {
 test "during a round, a waiting move can be called off, and an invitation withdrawn" {
   play(() => {
     plant = with_teams()
-    (press, weld) = (plant.crew("Press"), plant.crew("Weld"))
-    round_id = plant.open()
-    (stay, go) = (some(press.team_id), some(weld.team_id))
-    _ = plant.admin.send(Server.people.set_team(press.user_id, Edit.of(stay, go)))
-    _ = plant.admin.send(Server.people.set_team(press.user_id, Edit.of(go, stay)))
+    (press, round_id) = (plant.crew("Press"), plant.open())
+    for name in ["Weld", "Press"] { plant.move(press.user_id, name) }
     plant.admin.send(Server.people.invite("ben", "ben@example.com", :member, press.team_id))
     plant.admin.send(Server.people.withdraw(id_of(plant.admin, "ben")))
     for crew in plant.crews { plant.hand_in(round_id, crew.name, [3; 5]) }
@@ -172,22 +168,15 @@ test "a newcomer joins at once while the sheet is still to come, and otherwise i
 
 // ## Leaving a team during a round
 
-// Press visits Weld in the open round, Weld visits Paint, and Paint visits Press.
-data Slip { plant: Factory, round_id: Text, ben: TestClient, ben_id: Text }
+// A factory in the middle of a round, with Ben as a second member of Press. Press visits Weld, Weld
+// visits Paint, and Paint visits Press.
+data RoundWithBen { plant: Factory, round_id: Text, ben: TestClient, ben_id: Text }
 
-fn with_ben_on_press() -> Slip {
+fn with_ben_on_press() -> RoundWithBen {
   plant = with_teams()
   (ben, ben_id) = invited("ben", team_id: plant.crew("Press").team_id)
   round_id = plant.open()
-  Slip { plant, round_id, ben, ben_id }
-}
-
-// What the admin does on the People screen.
-fn move(plant: Factory, user_id: Str, team_name: Str?) {
-  everyone = plant.admin.send(Server.people.list())
-  person = everyone.first_where(it => it.id == user_id) else panic("not listed")
-  change = Edit.of(person.intended_team_id, team_name.map(name => plant.crew(name).team_id))
-  _ = plant.admin.send(Server.people.set_team(user_id, change))
+  RoundWithBen { plant, round_id, ben, ben_id }
 }
 
 fn members_of(plant: Factory, team_name: Str) -> List<Text> {
@@ -203,12 +192,12 @@ fn has_no_sheet(person: TestClient, round_id: Str) -> Bool {
 
 test "someone who is moved to the inspected team loses the sheet about it at once" with test_tabs {
   play(() => {
-    Slip { plant, round_id, ben, ben_id } = with_ben_on_press()
+    RoundWithBen { plant, round_id, ben, ben_id } = with_ben_on_press()
     plant.hand_in(round_id, "Press", [1; 5])
     tab = ben.open_tab("/sheet/{round_id}")
     expect tab.is_visible("Visit to Weld")
 
-    move(plant, ben_id, "Weld")
+    plant.move(ben_id, "Weld")
     expect has_no_sheet(ben, round_id)
     expect becomes_true(5s, () => tab.is_visible("You aren't on a team, so you have no sheet."))
     expect not tab.is_visible("Visit to Weld")
@@ -225,7 +214,7 @@ test "someone who is moved to the inspected team loses the sheet about it at onc
 
 test "someone who is disabled and enabled again is on no team, and has to wait for another" {
   play(() => {
-    Slip { plant, round_id, ben: _, ben_id } = with_ben_on_press()
+    RoundWithBen { plant, round_id, ben: _, ben_id } = with_ben_on_press()
     for is_disabled in [true, false] {
       plant.admin.send(Server.people.set_disabled(ben_id, is_disabled))
     }
@@ -235,9 +224,9 @@ test "someone who is disabled and enabled again is on no team, and has to wait f
     expect ben.send(Server.teams.list()) fails e
       and e.message == "You aren't on a team yet. Ask the coordinator to put you on one."
 
-    move(plant, ben_id, "Paint")
+    plant.move(ben_id, "Paint")
     expect has_no_sheet(ben, round_id) and members_of(plant, "Paint") == ["paint"]
-    plant.admin.send(Server.closing.cancel(Seen.of(Cancellation { round_id, sheets_in: 0 })))
+    plant.cancel(round_id)
     expect members_of(plant, "Paint") == ["ben", "paint"]
   })
 }
@@ -245,14 +234,14 @@ test "someone who is disabled and enabled again is on no team, and has to wait f
 test "a screen that has fallen behind doesn't save the sheet, and Back doesn't show it"
     with test_tabs {
   play(() => {
-    Slip { plant, round_id, ben, ben_id } = with_ben_on_press()
+    RoundWithBen { plant, round_id, ben, ben_id } = with_ben_on_press()
     plant.hand_in(round_id, "Press", [1; 5])
     (typing, elsewhere) = (ben.open_tab("/sheet/{round_id}"), ben.open_tab("/sheet/{round_id}"))
     elsewhere.click("Teams")
     typing.type("One idea worth borrowing", "Everything")
     typing.set_network(:late_request(5s))
     typing.click("Save corrections")
-    move(plant, ben_id, "Weld")
+    plant.move(ben_id, "Weld")
     wait(30s)
     expect plant.member("Press").send(Server.sheets.ours(round_id)).sheet == filled_in([1; 5])
     elsewhere.back()
@@ -265,11 +254,11 @@ test "a screen that has fallen behind doesn't save the sheet, and Back doesn't s
 
 test "a restart doesn't make a newcomer of someone who has left a team" {
   play(() => {
-    Slip { plant, round_id, ben, ben_id } = with_ben_on_press()
-    move(plant, ben_id, none)
+    RoundWithBen { plant, round_id, ben, ben_id } = with_ben_on_press()
+    plant.move(ben_id, none)
     kill()
     start([])
-    move(plant, ben_id, "Weld")
+    plant.move(ben_id, "Weld")
     (hire, _) = invited("hire", team_id: plant.crew("Weld").team_id)
     expect has_no_sheet(ben, round_id) and members_of(plant, "Weld") == ["hire", "weld"]
     expect hire.send(Server.sheets.ours(round_id)).host.name == "Paint"
@@ -294,16 +283,16 @@ test "a second invitation only leads to another team if the first was withdrawn"
 
 test "a draft stays with the team, and someone who is put back in time has it again" {
   play(() => {
-    Slip { plant, round_id, ben, ben_id } = with_ben_on_press()
+    RoundWithBen { plant, round_id, ben, ben_id } = with_ben_on_press()
     blank = ben.send(Server.sheets.ours(round_id)).sheet
     var begun = copy blank
     begun.lines[0].mark = 2
     _ = ben.send(Server.sheets.save(round_id, Edit.of(blank, begun), :keep_draft))
-    move(plant, ben_id, "Paint")
+    plant.move(ben_id, "Paint")
     expect has_no_sheet(ben, round_id) and stored_rows("moves").size == 1
     expect plant.member("Press").send(Server.sheets.ours(round_id)).sheet == begun
 
-    move(plant, ben_id, "Press")
+    plant.move(ben_id, "Press")
     expect ben.send(Server.sheets.ours(round_id)).sheet == begun
     expect stored_rows("moves").is_empty()
   })
@@ -312,10 +301,10 @@ test "a draft stays with the team, and someone who is put back in time has it ag
 test "someone who is put back after the sheet is in has to wait, and stays its author"
     with test_tabs {
   play(() => {
-    Slip { plant, round_id, ben, ben_id } = with_ben_on_press()
+    RoundWithBen { plant, round_id, ben, ben_id } = with_ben_on_press()
     change = Edit.of(ben.send(Server.sheets.ours(round_id)).sheet, filled_in([3; 5]))
     _ = ben.send(Server.sheets.save(round_id, change, :hand_in))
-    for name in ["Paint", "Press"] { move(plant, ben_id, name) }
+    for name in ["Paint", "Press"] { plant.move(ben_id, name) }
     expect has_no_sheet(ben, round_id)
     expect plant.admin.open_tab("/people").is_visible("No team (Press after this round)")
 
@@ -350,7 +339,7 @@ test "a team with nobody left on it still owes its visit" {
   play(() => {
     plant = with_teams()
     round_id = plant.open()
-    move(plant, plant.crew("Press").user_id, none)
+    plant.move(plant.crew("Press").user_id, none)
     for name in ["Weld", "Paint"] { plant.hand_in(round_id, name, [3; 5]) }
     expect members_of(plant, "Press").is_empty() and plant.open_round().visits.size == 3
     expect plant.close(round_id) fails e and e.message.starts_with("Some sheets aren't in")
@@ -359,7 +348,7 @@ test "a team with nobody left on it still owes its visit" {
 
 test "a correction that races a move is either in the results or refused" {
   play(() => {
-    Slip { plant, round_id, ben, ben_id } = with_ben_on_press()
+    RoundWithBen { plant, round_id, ben, ben_id } = with_ben_on_press()
     (press, weld) = (plant.crew("Press").team_id, plant.crew("Weld").team_id)
     for crew in plant.crews { plant.hand_in(round_id, crew.name, [1; 5]) }
     kinder = Edit.of(filled_in([1; 5]), filled_in([5; 5]))
@@ -383,11 +372,11 @@ test "a correction that races a move is either in the results or refused" {
 test "someone who is waiting for a team reads what every member may, and nothing more"
     with test_tabs {
   play(() => {
-    Slip { plant, round_id: march, ben, ben_id } = with_ben_on_press()
+    RoundWithBen { plant, round_id: march, ben, ben_id } = with_ben_on_press()
     for crew in plant.crews { plant.hand_in(march, crew.name, [3; 5], "From {crew.name}") }
     plant.close(march)
     april = plant.open("2027-04")
-    move(plant, ben_id, "Weld")
+    plant.move(ben_id, "Weld")
 
     tab = ben.open_tab("/")
     expect tab.texts(css(".alert"))
@@ -407,7 +396,7 @@ test "someone who is waiting for a team reads what every member may, and nothing
     expect ben.send(Server.ideas.borrow(march, plant.crew("Paint").team_id, :trying)) fails e
       and e.kind is :forbidden
 
-    move(plant, ben_id, none)
+    plant.move(ben_id, none)
     expect ben.send(Server.results.of_round(march)) fails e and e.kind is :forbidden
   })
 }
@@ -416,7 +405,7 @@ test "someone who is waiting for a team reads what every member may, and nothing
 
 test "the dialog says what a change of team will do, and keeps up with the round" with test_tabs {
   play(() => {
-    Slip { plant, round_id, ben: _, ben_id: _ } = with_ben_on_press()
+    RoundWithBen { plant, round_id, ben: _, ben_id: _ } = with_ben_on_press()
     (office, note) = (plant.admin.open_tab("/people"), css(".consequences"))
     leaves = "They'll leave Press at once, and can no longer open its sheet."
     office.click("Manage ben@example.com")

@@ -138,12 +138,11 @@ test "of a change of plan and a done that are sent at once, neither is lost or m
 test "a fix has no owner once they're moved, even if they're put back" with test_tabs {
   play(() => {
     plant = after_january()
-    (weld, paint) = (plant.crew("Weld").team_id, plant.crew("Paint").team_id)
-    (aki, aki_id) = invited("aki", team_id: weld)
+    (aki, aki_id) = invited("aki", team_id: plant.crew("Weld").team_id)
     send_plan(aki, welds_work(plant, "Shine"), new_seal(aki_id))
     _ = plant.open("2027-02")
     tab = aki.open_tab("/fixes")
-    _ = plant.admin.send(Server.people.set_team(aki_id, Edit.of(weld, paint)))
+    plant.move(aki_id, "Paint")
     ownerless: List<Text> = ["No plan yet", "Replace the seal", "No owner · Due Mar 10, 2027"]
     expect becomes_true(5s, () => tab.texts(css(".plan p")) == ownerless)
     expect tab.count(css(".fix button")) == 0
@@ -151,7 +150,7 @@ test "a fix has no owner once they're moved, even if they're put back" with test
     expect send_plan(plant.member("Weld"), welds_work(plant, "Shine"), new_seal(aki_id)) fails e
       and e.field == "owner_id"
 
-    _ = plant.admin.send(Server.people.set_team(aki_id, Edit.of(paint, weld)))
+    plant.move(aki_id, "Weld")
     tab.reload()
     expect tab.texts(css(".plan p")) == ownerless
     tab.click("Change the plan: Shine (seiso)")
@@ -181,9 +180,9 @@ test "every way off a team takes away just that person's fixes" {
     if each(false, true) { _ = plant.open("2027-02") }
     change = Change.all[each(0..Change.all.size)]
     match change {
-      :stays => _ = admin.send(Server.people.set_team(ben_id, Edit.of(weld, weld)))
-      :moved => _ = admin.send(Server.people.set_team(ben_id, Edit.of(weld, paint)))
-      :dropped => _ = admin.send(Server.people.set_team(ben_id, Edit.of(weld, none)))
+      :stays => plant.move(ben_id, "Weld")
+      :moved => plant.move(ben_id, "Paint")
+      :dropped => plant.move(ben_id, none)
       :invited_elsewhere =>
         admin.send(Server.people.invite("ben", "ben@example.com", :member, paint))
       :disabled => admin.send(Server.people.set_disabled(ben_id, true))

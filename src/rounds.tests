@@ -1,8 +1,6 @@
-import calls { Seen }
 import tasks
 import test_tabs { BrowserTab, css }
 import server/scenarios { kill, start, wait }
-import ./closing { Cancellation }
 import ./factory { Factory, day, month, with_teams }
 import ./fixes
 import ./main { play }
@@ -355,10 +353,6 @@ fn repeats_in(plant: Factory) -> List<Text> {
     .map(it => "{it.visitor.name} > {it.host.name}")
 }
 
-fn cancel(plant: Factory, round_id: Str) {
-  plant.admin.send(Server.closing.cancel(Seen.of(Cancellation { round_id, sheets_in: 0 })))
-}
-
 test "no visit is repeated when teams have joined or come back, with a choice or with none" {
   were_resting = each(false, true)
   play(() => {
@@ -377,7 +371,7 @@ test "no visit is repeated when teams have joined or come back, with a choice or
 
     january = plant.open("2027-01", chosen: ["Press > Paint"])
     expect plant.visits().size == 6 and repeats_in(plant) == []
-    cancel(plant, january)
+    plant.cancel(january)
 
     _ = plant.open("2027-01")
     visits = plant.open_round().visits
@@ -400,7 +394,7 @@ test "a visit that's been made less than its share is still repeated only if it 
     for name in new_teams { plant.add_team(name) }
     january = plant.open("2027-01", chosen: ["Press > Dock"])
     expect repeats_in(plant) == []
-    cancel(plant, january)
+    plant.cancel(january)
     _ = plant.open("2027-01", chosen: ["Dock > Stores"])
     expect repeats_in(plant).size == 1
   })
@@ -464,7 +458,7 @@ test "choices that weren't sent don't come back for a later round" with test_tab
     if is_away { tab.click("Teams") }
     round_id = plant.open()
     wait(2s)
-    plant.admin.send(Server.closing.cancel(Seen.of(Cancellation { round_id, sheets_in: 0 })))
+    plant.cancel(round_id)
     wait(2s)
     if is_away { tab.back() }
     if each(false, true) { tab.reload() }

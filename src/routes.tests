@@ -5,7 +5,7 @@ import time { Date }
 import server/scenarios { TestClient, kill, start, wait }
 import ../share/scoring { Mark }
 import ./account { signed_in }
-import ./closing { Cancellation }
+import ./closing
 import ./factory { Factory, filled_in, with_teams }
 import ./fixes { ListedFix }
 import ./main { play }
@@ -247,8 +247,7 @@ fn Model.disable_and_enable(edit self, member: Member) {
 
 fn Model.cancel(edit self) {
   round = @round else return
-  seen = Seen.of(Cancellation { round_id: round.id, sheets_in: round.handed_in.size })
-  @plant.admin.send(Server.closing.cancel(seen))
+  @plant.cancel(round.id, sheets_in: round.handed_in.size)
   (@round, @team_ids) = (none, @intended)
 }
 

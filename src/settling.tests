@@ -1,8 +1,7 @@
-import calls { Edit, Seen }
+import calls { Edit }
 import test_tabs { css }
 import server/scenarios { kill, start, wait }
 import ./account { signed_in }
-import ./closing { Cancellation }
 import ./factory { Factory, after_january, januarys_sheet, with_teams }
 import ./fixes { ListedFix }
 import ./main { play }
@@ -11,8 +10,6 @@ import ./plans { new_seal, plan_and_do, send_done, send_plan, welds_fix, welds_w
 import ./reports
 import ./results
 import ./sheets
-import ./teams { TeamDetails }
-import ./rounds
 
 with scenarios
 
@@ -152,10 +149,7 @@ test "a canceled round, a missed visit and a resting team leave the fixes as the
     (before, paint) = (all_fixes(plant), plant.member("Paint"))
     canceled = plant.open("2027-02")
     plant.save(canceled, "Paint", plant.good_sheet(canceled, "Paint", verdict: :fixed))
-    plant.admin.send(Server.closing.cancel(Seen.of(Cancellation {
-      round_id: canceled,
-      sheets_in: 1,
-    })))
+    plant.cancel(canceled, sheets_in: 1)
 
     missed = plant.open("2027-02")
     expect paint.send(Server.sheets.ours(missed)).sheet.verdicts.map(it => it.verdict is none)
@@ -170,20 +164,15 @@ test "a canceled round, a missed visit and a resting team leave the fixes as the
     plant.close(missed)
     expect all_fixes(plant) == before
 
-    march =
-      plant.admin.send(Server.rounds.open(factory.month("2027-03"), factory.day("2027-03-31")))
+    march = plant.open("2027-03", due: "2027-03-31")
     visit =
       plant.open_round().visits.first_where(it => it.host.name == "Weld") else panic("it's in")
     listed = plant.member(visit.visitor.name).send(Server.sheets.ours(march)).fixes
     expect listed.map(it => it.item) == ["Sort (seiri)", "Shine (seiso)"]
-    plant.admin.send(Server.closing.cancel(Seen.of(Cancellation { round_id: march, sheets_in: 0 })))
+    plant.cancel(march)
 
-    active = TeamDetails { name: "Weld", area: "Weld shop" }
-    resting = Edit.of(active, TeamDetails { ..active, is_resting: true })
-    _ = plant.admin.send(Server.teams.update(plant.crew("Weld").team_id, resting))
-    plant.finish(
-      plant.admin.send(Server.rounds.open(factory.month("2027-03"), factory.day("2027-03-31")))
-    )
+    plant.rest("Weld")
+    plant.finish(plant.open("2027-03", due: "2027-03-31"))
     expect all_fixes(plant) == before
   })
 }
