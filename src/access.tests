@@ -6,10 +6,10 @@ import ./account { joined, signed_in }
 import ./closing
 import ./factory { Factory, after_two_rounds, day, filled_in, with_teams }
 import ./fixes
+import ./fixing { new_seal, plan_and_do, send_done, send_plan, welds_work, work_for }
 import ./ideas
 import ./main { play }
 import ./people { id_of, invited }
-import ./plans { Work }
 import ./sheets { Sheet, VerdictLine }
 import ./reports
 import ./rounds
@@ -83,8 +83,8 @@ fn set_up_users(name: Str) -> Customer {
   _ = member.send(Server.sheets.save(round.id, change, :keep_draft))
 
   // The test can't make up a fix's id by itself.
-  plans.send_plan(member, first_work(member, team_id), plans.new_seal(member_id))
-  plans.send_done(member, first_work(member, team_id))
+  send_plan(member, work_for(member, team_id, "Sort"), new_seal(member_id))
+  send_done(member, work_for(member, team_id, "Sort"))
   Customer {
     people: [copy member],
     staff: [admin, copy clerk],
@@ -102,11 +102,6 @@ fn set_up_users(name: Str) -> Customer {
       (clerk, refused_to_coordinators),
     ],
   }
-}
-
-fn first_work(member: TestClient, team_id: Str) -> Work {
-  member.send(Server.fixes.list(team_id, :unconfirmed, 0)).fixes[0].work
-    else panic("it's their own")
 }
 
 // ## Secrets
@@ -187,7 +182,7 @@ test "nothing about fixes tells another team or a coordinator what a sealed shee
   two_worlds.run(play, worlds => {
     plant = factory.after_january()
     (round_id, paint, weld) = (plant.open("2027-02"), plant.member("Paint"), plant.member("Weld"))
-    plans.plan_and_do(plant, "Shine")
+    plan_and_do(plant, "Shine")
     blank = paint.send(Server.sheets.ours(round_id)).sheet
     harsh = Sheet { ..filled_in([1; 5]), verdicts: plant.good_sheet(round_id, "Paint").verdicts }
     kind = plant.good_sheet(round_id, "Paint", verdict: :fixed)
@@ -198,8 +193,8 @@ test "nothing about fixes tells another team or a coordinator what a sealed shee
       () => paint.post_call(Server.sheets.save(round_id, Edit.of(blank, kind), :hand_in)),
     )
 
-    plans.send_done(weld, plans.welds_work(plant, "Shine"), is_done: false)
-    plans.plan_and_do(plant, "Sort")
+    send_done(weld, welds_work(plant, "Shine"), is_done: false)
+    plan_and_do(plant, "Sort")
     for outsider in [copy weld, copy plant.admin] {
       _ = outsider.post_call(Server.fixes.list(none, :everything, 0))
     }

@@ -1,19 +1,17 @@
 import calls { Edit }
-import test_tabs { BrowserTab, css }
+import test_tabs { css }
 import server/scenarios { becomes_true, kill, start, wait }
 import ./checklist { Item }
 import ./factory { Factory, after_january, filled_in, with_teams }
+import ./fixing { fixes_seen_by, new_seal, plan_and_do, send_plan, titles, welds_work }
 import ./main { play }
 import ./older_data { before_width, play_from }
 import ./people { invited }
-import ./plans { new_seal, plan_and_do, send_plan, welds_work }
 import ./sheets { Sheet, Verdict }
 import ./reports
 import ./rounds
 
 with scenarios
-
-pub fn titles(tab: BrowserTab) -> List<Text> { tab.texts(css(".fix h2")) }
 
 test "the Fixes screen starts empty, and then shows what visitors found" with test_tabs {
   play(() => {
@@ -78,8 +76,7 @@ test "the order of team names ignores the width of their letters" {
     paint = copy plant.admin.send(Server.teams.list())[2]
     change = Edit.of(paint.details, teams.TeamDetails { ..paint.details, name: "Ｐａｉｎｔ" })
     _ = plant.admin.send(Server.teams.update(paint.id, change))
-    expect plant.admin.send(Server.fixes.list(none, :everything, 0)).fixes.map(it => it.area.name)
-      == ["Ｐａｉｎｔ", "Press", "Weld"]
+    expect fixes_seen_by(plant.admin).map(it => it.area.name) == ["Ｐａｉｎｔ", "Press", "Weld"]
   })
 }
 
@@ -179,7 +176,7 @@ test "confirmed fixes keep their places among the rest, on every page" {
       expect plant.admin.send(Server.fixes.list(none, :confirmed, skip)).has_more == (skip < 30)
     }
 
-    of_c = plant.admin.send(Server.fixes.list(plant.crew("C").team_id, :confirmed, 0)).fixes
+    of_c = fixes_seen_by(plant.admin, :confirmed, plant.crew("C").team_id)
     expect of_c.size == 10 and of_c.all(it => it.area.name == "C")
   })
 }
@@ -216,7 +213,7 @@ test "a member's first screen counts their team's fixes, and links to them" with
 // ## Names
 
 fn names_of(plant: Factory, selection: Selection) -> List<Text> {
-  plant.admin.send(Server.fixes.list(none, selection, 0)).fixes.map(fix => fix.item)
+  fixes_seen_by(plant.admin, selection).map(fix => fix.item)
 }
 
 test "a fix keeps its item's latest name when the item is removed, and when it's confirmed"
@@ -360,11 +357,7 @@ fn Model.check(self) {
     (Selection.unconfirmed, @unconfirmed.into_list().map(id => (id, @name_of(id, @checklist)))),
     (Selection.confirmed, copy @confirmed),
   ] {
-    var listed = List<ListedFix>()
-    for skip in [0, page_size] {
-      listed.extend(@plant.admin.send(Server.fixes.list(none, selection, skip)).fixes)
-    }
-
+    listed = fixes_seen_by(@plant.admin, selection)
     expect listed.map(fix => (fix.id.item_id, fix.item)).sorted() == expected.sorted()
   }
 

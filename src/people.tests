@@ -3,13 +3,13 @@ import test_tabs { css, open_tab }
 import server/scenarios { TestClient, anonymous, checkpoint, kill, start }
 import ./account { mailed_code, signed_in }
 import ./factory
+import ./fixing { new_seal, send_plan, welds_work }
 import ./main { play }
 import ./older_data { before_width, play_from }
 import ./people
 import ./reset
 import ./roles { Role }
 import ./teams
-import ./plans
 
 // Returns someone whom the admin has invited, and their account's id.
 pub fn invited(name: Str, role: Role = :member, team_id: Text? = none) -> (TestClient, Text) {
@@ -140,12 +140,12 @@ test "someone whose invitation goes that way comes off their team and their fix,
     plant = factory.after_january()
     (ben, ben_id) = invited("ben", :admin)
     _ = sent_by(ben, "chie", :coordinator, plant.crew("Weld").team_id)
-    plan = plans.new_seal(id_of(plant.admin, "chie"))
-    plans.send_plan(plant.member("Weld"), plans.welds_work(plant, "Shine"), plan)
+    plan = new_seal(id_of(plant.admin, "chie"))
+    send_plan(plant.member("Weld"), welds_work(plant, "Shine"), plan)
     february = plant.open("2027-02")
     plant.admin.send(Server.people.set_disabled(ben_id, true))
     expect plant.admin.send(Server.teams.list())[1].members == ["weld"]
-    expect plans.welds_work(plant, "Shine").plan.owner_id is none
+    expect welds_work(plant, "Shine").plan.owner_id is none
     plant.finish(february)
   })
 }

@@ -3,40 +3,14 @@ import tasks
 import test_tabs { css }
 import server/scenarios { TestClient, becomes_true, wait }
 import ./account { joined }
-import ./factory { Factory, after_january, day }
-import ./fixes { ListedFix }
+import ./factory { after_january, day }
+import ./fixing {
+  fixes_seen_by, new_seal, plan_and_do, send_done, send_plan, welds_fix, welds_work,
+}
 import ./main { play }
 import ./people { invited }
 
 with scenarios
-
-// Weld's unconfirmed fix for the item whose title begins so, as its member sees it.
-pub fn welds_fix(plant: Factory, item: Str) -> ListedFix {
-  found = plant.member("Weld").send(Server.fixes.list(plant.crew("Weld").team_id, :unconfirmed, 0))
-  found.fixes.first_where(fix => fix.item.starts_with(item)) else panic("there's no such fix")
-}
-
-pub fn welds_work(plant: Factory, item: Str) -> Work {
-  welds_fix(plant, item).work else panic("it's their own")
-}
-
-pub fn new_seal(owner_id: Str) -> PlanDetails {
-  PlanDetails { action: "Replace the seal", owner_id, due: day("2027-03-10") }
-}
-
-pub fn send_plan(sender: TestClient, work: Work, details: PlanDetails) {
-  _ = sender.send(Server.plans.save(work.id, Edit.of(work.plan, details)))
-}
-
-pub fn send_done(sender: TestClient, work: Work, is_done: Bool = true) {
-  sender.send(Server.plans.set_done(Seen.of(work), is_done))
-}
-
-// Weld's first member owns the plan.
-pub fn plan_and_do(plant: Factory, item: Str) {
-  send_plan(plant.member("Weld"), welds_work(plant, item), new_seal(plant.crew("Weld").user_id))
-  send_done(plant.member("Weld"), welds_work(plant, item))
-}
 
 test "only the area's own members plan a fix or mark it done, whether or not a round is open" {
   play(() => {
@@ -48,7 +22,7 @@ test "only the area's own members plan a fix or mark it done, whether or not a r
     for outsider in [plant.member("Press"), copy plant.admin] {
       expect send_plan(outsider, work, new_seal(aki_id)) fails e and e.kind is :forbidden
       expect send_done(outsider, work) fails e and e.kind is :forbidden
-      listed = outsider.send(Server.fixes.list(none, :unconfirmed, 0)).fixes
+      listed = fixes_seen_by(outsider, :unconfirmed)
       expect listed[1].plan?.owner == "aki" and listed.all(fix => fix.work is none)
     }
 
@@ -109,7 +83,7 @@ test "an open fix is overdue once its due date has ended in Japan, and is then l
 }
 
 fn lateness(reader: TestClient) -> List<(Text, Bool)> {
-  reader.send(Server.fixes.list(none, :unconfirmed, 0)).fixes.map(it => (it.item, it.is_overdue))
+  fixes_seen_by(reader, :unconfirmed).map(it => (it.item, it.is_overdue))
 }
 
 test "of a change of plan and a done that are sent at once, neither is lost or misplaced" {

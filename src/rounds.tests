@@ -2,7 +2,7 @@ import tasks
 import test_tabs { BrowserTab, css }
 import server/scenarios { kill, start, wait }
 import ./factory { Factory, day, month, with_teams }
-import ./fixes
+import ./fixing { fixes_seen_by }
 import ./main { play }
 import ./older_data { before_choices, play_from }
 import ./people { invited }
@@ -226,7 +226,7 @@ test "a team can be sent back to check its own findings, and the rotation counts
     plant.save(february, "Press", sheet)
     plant.finish(february)
 
-    [sort, shine] = plant.admin.send(Server.fixes.list(none, :everything, 0)).fixes else never
+    [sort, shine] = fixes_seen_by(plant.admin) else never
     expect sort.item == "Sort (seiri)" and shine.item == "Shine (seiso)"
     expect shine.confirmation.map(it => "{it.visitor} in {it.month}") == "Press in 2027-02"
     expect sort.confirmation is none and sort.failed_checks == 1
@@ -277,7 +277,7 @@ test "a round of two rings outlasts a restart, and each score and fix goes to th
     marked = shown.standings.filter(it => it.scores?.original != 800)
     expect marked.map(it => "{it.visitor.name} > {it.host.name}")
       == ["Pack > Dock", "Paint > Press"]
-    raised = plant.admin.send(Server.fixes.list(none, :everything, 0)).fixes
+    raised = fixes_seen_by(plant.admin)
     expect raised.map(fix => "{fix.findings[0].visitor} > {fix.area.name}") == ["Paint > Press"]
   })
 }
@@ -512,7 +512,7 @@ test "a round that an earlier release opened keeps its visits and its sheet, and
       == plant.good_sheet(february, "Paint", verdict: :fixed)
 
     plant.finish(february)
-    confirmed = plant.admin.send(Server.fixes.list(none, :confirmed, 0)).fixes
+    confirmed = fixes_seen_by(plant.admin, :confirmed)
     expect confirmed.filter_map(fix => fix.confirmation?.visitor) == ["Paint", "Paint"]
     _ = plant.open("2027-03")
     expect plant.visits() == ["Press > Weld", "Weld > Paint", "Paint > Press"]

@@ -7,7 +7,7 @@ import ../share/scoring { Mark }
 import ./account { signed_in }
 import ./closing
 import ./factory { Factory, filled_in, with_teams }
-import ./fixes { ListedFix }
+import ./fixing { fixes_seen_by }
 import ./main { play }
 import ./people { id_of }
 import ./plans { PlanDetails }
@@ -367,7 +367,7 @@ fn Model.first_fix(self, team: TeamNumber) -> (Int, plans.Work)? {
   area_id = @plant.crews[team].team_id
   i = try @fixes.find_where(it => it.area_id == area_id and it.confirmed is none)
   fix = @fixes[i]
-  listed = @plant.admin.send(Server.fixes.list(area_id, :unconfirmed, 0)).fixes
+  listed = fixes_seen_by(@plant.admin, :unconfirmed, area_id)
   id = listed.first_where(it => it.id.item_id == fix.item_id)?.id else panic("it's listed")
   plan = PlanDetails {
     action: if fix.due is none { "" } else { "Tidy up" },
@@ -396,12 +396,7 @@ fn Model.set_done(edit self, person: Person, team: TeamNumber, is_done: Bool) {
 }
 
 fn Model.check_fixes(self) {
-  var listed = List<ListedFix>()
-  loop {
-    page = @plant.admin.send(Server.fixes.list(none, :everything, listed.size))
-    listed.extend(page.fixes)
-    if not page.has_more { break }
-  }
+  listed = fixes_seen_by(@plant.admin)
 
   // A close adds its fixes to the model in order of rank, so they have to be sorted.
   today = @today()

@@ -4,25 +4,24 @@ import server/scenarios { kill, start, wait }
 import ./account { signed_in }
 import ./factory { Factory, after_january, januarys_sheet, with_teams }
 import ./fixes { ListedFix }
+import ./fixing {
+  fixes_seen_by, new_seal, plan_and_do, send_done, send_plan, titles, welds_fix, welds_work,
+}
 import ./main { play }
 import ./older_data { before_fixes, play_from }
-import ./plans { new_seal, plan_and_do, send_done, send_plan, welds_fix, welds_work }
+import ./plans { Work }
 import ./reports
 import ./results
 import ./sheets
 
 with scenarios
 
-fn all_fixes(plant: Factory) -> List<ListedFix> {
-  plant.admin.send(Server.fixes.list(none, :everything, 0)).fixes
-}
-
 fn findings(fix: ListedFix) -> List<Text> {
   fix.findings.map(it => "{it.month} {it.visitor} {it.mark} {it.remark}")
 }
 
-fn standings(plant: Factory) -> List<Text> {
-  all_fixes(plant).map(fix => "{fix.item}: {fix.state.name}, {fix.failed_checks} failed")
+fn fix_states(plant: Factory) -> List<Text> {
+  fixes_seen_by(plant.admin).map(fix => "{fix.item}: {fix.state.name}, {fix.failed_checks} failed")
 }
 
 fn welds_score(plant: Factory, round_id: Str) -> Int {
@@ -39,11 +38,11 @@ test "each 1 or 2 raises a fix when its round closes, and no sooner" {
     expect plant.save(january, "Press", unexplained) fails e and e.field == "lines[2].remark"
     plant.save(january, "Press", januarys_sheet())
     for reader in [plant.member("Press"), plant.member("Weld"), copy plant.admin] {
-      expect reader.send(Server.fixes.list(none, :everything, 0)).fixes.is_empty()
+      expect fixes_seen_by(reader).is_empty()
     }
 
     plant.finish(january)
-    raised = all_fixes(plant)
+    raised = fixes_seen_by(plant.admin)
     expect raised.map(fix => "{fix.area.name}: {fix.item}")
       == ["Weld: Sort (seiri)", "Weld: Shine (seiso)"]
     expect findings(raised[0]) == ["2027-01 Press 2 Broken pallets"]
@@ -68,8 +67,8 @@ test "a renamed item is the same item, and a fix outlasts its item" {
     plant.save(february, "Paint", sheet)
     plant.finish(february)
 
-    left = all_fixes(plant)
-    expect standings(plant) == ["Clear out: open, 1 failed", "Shine (seiso): confirmed, 0 failed"]
+    left = fixes_seen_by(plant.admin)
+    expect fix_states(plant) == ["Clear out: open, 1 failed", "Shine (seiso): confirmed, 0 failed"]
     expect findings(left[0]) == ["2027-01 Press 2 Broken pallets", "2027-02 Paint 1 More pallets"]
     expect welds_score(plant, february) == 650
   })
@@ -84,13 +83,13 @@ test "verdicts take effect at the close, and a confirmed fix can't be changed" w
     var sheet = plant.good_sheet(february, "Paint")
     sheet.verdicts[1].verdict = :fixed
     plant.save(february, "Paint", sheet)
-    expect standings(plant) == ["Sort (seiri): open, 0 failed", "Shine (seiso): done, 0 failed"]
+    expect fix_states(plant) == ["Sort (seiri): open, 0 failed", "Shine (seiso): done, 0 failed"]
     expect welds_work(plant, "Shine") == shine and welds_fix(plant, "Sort").failed_checks == 0
 
     plant.finish(february)
     kill()
     start([])
-    expect standings(plant)
+    expect fix_states(plant)
       == ["Sort (seiri): open, 1 failed", "Shine (seiso): confirmed, 0 failed"]
     expect welds_score(plant, february) == 800
     refusal = "That fix has been confirmed, so it can't be changed."
@@ -103,12 +102,12 @@ test "verdicts take effect at the close, and a confirmed fix can't be changed" w
     tab = weld.open_tab("/fixes")
     expect tab.texts(css(".fix .badge")) == ["Open", "1 failed check"]
     tab.type("State", "Confirmed")
-    expect fixes.titles(tab) == ["Weld: Shine (seiso)"] and tab.count(css(".fix button")) == 0
+    expect titles(tab) == ["Weld: Shine (seiso)"] and tab.count(css(".fix button")) == 0
     expect tab.texts(css(".fix .badge")) == ["Confirmed"]
     expect tab.texts(css(".plan p")) == ["Replace the seal", "weld · Due Mar 10, 2027"]
     expect tab.texts(css(".confirmation")) == ["Confirmed by Paint in February 2027"]
     tab.type("State", "All")
-    expect fixes.titles(tab) == ["Weld: Sort (seiri)", "Weld: Shine (seiso)"]
+    expect titles(tab) == ["Weld: Sort (seiri)", "Weld: Shine (seiso)"]
   })
 }
 
@@ -124,13 +123,13 @@ test "a new low mark joins a fix that's not fixed, and follows one that is" {
     plant.save(february, "Paint", sheet)
     plant.finish(february)
 
-    expect standings(plant) == [
+    expect fix_states(plant) == [
       "Sort (seiri): open, 1 failed",
       "Shine (seiso): confirmed, 0 failed",
       "Shine (seiso): open, 0 failed",
     ]
 
-    [sort, confirmed, raised] = all_fixes(plant) else panic("there are three")
+    [sort, confirmed, raised] = fixes_seen_by(plant.admin) else panic("there are three")
     expect findings(sort)
       == ["2027-01 Press 2 Broken pallets", "2027-02 Paint 2 Pallets still there"]
     expect welds_work(plant, "Sort").plan == new_seal(plant.crew("Weld").user_id)
@@ -138,7 +137,7 @@ test "a new low mark joins a fix that's not fixed, and follows one that is" {
     expect findings(raised) == ["2027-02 Paint 1 Dust on the ducts"] and raised.plan is none
 
     // A screen that still shows January's Shine doesn't plan February's.
-    behind = plans.Work { ..welds_work(plant, "Shine"), id: old_shine.id }
+    behind = Work { ..welds_work(plant, "Shine"), id: old_shine.id }
     expect send_plan(plant.member("Weld"), behind, old_shine.plan) fails e and e.kind is :forbidden
   })
 }
@@ -146,7 +145,7 @@ test "a new low mark joins a fix that's not fixed, and follows one that is" {
 test "a canceled round, a missed visit and a resting team leave the fixes as they were" {
   play(() => {
     plant = after_january()
-    (before, paint) = (all_fixes(plant), plant.member("Paint"))
+    (before, paint) = (fixes_seen_by(plant.admin), plant.member("Paint"))
     canceled = plant.open("2027-02")
     plant.save(canceled, "Paint", plant.good_sheet(canceled, "Paint", verdict: :fixed))
     plant.cancel(canceled, sheets_in: 1)
@@ -162,7 +161,7 @@ test "a canceled round, a missed visit and a resting team leave the fixes as the
     )
     wait(5 * 24h)
     plant.close(missed)
-    expect all_fixes(plant) == before
+    expect fixes_seen_by(plant.admin) == before
 
     march = plant.open("2027-03", due: "2027-03-31")
     visit =
@@ -173,7 +172,7 @@ test "a canceled round, a missed visit and a resting team leave the fixes as the
 
     plant.rest("Weld")
     plant.finish(plant.open("2027-03", due: "2027-03-31"))
-    expect all_fixes(plant) == before
+    expect fixes_seen_by(plant.admin) == before
   })
 }
 
@@ -184,13 +183,13 @@ test "rounds that had closed raise no fixes, and a sheet that was in without a r
     (february, press) = (plant.open_round().id, plant.member("Press"))
     january = press.send(Server.results.of_round(none)) else panic("it has closed")
     expect january.standings.filter_map(it => it.scores?.adjusted) == [800, 800, 600]
-    expect all_fixes(plant).is_empty()
+    expect fixes_seen_by(plant.admin).is_empty()
     expect press.send(Server.sheets.ours(february)).sheet.idea == "Half done"
     paints = plant.member("Paint").send(Server.sheets.ours(february)).sheet
     expect plant.save(february, "Paint", paints) fails e and e.field == "lines[0].remark"
 
     plant.finish(february)
-    [raised] = all_fixes(plant) else panic("there's one")
+    [raised] = fixes_seen_by(plant.admin) else panic("there's one")
     expect raised.area.name == "Weld" and raised.item == "Sort (seiri)"
     expect findings(raised) == ["2027-02 Paint 2 "]
     expect press.send(Server.results.of_round(january.id)) == january

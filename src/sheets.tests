@@ -4,9 +4,9 @@ import server/scenarios { TestClient, becomes_true, kill, start, wait }
 import ./account { joined }
 import ./checklist { Checklist }
 import ./factory { after_january, filled_in, with_teams }
+import ./fixing { plan_and_do }
 import ./main { play }
 import ./people
-import ./plans
 
 with scenarios
 
@@ -287,7 +287,7 @@ test "visitors see the area's fixes without their marks, and give a verdict on e
     february = plant.open("2027-02")
     tab = plant.member("Paint").open_tab("/sheet/{february}")
     tab.click("Shine (seiso): Fixed")
-    plans.plan_and_do(plant, "Shine")
+    plan_and_do(plant, "Shine")
     expect becomes_true(
       5s,
       () => tab.texts(css(".check .badge")) == ["Not marked done", "Marked done"],

@@ -3,7 +3,7 @@ import server/scenarios { TestClient }
 import ./account { joined, signed_in }
 import ./download
 import ./factory
-import ./fixes
+import ./fixing { fixes_seen_by }
 import ./ideas
 import ./main { play }
 import ./older_data { before_width, play_from }
@@ -42,7 +42,7 @@ test "a team that's renamed has its new name in closed rounds' results, fixes an
 
     shown = admin.send(Server.results.of_round(january)) else panic("it has closed")
     expect shown.standings.first_where(it => it.host.name == "Robots")?.scores?.original == 720
-    [fix] = admin.send(Server.fixes.list(none, :everything, 0)).fixes else panic("there's one")
+    [fix] = fixes_seen_by(admin) else panic("there's one")
     expect fix.item == "Sort (seiri)" and fix.area.name == "Robots"
     expect fix.findings.map(it => it.visitor) == ["Stamping"]
     expect admin.send(Server.download.all_scores())
