@@ -3,8 +3,9 @@
 import calls
 import server/backend { User }
 import server/private_rows
+import server/store
 import ./account
-import ./criteria { Criterion }
+import ./criteria { Criterion, ItemTitle }
 import ./placements
 import ./roles { Role }
 import ./state {
@@ -57,6 +58,12 @@ fn member_ids(db: State, team_id: Str) -> List<Text> {
 }
 
 pub fn next_checklist(db: State, _viewer: Viewer) -> List<Criterion> { db.checklist }
+
+pub fn removed_title(db: State, _viewer: Viewer, item_id: Int) -> ItemTitle? {
+  db.removed_items.get(item_id)
+}
+
+pub fn rounds(db: State, _viewer: Viewer) -> read store.Table<Text, Round> { db.rounds }
 
 pub fn round(db: State, _viewer: Viewer, id: Str) -> Round {
   db.rounds.get(id) else fail calls.not_found("There's no such round. It may have been canceled.")
@@ -159,28 +166,6 @@ pub fn own_fix(db: State, viewer: Viewer, key: FixKey, raised_in: Str) -> Fix {
 
   if db.fixes.get(key) is some(fix) and fix.findings[0].round_id == raised_in { return fix }
   fail calls.forbidden("That fix has been confirmed, so it can't be changed.")
-}
-
-// What a round's sheets and reports call a fix's item, or with no round its latest name.
-pub fn item_title(db: State, viewer: Viewer, item_id: Int, round_id: Text?) -> Text {
-  checklist = match round_id {
-    some(id) => db.rounds.get(id)?.checklist else panic("the caller has found the round")
-    none => db.checklist
-  }
-
-  db.title_of(item_id, checklist) else title_in_rounds(db, viewer, item_id, round_id)
-}
-
-// For the names that earlier releases didn't save. It's what the item was called in the latest
-// round that had it, going no later than `round_id`.
-pub fn title_in_rounds(db: State, _viewer: Viewer, item_id: Int, round_id: Text?) -> Text {
-  rounds = if round_id is some(id) { db.rounds.all().through(id) } else { db.rounds.all() }
-  for row in rounds.reversed() {
-    found = row.read(round => round.checklist.first_where(item => item.id == item_id)?.title)
-    if found is some(title) { return title }
-  }
-
-  panic("a fix's item is on the checklist of the round that raised it")
 }
 
 // ## Ideas

@@ -8,6 +8,7 @@ import ./access { Viewer }
 import ./account
 import ./calendar
 import ./criteria
+import ./fix_names
 import ./plans { FixId, Work }
 import ./state { ConfirmedFix, ConfirmedKey, Fix, FixKey, State }
 import ./teams { TeamLabel }
@@ -145,10 +146,10 @@ fn in_order(db: State, viewer: Viewer, entries: [Entry]) -> List<Entry> {
 fn listed(db: State, viewer: Viewer, entry: Entry) -> ListedFix {
   (area_id, item_id) = entry.key
   if entry.confirmed_in is some(round_id) {
-    ConfirmedFix { fix, month, visitor_id, owner_name, item_title } = access.confirmed_fixes(
-      db, viewer,
-    ).get((round_id, area_id, item_id)) else panic("it was just found")
-    item = item_title else access.title_in_rounds(db, viewer, item_id, round_id)
+    key = (round_id, area_id, item_id)
+    confirmed = access.confirmed_fixes(db, viewer).get(key) else panic("it was just found")
+    ConfirmedFix { fix, month, visitor_id, owner_name, item_title: _ } = confirmed
+    item = fix_names.once_confirmed(db, viewer, key, confirmed)
     return ListedFix {
       ..described(db, viewer, entry, fix, item),
       plan: fix.plan.map(it => ShownPlan { action: it.action, owner: owner_name, due: it.due }),
@@ -158,7 +159,7 @@ fn listed(db: State, viewer: Viewer, entry: Entry) -> ListedFix {
 
   fix = access.fixes(db, viewer).get(entry.key) else panic("it was just found")
   ListedFix {
-    ..described(db, viewer, entry, fix, access.item_title(db, viewer, item_id, none)),
+    ..described(db, viewer, entry, fix, fix_names.while_unconfirmed(db, viewer, item_id)),
     plan: shown_plan(db, fix),
     work: if access.may_work_on(viewer, area_id) { plans.work_on(entry.key, fix) } else { none },
   }

@@ -6,6 +6,7 @@ import ../share/scoring { Mark }
 import ./access { Viewer }
 import ./account
 import ./criteria
+import ./fix_names
 import ./history { Inspection }
 import ./results { Scores, Standing }
 import ./state { Finding, Round, State, Verdict, Verdicts }
@@ -75,7 +76,7 @@ fn titled(
 
   given = verdicts.map((item_id, verdict) => GivenVerdict {
     item_id,
-    item: access.item_title(db, viewer, item_id, round_id),
+    item: fix_names.in_round(db, viewer, round_id, round, item_id),
     verdict,
   })
 

@@ -4,6 +4,7 @@ import ../share/scoring
 import ./access { Viewer }
 import ./account
 import ./criteria { Criterion }
+import ./fix_names
 import ./history { Inspection }
 import ./state {
   ConfirmedFix, ConfirmedKey, Finding, Fix, FixKey, FixPlan, LowMark, Round, State, Verdict,
@@ -28,11 +29,11 @@ pub fn settle(edit db: State, viewer: Viewer, round_id: Str, round: Round) {
     }
 
     inspection = history.inspection_of(db, viewer, round_id, round, area_id) else continue
-    settle_area(edit db, round, inspection)
+    settle_area(edit db, viewer, round, inspection)
   }
 }
 
-fn settle_area(edit db: State, round: Round, inspection: Inspection) {
+fn settle_area(edit db: State, viewer: Viewer, round: Round, inspection: Inspection) {
   spec round_id = inspection.round_id
   claim changes_only_fixes(old db, db) and keeps_earlier_confirmations(old db, db, round_id)
   claim every key: FixKey {
@@ -49,11 +50,11 @@ fn settle_area(edit db: State, round: Round, inspection: Inspection) {
       is_settled(old db, db, round_id, round, key, if is_reached { inspection } else { none })
     }
 
-    settle_item(edit db, round, inspection, item_id)
+    settle_item(edit db, viewer, round, inspection, item_id)
   }
 }
 
-fn settle_item(edit db: State, round: Round, inspection: Inspection, item_id: Int) {
+fn settle_item(edit db: State, viewer: Viewer, round: Round, inspection: Inspection, item_id: Int) {
   claim changes_only_fixes(old db, db)
     and keeps_earlier_confirmations(old db, db, inspection.round_id)
   claim every key: FixKey {
@@ -66,7 +67,7 @@ fn settle_item(edit db: State, round: Round, inspection: Inspection, item_id: In
   (saved, verdict) = (db.fixes.get(key), report.verdicts.get(item_id))
   if saved is some(fix) and verdict is some(:fixed) {
     owner_name = fix.plan?.owner_id.map(id => account.name_of(db, id))
-    item_title = db.title_of(item_id, db.checklist)
+    item_title = fix_names.latest_saved(db, viewer, item_id)
     confirmed = ConfirmedFix { fix, month, visitor_id, owner_name, item_title }
     db.confirmed_fixes.put((round_id, host_id, item_id), confirmed)
   }

@@ -9,6 +9,7 @@ import ./access { Assignment, Viewer }
 import ./account
 import ./checklist { Item }
 import ./criteria { Criterion }
+import ./fix_names
 import ./fixes { ShownPlan }
 import ./history
 import ./state {
@@ -73,7 +74,7 @@ fn fixes_to_check(db: State, viewer: Viewer, visit: Assignment) -> List<FixToChe
     .to_list()
     .map(((key, fix)) => FixToCheck {
       item_id: key.1,
-      item: access.item_title(db, viewer, key.1, visit.round_id),
+      item: fix_names.in_round(db, viewer, visit.round_id, visit.round, key.1),
       remarks: fix.findings.map(it => PastRemark { month: it.month, text: it.remark }),
       plan: fixes.shown_plan(db, fix),
       is_done: fix.is_done(),

@@ -203,12 +203,6 @@ pub fn State.active_team_ids(self) -> List<Text> {
   @teams.all().keys().filter(id => @teams.get(id)?.is_resting == false)
 }
 
-// What `checklist` calls an item, or else the name that it was removed under, if that was saved.
-pub fn State.title_of(self, item_id: Int, checklist: [Criterion]) -> ItemTitle? {
-  if checklist.first_where(item => item.id == item_id) is some(item) { return item.title }
-  @removed_items.get(item_id)
-}
-
 pub spec fn State.is_closed(self, round_id: Str) -> Bool {
   @rounds.has(round_id) and @open_round_id != round_id
 }
