@@ -164,7 +164,7 @@ pub fn own_fix(db: State, viewer: Viewer, key: FixKey, raised_in: Str) -> Fix {
     fail calls.forbidden("Only the area's own team can work on its fixes.")
   }
 
-  if db.fixes.get(key) is some(fix) and fix.findings[0].round_id == raised_in { return fix }
+  if db.fixes.get(key) is some(fix) and fix.raised().round_id == raised_in { return fix }
   fail calls.forbidden("That fix has been confirmed, so it can't be changed.")
 }
 

@@ -5,7 +5,6 @@ import ../share/letters
 import ../share/listing { page_size }
 import ../share/scoring { Mark }
 import ./access { Viewer }
-import ./account
 import ./calendar
 import ./criteria
 import ./fix_names
@@ -17,13 +16,9 @@ pub type FixState = open | done | confirmed
 
 pub data ShownPlan { action: Text, owner: Text?, due: Date }
 
-pub fn shown_plan(db: State, fix: Fix) -> ShownPlan? {
-  plan = try fix.plan
-  ShownPlan {
-    action: plan.action,
-    owner: plan.owner_id.map(id => account.name_of(db, id)),
-    due: plan.due,
-  }
+// `owner` is a name.
+pub fn shown_plan(fix: Fix, owner: Text?) -> ShownPlan? {
+  fix.plan.map(plan => ShownPlan { action: plan.action, owner, due: plan.due })
 }
 
 pub data ListedFinding {
@@ -99,7 +94,7 @@ fn unconfirmed(db: State, viewer: Viewer, area_id: Text?, today: Date) -> List<E
   rows = if area_id is some(id) { all.under(id) } else { all }
   rows.map(row => row.read(fix => Entry {
     key: row.key(),
-    raised: fix.findings[0].month,
+    raised: fix.raised().month,
     state: if fix.is_done() { :done } else { :open },
     is_overdue: fix.is_overdue(today),
   }))
@@ -124,7 +119,7 @@ fn oldest_confirmed(db: State, viewer: Viewer, area_id: Text?, wanted: Int) -> L
 }
 
 fn entry_of(key: ConfirmedKey, confirmed: ConfirmedFix) -> Entry {
-  raised = confirmed.fix.findings[0].month
+  raised = confirmed.fix.raised().month
   Entry { key: (key.1, key.2), raised, state: :confirmed, confirmed_in: key.0 }
 }
 
@@ -144,24 +139,31 @@ fn in_order(db: State, viewer: Viewer, entries: [Entry]) -> List<Entry> {
 }
 
 fn listed(db: State, viewer: Viewer, entry: Entry) -> ListedFix {
-  (area_id, item_id) = entry.key
-  if entry.confirmed_in is some(round_id) {
-    key = (round_id, area_id, item_id)
-    confirmed = access.confirmed_fixes(db, viewer).get(key) else panic("it was just found")
-    ConfirmedFix { fix, month, visitor_id, owner_name, item_title: _ } = confirmed
-    item = fix_names.once_confirmed(db, viewer, key, confirmed)
-    return ListedFix {
-      ..described(db, viewer, entry, fix, item),
-      plan: fix.plan.map(it => ShownPlan { action: it.action, owner: owner_name, due: it.due }),
-      confirmation: Confirmation { visitor: access.team(db, viewer, visitor_id).name, month },
-    }
+  match entry.confirmed_in {
+    some(round_id) => listed_as_confirmed(db, viewer, entry, round_id)
+    none => listed_as_unconfirmed(db, viewer, entry)
   }
+}
 
+fn listed_as_unconfirmed(db: State, viewer: Viewer, entry: Entry) -> ListedFix {
+  (area_id, item_id) = entry.key
   fix = access.fixes(db, viewer).get(entry.key) else panic("it was just found")
   ListedFix {
     ..described(db, viewer, entry, fix, fix_names.while_unconfirmed(db, viewer, item_id)),
-    plan: shown_plan(db, fix),
+    plan: shown_plan(fix, plans.owner_name(db, fix)),
     work: if access.may_work_on(viewer, area_id) { plans.work_on(entry.key, fix) } else { none },
+  }
+}
+
+fn listed_as_confirmed(db: State, viewer: Viewer, entry: Entry, round_id: Text) -> ListedFix {
+  key = (round_id, entry.key.0, entry.key.1)
+  confirmed = access.confirmed_fixes(db, viewer).get(key) else panic("it was just found")
+  item = fix_names.once_confirmed(db, viewer, key, confirmed)
+  visitor = access.team(db, viewer, confirmed.visitor_id)
+  ListedFix {
+    ..described(db, viewer, entry, confirmed.fix, item),
+    plan: shown_plan(confirmed.fix, confirmed.owner_name),
+    confirmation: Confirmation { visitor: visitor.name, month: confirmed.month },
   }
 }
 

@@ -11,7 +11,7 @@ import ./state { Action, ActionDraft, Fix, FixKey, FixPlan, State }
 pub data FixId { area_id: Text, item_id: Int, raised_in: Text }
 
 pub fn id_of(key: FixKey, fix: Fix) -> FixId {
-  FixId { area_id: key.0, item_id: key.1, raised_in: fix.findings[0].round_id }
+  FixId { area_id: key.0, item_id: key.1, raised_in: fix.raised().round_id }
 }
 
 // It's blank until the fix is planned.
@@ -24,6 +24,11 @@ pub fn work_on(key: FixKey, fix: Fix) -> Work {
   details =
     fix.plan.map(it => PlanDetails { action: it.action, owner_id: it.owner_id, due: it.due })
   Work { id: id_of(key, fix), plan: details else PlanDetails {}, is_done: fix.is_done() }
+}
+
+// For an unconfirmed fix. A confirmed one keeps the name that this gave as its round closed.
+pub fn owner_name(db: State, fix: Fix) -> Text? {
+  fix.plan?.owner_id.map(id => account.name_of(db, id))
 }
 
 pub data Teammate { key id: Text, name: Text }

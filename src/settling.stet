@@ -2,10 +2,10 @@
 // and the claims here are steps toward their proofs.
 import ../share/scoring
 import ./access { Viewer }
-import ./account
 import ./criteria { Criterion }
 import ./fix_names
 import ./history { Inspection }
+import ./plans
 import ./state {
   ConfirmedFix, ConfirmedKey, Finding, Fix, FixKey, FixPlan, LowMark, Round, State, Verdict,
 }
@@ -66,7 +66,7 @@ fn settle_item(edit db: State, viewer: Viewer, round: Round, inspection: Inspect
   key = (host_id, item_id)
   (saved, verdict) = (db.fixes.get(key), report.verdicts.get(item_id))
   if saved is some(fix) and verdict is some(:fixed) {
-    owner_name = fix.plan?.owner_id.map(id => account.name_of(db, id))
+    owner_name = plans.owner_name(db, fix)
     item_title = fix_names.latest_saved(db, viewer, item_id)
     confirmed = ConfirmedFix { fix, month, visitor_id, owner_name, item_title }
     db.confirmed_fixes.put((round_id, host_id, item_id), confirmed)

@@ -12,6 +12,7 @@ import ./criteria { Criterion }
 import ./fix_names
 import ./fixes { ShownPlan }
 import ./history
+import ./plans
 import ./state {
   DraftFinding, Finding, Idea, IdeaDraft, Remark, Report, ReportDraft, State, Verdicts, VisitKey,
 }
@@ -76,7 +77,7 @@ fn fixes_to_check(db: State, viewer: Viewer, visit: Assignment) -> List<FixToChe
       item_id: key.1,
       item: fix_names.in_round(db, viewer, visit.round_id, visit.round, key.1),
       remarks: fix.findings.map(it => PastRemark { month: it.month, text: it.remark }),
-      plan: fixes.shown_plan(db, fix),
+      plan: fixes.shown_plan(fix, plans.owner_name(db, fix)),
       is_done: fix.is_done(),
     })
 

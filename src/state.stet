@@ -111,9 +111,12 @@ pub type Action = ActionDraft where not it.is_blank()
 // It has no owner if they've been taken off the team.
 pub data FixPlan { action: Action, owner_id: Text?, due: Date, is_done: Bool }
 
-// The first of its findings is the one that raised it.
+// Its findings are oldest first.
 pub data Fix { findings: List<LowMark>, plan: FixPlan? = none, failed_checks: Int = 0 }
   where not @findings.is_empty()
+
+// The finding that it began with.
+pub fn Fix.raised(self) -> read LowMark { @findings[0] }
 
 pub fn Fix.is_done(self) -> Bool { @plan is some(plan) and plan.is_done }
 
@@ -141,7 +144,7 @@ pub data ConfirmedIndexes { raised: store.Index<Text>, area: store.Index<Text> }
 
 pub ConfirmedIndexes is store.Indexes<ConfirmedKey, ConfirmedFix> {
   fn add_keys(edit self, key: ConfirmedKey, confirmed: ConfirmedFix) {
-    @raised.add(confirmed.fix.findings[0].round_id)
+    @raised.add(confirmed.fix.raised().round_id)
     @area.add(key.1)
   }
 }
