@@ -3,8 +3,9 @@
 import text_search
 import unicode
 
-// It's the same for two names that differ only in case or width.
-pub fn name_key(name: Str) -> Text { unicode.name_key(in_usual_width(name)) }
+// It's the same for two names that differ only in case or width. `unicode.name_key` by itself
+// ignores case, but tells widths apart.
+pub fn key_ignoring_width(name: Str) -> Text { unicode.name_key(in_usual_width(name)) }
 
 // A search finds a text if the text's key contains its own. This ignores accents too.
 pub fn search_key(text: Str) -> Text { text_search.fold(in_usual_width(text)) }

@@ -30,7 +30,9 @@ test "two letters match just when they differ only in case or width" {
   for i, row in spellings {
     for j, other_row in spellings {
       for one in row {
-        expect other_row.all(other => (name_key(one) == name_key(other)) == (i == j))
+        expect other_row.all(
+          other => (key_ignoring_width(one) == key_ignoring_width(other)) == (i == j)
+        )
         expect other_row.all(other => contains(one, other) == (i == j))
       }
     }
@@ -42,15 +44,16 @@ test "texts match by their letters, however each was typed" (
   other: List<Stroke>,
 ) {
   retyped = text.map(it => Stroke { ..it, spelling: it.spelling +% 1 })
-  expect name_key(typed(text)) == name_key(typed(retyped))
+  expect key_ignoring_width(typed(text)) == key_ignoring_width(typed(retyped))
   expect contains(typed(other + text + other), typed(retyped))
 
   (letters, wanted) = (text.map(it => it.letter), other.map(it => it.letter))
-  expect (name_key(typed(text)) == name_key(typed(other))) == (letters == wanted)
+  expect (key_ignoring_width(typed(text)) == key_ignoring_width(typed(other)))
+    == (letters == wanted)
   expect contains(typed(text), typed(other)) == List
     .filled_by(letters.size + 1, i => i)
     .any(i => letters[i..min(i + wanted.size, letters.size)] == wanted)
 }
 
-expect name_key("Line\u{3000}2") == name_key("line 2")
-expect contains("Café rota", "CAFE") and name_key("Café") != name_key("Cafe")
+expect key_ignoring_width("Line\u{3000}2") == key_ignoring_width("line 2")
+expect contains("Café rota", "CAFE") and key_ignoring_width("Café") != key_ignoring_width("Cafe")

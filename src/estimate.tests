@@ -19,7 +19,7 @@ fn estimates(observations: [Observation], teams: [Text]) -> List<Int> {
 fn played(teams: [Text], months: Int, score: fn(Int, Int, Int) -> Score) -> List<Observation> {
   var rotas = List<Rota>(), observations = List<Observation>()
   for month in 0..months {
-    rota = rotation.plan(teams, rotas) else panic("there are enough teams")
+    rota = rotation.assign(teams, rotas) else panic("there are enough teams")
     for visit in rota.visits() {
       (some(visitor), some(host)) = (teams.find(visit.visitor), teams.find(visit.host)) else never
       observations.push(saw(month, visit.visitor, visit.host, score(month, visitor, host)))
@@ -93,7 +93,7 @@ test "six months after a factory doubles, its strict old teams are told from its
   var rotas = List<Rota>(), last_year = List<Observation>()
   for month in 0..30 {
     teams = if month < 24 { three } else { six }
-    rota = rotation.plan(teams, rotas) else panic("there are enough teams")
+    rota = rotation.assign(teams, rotas) else panic("there are enough teams")
     for visit in rota.visits() {
       score = if three.has(visit.visitor) { 600 } else { 800 }
       if month >= 18 { last_year.push(saw(month, visit.visitor, visit.host, score)) }

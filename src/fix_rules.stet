@@ -1,5 +1,5 @@
-// The tests for the rules about fixes in rules.stet. They share no code with settling.stet, or a
-// mistake there would change the rule too.
+// The functions that check the rules about fixes in rules.stet. They share no code with
+// settling.stet, or a mistake there would change the rule too.
 part of state
 
 // The round that this change closes, and its id.
@@ -16,13 +16,13 @@ fn State.sheet_about(self, round_id: Str, round: Round, area_id: Str) -> (Text, 
   (visitor_id, try stored.read(private_rows.read_as(visitor_id)))
 }
 
-fn State.low_mark_given(self, closed: (Text, Round)?, key: FixKey) -> LowMark? {
+fn State.finding_given(self, closed: (Text, Round)?, key: FixKey) -> Finding? {
   (round_id, round) = try closed
   (visitor_id, report) = try @sheet_about(round_id, round, key.0)
   position = try round.checklist.find_where(item => item.id == key.1)
-  Finding { mark, remark } = try report.findings.get(position)
+  Rating { mark, remark } = try report.ratings.get(position)
   if mark > 2 { return none }
-  LowMark { round_id, month: round.month, visitor_id, mark, remark }
+  Finding { round_id, month: round.month, visitor_id, mark, remark }
 }
 
 fn State.verdict_given(self, closed: (Text, Round)?, key: FixKey) -> Verdict? {
@@ -43,13 +43,13 @@ fn State.judged(self, closed: (Text, Round)?, key: FixKey) -> Fix? {
 
 // ## Findings
 
-fn findings_of(fix: Fix?) -> List<LowMark> { fix?.findings else [] }
+fn findings_of(fix: Fix?) -> List<Finding> { fix?.findings else [] }
 
 fn keeps_its_findings(before: State, after: State) -> Bool {
   closed = round_closed(before, after)
   after.fixes.all_changes(before.fixes, (key, _, new_fix) => {
     var expected = findings_of(before.judged(closed, key))
-    if before.low_mark_given(closed, key) is some(low_mark) { expected.push(low_mark) }
+    if before.finding_given(closed, key) is some(finding) { expected.push(finding) }
     findings_of(new_fix) == expected
   })
 }
@@ -58,8 +58,8 @@ fn misses_no_low_mark(before: State, after: State) -> Bool {
   closed = round_closed(before, after)
   (_, round) = closed else return true
   round.rota.teams.all(area_id => round.checklist.all(item => {
-    low_mark = before.low_mark_given(closed, (area_id, item.id)) else return true
-    after.fixes.get((area_id, item.id))?.findings.last() == low_mark
+    finding = before.finding_given(closed, (area_id, item.id)) else return true
+    after.fixes.get((area_id, item.id))?.findings.last() == finding
   }))
 }
 
@@ -97,7 +97,7 @@ fn misses_no_verdict(before: State, after: State) -> Bool {
     new_fix = after.fixes.get(key)
     match verdict {
       :fixed => after.confirmed_fixes.has((round_id, key.0, key.1))
-        and new_fix?.findings.first() == before.low_mark_given(closed, key)
+        and new_fix?.findings.first() == before.finding_given(closed, key)
       :not_fixed => new_fix?.failed_checks == before.judged(closed, key)?.failed_checks
     }
   })

@@ -124,7 +124,8 @@ fn entry_of(key: ConfirmedKey, confirmed: ConfirmedFix) -> Entry {
 }
 
 fn in_order(db: State, viewer: Viewer, entries: [Entry]) -> List<Entry> {
-  by_name = access.teams(db, viewer).map((id, team) => (letters.name_key(team.name), id)).sorted()
+  by_name =
+    access.teams(db, viewer).map((id, team) => (letters.key_ignoring_width(team.name), id)).sorted()
   team_places = Map.of(List.filled_by(by_name.size, i => i), i => (by_name[i].1, i))
   checklist = access.next_checklist(db, viewer)
   entries.sorted_by(

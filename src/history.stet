@@ -14,7 +14,7 @@ pub data Inspection {
   report: Report,
 }
 
-pub fn Inspection.score(self) -> Score { scoring.score_of(@report.findings.map(it => it.mark)) }
+pub fn Inspection.score(self) -> Score { scoring.score_of(@report.ratings.map(it => it.mark)) }
 
 pub fn inspection_of(
   db: State,
@@ -23,18 +23,23 @@ pub fn inspection_of(
   round: Round,
   host_id: Str,
 ) -> Inspection? {
-  with_sheet(db, viewer, try planned(round_id, round, host_id))
+  with_sheet(db, viewer, try assigned(round_id, round, host_id))
 }
 
 // A visit that a round asked for, whether or not it was made.
-pub data Plan { round_id: Text, month: YearMonth, visitor_id: Text, host_id: Text }
+pub data AssignedVisit { round_id: Text, month: YearMonth, visitor_id: Text, host_id: Text }
 
-fn planned(round_id: Str, round: Round, host_id: Str) -> Plan? {
-  Plan { round_id, month: round.month, visitor_id: try round.rota.visitor_of(host_id), host_id }
+fn assigned(round_id: Str, round: Round, host_id: Str) -> AssignedVisit? {
+  AssignedVisit {
+    round_id,
+    month: round.month,
+    visitor_id: try round.rota.visitor_of(host_id),
+    host_id,
+  }
 }
 
-fn with_sheet(db: State, viewer: Viewer, plan: Plan) -> Inspection? {
-  Plan { round_id, month, visitor_id, host_id } = plan
+fn with_sheet(db: State, viewer: Viewer, visit: AssignedVisit) -> Inspection? {
+  AssignedVisit { round_id, month, visitor_id, host_id } = visit
   report = try access.report(db, viewer, round_id, visitor_id)
   Inspection { round_id, month, visitor_id, host_id, report }
 }
@@ -43,66 +48,66 @@ fn with_sheet(db: State, viewer: Viewer, plan: Plan) -> Inspection? {
 // These read them by `map`, since the proofs in privacy.stet can't follow a loop or a filter that
 // does.
 
-// One that was missed has no inspection.
-pub data Visit { host_id: Text, inspection: Inspection? }
+// What came of the visit to an area. One that was missed has no inspection.
+pub data VisitResult { host_id: Text, inspection: Inspection? }
 
-pub fn visits(db: State, viewer: Viewer, round_id: Str, round: Round) -> List<Visit> {
+pub fn visit_results(db: State, viewer: Viewer, round_id: Str, round: Round) -> List<VisitResult> {
   claim result.map(it => it.host_id) == round.rota.teams
 
-  round.rota.teams.map(host_id => Visit {
+  round.rota.teams.map(host_id => VisitResult {
     host_id,
     inspection: inspection_of(db, viewer, round_id, round, host_id),
   })
 }
 
 // Leaves out the visits that were missed.
-pub fn inspected(db: State, viewer: Viewer, plans: [Plan]) -> List<Inspection> {
+pub fn inspected(db: State, viewer: Viewer, visits: [AssignedVisit]) -> List<Inspection> {
   claim every found in result {
-    any plan in plans {
-      found.round_id == plan.round_id and found.visitor_id == plan.visitor_id
+    any visit in visits {
+      found.round_id == visit.round_id and found.visitor_id == visit.visitor_id
     }
   }
 
-  plans.map(plan => with_sheet(db, viewer, plan)).filter_map(it => it)
+  visits.map(visit => with_sheet(db, viewer, visit)).filter_map(it => it)
 }
 
 // Round by round, in the order given.
 pub fn inspections(db: State, viewer: Viewer, round_ids: [Text]) -> List<Inspection> {
-  inspected(db, viewer, plans_in(db, viewer, round_ids))
+  inspected(db, viewer, assigned_in(db, viewer, round_ids))
 }
 
-fn plans_in(db: State, viewer: Viewer, round_ids: [Text]) -> List<Plan> {
+fn assigned_in(db: State, viewer: Viewer, round_ids: [Text]) -> List<AssignedVisit> {
   claim if succeeds {
-    every plan in result {
-      round_ids.has(plan.round_id)
-        and db.rounds.row(plan.round_id) is some(round)
-        and round.rota.teams.has(plan.visitor_id)
+    every visit in result {
+      round_ids.has(visit.round_id)
+        and db.rounds.row(visit.round_id) is some(round)
+        and round.rota.teams.has(visit.visitor_id)
     }
   }
 
-  round_ids.flat_map(id => plans_of(id, access.round(db, viewer, id)))
+  round_ids.flat_map(id => assigned_by(id, access.round(db, viewer, id)))
 }
 
-fn plans_of(round_id: Str, round: Round) -> List<Plan> {
-  claim every plan in result {
-    plan.round_id == round_id and round.rota.teams.has(plan.visitor_id)
+fn assigned_by(round_id: Str, round: Round) -> List<AssignedVisit> {
+  claim every visit in result {
+    visit.round_id == round_id and round.rota.teams.has(visit.visitor_id)
   }
 
-  round.rota.teams.filter_map(host_id => planned(round_id, round, host_id))
+  round.rota.teams.filter_map(host_id => assigned(round_id, round, host_id))
 }
 
 // Those of one team's area, oldest first.
 pub fn inspections_at(db: State, viewer: Viewer, host_id: Str) -> List<Inspection> {
-  inspected(db, viewer, plans_at(db, viewer, host_id))
+  inspected(db, viewer, assigned_at(db, viewer, host_id))
 }
 
-fn plans_at(db: State, viewer: Viewer, host_id: Str) -> List<Plan> {
+fn assigned_at(db: State, viewer: Viewer, host_id: Str) -> List<AssignedVisit> {
   claim if succeeds {
-    every plan in result { db.has_closed_visit(plan.round_id, plan.visitor_id) }
+    every visit in result { db.has_closed_visit(visit.round_id, visit.visitor_id) }
   }
 
   closed = access.closed_round_ids(db, viewer)
-  closed.filter_map(id => planned(id, access.round(db, viewer, id), host_id))
+  closed.filter_map(id => assigned(id, access.round(db, viewer, id), host_id))
 }
 
 // ## The evidence of strictness

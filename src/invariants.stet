@@ -1,5 +1,5 @@
 // How the saved rows agree with one another. `is_valid` says it for proofs to rest on. The other
-// functions test it, for the rules in rules.stet.
+// functions check it, for the rules in rules.stet.
 part of state
 
 pub spec fn State.is_valid(self) -> Bool {
@@ -49,7 +49,7 @@ spec fn State.has_valid_fixes(self) -> Bool {
 
 pub proof fn new_state_is_valid() { claim State {}.is_valid() }
 
-// The other tests here only look at what a change has touched. This one walks every row.
+// The other checks here only look at what a change has touched. This one walks every row.
 fn State.has_valid_rows(self) -> Bool {
   claim if result { @is_valid() }
 
@@ -137,7 +137,7 @@ fn State.fits_its_round(self, key: VisitKey, stored: Private<Report>) -> Bool {
   @rounds.get(round_id) is some(round)
     and round.rota.teams.has(visitor_id)
     and stored.read(private_rows.read_as(visitor_id)) is some(report)
-    and report.findings.size == round.checklist.size
+    and report.ratings.size == round.checklist.size
 }
 
 // ## Fixes

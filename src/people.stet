@@ -106,7 +106,7 @@ export mutation set_team(
 
 // Whether `set_team` would keep someone waiting until the round ends, if the caller sent it now.
 export query would_wait(staff: Staff, db: State, id: Text, team_id: Text?) -> Bool {
-  team_id is some(chosen) and placements.must_wait(db, id, chosen, staff.id)
+  team_id is some(wanted) and placements.must_wait(db, id, wanted, staff.id)
 }
 
 // Removes someone who hasn't accepted, which ends their link and frees their address.

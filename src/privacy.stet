@@ -9,7 +9,7 @@ import ./checklist
 import ./closing
 import ./download
 import ./fixes
-import ./history { Plan }
+import ./history { AssignedVisit }
 import ./ideas { Search, Selection }
 import ./people
 import ./plans { FixId, PlanDetails, Work }
@@ -79,12 +79,15 @@ fn take_sheets(edit db: State, other: State, user: User) {
         })
         and (every id: Text, round: Round {
           identical(
-            history.visits(db, viewer, id, round),
-            history.visits(old db, viewer, id, round),
+            history.visit_results(db, viewer, id, round),
+            history.visit_results(old db, viewer, id, round),
           )
         })
-        and every plans: List<Plan> {
-          identical(history.inspected(db, viewer, plans), history.inspected(old db, viewer, plans))
+        and every visits: List<AssignedVisit> {
+          identical(
+            history.inspected(db, viewer, visits),
+            history.inspected(old db, viewer, visits),
+          )
         }
     }
   }

@@ -9,7 +9,7 @@ import ./criteria
 import ./fix_names
 import ./history { Inspection }
 import ./results { Scores, Standing }
-import ./state { Finding, Round, State, Verdict, Verdicts }
+import ./state { Rating, Round, State, Verdict, Verdicts }
 import ./teams { TeamLabel }
 
 pub data ReportLine { title: Text, hint: Text, mark: Mark, remark: Text }
@@ -38,7 +38,7 @@ export query about(user: User, db: State, round_id: Text, host_id: Text) -> Full
       and result.host.id == host_id
       and db.saved_report(round_id, result.visitor.id) is some(report)
       and result.idea == report.idea
-      and result.lines.map(it => Finding { mark: it.mark, remark: it.remark }) == report.findings
+      and result.lines.map(it => Rating { mark: it.mark, remark: it.remark }) == report.ratings
       and lists_just(result.verdicts, report.verdicts)
   }
 
@@ -47,18 +47,18 @@ export query about(user: User, db: State, round_id: Text, host_id: Text) -> Full
   inspection = history.inspection_of(db, viewer, round_id, round, host_id)
     else fail calls.not_found("No sheet was handed in about that area in that round.")
 
-  findings = inspection.report.findings
+  ratings = inspection.report.ratings
   FullReport {
     month: round.month,
     host: teams.label(db, viewer, host_id),
     visitor: teams.label(db, viewer, inspection.visitor_id),
     author: account.name_of(db, inspection.report.author_id),
     scores: results.scores_of(db, viewer, inspection),
-    lines: List.filled_by(findings.size, i => ReportLine {
+    lines: List.filled_by(ratings.size, i => ReportLine {
       title: round.checklist[i].title,
       hint: round.checklist[i].hint,
-      mark: findings[i].mark,
-      remark: findings[i].remark,
+      mark: ratings[i].mark,
+      remark: ratings[i].remark,
     }),
     verdicts: titled(db, viewer, round_id, round, inspection.report.verdicts),
     idea: inspection.report.idea,

@@ -3,7 +3,7 @@ import time { YearMonth }
 import server/backend { User }
 import ../share/scoring { Score }
 import ./access { Viewer }
-import ./history { Inspection, Visit }
+import ./history { Inspection, VisitResult }
 import ./state { Report, Round, State }
 import ./teams { TeamLabel }
 
@@ -67,10 +67,16 @@ export query of_round(user: User, db: State, round_id: Text?) -> RoundResults? {
   viewer = access.viewer(db, user)
   id = round_id else try access.closed_round_ids(db, viewer).last()
   round = access.closed_round(db, viewer, id)
-  results_from(db, viewer, id, round, history.visits(db, viewer, id, round))
+  results_from(db, viewer, id, round, history.visit_results(db, viewer, id, round))
 }
 
-fn results_from(db: State, viewer: Viewer, id: Str, round: Round, visits: [Visit]) -> RoundResults {
+fn results_from(
+  db: State,
+  viewer: Viewer,
+  id: Str,
+  round: Round,
+  visits: [VisitResult],
+) -> RoundResults {
   proved require every visit in visits { is_as_saved(db, viewer, id, round, visit) }
   claim if succeeds {
     is_permutation(result.standings.map(it => it.host.id), visits.map(it => it.host_id))
@@ -84,7 +90,13 @@ fn results_from(db: State, viewer: Viewer, id: Str, round: Round, visits: [Visit
   }
 }
 
-fn standing_of(db: State, viewer: Viewer, round_id: Str, round: Round, visit: Visit) -> Standing {
+fn standing_of(
+  db: State,
+  viewer: Viewer,
+  round_id: Str,
+  round: Round,
+  visit: VisitResult,
+) -> Standing {
   proved require is_as_saved(db, viewer, round_id, round, visit)
   claim if succeeds {
     result.host.id == visit.host_id and is_true_to_its_sheet(db, round_id, result)
@@ -100,7 +112,13 @@ fn standing_of(db: State, viewer: Viewer, round_id: Str, round: Round, visit: Vi
   }
 }
 
-spec fn is_as_saved(db: State, viewer: Viewer, round_id: Str, round: Round, visit: Visit) -> Bool {
+spec fn is_as_saved(
+  db: State,
+  viewer: Viewer,
+  round_id: Str,
+  round: Round,
+  visit: VisitResult,
+) -> Bool {
   db.is_closed(round_id)
     and db.rounds.row(round_id) == round
     and visit.inspection == history.inspection_of(db, viewer, round_id, round, visit.host_id)
@@ -127,7 +145,7 @@ fn item_averages(round: Round, found: [Inspection]) -> List<ItemAverage> {
   if found.is_empty() { return [] }
   List.filled_by(round.checklist.size, i => ItemAverage {
     title: round.checklist[i].title,
-    mark: F64(found.sum(it => Int(it.report.findings[i].mark))) / F64(found.size),
+    mark: F64(found.sum(it => Int(it.report.ratings[i].mark))) / F64(found.size),
   })
 }
 
@@ -159,7 +177,7 @@ spec fn are_scores_for(
   scores: Scores,
 ) -> Bool {
   allowance = db.allowances.row((round_id, visitor_id)) else return false
-  (count, total) = (report.findings.size, report.findings.sum(it => Int(it.mark)))
+  (count, total) = (report.ratings.size, report.ratings.sum(it => Int(it.mark)))
   2 * (scores.original * count - 200 * total).abs() <= count
     and scores.adjusted == max(0, min(1000, scores.original + allowance.strictness))
     and scores.comparisons == allowance.comparisons

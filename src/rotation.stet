@@ -14,7 +14,7 @@ import ./rotation/linking
 import ./rotation/staleness { Staleness }
 
 // `earlier` has the rotas of past rounds, oldest first. Returns none for fewer than two teams.
-pub fn plan(teams: [Text], earlier: [Rota]) -> Rota? {
+pub fn assign(teams: [Text], earlier: [Rota]) -> Rota? {
   claim if result is some(rota) { is_permutation(rota.teams, teams) } else { teams.size < 2 }
 
   if teams.size < 2 { return none }
@@ -22,8 +22,8 @@ pub fn plan(teams: [Text], earlier: [Rota]) -> Rota? {
 }
 
 // The same, with some visits already chosen. Fails with a Clash if no rota could have them all.
-pub fn plan_around(teams: [Text], earlier: [Rota], chosen: Choices) -> Rota? {
-  claim if chosen.is_empty() { succeeds and result == plan(teams, earlier) }
+pub fn assign_around(teams: [Text], earlier: [Rota], chosen: Choices) -> Rota? {
+  claim if chosen.is_empty() { succeeds and result == assign(teams, earlier) }
   claim if succeeds {
     if result is some(rota) {
       is_permutation(rota.teams, teams)
@@ -33,7 +33,7 @@ pub fn plan_around(teams: [Text], earlier: [Rota], chosen: Choices) -> Rota? {
     }
   }
 
-  if chosen.is_empty() { return plan(teams, earlier) }
+  if chosen.is_empty() { return assign(teams, earlier) }
   rota = rota_of(teams, rings_around(teams, earlier, chosen))
   if not chosen.all((visitor, host) => rota.host_of(visitor) == host) {
     panic("the search only gives hosts to teams that have none")

@@ -7,13 +7,13 @@ fn teams_of(count: Int) -> List<Text> { List.filled_by(count, number => "team {n
 fn rotas_for(teams: [Text], months: Int) -> List<Rota> {
   var rotas = List<Rota>()
   for _ in 0..months {
-    rotas.push(plan(teams, rotas) else panic("there are enough teams"))
+    rotas.push(assign(teams, rotas) else panic("there are enough teams"))
   }
 
   rotas
 }
 
-expect plan([], []) is none and plan(["press"], []) is none
+expect assign([], []) is none and assign(["press"], []) is none
 
 test "two teams visit each other" {
   expect rotas_for(["a", "b"], 2).all(rota => rota.host_of("a") == "b" and rota.host_of("b") == "a")
@@ -50,9 +50,9 @@ test "teams may join and leave between rounds" (months: List<[Bool; 7]>) {
   var rotas = List<Rota>()
   for takes_part in months {
     teams = teams_among(takes_part)
-    planned = plan(teams, rotas)
-    expect planned?.teams.sorted() == if teams.size >= 2 { some(teams) } else { none }
-    if planned is some(rota) { rotas.push(rota) }
+    assigned = assign(teams, rotas)
+    expect assigned?.teams.sorted() == if teams.size >= 2 { some(teams) } else { none }
+    if assigned is some(rota) { rotas.push(rota) }
   }
 }
 
@@ -72,20 +72,20 @@ test "whichever teams took part before, each soon sees every other's area" (
   var rotas = List<Rota>()
   for spell in past {
     for _ in 0..spell.months {
-      if plan(teams_among(spell.takes_part), rotas) is some(rota) { rotas.push(rota) }
+      if assign(teams_among(spell.takes_part), rotas) is some(rota) { rotas.push(rota) }
     }
   }
 
   (teams, since) = (teams_among(takes_part), rotas.size)
   for _ in 0..3 * teams.size {
-    if plan(teams, rotas) is some(rota) { rotas.push(rota) }
+    if assign(teams, rotas) is some(rota) { rotas.push(rota) }
   }
 
   pairs = rotas[since..].flat_map(rota => rota.visits())
   expect Set.of(pairs).size == teams.size * (teams.size - 1)
 }
 
-// Earlier releases planned each of these lists in turn, for teams that never changed. Each letter
+// Earlier releases assigned each of these lists in turn, for teams that never changed. Each letter
 // is a team.
 const steady_rings: List<List<Text>> = [
   ["abc", "acb", "abc", "acb", "abc"],
@@ -128,7 +128,7 @@ const steady_rings: List<List<Text>> = [
 test "while every round has the same teams and no choices, the visits are as in earlier releases" {
   expected = steady_rings[each(0..steady_rings.size)].map(letters => in_one_ring(letters))
   for month, rota in expected {
-    expect plan_around(rota.teams.sorted(), expected[..month], Map()) == rota
+    expect assign_around(rota.teams.sorted(), expected[..month], Map()) == rota
   }
 }
 
@@ -136,27 +136,28 @@ test "while every round has the same teams and no choices, the visits are as in 
 
 fn in_one_ring(letters: Str) -> Rota { Rota { teams: teams_called(letters) } }
 
-fn planned_around(letters: Str, earlier: [Rota], pairs: Str) -> Text {
-  rota = plan_around(teams_called(letters), earlier, choosing(pairs)) else panic("there are enough")
+fn assigned_around(letters: Str, earlier: [Rota], pairs: Str) -> Text {
+  rota =
+    assign_around(teams_called(letters), earlier, choosing(pairs)) else panic("there are enough")
   rota.visits().map(visit => "{visit.visitor}{visit.host}").join(" ")
 }
 
 test "a chosen visit may repeat last month's, and the others avoid it" {
-  expect planned_around("abcd", [in_one_ring("abcd")], "ab") == "ab bd dc ca"
+  expect assigned_around("abcd", [in_one_ring("abcd")], "ab") == "ab bd dc ca"
 }
 
 test "two teams can be chosen to visit each other" {
-  expect planned_around("ab", [], each("ab", "ba", "ba ab")) == "ab ba"
+  expect assigned_around("ab", [], each("ab", "ba", "ba ab")) == "ab ba"
 }
 
 test "choices may close a ring, and the other teams then get one of their own" {
-  expect planned_around("abcdef", [in_one_ring("abcdef")], "ac ce ea") == "ac ce ea bd df fb"
-  expect planned_around("abcdef", [], "fe ed df cb ba ac") == "ac cb ba df fe ed"
+  expect assigned_around("abcdef", [in_one_ring("abcdef")], "ac ce ea") == "ac ce ea bd df fb"
+  expect assigned_around("abcdef", [], "fe ed df cb ba ac") == "ac cb ba df fe ed"
 }
 
 test "the app makes separate rings only if that repeats less" {
-  expect planned_around("abcdef", [], "ab bc de ef") == "ab bc cd de ef fa"
-  expect planned_around("abcdef", [in_one_ring("abcdef")], "ab bc de ef") == "ab bc ca de ef fd"
+  expect assigned_around("abcdef", [], "ab bc de ef") == "ab bc cd de ef fa"
+  expect assigned_around("abcdef", [in_one_ring("abcdef")], "ab bc de ef") == "ab bc ca de ef fd"
 }
 
 // What the visits repeat, when the same teams have been in every round. One of last month's counts
@@ -183,16 +184,16 @@ test "around any choices, no allowed round would have repeated less" (year: Year
   for picks in year {
     var chosen = copy ways[Int(picks.way) % ways.size]
     chosen.retain((visitor, _) => picks.is_chosen[teams.find(visitor) else never])
-    rota = plan_around(teams, rotas, chosen) else panic("there are enough teams")
-    planned = Map.of(rota.visits(), visit => (visit.visitor, visit.host))
+    rota = assign_around(teams, rotas, chosen) else panic("there are enough teams")
+    assigned = Map.of(rota.visits(), visit => (visit.visitor, visit.host))
     candidates = ways.filter(way => has_all(way, chosen))
-    expect candidates.has(planned)
+    expect candidates.has(assigned)
     if not chosen.is_empty() {
-      expect repeats(planned, past) == candidates.map(way => repeats(way, past)).min()
+      expect repeats(assigned, past) == candidates.map(way => repeats(way, past)).min()
     }
 
     rotas.push(rota)
-    past.push(planned)
+    past.push(assigned)
   }
 }
 
@@ -201,7 +202,7 @@ test "in a large factory, only the chosen visit is repeated within a year" {
   chosen = Map.of([teams[5]], visitor => (visitor, teams[2]))
   var rotas = List<Rota>()
   for _ in 0..12 {
-    rotas.push(plan_around(teams, rotas, chosen) else panic("there are enough"))
+    rotas.push(assign_around(teams, rotas, chosen) else panic("there are enough"))
   }
 
   expect Set.of(rotas.flat_map(rota => rota.visits())).size == 12 * (teams.size - 1) + 1
@@ -240,7 +241,7 @@ test "with up to ten teams, nothing is repeated if some allowed round repeats no
     if repeated_in(allowed, [past], chosen).is_empty() { earlier.push(past) }
   }
 
-  rota = plan_around(teams, earlier, chosen) else panic("there are enough teams")
+  rota = assign_around(teams, earlier, chosen) else panic("there are enough teams")
   expect repeated_in(rota, earlier, chosen) == []
   expect has_choices or rota.breaks.is_empty()
 }
@@ -249,6 +250,6 @@ test "a large factory that doubles in size repeats nothing" {
   count = each(6, 10, 30)
   (teams, earlier) = (teams_of(2 * count), rotas_for(teams_of(count), count + 3))
   chosen = Map.of(teams[..each(0, 1)], visitor => (visitor, teams[1]))
-  rota = plan_around(teams, earlier, chosen) else panic("there are enough teams")
+  rota = assign_around(teams, earlier, chosen) else panic("there are enough teams")
   expect repeated_in(rota, earlier, chosen) == []
 }

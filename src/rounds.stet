@@ -9,15 +9,15 @@ import ./rotation
 import ./state { Round, State }
 import ./teams { TeamLabel }
 
-pub data PlannedVisit { visitor: TeamLabel, host: TeamLabel, is_handed_in: Bool, is_chosen: Bool }
+pub data ListedVisit { visitor: TeamLabel, host: TeamLabel, is_handed_in: Bool, is_chosen: Bool }
 
 pub data OpenRound {
   id: Text,
   month: YearMonth,
   due: Date,
   may_close: Bool,
-  leaves_us_out: Bool,         // The viewer's team was resting when it opened, or is newer.
-  visits: List<PlannedVisit>,  // ring by ring, each in its order
+  leaves_us_out: Bool,        // The viewer's team was resting when it opened, or is newer.
+  visits: List<ListedVisit>,  // ring by ring, each in its order
 }
 
 pub data ThisMonth {
@@ -42,7 +42,7 @@ export query this_month(user: User, now: Now, db: State) -> ThisMonth {
   }
 }
 
-spec fn shows(visits: [PlannedVisit], round: Round) -> Bool {
+spec fn shows(visits: [ListedVisit], round: Round) -> Bool {
   visits.size == round.rota.teams.size and every i, team in round.rota.teams {
     visits[i].visitor.id == team
       and round.rota.host_of(team) == visits[i].host.id
@@ -52,7 +52,7 @@ spec fn shows(visits: [PlannedVisit], round: Round) -> Bool {
 
 fn describe(db: State, viewer: Viewer, id: Str, today: Date) -> OpenRound {
   round = access.round(db, viewer, id)
-  visits = round.rota.visits().map(visit => PlannedVisit {
+  visits = round.rota.visits().map(visit => ListedVisit {
     visitor: teams.label(db, viewer, visit.visitor),
     host: teams.label(db, viewer, visit.host),
     is_handed_in: access.is_handed_in(db, viewer, id, visit.visitor),
@@ -92,18 +92,18 @@ export mutation open(
   // With no choices, the rotation alone decides.
   claim if succeeds and chosen.is_empty() {
     db.rounds.row(result)?.rota
-      == rotation.plan((old db).active_team_ids(), past_rounds(old db).map(round => round.rota))
+      == rotation.assign((old db).active_team_ids(), past_rounds(old db).map(round => round.rota))
   }
 
   if db.open_round_id is not none { fail calls.invalid("A round is already open.") }
   check_month(db, tx.now, month)
   check_due(tx.now, due)
   earlier = past_rounds(db).map(round => round.rota)
-  planned = rotation.plan_around(db.active_team_ids(), earlier, chosen) catch clash {
+  assigned = rotation.assign_around(db.active_team_ids(), earlier, chosen) catch clash {
     fail calls.invalid(explain(db, clash))
   }
 
-  rota = planned else fail calls.invalid("A round needs at least two teams that aren't resting.")
+  rota = assigned else fail calls.invalid("A round needs at least two teams that aren't resting.")
   id = tx.new_id()
   round = Round { month, due, rota, checklist: db.checklist, chosen_visitors: chosen.keys() }
   db.rounds.insert(id, round)

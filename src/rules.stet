@@ -70,11 +70,11 @@ pub State is saved_state.Stored {
       tx.keeps_rule("a round has every team that isn't resting", has_every_team(before, after))
     proved require kept_everyone
 
-    kept_plan = tx.keeps_rule(
+    kept_rounds = tx.keeps_rule(
       "a round keeps its month, its visits and its checklist",
-      keeps_its_plan(before, after),
+      changes_only_due_dates(before, after),
     )
-    proved require kept_plan
+    proved require kept_rounds
 
     kept_checklist = tx.keeps_rule(
       "a round opens with the factory's checklist",
@@ -150,7 +150,7 @@ pub State is saved_state.Stored {
     )
     proved require kept_borrowers
 
-    // The tests for these are in fix_rules.stet.
+    // The functions that check these are in fix_rules.stet.
     kept_findings = tx.keeps_rule(
       "a fix only gains findings, and only its own 1 or 2 as a round closes",
       keeps_its_findings(before, after),
@@ -205,7 +205,7 @@ pub State is saved_state.Stored {
     )
     proved require kept_dates
 
-    // The rest say how rows agree with one another, and their tests are in invariants.stet.
+    // The rest say how rows agree with one another, and are checked by invariants.stet.
     kept_closed_adjusted = tx.keeps_rule(
       "a closed round has an adjustment for every team",
       closed_rounds_are_adjusted(before, after),
@@ -252,7 +252,7 @@ pub State is saved_state.Stored {
     is_in_order = after.rounds.size() <= before.rounds.size() or after.ids_follow_months()
     checks.guard_rule("the rounds' ids are in the order of their months", is_in_order)
 
-    // When a release starts, `before` is empty, and so every saved row is tested.
+    // When a release starts, `before` is empty, and so every saved row is checked.
     starts_valid = before.rounds.size() > 0 or after.has_valid_rows()
     checks.guard_rule("the saved rows agree with one another", starts_valid)
 
@@ -288,12 +288,13 @@ fn leaves_setup_alone(before: State, after: State) -> Bool {
 fn takes_no_name_twice(before: State, after: State) -> Bool {
   after.teams.all_changes(before.teams, (id, old_team, new_team) => {
     team = new_team else return true
-    key = letters.name_key(team.name)
-    old_team.map(it => unicode.name_key(it.name)) == unicode.name_key(team.name)
-      or after.teams.all().keys().all(other_id => {
-        other = after.teams.get(other_id) else return true
-        other_id == id or letters.name_key(other.name) != key
-      })
+    key = letters.key_ignoring_width(team.name)
+    is_same_but_for_case =
+      old_team.map(it => unicode.name_key(it.name)) == unicode.name_key(team.name)
+    is_same_but_for_case or after.teams.all().keys().all(other_id => {
+      other = after.teams.get(other_id) else return true
+      other_id == id or letters.key_ignoring_width(other.name) != key
+    })
   })
 }
 
@@ -311,8 +312,8 @@ fn opens_in_turn(before: State, after: State) -> Bool {
 fn has_every_team(before: State, after: State) -> Bool {
   after.rounds.all_changes(before.rounds, (_, old_round, new_round) => {
     (none, some(round)) = (old_round, new_round) else return true
-    (chosen, active) = (round.rota.teams, before.active_team_ids())
-    active.all(team => chosen.has(team)) and chosen.all(team => active.has(team))
+    (taking_part, active) = (round.rota.teams, before.active_team_ids())
+    active.all(team => taking_part.has(team)) and taking_part.all(team => active.has(team))
   })
 }
 
@@ -323,7 +324,7 @@ fn opens_with_the_checklist(before: State, after: State) -> Bool {
   })
 }
 
-fn keeps_its_plan(before: State, after: State) -> Bool {
+fn changes_only_due_dates(before: State, after: State) -> Bool {
   after.rounds.all_changes(before.rounds, (_, old_round, new_round) => {
     (some(earlier), some(later)) = (old_round, new_round) else return true
     later == Round { ..earlier, due: later.due }
@@ -389,7 +390,7 @@ fn reports_are_whole(before: State, after: State) -> Bool {
   after.reports.all_changes(before.reports, (key, _, new_report) => {
     stored = new_report else return not after.rounds.has(key.0)
     report = stored.read(private_rows.read_as(key.1)) else return false
-    after.rounds.get(key.0)?.checklist.size == report.findings.size
+    after.rounds.get(key.0)?.checklist.size == report.ratings.size
   })
 }
 
@@ -398,7 +399,7 @@ fn low_marks_have_remarks(before: State, after: State) -> Bool {
   after.reports.all_changes(before.reports, (key, _, new_report) => {
     stored = new_report else return true
     report = stored.read(private_rows.read_as(key.1)) else return false
-    report.findings.all(it => it.mark > 2 or not it.remark.is_blank())
+    report.ratings.all(it => it.mark > 2 or not it.remark.is_blank())
   })
 }
 

@@ -7,7 +7,7 @@ import ./fix_names
 import ./history { Inspection }
 import ./plans
 import ./state {
-  ConfirmedFix, ConfirmedKey, Finding, Fix, FixKey, FixPlan, LowMark, Round, State, Verdict,
+  ConfirmedFix, ConfirmedKey, Rating, Fix, FixKey, FixPlan, Finding, Round, State, Verdict,
 }
 
 // For a round that has just closed.
@@ -73,8 +73,8 @@ fn settle_item(edit db: State, viewer: Viewer, round: Round, inspection: Inspect
   }
 
   // The verdict comes first, so "Fixed" with a new low mark raises another fix.
-  low_mark = low_mark_on(inspection, round.checklist, item_id)
-  match with_finding(after_verdict(saved, verdict), low_mark) {
+  finding = finding_on(inspection, round.checklist, item_id)
+  match with_finding(after_verdict(saved, verdict), finding) {
     some(fix) => db.fixes.put(key, fix)
     none => db.fixes.remove(key)
   }
@@ -94,16 +94,16 @@ fn after_verdict(saved: Fix?, verdict: Verdict?) -> Fix? {
   }
 }
 
-fn with_finding(unconfirmed: Fix?, low_mark: LowMark?) -> Fix? {
-  finding = low_mark else return unconfirmed
+fn with_finding(unconfirmed: Fix?, found: Finding?) -> Fix? {
+  finding = found else return unconfirmed
   fix = unconfirmed else return Fix { findings: [finding] }
   Fix { ..fix, findings: fix.findings + [finding] }
 }
 
-fn low_mark_on(inspection: Inspection, checklist: [Criterion], item_id: Int) -> LowMark? {
+fn finding_on(inspection: Inspection, checklist: [Criterion], item_id: Int) -> Finding? {
   Inspection { round_id, month, visitor_id, host_id: _, report } = inspection
-  Finding { mark, remark } = report.findings[try checklist.find_where(item => item.id == item_id)]
-  if scoring.is_low(mark) { LowMark { round_id, month, visitor_id, mark, remark } } else { none }
+  Rating { mark, remark } = report.ratings[try checklist.find_where(item => item.id == item_id)]
+  if scoring.is_low(mark) { Finding { round_id, month, visitor_id, mark, remark } } else { none }
 }
 
 // ## For the proofs
@@ -137,9 +137,9 @@ spec fn is_settled(
   confirmed = after.confirmed_fixes.row(confirmed_key)
   is_as_it_was = identical(confirmed, before.confirmed_fixes.row(confirmed_key))
   made = inspection else return is_as_it_was and identical(after.fixes.row(key), saved)
-  (verdict, low_mark) = (made.report.verdicts.get(key.1), low_mark_on(made, round.checklist, key.1))
-  identical(after.fixes.row(key), with_finding(after_verdict(saved, verdict), low_mark))
-    and (low_mark is none or after.fixes.row(key)?.findings.last() == low_mark)
+  (verdict, finding) = (made.report.verdicts.get(key.1), finding_on(made, round.checklist, key.1))
+  identical(after.fixes.row(key), with_finding(after_verdict(saved, verdict), finding))
+    and (finding is none or after.fixes.row(key)?.findings.last() == finding)
     and if saved is some(fix) and verdict is some(:fixed) {
       confirmed is some(it)
         and identical(it.fix, fix)

@@ -14,7 +14,7 @@ import ./fixes { ShownPlan }
 import ./history
 import ./plans
 import ./state {
-  DraftFinding, Finding, Idea, IdeaDraft, Remark, Report, ReportDraft, State, Verdicts, VisitKey,
+  DraftRating, Rating, Idea, IdeaDraft, Remark, Report, ReportDraft, State, Verdicts, VisitKey,
 }
 import ./teams { TeamLabel }
 
@@ -92,7 +92,7 @@ fn follow_ups(db: State, viewer: Viewer, host_id: Str) -> List<FollowUp> {
 fn remarks_of(report: Report, items: [Criterion]) -> List<FollowUp> {
   remarks = List.filled_by(items.size, i => FollowUp {
     item_id: items[i].id,
-    remark: report.findings[i].remark,
+    remark: report.ratings[i].remark,
   })
 
   remarks.filter(it => not it.remark.is_blank())
@@ -118,8 +118,8 @@ fn items_to_judge(db: State, viewer: Viewer, visit: Assignment) -> List<Int> {
 fn as_sheet(draft: ReportDraft, items: [Criterion], to_judge: [Int]) -> Sheet {
   var lines = List<Line>()
   for i, criterion in items {
-    finding = draft.findings.get(i) else DraftFinding {}
-    lines.push(Line { id: criterion.id, mark: finding.mark, remark: finding.remark })
+    rating = draft.ratings.get(i) else DraftRating {}
+    lines.push(Line { id: criterion.id, mark: rating.mark, remark: rating.remark })
   }
 
   verdicts = to_judge.map(item_id => VerdictLine { item_id, verdict: draft.verdicts.get(item_id) })
@@ -127,8 +127,8 @@ fn as_sheet(draft: ReportDraft, items: [Criterion], to_judge: [Int]) -> Sheet {
 }
 
 fn as_draft(report: Report) -> ReportDraft {
-  findings = report.findings.map(it => DraftFinding { mark: it.mark, remark: it.remark })
-  ReportDraft { findings, idea: report.idea, verdicts: report.verdicts }
+  ratings = report.ratings.map(it => DraftRating { mark: it.mark, remark: it.remark })
+  ReportDraft { ratings, idea: report.idea, verdicts: report.verdicts }
 }
 
 pub type Intent = keep_draft | hand_in
@@ -191,24 +191,24 @@ fn check_rows(sheet: Sheet, items: [Criterion], to_judge: [Int]) {
 }
 
 fn unfinished(sheet: Sheet) -> ReportDraft {
-  findings = sheet.lines.map(line => DraftFinding { mark: line.mark, remark: line.remark })
-  ReportDraft { findings, idea: sheet.idea, verdicts: verdicts_given(sheet) }
+  ratings = sheet.lines.map(line => DraftRating { mark: line.mark, remark: line.remark })
+  ReportDraft { ratings, idea: sheet.idea, verdicts: verdicts_given(sheet) }
 }
 
 fn finished(sheet: Sheet, author_id: Str) -> Report {
   claim if succeeds { says_the_same(result, sheet) }
   claim if succeeds {
-    every finding in result.findings { finding.mark > 2 or not finding.remark.is_blank() }
+    every rating in result.ratings { rating.mark > 2 or not rating.remark.is_blank() }
   }
 
-  var findings = List<Finding>()
+  var ratings = List<Rating>()
   for i, line in sheet.lines {
     mark = line.mark else fail calls.invalid("Give this item a mark.", field: "lines[{i}].mark")
     if scoring.is_low(mark) and line.remark.is_blank() {
       fail calls.invalid("Say what you saw, since you gave a {mark}.", field: "lines[{i}].remark")
     }
 
-    findings.push(Finding { mark, remark: line.remark })
+    ratings.push(Rating { mark, remark: line.remark })
   }
 
   if sheet.verdicts.find_where(line => line.verdict is none) is some(i) {
@@ -216,7 +216,7 @@ fn finished(sheet: Sheet, author_id: Str) -> Report {
   }
 
   if Idea.of(sheet.idea) is some(idea) and not idea.is_blank() {
-    return Report { findings, idea, author_id, verdicts: verdicts_given(sheet) }
+    return Report { ratings, idea, author_id, verdicts: verdicts_given(sheet) }
   }
 
   fail calls.invalid("Add one idea worth borrowing.", field: "idea")
@@ -243,7 +243,7 @@ spec fn is_whole(db: State, key: VisitKey) -> Bool {
     and round.rota.teams.has(key.1)
     and round.rota.host_of(key.1) is some(host_id)
     and db.saved_report(key.0, key.1) is some(report)
-    and report.findings.size == round.checklist.size
+    and report.ratings.size == round.checklist.size
     and every item_id: Int {
       report.verdicts.has(item_id) == db.fixes.has((host_id, item_id))
     }
@@ -255,9 +255,9 @@ spec fn says_the_same(report: Report, sheet: Sheet) -> Bool {
     and (every item_id, verdict in report.verdicts {
       sheet.verdicts.has(VerdictLine { item_id, verdict })
     })
-    and report.findings.size == sheet.lines.size
+    and report.ratings.size == sheet.lines.size
     and every i in 0..sheet.lines.size {
-      sheet.lines[i].mark == report.findings[i].mark
-        and sheet.lines[i].remark == report.findings[i].remark
+      sheet.lines[i].mark == report.ratings[i].mark
+        and sheet.lines[i].remark == report.ratings[i].remark
     }
 }

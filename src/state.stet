@@ -62,6 +62,8 @@ pub data Round {
   chosen_visitors: List<Text> = [],  // the teams whose visits the coordinator chose
 }
 
+// A rota was always a single ring until visits could be chosen. Saved rounds have it under that
+// name, so "ring" has to stay.
 pub Round is store.Row { rota as "ring" }
 
 // ## Sheets
@@ -70,7 +72,8 @@ pub type Remark = Text where it.char_count() <= 300, "Keep the remark to 300 cha
 pub type IdeaDraft = Text where it.char_count() <= 500, "Keep the idea to 500 characters."
 pub type Idea = IdeaDraft where not unicode.trim(it).is_empty()
 
-pub data Finding { mark: Mark, remark: Remark }
+// What a sheet says about one item.
+pub data Rating { mark: Mark, remark: Remark }
 
 pub type Verdict = fixed | not_fixed
 
@@ -78,17 +81,21 @@ pub type Verdict = fixed | not_fixed
 // fix, so they're the same ones for as long as the round is open.
 pub type Verdicts = Map<Int, Verdict>
 
-// A sheet that has been handed in. Its findings are in the order of the round's checklist, and its
+// A sheet that has been handed in. Its ratings are in the order of the round's checklist, and its
 // author is whoever saved it last.
-pub data Report { findings: List<Finding>, idea: Idea, author_id: Text, verdicts: Verdicts = Map() }
+pub data Report { ratings: List<Rating>, idea: Idea, author_id: Text, verdicts: Verdicts = Map() }
 
-pub data DraftFinding { mark: Mark? = none, remark: Remark = "" }
+pub data DraftRating { mark: Mark? = none, remark: Remark = "" }
 
 pub data ReportDraft {
-  findings: List<DraftFinding> = [],
+  ratings: List<DraftRating> = [],
   idea: IdeaDraft = "",
   verdicts: Verdicts = Map(),
 }
+
+// Saved sheets have their ratings under this older name, so it has to stay.
+pub Report is store.Row { ratings as "findings" }
+pub ReportDraft is store.Row { ratings as "findings" }
 
 // A visitor's strictness as it was estimated when their round closed, in tenths of a point, and how
 // many comparisons that rested on. It's saved so that later rounds don't change what was announced.
@@ -102,8 +109,8 @@ pub type VisitKey = (Text, Text)
 // The id of the team whose area it is, and then of the checklist's item.
 pub type FixKey = (Text, Int)
 
-// A 1 or a 2 from a round that has closed.
-pub data LowMark { round_id: Text, month: YearMonth, visitor_id: Text, mark: Mark, remark: Remark }
+// A low mark, which is a 1 or a 2, from a round that has closed.
+pub data Finding { round_id: Text, month: YearMonth, visitor_id: Text, mark: Mark, remark: Remark }
 
 pub type ActionDraft = Text where it.char_count() <= 300, "Keep this to 300 characters."
 pub type Action = ActionDraft where not it.is_blank()
@@ -112,11 +119,11 @@ pub type Action = ActionDraft where not it.is_blank()
 pub data FixPlan { action: Action, owner_id: Text?, due: Date, is_done: Bool }
 
 // Its findings are oldest first.
-pub data Fix { findings: List<LowMark>, plan: FixPlan? = none, failed_checks: Int = 0 }
+pub data Fix { findings: List<Finding>, plan: FixPlan? = none, failed_checks: Int = 0 }
   where not @findings.is_empty()
 
 // The finding that it began with.
-pub fn Fix.raised(self) -> read LowMark { @findings[0] }
+pub fn Fix.raised(self) -> read Finding { @findings[0] }
 
 pub fn Fix.is_done(self) -> Bool { @plan is some(plan) and plan.is_done }
 

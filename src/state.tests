@@ -190,8 +190,8 @@ fn hand_in(
   mark_count: Int = 5,
   idea: Idea = "Shadow boards",
 ) {
-  findings = List.filled(mark_count, Finding { mark: 3, remark: "" })
-  report = Report { findings, idea, author_id: "aki" }
+  ratings = List.filled(mark_count, Rating { mark: 3, remark: "" })
+  report = Report { ratings, idea, author_id: "aki" }
   db.reports.put((round_id, team_id), Private(team_id, report))
 }
 
@@ -231,7 +231,7 @@ test "a sheet that's handed in stays in, with a mark for every item" {
 test "a sheet is handed in with a remark on each 1 or 2" {
   (mark, remark) = (each(1, 2, 3), each("", " ", "Oil"))
   report = Report {
-    findings: List.filled(5, Finding { mark, remark }),
+    ratings: List.filled(5, Rating { mark, remark }),
     idea: "Tape",
     author_id: "aki",
   }
@@ -343,7 +343,7 @@ test "only a team's members say that it's borrowing another's idea" {
 
 // ## Fixes
 
-const oil = LowMark {
+const oil = Finding {
   round_id: "mar",
   month: YearMonth { year: 2027, month: 3 },
   visitor_id: "press",
@@ -351,7 +351,7 @@ const oil = LowMark {
   remark: "Oil",
 }
 
-const last_months_oil = LowMark {
+const last_months_oil = Finding {
   ..oil,
   round_id: "feb",
   month: YearMonth { year: 2027, month: 2 },
@@ -361,9 +361,9 @@ const welds_shine: FixKey = ("weld", 3)
 
 // Press has handed in this mark for Weld's Shine.
 fn with_shine_marked(take db: State, mark: Mark) -> State {
-  var findings = List.filled(5, Finding { mark: 3, remark: "" })
-  findings[2] = Finding { mark, remark: "Oil" }
-  report = Report { findings, idea: "Tape", author_id: "aki" }
+  var ratings = List.filled(5, Rating { mark: 3, remark: "" })
+  ratings[2] = Rating { mark, remark: "Oil" }
+  report = Report { ratings, idea: "Tape", author_id: "aki" }
   db.reports.put(("mar", "press"), Private("press", report))
   db
 }
@@ -403,7 +403,7 @@ test "a fix only gains findings, and only its own 1 or 2 as a round closes" {
     it.fixes.put(each(("weld", 1), ("paint", 3)), Fix { findings: [oil] })
   }) == rule
 
-  fair = Fix { findings: [last_months_oil, LowMark { ..oil, mark: 3 }] }
+  fair = Fix { findings: [last_months_oil, Finding { ..oil, mark: 3 }] }
   expect broken_by_close(with_shine_marked(with_a_fix(), 3), it => it.fixes.put(welds_shine, fair))
     == rule
 }
@@ -412,7 +412,7 @@ test "a sheet is handed in with a verdict on each of the area's unconfirmed fixe
   choices: List<List<Int>> = [[], [3], [1], [1, 3]]
   for item_ids in choices {
     report = Report {
-      findings: List.filled(5, Finding { mark: 3, remark: "" }),
+      ratings: List.filled(5, Rating { mark: 3, remark: "" }),
       idea: "Tape",
       author_id: "aki",
       verdicts: Map.of(item_ids, id => (id, Verdict.fixed)),
@@ -429,9 +429,9 @@ test "a sheet is handed in with a verdict on each of the area's unconfirmed fixe
 // Press has handed in this verdict on Weld's Shine.
 fn with_verdict(verdict: Verdict) -> State {
   var db = with_a_fix()
-  findings = List.filled(5, Finding { mark: 3, remark: "" })
+  ratings = List.filled(5, Rating { mark: 3, remark: "" })
   report = Report {
-    findings,
+    ratings,
     idea: "Tape",
     author_id: "aki",
     verdicts: Map.of([3], id => (id, verdict)),

@@ -57,9 +57,9 @@ fn save(edit db: State, id: Str, details: TeamDetails) {
   }
 
   // Older data may have two names that differ only in width, and each of those teams keeps its own.
-  if db.teams.get(id).map(it => unicode.name_key(it.name)) != unicode.name_key(name) {
-    check_name_is_free(db, id, name)
-  }
+  is_same_but_for_case =
+    db.teams.get(id).map(it => unicode.name_key(it.name)) == unicode.name_key(name)
+  if not is_same_but_for_case { check_name_is_free(db, id, name) }
 
   db.teams.put(id, Team { name, area, is_resting })
 }
@@ -67,15 +67,15 @@ fn save(edit db: State, id: Str, details: TeamDetails) {
 fn check_name_is_free(db: State, id: Str, name: Str) {
   claim succeeds == every other_id: Text {
     if other_id != id and db.teams.row(other_id) is some(other) {
-      letters.name_key(other.name) != letters.name_key(name)
+      letters.key_ignoring_width(other.name) != letters.key_ignoring_width(name)
     }
   }
 
-  key = letters.name_key(name)
+  key = letters.key_ignoring_width(name)
   for other_id in db.teams.all().keys() {
     if other_id != id
         and db.teams.get(other_id) is some(other)
-        and letters.name_key(other.name) == key {
+        and letters.key_ignoring_width(other.name) == key {
       fail calls.invalid("There's already a team called {other.name}.", field: "name")
     }
   }

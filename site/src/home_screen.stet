@@ -4,7 +4,7 @@ import time { Date }
 import ../../src/account
 import ../../src/fixes { Tally }
 import ../../src/results { RoundResults }
-import ../../src/rounds { OpenRound, PlannedVisit }
+import ../../src/rounds { OpenRound, ListedVisit }
 import ../../src/teams { TeamLabel }
 import ./layout { Shell }
 import ./results_screen { Highlights }
@@ -103,7 +103,7 @@ view RoundUnderWay(round: OpenRound, today: Date, waiting_for: TeamLabel?, tally
   </section>
 }
 
-view OurVisit(round_id: Str, visit: PlannedVisit) {
+view OurVisit(round_id: Str, visit: ListedVisit) {
   <article class="card stack our-visit">
     <p class="eyebrow">"Your team, {visit.visitor.name}, visits"</p>
     <h2>{visit.host.name}</h2>
@@ -119,7 +119,7 @@ view OurVisit(round_id: Str, visit: PlannedVisit) {
   </article>
 }
 
-view OurVisitors(visit: PlannedVisit) {
+view OurVisitors(visit: ListedVisit) {
   <article class="card stack our-visitors">
     <p class="eyebrow">"Your area is visited by"</p>
     <h2>{visit.visitor.name}</h2>
@@ -134,7 +134,7 @@ view OurVisitors(visit: PlannedVisit) {
   </article>
 }
 
-view VisitRow(visit: PlannedVisit) {
+view VisitRow(visit: ListedVisit) {
   <li>
     <div>
       <span>"{visit.visitor.name} visits {visit.host.name}"</span>

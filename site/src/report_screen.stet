@@ -21,7 +21,7 @@ view ReportScreen(round_id: Text, host_id: Text) at "/results/{round_id}/{host_i
   <section>
     <h2>"The checklist"</h2>
     <ul class="list findings">
-      for i, line in @report.lines key i { <FindingRow line={line}/> }
+      for i, line in @report.lines key i { <RatingRow line={line}/> }
     </ul>
   </section>
   if not @report.verdicts.is_empty() {
@@ -69,7 +69,7 @@ view HowItAddsUp(report: FullReport) {
   </dl>
 }
 
-view FindingRow(line: ReportLine) {
+view RatingRow(line: ReportLine) {
   <li>
     <div>
       <b>{line.title}</b>

@@ -1,6 +1,6 @@
 // Each of the round's rings as a circle of teams, with an arrow from each to the one that it
 // visits. An arrow is dashed until that visit's sheet is in.
-import ../../src/rounds { PlannedVisit }
+import ../../src/rounds { ListedVisit }
 
 const radius = 110.0
 
@@ -15,7 +15,7 @@ fn on_circle(degrees: F64, distance: F64 = radius) -> Point {
   Point { x: distance * angle.sin(), y: -distance * angle.cos() }
 }
 
-pub view RingDrawing(visits: List<PlannedVisit>) {
+pub view RingDrawing(visits: List<ListedVisit>) {
   if visits.size > most_teams { return }
 
   <div class="rings">
@@ -24,8 +24,8 @@ pub view RingDrawing(visits: List<PlannedVisit>) {
 }
 
 // A ring ends with the visit that goes back to its first team.
-fn rings_of(visits: [PlannedVisit]) -> List<List<PlannedVisit>> {
-  var rings = List<List<PlannedVisit>>(), start = 0
+fn rings_of(visits: [ListedVisit]) -> List<List<ListedVisit>> {
+  var rings = List<List<ListedVisit>>(), start = 0
   for i, visit in visits {
     if visit.host.id != visits[start].visitor.id { continue }
     rings.push(visits[start..i + 1])
@@ -35,7 +35,7 @@ fn rings_of(visits: [PlannedVisit]) -> List<List<PlannedVisit>> {
   rings
 }
 
-view Ring(visits: List<PlannedVisit>) {
+view Ring(visits: List<ListedVisit>) {
   step = 360.0 / F64(visits.size)
 
   <svg
