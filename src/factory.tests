@@ -1,5 +1,6 @@
 // A small factory for the scenes to start from.
 import calls { Edit, Seen }
+import test_tabs { BrowserTab, css }
 import time { Date, YearMonth }
 import server/scenarios { TestClient }
 import ../share/scoring { Mark }
@@ -112,6 +113,11 @@ pub fn Factory.move(self, user_id: Str, team_name: Str?) {
   person = everyone.first_where(it => it.id == user_id) else panic("not listed")
   change = Edit.of(person.intended_team_id, team_name.map(name => @crew(name).team_id))
   _ = @admin.send(Server.people.set_team(user_id, change))
+}
+
+// Those on the Results screen, as in "Weld Visited by Paint 1 88.0 −7.2 80.8".
+pub fn result_rows(tab: BrowserTab) -> List<Text> {
+  tab.texts(css(".standings tbody tr")).map(row => row.words().list().join(" "))
 }
 
 // Weld scores the areas fairly, at 72 for Press, 76 for Weld and 80 for Paint. Press gives 12

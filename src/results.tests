@@ -1,19 +1,15 @@
-import test_tabs { BrowserTab, css }
+import test_tabs { css }
 import server/scenarios { kill, start, wait }
-import ./factory { after_two_rounds, with_teams }
+import ./factory { after_two_rounds, result_rows, with_teams }
 import ./main { play }
 
 with scenarios
-
-fn rows(tab: BrowserTab) -> List<Text> {
-  tab.texts(css(".standings tbody tr")).map(row => row.words().list().join(" "))
-}
 
 test "adjusted scores are shown beside the originals, and decide the ranks" with test_tabs {
   play(() => {
     tab = after_two_rounds().member("Weld").open_tab("/results")
     expect tab.texts(css("h1")) == ["March 2027 results"]
-    expect rows(tab) == [
+    expect result_rows(tab) == [
       "Weld Visited by Paint 1 88.0 −7.2 80.8",
       "Paint Visited by Press 2 68.0 +7.2 75.2",
       "Press Visited by Weld 3 72.0 0.0 72.0",
@@ -47,14 +43,14 @@ test "an area that improves is partly put down to its visitors, and can be ranke
     plant.finish(february)
 
     tab = plant.admin.open_tab("/results")
-    expect rows(tab) == [
+    expect result_rows(tab) == [
       "Paint Visited by Press 1 80.0 +4.8 84.8",
       "Press Visited by Weld 2 80.0 0.0 80.0",
       "Weld Visited by Paint 3 84.0 −4.8 79.2",
     ]
 
     tab.type("Round", "January 2027")
-    expect rows(tab).last() == "Weld Visited by Press 3 60.0 0.0 60.0"
+    expect result_rows(tab).last() == "Weld Visited by Press 3 60.0 0.0 60.0"
   })
 }
 
@@ -73,7 +69,7 @@ test "an adjusted score stops at 100, and shares its rank with another that's th
     expect tab.texts(css(".leaning .name b")) == ["Press", "Weld", "Paint"]
     expect tab.texts(css(".leaning .number")) == ["+8.0", "0.0", "−8.0"]
     tab.visit("/results")
-    expect rows(tab) == [
+    expect result_rows(tab) == [
       "Paint Visited by Press 1 100.0 0.0 100.0",
       "Press Visited by Weld 1 100.0 0.0 100.0",
       "Weld Visited by Paint 3 100.0 −8.0 92.0",
@@ -89,7 +85,7 @@ test "a first round isn't adjusted, and stays as it was announced" with test_tab
     tab = plant.member("Weld").open_tab("/results")
     tab.type("Round", "February 2027")
     expect tab.has_text(css(".alert"), "Nothing is adjusted in this round.")
-    expect rows(tab) == [
+    expect result_rows(tab) == [
       "Press Visited by Paint 1 84.0 0.0 84.0",
       "Paint Visited by Weld 2 80.0 0.0 80.0",
       "Weld Visited by Press 3 64.0 0.0 64.0",
@@ -107,7 +103,7 @@ test "equal scores share a rank, and a missed visit is named but not counted" wi
     tab = plant.admin.open_tab("/")
     tab.click("Close the round")
     tab.click("Close and publish")
-    expect rows(tab) == [
+    expect result_rows(tab) == [
       "Paint Visited by Weld 1 80.0 0.0 80.0",
       "Weld Visited by Press 1 80.0 0.0 80.0",
       "Stores Visited by Paint 3 20.0 0.0 20.0",
@@ -143,7 +139,7 @@ test "an open round has no results, and a round with no sheets has no scores" wi
     wait(120h)
     plant.close(round_id)
     later = plant.admin.open_tab("/results")
-    expect rows(later) == [
+    expect result_rows(later) == [
       "Paint Visited by Weld Missed",
       "Press Visited by Paint Missed",
       "Weld Visited by Press Missed",
