@@ -73,10 +73,10 @@ pub fn inspected(db: State, viewer: Viewer, visits: [AssignedVisit]) -> List<Ins
 
 // Round by round, in the order given.
 pub fn inspections(db: State, viewer: Viewer, round_ids: [Text]) -> List<Inspection> {
-  inspected(db, viewer, assigned_in(db, viewer, round_ids))
+  inspected(db, viewer, assigned_in_rounds(db, viewer, round_ids))
 }
 
-fn assigned_in(db: State, viewer: Viewer, round_ids: [Text]) -> List<AssignedVisit> {
+fn assigned_in_rounds(db: State, viewer: Viewer, round_ids: [Text]) -> List<AssignedVisit> {
   claim if succeeds {
     every visit in result {
       round_ids.has(visit.round_id)
@@ -85,10 +85,10 @@ fn assigned_in(db: State, viewer: Viewer, round_ids: [Text]) -> List<AssignedVis
     }
   }
 
-  round_ids.flat_map(id => assigned_by(id, access.round(db, viewer, id)))
+  round_ids.flat_map(id => assigned_in_round(id, access.round(db, viewer, id)))
 }
 
-fn assigned_by(round_id: Str, round: Round) -> List<AssignedVisit> {
+fn assigned_in_round(round_id: Str, round: Round) -> List<AssignedVisit> {
   claim every visit in result {
     visit.round_id == round_id and round.rota.teams.has(visit.visitor_id)
   }
